@@ -1,0 +1,139 @@
+// Eggs, larvae and cocoons: what suits them, how they grow, and where they may be laid down.
+import json { Json }
+import ./calendar
+import ./climate { Climate, Conditions }
+import ./grid { Cell }
+
+// Each stage is content between these temperatures, in degrees, and these moistures, in percent.
+pub table Stage | coolest: Int | warmest: Int | driest: Int | dampest: Int | hours: Int {
+  egg           | 23           | 26           | 50          | 80           | 30
+  larva         | 26           | 29           | 40          | 65           | 60
+  cocoon        | 29           | 33           | 20          | 42           | 36
+}
+
+pub Stage is Json
+
+pub type Complaint = cold | hot | dry | wet
+
+pub const meals_per_larva = 6
+
+// Contented brood grows this much in a tick.
+const full_pace = 4
+
+// How badly these conditions suit a stage, where 0 is content. A degree counts for as much as four
+// points of moisture.
+pub fn discomfort(stage: Stage, conditions: Conditions) -> Int {
+  claim result >= 0
+  claim (result == 0)
+    == (10 * stage.coolest <= conditions.warmth <= 10 * stage.warmest
+      and stage.driest <= conditions.moisture <= stage.dampest)
+
+  warmth_error(stage, conditions).abs() + moisture_error(stage, conditions).abs()
+}
+
+// The worst thing about these conditions, if anything is wrong with them.
+pub fn complaint(stage: Stage, conditions: Conditions) -> Complaint? {
+  claim (result is none) == (discomfort(stage, conditions) == 0)
+
+  (warmth, moisture) = (warmth_error(stage, conditions), moisture_error(stage, conditions))
+  if warmth == 0 and moisture == 0 { return none }
+  if warmth.abs() >= moisture.abs() {
+    return if warmth < 0 { :cold } else { :hot }
+  }
+
+  if moisture < 0 { :dry } else { :wet }
+}
+
+fn warmth_error(stage: Stage, conditions: Conditions) -> Int {
+  2 * beyond(conditions.warmth, 10 * stage.coolest, 10 * stage.warmest)
+}
+
+fn moisture_error(stage: Stage, conditions: Conditions) -> Int {
+  5 * beyond(conditions.moisture, stage.driest, stage.dampest)
+}
+
+// How far a value is outside a range. It's negative below the range.
+fn beyond(value: Int, low: Int, high: Int) -> Int { min(value - low, 0) + max(value - high, 0) }
+
+// One egg, larva or cocoon.
+pub type Young {
+  pub readonly id: Int,
+  // Where it lies. While a nurse holds it, this is where she took it from.
+  pub readonly bed: Cell,
+  pub readonly stage: Stage = :egg,
+  // How many times faster than usual it grows. A small colony hurries its brood.
+  haste: Int,
+  growth: Int = 0,
+  meals: Int,
+  pub is_held: Bool = false,
+  // After a nurse has seen to it, it's quiet until this tick.
+  pub quiet_until: Int = 0,
+}
+  // Nothing but `lay_down` ever gives it another bed.
+  claim every method except [lay_down] { @bed == old @bed }
+
+pub Young is Json
+
+// A provisioned egg has all its meals from the queen's own body, and never goes hungry.
+pub fn Young.new(id: Int, bed: Cell, haste: Int = 1, is_provisioned: Bool = false) -> Young {
+  Young { id, bed, haste, meals: if is_provisioned { meals_per_larva } else { 0 } }
+}
+
+pub fn Young.discomfort_at(self, cell: Cell, climate: Climate, now: Int) -> Int {
+  discomfort(@stage, climate.at(cell, now))
+}
+
+pub fn Young.prefers(self, cell: Cell, climate: Climate, now: Int) -> Bool {
+  @discomfort_at(cell, climate, now) < @discomfort_at(@bed, climate, now)
+}
+
+// Lays it down, but only back in its bed or somewhere that suits it better. The lamp may have moved
+// since it was picked up, so the two places are compared as they are now.
+pub fn Young.lay_down(edit self, cell: Cell, climate: Climate, now: Int) -> Bool {
+  claim result == (cell == old @bed or (old self).prefers(cell, climate, now))
+  claim if result { @bed == cell and not @is_held } else { identical(self, old self) }
+
+  // Brood that's content is never put anywhere else.
+  claim if complaint(@stage, climate.at(old @bed, now)) is none { @bed == old @bed }
+
+  if cell != @bed and not @prefers(cell, climate, now) { return false }
+  @bed = cell
+  @is_held = false
+  true
+}
+
+fn Young.growth_needed(self) -> Int { @stage.hours * calendar.hour * full_pace }
+
+// How much more a larva can grow on the meals that it has had.
+fn Young.nourishment(self) -> Int { @meals * @growth_needed() / meals_per_larva - @growth }
+
+// A larva begs a little before its last meal runs out.
+pub fn Young.is_hungry(self) -> Bool {
+  @stage == :larva and @meals < meals_per_larva and @nourishment() < 4 * calendar.hour * full_pace
+}
+
+// A starving larva doesn't die, but it has stopped growing.
+pub fn Young.is_starving(self) -> Bool { @is_hungry() and @nourishment() <= 0 }
+
+pub fn Young.feed(edit self) { @meals += 1 }
+
+pub fn Young.is_ready_to_emerge(self) -> Bool {
+  @stage == :cocoon and @growth >= @growth_needed() and not @is_held
+}
+
+// Grows for one tick, more slowly the worse its bed suits it.
+pub fn Young.grow(edit self, climate: Climate, now: Int) {
+  if @is_held or @is_starving() { return }
+  @growth += @haste * pace(@discomfort_at(@bed, climate, now))
+  if @growth >= @growth_needed() and @stage != :cocoon {
+    @stage = if @stage == :egg { :larva } else { :cocoon }
+    @growth = 0
+  }
+}
+
+table pace(unease: Int) -> Int {
+  0        => full_pace
+  1..=80   => 3
+  81..=160 => 2
+  else     => 1
+}

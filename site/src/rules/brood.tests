@@ -1,0 +1,54 @@
+import ./climate { Lamp }
+import ./fixtures { at }
+
+const dawn = 6 * calendar.hour
+
+test "brood complains of whatever is worst" {
+  expect complaint(:larva, Conditions { warmth: 260, moisture: 65 }) is none
+  expect complaint(:larva, Conditions { warmth: 259, moisture: 50 }) == Complaint.cold
+  expect complaint(:larva, Conditions { warmth: 320, moisture: 35 }) == Complaint.hot
+  expect complaint(:larva, Conditions { warmth: 300, moisture: 30 }) == Complaint.dry
+  expect complaint(:cocoon, Conditions { warmth: 300, moisture: 50 }) == Complaint.wet
+}
+
+expect discomfort(:egg, Conditions { warmth: 280, moisture: 40 }) == 2 * 20 + 5 * 10
+
+test "an egg under a low lamp can be laid deeper down, but not nearer the lamp" {
+  var climate = Climate()
+  climate.lamp = Lamp { column: 40, lowering: 10 }
+  var egg = Young(1, at(40, 25))
+  expect not egg.lay_down(at(40, 20), climate, dawn) and egg.bed == at(40, 25)
+  expect egg.lay_down(at(40, 45), climate, dawn) and egg.bed == at(40, 45)
+}
+
+test "a place that's only just as good is refused" {
+  var egg = Young(1, at(30, 25))
+  expect not egg.lay_down(at(34, 25), Climate(), dawn)
+}
+
+fn grow_for(edit young: Young, hours: Int) {
+  climate = Climate()
+  for _ in 0..hours * calendar.hour { young.grow(climate, dawn) }
+}
+
+test "a larva stops growing until it's fed, and spins a cocoon after six meals" {
+  var young = Young(1, at(32, 29))
+  grow_for(edit young, 500)
+  for _ in 0..6 {
+    expect young.stage == :larva and young.is_starving()
+    young.feed()
+    expect not young.is_hungry()
+    grow_for(edit young, 10)
+  }
+
+  expect young.stage == :cocoon and not young.is_ready_to_emerge()
+  grow_for(edit young, 48)
+  expect young.is_ready_to_emerge()
+}
+
+test "an egg in a cold dry corner hatches later" {
+  var snug = Young(1, at(32, 40)), chilled = Young(2, at(83, 15))
+  grow_for(edit snug, 40)
+  grow_for(edit chilled, 40)
+  expect snug.stage == :larva and chilled.stage == :egg
+}

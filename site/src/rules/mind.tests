@@ -1,0 +1,49 @@
+fn meet_often(edit mind: Mind, need: Need, times: Int) {
+  for _ in 0..times { mind.meet(Encounter { need, place: 7 }) }
+}
+
+fn chosen_job(edit mind: Mind, temperament: Temperament) -> Job? {
+  mind.choose(temperament).map(encounter => encounter.need.job)
+}
+
+test "an ant who has met no need takes no job" {
+  var mind = Mind()
+  expect mind.choose(each(Temperament.all)) is none
+}
+
+test "having met the same needs, the young nurse, the grown dig and the old forage" {
+  (temperament, job) = each(
+    (Temperament.young, Job.nursing),
+    (Temperament.grown, Job.digging),
+    (Temperament.elderly, Job.foraging),
+  )
+  var mind = Mind()
+  for need in Need.all { meet_often(edit mind, need, 10) }
+  expect chosen_job(edit mind, temperament) == job
+}
+
+test "an old forager turns nurse when she keeps meeting a hungry larva" {
+  var mind = Mind()
+  meet_often(edit mind, :loose_seed, 5)
+  meet_often(edit mind, :hungry_mouth, 20)
+  expect chosen_job(edit mind, :elderly) == Job.foraging
+  meet_often(edit mind, :hungry_mouth, 60)
+  expect chosen_job(edit mind, :elderly) == Job.nursing
+}
+
+test "a young nurse goes foraging when a famine drags on" {
+  var mind = Mind()
+  meet_often(edit mind, :famine, 20)
+  expect chosen_job(edit mind, :young) is none
+  meet_often(edit mind, :famine, 60)
+  expect chosen_job(edit mind, :young) == Job.foraging
+}
+
+test "she remembers the last place where she met a need, until it fades" {
+  var mind = Mind()
+  meet_often(edit mind, :loose_seed, 100)
+  mind.meet(Encounter { need: :loose_seed, place: 9 })
+  expect mind.choose(:elderly) == Encounter { need: :loose_seed, place: 9 }
+  for _ in 0..48 { mind.fade() }
+  expect mind.memories.is_empty()
+}

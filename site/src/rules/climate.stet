@@ -9,7 +9,9 @@ pub type Lowering = Int where 0 <= it <= lowest_lamp
 pub data Lamp is Json { column: Column, lowering: Lowering }
 
 // Warmth is in tenths of a degree Celsius, and moisture is a percentage.
-pub data Conditions { warmth: Int, moisture: Int }
+pub type Warmth = Int where 0 <= it <= 1000
+pub type Moisture = Int where 0 <= it <= 100
+pub data Conditions { warmth: Warmth, moisture: Moisture }
 
 // Dripped water is counted in hundredths of a percent, so that it can seep a little at a time.
 const saturated = 10_000
@@ -29,7 +31,7 @@ pub fn Climate.at(self, cell: Cell, now: Int) -> Conditions {
 }
 
 // Even sand that's never watered is a little damper toward the bottom.
-pub fn Climate.moisture(self, cell: Cell) -> Int {
+pub fn Climate.moisture(self, cell: Cell) -> Moisture {
   min(30 + depth(cell) * 2 / 3 + @water[cell] / 100, 100)
 }
 
@@ -55,16 +57,18 @@ pub fn Climate.drip(edit self, center: Cell) {
   }
 }
 
-// Lets the water spread sideways and sink. Each cell becomes a weighted mean of its neighbors.
+// Lets the water spread sideways and sink.
 pub fn Climate.seep(edit self) {
-  before = copy @water
-  for cell in 0..grid.cell_count {
-    (x, y) = (column(cell), row(cell))
-    above = if y == 0 { 0 } else { before[cell - grid.width] }
-    beside = before[grid.nearest_cell(x - 1, y)] + before[grid.nearest_cell(x + 1, y)]
-    below = before[grid.nearest_cell(x, y + 1)]
-    @water[cell] = (21 * before[cell] + 3 * above + 3 * beside + 2 * below) / 32
-  }
+  @water = List.filled_by(grid.cell_count, cell => @water_after_seeping(cell))
+}
+
+// This is a mean of the cell and its neighbors, in which the one below counts for least.
+fn Climate.water_after_seeping(self, cell: Cell) -> Water {
+  (x, y) = (column(cell), row(cell))
+  above = if y == 0 { 0 } else { @water[cell - grid.width] }
+  beside = @water[grid.nearest_cell(x - 1, y)] + @water[grid.nearest_cell(x + 1, y)]
+  below = @water[grid.nearest_cell(x, y + 1)]
+  (21 * @water[cell] + 3 * above + 3 * beside + 2 * below) / 32
 }
 
 // Sand dries fastest under the lamp.

@@ -1,0 +1,83 @@
+// The colony's chambers, and the sand that diggers have marked with scent for digging out.
+import json { Json }
+import ./grid { Cell, distance, shifted }
+import ./sand { Ground }
+
+// How many cells a chamber stretches to each side of its middle.
+pub const widest_reach = 6
+pub type Reach = Int where 2 <= it <= widest_reach
+
+// A chamber has a flat floor and a domed roof. `middle` is the middle of the floor.
+pub data Chamber is Json { middle: Cell, reach: Reach }
+
+fn Chamber.height_at(self, offset: Int) -> Int {
+  if offset.abs() > @reach { return 0 }
+  across = F64(offset) / (F64(@reach) + 0.5)
+  (F64(2 + @reach / 3) * (1.0 - across * across).sqrt()).round().to_int_clamped(1, 4)
+}
+
+pub fn Chamber.holds(self, cell: Cell) -> Bool {
+  up = grid.row(@middle) - grid.row(cell)
+  0 <= up < @height_at(grid.column(cell) - grid.column(@middle))
+}
+
+pub fn Chamber.cells(self) -> List<Cell> {
+  grid.around(@middle, @reach).filter(cell => @holds(cell))
+}
+
+pub fn Chamber.floor(self) -> List<Cell> {
+  List.filled_by(2 * @reach + 1, i => i - @reach).filter_map(right => shifted(@middle, right, 0))
+}
+
+pub type Nest { pub readonly chambers: List<Chamber>, pub readonly marked: List<Cell> }
+pub Nest is Json
+
+// The short shaft and small chamber that a queen sets out to dig.
+pub fn Nest.new() -> Nest {
+  (x, y) = (grid.door_column, grid.surface_row)
+  bends = [(0, 0), (0, 1), (0, 2), (0, 3), (-1, 3), (-1, 4), (-1, 5)]
+  shaft = bends.map(((right, down)) => grid.nearest_cell(x + right, y + down))
+  first = Chamber { middle: grid.nearest_cell(x - 2, y + 7), reach: 2 }
+  Nest { chambers: [first], marked: shaft + first.cells() }
+}
+
+pub fn Nest.mark(edit self, cells: [Cell]) { @marked.extend(cells) }
+
+pub fn Nest.unmark(edit self, cell: Cell) { @marked.retain(other => other != cell) }
+
+// Adds a chamber, in place of any narrower one that has the same middle.
+pub fn Nest.add(edit self, chamber: Chamber) {
+  if @chambers.find_where(other => other.middle == chamber.middle) is some(known) {
+    @chambers[known] = chamber
+  } else {
+    @chambers.push(chamber)
+  }
+}
+
+pub fn Nest.chamber_at(self, cell: Cell) -> Chamber? {
+  @chambers.first_where(chamber => chamber.holds(cell))
+}
+
+// A chamber counts once the diggers have got to the middle of its floor.
+pub fn Nest.dug_chambers(self, ground: Ground) -> List<Chamber> {
+  @chambers.filter(chamber => ground.is_open(chamber.middle))
+}
+
+// The cells of floor on which brood or food can be laid.
+pub fn Nest.floors(self, ground: Ground) -> List<Cell> {
+  @chambers.flat_map(chamber => chamber.floor()).filter(cell => ground.is_open(cell))
+}
+
+// The marked grains that a digger can get at.
+pub fn Nest.faces(self, ground: Ground) -> List<Cell> {
+  @marked.filter(cell => stance(ground, cell) is not none)
+}
+
+// Where an ant would stand to dig out a grain.
+pub fn stance(ground: Ground, face: Cell) -> Cell? {
+  for (right, down) in grid.sides {
+    if shifted(face, right, down) is some(cell) and ground.is_open(cell) { return cell }
+  }
+
+  none
+}

@@ -1,5 +1,6 @@
 // Small hand-made scenes that the tests of the rules share.
 import random
+import ./farm { Farm }
 import ./grid { Cell }
 import ./sand { Ground }
 
@@ -21,4 +22,8 @@ pub fn block(left: Int, top: Int, right: Int, bottom: Int) -> List<Cell> {
   }
 
   cells
+}
+
+pub fn run_for(edit farm: Farm, ticks: Int) {
+  for _ in 0..ticks { farm.tick() }
 }

@@ -45,27 +45,37 @@ pub data Memory is Json { encounter: Encounter, urgency: Urgency }
 
 pub type Mind {
   pub readonly memories: List<Memory> = [],
+  // The need that she's working on.
+  pub readonly errand: Encounter? = none,
   // The job that she last took up, which she leans toward.
-  pub readonly habit: Job? = none,
+  habit: Job? = none,
 }
+  // Meeting a need is the only way to learn of it.
+  claim every method except [meet] {
+    every encounter: Encounter {
+      if @knows(encounter) { (old self).knows(encounter) }
+    }
+  }
 
 pub Mind is Json
 
 pub fn Mind.new() -> Mind {
-  claim result.memories.is_empty()
+  claim every encounter: Encounter { not result.knows(encounter) }
 
   Mind {}
 }
 
-pub fn Mind.remembers(self, encounter: Encounter) -> Bool {
-  @memories.any(memory => memory.encounter == encounter)
+pub fn Mind.job(self) -> Job? { @errand.map(errand => errand.need.job) }
+
+pub fn Mind.knows(self, encounter: Encounter) -> Bool {
+  @errand == encounter or @memories.any(memory => memory.encounter == encounter)
 }
 
 // A need that she keeps on meeting is one that nobody has dealt with, so it weighs more each time.
 pub fn Mind.meet(edit self, encounter: Encounter) {
-  claim @remembers(encounter)
-  claim every memory in @memories {
-    memory.encounter == encounter or (old self).remembers(memory.encounter)
+  claim @knows(encounter)
+  claim every other: Encounter {
+    if @knows(other) { other == encounter or (old self).knows(other) }
   }
 
   if @memories.find_where(memory => memory.encounter.need == encounter.need) is some(known) {
@@ -76,15 +86,17 @@ pub fn Mind.meet(edit self, encounter: Encounter) {
   }
 }
 
-pub fn Mind.forget(edit self, need: Need) {
-  claim every memory in @memories { (old self).remembers(memory.encounter) }
+// She remembers a need that she has worked on, and may go back to see if there's more to do.
+pub fn Mind.finish_errand(edit self) { @errand = none }
 
-  @memories.retain(memory => memory.encounter.need != need)
+// She has found nothing left to do, so she forgets the need until she meets it again.
+pub fn Mind.drop_errand(edit self) {
+  errand = @errand else return
+  @memories.retain(memory => memory.encounter.need != errand.need)
+  @errand = none
 }
 
 pub fn Mind.fade(edit self) {
-  claim every memory in @memories { (old self).remembers(memory.encounter) }
-
   @memories = @memories
     .filter(memory => memory.urgency > 1)
     .map(memory => Memory { ..memory, urgency: memory.urgency * 9 / 10 })
@@ -97,18 +109,15 @@ fn Mind.pull(self, memory: Memory, temperament: Temperament) -> Int {
   memory.urgency - (if @habit == job { usual / 3 } else { usual })
 }
 
-// Picks the need that she'll work on next, or none if nothing is pressing enough.
-pub fn Mind.choose(edit self, temperament: Temperament) -> Encounter? {
-  claim if result is some(chosen) { @remembers(chosen) and @habit == chosen.need.job }
-  claim @memories == old @memories
-
+// Takes up the most pressing need as her errand, if any is pressing enough.
+pub fn Mind.choose_errand(edit self, temperament: Temperament) {
   // No worker stands idle beside a need that has gone unmet, whatever her age.
   claim if temperament != :founding and @memories.any(memory => memory.urgency == most_urgency) {
-    result is not none
+    @errand is not none
   }
 
-  strongest = try @memories.max_by(memory => @pull(memory, temperament))
-  if @pull(strongest, temperament) <= 0 { return none }
+  strongest = @memories.max_by(memory => @pull(memory, temperament)) else return
+  if @pull(strongest, temperament) <= 0 { return }
   @habit = strongest.encounter.need.job
-  strongest.encounter
+  @errand = strongest.encounter
 }

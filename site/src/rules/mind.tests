@@ -3,12 +3,14 @@ fn meet_often(edit mind: Mind, need: Need, times: Int) {
 }
 
 fn chosen_job(edit mind: Mind, temperament: Temperament) -> Job? {
-  mind.choose(temperament).map(encounter => encounter.need.job)
+  mind.finish_errand()
+  mind.choose_errand(temperament)
+  mind.job()
 }
 
 test "an ant who has met no need takes no job" {
   var mind = Mind()
-  expect mind.choose(each(Temperament.all)) is none
+  expect chosen_job(edit mind, each(Temperament.all)) is none
 }
 
 test "having met the same needs, the young nurse, the grown dig and the old forage" {
@@ -43,7 +45,8 @@ test "she remembers the last place where she met a need, until it fades" {
   var mind = Mind()
   meet_often(edit mind, :loose_seed, 100)
   mind.meet(Encounter { need: :loose_seed, place: 9 })
-  expect mind.choose(:elderly) == Encounter { need: :loose_seed, place: 9 }
+  mind.choose_errand(:elderly)
+  expect mind.errand == Encounter { need: :loose_seed, place: 9 }
   for _ in 0..48 { mind.fade() }
   expect mind.memories.is_empty()
 }

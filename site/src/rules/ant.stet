@@ -1,0 +1,66 @@
+// One ant, and how she spends a tick.
+import json { Json }
+import ./body { Body }
+import ./calendar
+import ./digging
+import ./grid { Cell }
+import ./mind { Encounter, Mind, Temperament }
+import ./sand { Hue }
+import ./senses
+import ./work { Outcome }
+import ./world { World }
+
+pub const queen_id = 0
+
+pub data Ant is Json { key id: Int, born: Int, body: Body, mind: Mind }
+
+pub fn Ant.new(id: Int, place: Cell, now: Int) -> Ant {
+  Ant { id, born: now, body: Body(place), mind: Mind() }
+}
+
+pub fn Ant.is_queen(self) -> Bool { @id == queen_id }
+
+pub fn Ant.temperament(self, now: Int) -> Temperament { :founding }
+
+pub fn Ant.take_turn(edit self, edit world: World, needs: [Encounter]) {
+  // A grain that leaves the sand is in her jaws, and one that leaves her jaws is in the sand.
+  claim every hue: Hue {
+    world.ground.count(hue) + Int(@body.holds(hue))
+      == old world.ground.count(hue) + Int(old @body.holds(hue))
+  }
+
+  // Whatever she works on or remembers, she knew before or has just sensed for herself.
+  claim every met: Encounter {
+    if @mind.knows(met) {
+      (old @mind).knows(met)
+        or (needs.has(met) and (old world.ground).can_sense(old @body.place, met.place))
+    }
+  }
+
+  senses.notice(edit @mind, @body.place, world, needs)
+  if world.now % calendar.hour == 0 { @mind.fade() }
+  if @mind.errand is none {
+    @mind.choose_errand(@temperament(world.now))
+    if @mind.errand is not none { @body.stop() }
+  }
+
+  if @body.carry_on(world.ground) {
+    if not @body.route.is_empty() { world.trails.tread(@body.place) }
+    return
+  }
+
+  errand = @mind.errand else return
+  match work_on(errand, edit @body, edit world) {
+    :underway => {}
+    :done(_) => @mind.finish_errand()
+    :nothing_to_do => @mind.drop_errand()
+  }
+}
+
+// A job is given her body but not her mind, so it has no way to tell her of other needs.
+fn work_on(errand: Encounter, edit worker: Body, edit world: World) -> Outcome {
+  match errand.need.job {
+    :digging => digging.take_turn(edit worker, edit world, errand)
+    else => :nothing_to_do
+  }
+}

@@ -1,0 +1,62 @@
+// Where an ant is, where she's going, and what's in her jaws.
+import json { Json }
+import ./grid { Cell }
+import ./routes
+import ./sand { Ground, Hue }
+import ./world { World }
+
+pub type Load = nothing | grain(Hue)
+pub Load is Json
+
+pub type Body {
+  pub readonly place: Cell,
+  pub readonly route: List<Cell> = [],
+  pub load: Load = :nothing,
+  // How many ticks she'll stay still once she has come to the end of her route.
+  pub pause: Int = 0,
+}
+  // She gets about only by walking.
+  claim every method except [carry_on] { @place == old @place }
+
+pub Body is Json
+
+pub fn Body.new(place: Cell) -> Body { Body { place } }
+
+pub fn Body.holds(self, hue: Hue) -> Bool { @load == :grain(hue) }
+
+pub fn Body.follow(edit self, take steps: List<Cell>) { @route = steps }
+
+// Sets off for a cell. Returns false if there's no way there.
+pub fn Body.head_for(edit self, goal: Cell, world: World) -> ignorable Bool {
+  claim @load == old @load
+
+  @route = routes.find(world.ground, world.trails, @place, goal) else return false
+  true
+}
+
+pub fn Body.stop(edit self) {
+  @route = []
+  @pause = 0
+}
+
+// Spends a tick on walking or waiting. Returns false if she has neither left to do.
+pub fn Body.carry_on(edit self, ground: Ground) -> Bool {
+  claim if ground.is_open(old @place) {
+    @place == old @place or ground.can_step(old @place, @place)
+  }
+
+  claim @load == old @load and (result or @place == old @place)
+
+  if not ground.is_open(@place) {
+    // A grain has been put down where she stands, so she climbs on top of it.
+    @place = ground.landing(grid.column(@place))
+  } else if @route.first() is some(next) {
+    if ground.can_step(@place, next) { @place = @route.remove(0) } else { @route = [] }
+  } else if @pause > 0 {
+    @pause -= 1
+  } else {
+    return false
+  }
+
+  true
+}

@@ -1,0 +1,108 @@
+// A digger takes a marked grain, carries it out of the nest, and adds it to the mound.
+import ./body { Body }
+import ./grid { Cell, Column, distance }
+import ./mind { Encounter }
+import ./nest
+import ./sand { Ground, Hue }
+import ./survey
+import ./work { Outcome, underway_if }
+import ./world { World }
+
+const tallest_mound = 10
+
+// Nothing more is marked out past this many cells, since the mound has to hold all their grains.
+const largest_nest = 640
+
+// Nor is anything more marked while this many grains are still waiting.
+const longest_backlog = 45
+
+pub fn take_turn(edit digger: Body, edit world: World, errand: Encounter) -> Outcome {
+  claim every hue: Hue {
+    world.ground.count(hue) + Int(digger.holds(hue))
+      == old world.ground.count(hue) + Int(old digger.holds(hue))
+  }
+
+  match digger.load {
+    :grain(hue) => haul(edit digger, edit world, hue)
+    else => excavate(edit digger, edit world, errand)
+  }
+}
+
+fn excavate(edit digger: Body, edit world: World, errand: Encounter) -> Outcome {
+  face = nearest_face(world, digger.place, errand.place)
+    else return underway_if(errand.need == :crowding and mark_out(edit world, errand.place))
+
+  stance = nest.stance(world.ground, face) else return :nothing_to_do
+  if digger.place != stance { return underway_if(digger.head_for(stance, world)) }
+  world.nest.unmark(face)
+  if world.ground.dig(face) is some(hue) { digger.load = :grain(hue) }
+  digger.pause = 2
+  :underway
+}
+
+// Of the faces in the neighborhood of the need, the one that's nearest to the digger.
+fn nearest_face(world: World, digger: Cell, need: Cell) -> Cell? {
+  world.nest.faces(world.ground)
+    .filter(face => distance(face, need) <= survey.neighborhood + 3)
+    .min_by(face => distance(face, digger))
+}
+
+pub fn has_room_to_grow(world: World) -> Bool {
+  mound_size(world.ground) + world.nest.marked.size < largest_nest
+}
+
+fn mark_out(edit world: World, crowded: Cell) -> Bool {
+  claim identical(world, World { ..old world, nest: world.nest, rng: world.rng })
+
+  if world.nest.marked.size > longest_backlog or not has_room_to_grow(world) { return false }
+  plan =
+    survey.plan(world.ground, world.nest, world.climate, crowded, edit world.rng) else return false
+  world.nest.mark(plan.cells)
+  if plan.chamber is some(chamber) { world.nest.add(chamber) }
+  true
+}
+
+fn haul(edit digger: Body, edit world: World, grain: Hue) -> Outcome {
+  here = digger.place
+  if world.ground.is_open(here) and is_tipping_place(world.ground, here) {
+    world.ground.put(here, grain)
+    digger.load = :nothing
+    return :done(:dug_a_grain)
+  }
+
+  if choose_tipping_place(edit world) is some(goal) { digger.head_for(goal, world) }
+  :underway
+}
+
+// She'd rather walk three cells further than climb one higher, which gives the mound its slope.
+fn choose_tipping_place(edit world: World) -> Cell? {
+  claim identical(world, World { ..old world, rng: world.rng })
+
+  whims = List.filled_by(grid.width, _ => world.rng.below(7))
+  List
+    .filled_by(grid.width, x => world.ground.landing(x))
+    .filter(cell => is_tipping_place(world.ground, cell))
+    .min_by(cell => {
+      x = grid.column(cell)
+      (x - grid.door_column).abs() - 3 * grid.row(cell) + whims[x]
+    })
+}
+
+// A grain may go on top of the mound wherever it wouldn't make a cliff or hang over the door.
+fn is_tipping_place(ground: Ground, cell: Cell) -> Bool {
+  x = grid.column(cell)
+  height = mound_height(ground, x)
+  cell == ground.landing(x)
+    and (x - grid.door_column).abs() >= 2
+    and height < tallest_mound
+    and height <= mound_height(ground, max(x - 1, 0))
+    and height <= mound_height(ground, min(x + 1, grid.width - 1))
+}
+
+fn mound_height(ground: Ground, x: Column) -> Int {
+  max(grid.surface_row - 1 - grid.row(ground.landing(x)), 0)
+}
+
+pub fn mound_size(ground: Ground) -> Int {
+  ground.grains[..grid.surface_row * grid.width].count(grain => grain is not none)
+}

@@ -1,0 +1,28 @@
+// The needs that an ant can make out from where she stands.
+import ./grid { Cell }
+import ./mind { Encounter, Mind, Need }
+import ./world { World }
+
+// Everywhere that there's a need just now. No ant is ever shown this list.
+pub fn all_needs(world: World) -> List<Encounter> {
+  found(:open_face, world.nest.faces(world.ground))
+}
+
+fn found(need: Need, places: [Cell]) -> List<Encounter> {
+  places.map(place => Encounter { need, place })
+}
+
+// She meets the nearest need of each kind that she can sense.
+pub fn notice(edit mind: Mind, here: Cell, world: World, needs: [Encounter]) {
+  claim every met: Encounter {
+    if mind.knows(met) {
+      (old mind).knows(met) or (needs.has(met) and world.ground.can_sense(here, met.place))
+    }
+  }
+
+  sensed = needs.filter(encounter => world.ground.can_sense(here, encounter.place))
+  for need in Need.all {
+    of_this_kind = sensed.filter(encounter => encounter.need == need)
+    mind.meet(of_this_kind.min_by(encounter => grid.distance(here, encounter.place)) else continue)
+  }
+}

@@ -1,0 +1,64 @@
+// An ant is drawn from the side, facing right, and then turned to her heading.
+import browser
+import math { pi }
+import ../rules/ant { Ant }
+import ./color { Color }
+import ./pen { Pen, oval }
+import ./pose { Pose }
+import ./sand_layer { sand_color }
+
+pub fn draw_ant(pen: Pen, ant: Ant, pose: Pose, ticks: F64) {
+  size = if ant.is_queen() { 1.45 } else { 1.0 }
+  shell = Color(0xc9622b)
+  pen.save()
+  pen.translate(pose.x, pose.y - 0.5 * (size - 1.0))
+  pen.rotate(pose.heading)
+  pen.scale(size, if pose.heading.cos() < 0.0 { -size } else { size })
+  draw_limbs(pen, shell, pose.stride, (ticks * 0.7 + F64(ant.id)).sin())
+  draw_trunk(pen, shell, if ant.is_queen() { 1.3 } else { 1.0 })
+  if ant.body.load is :grain(hue) {
+    oval(pen, Color(sand_color(hue)).css(), 1.12, 0.0, 0.36, 0.34)
+  }
+
+  pen.restore()
+}
+
+// Her legs swing in two sets of three, and her antennae never keep still.
+fn draw_limbs(pen: Pen, shell: Color, stride: F64, twitch: F64) {
+  pen.stroke_style = shell.brightened(0.9).css()
+  pen.line_width = 0.085
+  pen.begin_path()
+  for leg in 0..6 {
+    along = F64(leg % 3 - 1)
+    phase = stride * 3.2 + F64(leg) * pi
+    foot = 0.08 + 0.62 * along + 0.2 * phase.sin()
+    pen.move_to(0.1 + 0.14 * along, 0)
+    pen.line_to(0.05 + 0.25 * along + 0.4 * foot, 0.1)
+    pen.line_to(foot, 0.55 - 0.1 * max(phase.cos(), 0.0))
+  }
+
+  for sway in [twitch, -0.6 * twitch - 1.2] {
+    pen.move_to(0.72, -0.2)
+    pen.line_to(0.88, -0.52 + 0.04 * sway)
+    pen.line_to(1.24, -0.34 + 0.14 * sway)
+  }
+
+  pen.stroke()
+}
+
+fn draw_trunk(pen: Pen, shell: Color, girth: F64) {
+  (coat, rear) = (shell.css(), -0.2 - 0.44 * girth)
+  oval(pen, shell.brightened(0.78).css(), rear, -0.04, 0.46 * girth, 0.3 * girth, tilt: -0.2)
+  oval(pen, coat, 0.09, -0.07, 0.36, 0.16, tilt: -0.2)
+  oval(pen, coat, 0.64, -0.1, 0.27, 0.21, tilt: 0.4)
+  oval(
+    pen,
+    "rgb(255 240 215 / 0.5)",
+    rear + 0.06,
+    -0.05 - 0.16 * girth,
+    0.22 * girth,
+    0.055,
+    tilt: -0.2,
+  )
+  oval(pen, "#1c0c06", 0.7, -0.15, 0.055, 0.055)
+}

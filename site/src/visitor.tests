@@ -1,0 +1,18 @@
+// What the page tests share. Positions in the picture are in cells, as they are in the rules.
+import test_tabs { BrowserTab, TestColor, css }
+
+// The scene is 92 cells wide, and the glass begins 4 cells in and 10 cells down.
+fn pixel_of(tab: BrowserTab, x: F64, y: F64) -> (F64, F64) {
+  scale = tab.bounding_box(css("canvas")).width / 92.0
+  ((x + 4.0) * scale, (y + 10.0) * scale)
+}
+
+pub fn color_at(tab: BrowserTab, x: F64, y: F64) -> TestColor {
+  (across, down) = pixel_of(tab, x, y)
+  tab.color_at(css("canvas"), across, down)
+}
+
+pub fn brightness_at(tab: BrowserTab, x: F64, y: F64) -> Int {
+  color = color_at(tab, x, y)
+  (color.r + color.g + color.b) / 3
+}

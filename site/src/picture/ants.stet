@@ -2,14 +2,15 @@
 import browser
 import math { pi }
 import ../rules/ant { Ant }
+import ../rules/world { World }
 import ./color { Color }
 import ./pen { Pen, oval }
 import ./pose { Pose }
 import ./sand_layer { sand_color }
 
-pub fn draw_ant(pen: Pen, ant: Ant, pose: Pose, ticks: F64) {
+pub fn draw_ant(pen: Pen, ant: Ant, pose: Pose, world: World, ticks: F64) {
   size = if ant.is_queen() { 1.45 } else { 1.0 }
-  shell = Color(0xc9622b)
+  shell = shell_color(ant, world.now)
   pen.save()
   pen.translate(pose.x, pose.y - 0.5 * (size - 1.0))
   pen.rotate(pose.heading)
@@ -21,6 +22,12 @@ pub fn draw_ant(pen: Pen, ant: Ant, pose: Pose, ticks: F64) {
   }
 
   pen.restore()
+}
+
+// A worker comes out of her cocoon pale, and darkens all her life.
+fn shell_color(ant: Ant, now: Int) -> Color {
+  if ant.is_queen() { return Color(0xd0602c) }
+  Color(0xf6bd62).toward(Color(0xc2452a), min(F64(ant.age(now)) / F64(ant.lifespan()) * 1.3, 1.0))
 }
 
 // Her legs swing in two sets of three, and her antennae never keep still.

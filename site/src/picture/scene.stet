@@ -6,6 +6,7 @@ import ./pen { Pen, scene_left, scene_top, scene_width }
 import ./pose { Pose, spot_of }
 import ./room
 import ./sand_layer { SandLayer }
+import ./young
 
 // What the picture keeps from one frame to the next. `ticks` is the time that it has shown.
 pub type Scene { sand: SandLayer, poses: Map<Int, Pose> = Map(), ticks: F64 = 0.0 }
@@ -33,8 +34,9 @@ pub fn Scene.draw(edit self, pen: Pen, farm: Farm) {
   room.draw_wall(pen, world.now)
   @sand.draw(pen, world.ground)
   room.draw_light(pen, world.climate.lamp, world.now)
+  young.draw_brood(pen, world.brood, @ticks)
   for ant in farm.ants {
-    ants.draw_ant(pen, ant, @poses.get(ant.id) else continue, @ticks)
+    ants.draw_ant(pen, ant, @poses.get(ant.id) else continue, world, @ticks)
   }
 
   room.draw_box(pen)

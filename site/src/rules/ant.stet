@@ -7,10 +7,15 @@ import ./grid { Cell }
 import ./mind { Encounter, Mind, Temperament }
 import ./sand { Hue }
 import ./senses
+import ./strolling
 import ./work { Outcome }
 import ./world { World }
 
 pub const queen_id = 0
+
+const grown_at = 5 * calendar.day
+const elderly_at = 11 * calendar.day
+const shortest_life = 16 * calendar.day
 
 pub data Ant is Json { key id: Int, born: Int, body: Body, mind: Mind }
 
@@ -20,7 +25,24 @@ pub fn Ant.new(id: Int, place: Cell, now: Int) -> Ant {
 
 pub fn Ant.is_queen(self) -> Bool { @id == queen_id }
 
-pub fn Ant.temperament(self, now: Int) -> Temperament { :founding }
+pub fn Ant.age(self, now: Int) -> Int { now - @born }
+
+// Workers' lives differ a little, so that sisters who hatch together don't die together.
+pub fn Ant.lifespan(self) -> Int { shortest_life + @id * 37 % 97 * calendar.hour }
+
+pub fn Ant.temperament(self, world: World) -> Temperament {
+  if @is_queen() {
+    return if world.has_had_workers() { :regal } else { :founding }
+  }
+
+  age = @age(world.now)
+  if age < grown_at { :young } else if age < elderly_at { :grown } else { :elderly }
+}
+
+// A worker always puts down her last load before she dies.
+pub fn Ant.is_worn_out(self, now: Int) -> Bool {
+  not @is_queen() and @age(now) >= @lifespan() and @body.load == :nothing
+}
 
 pub fn Ant.take_turn(edit self, edit world: World, needs: [Encounter]) {
   // A grain that leaves the sand is in her jaws, and one that leaves her jaws is in the sand.
@@ -40,7 +62,7 @@ pub fn Ant.take_turn(edit self, edit world: World, needs: [Encounter]) {
   senses.notice(edit @mind, @body.place, world, needs)
   if world.now % calendar.hour == 0 { @mind.fade() }
   if @mind.errand is none {
-    @mind.choose_errand(@temperament(world.now))
+    @mind.choose_errand(@temperament(world))
     if @mind.errand is not none { @body.stop() }
   }
 
@@ -49,7 +71,7 @@ pub fn Ant.take_turn(edit self, edit world: World, needs: [Encounter]) {
     return
   }
 
-  errand = @mind.errand else return
+  errand = @mind.errand else return strolling.stroll(edit @body, edit world, @temperament(world))
   match work_on(errand, edit @body, edit world) {
     :underway => {}
     :done(_) => @mind.finish_errand()

@@ -65,6 +65,8 @@ pub type Young {
   haste: Int,
   growth: Int = 0,
   meals: Int,
+  // A provisioned egg has all its meals from the queen's own body, and never goes hungry.
+  pub readonly is_provisioned: Bool,
   pub is_held: Bool = false,
   // After a nurse has seen to it, it's quiet until this tick.
   pub quiet_until: Int = 0,
@@ -74,9 +76,8 @@ pub type Young {
 
 pub Young is Json
 
-// A provisioned egg has all its meals from the queen's own body, and never goes hungry.
 pub fn Young.new(id: Int, bed: Cell, haste: Int = 1, is_provisioned: Bool = false) -> Young {
-  Young { id, bed, haste, meals: if is_provisioned { meals_per_larva } else { 0 } }
+  Young { id, bed, haste, is_provisioned, meals: if is_provisioned { meals_per_larva } else { 0 } }
 }
 
 pub fn Young.discomfort_at(self, cell: Cell, climate: Climate, now: Int) -> Int {
@@ -114,6 +115,9 @@ pub fn Young.is_hungry(self) -> Bool {
 
 // A starving larva doesn't die, but it has stopped growing.
 pub fn Young.is_starving(self) -> Bool { @is_hungry() and @nourishment() <= 0 }
+
+// How far it is through its stage, from 0 to 1.
+pub fn Young.ripeness(self) -> F64 { min(F64(@growth) / F64(@growth_needed()), 1.0) }
 
 pub fn Young.feed(edit self) { @meals += 1 }
 

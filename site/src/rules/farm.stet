@@ -4,17 +4,20 @@ import ./ant { Ant, queen_id }
 import ./calendar
 import ./climate { Lamp }
 import ./grid { Cell }
+import ./queen
 import ./sand { Hue }
 import ./senses
 import ./world { World }
 
 pub type Farm {
   pub readonly world: World,
+  // The queen comes first, and then the workers from the oldest to the youngest.
   pub readonly ants: List<Ant>,
   // How many grains of each color the box was filled with.
   poured: List<(Hue, Int)>,
 }
   // Every grain that was poured is lying somewhere, or is in the jaws of a living ant.
+  // allow(slow-guard): there are only seven colors.
   claim every (hue, grains) in @poured {
     @world.ground.count(hue) + @ants.count(ant => ant.body.holds(hue)) == grains
   }
@@ -29,6 +32,10 @@ pub fn Farm.new(seed: Int) -> Farm {
   Farm { poured: Hue.all.map(hue => (hue, world.ground.count(hue))), world, ants: [queen] }
 }
 
+pub fn Farm.queen(self) -> read Ant { @ants[0] }
+
+pub fn Farm.worker_count(self) -> Int { @ants.size - 1 }
+
 pub fn Farm.move_lamp(edit self, lamp: Lamp) { @world.climate.lamp = lamp }
 
 pub fn Farm.drip(edit self, cell: Cell) { @world.climate.drip(cell) }
@@ -36,9 +43,25 @@ pub fn Farm.drip(edit self, cell: Cell) { @world.climate.drip(cell) }
 pub fn Farm.tick(edit self) {
   @world.pass_time()
   @let_ants_act()
+  queen.lay(edit @world, @queen().body.place, @worker_count())
+  @welcome_workers()
+  @bury_workers()
 }
 
 fn Farm.let_ants_act(edit self) {
-  needs = senses.all_needs(@world)
+  needs = senses.all_needs(@world, @ants.map(ant => ant.body.place))
   for i in 0..@ants.size { @ants[i].take_turn(edit @world, needs) }
+}
+
+fn Farm.welcome_workers(edit self) {
+  while @world.brood.find_where(young => young.is_ready_to_emerge()) is some(ready) {
+    cocoon = @world.brood.remove(ready)
+    @ants.push(Ant(cocoon.id, cocoon.bed, @world.now))
+  }
+}
+
+fn Farm.bury_workers(edit self) {
+  while @ants.find_where(ant => ant.is_worn_out(@world.now)) is some(oldest) {
+    _ = @ants.remove(oldest)
+  }
 }

@@ -7,7 +7,20 @@ fn hollow_size(farm: Farm) -> Int {
 
 test "in a day the queen digs her first chamber, and heaps its sand by the door" {
   var farm = Farm(each(1, 2, 3))
-  run_for(edit farm, calendar.day)
-  expect farm.world.nest.marked.is_empty()
+  while digging.mound_size(farm.world.ground) < 15 { farm.tick() }
+  expect farm.world.now < calendar.arrival + calendar.day
+  expect farm.worker_count() == 0 and farm.world.nest.marked.is_empty()
   expect hollow_size(farm) == 15 and digging.mound_size(farm.world.ground) == 15
+}
+
+test "the first workers find the queen's chamber crowded, and dig more room" {
+  var farm = Farm(each(1, 2, 3))
+  run_for(edit farm, 4 * calendar.day)
+  expect farm.worker_count() == 5 and hollow_size(farm) > 20
+}
+
+test "a colony that's never fed lives on, as the queen replaces her first workers" {
+  var farm = Farm(4)
+  run_for(edit farm, 25 * calendar.day)
+  expect farm.ants.map(ant => ant.id).sorted() == [0, 6, 7, 8, 9, 10]
 }

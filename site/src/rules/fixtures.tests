@@ -2,7 +2,9 @@
 import random
 import ./farm { Farm }
 import ./grid { Cell }
+import ./nest { Chamber, Nest }
 import ./sand { Ground }
+import ./world { World }
 
 pub fn at(x: Int, y: Int) -> Cell { grid.cell_at(x, y) else panic("that's outside the box") }
 
@@ -26,4 +28,13 @@ pub fn block(left: Int, top: Int, right: Int, bottom: Int) -> List<Cell> {
 
 pub fn run_for(edit farm: Farm, ticks: Int) {
   for _ in 0..ticks { farm.tick() }
+}
+
+// A straight shaft down from the door, with chambers to its left whose floors are rows 20 and 45.
+pub fn two_room_world() -> World {
+  var world = World(1)
+  rooms = [Chamber { middle: at(38, 20), reach: 3 }, Chamber { middle: at(38, 45), reach: 3 }]
+  world.nest = Nest { chambers: rooms, marked: [] }
+  world.ground = ground_without(block(42, 14, 42, 45) + rooms.flat_map(room => room.cells()))
+  world
 }

@@ -16,8 +16,8 @@ pub table Need  | job: Job {
 
 pub Need is Json
 
-// A founding queen has a temperament of her own, and a worker's comes with her age.
-pub type Temperament = founding | young | grown | elderly
+// A queen is founding until she has workers, and then regal. A worker's comes with her age.
+pub type Temperament = founding | regal | young | grown | elderly
 
 pub const most_urgency = 240
 pub type Urgency = Int where 0 <= it <= most_urgency
@@ -28,6 +28,7 @@ const urgency_per_meeting = 3
 table threshold(temperament: Temperament, job: Job) -> Int {
   :founding | :digging  => 0
   :founding | _         => most_urgency
+  :regal    | _         => 3 * most_urgency
   :young    | :nursing  => 2
   :young    | :digging  => 120
   :young    | :foraging => 200
@@ -112,7 +113,8 @@ fn Mind.pull(self, memory: Memory, temperament: Temperament) -> Int {
 // Takes up the most pressing need as her errand, if any is pressing enough.
 pub fn Mind.choose_errand(edit self, temperament: Temperament) {
   // No worker stands idle beside a need that has gone unmet, whatever her age.
-  claim if temperament != :founding and @memories.any(memory => memory.urgency == most_urgency) {
+  claim if temperament is :young | :grown | :elderly
+      and @memories.any(memory => memory.urgency == most_urgency) {
     @errand is not none
   }
 

@@ -25,12 +25,17 @@ pub fn Chamber.cells(self) -> List<Cell> {
   grid.around(@middle, @reach).filter(cell => @holds(cell))
 }
 
+pub fn Chamber.size(self) -> Int {
+  var cells = 0
+  for offset in -@reach..=@reach { cells += @height_at(offset) }
+  cells
+}
+
 pub fn Chamber.floor(self) -> List<Cell> {
   List.filled_by(2 * @reach + 1, i => i - @reach).filter_map(right => shifted(@middle, right, 0))
 }
 
-pub type Nest { pub readonly chambers: List<Chamber>, pub readonly marked: List<Cell> }
-pub Nest is Json
+pub data Nest is Json { chambers: List<Chamber>, marked: List<Cell> }
 
 // The short shaft and small chamber that a queen sets out to dig.
 pub fn Nest.new() -> Nest {

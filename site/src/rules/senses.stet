@@ -1,11 +1,25 @@
 // The needs that an ant can make out from where she stands.
+import ./digging
 import ./grid { Cell }
 import ./mind { Encounter, Mind, Need }
 import ./world { World }
 
+// How much of a chamber an ant likes to have to herself.
+const cells_per_ant = 3
+
 // Everywhere that there's a need just now. No ant is ever shown this list.
-pub fn all_needs(world: World) -> List<Encounter> {
-  found(:open_face, world.nest.faces(world.ground))
+pub fn all_needs(world: World, ants: [Cell]) -> List<Encounter> {
+  found(:open_face, world.nest.faces(world.ground)) + found(:crowding, jostled(world, ants))
+}
+
+// Where there are ants in a chamber that's too full.
+fn jostled(world: World, ants: [Cell]) -> List<Cell> {
+  if not digging.has_room_to_grow(world) { return [] }
+  world.nest.chambers.flat_map(chamber => {
+    inside = ants.filter(place => chamber.holds(place))
+    brood = world.brood.count(young => chamber.holds(young.bed))
+    if cells_per_ant * inside.size + brood > chamber.size() { inside } else { [] }
+  })
 }
 
 fn found(need: Need, places: [Cell]) -> List<Encounter> {

@@ -1,11 +1,15 @@
 // Everything in the box but the ants.
 import json { Json }
 import random { Rng }
+import ./brood { Young }
 import ./calendar
 import ./climate { Climate }
+import ./grid { Cell }
 import ./nest { Nest }
 import ./routes { Trails }
 import ./sand { Ground }
+
+const brood_per_bed = 2
 
 pub data World is Json {
   now: Int,
@@ -14,6 +18,9 @@ pub data World is Json {
   trails: Trails,
   climate: Climate,
   rng: Rng,
+  brood: List<Young> = [],
+  eggs_laid: Int = 0,
+  next_egg_due: Int = 0,
 }
 
 pub fn World.new(seed: Int) -> World {
@@ -22,11 +29,21 @@ pub fn World.new(seed: Int) -> World {
   World { now: calendar.arrival, ground, nest: Nest(), trails: Trails(), climate: Climate(), rng }
 }
 
+pub fn World.has_had_workers(self) -> Bool { @eggs_laid > @brood.size }
+
+// The cells of floor that have room for more brood.
+pub fn World.free_beds(self) -> List<Cell> {
+  @nest.floors(@ground).filter(cell => @brood_in(cell) < brood_per_bed)
+}
+
+pub fn World.brood_in(self, bed: Cell) -> Int { @brood.count(young => young.bed == bed) }
+
 // All that happens in a tick without any ant's help.
 pub fn World.pass_time(edit self) {
   claim identical(@ground, old @ground)
 
   @now += 1
+  for edit young in @brood { young.grow(@climate, @now) }
   if @now % (calendar.hour / 2) == 0 { @climate.seep() }
   if @now % calendar.hour == 0 {
     @climate.dry()

@@ -1,0 +1,47 @@
+// Eggs, larvae and cocoons.
+import browser
+import ../rules/brood { Young }
+import ./pen { Pen, center_of, line, noise, oval }
+
+// Brood that shares a bed is drawn in a stack.
+pub fn draw_brood(pen: Pen, brood: [Young], ticks: F64) {
+  for i, young in brood {
+    if young.is_held { continue }
+    beneath = F64(brood[..i].count(other => other.bed == young.bed and not other.is_held))
+    bed = center_of(young.bed)
+    pen.save()
+    pen.translate(bed.x + 0.3 * beneath, bed.y + 0.55 - 0.55 * beneath)
+    pen.rotate(noise(young.id, 3) - 0.5)
+    draw_young(pen, young, ticks)
+    pen.restore()
+  }
+}
+
+pub fn draw_young(pen: Pen, young: Young, ticks: F64) {
+  match young.stage {
+    :egg => {
+      oval(pen, "#cfe6f2", 0.0, 0.0, 0.36, 0.25)
+      oval(pen, "#ffffff", -0.07, -0.07, 0.2, 0.11)
+    }
+    :larva => draw_larva(pen, young, ticks)
+    :cocoon => {
+      oval(pen, "#7d6238", 0.0, 0.03, 0.78, 0.4)
+      oval(pen, "#dcc28c", 0.0, 0.0, 0.72, 0.34)
+      oval(pen, "#4b3720", 0.6, 0.0, 0.09, 0.12)
+      line(pen, "#f6e8c4", 0.08, [(-0.4, -0.14), (0.2, -0.18)])
+    }
+  }
+}
+
+// A larva is a curl of plump segments. It fattens as it grows, and wriggles when it's hungry.
+fn draw_larva(pen: Pen, larva: Young, ticks: F64) {
+  size = 0.7 + 0.45 * larva.ripeness()
+  wriggle = (if larva.is_hungry() { 0.22 } else { 0.04 }) * (ticks * 0.9 + F64(larva.id)).sin()
+  for segment in 0..5 {
+    along = F64(segment - 2) / 2.0
+    (x, y) = (0.42 * along * size, (0.08 - (0.22 + wriggle * along) * along * along) * size)
+    radius = (0.27 - 0.05 * along - 0.05 * along * along) * size
+    oval(pen, "#cdb9a2", x, y, radius + 0.04, radius + 0.04)
+    oval(pen, "#fff8e8", x, y, radius, radius)
+  }
+}

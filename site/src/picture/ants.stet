@@ -4,6 +4,7 @@ import math { pi }
 import ../rules/ant { Ant }
 import ../rules/world { World }
 import ./color { Color }
+import ./food
 import ./pen { Pen, oval }
 import ./pose { Pose }
 import ./sand_layer { sand_color }
@@ -17,10 +18,7 @@ pub fn draw_ant(pen: Pen, ant: Ant, pose: Pose, world: World, ticks: F64) {
   pen.scale(size, if pose.heading.cos() < 0.0 { -size } else { size })
   draw_limbs(pen, shell, pose.stride, (ticks * 0.7 + F64(ant.id)).sin())
   draw_trunk(pen, shell, if ant.is_queen() { 1.3 } else { 1.0 })
-  if ant.body.load is :grain(hue) {
-    oval(pen, Color(sand_color(hue)).css(), 1.12, 0.0, 0.36, 0.34)
-  }
-
+  draw_load(pen, ant)
   pen.restore()
 }
 
@@ -68,4 +66,13 @@ fn draw_trunk(pen: Pen, shell: Color, girth: F64) {
     tilt: -0.2,
   )
   oval(pen, "#1c0c06", 0.7, -0.15, 0.055, 0.055)
+}
+
+fn draw_load(pen: Pen, ant: Ant) {
+  pen.translate(1.12, 0)
+  match ant.body.load {
+    :nothing => {}
+    :grain(hue) => oval(pen, Color(sand_color(hue)).css(), 0.0, 0.0, 0.36, 0.34)
+    :crumb => food.draw_crumb(pen, 0.0, 0.0, 0.3)
+  }
 }

@@ -2,6 +2,7 @@
 import browser
 import ../rules/farm { Farm }
 import ./ants
+import ./food
 import ./pen { Pen, scene_left, scene_top, scene_width }
 import ./pose { Pose, spot_of }
 import ./room
@@ -34,6 +35,7 @@ pub fn Scene.draw(edit self, pen: Pen, farm: Farm) {
   room.draw_wall(pen, world.now)
   @sand.draw(pen, world.ground)
   room.draw_light(pen, world.climate.lamp, world.now)
+  food.draw_larder(pen, world)
   young.draw_brood(pen, world.brood, @ticks)
   for ant in farm.ants {
     ants.draw_ant(pen, ant, @poses.get(ant.id) else continue, world, @ticks)

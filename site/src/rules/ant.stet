@@ -3,6 +3,7 @@ import json { Json }
 import ./body { Body }
 import ./calendar
 import ./digging
+import ./foraging
 import ./grid { Cell }
 import ./mind { Encounter, Mind, Temperament }
 import ./sand { Hue }
@@ -61,12 +62,12 @@ pub fn Ant.take_turn(edit self, edit world: World, needs: [Encounter]) {
 
   senses.notice(edit @mind, @body.place, world, needs)
   if world.now % calendar.hour == 0 { @mind.fade() }
-  if @mind.errand is none {
-    @mind.choose_errand(@temperament(world))
-    if @mind.errand is not none { @body.stop() }
-  }
+  was_idle = @mind.errand is none
+  if was_idle { @mind.choose_errand(@temperament(world)) }
 
-  if @body.carry_on(world.ground) {
+  // She breaks off a stroll for a new errand.
+  has_new_errand = was_idle and @mind.errand is not none
+  if not has_new_errand and @body.carry_on(world.ground) {
     if not @body.route.is_empty() { world.trails.tread(@body.place) }
     return
   }
@@ -80,9 +81,10 @@ pub fn Ant.take_turn(edit self, edit world: World, needs: [Encounter]) {
 }
 
 // A job is given her body but not her mind, so it has no way to tell her of other needs.
-fn work_on(errand: Encounter, edit worker: Body, edit world: World) -> Outcome {
+pub fn work_on(errand: Encounter, edit worker: Body, edit world: World) -> Outcome {
   match errand.need.job {
     :digging => digging.take_turn(edit worker, edit world, errand)
+    :foraging => foraging.take_turn(edit worker, edit world, errand)
     else => :nothing_to_do
   }
 }

@@ -5,7 +5,7 @@ import ./routes
 import ./sand { Ground, Hue }
 import ./world { World }
 
-pub type Load = nothing | grain(Hue)
+pub type Load = nothing | grain(Hue) | crumb
 pub Load is Json
 
 pub type Body {
@@ -22,21 +22,28 @@ pub Body is Json
 
 pub fn Body.new(place: Cell) -> Body { Body { place } }
 
-pub fn Body.holds(self, hue: Hue) -> Bool { @load == :grain(hue) }
+pub fn Body.grain(self) -> Hue? {
+  if @load is :grain(hue) { hue } else { none }
+}
 
-pub fn Body.follow(edit self, take steps: List<Cell>) { @route = steps }
+pub fn Body.holds(self, hue: Hue) -> Bool { @grain() == hue }
+
+pub fn Body.follow(edit self, take steps: List<Cell>) {
+  @route = steps
+  @pause = 0
+}
 
 // Sets off for a cell. Returns false if there's no way there.
 pub fn Body.head_for(edit self, goal: Cell, world: World) -> ignorable Bool {
   claim @load == old @load
 
-  @route = routes.find(world.ground, world.trails, @place, goal) else return false
+  @follow(routes.find(world.ground, world.trails, @place, goal) else return false)
   true
 }
 
-pub fn Body.stop(edit self) {
+pub fn Body.wait(edit self, ticks: Int) {
   @route = []
-  @pause = 0
+  @pause = ticks
 }
 
 // Spends a tick on walking or waiting. Returns false if she has neither left to do.

@@ -24,19 +24,23 @@ pub fn take_turn(edit digger: Body, edit world: World, errand: Encounter) -> Out
 
   match digger.load {
     :grain(hue) => haul(edit digger, edit world, hue)
-    else => excavate(edit digger, edit world, errand)
+    :nothing => excavate(edit digger, edit world, errand)
+    else => :nothing_to_do
   }
 }
 
 fn excavate(edit digger: Body, edit world: World, errand: Encounter) -> Outcome {
-  face = nearest_face(world, digger.place, errand.place)
-    else return underway_if(errand.need == :crowding and mark_out(edit world, errand.place))
+  face = nearest_face(world, digger.place, errand.place) else {
+    if errand.need != :crowding or not mark_out(edit world, errand.place) { return :nothing_to_do }
+    digger.wait(2)
+    return :underway
+  }
 
   stance = nest.stance(world.ground, face) else return :nothing_to_do
   if digger.place != stance { return underway_if(digger.head_for(stance, world)) }
   world.nest.unmark(face)
   if world.ground.dig(face) is some(hue) { digger.load = :grain(hue) }
-  digger.pause = 2
+  digger.wait(2)
   :underway
 }
 

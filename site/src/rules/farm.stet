@@ -3,11 +3,13 @@ import json { Json }
 import ./ant { Ant, queen_id }
 import ./calendar
 import ./climate { Lamp }
-import ./grid { Cell }
+import ./grid { Cell, Column }
 import ./queen
 import ./sand { Hue }
 import ./senses
 import ./world { World }
+
+const seeds_per_pinch = 8
 
 pub type Farm {
   pub readonly world: World,
@@ -39,6 +41,16 @@ pub fn Farm.worker_count(self) -> Int { @ants.size - 1 }
 pub fn Farm.move_lamp(edit self, lamp: Lamp) { @world.climate.lamp = lamp }
 
 pub fn Farm.drip(edit self, cell: Cell) { @world.climate.drip(cell) }
+
+// Scatters a pinch of seeds around a column, and returns how many the box had room for.
+pub fn Farm.scatter_seeds(edit self, around: Column) -> Int {
+  for scattered in 0..seeds_per_pinch {
+    column = (around + @world.rng.between(-3, 3)).clamp(0, grid.width - 1)
+    if not @world.larder.add_seed(column) { return scattered }
+  }
+
+  seeds_per_pinch
+}
 
 pub fn Farm.tick(edit self) {
   @world.pass_time()

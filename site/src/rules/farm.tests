@@ -24,3 +24,13 @@ test "a colony that's never fed lives on, as the queen replaces her first worker
   run_for(edit farm, 25 * calendar.day)
   expect farm.ants.map(ant => ant.id).sorted() == [0, 6, 7, 8, 9, 10]
 }
+
+test "the box takes fifteen pinches of seeds, even at its edges or over the door, and no more" {
+  var farm = Farm(1)
+  column = each(0, 42, 83)
+  for _ in 0..15 { expect farm.scatter_seeds(column) == 8 }
+  expect farm.scatter_seeds(column) == 0
+  expect farm.world.larder.seeds.all(
+    seed => (seed.column - column).abs() <= 3 and seed.column != 42
+  )
+}

@@ -1,9 +1,13 @@
 // Small hand-made scenes that the tests of the rules share.
 import random
+import ./ant
+import ./body { Body }
 import ./farm { Farm }
 import ./grid { Cell }
+import ./mind { Encounter }
 import ./nest { Chamber, Nest }
 import ./sand { Ground }
+import ./work { Outcome }
 import ./world { World }
 
 pub fn at(x: Int, y: Int) -> Cell { grid.cell_at(x, y) else panic("that's outside the box") }
@@ -37,4 +41,15 @@ pub fn two_room_world() -> World {
   world.nest = Nest { chambers: rooms, marked: [] }
   world.ground = ground_without(block(42, 14, 42, 45) + rooms.flat_map(room => room.cells()))
   world
+}
+
+// Has one worker see an errand through, while the rest of the world stands still.
+pub fn finish_errand(edit worker: Body, edit world: World, errand: Encounter) -> Outcome {
+  for _ in 0..1000 {
+    if worker.carry_on(world.ground) { continue }
+    outcome = ant.work_on(errand, edit worker, edit world)
+    if outcome != :underway { return outcome }
+  }
+
+  :underway
 }

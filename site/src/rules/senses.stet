@@ -9,7 +9,9 @@ const cells_per_ant = 3
 
 // Everywhere that there's a need just now. No ant is ever shown this list.
 pub fn all_needs(world: World, ants: [Cell]) -> List<Encounter> {
-  found(:open_face, world.nest.faces(world.ground)) + found(:crowding, jostled(world, ants))
+  found(:open_face, world.nest.faces(world.ground))
+    + found(:crowding, jostled(world, ants))
+    + found(:loose_seed, world.larder.seeds.map(seed => world.ground.landing(seed.column)))
 }
 
 // Where there are ants in a chamber that's too full.
@@ -18,7 +20,8 @@ fn jostled(world: World, ants: [Cell]) -> List<Cell> {
   world.nest.chambers.flat_map(chamber => {
     inside = ants.filter(place => chamber.holds(place))
     brood = world.brood.count(young => chamber.holds(young.bed))
-    if cells_per_ant * inside.size + brood > chamber.size() { inside } else { [] }
+    piles = world.larder.piles.count(pile => chamber.holds(pile.place))
+    if cells_per_ant * inside.size + brood + 2 * piles > chamber.size() { inside } else { [] }
   })
 }
 

@@ -5,6 +5,7 @@ import ./brood { Young }
 import ./calendar
 import ./climate { Climate }
 import ./grid { Cell }
+import ./larder { Larder }
 import ./nest { Nest }
 import ./routes { Trails }
 import ./sand { Ground }
@@ -19,6 +20,7 @@ pub data World is Json {
   climate: Climate,
   rng: Rng,
   brood: List<Young> = [],
+  larder: Larder = Larder(),
   eggs_laid: Int = 0,
   next_egg_due: Int = 0,
 }
@@ -33,7 +35,8 @@ pub fn World.has_had_workers(self) -> Bool { @eggs_laid > @brood.size }
 
 // The cells of floor that have room for more brood.
 pub fn World.free_beds(self) -> List<Cell> {
-  @nest.floors(@ground).filter(cell => @brood_in(cell) < brood_per_bed)
+  @nest.floors(@ground)
+    .filter(cell => @brood_in(cell) < brood_per_bed and @larder.crumbs_at(cell) == 0)
 }
 
 pub fn World.brood_in(self, bed: Cell) -> Int { @brood.count(young => young.bed == bed) }

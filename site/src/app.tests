@@ -1,4 +1,4 @@
-import test_tabs { open_tab, wait }
+import test_tabs { becomes_true, open_tab, wait }
 import ./visitor { brightness_at }
 
 with test_tabs
@@ -9,5 +9,8 @@ test "the queen's shaft shows in the picture once she has dug it" {
   wait(1s)
   expect brightness_at(tab, 42.5, 17.5) > 150
   wait(60s)
-  expect brightness_at(tab, 42.5, 17.5) < 90 and brightness_at(tab, 46.5, 17.5) > 150
+  expect brightness_at(tab, 46.5, 17.5) > 150
+
+  // An ant may be passing that very spot.
+  expect becomes_true(2s, () => brightness_at(tab, 42.5, 17.5) < 90)
 }

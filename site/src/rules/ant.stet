@@ -3,6 +3,7 @@ import json { Json }
 import ./body { Body }
 import ./calendar
 import ./digging
+import ./feeding
 import ./foraging
 import ./grid { Cell }
 import ./mind { Encounter, Mind, Temperament }
@@ -85,6 +86,6 @@ pub fn work_on(errand: Encounter, edit worker: Body, edit world: World) -> Outco
   match errand.need.job {
     :digging => digging.take_turn(edit worker, edit world, errand)
     :foraging => foraging.take_turn(edit worker, edit world, errand)
-    else => :nothing_to_do
+    :nursing => feeding.take_turn(edit worker, edit world, errand)
   }
 }

@@ -30,7 +30,7 @@ pub Farm is Json
 // A box of fresh sand, with a queen standing where she will dig.
 pub fn Farm.new(seed: Int) -> Farm {
   world = World(seed)
-  queen = Ant(queen_id, world.ground.landing(grid.door_column), world.now)
+  queen = Ant(queen_id, world.queen.scent, world.now)
   Farm { poured: Hue.all.map(hue => (hue, world.ground.count(hue))), world, ants: [queen] }
 }
 

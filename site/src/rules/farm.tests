@@ -1,5 +1,5 @@
 import ./digging
-import ./fixtures { run_for }
+import ./fixtures { kept_for, run_for }
 
 fn hollow_size(farm: Farm) -> Int {
   farm.world.ground.grains[grid.surface_row * grid.width..].count(grain => grain is none)
@@ -22,7 +22,9 @@ test "the first workers find the queen's chamber crowded, and dig more room" {
 test "a colony that's never fed lives on, as the queen replaces her first workers" {
   var farm = Farm(4)
   run_for(edit farm, 25 * calendar.day)
-  expect farm.ants.map(ant => ant.id).sorted() == [0, 6, 7, 8, 9, 10]
+
+  // The sixth and seventh eggs came from the two meals that she arrived with, and are still larvae.
+  expect farm.ants.map(ant => ant.id).sorted() == [0, 8, 9, 10, 11, 12]
 }
 
 test "the box takes fifteen pinches of seeds, even at its edges or over the door, and no more" {
@@ -34,3 +36,5 @@ test "the box takes fifteen pinches of seeds, even at its edges or over the door
     seed => (seed.column - column).abs() <= 3 and seed.column != 42
   )
 }
+
+test "a colony that's fed grows" { expect kept_for(8, seed: each(1, 2)).worker_count() >= 12 }

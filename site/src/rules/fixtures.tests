@@ -2,6 +2,9 @@
 import random
 import ./ant
 import ./body { Body }
+import ./brood { Young }
+import ./calendar
+import ./climate { Climate }
 import ./farm { Farm }
 import ./grid { Cell }
 import ./mind { Encounter }
@@ -52,4 +55,24 @@ pub fn finish_errand(edit worker: Body, edit world: World, errand: Encounter) ->
   }
 
   :underway
+}
+
+// A larva that has just hatched, and is hungry.
+pub fn larva_at(id: Int, bed: Cell) -> Young {
+  var young = Young(id, bed)
+  weather = Climate()
+  while young.stage == :egg { young.grow(weather, 0) }
+  young
+}
+
+// A farm whose keeper has brought seeds every day, and water every third.
+pub fn kept_for(days: Int, seed: Int = 1) -> Farm {
+  var farm = Farm(seed)
+  for day in 0..days {
+    _ = farm.scatter_seeds(if day % 2 == 0 { 30 } else { 58 })
+    if day % 3 == 0 { farm.drip(at(46, 30)) }
+    run_for(edit farm, calendar.day)
+  }
+
+  farm
 }

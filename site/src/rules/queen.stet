@@ -1,24 +1,50 @@
 // When and where the queen lays.
+import json { Json }
 import ./brood { Young }
 import ./calendar { hour }
 import ./grid { Cell, distance }
 import ./world { World }
 
 // She raises this many workers from her own body, and replaces them, so a colony never dies out.
-pub const fewest_workers = 5
+const fewest_workers = 5
 const founders_haste = 14
+
+// What sets the queen apart from other ants. Every egg but a founder's costs her one meal.
+// Nurses find her by her `scent`, which is where she was at the end of the last tick.
+pub data Queen is Json { scent: Cell, meals: Int = 2, eggs_laid: Int = 0, next_egg_due: Int = 0 }
+
+pub fn Queen.is_hungry(self) -> Bool { @meals < 2 }
 
 // Lays an egg beside her, if one is due and there's floor for it.
 pub fn lay(edit world: World, here: Cell, workers: Int) {
   claim identical(world.ground, old world.ground)
 
-  if world.now < world.next_egg_due { return }
-  if workers + world.brood.count(young => young.is_provisioned) >= fewest_workers { return }
-  bed = emptiest_beside(here, world.nest.floors(world.ground), world) else return
-  world.eggs_laid += 1
-  world.brood.push(Young(world.eggs_laid, bed, haste: founders_haste, is_provisioned: true))
-  world.next_egg_due = world.now + hour / 2
+  world.queen.scent = here
+  if world.now < world.queen.next_egg_due { return }
+  id = world.queen.eggs_laid + 1
+  if workers + world.brood.count(young => young.is_provisioned) < fewest_workers {
+    bed = emptiest_beside(here, world.nest.floors(world.ground), world) else return
+    world.brood.push(Young(id, bed, haste: founders_haste, is_provisioned: true))
+    world.queen.next_egg_due = world.now + hour / 2
+  } else {
+    if world.queen.meals == 0 { return }
+    bed = emptiest_beside(here, world.free_beds(), world) else return
+    world.brood.push(Young(id, bed, haste: haste(workers)))
+    world.queen.meals -= 1
+    world.queen.next_egg_due = world.now + rest_after(id)
+  }
+
+  world.queen.eggs_laid = id
 }
+
+table haste(workers: Int) -> Int {
+  0..=9   => 4
+  10..=19 => 2
+  else    => 1
+}
+
+// She lays faster as she matures, so the colony goes on growing for many visits.
+fn rest_after(eggs_laid: Int) -> Int { max(7 * hour - eggs_laid / 5, 4 * hour) }
 
 fn emptiest_beside(here: Cell, beds: [Cell], world: World) -> Cell? {
   beds.filter(bed => distance(bed, here) <= 2).min_by(bed => world.brood_in(bed))

@@ -11,6 +11,8 @@ const cells_per_ant = 3
 pub fn all_needs(world: World, ants: [Cell]) -> List<Encounter> {
   found(:open_face, world.nest.faces(world.ground))
     + found(:crowding, jostled(world, ants))
+    + found(:hungry_mouth, world.hungry_mouths())
+    + found(:famine, world.starving_mouths())
     + found(:loose_seed, world.larder.seeds.map(seed => world.ground.landing(seed.column)))
 }
 

@@ -7,6 +7,7 @@ import ./climate { Climate }
 import ./grid { Cell }
 import ./larder { Larder }
 import ./nest { Nest }
+import ./queen { Queen }
 import ./routes { Trails }
 import ./sand { Ground }
 
@@ -21,17 +22,25 @@ pub data World is Json {
   rng: Rng,
   brood: List<Young> = [],
   larder: Larder = Larder(),
-  eggs_laid: Int = 0,
-  next_egg_due: Int = 0,
+  queen: Queen,
 }
 
 pub fn World.new(seed: Int) -> World {
   var rng = random.new(seed)
   ground = Ground.poured(edit rng)
-  World { now: calendar.arrival, ground, nest: Nest(), trails: Trails(), climate: Climate(), rng }
+  queen = Queen { scent: ground.landing(grid.door_column) }
+  World {
+    now: calendar.arrival,
+    ground,
+    nest: Nest(),
+    trails: Trails(),
+    climate: Climate(),
+    rng,
+    queen,
+  }
 }
 
-pub fn World.has_had_workers(self) -> Bool { @eggs_laid > @brood.size }
+pub fn World.has_had_workers(self) -> Bool { @queen.eggs_laid > @brood.size }
 
 // The cells of floor that have room for more brood.
 pub fn World.free_beds(self) -> List<Cell> {
@@ -40,6 +49,19 @@ pub fn World.free_beds(self) -> List<Cell> {
 }
 
 pub fn World.brood_in(self, bed: Cell) -> Int { @brood.count(young => young.bed == bed) }
+
+pub fn World.hungry_mouths(self) -> List<Cell> {
+  @beds_where(young => young.is_hungry()) + (if @queen.is_hungry() { [@queen.scent] } else { [] })
+}
+
+pub fn World.starving_mouths(self) -> List<Cell> {
+  @beds_where(young => young.is_starving()) + (if @queen.meals == 0 { [@queen.scent] } else { [] })
+}
+
+// Where brood that passes a test is lying. That leaves out any that's being carried.
+pub fn World.beds_where(self, passes: fn(Young) -> Bool) -> List<Cell> {
+  @brood.filter(young => not young.is_held and passes(young)).map(young => young.bed)
+}
 
 // All that happens in a tick without any ant's help.
 pub fn World.pass_time(edit self) {

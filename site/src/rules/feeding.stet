@@ -1,0 +1,51 @@
+// A nurse fetches a crumb from the granary for a hungry larva, or for the queen.
+import ./body { Body }
+import ./foraging
+import ./grid { distance }
+import ./mind { Encounter }
+import ./work { Outcome, underway_if }
+import ./world { World }
+
+pub fn take_turn(edit nurse: Body, edit world: World, errand: Encounter) -> Outcome {
+  claim identical(world.ground, old world.ground) and nurse.grain() == old nurse.grain()
+  claim world.brood.size == old world.brood.size
+  claim every i, young in world.brood { young.bed == (old world.brood)[i].bed }
+
+  match nurse.load {
+    :nothing => fetch(edit nurse, edit world)
+    :crumb => serve(edit nurse, edit world, errand)
+    else => :nothing_to_do
+  }
+}
+
+fn fetch(edit nurse: Body, edit world: World) -> Outcome {
+  if world.hungry_mouths().is_empty() { return :nothing_to_do }
+  shelf = world.larder.piles.map(pile => pile.place).min_by(place => distance(place, nurse.place))
+    else return :nothing_to_do
+  if shelf != nurse.place { return underway_if(nurse.head_for(shelf, world)) }
+  world.larder.take_crumb(shelf)
+  nurse.load = :crumb
+  nurse.wait(2)
+  :underway
+}
+
+// If another nurse has got there first, she offers the crumb to whoever is hungry nearest by.
+fn serve(edit nurse: Body, edit world: World, errand: Encounter) -> Outcome {
+  mouth = world.hungry_mouths().min_by(place => distance(place, errand.place))
+    else return underway_if(not foraging.put_away(edit nurse, edit world))
+
+  if distance(mouth, nurse.place) > 1 {
+    nurse.head_for(mouth, world)
+    return :underway
+  }
+
+  nurse.load = :nothing
+  nurse.wait(8)
+  if world.brood.find_where(young => young.bed == mouth and young.is_hungry()) is some(larva) {
+    world.brood[larva].feed()
+  } else {
+    world.queen.meals += 1
+  }
+
+  :done(:served_a_meal)
+}

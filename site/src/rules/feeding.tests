@@ -1,0 +1,29 @@
+import ./fixtures { at, finish_errand, larva_at, two_room_world }
+
+fn hungry_at(x: Int, y: Int) -> Encounter { Encounter { need: :hungry_mouth, place: at(x, y) } }
+
+test "a nurse takes one crumb from the granary to the larva that begged" {
+  var world = two_room_world(), nurse = Body(at(42, 30))
+  world.brood = [larva_at(1, at(40, 20)), larva_at(2, at(36, 45))]
+  for _ in 0..2 { world.larder.store_crumb(at(36, 20)) }
+  expect finish_errand(edit nurse, edit world, hungry_at(36, 45)) == :done(:served_a_meal)
+  expect world.brood.map(larva => larva.is_hungry()) == [true, false]
+  expect world.larder.stored() == 1 and world.queen.meals == 2
+}
+
+test "a hungry queen is fed too, but not from an empty granary" {
+  var world = two_room_world(), nurse = Body(at(42, 30))
+  world.queen.scent = at(38, 45)
+  world.queen.meals = 0
+  expect finish_errand(edit nurse, edit world, hungry_at(38, 45)) == :nothing_to_do
+  world.larder.store_crumb(at(36, 20))
+  expect finish_errand(edit nurse, edit world, hungry_at(38, 45)) == :done(:served_a_meal)
+  expect world.queen.meals == 1 and world.larder.piles.is_empty()
+}
+
+test "a crumb that nobody wants any more goes back to the granary" {
+  var world = two_room_world(), nurse = Body(at(42, 30))
+  nurse.load = :crumb
+  expect finish_errand(edit nurse, edit world, hungry_at(38, 45)) == :nothing_to_do
+  expect world.larder.stored() == 1 and nurse.load == :nothing
+}

@@ -8,6 +8,7 @@ import ./food
 import ./pen { Pen, oval }
 import ./pose { Pose }
 import ./sand_layer { sand_color }
+import ./young { draw_young }
 
 pub fn draw_ant(pen: Pen, ant: Ant, pose: Pose, world: World, ticks: F64) {
   size = if ant.is_queen() { 1.45 } else { 1.0 }
@@ -18,7 +19,7 @@ pub fn draw_ant(pen: Pen, ant: Ant, pose: Pose, world: World, ticks: F64) {
   pen.scale(size, if pose.heading.cos() < 0.0 { -size } else { size })
   draw_limbs(pen, shell, pose.stride, (ticks * 0.7 + F64(ant.id)).sin())
   draw_trunk(pen, shell, if ant.is_queen() { 1.3 } else { 1.0 })
-  draw_load(pen, ant)
+  draw_load(pen, ant, world, ticks)
   pen.restore()
 }
 
@@ -68,11 +69,16 @@ fn draw_trunk(pen: Pen, shell: Color, girth: F64) {
   oval(pen, "#1c0c06", 0.7, -0.15, 0.055, 0.055)
 }
 
-fn draw_load(pen: Pen, ant: Ant) {
+fn draw_load(pen: Pen, ant: Ant, world: World, ticks: F64) {
   pen.translate(1.12, 0)
   match ant.body.load {
     :nothing => {}
     :grain(hue) => oval(pen, Color(sand_color(hue)).css(), 0.0, 0.0, 0.36, 0.34)
     :crumb => food.draw_crumb(pen, 0.0, 0.0, 0.3)
+    :young(id) => {
+      pen.translate(0.1, -0.1)
+      pen.rotate(-1.1)
+      draw_young(pen, world.brood.first_where(young => young.id == id) else return, ticks)
+    }
   }
 }

@@ -10,6 +10,7 @@ import ./mind { Encounter, Mind, Temperament }
 import ./sand { Hue }
 import ./senses
 import ./strolling
+import ./tending
 import ./work { Outcome }
 import ./world { World }
 
@@ -61,6 +62,19 @@ pub fn Ant.take_turn(edit self, edit world: World, needs: [Encounter]) {
     }
   }
 
+  // Brood stays in its bed, or is laid where she stands because that suits it better.
+  claim world.brood.size == old world.brood.size
+  claim every i, before in old world.brood {
+    world.brood[i].bed == before.bed
+      or (world.brood[i].bed == @body.place
+        and before.prefers(@body.place, old world.climate, old world.now))
+  }
+
+  // She never goes through sand, so wherever she takes brood can be reached.
+  claim if (old world.ground).is_open(old @body.place) {
+    @body.place == old @body.place or (old world.ground).can_step(old @body.place, @body.place)
+  }
+
   senses.notice(edit @mind, @body.place, world, needs)
   if world.now % calendar.hour == 0 { @mind.fade() }
   was_idle = @mind.errand is none
@@ -83,9 +97,10 @@ pub fn Ant.take_turn(edit self, edit world: World, needs: [Encounter]) {
 
 // A job is given her body but not her mind, so it has no way to tell her of other needs.
 pub fn work_on(errand: Encounter, edit worker: Body, edit world: World) -> Outcome {
-  match errand.need.job {
-    :digging => digging.take_turn(edit worker, edit world, errand)
-    :foraging => foraging.take_turn(edit worker, edit world, errand)
-    :nursing => feeding.take_turn(edit worker, edit world, errand)
+  match errand.need {
+    :crowding | :open_face => digging.take_turn(edit worker, edit world, errand)
+    :loose_seed | :famine => foraging.take_turn(edit worker, edit world, errand)
+    :fretful_brood => tending.take_turn(edit worker, edit world, errand)
+    :hungry_mouth => feeding.take_turn(edit worker, edit world, errand)
   }
 }

@@ -5,7 +5,7 @@ import ./routes
 import ./sand { Ground, Hue }
 import ./world { World }
 
-pub type Load = nothing | grain(Hue) | crumb
+pub type Load = nothing | grain(Hue) | crumb | young(id: Int)
 pub Load is Json
 
 pub type Body {

@@ -2,6 +2,7 @@
 import ./digging
 import ./grid { Cell }
 import ./mind { Encounter, Mind, Need }
+import ./tending
 import ./world { World }
 
 // How much of a chamber an ant likes to have to herself.
@@ -12,6 +13,7 @@ pub fn all_needs(world: World, ants: [Cell]) -> List<Encounter> {
   found(:open_face, world.nest.faces(world.ground))
     + found(:crowding, jostled(world, ants))
     + found(:hungry_mouth, world.hungry_mouths())
+    + found(:fretful_brood, world.beds_where(young => tending.is_fretful(young, world)))
     + found(:famine, world.starving_mouths())
     + found(:loose_seed, world.larder.seeds.map(seed => world.ground.landing(seed.column)))
 }

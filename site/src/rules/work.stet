@@ -1,6 +1,6 @@
 // What comes of a turn that's spent on a job.
 
-pub type Deed = dug_a_grain | gathered_a_crumb | served_a_meal
+pub type Deed = dug_a_grain | gathered_a_crumb | served_a_meal | moved_brood | licked_brood
 
 pub type Outcome = underway | done(Deed) | nothing_to_do
 

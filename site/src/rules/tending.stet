@@ -1,0 +1,106 @@
+// A nurse carries fretful brood to a bed that suits it better, or licks it if there isn't one.
+import ./body { Body }
+import ./brood { Young }
+import ./calendar { hour }
+import ./grid { Cell, distance }
+import ./mind { Encounter }
+import ./routes
+import ./work { Outcome, underway_if }
+import ./world { World }
+
+// It isn't worth disturbing brood for less relief than this, unless that makes it content.
+const least_relief = 12
+
+const quiet_after_licking = 5 * hour
+
+pub fn is_fretful(young: Young, world: World) -> Bool {
+  not young.is_held
+    and world.now >= young.quiet_until
+    and young.discomfort_at(young.bed, world.climate, world.now) > 0
+}
+
+pub fn take_turn(edit nurse: Body, edit world: World, errand: Encounter) -> Outcome {
+  claim identical(world, World { ..old world, brood: world.brood })
+  claim nurse.grain() == old nurse.grain() and nurse.place == old nurse.place
+  claim world.brood.size == old world.brood.size
+  claim every i, before in old world.brood {
+    world.brood[i].bed == before.bed
+      or (world.brood[i].bed == nurse.place
+        and before.prefers(nurse.place, world.climate, world.now))
+  }
+
+  match nurse.load {
+    :nothing => attend(edit nurse, edit world, errand.place)
+    :young(id) => deliver(edit nurse, edit world, id)
+    else => :nothing_to_do
+  }
+}
+
+fn attend(edit nurse: Body, edit world: World, bed: Cell) -> Outcome {
+  // She lifts brood only where she stands, and only with an open way to somewhere better.
+  claim every i, before in old world.brood {
+    if world.brood[i].is_held and not before.is_held {
+      before.bed == nurse.place
+        and leads_somewhere_better(before, nurse.place, nurse.route, old world)
+    }
+  }
+
+  fretting = world.brood.find_where(young => young.bed == bed and is_fretful(young, world))
+    else return :nothing_to_do
+  if nurse.place != bed { return underway_if(nurse.head_for(bed, world)) }
+  route = way_to_better_bed(world.brood[fretting], bed, world) else {
+    world.brood[fretting].quiet_until = world.now + quiet_after_licking
+    nurse.wait(hour)
+    return :done(:licked_brood)
+  }
+
+  world.brood[fretting].is_held = true
+  nurse.load = :young(world.brood[fretting].id)
+  nurse.follow(route)
+  :underway
+}
+
+// While she walked, the bed may have filled up or the lamp may have moved. Then she looks for
+// another, and failing that she goes back to the old one, which has been kept free.
+fn deliver(edit nurse: Body, edit world: World, id: Int) -> Outcome {
+  held = world.brood.find_where(young => young.id == id) else panic("held brood can't emerge")
+  (here, old_bed) = (nurse.place, world.brood[held].bed)
+  has_room = here == old_bed or world.free_beds().has(here)
+  if has_room and world.brood[held].lay_down(here, world.climate, world.now) {
+    nurse.load = :nothing
+    nurse.wait(4)
+    return if here == old_bed { :nothing_to_do } else { :done(:moved_brood) }
+  }
+
+  if way_to_better_bed(world.brood[held], here, world) is some(route) {
+    nurse.follow(route)
+  } else {
+    nurse.head_for(old_bed, world)
+  }
+
+  :underway
+}
+
+fn leads_somewhere_better(young: Young, from: Cell, route: [Cell], world: World) -> Bool {
+  routes.is_walkable(world.ground, from, route)
+    and young.prefers(route.last() else from, world.climate, world.now)
+}
+
+// The way to the best free bed that she can reach, where a long walk counts a little against it.
+fn way_to_better_bed(young: Young, from: Cell, world: World) -> List<Cell>? {
+  claim if result is some(way) { leads_somewhere_better(young, from, way, world) }
+
+  beds = world.free_beds().sorted_by(bed => 2 * unease(young, bed, world) + distance(from, bed))
+  at_present = unease(young, young.bed, world)
+  for bed in beds {
+    relief = at_present - unease(young, bed, world)
+    if relief <= 0 or relief < min(least_relief, at_present) { continue }
+    if routes.find(world.ground, world.trails, from, bed) is some(route) { return route }
+  }
+
+  none
+}
+
+fn unease(young: Young, bed: Cell, world: World) -> Int {
+  young.discomfort_at(bed, world.climate, world.now)
+}

@@ -1,5 +1,6 @@
 // A digger takes a marked grain, carries it out of the nest, and adds it to the mound.
 import ./body { Body }
+import ./calendar { hour }
 import ./grid { Cell, Column, distance }
 import ./mind { Encounter }
 import ./nest
@@ -58,11 +59,16 @@ pub fn has_room_to_grow(world: World) -> Bool {
 fn mark_out(edit world: World, crowded: Cell) -> Bool {
   claim identical(world, World { ..old world, nest: world.nest, rng: world.rng })
 
-  if world.nest.marked.size > longest_backlog or not has_room_to_grow(world) { return false }
+  if world.now < world.nest.next_survey or world.nest.marked.size > longest_backlog { return false }
+  if not has_room_to_grow(world) { return false }
+  world.nest.next_survey = world.now + hour
   plan =
     survey.plan(world.ground, world.nest, world.climate, crowded, edit world.rng) else return false
   world.nest.mark(plan.cells)
   if plan.chamber is some(chamber) { world.nest.add(chamber) }
+
+  // The larger the nest, the longer the colony puts up with a crush before it digs again.
+  world.nest.next_survey += mound_size(world.ground) * hour / 7
   true
 }
 

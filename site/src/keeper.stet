@@ -1,22 +1,94 @@
-// The farm that the page is keeping, and the clock that drives it.
+// The farm that the page is keeping, the clock that drives it, and its place in the browser's
+// storage.
+import json { Json }
+import storage
+import widgets/toasts
+import ./rules/calendar
 import ./rules/farm { Farm }
 
 // At this rate, a day in the farm takes a minute.
-const ticks_per_second = 8.0
+const ticks_per_second = 8
 
-pub var farm = Farm(Random.below(1_000_000_000))
+// The farm carries on while nobody is watching, but only for so long.
+const shortest_absence = 5s
+const most_ticks_missed = 3 * calendar.day
+
+// The time that was missed is played back this fast.
+const catch_up_ticks_per_second = 600.0
+
+const time_between_saves = 10s
+
+data Visit is Json { farm: Farm, ended: Moment }
+data Shelf is Json { last_visit: Visit? = none }
+
+live shelf = storage.slot("farm", Shelf {}, on.outside_change: adopt_saved_farm())
+
+pub var farm = @shelf.value.last_visit?.farm else Farm(Random.below(1_000_000_000))
+var last_watched = @shelf.value.last_visit?.ended else Clock.now()
+var last_saved = @last_watched
+var ticks_missed = 0
 
 // The part of a tick that has passed since the last whole one.
 var spare_time = 0.0
 
-// Lets some real time pass, and returns how many ticks that's worth.
+pub live is_catching_up = @ticks_missed > 0
+
+// Lets a frame's worth of time pass, and returns how many ticks that was.
 pub fn advance(seconds: F64) -> F64 {
-  ticks = seconds * ticks_per_second
+  note_any_absence()
+  ticks = if @is_catching_up {
+    min(seconds * catch_up_ticks_per_second, F64(@ticks_missed))
+  } else {
+    seconds * F64(ticks_per_second)
+  }
+
   @spare_time += ticks
   while @spare_time >= 1.0 {
     @farm.tick()
     @spare_time -= 1.0
+    @ticks_missed = max(@ticks_missed - 1, 0)
   }
 
+  if @last_watched - @last_saved >= time_between_saves { save() }
   ticks
+}
+
+fn note_any_absence() {
+  now = Clock.now()
+  absence = now - @last_watched
+  @last_watched = now
+
+  // The device's clock may have been set back.
+  @last_saved = min(@last_saved, now)
+  if absence >= shortest_absence {
+    @ticks_missed = min(@ticks_missed + absence.ms() / 1000 * ticks_per_second, most_ticks_missed)
+  }
+}
+
+fn save() {
+  @shelf.set(Shelf { last_visit: Visit { farm: @farm, ended: @last_watched } })
+  @last_saved = @last_watched
+}
+
+// Every tab keeps the same farm, so each takes up whatever another has saved.
+fn adopt_saved_farm() {
+  visit = @shelf.value.last_visit else return
+  @farm = visit.farm
+  @last_watched = visit.ended
+  @last_saved = visit.ended
+  @ticks_missed = 0
+}
+
+// A tab that has been hidden since its last save has nothing new, and mustn't undo another's.
+task save_on_leaving {
+  loop {
+    await Window.wait_for(["visibilitychange", "pagehide"])
+    if @last_saved != @last_watched { save() }
+  }
+}
+
+task report_damage {
+  if @shelf.is_unreadable {
+    toasts.show("Your saved farm couldn't be read, so a new queen has moved in.", kind: :warning)
+  }
 }

@@ -1,5 +1,17 @@
 // What the page tests share. Positions in the picture are in cells, as they are in the rules.
-import test_tabs { BrowserTab, TestColor, css }
+import test_tabs { BrowserTab, TestColor, css, open_blank_tab, wait }
+import ./keeper
+import ./rules/farm { Farm }
+
+// Opens the page on a farm that has been saved, and lets it draw.
+pub fn open_farm(saved: Farm) -> BrowserTab {
+  tab = open_blank_tab()
+  tab.store(:local, "farm", keeper.as_saved(saved))
+  tab.visit("/")
+  tab.set_frame_rate(4)
+  wait(600ms)
+  tab
+}
 
 // The scene is 92 cells wide, and the glass begins 4 cells in and 10 cells down.
 fn pixel_of(tab: BrowserTab, x: F64, y: F64) -> (F64, F64) {

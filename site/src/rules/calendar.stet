@@ -10,6 +10,8 @@ pub fn day_number(tick: Int) -> Int { tick / day + 1 }
 
 pub fn hour_of_day(tick: Int) -> Int { tick % day / hour }
 
+pub fn date(tick: Int) -> Text { "Day {day_number(tick)}, {hour_of_day(tick).zero_pad(2)}:00" }
+
 // Runs from 0 at midnight to 100 at noon, and back.
 pub fn daylight(tick: Int) -> Int { 100 - (tick.floor_mod(day) - day / 2).abs() * 200 / day }
 

@@ -1,0 +1,42 @@
+import test_tabs { BrowserTab, css, open_blank_tab, wait }
+import time
+import ./visitor { open_farm }
+
+with test_tabs
+
+// What the browser would hold if this farm had been saved just as a test begins.
+pub fn as_saved(kept: Farm) -> Text {
+  ended = time.parse("2027-03-01T09:00:00Z") else panic("that's a moment")
+  json.encode(Shelf { last_visit: Visit { farm: kept, ended } })
+}
+
+fn clock(tab: BrowserTab) -> Text { tab.texts(css(".clock")).join("") }
+
+test "a day takes a minute, and a reload loses none of it" {
+  tab = open_farm(Farm(1))
+  wait(68s)
+  expect clock(tab) == "Day 2, 11:00"
+  tab.reload()
+  expect clock(tab) == "Day 2, 11:00"
+}
+
+test "the farm carries on while the tab is hidden, for three days at most" {
+  tab = open_farm(Farm(1))
+  tab.hide()
+  wait(1m)
+  tab.show()
+  wait(4s)
+  expect clock(tab).starts_with("Day 2,")
+  tab.hide()
+  wait(5h)
+  tab.show()
+  wait(4s)
+  expect clock(tab).starts_with("Day 5,")
+}
+
+test "a damaged save gives way to a new farm, and the page says so" {
+  tab = open_blank_tab()
+  tab.store(:local, "farm", as_saved(Farm(1)).replace(`null,"cream"`, "null,null"))
+  tab.visit("/")
+  expect tab.is_visible("Your saved farm couldn't be read, so a new queen has moved in.")
+}

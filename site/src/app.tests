@@ -4,6 +4,7 @@ import ./visitor { brightness_at }
 with test_tabs
 
 test "the queen's shaft shows in the picture once she has dug it" {
+  set_time_limit(120s)
   tab = open_tab("/")
   tab.set_frame_rate(4)
   wait(1s)

@@ -13,6 +13,7 @@ pub fn as_saved(kept: Farm) -> Text {
 fn clock(tab: BrowserTab) -> Text { tab.texts(css(".clock")).join("") }
 
 test "a day takes a minute, and a reload loses none of it" {
+  set_time_limit(120s)
   tab = open_farm(Farm(1))
   wait(68s)
   expect clock(tab) == "Day 2, 11:00"
@@ -21,6 +22,7 @@ test "a day takes a minute, and a reload loses none of it" {
 }
 
 test "the farm carries on while the tab is hidden, for three days at most" {
+  set_time_limit(120s)
   tab = open_farm(Farm(1))
   tab.hide()
   wait(1m)

@@ -10,8 +10,10 @@ import ./pose { Pose }
 import ./sand_layer { sand_color }
 import ./young { draw_young }
 
+const outline = "#241008"
+
 pub fn draw_ant(pen: Pen, ant: Ant, pose: Pose, world: World, ticks: F64) {
-  size = if ant.is_queen() { 1.45 } else { 1.0 }
+  size = if ant.is_queen() { 1.6 } else { 1.0 }
   shell = shell_color(ant, world.now)
   pen.save()
   pen.translate(pose.x, pose.y - 0.5 * (size - 1.0))
@@ -54,7 +56,9 @@ fn draw_limbs(pen: Pen, shell: Color, stride: F64, twitch: F64) {
 
 fn draw_trunk(pen: Pen, shell: Color, girth: F64) {
   (coat, rear) = (shell.css(), -0.2 - 0.44 * girth)
-  oval(pen, shell.brightened(0.78).css(), rear, -0.04, 0.46 * girth, 0.3 * girth, tilt: -0.2)
+  oval(pen, outline, rear, -0.04, 0.46 * girth + 0.06, 0.3 * girth + 0.06, tilt: -0.2)
+  oval(pen, outline, 0.64, -0.1, 0.33, 0.27, tilt: 0.4)
+  oval(pen, shell.brightened(0.85).css(), rear, -0.04, 0.46 * girth, 0.3 * girth, tilt: -0.2)
   oval(pen, coat, 0.09, -0.07, 0.36, 0.16, tilt: -0.2)
   oval(pen, coat, 0.64, -0.1, 0.27, 0.21, tilt: 0.4)
   oval(
@@ -66,7 +70,7 @@ fn draw_trunk(pen: Pen, shell: Color, girth: F64) {
     0.055,
     tilt: -0.2,
   )
-  oval(pen, "#1c0c06", 0.7, -0.15, 0.055, 0.055)
+  oval(pen, outline, 0.7, -0.15, 0.055, 0.055)
 }
 
 fn draw_load(pen: Pen, ant: Ant, world: World, ticks: F64) {

@@ -40,11 +40,11 @@ fn SandLayer.catch_up(edit self, ground: Ground) {
     if @painted.is_empty() or @painted[cell] != ground.grains[cell] { changed.push(cell) }
   }
 
-  if changed.size * 9 > grid.cell_count {
+  if changed.size * 15 > grid.cell_count {
     @paint(ground, 0, 0, grid.width, grid.height)
   } else {
     for cell in changed {
-      @paint(ground, grid.column(cell) - 1, grid.row(cell) - 1, 3, 3)
+      @paint(ground, grid.column(cell) - 2, grid.row(cell) - 1, 5, 3)
     }
   }
 
@@ -72,7 +72,7 @@ fn speck(ground: Ground, across: Int, down: Int) -> Color {
   if hollow > edge { return shadow(hollow, y) }
 
   // A speck may take a neighbor's color, so that layers mingle where they meet.
-  (stray_x, stray_y) = (scatter(across, down + 1000), scatter(across + 3000, down))
+  (stray_x, stray_y) = (2.0 * scatter(across, down + 1000), scatter(across + 3000, down))
   hue = ground.grains[cell_under(x + stray_x, y + stray_y)] else own
   sparkle = 1.0 + 0.17 * scatter(across + 6000, down)
   Color(sand_color(hue)).brightened(sparkle - 0.4 * max(hollow, 0.0))

@@ -68,7 +68,7 @@ fn mark_out(edit world: World, crowded: Cell) -> Bool {
   if plan.chamber is some(chamber) { world.nest.add(chamber) }
 
   // The larger the nest, the longer the colony puts up with a crush before it digs again.
-  world.nest.next_survey += mound_size(world.ground) * hour / 7
+  world.nest.next_survey += mound_size(world.ground) * hour / 11
   true
 }
 

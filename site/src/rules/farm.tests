@@ -32,9 +32,14 @@ test "the box takes fifteen pinches of seeds, even at its edges or over the door
   column = each(0, 42, 83)
   for _ in 0..15 { expect farm.scatter_seeds(column) == 8 }
   expect farm.scatter_seeds(column) == 0
-  expect farm.world.larder.seeds.all(
-    seed => (seed.column - column).abs() <= 3 and seed.column != 42
-  )
+  expect farm.world.larder.seeds.all(seed => seed.column != 42)
+}
+
+test "a pinch of seeds lands near where it's dropped" {
+  var farm = Farm(1)
+  column = each(0, 42, 83)
+  expect farm.scatter_seeds(column) == 8
+  expect farm.world.larder.seeds.all(seed => (seed.column - column).abs() <= 7)
 }
 
 test "a colony that's fed grows" { expect kept_for(8, seed: each(1, 2)).worker_count() >= 12 }

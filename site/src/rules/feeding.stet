@@ -1,10 +1,11 @@
 // A nurse fetches a crumb from the granary for a hungry larva, or for the queen.
 import ./body { Body }
+import ./calendar { hour }
 import ./foraging
-import ./grid { distance }
+import ./grid { Cell, distance }
 import ./mind { Encounter }
 import ./work { Outcome, underway_if }
-import ./world { World }
+import ./world { Promise, World }
 
 pub fn take_turn(edit nurse: Body, edit world: World, errand: Encounter) -> Outcome {
   claim identical(world.ground, old world.ground) and nurse.grain() == old nurse.grain()
@@ -12,17 +13,22 @@ pub fn take_turn(edit nurse: Body, edit world: World, errand: Encounter) -> Outc
   claim every i, young in world.brood { young.bed == (old world.brood)[i].bed }
 
   match nurse.load {
-    :nothing => fetch(edit nurse, edit world)
+    :nothing => fetch(edit nurse, edit world, errand.place)
     :crumb => serve(edit nurse, edit world, errand)
     else => :nothing_to_do
   }
 }
 
-fn fetch(edit nurse: Body, edit world: World) -> Outcome {
+fn fetch(edit nurse: Body, edit world: World, mouth: Cell) -> Outcome {
   if world.hungry_mouths().is_empty() { return :nothing_to_do }
   shelf = world.larder.piles.map(pile => pile.place).min_by(place => distance(place, nurse.place))
     else return :nothing_to_do
-  if shelf != nurse.place { return underway_if(nurse.head_for(shelf, world)) }
+  if shelf != nurse.place {
+    if world.promises.any(promise => promise.mouth == mouth) { return :nothing_to_do }
+    world.promises.push(Promise { mouth, until: world.now + 2 * hour })
+    return underway_if(nurse.head_for(shelf, world))
+  }
+
   world.larder.take_crumb(shelf)
   nurse.load = :crumb
   nurse.wait(2)

@@ -27,3 +27,11 @@ test "a crumb that nobody wants any more goes back to the granary" {
   expect finish_errand(edit nurse, edit world, hungry_at(38, 45)) == :nothing_to_do
   expect world.larder.stored() == 1 and nurse.load == :nothing
 }
+
+test "of two nurses who hear one larva beg, only one goes for food" {
+  var world = two_room_world(), first = Body(at(37, 45)), second = Body(at(38, 45))
+  world.brood = [larva_at(1, at(36, 45))]
+  world.larder.store_crumb(at(36, 20))
+  expect take_turn(edit first, edit world, hungry_at(36, 45)) == :underway
+  expect take_turn(edit second, edit world, hungry_at(36, 45)) == :nothing_to_do
+}

@@ -27,9 +27,17 @@ pub fn Larder.crumbs_at(self, place: Cell) -> Int {
 pub fn Larder.add_seed(edit self, column: Column) -> Bool {
   if @stored() + @seeds.sum(seed => seed.crumbs) >= most_crumbs { return false }
 
-  // A seed is too big for the door, and rolls off to one side.
-  @seeds.push(Seed { column: if column == grid.door_column { column + 1 } else { column } })
+  @seeds.push(Seed { column: @resting_column(column) })
   true
+}
+
+// A seed rolls off a heap of others, and away from the door, which is too small for it.
+fn Larder.resting_column(self, dropped: Column) -> Column {
+  List
+      .filled_by(grid.width, x => x)
+      .filter(x => x != grid.door_column)
+      .min_by(x => (x - dropped).abs() + 6 * @seeds.count(seed => seed.column == x))
+    else panic("the box is wider than its door")
 }
 
 pub fn Larder.bite_seed(edit self, column: Column) {

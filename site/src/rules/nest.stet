@@ -7,13 +7,14 @@ import ./sand { Ground }
 pub const widest_reach = 6
 pub type Reach = Int where 2 <= it <= widest_reach
 
-// A chamber has a flat floor and a domed roof. `middle` is the middle of the floor.
+// A chamber has a flat floor and a lumpy dome for a roof. `middle` is the middle of the floor.
 pub data Chamber is Json { middle: Cell, reach: Reach }
 
 fn Chamber.height_at(self, offset: Int) -> Int {
   if offset.abs() > @reach { return 0 }
-  across = F64(offset) / (F64(@reach) + 0.5)
-  (F64(2 + @reach / 3) * (1.0 - across * across).sqrt()).round().to_int_clamped(1, 4)
+  across = F64(offset) / (F64(@reach) + 1.0)
+  lump = 0.15 * F64(@reach - 2) * (1.0 + (F64(@middle) + 0.8 * F64(offset)).sin())
+  (F64(2 + @reach / 3) * (1.0 - across * across).sqrt() + lump).round().to_int_clamped(1, 4)
 }
 
 pub fn Chamber.holds(self, cell: Cell) -> Bool {

@@ -13,6 +13,9 @@ import ./sand { Ground }
 
 const brood_per_bed = 2
 
+// A nurse who goes to fetch food leaves her scent on the hungry, so that others needn't go too.
+pub data Promise is Json { mouth: Cell, until: Int }
+
 pub data World is Json {
   now: Int,
   ground: Ground,
@@ -23,6 +26,7 @@ pub data World is Json {
   brood: List<Young> = [],
   larder: Larder = Larder(),
   queen: Queen,
+  promises: List<Promise> = [],
 }
 
 pub fn World.new(seed: Int) -> World {
@@ -68,6 +72,7 @@ pub fn World.pass_time(edit self) {
   claim identical(@ground, old @ground)
 
   @now += 1
+  @promises.retain(promise => promise.until > @now)
   for edit young in @brood { young.grow(@climate, @now) }
   if @now % (calendar.hour / 2) == 0 { @climate.seep() }
   if @now % calendar.hour == 0 {

@@ -78,8 +78,8 @@ pub fn Ant.take_turn(edit self, edit world: World, needs: [Encounter]) {
   senses.notice(edit @mind, @body.place, world, needs)
   if world.now % calendar.hour == 0 { @mind.fade() }
 
-  // Now and then she stops to feel about, which keeps a file of ants from marching as one.
-  if world.rng.below(8) == 0 { return }
+  // Now and then a worker stops to feel about, which keeps a file of ants from marching as one.
+  if not @is_queen() and world.rng.below(8) == 0 { return }
   was_idle = @mind.errand is none
   if was_idle { @mind.choose_errand(@temperament(world)) }
 

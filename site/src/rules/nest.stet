@@ -7,6 +7,8 @@ import ./sand { Ground }
 pub const widest_reach = 6
 pub type Reach = Int where 2 <= it <= widest_reach
 
+const tallest = 4
+
 // A chamber has a flat floor and a lumpy dome for a roof. `middle` is the middle of the floor.
 pub data Chamber is Json { middle: Cell, reach: Reach }
 
@@ -14,12 +16,12 @@ fn Chamber.height_at(self, offset: Int) -> Int {
   if offset.abs() > @reach { return 0 }
   across = F64(offset) / (F64(@reach) + 1.0)
   lump = 0.15 * F64(@reach - 2) * (1.0 + (F64(@middle) + 0.8 * F64(offset)).sin())
-  (F64(2 + @reach / 3) * (1.0 - across * across).sqrt() + lump).round().to_int_clamped(1, 4)
+  (F64(2 + @reach / 3) * (1.0 - across * across).sqrt() + lump).round().to_int_clamped(1, tallest)
 }
 
 pub fn Chamber.holds(self, cell: Cell) -> Bool {
   up = grid.row(@middle) - grid.row(cell)
-  0 <= up < @height_at(grid.column(cell) - grid.column(@middle))
+  0 <= up < tallest and up < @height_at(grid.column(cell) - grid.column(@middle))
 }
 
 pub fn Chamber.cells(self) -> List<Cell> {

@@ -11,12 +11,14 @@ import ./world { World }
 // It isn't worth disturbing brood for less relief than this, unless that makes it content.
 const least_relief = 12
 
-const quiet_after_licking = 5 * hour
+const quiet_after_licking = 3 * hour
+
+// Even contented brood wants licking in the end, but it waits this much longer.
+const contented_patience = 3 * hour
 
 pub fn is_fretful(young: Young, world: World) -> Bool {
-  not young.is_held
-    and world.now >= young.quiet_until
-    and young.discomfort_at(young.bed, world.climate, world.now) > 0
+  patience = if unease(young, young.bed, world) == 0 { contented_patience } else { 0 }
+  not young.is_held and world.now >= young.quiet_until + patience
 }
 
 pub fn take_turn(edit nurse: Body, edit world: World, errand: Encounter) -> Outcome {
@@ -50,7 +52,7 @@ fn attend(edit nurse: Body, edit world: World, bed: Cell) -> Outcome {
   if nurse.place != bed { return underway_if(nurse.head_for(bed, world)) }
   route = way_to_better_bed(world.brood[fretting], bed, world) else {
     world.brood[fretting].quiet_until = world.now + quiet_after_licking
-    nurse.wait(hour)
+    nurse.wait(2 * hour)
     return :done(:licked_brood)
   }
 

@@ -2,6 +2,84 @@
 
 @palette { color: #f0b067; gray: warm }
 
-main { max-width: 56rem; margin: auto; padding: 1rem; }
+:root {
+  --font-heading: "Iowan Old Style", "Palatino Linotype", Palatino, Georgia, serif;
+  --nursing: #f29bb5;
+  --digging: #6fc7c9;
+  --foraging: #f2cd55;
+  --idle: #6e655e;
+}
 
-.glass canvas { display: block; width: 100%; aspect-ratio: 92 / 69; border-radius: 14px; }
+body { background: #16120f; }
+
+/* The picture is as large as it can be with its tools still in the window. */
+main {
+  display: grid;
+  grid-template-columns: minmax(0, max(34rem, (100dvh - 10rem) * 4 / 3)) 21.5rem;
+  gap: 0.6rem 1.5rem;
+  justify-content: center;
+  padding: 0.75rem 1.25rem;
+  font-variant-numeric: tabular-nums;
+}
+
+main > header { grid-column: 1 / -1; display: flex; flex-wrap: wrap; align-items: center; gap: 0.5rem 1rem; }
+h1 { margin: 0 auto 0 0; font-size: 1.75rem; font-weight: 500; color: #f5e3bd; }
+h2 { margin: 0; font-size: 1.2rem; font-weight: 500; color: #f5e3bd; }
+.clock { display: flex; align-items: center; gap: 0.4rem; margin: 0; white-space: nowrap; }
+
+/* The picture. */
+.stage { display: grid; gap: 0.6rem; align-content: start; min-width: 0; }
+.glass { position: relative; }
+.glass canvas { display: block; width: 100%; aspect-ratio: 92 / 69; border-radius: 14px; background: #1b1830; }
+
+/* The panels beside it. */
+aside { display: grid; gap: 1rem; align-content: start; font-size: 0.875rem; }
+aside section { display: grid; gap: 0.45rem; }
+aside :is(ul, ol, dl, p) { margin: 0; padding: 0; list-style: none; }
+aside small { display: block; color: var(--muted-foreground); font-size: 0.75rem; }
+
+aside .advice {
+  display: flex;
+  align-items: center;
+  min-height: 5.2rem;
+  padding: 0.5rem 0.9rem;
+  border-radius: 14px;
+  background: #f0dcae;
+  color: #3a2616;
+  font: 1.02rem/1.3 var(--font-heading);
+}
+
+.job-nursing { --swatch: var(--nursing); }
+.job-digging { --swatch: var(--digging); }
+.job-foraging { --swatch: var(--foraging); }
+.job-idle { --swatch: var(--idle); }
+
+.ribbon { display: flex; height: 0.6rem; overflow: hidden; border-radius: 1rem; background: #2b2420; }
+.ribbon span { background: var(--swatch); transition: flex-grow 0.5s; }
+
+.legend li { display: flex; align-items: center; gap: 0.4rem; }
+.legend li::before { content: ""; flex: none; width: 0.6rem; height: 0.6rem; border-radius: 50%; background: var(--swatch); }
+.workers .legend { display: grid; grid-template-columns: 1fr 1fr; gap: 0.1rem 1.75rem; }
+.workers .legend b { margin-left: auto; }
+
+.brood ul { display: grid; gap: 0.3rem; }
+.brood li { display: grid; grid-template-columns: 1.5rem 1fr auto; align-items: center; gap: 0.5rem; line-height: 1.25; }
+.brood li::before { content: ""; justify-self: center; border-radius: 50%; rotate: -20deg; }
+.stage-egg::before { width: 0.75rem; height: 0.5rem; background: #e3f1f8; }
+.stage-larva::before { width: 1.15rem; height: 0.9rem; border-bottom: 0.55rem solid #fff8e8; }
+.stage-cocoon::before { width: 1.45rem; height: 0.7rem; background: #dcc28c; }
+
+.mood { padding: 0.1rem 0.5rem; border-radius: 1rem; background: #2b2420; font-size: 0.75rem; white-space: nowrap; }
+.mood-content { color: #9bdcae; }
+.mood-cold, .mood-wet { color: #9cc8ff; }
+.mood-hot { color: #ff9f8a; }
+.mood-dry { color: #f0c987; }
+
+.figures { display: grid; grid-template-columns: repeat(3, 1fr); gap: 0.45rem; line-height: 1.25; }
+.figures div { display: flex; flex-direction: column-reverse; justify-content: start; }
+.figures dt { color: var(--muted-foreground); font-size: 0.75rem; font-weight: 400; }
+.figures dd { margin: 0; font-size: 1.1rem; font-weight: 600; }
+
+@media (max-width: 56rem) {
+  main { grid-template-columns: minmax(0, 44rem); padding: 0.6rem; }
+}

@@ -1,15 +1,60 @@
 // An ant farm to keep. The rules are in rules/, the drawing is in picture/, and the page is here.
+import icons { Icon }
 import widgets/toasts
+import ./colony_panel { ColonyPanel }
 import ./glass { Glass }
-import ./keeper
+import ./keeper { Speed }
 import ./rules/calendar
+import ./rules/census
+import ./words
 
 view Page() {
   <main class="dark">
     <header>
-      <h1>"Ants Between Glass"</h1><p class="clock">{calendar.date(keeper.farm.world.now)}</p>
+      <h1>"Ants Between Glass"</h1>
+      <Timepiece/>
     </header>
-    <Glass/>
+    <div class="stage">
+      <Glass/>
+    </div>
+    <aside>
+      <Advice/>
+      <ColonyPanel/>
+    </aside>
     <toasts.ToastList/>
   </main>
+}
+
+view Timepiece() {
+  live now = keeper.farm.world.now
+
+  <p class="clock">
+    <Icon name={if calendar.daylight(@now) >= 50 { icons.sun } else { icons.moon }}/>
+    {calendar.date(@now)}
+  </p>
+  <div class="segmented" role="group" aria-label="Speed">
+    for speed in Speed.all {
+      <button
+        aria-label={speed.label}
+        aria-pressed={keeper.speed == speed}
+        on.click={keeper.set_speed(speed)}
+      >
+        if speed == :paused { <Icon name={icons.pause}/> } else { {speed.label} }
+      </button>
+    }
+  </div>
+}
+
+view Advice() {
+  var situation = census.situation(keeper.farm)
+
+  // The farm can change many times a second, and the advice has to stay long enough to be read.
+  task reconsider {
+    loop {
+      await sleep(3s)
+      @situation = census.situation(keeper.farm)
+    }
+  }
+
+  <p class="advice">{words.advice(@situation)}</p>
 }

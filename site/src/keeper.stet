@@ -14,16 +14,26 @@ const shortest_absence = 5s
 const most_ticks_missed = 3 * calendar.day
 
 // The time that was missed is played back this fast.
-const catch_up_ticks_per_second = 600.0
+const catch_up_ticks_per_second = 400.0
 
 const time_between_saves = 10s
 
-data Visit is Json { farm: Farm, ended: Moment }
+pub table Speed | label: Str | factor: Int {
+  paused        | "Pause"    | 0
+  normal        | "1×"       | 1
+  brisk         | "3×"       | 3
+  racing        | "10×"      | 10
+}
+
+pub Speed is Json
+
+data Visit is Json { farm: Farm, speed: Speed, ended: Moment }
 data Shelf is Json { last_visit: Visit? = none }
 
 live shelf = storage.slot("farm", Shelf {}, on.outside_change: adopt_saved_farm())
 
 pub var farm = @shelf.value.last_visit?.farm else Farm(Random.below(1_000_000_000))
+pub var speed = @shelf.value.last_visit?.speed else Speed.normal
 var last_watched = @shelf.value.last_visit?.ended else Clock.now()
 var last_saved = @last_watched
 var ticks_missed = 0
@@ -33,13 +43,19 @@ var spare_time = 0.0
 
 pub live is_catching_up = @ticks_missed > 0
 
+pub fn set_speed(chosen: Speed) {
+  @speed = chosen
+  if chosen == :paused { @ticks_missed = 0 }
+  save()
+}
+
 // Lets a frame's worth of time pass, and returns how many ticks that was.
 pub fn advance(seconds: F64) -> F64 {
   note_any_absence()
   ticks = if @is_catching_up {
     min(seconds * catch_up_ticks_per_second, F64(@ticks_missed))
   } else {
-    seconds * F64(ticks_per_second)
+    seconds * F64(ticks_per_second * @speed.factor)
   }
 
   @spare_time += ticks
@@ -60,13 +76,13 @@ fn note_any_absence() {
 
   // The device's clock may have been set back.
   @last_saved = min(@last_saved, now)
-  if absence >= shortest_absence {
+  if absence >= shortest_absence and @speed != :paused {
     @ticks_missed = min(@ticks_missed + absence.ms() / 1000 * ticks_per_second, most_ticks_missed)
   }
 }
 
 fn save() {
-  @shelf.set(Shelf { last_visit: Visit { farm: @farm, ended: @last_watched } })
+  @shelf.set(Shelf { last_visit: Visit { farm: @farm, speed: @speed, ended: @last_watched } })
   @last_saved = @last_watched
 }
 
@@ -74,6 +90,7 @@ fn save() {
 fn adopt_saved_farm() {
   visit = @shelf.value.last_visit else return
   @farm = visit.farm
+  @speed = visit.speed
   @last_watched = visit.ended
   @last_saved = visit.ended
   @ticks_missed = 0

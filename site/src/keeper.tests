@@ -5,16 +5,16 @@ import ./visitor { open_farm }
 with test_tabs
 
 // What the browser would hold if this farm had been saved just as a test begins.
-pub fn as_saved(kept: Farm) -> Text {
+pub fn as_saved(kept: Farm, pace: Speed) -> Text {
   ended = time.parse("2027-03-01T09:00:00Z") else panic("that's a moment")
-  json.encode(Shelf { last_visit: Visit { farm: kept, ended } })
+  json.encode(Shelf { last_visit: Visit { farm: kept, speed: pace, ended } })
 }
 
 fn clock(tab: BrowserTab) -> Text { tab.texts(css(".clock")).join("") }
 
 test "a day takes a minute, and a reload loses none of it" {
   set_time_limit(120s)
-  tab = open_farm(Farm(1))
+  tab = open_farm(Farm(1), speed: :normal)
   wait(68s)
   expect clock(tab) == "Day 2, 11:00"
   tab.reload()
@@ -23,22 +23,37 @@ test "a day takes a minute, and a reload loses none of it" {
 
 test "the farm carries on while the tab is hidden, for three days at most" {
   set_time_limit(120s)
-  tab = open_farm(Farm(1))
+  tab = open_farm(Farm(1), speed: :normal)
   tab.hide()
   wait(1m)
   tab.show()
-  wait(4s)
+  wait(5s)
   expect clock(tab).starts_with("Day 2,")
   tab.hide()
   wait(5h)
   tab.show()
-  wait(4s)
+  wait(5s)
   expect clock(tab).starts_with("Day 5,")
 }
 
 test "a damaged save gives way to a new farm, and the page says so" {
   tab = open_blank_tab()
-  tab.store(:local, "farm", as_saved(Farm(1)).replace(`null,"cream"`, "null,null"))
+  tab.store(:local, "farm", as_saved(Farm(1), :normal).replace(`null,"cream"`, "null,null"))
   tab.visit("/")
   expect tab.is_visible("Your saved farm couldn't be read, so a new queen has moved in.")
+}
+
+test "a paused farm waits, even between visits, and at 10× a day takes six seconds" {
+  tab = open_farm(Farm(1))
+  tab.hide()
+  wait(5h)
+  tab.show()
+  tab.reload()
+  wait(1s)
+  expect clock(tab) == "Day 1, 08:00"
+  tab.click("10×")
+  wait(6s)
+  tab.click("Pause")
+  wait(3s)
+  expect clock(tab) == "Day 2, 08:00"
 }

@@ -1,12 +1,12 @@
 // What the page tests share. Positions in the picture are in cells, as they are in the rules.
 import test_tabs { BrowserTab, TestColor, css, open_blank_tab, wait }
-import ./keeper
+import ./keeper { Speed }
 import ./rules/farm { Farm }
 
 // Opens the page on a farm that has been saved, and lets it draw.
-pub fn open_farm(saved: Farm) -> BrowserTab {
+pub fn open_farm(saved: Farm, speed: Speed = :paused) -> BrowserTab {
   tab = open_blank_tab()
-  tab.store(:local, "farm", keeper.as_saved(saved))
+  tab.store(:local, "farm", keeper.as_saved(saved, speed))
   tab.visit("/")
   tab.set_frame_rate(4)
   wait(600ms)

@@ -28,10 +28,16 @@ pub type Farm {
 pub Farm is Json
 
 // A box of fresh sand, with a queen standing where she will dig.
-pub fn Farm.new(seed: Int) -> Farm {
-  world = World(seed)
-  queen = Ant(queen_id, world.queen.scent, world.now)
-  Farm { poured: Hue.all.map(hue => (hue, world.ground.count(hue))), world, ants: [queen] }
+pub fn Farm.new(seed: Int) -> Farm { Farm.of(World(seed), []) }
+
+// Puts a queen and these workers in a world, and takes stock of its sand.
+pub fn Farm.of(take world: World, workers: [Ant]) -> Farm {
+  claim every hue: Hue { result.poured.any(stock => stock.0 == hue) }
+
+  ants = [Ant(queen_id, world.queen.scent, world.now)] + workers
+  poured =
+    Hue.all.map(hue => (hue, world.ground.count(hue) + ants.count(ant => ant.body.holds(hue))))
+  Farm { world, ants, poured }
 }
 
 pub fn Farm.queen(self) -> read Ant { @ants[0] }

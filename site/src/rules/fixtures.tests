@@ -1,13 +1,13 @@
 // Small hand-made scenes that the tests of the rules share.
 import random
-import ./ant
+import ./ant { Ant }
 import ./body { Body }
 import ./brood { Young }
 import ./calendar
 import ./climate { Climate }
 import ./farm { Farm }
 import ./grid { Cell }
-import ./mind { Encounter }
+import ./mind { Encounter, Need }
 import ./nest { Chamber, Nest }
 import ./sand { Ground }
 import ./work { Outcome }
@@ -75,4 +75,12 @@ pub fn kept_for(days: Int, seed: Int = 1) -> Farm {
   }
 
   farm
+}
+
+// A worker in the shaft of `two_room_world` who has taken up a need.
+pub fn worker_on(id: Int, need: Need) -> Ant {
+  var worker = Ant(id, at(42, 30), 0)
+  for _ in 0..80 { worker.mind.meet(Encounter { need, place: at(42, 31) }) }
+  worker.mind.choose_errand(:grown)
+  worker
 }

@@ -1,0 +1,73 @@
+// The figures for the whole colony.
+import ./keeper
+import ./rules/brood { Stage }
+import ./rules/census
+import ./rules/mind { Job }
+import ./words
+
+const duties: List<Job?> = [Job.nursing, Job.digging, Job.foraging, none]
+
+pub view ColonyPanel() {
+  <Workers/>
+  <Brood/>
+  <Nest/>
+}
+
+view Workers() {
+  <section class="workers">
+    <h2>{keeper.farm.worker_count().with_noun("worker", "workers")}</h2>
+    <div class="ribbon" aria-hidden="true">
+      for i, job in duties key i {
+        <span
+          class="job-{job?.name else "idle"}"
+          style.flex-grow={census.workers_doing(keeper.farm, job)}
+        ></span>
+      }
+    </div>
+    <ul class="legend">
+      for i, job in duties key i {
+        <li class="job-{job?.name else "idle"}">
+          "{words.job_label(job)} " <b>"{census.workers_doing(keeper.farm, job)}"</b>
+        </li>
+      }
+    </ul>
+  </section>
+}
+
+view Brood() {
+  <section class="brood">
+    <h2>"Brood"</h2>
+    <ul>
+      for stage in Stage.all {
+        report = census.brood_report(keeper.farm, stage)
+        <li class="stage-{stage.name}">
+          <div>
+            <b>{report.count.with_noun(stage.name, words.plural(stage))}</b>
+            <small>"best at {words.liking(stage)}"</small>
+          </div>
+          if report.count > 0 {
+            <span class="mood mood-{report.commonest?.name else "content"}">
+              {words.mood(report)}
+            </span>
+          }
+        </li>
+      }
+    </ul>
+  </section>
+}
+
+view Nest() {
+  live sand = census.sand_report(keeper.farm)
+
+  <section class="nest">
+    <h2>"Nest"</h2>
+    <dl class="figures">
+      <div><dt>"Chambers"</dt><dd>"{census.chamber_count(keeper.farm)}"</dd></div>
+      <div><dt>"Seeds outside"</dt><dd>"{keeper.farm.world.larder.seeds.size}"</dd></div>
+      <div><dt>"Crumbs stored"</dt><dd>"{keeper.farm.world.larder.stored()}"</dd></div>
+      <div><dt>"Grains dug"</dt><dd>"{@sand.dug}"</dd></div>
+      <div><dt>"On the mound"</dt><dd>"{@sand.on_mound}"</dd></div>
+      <div><dt>"Being carried"</dt><dd>"{@sand.carried}"</dd></div>
+    </dl>
+  </section>
+}

@@ -1,0 +1,48 @@
+import test_tabs { css, wait }
+import ./rules/ant { Ant }
+import ./rules/brood { Young }
+import ./rules/farm { Farm }
+import ./rules/fixtures { at, larva_at, two_room_world, worker_on }
+import ./visitor { open_farm }
+
+with test_tabs
+
+test "a new farm has nothing to count" {
+  tab = open_farm(Farm(1))
+  expect tab.texts(css(".workers h2")) == ["0 workers"] and tab.count(css(".mood")) == 0
+  expect tab.texts(css(".nest dd")) == ["0", "0", "0", "0", "0", "0"]
+  expect tab.has_text(css(".advice"), "Your queen is digging")
+}
+
+test "workers are counted by their jobs, and the queen isn't one" {
+  workers = [
+    worker_on(1, :hungry_mouth), worker_on(2, :fretful_brood), worker_on(3, :hungry_mouth),
+    worker_on(4, :famine), worker_on(5, :loose_seed), Ant(6, at(42, 30), 0),
+  ]
+  tab = open_farm(Farm.of(two_room_world(), workers))
+  expect tab.texts(css(".workers h2")) == ["6 workers"]
+  expect tab.texts(css(".workers li")) == ["Nursing 3", "Digging 0", "Foraging 2", "Off duty 1"]
+}
+
+test "the brood's moods and the advice follow from where it lies" {
+  var world = two_room_world()
+  world.queen.eggs_laid = 9
+  world.climate.lamp.lowering = 9
+  world.brood = [Young(1, at(38, 20)), larva_at(2, at(38, 20)), larva_at(3, at(38, 45))]
+  for _ in 0..5 { world.larder.store_crumb(at(35, 45)) }
+  expect world.larder.add_seed(9)
+
+  // The upper room is at 43°C, and the lower at 25.4°C.
+  tab = open_farm(Farm.of(world, []))
+  expect tab.texts(css(".brood b")) == ["1 egg", "2 larvae", "0 cocoons"]
+  expect tab.texts(css(".stage-egg .mood")) == ["too hot"]
+  expect tab.texts(css(".nest dd"))[..3] == ["2", "1", "5"]
+  expect tab.is_visible("The eggs are too hot. Raise the lamp, or slide it away from them.")
+}
+
+test "the grains that have been dug are on the mound or being carried" {
+  var farm = Farm(1)
+  while farm.world.ground.grains[at(42, 16)] is not none { farm.tick() }
+  tab = open_farm(farm)
+  expect tab.texts(css(".nest dd"))[3..] == ["3", "2", "1"]
+}

@@ -1,0 +1,66 @@
+// The figures that the page shows about a farm.
+import ./brood { Complaint, Stage }
+import ./digging
+import ./farm { Farm }
+import ./grid
+import ./mind { Job }
+
+pub fn workers_doing(farm: Farm, job: Job?) -> Int {
+  farm.ants.count(ant => not ant.is_queen() and ant.mind.job() == job)
+}
+
+// `commonest` is the complaint that most of the uneasy ones have.
+pub data BroodReport { count: Int, content: Int, commonest: Complaint? }
+
+pub fn brood_report(farm: Farm, stage: Stage) -> BroodReport {
+  world = farm.world
+  beds = world.brood.filter(young => young.stage == stage).map(young => young.bed)
+  complaints = beds.filter_map(bed => brood.complaint(stage, world.climate.at(bed, world.now)))
+  BroodReport {
+    count: beds.size,
+    content: beds.size - complaints.size,
+    commonest: complaints.max_by(complaint => complaints.count(other => other == complaint)),
+  }
+}
+
+// These three are counted separately, so anyone can see that they add up.
+pub data SandReport { dug: Int, on_mound: Int, carried: Int }
+
+pub fn sand_report(farm: Farm) -> SandReport {
+  ground = farm.world.ground
+  SandReport {
+    dug: ground.grains[grid.surface_row * grid.width..].count(grain => grain is none),
+    on_mound: digging.mound_size(ground),
+    carried: farm.ants.count(ant => ant.body.grain() is not none),
+  }
+}
+
+pub fn chamber_count(farm: Farm) -> Int { farm.world.nest.dug_chambers(farm.world.ground).size }
+
+// What the keeper most needs to know.
+pub type Situation =
+  | queen_digging
+  | first_brood
+  | out_of_food
+  | seeds_waiting
+  | uneasy(Stage, Complaint)
+  | thriving
+
+pub fn situation(farm: Farm) -> Situation {
+  world = farm.world
+  if world.queen.eggs_laid == 0 { return :queen_digging }
+  if not world.has_had_workers() { return :first_brood }
+  if world.larder.piles.is_empty() {
+    if world.larder.seeds.is_empty() { return :out_of_food }
+    if not world.starving_mouths().is_empty() { return :seeds_waiting }
+  }
+
+  for stage in Stage.all {
+    report = brood_report(farm, stage)
+    if 2 * report.content < report.count and report.commonest is some(complaint) {
+      return :uneasy(stage, complaint)
+    }
+  }
+
+  :thriving
+}

@@ -1,0 +1,45 @@
+// How the page puts the farm into words.
+import ./rules/brood { Complaint, Stage }
+import ./rules/census { BroodReport, Situation }
+import ./rules/mind { Job }
+
+pub table job_label(job: Job?) -> Str {
+  some(:nursing)  => "Nursing"
+  some(:digging)  => "Digging"
+  some(:foraging) => "Foraging"
+  none            => "Off duty"
+}
+
+pub table plural(stage: Stage) -> Str {
+  :egg    => "eggs"
+  :larva  => "larvae"
+  :cocoon => "cocoons"
+}
+
+pub fn liking(stage: Stage) -> Text {
+  "{stage.coolest}–{stage.warmest}°C, {stage.driest}–{stage.dampest}% damp"
+}
+
+pub fn mood(report: BroodReport) -> Text {
+  complaint = report.commonest else return "content"
+  if report.content == 0 { "too {complaint.name}" } else { "some too {complaint.name}" }
+}
+
+pub fn advice(situation: Situation) -> Text {
+  match situation {
+    :queen_digging => "Your queen is digging her first chamber. Drip some water near it, since her eggs will like it damp."
+    :first_brood => "She has laid her first eggs. Scatter some seeds, ready for the workers who'll hatch from them."
+    :out_of_food => "There's no food left. Scatter some seeds, or the larvae will stop growing."
+    :seeds_waiting =>
+      "The nest is hungry, but there are seeds outside. Someone has to come across them."
+    :uneasy(stage, complaint) => "The {plural(stage)} are too {complaint.name}. {remedy(complaint)}"
+    :thriving => "The colony is doing well. Move the lamp up or down, and watch the nurses answer."
+  }
+}
+
+table remedy(complaint: Complaint) -> Str {
+  :cold => "Lower the lamp, or slide it toward them."
+  :hot  => "Raise the lamp, or slide it away from them."
+  :dry  => "Drip some water on the sand around them."
+  :wet  => "Let the sand dry, which is quickest under the lamp."
+}

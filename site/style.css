@@ -31,6 +31,13 @@ h2 { margin: 0; font-size: 1.2rem; font-weight: 500; color: #f5e3bd; }
 .stage { display: grid; gap: 0.6rem; align-content: start; min-width: 0; }
 .glass { position: relative; }
 .glass canvas { display: block; width: 100%; aspect-ratio: 92 / 69; border-radius: 14px; background: #1b1830; }
+.glass canvas { cursor: crosshair; touch-action: none; user-select: none; }
+.glass canvas.at-lamp { cursor: grab; }
+
+.toolbar, .caption { display: flex; flex-wrap: wrap; align-items: center; justify-content: space-between; gap: 0.4rem 1rem; }
+.tools button[aria-pressed="true"] { background: #f0b067; color: #2b1a0c; }
+.caption { color: var(--muted-foreground); font-size: 0.8125rem; }
+.caption > * { margin: 0; padding: 0; }
 
 /* The panels beside it. */
 aside { display: grid; gap: 1rem; align-content: start; font-size: 0.875rem; }
@@ -74,6 +81,10 @@ aside .advice {
 .mood-cold, .mood-wet { color: #9cc8ff; }
 .mood-hot { color: #ff9f8a; }
 .mood-dry { color: #f0c987; }
+
+aside .lamp { grid-template-columns: 1fr 1fr; gap: 1.75rem; }
+.lamp label { gap: 0.1rem; }
+.lamp input { width: 100%; min-width: 0; }
 
 .figures { display: grid; grid-template-columns: repeat(3, 1fr); gap: 0.45rem; line-height: 1.25; }
 .figures div { display: flex; flex-direction: column-reverse; justify-content: start; }

@@ -2,6 +2,7 @@
 import icons { Icon }
 import widgets/toasts
 import ./colony_panel { ColonyPanel }
+import ./controls { Toolbar }
 import ./glass { Glass }
 import ./keeper { Speed }
 import ./rules/calendar
@@ -16,6 +17,7 @@ view Page() {
     </header>
     <div class="stage">
       <Glass/>
+      <Toolbar/>
     </div>
     <aside>
       <Advice/>

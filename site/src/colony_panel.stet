@@ -1,4 +1,5 @@
 // The figures for the whole colony.
+import ./controls { LampSliders }
 import ./keeper
 import ./rules/brood { Stage }
 import ./rules/census
@@ -10,6 +11,7 @@ const duties: List<Job?> = [Job.nursing, Job.digging, Job.foraging, none]
 pub view ColonyPanel() {
   <Workers/>
   <Brood/>
+  <LampSliders/>
   <Nest/>
 }
 

@@ -1,8 +1,10 @@
 // The canvas that shows the farm.
 import browser
+import ./hand
 import ./keeper
-import ./picture/pen { scene_height, scene_width }
+import ./picture/pen { Pen, ring, scene_height, scene_width }
 import ./picture/scene { Scene }
+import ./picture/water
 
 // A slow frame slows the farm down, since catching up would make the next frame slower still.
 const longest_frame_ms = 250.0
@@ -12,11 +14,23 @@ fn animate(canvas: HTMLCanvasElement) {
   var scene = Scene(), last_frame = await Window.next_frame()
   loop {
     now = await Window.next_frame()
-    ticks = keeper.advance(min(now - last_frame, longest_frame_ms) / 1000.0)
+    seconds = min(now - last_frame, longest_frame_ms) / 1000.0
     last_frame = now
+    ticks = keeper.advance(seconds)
+    scene.animate(keeper.farm, seconds, ticks)
+    hand.let_drops_fall(seconds)
+
     fit_to_screen(canvas)
-    scene.animate(keeper.farm, ticks)
     scene.draw(pen, keeper.farm)
+    draw_hand(pen)
+  }
+}
+
+fn draw_hand(pen: Pen) {
+  for drop in hand.drops { water.draw_drop(pen, drop) }
+  if hand.cursor is some(point) and not hand.is_at_lamp {
+    ring(pen, "rgb(0 0 0 / 0.3)", 0.28, point, 1.3)
+    ring(pen, "rgb(255 255 255 / 0.8)", 0.12, point, 1.3)
   }
 }
 
@@ -31,6 +45,19 @@ fn fit_to_screen(canvas: HTMLCanvasElement) {
 
 pub view Glass() {
   <div class="glass">
-    <canvas role="img" aria-label="The ant farm" on.mount={await animate(element)}></canvas>
+    <canvas
+      role="application"
+      aria-label="The ant farm. The arrow keys aim your tool, and Enter uses it."
+      tabindex="0"
+      class.at-lamp={hand.is_at_lamp}
+      on.mount={await animate(element)}
+      on.pointerdown={hand.press(event)}
+      on.pointermove={hand.move(event)}
+      on.pointerup={hand.lift(event)}
+      on.pointercancel={hand.cancel(event)}
+      on.pointerleave={hand.withdraw()}
+      on.blur={hand.withdraw()}
+      on.keydown={hand.press_key(event)}
+    ></canvas>
   </div>
 }

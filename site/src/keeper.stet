@@ -4,7 +4,9 @@ import json { Json }
 import storage
 import widgets/toasts
 import ./rules/calendar
+import ./rules/climate { Lamp }
 import ./rules/farm { Farm }
+import ./rules/grid { Cell, Column }
 
 // At this rate, a day in the farm takes a minute.
 const ticks_per_second = 8
@@ -49,6 +51,19 @@ pub fn set_speed(chosen: Speed) {
   save()
 }
 
+pub fn scatter_seeds(around: Column) {
+  if @farm.scatter_seeds(around) == 0 { toasts.show("They have all the food that they can use.") }
+  save()
+}
+
+pub fn drip(cell: Cell) {
+  @farm.drip(cell)
+  save()
+}
+
+// This is called all through a drag, so it's left to the caller to save at the end.
+pub fn move_lamp(lamp: Lamp) { @farm.move_lamp(lamp) }
+
 // Lets a frame's worth of time pass, and returns how many ticks that was.
 pub fn advance(seconds: F64) -> F64 {
   note_any_absence()
@@ -81,7 +96,7 @@ fn note_any_absence() {
   }
 }
 
-fn save() {
+pub fn save() {
   @shelf.set(Shelf { last_visit: Visit { farm: @farm, speed: @speed, ended: @last_watched } })
   @last_saved = @last_watched
 }

@@ -14,7 +14,7 @@ pub fn open_farm(saved: Farm, speed: Speed = :paused) -> BrowserTab {
 }
 
 // The scene is 92 cells wide, and the glass begins 4 cells in and 10 cells down.
-fn pixel_of(tab: BrowserTab, x: F64, y: F64) -> (F64, F64) {
+pub fn pixel_of(tab: BrowserTab, x: F64, y: F64) -> (F64, F64) {
   scale = tab.bounding_box(css("canvas")).width / 92.0
   ((x + 4.0) * scale, (y + 10.0) * scale)
 }
@@ -27,4 +27,15 @@ pub fn color_at(tab: BrowserTab, x: F64, y: F64) -> TestColor {
 pub fn brightness_at(tab: BrowserTab, x: F64, y: F64) -> Int {
   color = color_at(tab, x, y)
   (color.r + color.g + color.b) / 3
+}
+
+pub fn point_at(tab: BrowserTab, x: F64, y: F64) {
+  (across, down) = pixel_of(tab, x, y)
+  tab.point_at(css("canvas"), across, down)
+}
+
+pub fn tap(tab: BrowserTab, x: F64, y: F64) {
+  point_at(tab, x, y)
+  tab.pointer_down()
+  tab.pointer_up()
 }

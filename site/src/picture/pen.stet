@@ -21,6 +21,15 @@ pub fn center_of(cell: Cell) -> Point {
   Point { x: F64(grid.column(cell)) + 0.5, y: F64(grid.row(cell)) + 0.5 }
 }
 
+pub fn cell_under(point: Point) -> Cell {
+  grid.nearest_cell(point.x.to_int_clamped(0, grid.width), point.y.to_int_clamped(0, grid.height))
+}
+
+// The point that's these shares of the way across and down the scene.
+pub fn scene_point(across: F64, down: F64) -> Point {
+  Point { x: scene_left + across * scene_width, y: scene_top + down * scene_height }
+}
+
 // A number from 0 to 1 that looks random, but is always the same for the same arguments.
 pub fn noise(a: Int, b: Int) -> F64 {
   var mixed = (u32.wrap(a) *% 374_761_393) +% (u32.wrap(b) *% 668_265_263)
@@ -33,6 +42,14 @@ pub fn oval(pen: Pen, color: Str, x: F64, y: F64, across: F64, down: F64, tilt: 
   pen.begin_path()
   pen.ellipse(x, y, across, down, tilt, 0, tau)
   pen.fill()
+}
+
+pub fn ring(pen: Pen, color: Str, thickness: F64, center: Point, radius: F64) {
+  pen.stroke_style = color
+  pen.line_width = thickness
+  pen.begin_path()
+  pen.arc(center.x, center.y, radius, 0, tau)
+  pen.stroke()
 }
 
 pub fn line(pen: Pen, color: Str, thickness: F64, points: [(F64, F64)]) {

@@ -2,7 +2,8 @@
 import browser
 import math { pi }
 import ../rules/calendar
-import ../rules/climate { Lamp }
+import ../rules/climate { Lamp, lowest_lamp }
+import ../rules/grid
 import ./color { Color }
 import ./pen {
   Pen, Point, glass_height, glass_width, line, load_fade, noise, oval, polygon, scene_height,
@@ -19,18 +20,36 @@ pub fn bulb_of(lamp: Lamp) -> Point {
   Point { x: F64(lamp.column) + 0.5, y: highest_bulb + notch * F64(lamp.lowering) }
 }
 
-pub fn draw_wall(pen: Pen, now: Int) {
-  day = F64(calendar.daylight(now)) / 100.0
-  (high, low) =
-    (Color(0x0f1226).toward(Color(0x2c4a5e), day), Color(0x1b1830).toward(Color(0x47606a), day))
-  load_fade(pen, scene_top, high.css(), glass_height, low.css())
-  pen.fill_rect(scene_left, scene_top, scene_width, scene_height)
+// The nearest that the lamp can get to having its bulb at a point.
+pub fn lamp_at(bulb: Point) -> Lamp {
+  Lamp {
+    column: bulb.x.to_int_clamped(0, grid.width - 1),
+    lowering: ((bulb.y - highest_bulb) / notch).round().to_int_clamped(0, lowest_lamp),
+  }
+}
+
+// This allows a margin for a finger.
+pub fn is_on_lamp(lamp: Lamp, point: Point) -> Bool {
+  bulb = bulb_of(lamp)
+  (point.x - bulb.x).abs() < 5.0 and bulb.y - 6.0 < point.y < bulb.y + 2.5
+}
+
+// The wall goes in behind whatever has been drawn, so its layers are drawn from front to back.
+pub fn draw_wall_behind(pen: Pen, now: Int) {
+  pen.global_composite_operation = :destination_over
 
   // This is the back pane, which is dusty wherever sand has lain against it.
-  pen.fill_style = "rgb(190 225 235 / 0.06)"
-  pen.fill_rect(0, 0, glass_width, glass_height)
-  load_fade(pen, surface, "rgb(58 38 33 / 0)", surface + 1.5, "rgb(58 38 33)")
+  load_fade(pen, surface, "rgb(66 43 36 / 0)", surface + 1.5, "rgb(66 43 36)")
   pen.fill_rect(0, surface, glass_width, glass_height - surface)
+  pen.fill_style = "rgb(190 225 235 / 0.06)"
+  pen.fill_rect(0, 0, glass_width, surface + 1.5)
+
+  day = F64(calendar.daylight(now)) / 100.0
+  high = Color(0x0f1226).toward(Color(0x2c4a5e), day)
+  low = Color(0x1b1830).toward(Color(0x47606a), day)
+  load_fade(pen, scene_top, high.css(), glass_height, low.css())
+  pen.fill_rect(scene_left, scene_top, scene_width, scene_height)
+  pen.global_composite_operation = :source_over
 }
 
 // The lamp's glow, and the dusk that gathers away from it.

@@ -4,7 +4,7 @@ import browser
 import ../rules/grid { Cell }
 import ../rules/sand { Ground, Hue }
 import ./color { Color }
-import ./pen { Pen, glass_height, glass_width, noise, surface }
+import ./pen { Pen, Point, cell_under, glass_height, glass_width, noise, surface }
 
 const specks_per_cell = 14
 
@@ -68,12 +68,12 @@ fn SandLayer.paint(self, ground: Ground, column: Int, row: Int, columns: Int, ro
 fn speck(ground: Ground, across: Int, down: Int) -> Color {
   (x, y) = ((F64(across) + 0.5) / F64(specks_per_cell), (F64(down) + 0.5) / F64(specks_per_cell))
   hollow = hollowness(ground, x, y) + 0.16 * (noise(across / 2, down / 2) - 0.5)
-  own = ground.grains[cell_under(x, y)] else return shadow(hollow, y)
+  own = ground.grains[cell_under(Point { x, y })] else return shadow(hollow, y)
   if hollow > edge { return shadow(hollow, y) }
 
   // A speck may take a neighbor's color, so that layers mingle where they meet.
   (stray_x, stray_y) = (2.0 * scatter(across, down + 1000), scatter(across + 3000, down))
-  hue = ground.grains[cell_under(x + stray_x, y + stray_y)] else own
+  hue = ground.grains[cell_under(Point { x: x + stray_x, y: y + stray_y })] else own
   sparkle = 1.0 + 0.17 * scatter(across + 6000, down)
   Color(sand_color(hue)).brightened(sparkle - 0.4 * max(hollow, 0.0))
 }
@@ -87,7 +87,8 @@ fn shadow(hollow: F64, y: F64) -> Color {
 fn scatter(a: Int, b: Int) -> F64 { noise(a, b) - noise(b, a + 7) }
 
 fn hollowness(ground: Ground, x: F64, y: F64) -> F64 {
-  (column, row) = (whole(x), whole(y))
+  cell = cell_under(Point { x, y })
+  (column, row) = (grid.column(cell), grid.row(cell))
   var total = 0.0
   for near_y in row - 1..=row + 1 {
     for near_x in column - 1..=column + 1 {
@@ -101,6 +102,3 @@ fn hollowness(ground: Ground, x: F64, y: F64) -> F64 {
   total
 }
 
-fn cell_under(x: F64, y: F64) -> Cell { grid.nearest_cell(whole(x), whole(y)) }
-
-fn whole(position: F64) -> Int { position.to_int_clamped(0, grid.width) }

@@ -1,21 +1,25 @@
 // Puts the picture together, from the wall at the back to the lamp in front.
 import browser
 import ../rules/farm { Farm }
+import ../rules/world { World }
 import ./ants
-import ./food
+import ./food { SeedFall }
 import ./pen { Pen, scene_left, scene_top, scene_width }
 import ./pose { Pose, spot_of }
 import ./room
 import ./sand_layer { SandLayer }
+import ./wash { Wash }
+import ./water
 import ./young
 
 // What the picture keeps from one frame to the next. `ticks` is the time that it has shown.
-pub type Scene { sand: SandLayer, poses: Map<Int, Pose> = Map(), ticks: F64 = 0.0 }
+pub type Scene { sand: SandLayer, wash: Wash, seeds: SeedFall, poses: Map<Int, Pose> = Map(), ticks: F64 = 0.0 }
 
-pub fn Scene.new() -> Scene { Scene { sand: SandLayer() } }
+pub fn Scene.new() -> Scene { Scene { sand: SandLayer(), wash: Wash(), seeds: SeedFall() } }
 
-// Moves everything on by this many ticks, which is usually a fraction of one.
-pub fn Scene.animate(edit self, farm: Farm, ticks: F64) {
+// Moves everything on by a frame, which took this many seconds, and this many of the farm's ticks.
+pub fn Scene.animate(edit self, farm: Farm, seconds: F64, ticks: F64) {
+  @seeds.advance(farm.world.larder.seeds, seconds)
   @ticks += ticks
   @poses = Map.of(farm.ants, ant => {
     goal = spot_of(ant.id, ant.body.place, farm.world.ground)
@@ -28,14 +32,16 @@ pub fn Scene.animate(edit self, farm: Farm, ticks: F64) {
 pub fn Scene.draw(edit self, pen: Pen, farm: Farm) {
   world = farm.world
   scale = F64(pen.canvas.width) / scene_width
+  pen.reset()
   pen.set_transform(scale, 0, 0, scale, -scene_left * scale, -scene_top * scale)
   pen.line_cap = :round
   pen.line_join = :round
 
-  room.draw_wall(pen, world.now)
-  @sand.draw(pen, world.ground)
+  @draw_sand(pen, world)
+  room.draw_wall_behind(pen, world.now)
   room.draw_light(pen, world.climate.lamp, world.now)
-  food.draw_larder(pen, world)
+  for pile in world.larder.piles { food.draw_pile(pen, pile) }
+  @seeds.draw(pen, world)
   young.draw_brood(pen, world.brood, @ticks)
   for ant in farm.ants {
     ants.draw_ant(pen, ant, @poses.get(ant.id) else continue, world, @ticks)
@@ -43,4 +49,12 @@ pub fn Scene.draw(edit self, pen: Pen, farm: Farm) {
 
   room.draw_box(pen)
   room.draw_lamp(pen, world.climate.lamp)
+}
+
+// The sand is drawn before anything else, so that its wash colors nothing but sand.
+fn Scene.draw_sand(edit self, pen: Pen, world: World) {
+  @sand.draw(pen, world.ground)
+  pen.global_composite_operation = :source_atop
+  @wash.draw(pen, cell => water.stain(world.climate.moisture(cell)))
+  pen.global_composite_operation = :source_over
 }

@@ -1,0 +1,112 @@
+// What the keeper does at the glass, with a pointer or with the keys.
+import extra/gestures
+import ./keeper
+import ./picture/pen { Point, cell_under, glass_height, glass_width }
+import ./picture/room
+import ./picture/water { Drop }
+import ./rules/grid
+
+pub table Tool | label: Str | hint: Str {
+  water        | "Water"    | "Tap the sand where you want a drop to soak in."
+  seeds        | "Seeds"    | "Tap the glass to scatter a pinch of seeds."
+}
+
+// A pointer that has hold of the lamp, and how far from the bulb it took hold.
+data Grip { pointer: Int, offset: Point }
+
+pub var tool = Tool.water
+pub var cursor: Point? = none
+pub var drops: List<Drop> = []
+var grip: Grip? = none
+var pointers = gestures.Pointers()
+
+pub live is_at_lamp = @grip is not none or (@cursor is some(point) and is_on_lamp(point))
+
+pub fn pick_up(chosen: Tool) { @tool = chosen }
+
+fn is_on_lamp(point: Point) -> Bool { room.is_on_lamp(keeper.farm.world.climate.lamp, point) }
+
+fn point_of(event: PointerEvent) -> Point {
+  pen.scene_point(event.x / event.width, event.y / event.height)
+}
+
+pub fn press(event: PointerEvent) {
+  if event.button != 0 { return }
+  point = point_of(event)
+  @cursor = point
+  if not is_on_lamp(point) { return @pointers.press(event) }
+  bulb = room.bulb_of(keeper.farm.world.climate.lamp)
+  @grip = Grip { pointer: event.id, offset: Point { x: point.x - bulb.x, y: point.y - bulb.y } }
+}
+
+pub fn move(event: PointerEvent) {
+  point = point_of(event)
+  @cursor = point
+  if @grip is some(held) and held.pointer == event.id {
+    keeper.move_lamp(room.lamp_at(Point { x: point.x - held.offset.x, y: point.y - held.offset.y }))
+  } else {
+    _ = @pointers.move(event)
+  }
+}
+
+pub fn lift(event: PointerEvent) {
+  let_go_of_lamp(event)
+  if @pointers.lift(event) { use_tool(point_of(event)) }
+}
+
+pub fn cancel(event: PointerEvent) {
+  let_go_of_lamp(event)
+  @pointers.cancel(event)
+}
+
+fn let_go_of_lamp(event: PointerEvent) {
+  if @grip?.pointer != event.id { return }
+  @grip = none
+  keeper.save()
+}
+
+pub fn withdraw() { @cursor = none }
+
+pub fn press_key(event: KeyEvent) {
+  if event.ctrl or event.alt or event.meta { return }
+  match event.key {
+    "ArrowLeft" => nudge(-2.0, 0.0)
+    "ArrowRight" => nudge(2.0, 0.0)
+    "ArrowUp" => nudge(0.0, -2.0)
+    "ArrowDown" => nudge(0.0, 2.0)
+    "Enter" | " " => use_tool(nudge(0.0, 0.0))
+    else => return
+  }
+
+  event.prevent_default()
+}
+
+// The keys' cursor starts by the queen's first chamber.
+fn nudge(right: F64, down: F64) -> ignorable Point {
+  from = @cursor else Point { x: 40.5, y: 20.5 }
+  to = Point {
+    x: (from.x + right).clamp(0.5, glass_width - 0.5),
+    y: (from.y + down).clamp(0.5, glass_height - 0.5),
+  }
+
+  @cursor = to
+  to
+}
+
+fn use_tool(point: Point) {
+  cell = cell_under(point)
+  match @tool {
+    :seeds => keeper.scatter_seeds(grid.column(cell))
+    :water => {
+      // A drop that's let go in the air falls to the sand.
+      target = max(cell, keeper.farm.world.ground.landing(grid.column(cell)))
+      keeper.drip(target)
+      @drops.push(Drop { target: pen.center_of(target) })
+    }
+  }
+}
+
+pub fn let_drops_fall(seconds: F64) {
+  for edit drop in @drops { drop.age += seconds }
+  @drops.retain(drop => not drop.has_soaked_in())
+}

@@ -10,8 +10,6 @@
   --idle: #6e655e;
 }
 
-body { background: #16120f; }
-
 /* The picture is as large as it can be with its tools still in the window. */
 main {
   display: grid;
@@ -34,9 +32,22 @@ h2 { margin: 0; font-size: 1.2rem; font-weight: 500; color: #f5e3bd; }
 .glass canvas { cursor: crosshair; touch-action: none; user-select: none; }
 .glass canvas.at-lamp { cursor: grab; }
 
+.probe {
+  position: absolute;
+  bottom: 0.6rem;
+  left: 0.6rem;
+  margin: 0;
+  padding: 0.2rem 0.7rem;
+  border-radius: 1rem;
+  background: rgb(20 14 10 / 0.85);
+  font-size: 0.8125rem;
+  pointer-events: none;
+}
+
 .toolbar, .caption { display: flex; flex-wrap: wrap; align-items: center; justify-content: space-between; gap: 0.4rem 1rem; }
 .tools button[aria-pressed="true"] { background: #f0b067; color: #2b1a0c; }
 .caption { color: var(--muted-foreground); font-size: 0.8125rem; }
+.caption .legend { display: flex; flex-wrap: wrap; gap: 0.2rem 0.8rem; }
 .caption > * { margin: 0; padding: 0; }
 
 /* The panels beside it. */

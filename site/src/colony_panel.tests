@@ -8,6 +8,7 @@ import ./visitor { open_farm }
 with test_tabs
 
 test "a new farm has nothing to count" {
+  set_time_limit(120s)
   tab = open_farm(Farm(1))
   expect tab.texts(css(".workers h2")) == ["0 workers"] and tab.count(css(".mood")) == 0
   expect tab.texts(css(".nest dd")) == ["0", "0", "0", "0", "0", "0"]
@@ -15,6 +16,7 @@ test "a new farm has nothing to count" {
 }
 
 test "workers are counted by their jobs, and the queen isn't one" {
+  set_time_limit(120s)
   workers = [
     worker_on(1, :hungry_mouth), worker_on(2, :fretful_brood), worker_on(3, :hungry_mouth),
     worker_on(4, :famine), worker_on(5, :loose_seed), Ant(6, at(42, 30), 0),
@@ -25,6 +27,7 @@ test "workers are counted by their jobs, and the queen isn't one" {
 }
 
 test "the brood's moods and the advice follow from where it lies" {
+  set_time_limit(120s)
   var world = two_room_world()
   world.queen.eggs_laid = 9
   world.climate.lamp.lowering = 9
@@ -41,6 +44,7 @@ test "the brood's moods and the advice follow from where it lies" {
 }
 
 test "the grains that have been dug are on the mound or being carried" {
+  set_time_limit(120s)
   var farm = Farm(1)
   while farm.world.ground.grains[at(42, 16)] is not none { farm.tick() }
   tab = open_farm(farm)

@@ -2,8 +2,12 @@
 import icons { Icon }
 import ./hand { Tool }
 import ./keeper
+import ./picture/color { Color }
+import ./picture/lens { Band, Lens }
+import ./picture/pen { cell_under }
 import ./rules/climate { Lamp, lowest_lamp }
 import ./rules/grid
+import ./words
 
 pub view Toolbar() {
   <div class="toolbar">
@@ -18,10 +22,35 @@ pub view Toolbar() {
         </button>
       }
     </div>
+    <div class="segmented" role="group" aria-label="Color the sand by">
+      for choice in Lens.all {
+        <button aria-pressed={hand.lens == choice} on.click={hand.look_through(choice)}>
+          {choice.label}
+        </button>
+      }
+    </div>
   </div>
   <div class="caption">
-    <p class="hint">"{hand.tool.hint} Drag the lamp to move it."</p>
+    <p class="hint">
+      {hand.tool.hint}
+      if hand.lens == :plain { " Drag the lamp to move it." }
+    </p>
+    <ul class="legend">
+      for band in Band.all.filter(band => band.lens == hand.lens) {
+        color = Color(band.color)
+        <li style.--swatch="rgb({color.red} {color.green} {color.blue})">{band.label}</li>
+      }
+    </ul>
   </div>
+}
+
+// Reads out the conditions under the cursor, if it's over the sand or the nest.
+pub view Probe() {
+  cell = cell_under(hand.cursor else return)
+
+  if grid.is_underground(cell) {
+    <p class="probe">{words.reading(keeper.farm.world.climate.at(cell, keeper.farm.world.now))}</p>
+  }
 }
 
 pub view LampSliders() {

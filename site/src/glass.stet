@@ -1,5 +1,6 @@
 // The canvas that shows the farm.
 import browser
+import ./controls { Probe }
 import ./hand
 import ./keeper
 import ./picture/pen { Pen, ring, scene_height, scene_width }
@@ -21,7 +22,7 @@ fn animate(canvas: HTMLCanvasElement) {
     hand.let_drops_fall(seconds)
 
     fit_to_screen(canvas)
-    scene.draw(pen, keeper.farm)
+    scene.draw(pen, keeper.farm, hand.lens)
     draw_hand(pen)
   }
 }
@@ -59,5 +60,6 @@ pub view Glass() {
       on.blur={hand.withdraw()}
       on.keydown={hand.press_key(event)}
     ></canvas>
+    <Probe/>
   </div>
 }

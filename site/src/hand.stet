@@ -1,6 +1,7 @@
 // What the keeper does at the glass, with a pointer or with the keys.
 import extra/gestures
 import ./keeper
+import ./picture/lens { Lens }
 import ./picture/pen { Point, cell_under, glass_height, glass_width }
 import ./picture/room
 import ./picture/water { Drop }
@@ -15,6 +16,7 @@ pub table Tool | label: Str | hint: Str {
 data Grip { pointer: Int, offset: Point }
 
 pub var tool = Tool.water
+pub var lens = Lens.plain
 pub var cursor: Point? = none
 pub var drops: List<Drop> = []
 var grip: Grip? = none
@@ -23,6 +25,8 @@ var pointers = gestures.Pointers()
 pub live is_at_lamp = @grip is not none or (@cursor is some(point) and is_on_lamp(point))
 
 pub fn pick_up(chosen: Tool) { @tool = chosen }
+
+pub fn look_through(chosen: Lens) { @lens = chosen }
 
 fn is_on_lamp(point: Point) -> Bool { room.is_on_lamp(keeper.farm.world.climate.lamp, point) }
 

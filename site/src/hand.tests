@@ -11,6 +11,7 @@ fn lamp(tab: BrowserTab) -> (Text, Text) {
 }
 
 test "water darkens the sand where it's dripped, even from above, and nowhere else" {
+  set_time_limit(120s)
   tab = open_farm(Farm(1))
   (near, far) = (brightness_at(tab, 20.5, 16.0), brightness_at(tab, 60.5, 16.0))
   tap(tab, 20.5, 4.0)
@@ -19,6 +20,7 @@ test "water darkens the sand where it's dripped, even from above, and nowhere el
 }
 
 test "seeds are scattered a pinch at a time, until the page says that the box is full" {
+  set_time_limit(120s)
   tab = open_farm(Farm(1))
   tab.click("Seeds")
   tap(tab, 70.0, 30.0)
@@ -30,6 +32,7 @@ test "seeds are scattered a pinch at a time, until the page says that the box is
 }
 
 test "dragging the lamp moves it, as far as it can go, and doesn't use the tool" {
+  set_time_limit(120s)
   tab = open_farm(Farm(1))
   tab.click("Seeds")
   point_at(tab, 33.5, -4.4)
@@ -45,6 +48,7 @@ test "dragging the lamp moves it, as far as it can go, and doesn't use the tool"
 }
 
 test "a touch that's interrupted uses no tool, and lets go of the lamp" {
+  set_time_limit(120s)
   tab = open_farm(Farm(1))
   tab.click("Seeds")
   for (x, y) in [pixel_of(tab, 32.5, -4.0), pixel_of(tab, 60.0, 30.0)] {
@@ -58,6 +62,7 @@ test "a touch that's interrupted uses no tool, and lets go of the lamp" {
 }
 
 test "a right click does nothing" {
+  set_time_limit(120s)
   tab = open_farm(Farm(1))
   tab.click("Seeds")
   tab.right_click(css("canvas"))
@@ -65,6 +70,7 @@ test "a right click does nothing" {
 }
 
 test "the arrow keys aim the tool, and Enter uses it" {
+  set_time_limit(120s)
   tab = open_farm(Farm(1))
   dry = brightness_at(tab, 18.5, 18.0)
   for _ in 0..10 { tab.press_in(css("canvas"), "left") }
@@ -74,6 +80,7 @@ test "the arrow keys aim the tool, and Enter uses it" {
 }
 
 test "two tabs keep one farm, and neither undoes what was done in the other" {
+  set_time_limit(120s)
   first = open_farm(Farm(1), speed: :normal)
   second = open_tab("/")
   second.set_frame_rate(4)

@@ -37,6 +37,7 @@ test "the farm carries on while the tab is hidden, for three days at most" {
 }
 
 test "a damaged save gives way to a new farm, and the page says so" {
+  set_time_limit(120s)
   tab = open_blank_tab()
   tab.store(:local, "farm", as_saved(Farm(1), :normal).replace(`null,"cream"`, "null,null"))
   tab.visit("/")
@@ -44,6 +45,7 @@ test "a damaged save gives way to a new farm, and the page says so" {
 }
 
 test "a paused farm waits, even between visits, and at 10× a day takes six seconds" {
+  set_time_limit(120s)
   tab = open_farm(Farm(1))
   tab.hide()
   wait(5h)

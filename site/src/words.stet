@@ -1,6 +1,7 @@
 // How the page puts the farm into words.
 import ./rules/brood { Complaint, Stage }
 import ./rules/census { BroodReport, Situation }
+import ./rules/climate { Conditions }
 import ./rules/mind { Job }
 
 pub table job_label(job: Job?) -> Str {
@@ -18,6 +19,13 @@ pub table plural(stage: Stage) -> Str {
 
 pub fn liking(stage: Stage) -> Text {
   "{stage.coolest}–{stage.warmest}°C, {stage.driest}–{stage.dampest}% damp"
+}
+
+pub fn reading(conditions: Conditions) -> Text {
+  figures = "{conditions.warmth / 10}.{conditions.warmth % 10}°C, {conditions.moisture}% damp"
+  suited = Stage.all.filter(stage => brood.complaint(stage, conditions) is none)
+  if suited.is_empty() { return figures }
+  "{figures}: good for {suited.map(stage => plural(stage)).join(" and ")}"
 }
 
 pub fn mood(report: BroodReport) -> Text {

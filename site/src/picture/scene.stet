@@ -4,12 +4,12 @@ import ../rules/farm { Farm }
 import ../rules/world { World }
 import ./ants
 import ./food { SeedFall }
+import ./lens { Lens, tint, trail_color }
 import ./pen { Pen, scene_left, scene_top, scene_width }
 import ./pose { Pose, spot_of }
 import ./room
 import ./sand_layer { SandLayer }
 import ./wash { Wash }
-import ./water
 import ./young
 
 // What the picture keeps from one frame to the next. `ticks` is the time that it has shown.
@@ -29,7 +29,7 @@ pub fn Scene.animate(edit self, farm: Farm, seconds: F64, ticks: F64) {
   })
 }
 
-pub fn Scene.draw(edit self, pen: Pen, farm: Farm) {
+pub fn Scene.draw(edit self, pen: Pen, farm: Farm, lens: Lens) {
   world = farm.world
   scale = F64(pen.canvas.width) / scene_width
   pen.reset()
@@ -37,8 +37,9 @@ pub fn Scene.draw(edit self, pen: Pen, farm: Farm) {
   pen.line_cap = :round
   pen.line_join = :round
 
-  @draw_sand(pen, world)
+  @draw_sand(pen, world, lens)
   room.draw_wall_behind(pen, world.now)
+  @wash.draw(pen, cell => trail_color(lens, cell, world))
   room.draw_light(pen, world.climate.lamp, world.now)
   for pile in world.larder.piles { food.draw_pile(pen, pile) }
   @seeds.draw(pen, world)
@@ -52,9 +53,9 @@ pub fn Scene.draw(edit self, pen: Pen, farm: Farm) {
 }
 
 // The sand is drawn before anything else, so that its wash colors nothing but sand.
-fn Scene.draw_sand(edit self, pen: Pen, world: World) {
+fn Scene.draw_sand(edit self, pen: Pen, world: World, lens: Lens) {
   @sand.draw(pen, world.ground)
   pen.global_composite_operation = :source_atop
-  @wash.draw(pen, cell => water.stain(world.climate.moisture(cell)))
+  @wash.draw(pen, cell => tint(lens, cell, world))
   pen.global_composite_operation = :source_over
 }

@@ -2,6 +2,7 @@
 import json { Json }
 import ./body { Body }
 import ./calendar
+import ./diary { Diary }
 import ./digging
 import ./feeding
 import ./foraging
@@ -20,10 +21,10 @@ const grown_at = 5 * calendar.day
 const elderly_at = 11 * calendar.day
 const shortest_life = 16 * calendar.day
 
-pub data Ant is Json { key id: Int, born: Int, body: Body, mind: Mind }
+pub data Ant is Json { key id: Int, born: Int, body: Body, mind: Mind, diary: Diary }
 
 pub fn Ant.new(id: Int, place: Cell, now: Int) -> Ant {
-  Ant { id, born: now, body: Body(place), mind: Mind() }
+  Ant { id, born: now, body: Body(place), mind: Mind(), diary: Diary() }
 }
 
 pub fn Ant.is_queen(self) -> Bool { @id == queen_id }
@@ -93,7 +94,10 @@ pub fn Ant.take_turn(edit self, edit world: World, needs: [Encounter]) {
   errand = @mind.errand else return strolling.stroll(edit @body, edit world, @temperament(world))
   match work_on(errand, edit @body, edit world) {
     :underway => {}
-    :done(_) => @mind.finish_errand()
+    :done(deed) => {
+      @diary.record(deed, errand.need, world.now)
+      @mind.finish_errand()
+    }
     :nothing_to_do => @mind.drop_errand()
   }
 }

@@ -10,6 +10,9 @@ import ./senses
 import ./world { World }
 
 const seeds_per_pinch = 8
+const most_past_lives = 12
+
+pub data Life is Json { ant: Ant, died: Int }
 
 pub type Farm {
   pub readonly world: World,
@@ -17,6 +20,10 @@ pub type Farm {
   pub readonly ants: List<Ant>,
   // How many grains of each color the box was filled with.
   poured: List<(Hue, Int)>,
+  // The id of the worker who wears the paint.
+  pub readonly painted: Int? = none,
+  // The painted ants who have died, with the latest first.
+  pub readonly past_lives: List<Life> = [],
 }
   // Every grain that was poured is lying somewhere, or is in the jaws of a living ant.
   // allow(slow-guard): there are only seven colors.
@@ -43,6 +50,17 @@ pub fn Farm.of(take world: World, workers: [Ant]) -> Farm {
 pub fn Farm.queen(self) -> read Ant { @ants[0] }
 
 pub fn Farm.worker_count(self) -> Int { @ants.size - 1 }
+
+pub fn Farm.painted_ant(self) -> read Ant? { @ants.first_where(ant => ant.id == @painted) }
+
+pub fn Farm.youngest_worker(self) -> read Ant? { @ants[1..].last() }
+
+// Moves the paint to this worker. Returns false if no living worker has that id.
+pub fn Farm.paint(edit self, id: Int) -> Bool {
+  if id == queen_id or not @ants.any(ant => ant.id == id) { return false }
+  @painted = id
+  true
+}
 
 pub fn Farm.move_lamp(edit self, lamp: Lamp) { @world.climate.lamp = lamp }
 
@@ -80,6 +98,10 @@ fn Farm.welcome_workers(edit self) {
 
 fn Farm.bury_workers(edit self) {
   while @ants.find_where(ant => ant.is_worn_out(@world.now)) is some(oldest) {
-    _ = @ants.remove(oldest)
+    dead = @ants.remove(oldest)
+    if dead.id != @painted { continue }
+    @painted = none
+    @past_lives.insert(0, Life { ant: dead, died: @world.now })
+    @past_lives.truncate(most_past_lives)
   }
 }

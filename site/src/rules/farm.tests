@@ -1,9 +1,9 @@
+import ./census
 import ./digging
 import ./fixtures { kept_for, run_for }
+import ./mind { Job }
 
-fn hollow_size(farm: Farm) -> Int {
-  farm.world.ground.grains[grid.surface_row * grid.width..].count(grain => grain is none)
-}
+fn hollow_size(farm: Farm) -> Int { census.sand_report(farm).dug }
 
 test "in a day the queen digs her first chamber, and heaps its sand by the door" {
   var farm = Farm(each(1, 2, 3))
@@ -43,3 +43,18 @@ test "a pinch of seeds lands near where it's dropped" {
 }
 
 test "a colony that's fed grows" { expect kept_for(8, seed: each(1, 2)).worker_count() >= 12 }
+
+test "a painted worker begins as a nurse, ends as a forager, and is remembered" {
+  var farm = kept_for(8)
+  id = farm.youngest_worker()?.id else panic("a fed colony has workers")
+  expect not farm.paint(queen_id) and farm.paint(id)
+  for _ in 0..21 {
+    _ = farm.scatter_seeds(30)
+    run_for(edit farm, calendar.day)
+  }
+
+  expect farm.painted is none and not farm.paint(id)
+  expect farm.past_lives.map(life => life.ant.id) == [id]
+  jobs = farm.past_lives[0].ant.diary.stints.map(stint => stint.need.job)
+  expect jobs.first() == Job.nursing and jobs.has(:digging) and jobs.last() == Job.foraging
+}

@@ -1,6 +1,8 @@
 // What comes of a turn that's spent on a job.
+import json { Json }
 
 pub type Deed = dug_a_grain | gathered_a_crumb | served_a_meal | moved_brood | licked_brood
+pub Deed is Json
 
 pub type Outcome = underway | done(Deed) | nothing_to_do
 

@@ -23,6 +23,7 @@ main {
 main > header { grid-column: 1 / -1; display: flex; flex-wrap: wrap; align-items: center; gap: 0.5rem 1rem; }
 h1 { margin: 0 auto 0 0; font-size: 1.75rem; font-weight: 500; color: #f5e3bd; }
 h2 { margin: 0; font-size: 1.2rem; font-weight: 500; color: #f5e3bd; }
+h3 { margin: 0; font-size: 1.05rem; font-weight: 500; color: #f5e3bd; }
 .clock { display: flex; align-items: center; gap: 0.4rem; margin: 0; white-space: nowrap; }
 
 /* The picture. */
@@ -51,7 +52,8 @@ h2 { margin: 0; font-size: 1.2rem; font-weight: 500; color: #f5e3bd; }
 .caption > * { margin: 0; padding: 0; }
 
 /* The panels beside it. */
-aside { display: grid; gap: 1rem; align-content: start; font-size: 0.875rem; }
+aside { display: grid; gap: 0.6rem; align-content: start; font-size: 0.875rem; }
+aside [role="tabpanel"] { display: grid; gap: 1rem; margin: 0; padding: 0.2rem 0 0; }
 aside section { display: grid; gap: 0.45rem; }
 aside :is(ul, ol, dl, p) { margin: 0; padding: 0; list-style: none; }
 aside small { display: block; color: var(--muted-foreground); font-size: 0.75rem; }
@@ -101,6 +103,21 @@ aside .lamp { grid-template-columns: 1fr 1fr; gap: 1.75rem; }
 .figures div { display: flex; flex-direction: column-reverse; justify-content: start; }
 .figures dt { color: var(--muted-foreground); font-size: 0.75rem; font-weight: 400; }
 .figures dd { margin: 0; font-size: 1.1rem; font-weight: 600; }
+
+/* The painted ant. */
+aside .activity { padding-left: 0.6rem; border-left: 3px solid var(--swatch); }
+
+.memories { display: grid; grid-template: repeat(3, 1.6rem) / 1fr 1fr; gap: 0.2rem 1.25rem; font-size: 0.8125rem; }
+.memories .ribbon { height: 0.25rem; }
+
+.journal { max-height: 10.5rem; overflow-y: auto; font-size: 0.8125rem; }
+.journal li {
+  display: grid;
+  grid-template-columns: 3.1rem 1fr;
+  align-items: baseline;
+  padding: 0.15rem 0 0.15rem 0.5rem;
+  border-left: 3px solid var(--swatch);
+}
 
 @media (max-width: 56rem) {
   main { grid-template-columns: minmax(0, 44rem); padding: 0.6rem; }

@@ -1,10 +1,13 @@
 // An ant farm to keep. The rules are in rules/, the drawing is in picture/, and the page is here.
 import icons { Icon }
+import widgets/tabs
 import widgets/toasts
+import ./ant_panel { AntPanel }
 import ./colony_panel { ColonyPanel }
 import ./controls { Toolbar }
 import ./glass { Glass }
 import ./keeper { Speed }
+import ./paint { Panel }
 import ./rules/calendar
 import ./rules/census
 import ./words
@@ -21,7 +24,15 @@ view Page() {
     </div>
     <aside>
       <Advice/>
-      <ColonyPanel/>
+      <tabs.Tabs id="panels" aria-label="Panels" items={Panel.all} selected={paint.panel} on.select={paint.turn_to(value)}>
+        view label(panel) { {panel.label} }
+      </tabs.Tabs>
+      <tabs.Panel id="panels">
+        match paint.panel {
+          :colony => <ColonyPanel/>
+          :painted_ant => <AntPanel/>
+        }
+      </tabs.Panel>
     </aside>
     <toasts.ToastList/>
   </main>

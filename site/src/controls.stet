@@ -17,6 +17,7 @@ pub view Toolbar() {
           match tool {
             :water => <Icon name={icons.droplet}/>
             :seeds => <Icon name={icons.wheat}/>
+            :paint => <Icon name={icons.brush}/>
           }
           {tool.label}
         </button>

@@ -3,9 +3,11 @@ import browser
 import ./controls { Probe }
 import ./hand
 import ./keeper
+import ./picture/marker
 import ./picture/pen { Pen, ring, scene_height, scene_width }
 import ./picture/scene { Scene }
 import ./picture/water
+import ./story
 
 // A slow frame slows the farm down, since catching up would make the next frame slower still.
 const longest_frame_ms = 250.0
@@ -23,8 +25,15 @@ fn animate(canvas: HTMLCanvasElement) {
 
     fit_to_screen(canvas)
     scene.draw(pen, keeper.farm, hand.lens)
+    draw_marker(pen, scene, scene_width / F64(canvas.client_width))
     draw_hand(pen)
   }
+}
+
+fn draw_marker(pen: Pen, scene: Scene, pixel: F64) {
+  worker = keeper.farm.painted_ant() else return
+  pose = scene.pose_of(worker.id) else return
+  marker.draw(pen, story.name(worker.id), pose, worker.body.route, pixel)
 }
 
 fn draw_hand(pen: Pen) {

@@ -1,6 +1,7 @@
 // What the keeper does at the glass, with a pointer or with the keys.
 import extra/gestures
 import ./keeper
+import ./paint
 import ./picture/lens { Lens }
 import ./picture/pen { Point, cell_under, glass_height, glass_width }
 import ./picture/room
@@ -10,6 +11,7 @@ import ./rules/grid
 pub table Tool | label: Str | hint: Str {
   water        | "Water"    | "Tap the sand where you want a drop to soak in."
   seeds        | "Seeds"    | "Tap the glass to scatter a pinch of seeds."
+  paint | "Paint" | "Tap a worker to dab her with paint."
 }
 
 // A pointer that has hold of the lamp, and how far from the bulb it took hold.
@@ -100,6 +102,7 @@ fn nudge(right: F64, down: F64) -> ignorable Point {
 fn use_tool(point: Point) {
   cell = cell_under(point)
   match @tool {
+    :paint => paint.dab_at(point)
     :seeds => keeper.scatter_seeds(grid.column(cell))
     :water => {
       // A drop that's let go in the air falls to the sand.

@@ -7,6 +7,7 @@ import ./rules/calendar
 import ./rules/climate { Lamp }
 import ./rules/farm { Farm }
 import ./rules/grid { Cell, Column }
+import ./story
 
 // At this rate, a day in the farm takes a minute.
 const ticks_per_second = 8
@@ -61,6 +62,10 @@ pub fn drip(cell: Cell) {
   save()
 }
 
+pub fn paint(id: Int) {
+  if @farm.paint(id) { save() } else { toasts.show("{story.name(id)} has died.") }
+}
+
 // This is called all through a drag, so it's left to the caller to save at the end.
 pub fn move_lamp(lamp: Lamp) { @farm.move_lamp(lamp) }
 
@@ -75,13 +80,19 @@ pub fn advance(seconds: F64) -> F64 {
 
   @spare_time += ticks
   while @spare_time >= 1.0 {
-    @farm.tick()
+    tick()
     @spare_time -= 1.0
-    @ticks_missed = max(@ticks_missed - 1, 0)
   }
 
   if @last_watched - @last_saved >= time_between_saves { save() }
   ticks
+}
+
+fn tick() {
+  had_painted_ant = @farm.painted is not none
+  @farm.tick()
+  @ticks_missed = max(@ticks_missed - 1, 0)
+  if had_painted_ant and @farm.painted is none { toasts.show(story.obituary(@farm.past_lives[0]), duration: 12s) }
 }
 
 fn note_any_absence() {

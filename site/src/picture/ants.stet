@@ -5,6 +5,7 @@ import ../rules/ant { Ant }
 import ../rules/world { World }
 import ./color { Color }
 import ./food
+import ./marker
 import ./pen { Pen, oval }
 import ./pose { Pose }
 import ./sand_layer { sand_color }
@@ -12,8 +13,8 @@ import ./young { draw_young }
 
 const outline = "#241008"
 
-pub fn draw_ant(pen: Pen, ant: Ant, pose: Pose, world: World, ticks: F64) {
-  size = if ant.is_queen() { 1.6 } else { 1.0 }
+pub fn draw_ant(pen: Pen, ant: Ant, pose: Pose, world: World, ticks: F64, is_painted: Bool) {
+  size = if ant.is_queen() { 1.7 } else { 1.15 }
   shell = shell_color(ant, world.now)
   pen.save()
   pen.translate(pose.x, pose.y - 0.5 * (size - 1.0))
@@ -21,6 +22,7 @@ pub fn draw_ant(pen: Pen, ant: Ant, pose: Pose, world: World, ticks: F64) {
   pen.scale(size, if pose.heading.cos() < 0.0 { -size } else { size })
   draw_limbs(pen, shell, pose.stride, (ticks * 0.7 + F64(ant.id)).sin())
   draw_trunk(pen, shell, if ant.is_queen() { 1.3 } else { 1.0 })
+  if is_painted { oval(pen, marker.paint_color, -0.64, -0.1, 0.33, 0.23, tilt: -0.2) }
   draw_load(pen, ant, world, ticks)
   pen.restore()
 }

@@ -29,6 +29,8 @@ pub fn Scene.animate(edit self, farm: Farm, seconds: F64, ticks: F64) {
   })
 }
 
+pub fn Scene.pose_of(self, id: Int) -> Pose? { @poses.get(id) }
+
 pub fn Scene.draw(edit self, pen: Pen, farm: Farm, lens: Lens) {
   world = farm.world
   scale = F64(pen.canvas.width) / scene_width
@@ -45,7 +47,8 @@ pub fn Scene.draw(edit self, pen: Pen, farm: Farm, lens: Lens) {
   @seeds.draw(pen, world)
   young.draw_brood(pen, world.brood, @ticks)
   for ant in farm.ants {
-    ants.draw_ant(pen, ant, @poses.get(ant.id) else continue, world, @ticks)
+    pose = @pose_of(ant.id) else continue
+    ants.draw_ant(pen, ant, pose, world, @ticks, ant.id == farm.painted)
   }
 
   room.draw_box(pen)

@@ -1,0 +1,121 @@
+// The life of the painted ant, and of those who wore the paint before her.
+import ./keeper
+import ./paint
+import ./rules/ant { Ant }
+import ./rules/calendar
+import ./rules/mind { most_urgency }
+import ./rules/work { Deed }
+import ./story
+
+pub view AntPanel() {
+  if keeper.farm.painted_ant() is some(worker) {
+    <Portrait worker={worker}/>
+  } else {
+    <Invitation/>
+  }
+  if not keeper.farm.past_lives.is_empty() { <PastLives/> }
+}
+
+view Invitation() {
+  <section>
+    <h2>"Follow one life"</h2>
+    <p>
+      "Take the paint and tap a worker, or start with the one who has the most life ahead of her."
+    </p>
+    if keeper.farm.youngest_worker() is some(youngest) {
+      <button class="primary" on.click={paint.dab(youngest.id)}>"Paint the youngest worker"</button>
+    } else {
+      <p class="muted">"No workers have hatched yet."</p>
+    }
+  </section>
+}
+
+view Portrait(worker: Ant) {
+  live now = keeper.farm.world.now
+
+  <section class="portrait">
+    <h2>"{story.name(worker.id)}, {story.span(worker.age(@now))} old"</h2>
+    <p class="activity job-{worker.mind.job()?.name else "idle"}">
+      {story.activity(worker, keeper.farm.world)}
+    </p>
+    <Career worker={worker} until={@now}/>
+  </section>
+  <section>
+    <h3>"Needs that she has met"</h3>
+    <ul class="memories">
+      for memory in worker.mind.memories key memory.encounter.need {
+        label = story.need_label(memory.encounter.need)
+        <li class="job-{memory.encounter.need.job.name}">
+          {label}
+          <span class="ribbon">
+            <span style.width="{100 * memory.urgency / most_urgency}%"></span>
+          </span>
+        </li>
+      }
+      if worker.mind.memories.is_empty() { <li class="muted">"None lately"</li> }
+    </ul>
+  </section>
+  <section>
+    <h3>"Her working life"</h3>
+    <Journal worker={worker}/>
+  </section>
+}
+
+// Her whole life as a ribbon that's colored by her jobs, and all that she has done in it.
+view Career(worker: Ant, until: Int) {
+  stints = worker.diary.stints
+
+  <div class="ribbon career" aria-hidden="true">
+    <span
+      class="job-idle"
+      style.flex-grow={(stints.first()?.since else until) - worker.born}
+    ></span>
+    for i, stint in stints key i {
+      <span
+        class="job-{stint.need.job.name}"
+        style.flex-grow={(stints.get(i + 1)?.since else until) - stint.since}
+      ></span>
+    }
+    <span style.flex-grow={max(worker.lifespan() - worker.age(until), 0)}></span>
+  </div>
+  <dl class="figures">
+    for deed in Deed.all {
+      <div><dt>{story.deed_label(deed)}</dt><dd>"{worker.diary.count(deed)}"</dd></div>
+    }
+  </dl>
+}
+
+view Journal(worker: Ant) {
+  <ol
+    class="journal"
+    tabindex="0"
+    aria-label="{story.name(worker.id)}'s jobs, with the latest first"
+  >
+    for stint in worker.diary.stints.reversed() key stint.since {
+      <li class="job-{stint.need.job.name}">
+        <small>"Day {calendar.day_number(stint.since)} "</small>
+        "Met {story.need_label(stint.need)}, and went {stint.need.job.name}."
+      </li>
+    }
+    <li class="job-idle">
+      <small>"Day {calendar.day_number(worker.born)} "</small>"Left her cocoon."
+    </li>
+  </ol>
+}
+
+view PastLives() {
+  <section class="past-lives">
+    <h3>"Remembered"</h3>
+    for life in keeper.farm.past_lives key life.ant.id {
+      <details name="lives">
+        <summary>
+          "{story.name(life.ant.id)}, who lived {story.span(life.ant.age(life.died))}"
+        </summary>
+        <section>
+          <Career worker={life.ant} until={life.died}/>
+          <Journal worker={life.ant}/>
+        </section>
+      </details>
+    }
+  </section>
+}

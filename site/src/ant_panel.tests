@@ -1,0 +1,95 @@
+import test_tabs { css, wait }
+import ./rules/farm { Farm }
+import ./rules/fixtures { at, two_room_world, worker_on }
+import ./visitor { color_at, open_farm, tap }
+
+with test_tabs
+
+// Clover is in the shaft with some work behind her, and Hazel is in the lower room.
+fn two_sisters() -> Farm {
+  var world = two_room_world(), clover = worker_on(1, :loose_seed)
+  world.now = 3 * calendar.day + 5 * calendar.hour
+  for _ in 0..2 {
+    clover.diary.record(:served_a_meal, :hungry_mouth, calendar.day)
+  }
+
+  clover.diary.record(:dug_a_grain, :crowding, 3 * calendar.day)
+  Farm.of(world, [clover, Ant(2, at(38, 45), 3 * calendar.day)])
+}
+
+test "tapping a worker paints her, and shows her life so far" {
+  set_time_limit(120s)
+  tab = open_farm(two_sisters())
+  tab.click("Paint")
+  tap(tab, 44.0, 31.0)
+  expect tab.texts(css(".portrait h2")) == ["Clover, 3 days old"]
+  expect tab.texts(css(".activity")) == ["Heading for a seed that she saw"]
+  expect tab.texts(css(".memories li")) == ["a seed outside"]
+  expect tab.texts(css(".figures div")) == [
+    "Grains hauled 1",
+    "Crumbs brought in 0",
+    "Meals served 2",
+    "Brood carried 0",
+    "Brood licked 0",
+  ]
+  expect tab.texts(css(".journal li")) == [
+    "Day 4 Met a crowded chamber, and went digging.",
+    "Day 2 Met a hungry mouth, and went nursing.",
+    "Day 1 Left her cocoon.",
+  ]
+
+  // She idled for one day, and nursed for two.
+  idling = tab.bounding_box(css(".career .job-idle")).width
+  expect idling > 10.0
+    and (tab.bounding_box(css(".career .job-nursing")).width - 2.0 * idling).abs() < 1.0
+}
+
+test "the paint shows on her back, and is still there on the next visit" {
+  set_time_limit(120s)
+  tab = open_farm(two_sisters())
+  along_her_back = List.filled_by(8, i => 37.3 + 0.15 * F64(i))
+  expect not along_her_back.any(x => color_at(tab, x, 45.65).b > 200)
+  tab.click("Painted ant")
+  tab.click("Paint the youngest worker")
+  tab.reload()
+  wait(1s)
+  expect along_her_back.any(x => color_at(tab, x, 45.65).b > 200)
+  tab.click("Painted ant")
+  expect tab.texts(css(".portrait h2")) == ["Hazel, 5 hours old"]
+}
+
+test "a miss leaves the paint where it is, and painting another ant can be undone" {
+  set_time_limit(120s)
+  tab = open_farm(two_sisters())
+  tab.click("Paint")
+  for _ in 0..2 { tap(tab, 42.5, 30.5) }
+  tap(tab, 10.0, 30.0)
+  expect tab.has_text(css(".toasts"), "found no worker") and not tab.is_visible("Undo")
+  tap(tab, 38.5, 45.5)
+  expect tab.is_visible("The paint has moved from Clover to Hazel.")
+  tab.click("Undo")
+  expect tab.texts(css(".portrait h2")) == ["Clover, 3 days old"]
+}
+
+test "the queen can't be painted" {
+  set_time_limit(120s)
+  tab = open_farm(Farm(1))
+  tab.click("Paint")
+  tap(tab, 42.5, 13.5)
+  tab.click("Painted ant")
+  expect tab.is_visible("There are no workers to paint yet.")
+    and tab.is_visible("No workers have hatched yet.")
+}
+
+test "when she dies the page says so, and her story can still be read" {
+  set_time_limit(120s)
+  var world = two_room_world()
+  world.now = 18 * calendar.day
+  var farm = Farm.of(world, [Ant(1, at(38, 45), 0)])
+  expect farm.paint(1)
+  tab = open_farm(farm, speed: :normal)
+  expect tab.is_visible("Clover has died of old age, after 18 days.")
+  tab.click("Painted ant")
+  tab.click("Clover, who lived 18 days")
+  expect tab.texts(css(".journal li")) == ["Day 1 Left her cocoon."]
+}

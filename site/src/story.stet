@@ -1,0 +1,77 @@
+// How the page tells one ant's story.
+import ./rules/ant { Ant }
+import ./rules/calendar
+import ./rules/farm { Life }
+import ./rules/grid
+import ./rules/mind { Need }
+import ./rules/work { Deed }
+import ./rules/world { World }
+
+const names: List<Text> = [
+  "Juniper", "Clover", "Hazel", "Poppy", "Sorrel", "Tansy", "Bryony", "Olive", "Fern", "Myrtle",
+  "Saffron", "Ivy", "Pepper", "Willow", "Nettle", "Dahlia", "Fennel", "Iris", "Maple", "Rue",
+  "Cassia", "Thistle", "Violet", "Barley", "Zinnia", "Laurel", "Ginger", "Aster", "Millet", "Holly",
+  "Sesame", "Lupin", "Marigold", "Bramble", "Nutmeg", "Primrose", "Yarrow", "Cicely", "Heather",
+  "Sage", "Acacia", "Teasel", "Lentil", "Jasmine", "Mallow", "Quince", "Rosemary", "Vetch", "Anise",
+  "Daisy",
+]
+
+pub fn name(id: Int) -> Text { names[id.floor_mod(names.size)] }
+
+pub fn span(ticks: Int) -> Text {
+  if ticks < calendar.day { return (ticks / calendar.hour).with_noun("hour", "hours") }
+  (ticks / calendar.day).with_noun("day", "days")
+}
+
+pub fn obituary(life: Life) -> Text {
+  "{name(life.ant.id)} has died of old age, after {span(life.ant.age(life.died))}."
+}
+
+pub table need_label(need: Need) -> Str {
+  :hungry_mouth  => "a hungry mouth"
+  :fretful_brood => "fretful brood"
+  :crowding      => "a crowded chamber"
+  :open_face     => "unfinished digging"
+  :loose_seed    => "a seed outside"
+  :famine        => "a starving mouth"
+}
+
+pub table deed_label(deed: Deed) -> Str {
+  :dug_a_grain      => "Grains hauled"
+  :gathered_a_crumb => "Crumbs brought in"
+  :served_a_meal    => "Meals served"
+  :moved_brood      => "Brood carried"
+  :licked_brood     => "Brood licked"
+}
+
+// What she's doing at this moment.
+pub fn activity(worker: Ant, world: World) -> Text {
+  is_walking = not worker.body.route.is_empty()
+  errand = worker.mind.errand else return if is_walking { "Strolling about" } else { "Pausing" }
+  match worker.body.load {
+    :nothing => setting_out(errand.need)
+    :grain(hue) => "Hauling a grain of {hue.name} sand to the mound"
+    :crumb if errand.need == :hungry_mouth => "Taking a crumb to whoever is hungry"
+    :crumb => "Carrying a crumb to the granary"
+    :young(id) => "Carrying {charge(id, world)} {direction(worker)}"
+  }
+}
+
+table setting_out(need: Need) -> Str {
+  :hungry_mouth           => "Fetching food from the granary"
+  :fretful_brood          => "Going to see to the brood"
+  :crowding or :open_face => "On her way to dig"
+  :loose_seed             => "Heading for a seed that she saw"
+  :famine                 => "Going out to search for food"
+}
+
+fn charge(id: Int, world: World) -> Text {
+  held = world.brood.first_where(young => young.id == id) else return "brood"
+  if held.stage == :egg { "an egg" } else { "a {held.stage.name}" }
+}
+
+fn direction(worker: Ant) -> Text {
+  here = worker.body.place
+  descent = grid.row(worker.body.route.last() else here) - grid.row(here)
+  if descent > 0 { "down" } else if descent < 0 { "up" } else { "along" }
+}

@@ -1,0 +1,15 @@
+import ./rules/fixtures { at, larva_at, two_room_world, worker_on }
+
+expect (span(calendar.hour), span(47 * calendar.hour)) == ("1 hour", "1 day")
+
+test "a nurse's activity says what she has, and which way she's taking it" {
+  set_time_limit(120s)
+  var world = two_room_world(), nurse = worker_on(1, :fretful_brood)
+  world.brood = [larva_at(7, at(38, 20))]
+  expect activity(nurse, world) == "Going to see to the brood"
+  nurse.body.load = :young(7)
+  nurse.body.head_for(at(38, 45), world)
+  expect activity(nurse, world) == "Carrying a larva down"
+  nurse.body.head_for(at(38, 20), world)
+  expect activity(nurse, world) == "Carrying a larva up"
+}

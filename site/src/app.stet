@@ -24,7 +24,13 @@ view Page() {
     </div>
     <aside>
       <Advice/>
-      <tabs.Tabs id="panels" aria-label="Panels" items={Panel.all} selected={paint.panel} on.select={paint.turn_to(value)}>
+      <tabs.Tabs
+        id="panels"
+        aria-label="Panels"
+        items={Panel.all}
+        selected={paint.panel}
+        on.select={paint.turn_to(value)}
+      >
         view label(panel) { {panel.label} }
       </tabs.Tabs>
       <tabs.Panel id="panels">

@@ -92,7 +92,9 @@ fn tick() {
   had_painted_ant = @farm.painted is not none
   @farm.tick()
   @ticks_missed = max(@ticks_missed - 1, 0)
-  if had_painted_ant and @farm.painted is none { toasts.show(story.obituary(@farm.past_lives[0]), duration: 12s) }
+  if had_painted_ant and @farm.painted is none {
+    toasts.show(story.obituary(@farm.past_lives[0]), duration: 12s)
+  }
 }
 
 fn note_any_absence() {

@@ -9,8 +9,8 @@ import ./story
 const brush_reach = 4.5
 
 pub table Panel | label: Str {
-  colony | "Colony"
-  painted_ant | "Painted ant"
+  colony        | "Colony"
+  painted_ant   | "Painted ant"
 }
 
 pub var panel = Panel.colony
@@ -18,9 +18,8 @@ pub var panel = Panel.colony
 pub fn turn_to(chosen: Panel) { @panel = chosen }
 
 pub fn dab_at(point: Point) {
-  nearest = keeper.farm.ants[1..].min_by(worker => gap(worker, point)) else {
-    return toasts.show("There are no workers to paint yet.")
-  }
+  nearest = keeper.farm.ants[1..].min_by(worker => gap(worker, point))
+    else return toasts.show("There are no workers to paint yet.")
 
   if gap(nearest, point) <= brush_reach { return dab(nearest.id) }
   toasts.show("The brush found no worker there. Pausing makes them easier to catch.")

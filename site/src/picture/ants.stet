@@ -20,9 +20,12 @@ pub fn draw_ant(pen: Pen, ant: Ant, pose: Pose, world: World, ticks: F64, is_pai
   pen.translate(pose.x, pose.y - 0.5 * (size - 1.0))
   pen.rotate(pose.heading)
   pen.scale(size, if pose.heading.cos() < 0.0 { -size } else { size })
-  draw_limbs(pen, shell, pose.stride, (ticks * 0.7 + F64(ant.id)).sin())
+  draw_limbs(pen, shell, pose, (ticks * 0.7 + F64(ant.id)).sin())
   draw_trunk(pen, shell, if ant.is_queen() { 1.3 } else { 1.0 })
-  if is_painted { oval(pen, marker.paint_color, -0.64, -0.1, 0.33, 0.23, tilt: -0.2) }
+  if is_painted {
+    oval(pen, marker.paint_color, -0.64, -0.1, 0.33, 0.23, tilt: -0.2)
+  }
+
   draw_load(pen, ant, world, ticks)
   pen.restore()
 }
@@ -34,17 +37,18 @@ fn shell_color(ant: Ant, now: Int) -> Color {
 }
 
 // Her legs swing in two sets of three, and her antennae never keep still.
-fn draw_limbs(pen: Pen, shell: Color, stride: F64, twitch: F64) {
+fn draw_limbs(pen: Pen, shell: Color, pose: Pose, twitch: F64) {
   pen.stroke_style = shell.brightened(0.9).css()
   pen.line_width = 0.085
   pen.begin_path()
   for leg in 0..6 {
     along = F64(leg % 3 - 1)
-    phase = stride * 3.2 + F64(leg) * pi
+    side = if leg < 3 { 1.0 } else { 1.0 - 2.1 * pose.splay }
+    phase = pose.stride * 3.2 + F64(leg) * pi
     foot = 0.08 + 0.62 * along + 0.2 * phase.sin()
     pen.move_to(0.1 + 0.14 * along, 0)
-    pen.line_to(0.05 + 0.25 * along + 0.4 * foot, 0.1)
-    pen.line_to(foot, 0.55 - 0.1 * max(phase.cos(), 0.0))
+    pen.line_to(0.05 + 0.25 * along + 0.4 * foot, side * (0.1 + 0.25 * pose.splay))
+    pen.line_to(foot, side * (0.55 - 0.1 * max(phase.cos(), 0.0)))
   }
 
   for sway in [twitch, -0.6 * twitch - 1.2] {

@@ -5,7 +5,7 @@ import ../rules/larder { Pile, Seed, crumbs_per_seed }
 import ../rules/world { World }
 import ./pen { Pen, center_of, line, noise, oval }
 
-// Where each crumb of a pile is drawn, from the bottom up. One stands for three.
+// Where each crumb of a pile is drawn, from the bottom up. One stands for six.
 const pile_shape = [
   (0.0, 0.65), (-0.36, 0.66), (0.36, 0.64), (-0.18, 0.33), (0.2, 0.3), (0.5, 0.3), (0.0, 0.0),
   (0.36, -0.02),
@@ -55,7 +55,7 @@ fn draw_seed(pen: Pen, seed: Seed) {
 pub fn draw_pile(pen: Pen, pile: Pile) {
   shelf = center_of(pile.place)
   for i, (x, y) in pile_shape {
-    if 3 * i < pile.crumbs { draw_crumb(pen, shelf.x + x, shelf.y + y, 0.23) }
+    if 6 * i < pile.crumbs { draw_crumb(pen, shelf.x + x, shelf.y + y, 0.23) }
   }
 }
 

@@ -1,32 +1,31 @@
 // Ways of looking at the sand, which color it by what can't otherwise be seen.
 import ../rules/brood { Stage }
 import ../rules/grid { Cell }
-import ../rules/routes { most_wear }
 import ../rules/world { World }
 import ./color { Color }
 import ./water
 
 pub table Lens | label: Str {
-  plain | "Sand"
-  warmth | "Warmth"
-  moisture | "Moisture"
-  traffic | "Traffic"
+  plain        | "Sand"
+  warmth       | "Warmth"
+  moisture     | "Moisture"
+  traffic      | "Traffic"
 }
 
 // Each band is a color on the glass, and a line in the legend.
-pub table Band | lens: Lens | label: Str | color: u32 {
-  too_cold | :warmth | "Too cold" | 0x4a68b0
-  mild | :warmth | "Eggs" | 0x6fc2b0
-  warm | :warmth | "Larvae" | 0xf0d868
-  warmer | :warmth | "Cocoons" | 0xf09a48
-  too_hot | :warmth | "Too hot" | 0xd8483c
-  dry | :moisture | "Cocoons" | 0xe0c08c
-  moist | :moisture | "Larvae" | 0xa8d49c
-  damp | :moisture | "Larvae and eggs" | 0x58b8b8
-  damper | :moisture | "Eggs" | 0x4488d0
-  too_wet | :moisture | "Too wet" | 0x4848a8
-  quiet | :traffic | "Byways" | 0x9a4fd0
-  busy | :traffic | "Highways" | 0x8ff5ff
+pub table Band | lens: Lens | label: Str        | color: u32 {
+  too_cold     | :warmth    | "Too cold"        | 0x4a68b0
+  mild         | :warmth    | "Eggs"            | 0x6fc2b0
+  warm         | :warmth    | "Larvae"          | 0xf0d868
+  warmer       | :warmth    | "Cocoons"         | 0xf09a48
+  too_hot      | :warmth    | "Too hot"         | 0xd8483c
+  dry          | :moisture  | "Cocoons"         | 0xe0c08c
+  moist        | :moisture  | "Larvae"          | 0xa8d49c
+  damp         | :moisture  | "Larvae and eggs" | 0x58b8b8
+  damper       | :moisture  | "Eggs"            | 0x4488d0
+  too_wet      | :moisture  | "Too wet"         | 0x4848a8
+  quiet        | :traffic   | "Byways"          | 0xb060f0
+  busy         | :traffic   | "Highways"        | 0x8ff5ff
 }
 
 fn warmth_band(warmth: Int) -> Band {
@@ -34,6 +33,17 @@ fn warmth_band(warmth: Int) -> Band {
   if warmth < 10 * Stage.larva.coolest { return :mild }
   if warmth < 10 * Stage.cocoon.coolest { return :warm }
   if warmth <= 10 * Stage.cocoon.warmest { :warmer } else { :too_hot }
+}
+
+// This is a mean over nearby temperatures, so that the edge between two bands isn't jagged.
+fn warmth_color(warmth: Int, opacity: F64) -> Color {
+  var mean = color.clear
+  for i, offset in [-2, -1, 0, 1, 2] {
+    mean =
+      mean.toward(Color(warmth_band(warmth + offset).color, opacity: opacity), 1.0 / F64(i + 1))
+  }
+
+  mean
 }
 
 fn moisture_band(moisture: Int) -> Band {
@@ -47,22 +57,14 @@ fn moisture_band(moisture: Int) -> Band {
 pub fn tint(lens: Lens, cell: Cell, world: World) -> Color {
   match lens {
     :plain => water.stain(world.climate.moisture(cell))
-    :warmth => Color(warmth_band(world.climate.at(cell, world.now).warmth).color, opacity: cover(cell, world))
-    :moisture => Color(moisture_band(world.climate.moisture(cell)).color, opacity: cover(cell, world))
-    :traffic => Color(0x3a3c58, opacity: cover(cell, world))
+    :warmth => warmth_color(world.climate.at(cell, world.now).warmth, cover(cell, world))
+    :moisture =>
+      Color(moisture_band(world.climate.moisture(cell)).color, opacity: cover(cell, world))
+    :traffic => Color(0x6c6880, opacity: cover(cell, world))
   }
 }
 
 // Tunnels are only faintly colored, so that they still stand out.
 fn cover(cell: Cell, world: World) -> F64 {
   if world.ground.is_open(cell) and grid.is_underground(cell) { 0.3 } else { 0.9 }
-}
-
-// Worn ground always looks a little polished, and under the traffic lens it glows.
-pub fn trail_color(lens: Lens, cell: Cell, world: World) -> Color {
-  wear = world.trails.wear_at(cell)
-  if wear == 0 or not world.ground.is_open(cell) { return color.clear }
-  share = (F64(wear) / F64(most_wear)).sqrt()
-  if lens != :traffic { return Color(0xd8b090, opacity: 0.2 * share) }
-  Color(Band.quiet.color, opacity: 0.4).toward(Color(Band.busy.color), share)
 }

@@ -101,4 +101,3 @@ fn hollowness(ground: Ground, x: F64, y: F64) -> F64 {
 
   total
 }
-

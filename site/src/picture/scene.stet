@@ -4,16 +4,23 @@ import ../rules/farm { Farm }
 import ../rules/world { World }
 import ./ants
 import ./food { SeedFall }
-import ./lens { Lens, tint, trail_color }
+import ./lens { Lens, tint }
 import ./pen { Pen, scene_left, scene_top, scene_width }
 import ./pose { Pose, spot_of }
 import ./room
 import ./sand_layer { SandLayer }
+import ./trails
 import ./wash { Wash }
 import ./young
 
 // What the picture keeps from one frame to the next. `ticks` is the time that it has shown.
-pub type Scene { sand: SandLayer, wash: Wash, seeds: SeedFall, poses: Map<Int, Pose> = Map(), ticks: F64 = 0.0 }
+pub type Scene {
+  sand: SandLayer,
+  wash: Wash,
+  seeds: SeedFall,
+  poses: Map<Int, Pose> = Map(),
+  ticks: F64 = 0.0,
+}
 
 pub fn Scene.new() -> Scene { Scene { sand: SandLayer(), wash: Wash(), seeds: SeedFall() } }
 
@@ -23,8 +30,9 @@ pub fn Scene.animate(edit self, farm: Farm, seconds: F64, ticks: F64) {
   @ticks += ticks
   @poses = Map.of(farm.ants, ant => {
     goal = spot_of(ant.id, ant.body.place, farm.world.ground)
-    var pose = @poses.get(ant.id) else Pose { x: goal.x, y: goal.y }
-    pose.glide(goal, ticks)
+    is_on_sand = farm.world.ground.has_floor(ant.body.place)
+    var pose = @poses.get(ant.id) else Pose(goal, is_on_sand)
+    pose.glide(goal, is_on_sand, ticks)
     (ant.id, pose)
   })
 }
@@ -41,16 +49,17 @@ pub fn Scene.draw(edit self, pen: Pen, farm: Farm, lens: Lens) {
 
   @draw_sand(pen, world, lens)
   room.draw_wall_behind(pen, world.now)
-  @wash.draw(pen, cell => trail_color(lens, cell, world))
+  if lens == :traffic { trails.draw(pen, world) }
   room.draw_light(pen, world.climate.lamp, world.now)
   for pile in world.larder.piles { food.draw_pile(pen, pile) }
   @seeds.draw(pen, world)
-  young.draw_brood(pen, world.brood, @ticks)
   for ant in farm.ants {
     pose = @pose_of(ant.id) else continue
     ants.draw_ant(pen, ant, pose, world, @ticks, ant.id == farm.painted)
   }
 
+  // Brood goes in front, or its nurses would hide it.
+  young.draw_brood(pen, world.brood, @ticks)
   room.draw_box(pen)
   room.draw_lamp(pen, world.climate.lamp)
 }

@@ -3,7 +3,7 @@ import json { Json }
 import ./grid { Cell, Column }
 
 pub const crumbs_per_seed = 6
-pub const crumbs_per_pile = 24
+pub const crumbs_per_pile = 48
 
 // No more seeds are taken once the box holds this much food.
 const most_crumbs = 720

@@ -22,8 +22,13 @@ fn haunts(edit world: World, temperament: Temperament) -> List<Cell> {
     :regal => best_beds_for_eggs(world)
     :young if follows_her_bent => world.brood.map(young => young.bed)
     :elderly if follows_her_bent => List.filled_by(grid.width, x => world.ground.landing(x))
-    else => world.nest.floors(world.ground)
+    else => some_chamber(edit world)
   }
+}
+
+fn some_chamber(edit world: World) -> List<Cell> {
+  chamber = world.rng.choice(world.nest.chambers) else return []
+  chamber.cells().filter(cell => world.ground.is_open(cell))
 }
 
 fn best_beds_for_eggs(world: World) -> List<Cell> {

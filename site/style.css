@@ -105,6 +105,7 @@ aside .lamp { grid-template-columns: 1fr 1fr; gap: 1.75rem; }
 .figures dd { margin: 0; font-size: 1.1rem; font-weight: 600; }
 
 /* The painted ant. */
+.portrait header { display: flex; align-items: center; justify-content: space-between; }
 aside .activity { padding-left: 0.6rem; border-left: 3px solid var(--swatch); }
 
 .memories { display: grid; grid-template: repeat(3, 1.6rem) / 1fr 1fr; gap: 0.2rem 1.25rem; font-size: 0.8125rem; }

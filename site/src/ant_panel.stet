@@ -1,4 +1,5 @@
 // The life of the painted ant, and of those who wore the paint before her.
+import ./camera
 import ./keeper
 import ./paint
 import ./rules/ant { Ant }
@@ -34,7 +35,13 @@ view Portrait(worker: Ant) {
   live now = keeper.farm.world.now
 
   <section class="portrait">
-    <h2>"{story.name(worker.id)}, {story.span(worker.age(@now))} old"</h2>
+    <header>
+      <h2>"{story.name(worker.id)}, {story.span(worker.age(@now))} old"</h2>
+      <label>
+        <input type="checkbox" role="switch" checked={camera.is_following} on.change={camera.set_following(checked)}/>
+        "Follow"
+      </label>
+    </header>
     <p class="activity job-{worker.mind.job()?.name else "idle"}">
       {story.activity(worker, keeper.farm.world)}
     </p>

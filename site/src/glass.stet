@@ -1,10 +1,12 @@
 // The canvas that shows the farm.
 import browser
+import extra/zoomable/buttons { Buttons }
+import ./camera
 import ./controls { Probe }
 import ./hand
 import ./keeper
 import ./picture/marker
-import ./picture/pen { Pen, ring, scene_height, scene_width }
+import ./picture/pen { Pen, Point, ring, scene_height, scene_width }
 import ./picture/scene { Scene }
 import ./picture/water
 import ./story
@@ -22,12 +24,19 @@ fn animate(canvas: HTMLCanvasElement) {
     ticks = keeper.advance(seconds)
     scene.animate(keeper.farm, seconds, ticks)
     hand.let_drops_fall(seconds)
+    if camera.is_following { follow_painted_ant(scene, seconds) }
 
     fit_to_screen(canvas)
-    scene.draw(pen, keeper.farm, hand.lens)
-    draw_marker(pen, scene, scene_width / F64(canvas.client_width))
+    scene.draw(pen, keeper.farm, hand.lens, camera.viewport)
+    draw_marker(pen, scene, camera.viewport.width / F64(canvas.client_width))
     draw_hand(pen)
   }
+}
+
+fn follow_painted_ant(scene: Scene, seconds: F64) {
+  id = keeper.farm.painted else return camera.set_following(false)
+  pose = scene.pose_of(id) else return
+  camera.drift_toward(Point { x: pose.x, y: pose.y }, seconds)
 }
 
 fn draw_marker(pen: Pen, scene: Scene, pixel: F64) {
@@ -66,9 +75,11 @@ pub view Glass() {
       on.pointerup={hand.lift(event)}
       on.pointercancel={hand.cancel(event)}
       on.pointerleave={hand.withdraw()}
+      on.wheel={hand.turn_wheel(event)}
       on.blur={hand.withdraw()}
       on.keydown={hand.press_key(event)}
     ></canvas>
     <Probe/>
+    <Buttons can_zoom_in={camera.can_zoom_in} can_zoom_out={camera.can_zoom_out} on.zoom={camera.zoom_by(value)}/>
   </div>
 }

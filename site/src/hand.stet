@@ -1,5 +1,6 @@
 // What the keeper does at the glass, with a pointer or with the keys.
 import extra/gestures
+import ./camera
 import ./keeper
 import ./paint
 import ./picture/lens { Lens }
@@ -33,7 +34,7 @@ pub fn look_through(chosen: Lens) { @lens = chosen }
 fn is_on_lamp(point: Point) -> Bool { room.is_on_lamp(keeper.farm.world.climate.lamp, point) }
 
 fn point_of(event: PointerEvent) -> Point {
-  pen.scene_point(event.x / event.width, event.y / event.height)
+  camera.viewport.point_at(event.x, event.y, event.width)
 }
 
 pub fn press(event: PointerEvent) {
@@ -50,9 +51,16 @@ pub fn move(event: PointerEvent) {
   @cursor = point
   if @grip is some(held) and held.pointer == event.id {
     keeper.move_lamp(room.lamp_at(Point { x: point.x - held.offset.x, y: point.y - held.offset.y }))
-  } else {
-    _ = @pointers.move(event)
+  } else if @pointers.move(event) is some(motion) {
+    camera.apply(motion, event.width, event.height)
   }
+}
+
+// A trackpad's pinch comes as the wheel with Ctrl. The plain wheel is left to scroll the page.
+pub fn turn_wheel(event: PointerEvent) {
+  if not event.ctrl and not event.meta { return }
+  event.prevent_default()
+  camera.apply(gestures.wheel(event), event.width, event.height)
 }
 
 pub fn lift(event: PointerEvent) {

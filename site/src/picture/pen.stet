@@ -25,9 +25,11 @@ pub fn cell_under(point: Point) -> Cell {
   grid.nearest_cell(point.x.to_int_clamped(0, grid.width), point.y.to_int_clamped(0, grid.height))
 }
 
-// The point that's these shares of the way across and down the scene.
-pub fn scene_point(across: F64, down: F64) -> Point {
-  Point { x: scene_left + across * scene_width, y: scene_top + down * scene_height }
+// The part of the scene that's on the canvas.
+pub data Viewport { left: F64, top: F64, width: F64 }
+
+pub fn Viewport.point_at(self, x: F64, y: F64, canvas_width: F64) -> Point {
+  Point { x: @left + x * @width / canvas_width, y: @top + y * @width / canvas_width }
 }
 
 // A number from 0 to 1 that looks random, but is always the same for the same arguments.

@@ -5,7 +5,7 @@ import ../rules/world { World }
 import ./ants
 import ./food { SeedFall }
 import ./lens { Lens, tint }
-import ./pen { Pen, scene_left, scene_top, scene_width }
+import ./pen { Pen, Viewport }
 import ./pose { Pose, spot_of }
 import ./room
 import ./sand_layer { SandLayer }
@@ -39,11 +39,11 @@ pub fn Scene.animate(edit self, farm: Farm, seconds: F64, ticks: F64) {
 
 pub fn Scene.pose_of(self, id: Int) -> Pose? { @poses.get(id) }
 
-pub fn Scene.draw(edit self, pen: Pen, farm: Farm, lens: Lens) {
+pub fn Scene.draw(edit self, pen: Pen, farm: Farm, lens: Lens, viewport: Viewport) {
   world = farm.world
-  scale = F64(pen.canvas.width) / scene_width
+  scale = F64(pen.canvas.width) / viewport.width
   pen.reset()
-  pen.set_transform(scale, 0, 0, scale, -scene_left * scale, -scene_top * scale)
+  pen.set_transform(scale, 0, 0, scale, -viewport.left * scale, -viewport.top * scale)
   pen.line_cap = :round
   pen.line_join = :round
 

@@ -1,0 +1,52 @@
+import test_tabs { BrowserTab, css, wait }
+import ./rules/ant { Ant }
+import ./rules/farm { Farm }
+import ./rules/fixtures { at, two_room_world }
+import ./visitor { brightness_at, open_farm, point_at, tap }
+
+with test_tabs
+
+// The moisture tells which row is in the middle of the canvas. It's 36% at row 24, and 50% at 45.
+fn is_centered_on(tab: BrowserTab, moisture: Str) -> Bool {
+  point_at(tab, 42.0, 24.5)
+  tab.has_text(css(".probe"), moisture)
+}
+
+test "zoomed in, a tap waters the sand that's shown under it" {
+  set_time_limit(120s)
+  tab = open_farm(Farm(1))
+  (near, far) = (brightness_at(tab, 57.0, 17.0), brightness_at(tab, 72.0, 17.0))
+  tab.click("Zoom in")
+  tap(tab, 72.0, 9.5)
+  tab.click("Zoom out")
+  wait(2s)
+  expect brightness_at(tab, 57.0, 17.0) < near - 15 and brightness_at(tab, 72.0, 17.0) == far
+}
+
+test "zoomed in, a drag moves the picture and uses no tool" {
+  set_time_limit(120s)
+  tab = open_farm(Farm(1))
+  tab.click("Seeds")
+  tab.click("Zoom in")
+  point_at(tab, 60.0, 50.0)
+  tab.pointer_down()
+  point_at(tab, 60.0, 9.0)
+  tab.pointer_up()
+
+  // The bottom of the scene stops the drag, with row 41 in the middle.
+  expect is_centered_on(tab, "48%") and tab.texts(css(".nest dd"))[1] == "0"
+}
+
+test "following brings the painted ant to the middle, until it's switched off" {
+  set_time_limit(120s)
+  var farm = Farm.of(two_room_world(), [Ant(1, at(38, 45), 0)])
+  expect farm.paint(1)
+  tab = open_farm(farm)
+  tab.click("Painted ant")
+  tab.click("Follow")
+  wait(3s)
+  expect is_centered_on(tab, "50%")
+  tab.click("Follow")
+  wait(1s)
+  expect is_centered_on(tab, "36%")
+}

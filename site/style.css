@@ -120,6 +120,17 @@ aside .activity { padding-left: 0.6rem; border-left: 3px solid var(--swatch); }
   border-left: 3px solid var(--swatch);
 }
 
+.guide header { display: flex; align-items: center; justify-content: space-between; }
+.guide b { color: #f0b067; }
+
 @media (max-width: 56rem) {
   main { grid-template-columns: minmax(0, 44rem); padding: 0.6rem; }
+}
+
+@media (max-width: 40rem) {
+  main > header { display: grid; grid-template-columns: 1fr auto auto; gap: 0.3rem 0; }
+  h1 { grid-area: 1 / 1 / 2 / 3; font-size: 1.5rem; }
+  .extras { grid-area: 1 / 3; }
+  main > header .segmented { grid-area: 2 / 2 / 3 / 4; }
+  .toolbar .segmented, .toolbar button { flex: auto; }
 }

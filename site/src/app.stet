@@ -1,22 +1,64 @@
 // An ant farm to keep. The rules are in rules/, the drawing is in picture/, and the page is here.
 import icons { Icon }
+import widgets/dialog
+import widgets/shortcuts
 import widgets/tabs
 import widgets/toasts
+import widgets/tooltips
 import ./ant_panel { AntPanel }
 import ./colony_panel { ColonyPanel }
 import ./controls { Toolbar }
 import ./glass { Glass }
+import ./guide { Guide }
 import ./keeper { Speed }
 import ./paint { Panel }
 import ./rules/calendar
 import ./rules/census
 import ./words
 
+action offer_new_farm() {
+  skip if running
+
+  detail = "This colony, its nest and its painted ants will be gone for good."
+  if await dialog.confirm(
+    "Start a new farm?",
+    detail: detail,
+    accept: "Start over",
+    is_destructive: true,
+  ) {
+    keeper.start_over()
+  }
+}
+
 view Page() {
-  <main class="dark">
+  var keys = shortcuts.Listener()
+  var shows_guide = false
+
+  <main
+    class="dark"
+    on.keydown={if @keys.press(event, guide.commands) is some(choice) { guide.make(choice) }}
+  >
     <header>
       <h1>"Ants Between Glass"</h1>
       <Timepiece/>
+      <div class="extras">
+        <button
+          class="ghost icon"
+          aria-label="Guide"
+          data-tip="Guide"
+          on.click={@shows_guide = true}
+        >
+          <Icon name={icons.book_open}/>
+        </button>
+        <button
+          class="ghost icon"
+          aria-label="New farm"
+          data-tip="New farm"
+          on.click={offer_new_farm()}
+        >
+          <Icon name={icons.rotate_ccw}/>
+        </button>
+      </div>
     </header>
     <div class="stage">
       <Glass/>
@@ -40,7 +82,10 @@ view Page() {
         }
       </tabs.Panel>
     </aside>
+    if @shows_guide { <Guide on.close={@shows_guide = false}/> }
+    <dialog.ConfirmDialog/>
     <toasts.ToastList/>
+    <tooltips.Tooltips/>
   </main>
 }
 

@@ -1,5 +1,6 @@
-import test_tabs { becomes_true, open_tab, wait }
-import ./visitor { brightness_at }
+import test_tabs { becomes_true, css, open_tab, wait }
+import ./rules/fixtures { kept_for }
+import ./visitor { brightness_at, open_farm }
 
 with test_tabs
 
@@ -14,4 +15,40 @@ test "the queen's shaft shows in the picture once she has dug it" {
 
   // An ant may be passing that very spot.
   expect becomes_true(2s, () => brightness_at(tab, 42.5, 17.5) < 90)
+}
+
+test "starting over asks first, and then clears the nest from the figures and the picture" {
+  set_time_limit(120s)
+  tab = open_farm(kept_for(2))
+  tab.click("New farm")
+  tab.click("Cancel")
+  expect tab.texts(css(".clock")) == ["Day 3, 08:00"]
+  tab.click("New farm")
+  tab.click("Start over")
+  wait(1s)
+  expect brightness_at(tab, 39.5, 20.5) > 150
+  tab.reload()
+  expect tab.texts(css(".clock")) == ["Day 1, 08:00"] and tab.is_visible("0 workers")
+}
+
+test "the keys that the guide lists pick a tool and a speed" {
+  set_time_limit(120s)
+  tab = open_farm(kept_for(0))
+  tab.click("Guide")
+  expect tab.has_text(css("dialog"), "Take the seeds")
+  tab.press("escape")
+  tab.press("s")
+  tab.press("2")
+  expect tab.texts(css("[aria-pressed=true]")) == ["3×", "Seeds", "Sand"]
+}
+
+test "the page fits a phone" {
+  set_time_limit(120s)
+  tab = open_farm(kept_for(3))
+  tab.resize(360, 740)
+  expect not tab.overflows_horizontally(css("html"))
+  tab.click("Moisture")
+  tab.click("Painted ant")
+  tab.click("Paint the youngest worker")
+  expect not tab.overflows_horizontally(css("html"))
 }

@@ -35,7 +35,7 @@ data Shelf is Json { last_visit: Visit? = none }
 
 live shelf = storage.slot("farm", Shelf {}, on.outside_change: adopt_saved_farm())
 
-pub var farm = @shelf.value.last_visit?.farm else Farm(Random.below(1_000_000_000))
+pub var farm = @shelf.value.last_visit?.farm else new_farm()
 pub var speed = @shelf.value.last_visit?.speed else Speed.normal
 var last_watched = @shelf.value.last_visit?.ended else Clock.now()
 var last_saved = @last_watched
@@ -45,6 +45,14 @@ var ticks_missed = 0
 var spare_time = 0.0
 
 pub live is_catching_up = @ticks_missed > 0
+
+fn new_farm() -> Farm { Farm(Random.below(1_000_000_000)) }
+
+pub fn start_over() {
+  @farm = new_farm()
+  @ticks_missed = 0
+  set_speed(:normal)
+}
 
 pub fn set_speed(chosen: Speed) {
   @speed = chosen

@@ -1,0 +1,56 @@
+// A short guide to keeping ants, and the keys that work the page.
+import widgets/dialog
+import widgets/shortcuts { Command }
+import ./hand { Tool }
+import ./keeper { Speed }
+
+pub type Choice = tool(Tool) | speed(Speed)
+
+pub const commands: List<Command<Choice>> = [
+  Command { id: :tool(:water), label: "Take the water", keys: "w" },
+  Command { id: :tool(:seeds), label: "Take the seeds", keys: "s" },
+  Command { id: :tool(:paint), label: "Take the paint", keys: "p" },
+  Command { id: :speed(:paused), label: "Stop time", keys: "0" },
+  Command { id: :speed(:normal), label: "A day a minute", keys: "1" },
+  Command { id: :speed(:brisk), label: "Three times as fast", keys: "2" },
+  Command { id: :speed(:racing), label: "Ten times as fast", keys: "3" },
+]
+
+pub fn make(choice: Choice) {
+  match choice {
+    :tool(tool) => hand.pick_up(tool)
+    :speed(speed) => keeper.set_speed(speed)
+  }
+}
+
+pub view Guide(on.close) {
+  <dialog.Dialog class="guide" aria-label="How to keep ants" on.close={on.close()}>
+    <header>
+      <h2>"How to keep ants"</h2>
+      <button type="button" on.click={on.close()}>"Close"</button>
+    </header>
+    <p>
+      <b>"You make the weather. "</b>
+      "Eggs like it mild and damp, larvae warmer, and cocoons warm and dry. Move the lamp or drip "
+      "water, and nurses carry each one to a better bed, if they can reach one. Contented brood "
+      "grows fastest."
+    </p>
+    <p>
+      <b>"Nobody gives orders. "</b>
+      "An ant knows only the needs that she has met herself. Pale young ants lean toward nursing, "
+      "grown ones toward digging, and dark old ones toward foraging. A need that she meets again "
+      "and again will move any of them."
+    </p>
+    <p>
+      <b>"Crowds dig. "</b>
+      "When a chamber is too full, they widen it or tunnel out to a new one, until the mound has "
+      "no room for more. Its colors tell you how deep they've gone."
+    </p>
+    <p>
+      <b>"Come back soon. "</b>
+      "Your farm is kept in this browser. Unless it's paused, it lives through up to three of its "
+      "days while you're away. Without seeds it dwindles, but it never dies out."
+    </p>
+    <shortcuts.Sheet commands={commands}/>
+  </dialog.Dialog>
+}

@@ -4,10 +4,12 @@ import json { Json }
 import storage
 import widgets/toasts
 import ./rules/calendar
+import ./rules/census { Progress }
 import ./rules/climate { Lamp }
 import ./rules/farm { Farm }
 import ./rules/grid { Cell, Column }
 import ./story
+import ./words
 
 // At this rate, a day in the farm takes a minute.
 const ticks_per_second = 8
@@ -33,30 +35,31 @@ pub Speed is Json
 data Visit is Json { farm: Farm, speed: Speed, ended: Moment }
 data Shelf is Json { last_visit: Visit? = none }
 
+// The ticks of an absence that are still to be played, and how things stood when it began.
+data Backlog { ticks: Int, before: Progress }
+
 live shelf = storage.slot("farm", Shelf {}, on.outside_change: adopt_saved_farm())
 
 pub var farm = @shelf.value.last_visit?.farm else new_farm()
 pub var speed = @shelf.value.last_visit?.speed else Speed.normal
 var last_watched = @shelf.value.last_visit?.ended else Clock.now()
 var last_saved = @last_watched
-var ticks_missed = 0
+var backlog: Backlog? = none
 
 // The part of a tick that has passed since the last whole one.
 var spare_time = 0.0
-
-pub live is_catching_up = @ticks_missed > 0
 
 fn new_farm() -> Farm { Farm(Random.below(1_000_000_000)) }
 
 pub fn start_over() {
   @farm = new_farm()
-  @ticks_missed = 0
+  @backlog = none
   set_speed(:normal)
 }
 
 pub fn set_speed(chosen: Speed) {
   @speed = chosen
-  if chosen == :paused { @ticks_missed = 0 }
+  if chosen == :paused { @backlog = none }
   save()
 }
 
@@ -80,8 +83,8 @@ pub fn move_lamp(lamp: Lamp) { @farm.move_lamp(lamp) }
 // Lets a frame's worth of time pass, and returns how many ticks that was.
 pub fn advance(seconds: F64) -> F64 {
   note_any_absence()
-  ticks = if @is_catching_up {
-    min(seconds * catch_up_ticks_per_second, F64(@ticks_missed))
+  ticks = if @backlog is some(missed) {
+    min(seconds * catch_up_ticks_per_second, F64(missed.ticks))
   } else {
     seconds * F64(ticks_per_second * @speed.factor)
   }
@@ -99,21 +102,33 @@ pub fn advance(seconds: F64) -> F64 {
 fn tick() {
   had_painted_ant = @farm.painted is not none
   @farm.tick()
-  @ticks_missed = max(@ticks_missed - 1, 0)
+  work_off_backlog()
   if had_painted_ant and @farm.painted is none {
     toasts.show(story.obituary(@farm.past_lives[0]), duration: 12s)
   }
 }
 
+fn work_off_backlog() {
+  missed = @backlog else return
+  @backlog = if missed.ticks > 1 { Backlog { ..missed, ticks: missed.ticks - 1 } } else { none }
+  if @backlog is none and @farm.world.now - missed.before.now >= calendar.day {
+    toasts.show(words.news(missed.before, census.progress(@farm)), duration: 12s)
+  }
+}
+
 fn note_any_absence() {
   now = Clock.now()
+
+  // A tab that the browser put to sleep hasn't heard what other tabs saved.
+  if now - @last_watched >= shortest_absence { @shelf.read_again() }
   absence = now - @last_watched
   @last_watched = now
 
   // The device's clock may have been set back.
   @last_saved = min(@last_saved, now)
   if absence >= shortest_absence and @speed != :paused {
-    @ticks_missed = min(@ticks_missed + absence.ms() / 1000 * ticks_per_second, most_ticks_missed)
+    ticks = min(absence.ms() / 1000 * ticks_per_second, most_ticks_missed)
+    @backlog = Backlog { ticks, before: census.progress(@farm) }
   }
 }
 
@@ -129,7 +144,7 @@ fn adopt_saved_farm() {
   @speed = visit.speed
   @last_watched = visit.ended
   @last_saved = visit.ended
-  @ticks_missed = 0
+  @backlog = none
 }
 
 // A tab that has been hidden since its last save has nothing new, and mustn't undo another's.

@@ -1,5 +1,6 @@
 import test_tabs { BrowserTab, css, open_blank_tab, wait }
 import time
+import ./rules/fixtures { kept_for }
 import ./visitor { open_farm }
 
 with test_tabs
@@ -34,6 +35,7 @@ test "the farm carries on while the tab is hidden, for three days at most" {
   tab.show()
   wait(5s)
   expect clock(tab).starts_with("Day 5,")
+  expect tab.has_text(css(".toasts"), "While you were away, 3 days passed.")
 }
 
 test "a damaged save gives way to a new farm, and the page says so" {
@@ -57,5 +59,31 @@ test "a paused farm waits, even between visits, and at 10× a day takes six seco
   wait(6s)
   tab.click("Pause")
   wait(3s)
+  expect clock(tab) == "Day 2, 08:00"
+}
+
+test "a tab that slept through another's save takes it up, and doesn't write over it" {
+  set_time_limit(120s)
+  tab = open_farm(Farm(1), speed: :normal)
+  tab.hide()
+  tab.store(:local, "farm", as_saved(kept_for(2), :paused), is_heard: false)
+  wait(20s)
+  tab.show()
+  wait(1s)
+  tab.reload()
+  expect clock(tab) == "Day 3, 08:00"
+}
+
+test "with no room to save, the farm still goes on from where it was" {
+  set_time_limit(120s)
+  tab = open_farm(Farm(1))
+  tab.set_storage_full(true)
+  tab.click("10×")
+  wait(6s)
+  tab.click("Pause")
+  tab.hide()
+  wait(20s)
+  tab.show()
+  wait(1s)
   expect clock(tab) == "Day 2, 08:00"
 }

@@ -1,8 +1,9 @@
 // How the page puts the farm into words.
 import ./rules/brood { Complaint, Stage }
-import ./rules/census { BroodReport, Situation }
+import ./rules/census { BroodReport, Progress, Situation }
 import ./rules/climate { Conditions }
 import ./rules/mind { Job }
+import ./story
 
 pub table job_label(job: Job?) -> Str {
   some(:nursing)  => "Nursing"
@@ -33,13 +34,23 @@ pub fn mood(report: BroodReport) -> Text {
   if report.content == 0 { "too {complaint.name}" } else { "some too {complaint.name}" }
 }
 
+pub fn news(before: Progress, after: Progress) -> Text {
+  raised = (after.workers_raised - before.workers_raised).with_noun("worker", "workers")
+  dug = (after.grains_dug - before.grains_dug).with_noun("grain", "grains")
+  opened = after.chambers - before.chambers
+  "While you were away, {story.span(after.now - before.now)} passed. "
+    + "The colony raised {raised} and dug {dug}."
+    + (if opened > 0 { " It has {opened.with_noun("new chamber", "new chambers")}." } else { "" })
+}
+
 pub fn advice(situation: Situation) -> Text {
   match situation {
-    :queen_digging => "Your queen is digging her first chamber. Drip some water near it, since her eggs will like it damp."
+    :queen_digging => "Your queen is digging her first chamber. Drip a little water beside it for her eggs, or press 10× to hurry her."
     :first_brood => "She has laid her first eggs. Scatter some seeds, ready for the workers who'll hatch from them."
     :out_of_food => "There's no food left. Scatter some seeds, or the larvae will stop growing."
     :seeds_waiting =>
       "The nest is hungry, but there are seeds outside. Someone has to come across them."
+    :moving_brood => "The nurses are carrying brood to beds that suit it better."
     :uneasy(stage, complaint) => "The {plural(stage)} are too {complaint.name}. {remedy(complaint)}"
     :thriving => "The colony is doing well. Move the lamp up or down, and watch the nurses answer."
   }

@@ -37,12 +37,25 @@ pub fn sand_report(farm: Farm) -> SandReport {
 
 pub fn chamber_count(farm: Farm) -> Int { farm.world.nest.dug_chambers(farm.world.ground).size }
 
+// Totals since the queen arrived. Two of these tell what happened in between.
+pub data Progress { now: Int, workers_raised: Int, grains_dug: Int, chambers: Int }
+
+pub fn progress(farm: Farm) -> Progress {
+  Progress {
+    now: farm.world.now,
+    workers_raised: farm.world.queen.eggs_laid - farm.world.brood.size,
+    grains_dug: sand_report(farm).dug,
+    chambers: chamber_count(farm),
+  }
+}
+
 // What the keeper most needs to know.
 pub type Situation =
   | queen_digging
   | first_brood
   | out_of_food
   | seeds_waiting
+  | moving_brood
   | uneasy(Stage, Complaint)
   | thriving
 
@@ -55,6 +68,7 @@ pub fn situation(farm: Farm) -> Situation {
     if not world.starving_mouths().is_empty() { return :seeds_waiting }
   }
 
+  if world.brood.count(young => young.is_held) >= 2 { return :moving_brood }
   for stage in Stage.all {
     report = brood_report(farm, stage)
     if 2 * report.content < report.count and report.commonest is some(complaint) {

@@ -1,0 +1,33 @@
+import ./rules/farm { Farm }
+import ./rules/fixtures { at, larva_at, two_room_world }
+
+expect mood(BroodReport { count: 3, content: 1, commonest: :dry }) == "some too dry"
+
+test "the news counts what has happened between two moments" {
+  set_time_limit(120s)
+  var world = two_room_world()
+  world.now += 1000
+  world.queen.eggs_laid = 4
+  world.brood = [larva_at(4, at(38, 20))]
+  after = census.progress(Farm.of(world, []))
+  before = Progress { now: 160, workers_raised: 2, grains_dug: after.grains_dug - 30, chambers: 1 }
+  expect news(before, after)
+    == "While you were away, 2 days passed. The colony raised 1 worker and dug 30 grains. It has 1 new chamber."
+}
+
+test "the advice follows a colony from founding, through hunger, to plenty" {
+  set_time_limit(120s)
+  var world = two_room_world()
+  expect census.situation(Farm.of(world, [])) == :queen_digging
+  world.queen.eggs_laid = 1
+  world.brood = [larva_at(1, at(38, 45))]
+  expect census.situation(Farm.of(world, [])) == :first_brood
+  world.queen.eggs_laid = 2
+  expect census.situation(Farm.of(world, [])) == :out_of_food
+  expect world.larder.add_seed(3) and census.situation(Farm.of(world, [])) == :seeds_waiting
+  world.larder.store_crumb(at(38, 20))
+  expect census.situation(Farm.of(world, [])) == :uneasy(:larva, :cold)
+  world.brood = [larva_at(1, at(32, 29))]
+  world.climate.lamp.lowering = 3
+  expect census.situation(Farm.of(world, [])) == :thriving
+}

@@ -50,7 +50,7 @@ view Portrait(worker: Ant) {
   <section>
     <h3>"Needs that she has met"</h3>
     <ul class="memories">
-      for memory in worker.mind.memories key memory.encounter.need {
+      for memory in worker.mind.memories.sorted_by(met => Int(met.encounter.need)) key memory.encounter.need {
         label = story.need_label(memory.encounter.need)
         <li class="job-{memory.encounter.need.job.name}">
           {label}

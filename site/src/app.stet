@@ -6,6 +6,7 @@ import widgets/tabs
 import widgets/toasts
 import widgets/tooltips
 import ./ant_panel { AntPanel }
+import ./camera
 import ./colony_panel { ColonyPanel }
 import ./controls { Toolbar }
 import ./glass { Glass }
@@ -27,6 +28,7 @@ action offer_new_farm() {
     is_destructive: true,
   ) {
     keeper.start_over()
+    camera.set_following(false)
   }
 }
 

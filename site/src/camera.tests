@@ -50,3 +50,13 @@ test "following brings the painted ant to the middle, until it's switched off" {
   wait(1s)
   expect is_centered_on(tab, "36%")
 }
+
+test "zoomed in, the arrow keys can't take the cursor out of sight" {
+  set_time_limit(120s)
+  tab = open_farm(Farm(1))
+  for _ in 0..2 { tab.click("Zoom in") }
+  for _ in 0..25 { tab.press_in(css("canvas"), "down") }
+
+  // Row 33 is the lowest that shows.
+  expect tab.has_text(css(".probe"), "42%")
+}

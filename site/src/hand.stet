@@ -4,7 +4,7 @@ import ./camera
 import ./keeper
 import ./paint
 import ./picture/lens { Lens }
-import ./picture/pen { Point, cell_under, glass_height, glass_width }
+import ./picture/pen { Aim, Point, cell_under, scene_height, scene_width }
 import ./picture/room
 import ./picture/water { Drop }
 import ./rules/grid
@@ -20,11 +20,13 @@ data Grip { pointer: Int, offset: Point }
 
 pub var tool = Tool.water
 pub var lens = Lens.plain
-pub var cursor: Point? = none
 pub var drops: List<Drop> = []
+var aim: Aim? = none
 var grip: Grip? = none
 var pointers = gestures.Pointers()
 
+// The cursor stays where it is on the canvas while the camera moves.
+pub live cursor = @aim.map(spot => camera.viewport.point_at(spot))
 pub live is_at_lamp = @grip is not none or (@cursor is some(point) and is_on_lamp(point))
 
 pub fn pick_up(chosen: Tool) { @tool = chosen }
@@ -33,14 +35,16 @@ pub fn look_through(chosen: Lens) { @lens = chosen }
 
 fn is_on_lamp(point: Point) -> Bool { room.is_on_lamp(keeper.farm.world.climate.lamp, point) }
 
-fn point_of(event: PointerEvent) -> Point {
-  camera.viewport.point_at(event.x, event.y, event.width)
+fn aim_of(event: PointerEvent) -> Aim {
+  Aim { across: event.x / event.width, down: event.y / event.width }
 }
+
+fn point_of(event: PointerEvent) -> Point { camera.viewport.point_at(aim_of(event)) }
 
 pub fn press(event: PointerEvent) {
   if event.button != 0 { return }
   point = point_of(event)
-  @cursor = point
+  @aim = aim_of(event)
   if not is_on_lamp(point) { return @pointers.press(event) }
   bulb = room.bulb_of(keeper.farm.world.climate.lamp)
   @grip = Grip { pointer: event.id, offset: Point { x: point.x - bulb.x, y: point.y - bulb.y } }
@@ -48,7 +52,7 @@ pub fn press(event: PointerEvent) {
 
 pub fn move(event: PointerEvent) {
   point = point_of(event)
-  @cursor = point
+  @aim = aim_of(event)
   if @grip is some(held) and held.pointer == event.id {
     keeper.move_lamp(room.lamp_at(Point { x: point.x - held.offset.x, y: point.y - held.offset.y }))
   } else if @pointers.move(event) is some(motion) {
@@ -79,7 +83,7 @@ fn let_go_of_lamp(event: PointerEvent) {
   keeper.save()
 }
 
-pub fn withdraw() { @cursor = none }
+pub fn withdraw() { @aim = none }
 
 pub fn press_key(event: KeyEvent) {
   if event.ctrl or event.alt or event.meta { return }
@@ -95,16 +99,16 @@ pub fn press_key(event: KeyEvent) {
   event.prevent_default()
 }
 
-// The keys' cursor starts by the queen's first chamber.
+// Moves the cursor by this many cells of the whole scene. It starts by the queen's first chamber.
 fn nudge(right: F64, down: F64) -> ignorable Point {
-  from = @cursor else Point { x: 40.5, y: 20.5 }
-  to = Point {
-    x: (from.x + right).clamp(0.5, glass_width - 0.5),
-    y: (from.y + down).clamp(0.5, glass_height - 0.5),
+  from = @aim else Aim { across: 0.485, down: 0.33 }
+  to = Aim {
+    across: (from.across + right / scene_width).clamp(0.0, 1.0),
+    down: (from.down + down / scene_width).clamp(0.0, scene_height / scene_width),
   }
 
-  @cursor = to
-  to
+  @aim = to
+  camera.viewport.point_at(to)
 }
 
 fn use_tool(point: Point) {

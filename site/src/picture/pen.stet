@@ -28,8 +28,11 @@ pub fn cell_under(point: Point) -> Cell {
 // The part of the scene that's on the canvas.
 pub data Viewport { left: F64, top: F64, width: F64 }
 
-pub fn Viewport.point_at(self, x: F64, y: F64, canvas_width: F64) -> Point {
-  Point { x: @left + x * @width / canvas_width, y: @top + y * @width / canvas_width }
+// A place on the canvas, measured both ways in widths of the canvas.
+pub data Aim { across: F64, down: F64 }
+
+pub fn Viewport.point_at(self, aim: Aim) -> Point {
+  Point { x: @left + aim.across * @width, y: @top + aim.down * @width }
 }
 
 // A number from 0 to 1 that looks random, but is always the same for the same arguments.

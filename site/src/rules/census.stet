@@ -1,8 +1,6 @@
 // The figures that the page shows about a farm.
 import ./brood { Complaint, Stage }
-import ./digging
 import ./farm { Farm }
-import ./grid
 import ./mind { Job }
 
 pub fn workers_doing(farm: Farm, job: Job?) -> Int {
@@ -29,8 +27,8 @@ pub data SandReport { dug: Int, on_mound: Int, carried: Int }
 pub fn sand_report(farm: Farm) -> SandReport {
   ground = farm.world.ground
   SandReport {
-    dug: ground.grains[grid.surface_row * grid.width..].count(grain => grain is none),
-    on_mound: digging.mound_size(ground),
+    dug: ground.hollow_size(),
+    on_mound: ground.mound_size(),
     carried: farm.ants.count(ant => ant.body.grain() is not none),
   }
 }

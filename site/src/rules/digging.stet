@@ -53,7 +53,7 @@ fn nearest_face(world: World, digger: Cell, need: Cell) -> Cell? {
 }
 
 pub fn has_room_to_grow(world: World) -> Bool {
-  mound_size(world.ground) + world.nest.marked.size < largest_nest
+  world.ground.hollow_size() + world.nest.marked.size < largest_nest
 }
 
 fn mark_out(edit world: World, crowded: Cell) -> Bool {
@@ -68,7 +68,7 @@ fn mark_out(edit world: World, crowded: Cell) -> Bool {
   if plan.chamber is some(chamber) { world.nest.add(chamber) }
 
   // The larger the nest, the longer the colony puts up with a crush before it digs again.
-  world.nest.next_survey += mound_size(world.ground) * hour / 11
+  world.nest.next_survey += world.ground.hollow_size() * hour / 11
   true
 }
 
@@ -111,8 +111,4 @@ fn is_tipping_place(ground: Ground, cell: Cell) -> Bool {
 
 fn mound_height(ground: Ground, x: Column) -> Int {
   max(grid.surface_row - 1 - grid.row(ground.landing(x)), 0)
-}
-
-pub fn mound_size(ground: Ground) -> Int {
-  ground.grains[..grid.surface_row * grid.width].count(grain => grain is not none)
 }

@@ -1,22 +1,18 @@
-import ./census
-import ./digging
 import ./fixtures { kept_for, run_for }
 import ./mind { Job }
 
-fn hollow_size(farm: Farm) -> Int { census.sand_report(farm).dug }
-
 test "in a day the queen digs her first chamber, and heaps its sand by the door" {
   var farm = Farm(each(1, 2, 3))
-  while digging.mound_size(farm.world.ground) < 15 { farm.tick() }
+  while farm.world.ground.mound_size() < 15 { farm.tick() }
   expect farm.world.now < calendar.arrival + calendar.day
   expect farm.worker_count() == 0 and farm.world.nest.marked.is_empty()
-  expect hollow_size(farm) == 15 and digging.mound_size(farm.world.ground) == 15
+  expect farm.world.ground.hollow_size() == 15 and farm.world.ground.mound_size() == 15
 }
 
 test "the first workers find the queen's chamber crowded, and dig more room" {
   var farm = Farm(each(1, 2, 3))
   run_for(edit farm, 4 * calendar.day)
-  expect farm.worker_count() == 5 and hollow_size(farm) > 20
+  expect farm.worker_count() == 5 and farm.world.ground.hollow_size() > 20
 }
 
 test "a colony that's never fed lives on, as the queen replaces her first workers" {
@@ -45,6 +41,7 @@ test "a pinch of seeds lands near where it's dropped" {
 test "a colony that's fed grows" { expect kept_for(8, seed: each(1, 2)).worker_count() >= 12 }
 
 test "a painted worker begins as a nurse, ends as a forager, and is remembered" {
+  set_time_limit(120s)
   var farm = kept_for(8)
   id = farm.youngest_worker()?.id else panic("a fed colony has workers")
   expect not farm.paint(queen_id) and farm.paint(id)

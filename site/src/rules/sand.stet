@@ -34,6 +34,16 @@ fn poured_grain(cell: Cell, phases: [F64]) -> Hue? {
 
 pub fn Ground.count(self, hue: Hue) -> Int { @grains.count(grain => grain == hue) }
 
+// How many cells have been dug out below the surface.
+pub fn Ground.hollow_size(self) -> Int {
+  @grains[grid.surface_row * grid.width..].count(grain => grain is none)
+}
+
+// How many grains have been heaped above it.
+pub fn Ground.mound_size(self) -> Int {
+  @grains[..grid.surface_row * grid.width].count(grain => grain is not none)
+}
+
 pub fn Ground.is_open(self, cell: Cell) -> Bool { @grains[cell] is none }
 
 // Takes the grain out of a cell, if it has one.

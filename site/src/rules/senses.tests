@@ -1,4 +1,4 @@
-import ./fixtures { at, two_room_world }
+import ./fixtures { at, larva_at, two_room_world }
 
 fn needs_met(here: Cell, world: World, ants: [Cell]) -> List<Need> {
   var mind = Mind()
@@ -12,4 +12,17 @@ test "a chamber is crowded to those who are in it, and not to those in another" 
   expect needs_met(at(38, 20), world, few) == []
   expect needs_met(at(38, 20), world, many) == [Need.crowding]
   expect needs_met(at(38, 45), world, many) == []
+}
+
+test "a larva's needs are met beside it, and a seed only out on the sand" {
+  var world = two_room_world()
+  world.brood = [larva_at(1, at(38, 45))]
+  expect world.larder.add_seed(10)
+  expect needs_met(at(40, 45), world, []) == [Need.hungry_mouth, Need.fretful_brood, Need.famine]
+  expect needs_met(at(13, 13), world, []) == [Need.loose_seed]
+  expect needs_met(at(14, 13), world, []) == [] and needs_met(at(42, 30), world, []) == []
+
+  world.brood[0].feed()
+  world.brood[0].quiet_until = world.now + 1
+  expect needs_met(at(40, 45), world, []) == []
 }

@@ -1,0 +1,37 @@
+import ./fixtures { at, finish_errand, two_room_world }
+import ./routes
+
+test "a digger carries the marked grain out, and it keeps its color on the mound" {
+  var world = two_room_world(), digger = Body(at(38, 20))
+  face = at(43, 45)
+  color = world.ground.grains[face]
+  world.nest.mark([face])
+  errand = Encounter { need: :open_face, place: face }
+  expect finish_errand(edit digger, edit world, errand) == :done(:dug_a_grain)
+  expect world.ground.is_open(face) and world.nest.marked.is_empty()
+  expect grid.row(digger.place) == 13 and world.ground.grains[digger.place] == color
+}
+
+test "she begins new work near the place where she felt crowded" {
+  var world = two_room_world(), digger = Body(at(42, 30))
+  crowded = at(38, each(20, 45))
+  expect take_turn(edit digger, edit world, Encounter { need: :crowding, place: crowded })
+    == :underway
+  expect world.nest.faces(world.ground).any(face => distance(face, crowded) <= 15)
+}
+
+test "the mound has room for the largest nest and one more plan, and never shuts the door" {
+  var world = two_room_world()
+  while choose_tipping_place(edit world) is some(cell) and world.ground.is_open(cell) {
+    world.ground.put(cell, :plum)
+    expect routes.find(
+      world.ground,
+      world.trails,
+      at(38, 20),
+      world.ground.landing(grid.column(cell)),
+    ) is not none
+  }
+
+  // A plan has at most 44 cells of chamber and 30 of tunnel.
+  expect world.ground.mound_size() >= largest_nest + 74
+}

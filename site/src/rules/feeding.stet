@@ -7,6 +7,8 @@ import ./mind { Encounter }
 import ./work { Outcome, underway_if }
 import ./world { Promise, World }
 
+const nursery_radius = 6
+
 pub fn take_turn(edit nurse: Body, edit world: World, errand: Encounter) -> Outcome {
   claim identical(world.ground, old world.ground) and nurse.grain() == old nurse.grain()
   claim world.brood.size == old world.brood.size
@@ -35,9 +37,11 @@ fn fetch(edit nurse: Body, edit world: World, mouth: Cell) -> Outcome {
   :underway
 }
 
-// If another nurse has got there first, she offers the crumb to whoever is hungry nearest by.
+// If another nurse has got there first, she offers the crumb to a hungry neighbor, or else takes
+// it back.
 fn serve(edit nurse: Body, edit world: World, errand: Encounter) -> Outcome {
-  mouth = world.hungry_mouths().min_by(place => distance(place, errand.place))
+  nearby = world.hungry_mouths().filter(place => distance(place, errand.place) <= nursery_radius)
+  mouth = nearby.min_by(place => distance(place, errand.place))
     else return underway_if(not foraging.put_away(edit nurse, edit world))
 
   if distance(mouth, nurse.place) > 1 {

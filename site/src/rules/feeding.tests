@@ -21,8 +21,9 @@ test "a hungry queen is fed too, but not from an empty granary" {
   expect world.queen.meals == 1 and world.larder.piles.is_empty()
 }
 
-test "a crumb that nobody wants any more goes back to the granary" {
+test "a crumb that's no longer wanted goes back, and not to a larva that she hasn't met" {
   var world = two_room_world(), nurse = Body(at(42, 30))
+  world.brood = [larva_at(1, at(38, 20))]
   nurse.load = :crumb
   expect finish_errand(edit nurse, edit world, hungry_at(38, 45)) == :nothing_to_do
   expect world.larder.stored() == 1 and nurse.load == :nothing

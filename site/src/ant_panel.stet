@@ -38,7 +38,12 @@ view Portrait(worker: Ant) {
     <header>
       <h2>"{story.name(worker.id)}, {story.span(worker.age(@now))} old"</h2>
       <label>
-        <input type="checkbox" role="switch" checked={camera.is_following} on.change={camera.set_following(checked)}/>
+        <input
+          type="checkbox"
+          role="switch"
+          checked={camera.is_following}
+          on.change={camera.set_following(checked)}
+        />
         "Follow"
       </label>
     </header>
@@ -50,7 +55,8 @@ view Portrait(worker: Ant) {
   <section>
     <h3>"Needs that she has met"</h3>
     <ul class="memories">
-      for memory in worker.mind.memories.sorted_by(met => Int(met.encounter.need)) key memory.encounter.need {
+      for memory in worker.mind.memories.sorted_by(met => Int(met.encounter.need))
+          key memory.encounter.need {
         label = story.need_label(memory.encounter.need)
         <li class="job-{memory.encounter.need.job.name}">
           {label}

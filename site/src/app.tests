@@ -52,3 +52,10 @@ test "the page fits a phone" {
   tab.click("Paint the youngest worker")
   expect not tab.overflows_horizontally(css("html"))
 }
+
+test "random clicks, keys and reloads break nothing" {
+  set_time_limit(120s)
+  tab = open_farm(kept_for(4))
+  tab.run_random_steps(30)
+  expect tab.count(css("canvas")) == 1
+}

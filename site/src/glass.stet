@@ -80,6 +80,10 @@ pub view Glass() {
       on.keydown={hand.press_key(event)}
     ></canvas>
     <Probe/>
-    <Buttons can_zoom_in={camera.can_zoom_in} can_zoom_out={camera.can_zoom_out} on.zoom={camera.zoom_by(value)}/>
+    <Buttons
+      can_zoom_in={camera.can_zoom_in}
+      can_zoom_out={camera.can_zoom_out}
+      on.zoom={camera.zoom_by(value)}
+    />
   </div>
 }

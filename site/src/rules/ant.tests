@@ -22,7 +22,7 @@ fn expect_brood_well_handled(before: Farm, after: Farm) -> Int {
     if young.bed == old_bed { continue }
     expect brood.discomfort(young.stage, world.climate.at(young.bed, world.now))
       < brood.discomfort(young.stage, world.climate.at(old_bed, world.now))
-    expect world.ground.is_open(young.bed) and world.nest.chamber_at(young.bed) is not none
+    expect world.nest.floors(world.ground).has(young.bed)
     moves += 1
   }
 

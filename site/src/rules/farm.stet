@@ -30,6 +30,9 @@ pub type Farm {
   claim every (hue, grains) in @poured {
     @world.ground.count(hue) + @ants.count(ant => ant.body.holds(hue)) == grains
   }
+  // The queen never dies.
+  claim @ants.size > 0 and @ants[0].is_queen()
+  // The books can't be balanced by changing what was poured.
   claim every method { @poured == old @poured }
 
 pub Farm is Json

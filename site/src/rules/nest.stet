@@ -63,10 +63,6 @@ pub fn Nest.add(edit self, chamber: Chamber) {
   }
 }
 
-pub fn Nest.chamber_at(self, cell: Cell) -> Chamber? {
-  @chambers.first_where(chamber => chamber.holds(cell))
-}
-
 // A chamber counts once the diggers have got to the middle of its floor.
 pub fn Nest.dug_chambers(self, ground: Ground) -> List<Chamber> {
   @chambers.filter(chamber => ground.is_open(chamber.middle))

@@ -1,0 +1,37 @@
+import test_tabs { BrowserTab }
+import ./rules/ant { Ant }
+import ./rules/farm { Farm }
+import ./rules/fixtures { at, block, larva_at, two_room_world }
+import ./visitor { brightness_at, color_at, open_farm }
+
+with test_tabs
+
+fn is_white(tab: BrowserTab, x: F64, y: F64) -> Bool { color_at(tab, x, y).b > 160 }
+
+test "brood and food are drawn where they lie, and held brood only in its nurse's jaws" {
+  set_time_limit(120s)
+  var world = two_room_world(), nurse = Ant(1, at(36, 45), 0)
+  world.brood = [larva_at(7, at(36, 20)), larva_at(8, at(39, 20))]
+  world.brood[1].is_held = true
+  nurse.body.load = :young(8)
+  world.larder.store_crumb(at(40, 45))
+  tab = open_farm(Farm.of(world, [nurse]))
+  expect is_white(tab, 36.5, 21.05) and not is_white(tab, 39.5, 21.05)
+  expect [37.7, 37.9, 38.1, 38.3].any(x => is_white(tab, x, 45.65))
+  expect color_at(tab, 40.5, 46.1).r > 180 and color_at(tab, 39.5, 46.1).r < 100
+}
+
+test "the mound is drawn in the colors of its grains" {
+  set_time_limit(120s)
+  var world = two_room_world()
+  for cell in block(60, 9, 76, 13) {
+    if world.ground.is_open(cell) {
+      world.ground.put(cell, if cell % 84 < 68 { :coral } else { :teal })
+    }
+  }
+
+  tab = open_farm(Farm.of(world, []))
+  (coral, teal) = (color_at(tab, 63.5, 11.5), color_at(tab, 72.5, 11.5))
+  expect coral.r > coral.b + 60 and teal.b > teal.r + 40
+  expect brightness_at(tab, 80.5, 11.5) < 80
+}

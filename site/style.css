@@ -29,8 +29,18 @@ h3 { margin: 0; font-size: 1.05rem; font-weight: 500; color: #f5e3bd; }
 /* The picture. */
 .stage { display: grid; gap: 0.6rem; align-content: start; min-width: 0; }
 .glass { position: relative; }
-.glass canvas { display: block; width: 100%; aspect-ratio: 92 / 69; border-radius: 14px; background: #1b1830; }
-.glass canvas { cursor: crosshair; touch-action: none; user-select: none; }
+
+.glass canvas {
+  display: block;
+  width: 100%;
+  aspect-ratio: 4 / 3;
+  border-radius: 14px;
+  background: #1b1830;
+  cursor: crosshair;
+  touch-action: none;
+  user-select: none;
+}
+
 .glass canvas.at-lamp { cursor: grab; }
 
 .probe {
@@ -74,8 +84,9 @@ aside .advice {
 .job-foraging { --swatch: var(--foraging); }
 .job-idle { --swatch: var(--idle); }
 
-.ribbon { display: flex; height: 0.6rem; overflow: hidden; border-radius: 1rem; background: #2b2420; }
-.ribbon span { background: var(--swatch); transition: flex-grow 0.5s; }
+.ribbon { display: flex; height: 0.6rem; contain: strict; border-radius: 1rem; background: #2b2420; }
+.ribbon span { background: var(--swatch); }
+.workers .ribbon span { transition: flex-grow 0.5s; }
 
 .legend li { display: flex; align-items: center; gap: 0.4rem; }
 .legend li::before { content: ""; flex: none; width: 0.6rem; height: 0.6rem; border-radius: 50%; background: var(--swatch); }
@@ -107,6 +118,9 @@ aside .lamp { grid-template-columns: 1fr 1fr; gap: 1.75rem; }
 /* The painted ant. */
 .portrait header { display: flex; align-items: center; justify-content: space-between; }
 aside .activity { padding-left: 0.6rem; border-left: 3px solid var(--swatch); }
+
+/* A stint of one deed takes no time, but should still show. */
+.career :is(.job-nursing, .job-digging, .job-foraging) { min-width: 3px; }
 
 .memories { display: grid; grid-template: repeat(3, 1.6rem) / 1fr 1fr; gap: 0.2rem 1.25rem; font-size: 0.8125rem; }
 .memories .ribbon { height: 0.25rem; }

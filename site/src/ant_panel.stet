@@ -76,18 +76,9 @@ view Portrait(worker: Ant) {
 
 // Her whole life as a ribbon that's colored by her jobs, and all that she has done in it.
 view Career(worker: Ant, until: Int) {
-  stints = worker.diary.stints
-
   <div class="ribbon career" aria-hidden="true">
-    <span
-      class="job-idle"
-      style.flex-grow={(stints.first()?.since else until) - worker.born}
-    ></span>
-    for i, stint in stints key i {
-      <span
-        class="job-{stint.need.job.name}"
-        style.flex-grow={(stints.get(i + 1)?.since else until) - stint.since}
-      ></span>
+    for i, period in worker.diary.periods(worker.born, until) key i {
+      <span class="job-{period.job?.name else "idle"}" style.flex-grow={period.ticks}></span>
     }
     <span style.flex-grow={max(worker.lifespan() - worker.age(until), 0)}></span>
   </div>

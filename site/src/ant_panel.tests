@@ -9,11 +9,11 @@ with test_tabs
 fn two_sisters() -> Farm {
   var world = two_room_world(), clover = worker_on(1, :loose_seed)
   world.now = 3 * calendar.day + 5 * calendar.hour
-  for _ in 0..2 {
-    clover.diary.record(:served_a_meal, :hungry_mouth, calendar.day)
+  for day in [1, 3] {
+    clover.diary.record(:served_a_meal, :hungry_mouth, day * calendar.day)
   }
 
-  clover.diary.record(:dug_a_grain, :crowding, 3 * calendar.day)
+  clover.diary.record(:dug_a_grain, :crowding, 3 * calendar.day + 50)
   Farm.of(world, [clover, Ant(2, at(38, 45), 3 * calendar.day)])
 }
 
@@ -39,7 +39,7 @@ test "tapping a worker paints her, and shows her life so far" {
   ]
 
   // She idled for one day, and nursed for two.
-  idling = tab.bounding_box(css(".career .job-idle")).width
+  idling = tab.bounding_box(css(".career .job-idle:first-child")).width
   expect idling > 10.0
     and (tab.bounding_box(css(".career .job-nursing")).width - 2.0 * idling).abs() < 1.0
 }

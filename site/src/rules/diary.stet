@@ -1,10 +1,16 @@
 // The record of an ant's working life. Every ant has one, so that a painted ant's is complete.
 import json { Json }
-import ./mind { Need }
+import ./calendar
+import ./mind { Job, Need }
 import ./work { Deed }
 
-// An unbroken run of work at one job, and the need that drew her to it.
-pub data Stint is Json { since: Int, need: Need }
+const longest_break = 2 * calendar.day
+
+// A run of work at one job, from its first deed to its last, and the need that drew her to it.
+pub data Stint is Json { since: Int, until: Int, need: Need }
+
+// A part of her life, which she spent at a job or at none.
+pub data Period { job: Job?, ticks: Int }
 
 pub type Diary { pub readonly stints: List<Stint> = [], tally: Map<Deed, Int> = Map() }
 pub Diary is Json
@@ -15,7 +21,30 @@ pub fn Diary.count(self, deed: Deed) -> Int { @tally.get(deed) else 0 }
 
 pub fn Diary.record(edit self, deed: Deed, need: Need, now: Int) {
   @tally.get_or_insert(deed, 0) += 1
-  if @stints.last()?.need.job != need.job { @stints.push(Stint { since: now, need }) }
+  if @stints.last() is some(last)
+      and last.need.job == need.job
+      and now - last.until <= longest_break {
+    @stints[@stints.size - 1].until = now
+  } else {
+    @stints.push(Stint { since: now, until: now, need })
+  }
+}
+
+// Her life in order, with the idle time around each stint.
+pub fn Diary.periods(self, born: Int, now: Int) -> List<Period> {
+  claim result.sum(period => period.ticks) == now - born
+
+  var periods = List<Period>(), reached = born
+  for stint in @stints {
+    invariant periods.sum(period => period.ticks) == reached - born
+
+    periods.push(Period { job: none, ticks: stint.since - reached })
+    periods.push(Period { job: stint.need.job, ticks: stint.until - stint.since })
+    reached = stint.until
+  }
+
+  periods.push(Period { job: none, ticks: now - reached })
+  periods
 }
 
 test "a stint begins when the job changes, and not when just the need does" {
@@ -26,4 +55,10 @@ test "a stint begins when the job changes, and not when just the need does" {
   diary.record(:served_a_meal, :hungry_mouth, 40)
   expect diary.stints.map(stint => stint.since) == [10, 30, 40]
   expect diary.count(:served_a_meal) == 2 and diary.count(:gathered_a_crumb) == 0
+}
+
+test "a long break ends a stint, and counts as idle" {
+  var diary = Diary()
+  for now in [10, 40, 2000, 2005] { diary.record(:dug_a_grain, :crowding, now) }
+  expect diary.periods(0, 2100).map(period => period.ticks) == [10, 30, 1960, 5, 95]
 }

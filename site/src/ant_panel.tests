@@ -25,6 +25,8 @@ test "tapping a worker paints her, and shows her life so far" {
   expect tab.texts(css(".portrait h2")) == ["Clover, 3 days old"]
   expect tab.texts(css(".activity")) == ["Heading for a seed that she saw"]
   expect tab.texts(css(".memories li")) == ["a seed outside"]
+  meter = tab.bounding_boxes(css(".memories span"))
+  expect meter[1].width == meter[0].width
   expect tab.texts(css(".figures div")) == [
     "Grains hauled 1",
     "Crumbs brought in 0",

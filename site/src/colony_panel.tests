@@ -24,6 +24,9 @@ test "workers are counted by their jobs, and the queen isn't one" {
   tab = open_farm(Farm.of(two_room_world(), workers))
   expect tab.texts(css(".workers h2")) == ["6 workers"]
   expect tab.texts(css(".workers li")) == ["Nursing 3", "Digging 0", "Foraging 2", "Off duty 1"]
+  widths =
+    ["nursing", "foraging", "idle"].map(job => tab.bounding_box(css(".ribbon .job-{job}")).width)
+  expect widths.map(width => (width / widths[2]).to_fixed(1)) == ["3.0", "2.0", "1.0"]
 }
 
 test "the brood's moods and the advice follow from where it lies" {
@@ -39,6 +42,7 @@ test "the brood's moods and the advice follow from where it lies" {
   tab = open_farm(Farm.of(world, []))
   expect tab.texts(css(".brood b")) == ["1 egg", "2 larvae", "0 cocoons"]
   expect tab.texts(css(".stage-egg .mood")) == ["too hot"]
+  expect tab.texts(css(".stage-larva small")) == ["best at 26–29°C, 40–65% damp"]
   expect tab.texts(css(".nest dd"))[..3] == ["2", "1", "5"]
   expect tab.is_visible("The eggs are too hot. Raise the lamp, or slide it away from them.")
 }

@@ -59,6 +59,10 @@ test "a touch that's interrupted uses no tool, and lets go of the lamp" {
   point_at(tab, 10.0, 0.0)
   expect lamp(tab) == ("32", "2") and seeds_outside(tab) == "0"
   expect tab.count(css("canvas.at-lamp")) == 0
+
+  // The next tap isn't taken for a second finger.
+  tap(tab, 60.0, 30.0)
+  expect seeds_outside(tab) == "8"
 }
 
 test "a right click does nothing" {

@@ -31,3 +31,10 @@ test "the advice follows a colony from founding, through hunger, to plenty" {
   world.climate.lamp.lowering = 3
   expect census.situation(Farm.of(world, [])) == :thriving
 }
+
+test "the brood's mood names the complaint that most of them have" {
+  set_time_limit(120s)
+  var world = two_room_world()
+  world.brood = [larva_at(1, at(32, 15)), larva_at(2, at(38, 45)), larva_at(3, at(39, 45))]
+  expect mood(census.brood_report(Farm.of(world, []), :larva)) == "too cold"
+}

@@ -85,6 +85,10 @@ pub fn Young.discomfort_at(self, cell: Cell, climate: Climate, now: Int) -> Int 
 }
 
 pub fn Young.prefers(self, cell: Cell, climate: Climate, now: Int) -> Bool {
+  // Other claims lean on this function, so it's pinned down here. A tie is no reason to move.
+  claim result
+    == (discomfort(@stage, climate.at(cell, now)) < discomfort(@stage, climate.at(@bed, now)))
+
   @discomfort_at(cell, climate, now) < @discomfort_at(@bed, climate, now)
 }
 

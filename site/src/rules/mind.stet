@@ -24,6 +24,9 @@ pub type Urgency = Int where 0 <= it <= most_urgency
 
 const urgency_per_meeting = 3
 
+// How long she leaves an unmet need that she could do nothing about.
+const hours_between_tries = 3
+
 // How urgent a need has to feel before she'll take up its job.
 table threshold(temperament: Temperament, job: Job) -> Int {
   :founding | :digging  => 0
@@ -39,13 +42,22 @@ table threshold(temperament: Temperament, job: Job) -> Int {
   :elderly  | :foraging => 2
 }
 
-pub data Encounter is Json { need: Need, place: Cell }
+// A need is unmet if it has been waiting a long time for anybody to see to it.
+pub data Encounter is Json { need: Need, place: Cell, is_unmet: Bool = false }
 
 // The last place where she met a need, and how much it weighs on her.
 pub data Memory is Json { encounter: Encounter, urgency: Urgency }
 
+// An unmet need that she has come across, and has yet to take up. It isn't due while she has hours
+// off from it.
+pub data Duty is Json { encounter: Encounter, hours_off: Int = 0 }
+
+fn Duty.is_due(self) -> Bool { @hours_off <= 0 }
+
 pub type Mind {
   pub readonly memories: List<Memory> = [],
+  // She has at most one for each kind of need, and they take their turns in this order.
+  pub readonly duties: List<Duty> = [],
   // The need that she's working on.
   pub readonly errand: Encounter? = none,
   // The job that she last took up, which she leans toward.
@@ -56,6 +68,11 @@ pub type Mind {
     every encounter: Encounter {
       if @knows(encounter) { (old self).knows(encounter) }
     }
+  }
+  // Until she takes a duty up, it's never forgotten, and no other gets ahead of it.
+  claim every method except [choose_errand] {
+    @duties.size >= old @duties.size
+      and every i, duty in old @duties { @duties[i].encounter.need == duty.encounter.need }
   }
 
 pub Mind is Json
@@ -69,12 +86,15 @@ pub fn Mind.new() -> Mind {
 pub fn Mind.job(self) -> Job? { @errand.map(errand => errand.need.job) }
 
 pub fn Mind.knows(self, encounter: Encounter) -> Bool {
-  @errand == encounter or @memories.any(memory => memory.encounter == encounter)
+  @errand == encounter
+    or @memories.any(memory => memory.encounter == encounter)
+    or @duties.any(duty => duty.encounter == encounter)
 }
 
 // A need that she keeps on meeting is one that nobody has dealt with, so it weighs more each time.
 pub fn Mind.meet(edit self, encounter: Encounter) {
   claim @knows(encounter)
+  claim if encounter.is_unmet { @duties.any(duty => duty.encounter == encounter) }
   claim every other: Encounter {
     if @knows(other) { other == encounter or (old self).knows(other) }
   }
@@ -85,6 +105,19 @@ pub fn Mind.meet(edit self, encounter: Encounter) {
   } else {
     @memories.push(Memory { encounter, urgency: urgency_per_meeting })
   }
+
+  if encounter.is_unmet { line_up(edit @duties, encounter) }
+}
+
+// Puts a need last in line, or in place of another of its kind. Returns its position.
+fn line_up(edit duties: List<Duty>, encounter: Encounter) -> ignorable Int {
+  if duties.find_where(duty => duty.encounter.need == encounter.need) is some(known) {
+    duties[known].encounter = encounter
+    return known
+  }
+
+  duties.push(Duty { encounter })
+  duties.size - 1
 }
 
 // She remembers a need that she has worked on, and may go back to see if there's more to do.
@@ -97,7 +130,19 @@ pub fn Mind.drop_errand(edit self) {
   @errand = none
 }
 
+// The need is still there, but she can't help just now. If it's unmet, she'll try again later.
+pub fn Mind.put_off_errand(edit self) {
+  if @errand is some(errand) and errand.is_unmet {
+    position = line_up(edit @duties, errand)
+    @duties[position].hours_off = hours_between_tries
+  }
+
+  @drop_errand()
+}
+
+// Lets an hour pass.
 pub fn Mind.fade(edit self) {
+  @duties = @duties.map(duty => Duty { ..duty, hours_off: duty.hours_off - 1 })
   @memories = @memories
     .filter(memory => memory.urgency > 1)
     .map(memory => Memory { ..memory, urgency: memory.urgency * 9 / 10 })
@@ -110,12 +155,30 @@ fn Mind.pull(self, memory: Memory, temperament: Temperament) -> Int {
   memory.urgency - (if @habit == job { usual / 3 } else { usual })
 }
 
-// Takes up the most pressing need as her errand, if any is pressing enough.
+// A worker takes up her next duty. Failing that, an ant takes up the need that presses most on one
+// of her temperament, if any presses enough.
 pub fn Mind.choose_errand(edit self, temperament: Temperament) {
-  // No worker stands idle beside a need that has gone unmet, whatever her age.
+  // An unmet need comes first, whatever her age and however much she'd like another job.
+  claim if temperament is :young | :grown | :elderly
+      and (old @duties).find_where(duty => duty.hours_off <= 0) is some(first) {
+    @errand == (old @duties)[first].encounter
+      and @duties == (old @duties)[..first] + (old @duties)[first + 1..]
+  } else {
+    @duties == old @duties
+  }
+
+  // No worker stands idle beside a need that's as urgent as it can be.
   claim if temperament is :young | :grown | :elderly
       and @memories.any(memory => memory.urgency == most_urgency) {
     @errand is not none
+  }
+
+  is_queen = temperament is :founding | :regal
+  if not is_queen and @duties.find_where(duty => duty.is_due()) is some(next) {
+    duty = @duties.remove(next)
+    @habit = duty.encounter.need.job
+    @errand = duty.encounter
+    return
   }
 
   strongest = @memories.max_by(memory => @pull(memory, temperament)) else return

@@ -50,3 +50,47 @@ test "she remembers the last place where she met a need, until it fades" {
   for _ in 0..48 { mind.fade() }
   expect mind.memories.is_empty()
 }
+
+const worker_ages: List<Temperament> = [:young, :grown, :elderly]
+
+fn unmet(need: Need) -> Encounter { Encounter { need, place: 9, is_unmet: true } }
+
+test "one meeting with an unmet need outweighs all the rest, at any age" {
+  (temperament, neglected) = (each(worker_ages), each(Need.all))
+  var mind = Mind()
+  mind.meet(unmet(neglected))
+  for _ in 0..48 { mind.fade() }
+  for need in Need.all { meet_often(edit mind, need, 100) }
+  mind.choose_errand(temperament)
+  expect mind.errand == unmet(neglected)
+}
+
+test "unmet needs that she goes on meeting take turns" {
+  temperament = each(worker_ages)
+  var mind = Mind(), jobs = List<Job?>()
+  for _ in 0..4 {
+    for need in [Need.famine, :hungry_mouth, :open_face] { mind.meet(unmet(need)) }
+    jobs.push(chosen_job(edit mind, temperament))
+  }
+
+  expect jobs == [Job.foraging, Job.nursing, Job.digging, Job.foraging]
+}
+
+test "she comes back after three hours to an unmet need that she couldn't help" {
+  var mind = Mind()
+  mind.meet(unmet(:hungry_mouth))
+  mind.choose_errand(:elderly)
+  mind.put_off_errand()
+  for _ in 0..3 {
+    expect chosen_job(edit mind, :elderly) is none
+    mind.fade()
+  }
+
+  expect chosen_job(edit mind, :elderly) == Job.nursing
+}
+
+test "the queen leaves an unmet need to her workers" {
+  var mind = Mind()
+  mind.meet(unmet(each(Need.all)))
+  expect chosen_job(edit mind, :regal) is none
+}

@@ -98,6 +98,7 @@ pub fn Ant.take_turn(edit self, edit world: World, needs: [Encounter]) {
       @diary.record(deed, errand.need, world.now)
       @mind.finish_errand()
     }
+    :not_yet => @mind.put_off_errand()
     :nothing_to_do => @mind.drop_errand()
   }
 }

@@ -70,6 +70,9 @@ pub type Young {
   pub is_held: Bool = false,
   // After a nurse has seen to it, it's quiet until this tick.
   pub quiet_until: Int = 0,
+  // How many ticks it has been waiting for its next meal, and to be licked or carried.
+  pub readonly hungry_for: Int = 0,
+  pub readonly fretful_for: Int = 0,
 }
   // Nothing but `lay_down` ever gives it another bed.
   claim every method except [lay_down] { @bed == old @bed }
@@ -123,7 +126,15 @@ pub fn Young.is_starving(self) -> Bool { @is_hungry() and @nourishment() <= 0 }
 // How far it is through its stage, from 0 to 1.
 pub fn Young.ripeness(self) -> F64 { min(F64(@growth) / F64(@growth_needed()), 1.0) }
 
-pub fn Young.feed(edit self) { @meals += 1 }
+pub fn Young.feed(edit self) {
+  @meals += 1
+  @hungry_for = 0
+}
+
+pub fn Young.wait_for_care(edit self, is_fretful: Bool) {
+  if @is_hungry() { @hungry_for += 1 }
+  @fretful_for = if is_fretful { @fretful_for + 1 } else { 0 }
+}
 
 pub fn Young.is_ready_to_emerge(self) -> Bool {
   @stage == :cocoon and @growth >= @growth_needed() and not @is_held

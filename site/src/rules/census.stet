@@ -63,7 +63,7 @@ pub fn situation(farm: Farm) -> Situation {
   if not world.has_had_workers() { return :first_brood }
   if world.larder.piles.is_empty() {
     if world.larder.seeds.is_empty() { return :out_of_food }
-    if not world.starving_mouths().is_empty() { return :seeds_waiting }
+    if not world.famished_mouths().is_empty() { return :seeds_waiting }
   }
 
   if world.brood.count(young => young.is_held) >= 2 { return :moving_brood }

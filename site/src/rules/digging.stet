@@ -40,6 +40,7 @@ fn excavate(edit digger: Body, edit world: World, errand: Encounter) -> Outcome 
   stance = nest.stance(world.ground, face) else return :nothing_to_do
   if digger.place != stance { return underway_if(digger.head_for(stance, world)) }
   world.nest.unmark(face)
+  world.nest.undug_for = 0
   if world.ground.dig(face) is some(hue) { digger.load = :grain(hue) }
   digger.wait(2)
   :underway
@@ -56,11 +57,15 @@ pub fn has_room_to_grow(world: World) -> Bool {
   world.ground.hollow_size() + world.nest.marked.size < largest_nest
 }
 
+pub fn may_mark_out(world: World) -> Bool {
+  world.now >= world.nest.next_survey and world.nest.marked.size <= longest_backlog
+}
+
 fn mark_out(edit world: World, crowded: Cell) -> Bool {
   claim identical(world, World { ..old world, nest: world.nest, rng: world.rng })
 
-  if world.now < world.nest.next_survey or world.nest.marked.size > longest_backlog { return false }
-  if not has_room_to_grow(world) { return false }
+  if not may_mark_out(world) or not has_room_to_grow(world) { return false }
+  world.nest.undug_for = 0
   world.nest.next_survey = world.now + hour
   plan =
     survey.plan(world.ground, world.nest, world.climate, crowded, edit world.rng) else return false

@@ -4,6 +4,7 @@ import ./ant { Ant, queen_id }
 import ./calendar
 import ./climate { Lamp }
 import ./grid { Cell, Column }
+import ./neglect
 import ./queen
 import ./sand { Hue }
 import ./senses
@@ -89,6 +90,7 @@ pub fn Farm.tick(edit self) {
 
 fn Farm.let_ants_act(edit self) {
   needs = senses.all_needs(@world, @ants.map(ant => ant.body.place))
+  neglect.count_waits(edit @world, needs)
   for i in 0..@ants.size { @ants[i].take_turn(edit @world, needs) }
 }
 

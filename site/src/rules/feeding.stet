@@ -4,8 +4,9 @@ import ./calendar { hour }
 import ./foraging
 import ./grid { Cell, distance }
 import ./mind { Encounter }
+import ./neglect
 import ./work { Outcome, underway_if }
-import ./world { Promise, World }
+import ./world { Mouth, Promise, World }
 
 const nursery_radius = 6
 
@@ -15,19 +16,19 @@ pub fn take_turn(edit nurse: Body, edit world: World, errand: Encounter) -> Outc
   claim every i, young in world.brood { young.bed == (old world.brood)[i].bed }
 
   match nurse.load {
-    :nothing => fetch(edit nurse, edit world, errand.place)
+    :nothing => fetch(edit nurse, edit world, errand)
     :crumb => serve(edit nurse, edit world, errand)
     else => :nothing_to_do
   }
 }
 
-fn fetch(edit nurse: Body, edit world: World, mouth: Cell) -> Outcome {
-  if world.hungry_mouths().is_empty() { return :nothing_to_do }
+fn fetch(edit nurse: Body, edit world: World, errand: Encounter) -> Outcome {
+  if mouths_to_feed(errand, world).is_empty() { return :nothing_to_do }
   shelf = world.larder.piles.map(pile => pile.place).min_by(place => distance(place, nurse.place))
-    else return :nothing_to_do
+    else return :not_yet
   if shelf != nurse.place {
-    if world.promises.any(promise => promise.mouth == mouth) { return :nothing_to_do }
-    world.promises.push(Promise { mouth, until: world.now + 2 * hour })
+    if world.promises.any(promise => promise.mouth == errand.place) { return :not_yet }
+    world.promises.push(Promise { mouth: errand.place, until: world.now + 2 * hour })
     return underway_if(nurse.head_for(shelf, world))
   }
 
@@ -40,22 +41,26 @@ fn fetch(edit nurse: Body, edit world: World, mouth: Cell) -> Outcome {
 // If another nurse has got there first, she offers the crumb to a hungry neighbor, or else takes
 // it back.
 fn serve(edit nurse: Body, edit world: World, errand: Encounter) -> Outcome {
-  nearby = world.hungry_mouths().filter(place => distance(place, errand.place) <= nursery_radius)
-  mouth = nearby.min_by(place => distance(place, errand.place))
+  mouth = mouths_to_feed(errand, world).min_by(hungry => distance(hungry.place, errand.place))
     else return underway_if(not foraging.put_away(edit nurse, edit world))
 
-  if distance(mouth, nurse.place) > 1 {
-    nurse.head_for(mouth, world)
+  if distance(mouth.place, nurse.place) > 1 {
+    nurse.head_for(mouth.place, world)
     return :underway
   }
 
   nurse.load = :nothing
   nurse.wait(8)
-  if world.brood.find_where(young => young.bed == mouth and young.is_hungry()) is some(larva) {
-    world.brood[larva].feed()
-  } else {
-    world.queen.meals += 1
-  }
+  if mouth.larva is some(larva) { world.brood[larva].feed() } else { world.queen.feed() }
 
   :done(:served_a_meal)
+}
+
+// The hungry who are near the place of her errand. If she came for an unmet need, that's just those
+// who have been kept waiting.
+fn mouths_to_feed(errand: Encounter, world: World) -> List<Mouth> {
+  world.hungry_mouths().filter(mouth => {
+    is_near = distance(mouth.place, errand.place) <= nursery_radius
+    is_near and (neglect.is_unmet(:hungry_mouth, mouth.hungry_for) or not errand.is_unmet)
+  })
 }

@@ -1,4 +1,5 @@
 import ./fixtures { at, finish_errand, larva_at, two_room_world }
+import ./queen { Queen }
 
 fn hungry_at(x: Int, y: Int) -> Encounter { Encounter { need: :hungry_mouth, place: at(x, y) } }
 
@@ -15,7 +16,7 @@ test "a hungry queen is fed too, but not from an empty granary" {
   var world = two_room_world(), nurse = Body(at(42, 30))
   world.queen.scent = at(38, 45)
   world.queen.meals = 0
-  expect finish_errand(edit nurse, edit world, hungry_at(38, 45)) == :nothing_to_do
+  expect finish_errand(edit nurse, edit world, hungry_at(38, 45)) == :not_yet
   world.larder.store_crumb(at(36, 20))
   expect finish_errand(edit nurse, edit world, hungry_at(38, 45)) == :done(:served_a_meal)
   expect world.queen.meals == 1 and world.larder.piles.is_empty()
@@ -34,5 +35,15 @@ test "of two nurses who hear one larva beg, only one goes for food" {
   world.brood = [larva_at(1, at(36, 45))]
   world.larder.store_crumb(at(36, 20))
   expect take_turn(edit first, edit world, hungry_at(36, 45)) == :underway
-  expect take_turn(edit second, edit world, hungry_at(36, 45)) == :nothing_to_do
+  expect take_turn(edit second, edit world, hungry_at(36, 45)) == :not_yet
+}
+
+test "a crumb for a neglected queen doesn't go to a larva that has only just begun to beg" {
+  var world = two_room_world(), nurse = Body(at(42, 30))
+  world.brood = [larva_at(1, at(38, 45))]
+  world.queen = Queen { scent: at(38, 45), meals: 0, hungry_for: 8 * hour }
+  world.larder.store_crumb(at(36, 20))
+  errand = Encounter { ..hungry_at(38, 45), is_unmet: true }
+  expect finish_errand(edit nurse, edit world, errand) == :done(:served_a_meal)
+  expect world.queen.meals == 1 and world.queen.hungry_for == 0 and world.brood[0].is_hungry()
 }

@@ -27,7 +27,10 @@ fn search(edit forager: Body, edit world: World, errand: Encounter) -> Outcome {
   }
 
   // If she has met hunger but seen no seed, she can only go outside and try her luck.
-  if errand.need == :famine and not grid.is_underground(forager.place) { return :nothing_to_do }
+  if errand.need == :famine and not grid.is_underground(forager.place) {
+    return if world.famished_mouths().is_empty() { :nothing_to_do } else { :not_yet }
+  }
+
   x = if errand.need == :famine { world.rng.below(grid.width) } else { column(errand.place) }
   goal = world.ground.landing(x)
   underway_if(goal != forager.place and forager.head_for(goal, world))

@@ -12,7 +12,13 @@ const most_crumbs = 720
 pub data Seed is Json { column: Column, crumbs: Int = crumbs_per_seed }
 pub data Pile is Json { place: Cell, crumbs: Int }
 
-pub type Larder { pub readonly seeds: List<Seed> = [], pub readonly piles: List<Pile> = [] }
+pub type Larder {
+  pub readonly seeds: List<Seed> = [],
+  pub readonly piles: List<Pile> = [],
+  // How many ticks seeds have been lying outside since anybody took a bite of one.
+  pub ungathered_for: Int = 0,
+}
+
 pub Larder is Json
 
 pub fn Larder.new() -> Larder { Larder {} }
@@ -44,6 +50,7 @@ pub fn Larder.bite_seed(edit self, column: Column) {
   bitten = @seeds.find_where(seed => seed.column == column) else panic("there's no seed there")
   @seeds[bitten].crumbs -= 1
   @seeds.retain(seed => seed.crumbs > 0)
+  @ungathered_for = 0
 }
 
 pub fn Larder.store_crumb(edit self, place: Cell) {

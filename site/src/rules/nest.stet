@@ -38,8 +38,14 @@ pub fn Chamber.floor(self) -> List<Cell> {
   List.filled_by(2 * @reach + 1, i => i - @reach).filter_map(right => shifted(@middle, right, 0))
 }
 
-// No more work is marked out before the tick `next_survey`.
-pub data Nest is Json { chambers: List<Chamber>, marked: List<Cell>, next_survey: Int = 0 }
+pub data Nest is Json {
+  chambers: List<Chamber>,
+  marked: List<Cell>,
+  // No more work is marked out before this tick.
+  next_survey: Int = 0,
+  // How many ticks there has been work to dig or mark out since anybody did some.
+  undug_for: Int = 0,
+}
 
 // The short shaft and small chamber that a queen sets out to dig.
 pub fn Nest.new() -> Nest {

@@ -11,9 +11,21 @@ const founders_haste = 14
 
 // What sets the queen apart from other ants. Every egg but a founder's costs her one meal.
 // Nurses find her by her `scent`, which is where she was at the end of the last tick.
-pub data Queen is Json { scent: Cell, meals: Int = 2, eggs_laid: Int = 0, next_egg_due: Int = 0 }
+pub data Queen is Json {
+  scent: Cell,
+  meals: Int = 2,
+  eggs_laid: Int = 0,
+  next_egg_due: Int = 0,
+  // How many ticks she has been waiting for her next meal.
+  hungry_for: Int = 0,
+}
 
 pub fn Queen.is_hungry(self) -> Bool { @meals < 2 }
+
+pub fn Queen.feed(edit self) {
+  @meals += 1
+  @hungry_for = 0
+}
 
 // Lays an egg beside her, if one is due and there's floor for it.
 pub fn lay(edit world: World, here: Cell, workers: Int) {

@@ -2,6 +2,7 @@
 import ./digging
 import ./grid { Cell }
 import ./mind { Encounter, Mind, Need }
+import ./neglect
 import ./tending
 import ./world { World }
 
@@ -10,12 +11,31 @@ const cells_per_ant = 3
 
 // Everywhere that there's a need just now. No ant is ever shown this list.
 pub fn all_needs(world: World, ants: [Cell]) -> List<Encounter> {
-  found(:open_face, world.nest.faces(world.ground))
-    + found(:crowding, jostled(world, ants))
-    + found(:hungry_mouth, world.hungry_mouths())
-    + found(:fretful_brood, world.beds_where(young => tending.is_fretful(young, world)))
-    + found(:famine, world.starving_mouths())
-    + found(:loose_seed, world.larder.seeds.map(seed => world.ground.landing(seed.column)))
+  digging_needs(world, ants) + nursing_needs(world) + foraging_needs(world)
+}
+
+fn digging_needs(world: World, ants: [Cell]) -> List<Encounter> {
+  waited = world.nest.undug_for
+
+  // A crowd isn't waiting for anybody while the colony is putting up with it.
+  crowd_waited = if digging.may_mark_out(world) { waited } else { 0 }
+  world.nest.faces(world.ground).map(face => found(:open_face, face, waited))
+    + jostled(world, ants).map(place => found(:crowding, place, crowd_waited))
+}
+
+fn nursing_needs(world: World) -> List<Encounter> {
+  fretful = world.brood.filter(young => tending.is_fretful(young, world))
+  world.hungry_mouths().map(mouth => found(:hungry_mouth, mouth.place, mouth.hungry_for))
+    + fretful.map(young => found(:fretful_brood, young.bed, young.fretful_for))
+}
+
+fn foraging_needs(world: World) -> List<Encounter> {
+  famished = world.famished_mouths()
+
+  // In a famine, every seed has been wanted for as long as anybody has been hungry.
+  waited = max(world.larder.ungathered_for, famished.map(mouth => mouth.hungry_for).max() else 0)
+  famished.map(mouth => found(:famine, mouth.place, mouth.hungry_for))
+    + world.larder.seeds.map(seed => found(:loose_seed, world.ground.landing(seed.column), waited))
 }
 
 // Where there are ants in a chamber that's too full.
@@ -29,11 +49,11 @@ fn jostled(world: World, ants: [Cell]) -> List<Cell> {
   })
 }
 
-fn found(need: Need, places: [Cell]) -> List<Encounter> {
-  places.map(place => Encounter { need, place })
+fn found(need: Need, place: Cell, ticks_waited: Int) -> Encounter {
+  Encounter { need, place, is_unmet: neglect.is_unmet(need, ticks_waited) }
 }
 
-// She meets the nearest need of each kind that she can sense.
+// She meets the nearest need of each kind that she can sense, but an unmet one before any other.
 pub fn notice(edit mind: Mind, here: Cell, world: World, needs: [Encounter]) {
   claim every met: Encounter {
     if mind.knows(met) {
@@ -44,6 +64,7 @@ pub fn notice(edit mind: Mind, here: Cell, world: World, needs: [Encounter]) {
   sensed = needs.filter(encounter => world.ground.can_sense(here, encounter.place))
   for need in Need.all {
     of_this_kind = sensed.filter(encounter => encounter.need == need)
-    mind.meet(of_this_kind.min_by(encounter => grid.distance(here, encounter.place)) else continue)
+    clearest = of_this_kind.min_by(near => (not near.is_unmet, grid.distance(here, near.place)))
+    mind.meet(clearest else continue)
   }
 }

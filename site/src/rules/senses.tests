@@ -26,3 +26,18 @@ test "a larva's needs are met beside it, and a seed only out on the sand" {
   world.brood[0].quiet_until = world.now + 1
   expect needs_met(at(40, 45), world, []) == []
 }
+
+test "a starving larva sends nobody out for food while some is stored" {
+  var world = two_room_world()
+  world.brood = [larva_at(1, at(38, 45))]
+  world.larder.store_crumb(at(38, 20))
+  expect needs_met(at(40, 45), world, []) == [Need.hungry_mouth, Need.fretful_brood]
+}
+
+test "an unmet need isn't hidden by a nearer one that's fresh" {
+  var mind = Mind()
+  neglected = Encounter { need: :hungry_mouth, place: at(36, 45), is_unmet: true }
+  fresh = Encounter { need: :hungry_mouth, place: at(38, 45) }
+  notice(edit mind, at(38, 45), two_room_world(), [fresh, neglected])
+  expect mind.knows(neglected)
+}

@@ -4,7 +4,8 @@ import json { Json }
 pub type Deed = dug_a_grain | gathered_a_crumb | served_a_meal | moved_brood | licked_brood
 pub Deed is Json
 
-pub type Outcome = underway | done(Deed) | nothing_to_do
+// `not_yet` means that the need is still there, but she can't help it just now.
+pub type Outcome = underway | done(Deed) | not_yet | nothing_to_do
 
 pub fn underway_if(has_set_off: Bool) -> Outcome {
   if has_set_off { :underway } else { :nothing_to_do }

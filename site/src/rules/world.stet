@@ -16,6 +16,9 @@ const brood_per_bed = 2
 // A nurse who goes to fetch food leaves her scent on the hungry, so that others needn't go too.
 pub data Promise is Json { mouth: Cell, until: Int }
 
+// Somebody who's hungry. `larva` is its position in the brood, or none for the queen.
+pub data Mouth { larva: Int?, place: Cell, is_starving: Bool, hungry_for: Int }
+
 pub data World is Json {
   now: Int,
   ground: Ground,
@@ -54,17 +57,27 @@ pub fn World.free_beds(self) -> List<Cell> {
 
 pub fn World.brood_in(self, bed: Cell) -> Int { @brood.count(young => young.bed == bed) }
 
-pub fn World.hungry_mouths(self) -> List<Cell> {
-  @beds_where(young => young.is_hungry()) + (if @queen.is_hungry() { [@queen.scent] } else { [] })
+// This leaves out any larva that's being carried.
+pub fn World.hungry_mouths(self) -> List<Mouth> {
+  var mouths = List<Mouth>()
+  for larva, young in @brood {
+    if young.is_held or not young.is_hungry() { continue }
+    (is_starving, hungry_for) = (young.is_starving(), young.hungry_for)
+    mouths.push(Mouth { larva, place: young.bed, is_starving, hungry_for })
+  }
+
+  if @queen.is_hungry() {
+    (is_starving, hungry_for) = (@queen.meals == 0, @queen.hungry_for)
+    mouths.push(Mouth { larva: none, place: @queen.scent, is_starving, hungry_for })
+  }
+
+  mouths
 }
 
-pub fn World.starving_mouths(self) -> List<Cell> {
-  @beds_where(young => young.is_starving()) + (if @queen.meals == 0 { [@queen.scent] } else { [] })
-}
-
-// Where brood that passes a test is lying. That leaves out any that's being carried.
-pub fn World.beds_where(self, passes: fn(Young) -> Bool) -> List<Cell> {
-  @brood.filter(young => not young.is_held and passes(young)).map(young => young.bed)
+// Those who are starving for want of food. While any is stored, it's a nurse that they lack.
+pub fn World.famished_mouths(self) -> List<Mouth> {
+  if not @larder.piles.is_empty() { return [] }
+  @hungry_mouths().filter(mouth => mouth.is_starving)
 }
 
 // All that happens in a tick without any ant's help.

@@ -47,7 +47,11 @@ pub table deed_label(deed: Deed) -> Str {
 // What she's doing at this moment.
 pub fn activity(worker: Ant, world: World) -> Text {
   is_walking = not worker.body.route.is_empty()
-  errand = worker.mind.errand else return if is_walking { "Strolling about" } else { "Pausing" }
+  errand = worker.mind.errand else {
+    if not worker.round.is_empty() { return "Making a round of the nest" }
+    return if is_walking { "Strolling about" } else { "Pausing" }
+  }
+
   match worker.body.load {
     :nothing => setting_out(errand.need)
     :grain(hue) => "Hauling a grain of {hue.name} sand to the mound"

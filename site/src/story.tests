@@ -13,3 +13,11 @@ test "a nurse's activity says what she has, and which way she's taking it" {
   nurse.body.head_for(at(38, 20), world)
   expect activity(nurse, world) == "Carrying a larva up"
 }
+
+test "a worker who has no job says when she's making a round" {
+  set_time_limit(120s)
+  var worker = Ant(1, at(42, 30), 0)
+  expect activity(worker, two_room_world()) == "Pausing"
+  worker.round = [at(38, 20)]
+  expect activity(worker, two_room_world()) == "Making a round of the nest"
+}

@@ -75,6 +75,7 @@ test "workers of any one age make room in a crowded nest" (seed: u16, workers: W
 
   for _ in 0..60 { expect world.larder.add_seed(48) }
   var farm = colony(world, each(Age.all), workers, seed)
-  run_for(edit farm, 3 * day)
+  deadline = farm.world.now + 3 * day
+  while farm.world.now < deadline and times_done(farm, :dug_a_grain) == 0 { farm.tick() }
   expect times_done(farm, :dug_a_grain) > 0
 }

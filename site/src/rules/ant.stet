@@ -21,7 +21,15 @@ const grown_at = 5 * calendar.day
 const elderly_at = 11 * calendar.day
 const shortest_life = 16 * calendar.day
 
-pub data Ant is Json { key id: Int, born: Int, body: Body, mind: Mind, diary: Diary }
+pub data Ant is Json {
+  key id: Int,
+  born: Int,
+  body: Body,
+  mind: Mind,
+  diary: Diary,
+  // If she's making a round of the nest, the places that she has still to look at.
+  round: List<Cell> = [],
+}
 
 pub fn Ant.new(id: Int, place: Cell, now: Int) -> Ant {
   Ant { id, born: now, body: Body(place), mind: Mind(), diary: Diary() }
@@ -39,6 +47,7 @@ pub fn Ant.temperament(self, world: World) -> Temperament {
     return if world.has_had_workers() { :regal } else { :founding }
   }
 
+  if not @round.is_empty() { return :patrolling }
   age = @age(world.now)
   if age < grown_at { :young } else if age < elderly_at { :grown } else { :elderly }
 }
@@ -91,7 +100,11 @@ pub fn Ant.take_turn(edit self, edit world: World, needs: [Encounter]) {
     return
   }
 
-  errand = @mind.errand else return strolling.stroll(edit @body, edit world, @temperament(world))
+  errand = @mind.errand else {
+    if not @round.is_empty() { return strolling.patrol(edit @body, edit @round, world) }
+    return strolling.stroll(edit @body, edit world, @temperament(world))
+  }
+
   match work_on(errand, edit @body, edit world) {
     :underway => {}
     :done(deed) => {

@@ -8,10 +8,12 @@ import ./neglect
 import ./queen
 import ./sand { Hue }
 import ./senses
+import ./strolling
 import ./world { World }
 
 const seeds_per_pinch = 8
 const most_past_lives = 12
+const time_between_rounds = 6 * calendar.hour
 
 pub data Life is Json { ant: Ant, died: Int }
 
@@ -82,10 +84,18 @@ pub fn Farm.scatter_seeds(edit self, around: Column) -> Int {
 
 pub fn Farm.tick(edit self) {
   @world.pass_time()
+  if @world.now % time_between_rounds == 0 { @start_round() }
   @let_ants_act()
   queen.lay(edit @world, @queen().body.place, @worker_count())
   @welcome_workers()
   @bury_workers()
+}
+
+// Without rounds, busy workers might never come across a need in a back chamber.
+fn Farm.start_round(edit self) {
+  if @worker_count() == 0 { return }
+  walker = 1 + @world.now / time_between_rounds % @worker_count()
+  @ants[walker].round = strolling.stops_of_a_round(@world)
 }
 
 fn Farm.let_ants_act(edit self) {

@@ -16,8 +16,9 @@ pub table Need  | job: Job {
 
 pub Need is Json
 
-// A queen is founding until she has workers, and then regal. A worker's comes with her age.
-pub type Temperament = founding | regal | young | grown | elderly
+// A queen is founding until she has workers, and then regal. A worker's comes with her age, except
+// while she's making a round of the nest.
+pub type Temperament = founding | regal | young | grown | elderly | patrolling
 
 pub const most_urgency = 240
 pub type Urgency = Int where 0 <= it <= most_urgency
@@ -29,17 +30,18 @@ const hours_between_tries = 3
 
 // How urgent a need has to feel before she'll take up its job.
 table threshold(temperament: Temperament, job: Job) -> Int {
-  :founding | :digging  => 0
-  :founding | _         => most_urgency
-  :regal    | _         => 3 * most_urgency
-  :young    | :nursing  => 2
-  :young    | :digging  => 120
-  :young    | :foraging => 200
-  :grown    | :digging  => 10
-  :grown    | _         => 110
-  :elderly  | :nursing  => 200
-  :elderly  | :digging  => 120
-  :elderly  | :foraging => 2
+  :founding   | :digging  => 0
+  :founding   | _         => most_urgency
+  :regal      | _         => 3 * most_urgency
+  :young      | :nursing  => 2
+  :young      | :digging  => 120
+  :young      | :foraging => 200
+  :grown      | :digging  => 10
+  :grown      | _         => 110
+  :elderly    | :nursing  => 200
+  :elderly    | :digging  => 120
+  :elderly    | :foraging => 2
+  :patrolling | _         => most_urgency - 1
 }
 
 // A need is unmet if it has been waiting a long time for anybody to see to it.
@@ -152,14 +154,17 @@ pub fn Mind.fade(edit self) {
 fn Mind.pull(self, memory: Memory, temperament: Temperament) -> Int {
   job = memory.encounter.need.job
   usual = threshold(temperament, job)
-  memory.urgency - (if @habit == job { usual / 3 } else { usual })
+
+  // Habit would have a busy forager put off her round for ever.
+  is_habit = @habit == job and temperament != :patrolling
+  memory.urgency - (if is_habit { usual / 3 } else { usual })
 }
 
 // A worker takes up her next duty. Failing that, an ant takes up the need that presses most on one
 // of her temperament, if any presses enough.
 pub fn Mind.choose_errand(edit self, temperament: Temperament) {
   // An unmet need comes first, whatever her age and however much she'd like another job.
-  claim if temperament is :young | :grown | :elderly
+  claim if temperament is :young | :grown | :elderly | :patrolling
       and (old @duties).find_where(duty => duty.hours_off <= 0) is some(first) {
     @errand == (old @duties)[first].encounter
       and @duties == (old @duties)[..first] + (old @duties)[first + 1..]
@@ -168,7 +173,7 @@ pub fn Mind.choose_errand(edit self, temperament: Temperament) {
   }
 
   // No worker stands idle beside a need that's as urgent as it can be.
-  claim if temperament is :young | :grown | :elderly
+  claim if temperament is :young | :grown | :elderly | :patrolling
       and @memories.any(memory => memory.urgency == most_urgency) {
     @errand is not none
   }

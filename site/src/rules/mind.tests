@@ -94,3 +94,12 @@ test "the queen leaves an unmet need to her workers" {
   mind.meet(unmet(each(Need.all)))
   expect chosen_job(edit mind, :regal) is none
 }
+
+test "a forager who's making a round leaves her seeds, but stops for an unmet need" {
+  var mind = Mind()
+  meet_often(edit mind, :loose_seed, 60)
+  expect chosen_job(edit mind, :elderly) == Job.foraging
+  expect chosen_job(edit mind, :patrolling) is none
+  mind.meet(unmet(:hungry_mouth))
+  expect chosen_job(edit mind, :patrolling) == Job.nursing
+}

@@ -1,10 +1,11 @@
 // Where an ant goes when she has no job. That decides which needs she'll meet next: the young stay
-// by the brood, and the old drift outside.
+// by the brood, the old drift outside, and all take turns at making a round of the nest.
 import ./body { Body }
 import ./brood
 import ./calendar { hour }
-import ./grid { Cell }
+import ./grid { Cell, distance }
 import ./mind { Temperament }
+import ./nest
 import ./world { World }
 
 pub fn stroll(edit idler: Body, edit world: World, temperament: Temperament) {
@@ -36,4 +37,24 @@ fn best_beds_for_eggs(world: World) -> List<Cell> {
   beds.sort_by(bed => brood.discomfort(:egg, world.climate.at(bed, world.now)))
   beds.truncate(6)
   beds
+}
+
+// A round takes in all the brood, the queen and the diggings, whether they need anything or not.
+pub fn stops_of_a_round(world: World) -> List<Cell> {
+  diggings = world.nest.marked.filter_map(face => nest.stance(world.ground, face))
+  world.brood.map(young => young.bed) + [world.queen.scent] + diggings
+}
+
+// She crosses off the stops that she can make out from here, and sets off for the nearest other.
+pub fn patrol(edit walker: Body, edit stops: List<Cell>, world: World) {
+  claim walker.load == old walker.load
+
+  stops.retain(stop => not world.ground.can_sense(walker.place, stop))
+
+  // The queen may have moved since the round began, so it ends wherever she is now.
+  queen = world.queen.scent
+  if stops.is_empty() and not world.ground.can_sense(walker.place, queen) { stops.push(queen) }
+
+  next = stops.min_by(stop => distance(walker.place, stop)) else return
+  if not walker.head_for(next, world) { stops.retain(stop => stop != next) }
 }

@@ -4,7 +4,7 @@ import ./keeper
 import ./paint
 import ./rules/ant { Ant }
 import ./rules/calendar
-import ./rules/mind { most_urgency }
+import ./rules/mind { Need, most_urgency }
 import ./rules/work { Deed }
 import ./story
 
@@ -55,13 +55,12 @@ view Portrait(worker: Ant) {
   <section>
     <h3>"Needs that she has met"</h3>
     <ul class="memories">
-      for memory in worker.mind.memories.sorted_by(met => Int(met.encounter.need))
-          key memory.encounter.need {
-        label = story.need_label(memory.encounter.need)
-        <li class="job-{memory.encounter.need.job.name}">
-          {label}
+      for need in Need.all {
+        urgency = worker.mind.urgency(need) else continue
+        <li class="job-{need.job.name}">
+          {story.need_label(need)}
           <span class="ribbon">
-            <span style.width="{100 * memory.urgency / most_urgency}%"></span>
+            <span style.width="{100 * urgency / most_urgency}%"></span>
           </span>
         </li>
       }

@@ -1,6 +1,7 @@
 import test_tabs { css, wait }
 import ./rules/farm { Farm }
 import ./rules/fixtures { at, two_room_world, worker_on }
+import ./rules/mind { Encounter }
 import ./visitor { color_at, open_farm, tap }
 
 with test_tabs
@@ -44,6 +45,23 @@ test "tapping a worker paints her, and shows her life so far" {
   idling = tab.bounding_box(css(".career .job-idle:first-child")).width
   expect idling > 10.0
     and (tab.bounding_box(css(".career .job-nursing")).width - 2.0 * idling).abs() < 1.0
+}
+
+test "an unmet need shows in full among those that she has met, and doesn't fade" {
+  set_time_limit(120s)
+  var clover = Ant(1, at(42, 30), 0)
+  clover.mind.meet(Encounter { need: :hungry_mouth, place: at(38, 45), is_unmet: true })
+  for _ in 0..24 { clover.mind.fade() }
+  for _ in 0..20 {
+    clover.mind.meet(Encounter { need: :loose_seed, place: at(50, 13) })
+  }
+
+  tab = open_farm(Farm.of(two_room_world(), [clover]))
+  tab.click("Paint")
+  tap(tab, 44.0, 31.0)
+  expect tab.texts(css(".memories li")) == ["a hungry mouth", "a seed outside"]
+  widths = tab.bounding_boxes(css(".memories span")).map(box => box.width)
+  expect widths.map(width => (width / widths[0]).to_fixed(2)) == ["1.00", "1.00", "1.00", "0.25"]
 }
 
 test "the paint shows on her back, and is still there on the next visit" {

@@ -93,6 +93,12 @@ pub fn Mind.knows(self, encounter: Encounter) -> Bool {
     or @duties.any(duty => duty.encounter == encounter)
 }
 
+// How much a need weighs on her, if she has it in mind at all.
+pub fn Mind.urgency(self, need: Need) -> Urgency? {
+  if @duties.any(duty => duty.encounter.need == need) { return most_urgency }
+  @memories.first_where(memory => memory.encounter.need == need)?.urgency
+}
+
 // A need that she keeps on meeting is one that nobody has dealt with, so it weighs more each time.
 pub fn Mind.meet(edit self, encounter: Encounter) {
   claim @knows(encounter)

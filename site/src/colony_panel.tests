@@ -7,6 +7,9 @@ import ./visitor { open_farm }
 
 with test_tabs
 
+const waiting_to_be_fed =
+  "The larvae are waiting to be fed. There's food stored, and a worker has to bring it to them."
+
 test "a new farm has nothing to count" {
   set_time_limit(120s)
   tab = open_farm(Farm(1))
@@ -45,6 +48,36 @@ test "the brood's moods and the advice follow from where it lies" {
   expect tab.texts(css(".stage-larva small")) == ["best at 26–29°C, 40–65% damp"]
   expect tab.texts(css(".nest dd"))[..3] == ["2", "1", "5"]
   expect tab.is_visible("The eggs are too hot. Raise the lamp, or slide it away from them.")
+}
+
+test "starving larvae beside stored food are waiting to be fed, whatever their beds are like" {
+  set_time_limit(120s)
+  (bed, mood) = each((at(32, 29), "content"), (at(32, 20), "too dry"))
+  var world = two_room_world()
+  world.queen.eggs_laid = 9
+  world.climate.lamp.lowering = if mood == "content" { 3 } else { 1 }
+  world.brood = [larva_at(2, bed), larva_at(3, bed)]
+  world.larder.store_crumb(at(35, 45))
+  tab = open_farm(Farm.of(world, [Ant(1, at(42, 30), 0)]))
+  expect tab.texts(css(".stage-larva .mood")) == [mood]
+  expect tab.texts(css(".advice")) == [waiting_to_be_fed]
+}
+
+test "the advice doesn't go on saying that all is well once the larvae are starving" {
+  set_time_limit(120s)
+  var world = two_room_world(), larva = larva_at(2, at(32, 29))
+  world.queen.eggs_laid = 9
+  world.climate.lamp.lowering = 3
+  world.larder.store_crumb(at(35, 45))
+
+  // Its meal lasts for 200 ticks, so it begins to starve a second and a half after the page opens.
+  larva.feed()
+  for _ in 0..188 { larva.grow(world.climate, world.now) }
+  world.brood = [larva]
+  tab = open_farm(Farm.of(world, []), speed: :normal)
+  expect tab.has_text(css(".advice"), "The colony is doing well.")
+  wait(1500ms)
+  expect tab.texts(css(".advice")) == [waiting_to_be_fed]
 }
 
 test "the grains that have been dug are on the mound or being carried" {

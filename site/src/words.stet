@@ -50,6 +50,8 @@ pub fn advice(situation: Situation) -> Text {
     :out_of_food => "There's no food left. Scatter some seeds, or the larvae will stop growing."
     :seeds_waiting =>
       "The nest is hungry, but there are seeds outside. Someone has to come across them."
+    :waiting_to_be_fed =>
+      "The larvae are waiting to be fed. There's food stored, and a worker has to bring it to them."
     :moving_brood => "The nurses are carrying brood to beds that suit it better."
     :uneasy(stage, complaint) => "The {plural(stage)} are too {complaint.name}. {remedy(complaint)}"
     :thriving => "The colony is doing well. Move the lamp up or down, and watch the nurses answer."

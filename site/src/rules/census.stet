@@ -53,11 +53,22 @@ pub type Situation =
   | first_brood
   | out_of_food
   | seeds_waiting
+  | waiting_to_be_fed
   | moving_brood
   | uneasy(Stage, Complaint)
   | thriving
 
 pub fn situation(farm: Farm) -> Situation {
+  spec larvae = farm.world.brood.count(young => young.stage == :larva)
+  spec starving = farm.world.brood.count(young => young.is_starving())
+  spec is_dire = starving > 0 and starving >= larvae - starving
+
+  // All is never well while half or more of the larvae are starving.
+  claim if is_dire { result != :thriving }
+
+  // If there's food for them, nothing else is said first.
+  claim (result == :waiting_to_be_fed) == (is_dire and not farm.world.larder.piles.is_empty())
+
   world = farm.world
   if world.queen.eggs_laid == 0 { return :queen_digging }
   if not world.has_had_workers() { return :first_brood }

@@ -122,5 +122,12 @@ view Advice() {
     }
   }
 
+  // But word of starving larvae doesn't wait.
+  task own_up {
+    run while census.hides_starvation(@situation, keeper.farm)
+
+    @situation = census.situation(keeper.farm)
+  }
+
   <p class="advice">{words.advice(@situation)}</p>
 }

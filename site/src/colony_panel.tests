@@ -38,6 +38,7 @@ test "the brood's moods and the advice follow from where it lies" {
   world.queen.eggs_laid = 9
   world.climate.lamp.lowering = 9
   world.brood = [Young(1, at(38, 20)), larva_at(2, at(38, 20)), larva_at(3, at(38, 45))]
+  for larva in 1..=2 { world.brood[larva].feed() }
   for _ in 0..5 { world.larder.store_crumb(at(35, 45)) }
   expect world.larder.add_seed(9)
 

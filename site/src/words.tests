@@ -26,8 +26,11 @@ test "the advice follows a colony from founding, through hunger, to plenty" {
   expect census.situation(Farm.of(world, [])) == :out_of_food
   expect world.larder.add_seed(3) and census.situation(Farm.of(world, [])) == :seeds_waiting
   world.larder.store_crumb(at(38, 20))
+  expect census.situation(Farm.of(world, [])) == :waiting_to_be_fed
+  world.brood[0].feed()
   expect census.situation(Farm.of(world, [])) == :uneasy(:larva, :cold)
   world.brood = [larva_at(1, at(32, 29))]
+  world.brood[0].feed()
   world.climate.lamp.lowering = 3
   expect census.situation(Farm.of(world, [])) == :thriving
 }

@@ -58,6 +58,22 @@ pub type Situation =
   | uneasy(Stage, Complaint)
   | thriving
 
+// Whether half or more of them are, including any that are being carried.
+fn are_larvae_starving(farm: Farm) -> Bool {
+  starving = farm.world.brood.count(young => young.is_starving())
+  starving > 0 and 2 * starving >= farm.world.brood.count(young => young.stage == :larva)
+}
+
+// Whether advice that was given a moment ago would now hide that the larvae are starving.
+pub fn hides_starvation(earlier: Situation, farm: Farm) -> Bool {
+  if not are_larvae_starving(farm) { return false }
+  if farm.world.larder.piles.is_empty() {
+    earlier == :thriving
+  } else {
+    earlier != :waiting_to_be_fed
+  }
+}
+
 pub fn situation(farm: Farm) -> Situation {
   spec larvae = farm.world.brood.count(young => young.stage == :larva)
   spec starving = farm.world.brood.count(young => young.is_starving())
@@ -70,11 +86,13 @@ pub fn situation(farm: Farm) -> Situation {
   claim (result == :waiting_to_be_fed) == (is_dire and not farm.world.larder.piles.is_empty())
 
   world = farm.world
+  is_starving = are_larvae_starving(farm)
+  if is_starving and not world.larder.piles.is_empty() { return :waiting_to_be_fed }
   if world.queen.eggs_laid == 0 { return :queen_digging }
   if not world.has_had_workers() { return :first_brood }
   if world.larder.piles.is_empty() {
     if world.larder.seeds.is_empty() { return :out_of_food }
-    if not world.famished_mouths().is_empty() { return :seeds_waiting }
+    if is_starving or not world.famished_mouths().is_empty() { return :seeds_waiting }
   }
 
   if world.brood.count(young => young.is_held) >= 2 { return :moving_brood }

@@ -48,6 +48,35 @@ choosing takes some job, whatever her age, once a need has become as urgent as i
 needs she senses are real, that walls hide them, and that the young nurse and the old forage, are
 only tested. Once she has a job, she knows her way round the nest, its beds and its granary.
 
+**Workers of every age change jobs when a need that they have met goes unmet.** Left to choose, those
+under 5 days old nurse, those of 11 days or more forage, and the rest dig.
+- A need is unmet once a larva or the queen has waited 8 hours for a meal, brood has fretted for 8, or
+  nobody has touched the seeds outside or the digging for 12. Hunger calls for a nurse. Starvation
+  also calls for foragers, but only while the granary is bare, and then the seeds outside count as
+  having waited just as long.
+- A worker who senses an unmet need takes it up once her errand is over, ahead of the job that she
+  likes. She keeps the latest of each kind in mind, and the kinds take turns. If she can't help yet,
+  as when there's no food to serve, she tries again in about three hours.
+- Every six hours, one worker is due to make a round of the brood, the queen and the diggings, so that
+  somebody meets the needs in the back chambers. Rounds don't go outside.
+
+It's proved that an unmet need that she has met joins her line, that its kind keeps its place there
+until she takes it up, and that a worker of any age who is choosing takes the first one that she
+hasn't put off. When a need counts as unmet, that she notices it or comes back to it, and how soon
+the work gets done, are only tested. rescue.tests neglects a dozen farms of each kind, and expects:
+- in a small colony, a meal for the larvae and the queen within a day of the first crumb;
+- in a large one, a meal for most larvae within two days and for all within four, or half of them
+  carried from a hot lamp within two;
+- and in one that's well kept, that the young and the old spend four fifths of their working time at
+  their own jobs.
+
+ages.tests draws colonies of a single age, and expects every need to be seen to within three days.
+
+**The advice never says that the colony is doing well while half or more of the larvae are starving.**
+That's proved of the advice that's chosen for any farm, and so is that it says they're waiting to be
+fed exactly when there's also food stored. Which larvae count as starving, the wording, and that the
+page doesn't hold on to older advice at such a time, are only tested.
+
 The rest is only tested, including the shape of the nest, the trails, saving, and what the page
 shows.
 

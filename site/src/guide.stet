@@ -38,8 +38,8 @@ pub view Guide(on.close) {
     <p>
       <b>"Nobody gives orders. "</b>
       "An ant knows only the needs that she has met herself. Pale young ants lean toward nursing, "
-      "grown ones toward digging, and dark old ones toward foraging. A need that she meets again "
-      "and again will move any of them."
+      "grown ones toward digging, and dark old ones toward foraging. A need that has gone unmet "
+      "for hours will move any of them who comes across it."
     </p>
     <p>
       <b>"Crowds dig. "</b>

@@ -1,4 +1,5 @@
-import ./fixtures { at, finish_errand, two_room_world }
+import ./farm { Farm }
+import ./fixtures { at, finish_errand, run_for, two_room_world, worker_on }
 import ./routes
 
 test "a digger carries the marked grain out, and it keeps its color on the mound" {
@@ -34,4 +35,18 @@ test "the mound has room for the largest nest and one more plan, and never shuts
 
   // A plan has at most 44 cells of chamber and 30 of tunnel.
   expect world.ground.mound_size() >= largest_nest + 74
+}
+
+test "if the mound has no room at all, an old digger keeps her grain and doesn't die with it" {
+  var world = two_room_world(), digger = worker_on(1, :open_face)
+  while choose_tipping_place(edit world) is some(cell) and world.ground.is_open(cell) {
+    world.ground.put(cell, :plum)
+  }
+
+  world.now = 30 * 24 * hour
+  world.queen.eggs_laid = 1
+  digger.body.load = :grain(:teal)
+  var farm = Farm.of(world, [digger])
+  run_for(edit farm, 12 * hour)
+  expect farm.ants[1].body.load == :grain(:teal) and farm.world.ground == world.ground
 }

@@ -57,6 +57,7 @@ test "starving larvae beside stored food are waiting to be fed, whatever their b
   var world = two_room_world()
   world.queen.eggs_laid = 9
   world.climate.lamp.lowering = if mood == "content" { 3 } else { 1 }
+  _ = world.ground.dig(bed)
   world.brood = [larva_at(2, bed), larva_at(3, bed)]
   world.larder.store_crumb(at(35, 45))
   tab = open_farm(Farm.of(world, [Ant(1, at(42, 30), 0)]))
@@ -74,6 +75,7 @@ test "the advice doesn't go on saying that all is well once the larvae are starv
   // Its meal lasts for 200 ticks, so it begins to starve a second and a half after the page opens.
   larva.feed()
   for _ in 0..188 { larva.grow(world.climate, world.now) }
+  _ = world.ground.dig(larva.bed)
   world.brood = [larva]
   tab = open_farm(Farm.of(world, []), speed: :normal)
   expect tab.has_text(css(".advice"), "The colony is doing well.")

@@ -85,6 +85,16 @@ pub fn Ant.take_turn(edit self, edit world: World, needs: [Encounter]) {
     @body.place == old @body.place or (old world.ground).can_step(old @body.place, @body.place)
   }
 
+  // Nor can she get anywhere by being buried, since no tunnel is ever filled in.
+  claim if not (old world.ground).is_undug(old @body.place) {
+    (old world.ground).allows_move(old @body.place, @body.place)
+      and not world.ground.is_undug(@body.place)
+  }
+
+  claim every cell: Cell {
+    if world.ground.is_undug(cell) { (old world.ground).is_undug(cell) }
+  }
+
   senses.notice(edit @mind, @body.place, world, needs)
   if world.now % calendar.hour == 0 { @mind.fade() }
 

@@ -52,6 +52,7 @@ pub fn Body.carry_on(edit self, ground: Ground) -> Bool {
     @place == old @place or ground.can_step(old @place, @place)
   }
 
+  claim if not ground.is_undug(old @place) { ground.allows_move(old @place, @place) }
   claim @load == old @load and (result or @place == old @place)
 
   if not ground.is_open(@place) {

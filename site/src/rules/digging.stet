@@ -23,6 +23,10 @@ pub fn take_turn(edit digger: Body, edit world: World, errand: Encounter) -> Out
       == old world.ground.count(hue) + Int(old digger.holds(hue))
   }
 
+  claim every cell: Cell {
+    if world.ground.is_undug(cell) { (old world.ground).is_undug(cell) }
+  }
+
   match digger.load {
     :grain(hue) => haul(edit digger, edit world, hue)
     :nothing => excavate(edit digger, edit world, errand)
@@ -108,6 +112,7 @@ fn is_tipping_place(ground: Ground, cell: Cell) -> Bool {
   x = grid.column(cell)
   height = mound_height(ground, x)
   cell == ground.landing(x)
+    and not grid.is_underground(cell)
     and (x - grid.door_column).abs() >= 2
     and height < tallest_mound
     and height <= mound_height(ground, max(x - 1, 0))

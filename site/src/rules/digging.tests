@@ -50,3 +50,18 @@ test "if the mound has no room at all, an old digger keeps her grain and doesn't
   run_for(edit farm, 12 * hour)
   expect farm.ants[1].body.load == :grain(:teal) and farm.world.ground == world.ground
 }
+
+test "an ant who has two grains tipped on her climbs to the top of them" {
+  var ground = two_room_world().ground, buried = Body(at(50, 13))
+  for cell in [at(50, 13), at(50, 12)] {
+    if ground.is_open(cell) { ground.put(cell, :plum) }
+  }
+
+  expect buried.carry_on(ground) and buried.place == at(50, 11)
+}
+
+test "no grain is tipped into a hole in the surface" {
+  var ground = two_room_world().ground
+  _ = ground.dig(at(50, 14))
+  expect ground.landing(50) == at(50, 14) and not is_tipping_place(ground, at(50, 14))
+}

@@ -33,8 +33,14 @@ pub type Farm {
   claim every (hue, grains) in @poured {
     @world.ground.count(hue) + @ants.count(ant => ant.body.holds(hue)) == grains
   }
+  // No color is left out of the books.
+  // allow(slow-guard): there are only seven colors.
+  claim every hue in Hue.all { @poured.any(stock => stock.0 == hue) }
   // The queen never dies.
   claim @ants.size > 0 and @ants[0].is_queen()
+  // No ant or brood is inside the sand below the surface.
+  claim every young in @world.brood { not @world.ground.is_undug(young.bed) }
+  claim every ant in @ants { not @world.ground.is_undug(ant.body.place) }
   // The books can't be balanced by changing what was poured.
   claim every method { @poured == old @poured }
 
@@ -45,7 +51,9 @@ pub fn Farm.new(seed: Int) -> Farm { Farm.of(World(seed), []) }
 
 // Puts a queen and these workers in a world, and takes stock of its sand.
 pub fn Farm.of(take world: World, workers: [Ant]) -> Farm {
-  claim every hue: Hue { result.poured.any(stock => stock.0 == hue) }
+  require not world.ground.is_undug(world.queen.scent)
+  require every young in world.brood { not world.ground.is_undug(young.bed) }
+  require every worker in workers { not world.ground.is_undug(worker.body.place) }
 
   ants = [Ant(queen_id, world.queen.scent, world.now)] + workers
   poured =

@@ -46,6 +46,11 @@ pub fn Ground.mound_size(self) -> Int {
 
 pub fn Ground.is_open(self, cell: Cell) -> Bool { @grains[cell] is none }
 
+// Whether a cell is solid sand below the surface. No ant is ever there.
+pub fn Ground.is_undug(self, cell: Cell) -> Bool {
+  grid.is_underground(cell) and not @is_open(cell)
+}
+
 // Takes the grain out of a cell, if it has one.
 pub fn Ground.dig(edit self, cell: Cell) -> Hue? {
   claim result == old @grains[cell] and @is_open(cell)
@@ -66,6 +71,12 @@ pub fn Ground.put(edit self, cell: Cell, grain: Hue) {
 
 // The cell where something that's dropped down a column comes to rest.
 pub fn Ground.landing(self, x: Column) -> Cell {
+  claim column(result) == x and (row(result) == 0 or @is_open(result))
+  claim every cell: Cell {
+    if column(cell) == x and row(cell) < row(result) { @is_open(cell) }
+  }
+
+  if not @is_open(nearest_cell(x, 0)) { return nearest_cell(x, 0) }
   var y = 0
   while y + 1 < grid.height and @is_open(nearest_cell(x, y + 1)) { y += 1 }
   nearest_cell(x, y)
@@ -88,6 +99,13 @@ pub fn Ground.can_step(self, from: Cell, to: Cell) -> Bool {
     and @has_foothold(to)
     and (@is_open(nearest_cell(column(from), row(to)))
       or @is_open(nearest_cell(column(to), row(from))))
+}
+
+// Where an ant may be a tick later. If she moves, she takes one step, unless a grain has been
+// tipped on her. That happens only out on the mound, and she then climbs straight up.
+pub spec fn Ground.allows_move(self, from: Cell, to: Cell) -> Bool {
+  is_climb = column(to) == column(from) and row(to) < row(from) < grid.surface_row
+  to == from or (if @is_open(from) { @can_step(from, to) } else { is_climb })
 }
 
 // Whether an ant at `from` can make out what's at `to`, which is close and not behind sand.

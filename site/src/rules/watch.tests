@@ -15,7 +15,7 @@ import ./sand { Hue }
 import ./world { World }
 
 // How often each thing has happened, so that a test can't pass just by never seeing it.
-data Sightings {
+pub data Sightings {
   moves: Int = 0,
   hatchings: Int = 0,
   deaths: Int = 0,
@@ -157,7 +157,7 @@ fn expect_ants_well_behaved(before: Farm, after: Farm, edit seen: Sightings) {
 
 // Lets these days pass under a keeper who can't leave the lamp or the water alone. She brings this
 // many pinches of seeds a day, on average.
-fn watch(edit farm: Farm, days: Int, pinches: Int, edit whim: Rng) -> Sightings {
+pub fn watch_days(edit farm: Farm, days: Int, pinches: Int, edit whim: Rng) -> Sightings {
   var seen = Sightings {}
   grains = grains_of_each_color(farm)
   for tick in 0..days * day {
@@ -183,30 +183,30 @@ test "the rules hold under a keeper who can't leave anything alone" {
   set_time_limit(120s)
   seed = each(1, 2, 3)
   var farm = kept_for(6, seed: seed), whim = random.new(seed)
-  expect watch(edit farm, 5, 4, edit whim).moves > 20
+  expect watch_days(edit farm, 5, 4, edit whim).moves > 20
 }
 
 test "they hold in a farm that's never fed, until its first workers have been replaced" {
   set_time_limit(120s)
   seed = each(1..=4)
   var farm = Farm(seed), whim = random.new(seed)
-  seen = watch(edit farm, 24, 0, edit whim)
+  seen = watch_days(edit farm, 24, 0, edit whim)
   expect seen.deaths == 5 and seen.hatchings == 10 and seen.famine_errands > 0
 }
 
 test "they hold from the founding to a full mound, through a famine, and after it" {
   set_time_limit(5m)
   var farm = Farm(5), whim = random.new(5)
-  plenty = watch(edit farm, 64, 2, edit whim)
+  plenty = watch_days(edit farm, 64, 2, edit whim)
   expect farm.world.ground.mound_size() >= 640 and farm.world.nest.marked.is_empty()
   expect plenty.deaths > 50 and plenty.moves > 500 and plenty.climbs > 0
 
   // A full granary lasts for about a month.
-  famine = watch(edit farm, 45, 0, edit whim)
+  famine = watch_days(edit farm, 45, 0, edit whim)
   expect census.situation(farm) == :out_of_food
   expect famine.deaths > 50 and famine.famine_errands > 100
 
-  relief = watch(edit farm, 8, 4, edit whim)
+  relief = watch_days(edit farm, 8, 4, edit whim)
   expect relief.duties_taken > 100 and relief.hatchings > 0
   expect census.sand_report(farm).carried == 0
 }

@@ -1,0 +1,74 @@
+// A sound save opens, however old it is, and one that would break a rule is refused.
+import json
+import random
+import ./calendar
+import ./farm { Farm }
+import ./fixtures { at, kept_for, larva_at, run_for, two_room_world, worker_on }
+import ./sand { Hue }
+import ./watch { watch_days }
+
+// The first release saved this while its ants were carrying sand, food and brood.
+const first_release: Str = embed "samples/first_release.json"
+
+test "a farm that's saved and read back goes on just as it would have" {
+  var farm = kept_for(5)
+  var restored = json.decode<Farm>(json.encode(farm))
+  run_for(edit farm, calendar.day)
+  run_for(edit restored, calendar.day)
+  expect json.encode(restored) == json.encode(farm)
+}
+
+test "a farm that was saved before needs could be unmet still opens" {
+  var world = two_room_world()
+  world.brood = [larva_at(2, at(38, 45))]
+  today = json.encode(Farm.of(world, [worker_on(1, :famine)]))
+  var earlier = copy today
+  for field in [
+    `"hungry_for":0`, `"fretful_for":0`, `"ungathered_for":0`, `"undug_for":0`, `"is_unmet":false`,
+    `"duties":[]`, `"round":[]`,
+  ] {
+    expect earlier.contains(",{field}")
+    earlier = earlier.replace(",{field}", "")
+  }
+
+  expect json.encode(json.decode<Farm>(earlier)) == today
+}
+
+test "a farm that the first release saved opens, and goes on by the rules" {
+  var farm = json.decode<Farm>(first_release), whim = random.new(1)
+  expect farm.world.brood.any(young => young.is_held) and farm.painted_ant() is not none
+  expect watch_days(edit farm, 2, 2, edit whim).moves > 0
+}
+
+// The sample, with the value at each of these paths replaced.
+fn damaged(changes: [(Str, Str)]) -> Text {
+  var save = json.Tree.read_json(first_release) else panic("the sample is JSON")
+  for (path, value) in changes {
+    replacement = json.Tree.read_json(value) else panic("that isn't JSON")
+    expect save.edit_at(path.split('.').list(), (edit it) => replace(edit it, replacement))
+      is not none
+  }
+
+  save.json()
+}
+
+fn opens(save: Str) -> Bool { json.try_decode<Farm>(save) is not none }
+
+expect opens(damaged([]))
+
+test "a save is refused unless it gives a total for every color of sand" {
+  expect not opens(damaged([("poured", "[]")]))
+  farm = json.decode<Farm>(first_release)
+  (left_out, twice) = (each(Hue.all), each(Hue.cream, Hue.indigo))
+  grains = farm.world.ground.count(twice) + farm.ants.count(ant => ant.body.holds(twice))
+  expect opens(damaged([("poured.{Int(left_out)}", json.encode((twice, grains)))]))
+    == (left_out == twice)
+}
+
+test "a save is refused if an ant or brood is inside the sand, but an ant may be under the mound" {
+  ground = json.decode<Farm>(first_release).world.ground
+  expect not ground.is_open(at(1, 50)) and not ground.is_open(at(50, 13))
+  expect not opens(damaged([("ants.1.body.place", "{at(1, 50)}")]))
+  expect not opens(damaged([("world.brood.0.bed", "{at(1, 50)}")]))
+  expect opens(damaged([("ants.1.body.place", "{at(50, 13)}")]))
+}

@@ -1,7 +1,6 @@
 import test_tabs { BrowserTab }
-import ./rules/ant { Ant }
 import ./rules/farm { Farm }
-import ./rules/fixtures { at, block, larva_at, two_room_world }
+import ./rules/fixtures { at, block, carry, larva_at, two_room_world, worker_on }
 import ./visitor { brightness_at, color_at, open_farm }
 
 with test_tabs
@@ -10,10 +9,9 @@ fn is_white(tab: BrowserTab, x: F64, y: F64) -> Bool { color_at(tab, x, y).b > 1
 
 test "brood and food are drawn where they lie, and held brood only in its nurse's jaws" {
   set_time_limit(120s)
-  var world = two_room_world(), nurse = Ant(1, at(36, 45), 0)
+  var world = two_room_world(), nurse = worker_on(1, :fretful_brood)
   world.brood = [larva_at(7, at(36, 20)), larva_at(8, at(39, 20))]
-  world.brood[1].is_held = true
-  nurse.body.load = :young(8)
+  nurse.body = carry(edit world, 1, at(36, 45))
   world.larder.store_crumb(at(40, 45))
   tab = open_farm(Farm.of(world, [nurse]))
   expect is_white(tab, 36.5, 21.05) and not is_white(tab, 39.5, 21.05)

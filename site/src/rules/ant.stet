@@ -1,6 +1,7 @@
 // One ant, and how she spends a tick.
 import json { Json }
 import ./body { Body }
+import ./brood { leads_somewhere_better }
 import ./calendar
 import ./diary { Diary }
 import ./digging
@@ -78,6 +79,14 @@ pub fn Ant.take_turn(edit self, edit world: World, needs: [Encounter]) {
     world.brood[i].bed == before.bed
       or (world.brood[i].bed == @body.place
         and before.prefers(@body.place, old world.climate, old world.now))
+  }
+
+  // She lifts brood only where she stands, and only with an open way to somewhere better.
+  claim every i, before in old world.brood {
+    if world.brood[i].is_held and not before.is_held {
+      before.bed == @body.place
+        and leads_somewhere_better(before, @body.place, @body.route, old world)
+    }
   }
 
   // She never goes through sand, so wherever she takes brood can be reached.

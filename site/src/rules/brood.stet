@@ -1,8 +1,11 @@
-// Eggs, larvae and cocoons: what suits them, how they grow, and where they may be laid down.
+// Eggs, larvae and cocoons: what suits them, how they grow, and when they may be moved.
 import json { Json }
+import ./body { Body }
 import ./calendar
 import ./climate { Climate, Conditions }
 import ./grid { Cell }
+import ./routes
+import ./world { World }
 
 // Each stage is content between these temperatures, in degrees, and these moistures, in percent.
 pub table Stage | coolest: Int | warmest: Int | driest: Int | dampest: Int | hours: Int {
@@ -67,15 +70,15 @@ pub type Young {
   meals: Int,
   // A provisioned egg has all its meals from the queen's own body, and never goes hungry.
   pub readonly is_provisioned: Bool,
-  pub is_held: Bool = false,
+  pub readonly is_held: Bool = false,
   // After a nurse has seen to it, it's quiet until this tick.
   pub quiet_until: Int = 0,
   // How many ticks it has been waiting for its next meal, and to be licked or carried.
   pub readonly hungry_for: Int = 0,
   pub readonly fretful_for: Int = 0,
 }
-  // Nothing but `lay_down` ever gives it another bed.
-  claim every method except [lay_down] { @bed == old @bed }
+  // Nothing but `lay_down` ever gives it another bed, or takes it from a nurse's jaws.
+  claim every method except [lay_down] { @bed == old @bed and @is_held == old @is_held }
 
 pub Young is Json
 
@@ -95,9 +98,37 @@ pub fn Young.prefers(self, cell: Cell, climate: Climate, now: Int) -> Bool {
   @discomfort_at(cell, climate, now) < @discomfort_at(@bed, climate, now)
 }
 
+pub fn leads_somewhere_better(young: Young, from: Cell, route: [Cell], world: World) -> Bool {
+  routes.is_walkable(world.ground, from, route)
+    and young.prefers(route.last() else from, world.climate, world.now)
+}
+
+// This is the only way to lift brood, so whoever does has to prove that she stands at its bed, with
+// empty jaws and an open way to somewhere better.
+pub fn pick_up(edit nurse: Body, edit world: World, position: Int) {
+  require 0 <= position < world.brood.size
+  spec young = (old world.brood)[position]
+  proved require nurse.load == :nothing and nurse.place == young.bed and not young.is_held
+  proved require leads_somewhere_better(young, nurse.place, nurse.route, world)
+
+  world.brood[position].is_held = true
+  nurse.load = :young(world.brood[position].id)
+}
+
+// This is the only way to let go of brood. It's laid where she stands, and that place is judged by
+// the climate and the time of the world that it's in. Returns false if she has to keep hold of it.
+pub fn put_down(edit nurse: Body, edit world: World, position: Int) -> Bool {
+  require 0 <= position < world.brood.size
+  proved require nurse.load == :young(world.brood[position].id)
+
+  if not world.brood[position].lay_down(nurse.place, world.climate, world.now) { return false }
+  nurse.load = :nothing
+  true
+}
+
 // Lays it down, but only back in its bed or somewhere that suits it better. The lamp may have moved
 // since it was picked up, so the two places are compared as they are now.
-pub fn Young.lay_down(edit self, cell: Cell, climate: Climate, now: Int) -> Bool {
+fn Young.lay_down(edit self, cell: Cell, climate: Climate, now: Int) -> Bool {
   claim result == (cell == old @bed or (old self).prefers(cell, climate, now))
   claim if result { @bed == cell and not @is_held } else { identical(self, old self) }
 

@@ -84,3 +84,15 @@ pub fn worker_on(id: Int, need: Need) -> Ant {
   worker.mind.choose_errand(:grown)
   worker
 }
+
+// A nurse who has lifted the brood at this position from under a low lamp, and walked to `goal`.
+// The lamp is then put back.
+pub fn carry(edit world: World, position: Int, goal: Cell) -> Body {
+  lowering = replace(edit world.climate.lamp.lowering, climate.lowest_lamp)
+  var nurse = Body(world.brood[position].bed)
+  expect nurse.head_for(goal, world)
+  brood.pick_up(edit nurse, edit world, position)
+  while nurse.place != goal { expect nurse.carry_on(world.ground) }
+  world.climate.lamp.lowering = lowering
+  nurse
+}

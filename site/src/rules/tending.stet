@@ -1,6 +1,6 @@
 // A nurse carries fretful brood to a bed that suits it better, or licks it if there isn't one.
 import ./body { Body }
-import ./brood { Young }
+import ./brood { Young, leads_somewhere_better }
 import ./calendar { hour }
 import ./grid { Cell, distance }
 import ./mind { Encounter }
@@ -31,6 +31,14 @@ pub fn take_turn(edit nurse: Body, edit world: World, errand: Encounter) -> Outc
         and before.prefers(nurse.place, world.climate, world.now))
   }
 
+  // She lifts brood only where she stands, and only with an open way to somewhere better.
+  claim every i, before in old world.brood {
+    if world.brood[i].is_held and not before.is_held {
+      before.bed == nurse.place
+        and leads_somewhere_better(before, nurse.place, nurse.route, old world)
+    }
+  }
+
   match nurse.load {
     :nothing => attend(edit nurse, edit world, errand.place)
     :young(id) => deliver(edit nurse, edit world, id)
@@ -39,13 +47,7 @@ pub fn take_turn(edit nurse: Body, edit world: World, errand: Encounter) -> Outc
 }
 
 fn attend(edit nurse: Body, edit world: World, bed: Cell) -> Outcome {
-  // She lifts brood only where she stands, and only with an open way to somewhere better.
-  claim every i, before in old world.brood {
-    if world.brood[i].is_held and not before.is_held {
-      before.bed == nurse.place
-        and leads_somewhere_better(before, nurse.place, nurse.route, old world)
-    }
-  }
+  proved require nurse.load == :nothing
 
   fretting = world.brood.find_where(young => young.bed == bed and is_fretful(young, world))
     else return :nothing_to_do
@@ -56,20 +58,20 @@ fn attend(edit nurse: Body, edit world: World, bed: Cell) -> Outcome {
     return :done(:licked_brood)
   }
 
-  world.brood[fretting].is_held = true
-  nurse.load = :young(world.brood[fretting].id)
   nurse.follow(route)
+  brood.pick_up(edit nurse, edit world, fretting)
   :underway
 }
 
 // While she walked, the bed may have filled up or the lamp may have moved. Then she looks for
 // another, and failing that she goes back to the old one, which has been kept free.
 fn deliver(edit nurse: Body, edit world: World, id: Int) -> Outcome {
+  proved require nurse.load == :young(id)
+
   held = world.brood.find_where(young => young.id == id) else panic("held brood can't emerge")
   (here, old_bed) = (nurse.place, world.brood[held].bed)
   has_room = here == old_bed or world.free_beds().has(here)
-  if has_room and world.brood[held].lay_down(here, world.climate, world.now) {
-    nurse.load = :nothing
+  if has_room and brood.put_down(edit nurse, edit world, held) {
     nurse.wait(4)
     return if here == old_bed { :nothing_to_do } else { :done(:moved_brood) }
   }
@@ -81,11 +83,6 @@ fn deliver(edit nurse: Body, edit world: World, id: Int) -> Outcome {
   }
 
   :underway
-}
-
-fn leads_somewhere_better(young: Young, from: Cell, route: [Cell], world: World) -> Bool {
-  routes.is_walkable(world.ground, from, route)
-    and young.prefers(route.last() else from, world.climate, world.now)
 }
 
 // The way to the best free bed that she can reach, where a long walk counts a little against it.

@@ -10,6 +10,7 @@ fn is_white(tab: BrowserTab, x: F64, y: F64) -> Bool { color_at(tab, x, y).b > 1
 test "brood and food are drawn where they lie, and held brood only in its nurse's jaws" {
   set_time_limit(120s)
   var world = two_room_world(), nurse = worker_on(1, :fretful_brood)
+  world.queen.eggs_laid = 8
   world.brood = [larva_at(7, at(36, 20)), larva_at(8, at(39, 20))]
   nurse.body = carry(edit world, 1, at(36, 45))
   world.larder.store_crumb(at(40, 45))

@@ -41,7 +41,13 @@ test "the farm carries on while the tab is hidden, for three days at most" {
 test "a damaged save gives way to a new farm, and the page says so" {
   set_time_limit(120s)
   tab = open_blank_tab()
-  tab.store(:local, "farm", as_saved(Farm(1), :normal).replace(`null,"cream"`, "null,null"))
+  (sound, broken) = each(
+    (`null,"cream"`, "null,null"),
+    (`"poured":`, `"poured":[],"was_poured":`),
+    (`"load":"nothing"`, `"load":{"young":99}`),
+    (`"is_held":false`, `"is_held":true`),
+  )
+  tab.store(:local, "farm", as_saved(kept_for(1), :normal).replace(sound, broken))
   tab.visit("/")
   expect tab.is_visible("Your saved farm couldn't be read, so a new queen has moved in.")
 }

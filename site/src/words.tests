@@ -39,6 +39,7 @@ test "the advice follows a colony from founding, through hunger, to plenty" {
 test "the brood's mood names the complaint that most of them have" {
   set_time_limit(120s)
   var world = two_room_world()
+  world.queen.eggs_laid = 3
   _ = world.ground.dig(at(32, 15))
   world.brood = [larva_at(1, at(32, 15)), larva_at(2, at(38, 45)), larva_at(3, at(39, 45))]
   expect mood(census.brood_report(Farm.of(world, []), :larva)) == "too cold"

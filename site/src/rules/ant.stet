@@ -1,14 +1,14 @@
 // One ant, and how she spends a tick.
 import json { Json }
-import ./body { Body }
-import ./brood { leads_somewhere_better }
+import ./body { Body, Load }
+import ./brood { has_distinct_ids, holds_only, is_fairly_handled, leads_somewhere_better }
 import ./calendar
 import ./diary { Diary }
 import ./digging
 import ./feeding
 import ./foraging
 import ./grid { Cell }
-import ./mind { Encounter, Mind, Temperament }
+import ./mind { Encounter, Mind, Need, Temperament }
 import ./sand { Hue }
 import ./senses
 import ./strolling
@@ -58,7 +58,20 @@ pub fn Ant.is_worn_out(self, now: Int) -> Bool {
   not @is_queen() and @age(now) >= @lifespan() and @body.load == :nothing
 }
 
+// A load that had nothing to do with her errand would never be put down.
+table goes_with(load: Load, need: Need?) -> Bool {
+  :nothing  | _                                   => true
+  :grain(_) | some(:crowding) or some(:open_face) => true
+  :crumb    | some(:loose_seed) or some(:famine) or some(:hungry_mouth) => true
+  :young(_) | some(:fretful_brood)                => true
+  _         | _                                   => false
+}
+
+pub fn Ant.has_errand_for_load(self) -> Bool { goes_with(@body.load, @mind.errand?.need) }
+
 pub fn Ant.take_turn(edit self, edit world: World, needs: [Encounter]) {
+  proved require has_distinct_ids(world.brood) and holds_only(@body, world.brood)
+
   // A grain that leaves the sand is in her jaws, and one that leaves her jaws is in the sand.
   claim every hue: Hue {
     world.ground.count(hue) + Int(@body.holds(hue))
@@ -88,6 +101,17 @@ pub fn Ant.take_turn(edit self, edit world: World, needs: [Encounter]) {
         and leads_somewhere_better(before, @body.place, @body.route, old world)
     }
   }
+
+  // Brood changes only as it enters or leaves her jaws.
+  claim every i, before in old world.brood {
+    is_fairly_handled(before, world.brood[i], old @body, @body, old world)
+  }
+
+  claim holds_only(@body, world.brood)
+  claim world.queen.eggs_laid == old world.queen.eggs_laid
+
+  // She never gives up an errand with her jaws full.
+  claim if (old self).has_errand_for_load() { @has_errand_for_load() }
 
   // She never goes through sand, so wherever she takes brood can be reached.
   claim if (old world.ground).is_open(old @body.place) {
@@ -137,6 +161,8 @@ pub fn Ant.take_turn(edit self, edit world: World, needs: [Encounter]) {
 
 // A job is given her body but not her mind, so it has no way to tell her of other needs.
 pub fn work_on(errand: Encounter, edit worker: Body, edit world: World) -> Outcome {
+  proved require has_distinct_ids(world.brood) and holds_only(worker, world.brood)
+
   match errand.need {
     :crowding | :open_face => digging.take_turn(edit worker, edit world, errand)
     :loose_seed | :famine => foraging.take_turn(edit worker, edit world, errand)

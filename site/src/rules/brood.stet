@@ -103,6 +103,52 @@ pub fn leads_somewhere_better(young: Young, from: Cell, route: [Cell], world: Wo
     and young.prefers(route.last() else from, world.climate, world.now)
 }
 
+pub spec fn has_distinct_ids(brood: [Young]) -> Bool {
+  every i, one in brood {
+    every j, other in brood { i == j or one.id != other.id }
+  }
+}
+
+// If she holds brood, it's one of these.
+pub spec fn holds_only(nurse: Body, brood: [Young]) -> Bool {
+  if nurse.load is :young(id) { brood.any(young => young.id == id) }
+}
+
+// It's the same brood, and none of it has been lifted, moved or laid down.
+pub spec fn is_undisturbed(before: [Young], after: [Young]) -> Bool {
+  after.size == before.size and every i, young in after {
+    young.id == before[i].id and young.bed == before[i].bed and young.is_held == before[i].is_held
+  }
+}
+
+// All that one ant's turn may do to one egg, larva or cocoon. `was` and `nurse` are her body before
+// and after the turn, and `world` is as she found it.
+pub spec fn is_fairly_handled(
+  before: Young,
+  after: Young,
+  was: Body,
+  nurse: Body,
+  world: World,
+) -> Bool {
+  (held, holds) = (was.load == :young(before.id), nurse.load == :young(before.id))
+  is_left_alone = after.bed == before.bed and after.is_held == before.is_held
+  is_at_her_feet = after.bed == was.place and after.bed == nurse.place
+  is_lifted = not before.is_held
+    and after.is_held
+    and after.bed == before.bed
+    and leads_somewhere_better(before, nurse.place, nurse.route, world)
+  is_laid = not after.is_held
+    and (after.bed == before.bed or before.prefers(after.bed, world.climate, world.now))
+
+  after.id == before.id
+    and after.stage == before.stage
+    and (if holds == held {
+      is_left_alone
+    } else {
+      is_at_her_feet and (if holds { is_lifted } else { is_laid })
+    })
+}
+
 // This is the only way to lift brood, so whoever does has to prove that she stands at its bed, with
 // empty jaws and an open way to somewhere better.
 pub fn pick_up(edit nurse: Body, edit world: World, position: Int) {

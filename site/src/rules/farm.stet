@@ -1,6 +1,7 @@
 // The whole farm, and the passing of time in it.
 import json { Json }
 import ./ant { Ant, queen_id }
+import ./brood { has_distinct_ids, holds_only }
 import ./calendar
 import ./climate { Lamp }
 import ./grid { Cell, Column }
@@ -41,6 +42,19 @@ pub type Farm {
   // No ant or brood is inside the sand below the surface.
   claim every young in @world.brood { not @world.ground.is_undug(young.bed) }
   claim every ant in @ants { not @world.ground.is_undug(ant.body.place) }
+  // Brood is known by its id, so no egg that's still to be laid may have the same one.
+  // allow(slow-guard): a nest has beds for only a few hundred.
+  claim has_distinct_ids(@world.brood)
+  claim every young in @world.brood { young.id <= @world.queen.eggs_laid }
+  // Held brood is in the jaws of just one ant, and no ant holds any other.
+  // allow(slow-guard): a colony has about a hundred ants at most.
+  claim every young in @world.brood {
+    @ants.count(ant => ant.body.load == :young(young.id)) == Int(young.is_held)
+  }
+  // allow(slow-guard): the same goes here.
+  claim every ant in @ants { holds_only(ant.body, @world.brood) }
+  // Whatever an ant carries, she's on an errand that ends with putting it down.
+  claim every ant in @ants { ant.has_errand_for_load() }
   // The books can't be balanced by changing what was poured.
   claim every method { @poured == old @poured }
 
@@ -54,6 +68,16 @@ pub fn Farm.of(take world: World, workers: [Ant]) -> Farm {
   require not world.ground.is_undug(world.queen.scent)
   require every young in world.brood { not world.ground.is_undug(young.bed) }
   require every worker in workers { not world.ground.is_undug(worker.body.place) }
+  require every worker in workers { worker.has_errand_for_load() }
+  require every i, young in world.brood {
+    young.id <= world.queen.eggs_laid
+      and (every j, other in world.brood { i == j or other.id != young.id })
+      and workers.count(worker => worker.body.load == :young(young.id)) == Int(young.is_held)
+  }
+
+  require every worker in workers {
+    if worker.body.load is :young(id) { world.brood.any(young => young.id == id) }
+  }
 
   ants = [Ant(queen_id, world.queen.scent, world.now)] + workers
   poured =

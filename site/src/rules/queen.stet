@@ -29,7 +29,20 @@ pub fn Queen.feed(edit self) {
 
 // Lays an egg beside her, if one is due and there's floor for it.
 pub fn lay(edit world: World, here: Cell, workers: Int) {
-  claim identical(world.ground, old world.ground)
+  claim identical(world, World { ..old world, brood: world.brood, queen: world.queen })
+
+  // She adds one egg to the brood, on open floor, or else leaves it as it was.
+  claim if world.queen.eggs_laid == old world.queen.eggs_laid {
+    identical(world.brood, old world.brood)
+  } else {
+    world.queen.eggs_laid == old world.queen.eggs_laid + 1
+      and world.brood.last() is some(egg)
+      and identical(world.brood, old world.brood + [egg])
+      and egg.id == world.queen.eggs_laid
+      and egg.stage == :egg
+      and not egg.is_held
+      and world.ground.is_open(egg.bed)
+  }
 
   world.queen.scent = here
   if world.now < world.queen.next_egg_due { return }

@@ -1,6 +1,7 @@
 // A sound save opens, however old it is, and one that would break a rule is refused.
 import json
 import random
+import ./body { Load }
 import ./calendar
 import ./farm { Farm }
 import ./fixtures { at, kept_for, larva_at, run_for, two_room_world, worker_on }
@@ -20,6 +21,7 @@ test "a farm that's saved and read back goes on just as it would have" {
 
 test "a farm that was saved before needs could be unmet still opens" {
   var world = two_room_world()
+  world.queen.eggs_laid = 2
   world.brood = [larva_at(2, at(38, 45))]
   today = json.encode(Farm.of(world, [worker_on(1, :famine)]))
   var earlier = copy today
@@ -45,8 +47,7 @@ fn damaged(changes: [(Str, Str)]) -> Text {
   var save = json.Tree.read_json(first_release) else panic("the sample is JSON")
   for (path, value) in changes {
     replacement = json.Tree.read_json(value) else panic("that isn't JSON")
-    expect save.edit_at(path.split('.').list(), (edit it) => replace(edit it, replacement))
-      is not none
+    expect save.put_at(path.split('.').list(), replacement)
   }
 
   save.json()
@@ -71,4 +72,34 @@ test "a save is refused if an ant or brood is inside the sand, but an ant may be
   expect not opens(damaged([("ants.1.body.place", "{at(1, 50)}")]))
   expect not opens(damaged([("world.brood.0.bed", "{at(1, 50)}")]))
   expect opens(damaged([("ants.1.body.place", "{at(50, 13)}")]))
+}
+
+test "a save is refused unless its nurses and its held brood match" {
+  farm = json.decode<Farm>(first_release)
+  brood = farm.world.brood
+  held = brood.find_where(young => young.is_held) else panic("some is held")
+  lying = brood.find_where(young => not young.is_held) else panic("some isn't")
+  nurse =
+    farm.ants.find_where(ant => ant.body.load == :young(brood[held].id)) else panic("it has one")
+
+  // The oldest worker has empty jaws, and is given a nurse's errand.
+  nursing = ("ants.1.mind.errand", `{"need":"fretful_brood","place":0}`)
+  expect opens(damaged([nursing]))
+  (path, value) = each(
+    ("ants.1.body.load", `{"young":9999}`),
+    ("ants.1.body.load", json.encode(Load.young(brood[lying].id))),
+    ("ants.1.body.load", json.encode(Load.young(brood[held].id))),
+    ("world.brood.{lying}.is_held", "true"),
+    ("world.brood.{held}.is_held", "false"),
+    ("ants.{nurse}.body.load", `"nothing"`),
+    ("ants.{nurse}.mind.errand", "null"),
+    ("ants.{nurse}.mind.errand.need", `"loose_seed"`),
+  )
+  expect not opens(damaged([nursing, (path, value)]))
+}
+
+test "a save is refused if two of its brood share an id, or soon would" {
+  expect opens(damaged([("world.brood.0.id", "3")])) and opens(damaged([("world.brood.1.id", "3")]))
+  expect not opens(damaged([("world.brood.0.id", "3"), ("world.brood.1.id", "3")]))
+  expect not opens(damaged([("world.queen.eggs_laid", "70")]))
 }

@@ -1,6 +1,6 @@
 // A nurse carries fretful brood to a bed that suits it better, or licks it if there isn't one.
 import ./body { Body }
-import ./brood { Young, leads_somewhere_better }
+import ./brood { Young, has_distinct_ids, holds_only, is_fairly_handled, leads_somewhere_better }
 import ./calendar { hour }
 import ./grid { Cell, distance }
 import ./mind { Encounter }
@@ -22,6 +22,7 @@ pub fn is_fretful(young: Young, world: World) -> Bool {
 }
 
 pub fn take_turn(edit nurse: Body, edit world: World, errand: Encounter) -> Outcome {
+  proved require has_distinct_ids(world.brood) and holds_only(nurse, world.brood)
   claim identical(world, World { ..old world, brood: world.brood })
   claim nurse.grain() == old nurse.grain() and nurse.place == old nurse.place
   claim world.brood.size == old world.brood.size
@@ -38,6 +39,12 @@ pub fn take_turn(edit nurse: Body, edit world: World, errand: Encounter) -> Outc
         and leads_somewhere_better(before, nurse.place, nurse.route, old world)
     }
   }
+
+  claim every i, before in old world.brood {
+    is_fairly_handled(before, world.brood[i], old nurse, nurse, old world)
+  }
+
+  claim holds_only(nurse, world.brood)
 
   match nurse.load {
     :nothing => attend(edit nurse, edit world, errand.place)
@@ -66,7 +73,7 @@ fn attend(edit nurse: Body, edit world: World, bed: Cell) -> Outcome {
 // While she walked, the bed may have filled up or the lamp may have moved. Then she looks for
 // another, and failing that she goes back to the old one, which has been kept free.
 fn deliver(edit nurse: Body, edit world: World, id: Int) -> Outcome {
-  proved require nurse.load == :young(id)
+  proved require nurse.load == :young(id) and world.brood.any(young => young.id == id)
 
   held = world.brood.find_where(young => young.id == id) else panic("held brood can't emerge")
   (here, old_bed) = (nurse.place, world.brood[held].bed)

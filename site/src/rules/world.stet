@@ -1,7 +1,7 @@
 // Everything in the box but the ants.
 import json { Json }
 import random { Rng }
-import ./brood { Young }
+import ./brood { Young, is_undisturbed }
 import ./calendar
 import ./climate { Climate }
 import ./grid { Cell }
@@ -83,6 +83,7 @@ pub fn World.famished_mouths(self) -> List<Mouth> {
 // All that happens in a tick without any ant's help.
 pub fn World.pass_time(edit self) {
   claim identical(@ground, old @ground)
+  claim @now == old @now + 1 and @queen == old @queen and is_undisturbed(old @brood, @brood)
 
   @now += 1
   @promises.retain(promise => promise.until > @now)

@@ -1,6 +1,6 @@
 import test_tabs { css, wait }
 import ./rules/farm { Farm }
-import ./rules/fixtures { at, two_room_world, worker_on }
+import ./rules/fixtures { at, staffed, two_room_world, worker_on }
 import ./rules/mind { Encounter }
 import ./visitor { color_at, open_farm, tap }
 
@@ -15,7 +15,7 @@ fn two_sisters() -> Farm {
   }
 
   clover.diary.record(:dug_a_grain, :crowding, 3 * calendar.day + 50)
-  Farm.of(world, [clover, Ant(2, at(38, 45), 3 * calendar.day)])
+  staffed(world, [clover, Ant(2, at(38, 45), 3 * calendar.day)])
 }
 
 test "tapping a worker paints her, and shows her life so far" {
@@ -56,7 +56,7 @@ test "an unmet need shows in full among those that she has met, and doesn't fade
     clover.mind.meet(Encounter { need: :loose_seed, place: at(50, 13) })
   }
 
-  tab = open_farm(Farm.of(two_room_world(), [clover]))
+  tab = open_farm(staffed(two_room_world(), [clover]))
   tab.click("Paint")
   tap(tab, 44.0, 31.0)
   expect tab.texts(css(".memories li")) == ["a hungry mouth", "a seed outside"]
@@ -105,7 +105,7 @@ test "when she dies the page says so, and her story can still be read" {
   set_time_limit(120s)
   var world = two_room_world()
   world.now = 18 * calendar.day
-  var farm = Farm.of(world, [Ant(1, at(38, 45), 0)])
+  var farm = staffed(world, [Ant(1, at(38, 45), 0)])
   expect farm.paint(1)
   tab = open_farm(farm, speed: :normal)
   expect tab.is_visible("Clover has died of old age, after 18 days.")

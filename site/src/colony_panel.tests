@@ -2,7 +2,7 @@ import test_tabs { css, wait }
 import ./rules/ant { Ant }
 import ./rules/brood { Young }
 import ./rules/farm { Farm }
-import ./rules/fixtures { at, larva_at, two_room_world, worker_on }
+import ./rules/fixtures { at, larva_at, staffed, two_room_world, worker_on }
 import ./visitor { open_farm }
 
 with test_tabs
@@ -24,7 +24,7 @@ test "workers are counted by their jobs, and the queen isn't one" {
     worker_on(1, :hungry_mouth), worker_on(2, :fretful_brood), worker_on(3, :hungry_mouth),
     worker_on(4, :famine), worker_on(5, :loose_seed), Ant(6, at(42, 30), 0),
   ]
-  tab = open_farm(Farm.of(two_room_world(), workers))
+  tab = open_farm(staffed(two_room_world(), workers))
   expect tab.texts(css(".workers h2")) == ["6 workers"]
   expect tab.texts(css(".workers li")) == ["Nursing 3", "Digging 0", "Foraging 2", "Off duty 1"]
   widths =

@@ -72,6 +72,8 @@ pub fn Ant.has_errand_for_load(self) -> Bool { goes_with(@body.load, @mind.erran
 pub fn Ant.take_turn(edit self, edit world: World, needs: [Encounter]) {
   proved require has_distinct_ids(world.brood) and holds_only(@body, world.brood)
 
+  claim @id == old @id and @born == old @born
+
   // A grain that leaves the sand is in her jaws, and one that leaves her jaws is in the sand.
   claim every hue: Hue {
     world.ground.count(hue) + Int(@body.holds(hue))

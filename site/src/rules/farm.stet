@@ -46,6 +46,17 @@ pub type Farm {
   // allow(slow-guard): a nest has beds for only a few hundred.
   claim has_distinct_ids(@world.brood)
   claim every young in @world.brood { young.id <= @world.queen.eggs_laid }
+  // An ant keeps the id that she had as an egg, so the paint and the claims below can follow her.
+  // allow(slow-guard): a colony has about a hundred ants at most.
+  claim every i, ant in @ants {
+    ant.id <= @world.queen.eggs_laid
+      and (every j, other in @ants { i == j or other.id != ant.id })
+      and (every young in @world.brood { young.id != ant.id })
+  }
+  // The paint is on a living worker.
+  claim if @painted is some(id) { id != queen_id and @ants.any(ant => ant.id == id) }
+  // Whose turn it is to make a round is worked out from the time.
+  claim @world.now >= 0
   // Held brood is in the jaws of just one ant, and no ant holds any other.
   // allow(slow-guard): a colony has about a hundred ants at most.
   claim every young in @world.brood {
@@ -69,8 +80,15 @@ pub fn Farm.of(take world: World, workers: [Ant]) -> Farm {
   require every young in world.brood { not world.ground.is_undug(young.bed) }
   require every worker in workers { not world.ground.is_undug(worker.body.place) }
   require every worker in workers { worker.has_errand_for_load() }
+  require world.now >= 0 and world.queen.eggs_laid >= 0
+  require every i, worker in workers {
+    queen_id < worker.id <= world.queen.eggs_laid
+      and (every j, other in workers { i == j or other.id != worker.id })
+      and (every young in world.brood { young.id != worker.id })
+  }
+
   require every i, young in world.brood {
-    young.id <= world.queen.eggs_laid
+    queen_id < young.id <= world.queen.eggs_laid
       and (every j, other in world.brood { i == j or other.id != young.id })
       and workers.count(worker => worker.body.load == :young(young.id)) == Int(young.is_held)
   }
@@ -115,6 +133,12 @@ pub fn Farm.scatter_seeds(edit self, around: Column) -> Int {
 }
 
 pub fn Farm.tick(edit self) {
+  // The paint stays on her until she dies, and then her story is the first of those that are kept.
+  claim @painted == old @painted
+    or (@painted is none
+      and not @ants.any(ant => ant.id == old @painted)
+      and @past_lives.first()?.ant.id == old @painted)
+
   @world.pass_time()
   if @world.now % time_between_rounds == 0 { @start_round() }
   @let_ants_act()

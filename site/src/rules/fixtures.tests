@@ -96,3 +96,12 @@ pub fn carry(edit world: World, position: Int, goal: Cell) -> Body {
   world.climate.lamp.lowering = lowering
   nurse
 }
+
+// A farm with these workers, in which the queen is counted as having laid them.
+pub fn staffed(take world: World, workers: [Ant]) -> Farm {
+  for worker in workers {
+    world.queen.eggs_laid = max(world.queen.eggs_laid, worker.id)
+  }
+
+  Farm.of(world, workers)
+}

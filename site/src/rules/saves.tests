@@ -103,3 +103,18 @@ test "a save is refused if two of its brood share an id, or soon would" {
   expect not opens(damaged([("world.brood.0.id", "3"), ("world.brood.1.id", "3")]))
   expect not opens(damaged([("world.queen.eggs_laid", "70")]))
 }
+
+test "a save is refused if an ant can't be told by her id, or the paint is on no worker" {
+  farm = json.decode<Farm>(first_release)
+  (path, id) = each(
+    ("ants.1.id", farm.ants[2].id),
+    ("ants.1.id", farm.world.brood[0].id),
+    ("ants.1.id", farm.world.queen.eggs_laid + 1),
+    ("painted", farm.queen().id),
+    ("painted", farm.past_lives[0].ant.id),
+  )
+  expect not opens(damaged([(path, "{id}")]))
+}
+
+// Such a farm would give its next round to an ant who isn't there.
+expect not opens(damaged([("world.now", "-1000")]))

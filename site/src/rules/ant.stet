@@ -111,6 +111,7 @@ pub fn Ant.take_turn(edit self, edit world: World, needs: [Encounter]) {
 
   claim holds_only(@body, world.brood)
   claim world.queen.eggs_laid == old world.queen.eggs_laid
+  claim world.now == old world.now and identical(world.climate, old world.climate)
 
   // She never gives up an errand with her jaws full.
   claim if (old self).has_errand_for_load() { @has_errand_for_load() }

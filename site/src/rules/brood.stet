@@ -142,6 +142,7 @@ pub spec fn is_fairly_handled(
 
   after.id == before.id
     and after.stage == before.stage
+    and after.growth == before.growth
     and (if holds == held {
       is_left_alone
     } else {
@@ -213,15 +214,15 @@ pub fn Young.wait_for_care(edit self, is_fretful: Bool) {
   @fretful_for = if is_fretful { @fretful_for + 1 } else { 0 }
 }
 
-pub fn Young.is_ready_to_emerge(self) -> Bool {
-  @stage == :cocoon and @growth >= @growth_needed() and not @is_held
-}
+pub fn Young.is_ripe(self) -> Bool { @growth >= @growth_needed() }
+
+pub fn Young.is_ready_to_emerge(self) -> Bool { @stage == :cocoon and @is_ripe() and not @is_held }
 
 // Grows for one tick, more slowly the worse its bed suits it.
 pub fn Young.grow(edit self, climate: Climate, now: Int) {
   if @is_held or @is_starving() { return }
   @growth += @haste * pace(@discomfort_at(@bed, climate, now))
-  if @growth >= @growth_needed() and @stage != :cocoon {
+  if @is_ripe() and @stage != :cocoon {
     @stage = if @stage == :egg { :larva } else { :cocoon }
     @growth = 0
   }

@@ -4,6 +4,7 @@ import ./ant { Ant, queen_id }
 import ./brood { has_distinct_ids, holds_only }
 import ./calendar
 import ./climate { Lamp }
+import ./conduct { is_fair_bed, is_fair_lift, is_fair_step, keeps_the_paint }
 import ./grid { Cell, Column }
 import ./neglect
 import ./queen
@@ -68,6 +69,13 @@ pub type Farm {
   claim every ant in @ants { ant.has_errand_for_load() }
   // The books can't be balanced by changing what was poured.
   claim every method { @poured == old @poured }
+  // The keeper can't touch the ants, the brood, the sand or the clock. Only a tick changes those.
+  claim every pub method except [tick] {
+    identical(@ants, old @ants)
+      and identical(@world.brood, old @world.brood)
+      and identical(@world.ground, old @world.ground)
+      and @world.now == old @world.now
+  }
 
 pub Farm is Json
 
@@ -133,11 +141,32 @@ pub fn Farm.scatter_seeds(edit self, around: Column) -> Int {
 }
 
 pub fn Farm.tick(edit self) {
+  // Brood is never lost, except as a cocoon becomes a worker, and it's moved only for its own good.
+  claim every young in old @world.brood {
+    (any later in @world.brood {
+      later.id == young.id and is_fair_bed(young, later.bed, old @ants, @world)
+    })
+      or (young.stage == :cocoon and any worker in @ants {
+        worker.id == young.id and is_fair_bed(young, worker.body.place, old @ants, @world)
+      })
+  }
+
+  // The only new brood is the queen's next egg.
+  claim every young in @world.brood {
+    (old @world.brood).any(earlier => earlier.id == young.id)
+      or (young.id == old @world.queen.eggs_laid + 1 and young.stage == :egg and not young.is_held)
+  }
+
+  // Whoever carries brood walks with it, and set out for somewhere better.
+  claim every ant in @ants, earlier in old @ants {
+    if ant.id == earlier.id {
+      is_fair_step(earlier.body.place, ant.body.place)
+        and is_fair_lift(earlier.body, ant.body, @world)
+    }
+  }
+
   // The paint stays on her until she dies, and then her story is the first of those that are kept.
-  claim @painted == old @painted
-    or (@painted is none
-      and not @ants.any(ant => ant.id == old @painted)
-      and @past_lives.first()?.ant.id == old @painted)
+  claim keeps_the_paint(old @painted, self)
 
   @world.pass_time()
   if @world.now % time_between_rounds == 0 { @start_round() }
@@ -149,18 +178,50 @@ pub fn Farm.tick(edit self) {
 
 // Without rounds, busy workers might never come across a need in a back chamber.
 fn Farm.start_round(edit self) {
+  claim identical(@world, old @world) and @painted == old @painted and @ants.size == old @ants.size
+  claim every i, ant in @ants { identical(ant, Ant { ..(old @ants)[i], round: ant.round }) }
+
   if @worker_count() == 0 { return }
   walker = 1 + @world.now / time_between_rounds % @worker_count()
   @ants[walker].round = strolling.stops_of_a_round(@world)
 }
 
 fn Farm.let_ants_act(edit self) {
+  claim @ants.size == old @ants.size and @world.brood.size == old @world.brood.size
+  claim @painted == old @painted and @world.queen.eggs_laid == old @world.queen.eggs_laid
+  claim every i, young in old @world.brood {
+    @world.brood[i].id == young.id
+      and @world.brood[i].stage == young.stage
+      and @world.brood[i].is_ripe() == young.is_ripe()
+      and is_fair_bed(young, @world.brood[i].bed, old @ants, @world)
+  }
+
+  claim every i, earlier in old @ants {
+    @ants[i].id == earlier.id
+      and is_fair_step(earlier.body.place, @ants[i].body.place)
+      and is_fair_lift(earlier.body, @ants[i].body, @world)
+  }
+
   needs = senses.all_needs(@world, @ants.map(ant => ant.body.place))
   neglect.count_waits(edit @world, needs)
   for i in 0..@ants.size { @ants[i].take_turn(edit @world, needs) }
 }
 
 fn Farm.welcome_workers(edit self) {
+  claim identical(@world, World { ..old @world, brood: @world.brood }) and @painted == old @painted
+  claim every young in @world.brood { (old @world.brood).has(young) }
+  claim every young in old @world.brood {
+    @world.brood.has(young)
+      or (young.is_ready_to_emerge() and any ant in @ants {
+        ant.id == young.id and ant.body.place == young.bed and ant.born == @world.now
+      })
+  }
+
+  claim every ant in @ants {
+    (any earlier in old @ants { identical(earlier, ant) })
+      or (any young in old @world.brood { young.id == ant.id })
+  }
+
   while @world.brood.find_where(young => young.is_ready_to_emerge()) is some(ready) {
     cocoon = @world.brood.remove(ready)
     @ants.push(Ant(cocoon.id, cocoon.bed, @world.now))
@@ -168,6 +229,17 @@ fn Farm.welcome_workers(edit self) {
 }
 
 fn Farm.bury_workers(edit self) {
+  claim identical(@world, old @world)
+  claim every ant in @ants {
+    any earlier in old @ants { identical(earlier, ant) }
+  }
+
+  claim every earlier in old @ants {
+    earlier.is_worn_out(@world.now) or any ant in @ants { identical(earlier, ant) }
+  }
+
+  claim keeps_the_paint(old @painted, self)
+
   while @ants.find_where(ant => ant.is_worn_out(@world.now)) is some(oldest) {
     dead = @ants.remove(oldest)
     if dead.id != @painted { continue }

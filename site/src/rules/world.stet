@@ -85,6 +85,11 @@ pub fn World.pass_time(edit self) {
   claim identical(@ground, old @ground)
   claim @now == old @now + 1 and @queen == old @queen and is_undisturbed(old @brood, @brood)
 
+  // Brood that has just reached a new stage is lying down, and is far from ready to emerge.
+  claim every i, young in @brood {
+    young.stage == (old @brood)[i].stage or not (young.is_held or young.is_ripe())
+  }
+
   @now += 1
   @promises.retain(promise => promise.until > @now)
   for edit young in @brood { young.grow(@climate, @now) }

@@ -1,0 +1,46 @@
+// The terms in which `Farm.tick` states its rules. They're only for proofs, and never run.
+import ./ant { Ant }
+import ./body { Body }
+import ./brood { Young }
+import ./farm { Farm }
+import ./grid { Cell, column, distance, row }
+import ./world { World }
+
+// Whether brood may lie in `bed` after a tick. If that's a new bed, one of the ants held it there
+// as the tick began, and it's more comfortable than the old one in `world`, which is as the tick
+// ends.
+pub spec fn is_fair_bed(young: Young, bed: Cell, ants: [Ant], world: World) -> Bool {
+  bed == young.bed
+    or (young.prefers(bed, world.climate, world.now) and any nurse in ants {
+      nurse.body.load == :young(young.id) and nurse.body.place == bed
+    })
+}
+
+// An ant goes one cell at most, unless she climbs straight up through the mound.
+pub spec fn is_fair_step(from: Cell, to: Cell) -> Bool {
+  distance(from, to) <= 1 or (column(to) == column(from) and row(to) < row(from) < grid.surface_row)
+}
+
+// If she has just lifted brood, she stands at its bed. Her route goes a cell at a time, through no
+// undug sand, to a place that suits it better.
+pub spec fn is_fair_lift(was: Body, nurse: Body, world: World) -> Bool {
+  route = nurse.route
+  every young in world.brood {
+    if nurse.load == :young(young.id) and was.load != nurse.load {
+      young.bed == nurse.place
+        and young.prefers(route.last() else nurse.place, world.climate, world.now)
+        and every i, step in route {
+          distance(if i == 0 { nurse.place } else { route[i - 1] }, step) == 1
+            and not world.ground.is_undug(step)
+        }
+    }
+  }
+}
+
+// The paint is still on the ant who wore it, or else she has died and her story is the first.
+pub spec fn keeps_the_paint(wearer: Int?, farm: Farm) -> Bool {
+  farm.painted == wearer
+    or (farm.painted is none
+      and not farm.ants.any(ant => ant.id == wearer)
+      and farm.past_lives.first()?.ant.id == wearer)
+}

@@ -4,6 +4,7 @@ import ./body { Body }
 import ./brood { Young }
 import ./farm { Farm }
 import ./grid { Cell, column, distance, row }
+import ./mind { Encounter }
 import ./world { World }
 
 // Whether brood may lie in `bed` after a tick. If that's a new bed, one of the ants held it there
@@ -35,6 +36,19 @@ pub spec fn is_fair_lift(was: Body, nurse: Body, world: World) -> Bool {
         }
     }
   }
+}
+
+// Any need that she has in mind, she knew before or could make out from where she stood.
+pub spec fn learns_for_herself(earlier: Ant, ant: Ant, world: World) -> Bool {
+  every met: Encounter {
+    if ant.mind.knows(met) {
+      earlier.mind.knows(met) or world.ground.is_within_sense(earlier.body.place, met.place)
+    }
+  }
+}
+
+pub spec fn knows_nothing(ant: Ant) -> Bool {
+  every met: Encounter { not ant.mind.knows(met) }
 }
 
 // The paint is still on the ant who wore it, or else she has died and her story is the first.

@@ -4,8 +4,11 @@ import ./ant { Ant, queen_id }
 import ./brood { has_distinct_ids, holds_only }
 import ./calendar
 import ./climate { Lamp }
-import ./conduct { is_fair_bed, is_fair_lift, is_fair_step, keeps_the_paint }
+import ./conduct {
+  is_fair_bed, is_fair_lift, is_fair_step, keeps_the_paint, knows_nothing, learns_for_herself,
+}
 import ./grid { Cell, Column }
+import ./mind { Mind }
 import ./neglect
 import ./queen
 import ./sand { Hue }
@@ -165,6 +168,17 @@ pub fn Farm.tick(edit self) {
     }
   }
 
+  // No ant is told of a need, or hatches with one in mind.
+  claim every ant in @ants, earlier in old @ants {
+    if ant.id == earlier.id { learns_for_herself(earlier, ant, @world) }
+  }
+
+  claim every ant in @ants {
+    (old @ants).any(earlier => earlier.id == ant.id) or knows_nothing(ant)
+  }
+
+  claim never uses Mind.meet except [Ant.take_turn]
+
   // The paint stays on her until she dies, and then her story is the first of those that are kept.
   claim keeps_the_paint(old @painted, self)
 
@@ -200,6 +214,7 @@ fn Farm.let_ants_act(edit self) {
     @ants[i].id == earlier.id
       and is_fair_step(earlier.body.place, @ants[i].body.place)
       and is_fair_lift(earlier.body, @ants[i].body, @world)
+      and learns_for_herself(earlier, @ants[i], @world)
   }
 
   needs = senses.all_needs(@world, @ants.map(ant => ant.body.place))
@@ -219,7 +234,7 @@ fn Farm.welcome_workers(edit self) {
 
   claim every ant in @ants {
     (any earlier in old @ants { identical(earlier, ant) })
-      or (any young in old @world.brood { young.id == ant.id })
+      or (knows_nothing(ant) and any young in old @world.brood { young.id == ant.id })
   }
 
   while @world.brood.find_where(young => young.is_ready_to_emerge()) is some(ready) {

@@ -88,6 +88,16 @@ pub fn Mind.new() -> Mind {
 pub fn Mind.job(self) -> Job? { @errand.map(errand => errand.need.job) }
 
 pub fn Mind.knows(self, encounter: Encounter) -> Bool {
+  // Other claims lean on this function, so it's pinned down here.
+  claim if @errand == encounter { result }
+  claim every memory in @memories {
+    if memory.encounter == encounter { result }
+  }
+
+  claim every duty in @duties {
+    if duty.encounter == encounter { result }
+  }
+
   @errand == encounter
     or @memories.any(memory => memory.encounter == encounter)
     or @duties.any(duty => duty.encounter == encounter)

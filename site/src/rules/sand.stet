@@ -117,6 +117,14 @@ pub fn Ground.can_sense(self, from: Cell, to: Cell) -> Bool {
     and @is_clear(third_of_the_way(to, from), to)
 }
 
+// This is as `can_sense`, but it ignores the mound, which may have grown since she looked.
+pub spec fn Ground.is_within_sense(self, from: Cell, to: Cell) -> Bool {
+  (nearer, further) = (third_of_the_way(from, to), third_of_the_way(to, from))
+  distance(from, to) <= 3
+    and (nearer == to or not @is_undug(nearer))
+    and (further == to or not @is_undug(further))
+}
+
 // A grain doesn't hide itself.
 fn Ground.is_clear(self, cell: Cell, target: Cell) -> Bool { cell == target or @is_open(cell) }
 

@@ -1,5 +1,6 @@
 // One ant, and how she spends a tick.
 import json { Json }
+import random { Rng }
 import ./body { Body, Load }
 import ./brood { has_distinct_ids, holds_only, is_fairly_handled, leads_somewhere_better }
 import ./calendar
@@ -131,11 +132,40 @@ pub fn Ant.take_turn(edit self, edit world: World, needs: [Encounter]) {
     if world.ground.is_undug(cell) { (old world.ground).is_undug(cell) }
   }
 
+  // Unless she hesitates, a worker who has no errand sets to work on the first unmet need that's
+  // due. That may be one that she has only just sensed.
+  spec hours = Int(old world.now % calendar.hour == 0)
+  spec line = old @mind.duties
+  spec is_free = old @id != queen_id and old @mind.errand is none
+  claim if is_free and line.first_where(duty => duty.hours_off <= hours) is some(first) {
+    hesitates returned true or has_worked_on_unmet(first.encounter.need)
+  }
+
+  claim every met in needs {
+    if is_free
+        and met.is_unmet
+        and (old world.ground).can_sense(old @body.place, met.place)
+        and not line.any(duty => duty.encounter.need == met.need) {
+      hesitates returned true or any work_on(errand) returned _ { errand.is_unmet }
+    }
+  }
+
+  // If she can't help it yet, it goes back in her line, where every hour brings it nearer to due.
+  claim every work_on(errand) returned outcome {
+    if errand.is_unmet and outcome == :not_yet {
+      @mind.duties.any(duty => duty.encounter == errand)
+    }
+  }
+
+  claim every earlier in line {
+    has_worked_on_unmet(earlier.encounter.need) or any duty in @mind.duties {
+      duty.encounter.need == earlier.encounter.need and duty.hours_off == earlier.hours_off - hours
+    }
+  }
+
   senses.notice(edit @mind, @body.place, world, needs)
   if world.now % calendar.hour == 0 { @mind.fade() }
-
-  // Now and then a worker stops to feel about, which keeps a file of ants from marching as one.
-  if not @is_queen() and world.rng.below(8) == 0 { return }
+  if not @is_queen() and hesitates(edit world.rng) { return }
   was_idle = @mind.errand is none
   if was_idle { @mind.choose_errand(@temperament(world)) }
 
@@ -160,6 +190,13 @@ pub fn Ant.take_turn(edit self, edit world: World, needs: [Encounter]) {
     :not_yet => @mind.put_off_errand()
     :nothing_to_do => @mind.drop_errand()
   }
+}
+
+// Now and then a worker stops to feel about, which keeps a file of ants from marching as one.
+fn hesitates(edit rng: Rng) -> Bool { rng.below(8) == 0 }
+
+spec fn has_worked_on_unmet(need: Need) -> Bool {
+  any work_on(errand) returned _ { errand.is_unmet and errand.need == need }
 }
 
 // A job is given her body but not her mind, so it has no way to tell her of other needs.

@@ -1,6 +1,6 @@
 import ./climate { Lamp }
 import ./farm { Farm }
-import ./fixtures { at, kept_for, larva_at, run_for, two_room_world, worker_on }
+import ./fixtures { at, kept_for, larva_at, run_for, two_room_world }
 
 fn mean_brood_row(farm: Farm) -> Int {
   farm.world.brood.sum(young => Int(grid.row(young.bed))) / farm.world.brood.size
@@ -17,4 +17,29 @@ test "within two days the brood goes down when the lamp is lowered, and up when 
     run_for(edit farm, 2 * calendar.day)
     expect mean_brood_row(farm) <= sheltering - 8
   }
+}
+
+test "a worker hesitates in about one turn of eight" (seed: u16) {
+  var rng = random.new(seed)
+  expect 800 < List.filled_by(8000, _ => hesitates(edit rng)).count(it => it) < 1200
+}
+
+test "an old worker who finds the granary bare tries again, though she meets the larva no more" {
+  var world = two_room_world(), worker = Ant(1, at(42, 30), 0)
+  world.now = 12 * calendar.day
+  world.queen.eggs_laid = 2
+  world.brood = [larva_at(2, at(38, 45))]
+  for _ in 0..8 * calendar.hour { world.brood[0].wait_for_care(false) }
+  worker.mind.meet(Encounter { need: :hungry_mouth, place: at(38, 45), is_unmet: true })
+  while worker.mind.duties[0].hours_off <= 0 { worker.take_turn(edit world, []) }
+
+  world.larder.store_crumb(at(36, 20))
+  put_off = world.now
+  while worker.mind.errand is none {
+    expect world.now - put_off < 4 * calendar.hour
+    world.now += 1
+    worker.take_turn(edit world, [])
+  }
+
+  expect worker.mind.job() == mind.Job.nursing and world.now - put_off >= 3 * calendar.hour
 }

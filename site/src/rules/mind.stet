@@ -76,6 +76,13 @@ pub type Mind {
     @duties.size >= old @duties.size
       and every i, duty in old @duties { @duties[i].encounter.need == duty.encounter.need }
   }
+  // Her line has only unmet needs, one of each kind, and none is put off for over three hours.
+  // allow(slow-guard): there are only six kinds.
+  claim every i, duty in @duties {
+    duty.encounter.is_unmet
+      and duty.hours_off <= 3
+      and every j, other in @duties { i == j or other.encounter.need != duty.encounter.need }
+  }
 
 pub Mind is Json
 
@@ -150,6 +157,10 @@ pub fn Mind.drop_errand(edit self) {
 
 // The need is still there, but she can't help just now. If it's unmet, she'll try again later.
 pub fn Mind.put_off_errand(edit self) {
+  claim if old @errand is some(errand) and errand.is_unmet {
+    @duties.any(duty => duty.encounter == errand)
+  }
+
   if @errand is some(errand) and errand.is_unmet {
     position = line_up(edit @duties, errand)
     @duties[position].hours_off = hours_between_tries
@@ -160,6 +171,8 @@ pub fn Mind.put_off_errand(edit self) {
 
 // Lets an hour pass.
 pub fn Mind.fade(edit self) {
+  claim every i, duty in old @duties { @duties.get(i)?.hours_off == duty.hours_off - 1 }
+
   @duties = @duties.map(duty => Duty { ..duty, hours_off: duty.hours_off - 1 })
   @memories = @memories
     .filter(memory => memory.urgency > 1)

@@ -5,6 +5,7 @@ import ./body { Load }
 import ./calendar
 import ./farm { Farm }
 import ./fixtures { at, kept_for, larva_at, run_for, two_room_world, worker_on }
+import ./mind { Duty, Encounter }
 import ./sand { Hue }
 import ./watch { watch_days }
 
@@ -118,3 +119,14 @@ test "a save is refused if an ant can't be told by her id, or the paint is on no
 
 // Such a farm would give its next round to an ant who isn't there.
 expect not opens(damaged([("world.now", "-1000")]))
+
+test "a save is refused if a need in an ant's line could be kept from its turn" {
+  famine = Encounter { need: :famine, place: 0, is_unmet: true }
+  (line, is_sound) = each<(List<Duty>, Bool)>(
+    ([Duty { encounter: famine, hours_off: 3 }], true),
+    ([Duty { encounter: famine, hours_off: 4 }], false),
+    ([Duty { encounter: famine }, Duty { encounter: famine }], false),
+    ([Duty { encounter: Encounter { ..famine, is_unmet: false } }], false),
+  )
+  expect opens(damaged([("ants.1.mind.duties", json.encode(line))])) == is_sound
+}

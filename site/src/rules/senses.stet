@@ -61,8 +61,31 @@ pub fn notice(edit mind: Mind, here: Cell, world: World, needs: [Encounter]) {
     }
   }
 
+  // She overlooks no kind of unmet need that she can sense.
+  claim every met in needs {
+    if met.is_unmet and world.ground.can_sense(here, met.place) {
+      mind.duties.any(duty => duty.encounter.need == met.need)
+    }
+  }
+
+  // What was in her line is put off no longer, and what joins it is due at once.
+  claim mind.errand == old mind.errand and mind.duties.size >= old mind.duties.size
+  claim every i, duty in mind.duties {
+    if (old mind.duties).get(i) is some(earlier) {
+      duty.encounter.need == earlier.encounter.need and duty.hours_off == earlier.hours_off
+    } else {
+      duty.hours_off == 0
+    }
+  }
+
   sensed = needs.filter(encounter => world.ground.can_sense(here, encounter.place))
-  for need in Need.all {
+  for done, need in Need.all {
+    invariant every met in sensed {
+      if met.is_unmet and Int(met.need) < done {
+        mind.duties.any(duty => duty.encounter.need == met.need)
+      }
+    }
+
     of_this_kind = sensed.filter(encounter => encounter.need == need)
     clearest = of_this_kind.min_by(near => (not near.is_unmet, grid.distance(here, near.place)))
     mind.meet(clearest else continue)

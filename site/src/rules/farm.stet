@@ -179,6 +179,24 @@ pub fn Farm.tick(edit self) {
 
   claim never uses Mind.meet except [Ant.take_turn]
 
+  // Time passes, and each ant has one turn. Nothing else changes her mind or her body, so what a
+  // turn claims about unmet needs carries over from one tick to the next.
+  claim @world.now == old @world.now + 1 and Ant.take_turn.calls.size == old @ants.size
+  claim before Ant.take_turn(ant, world) {
+    world.now == old @world.now + 1
+      and any earlier in old @ants { identical(ant, Ant { ..earlier, round: ant.round }) }
+  }
+
+  claim every earlier in old @ants {
+    any Ant.take_turn(ant) returned _ { ant.id == earlier.id }
+  }
+
+  claim every Ant.take_turn(left) returned _ {
+    every ant in @ants {
+      if ant.id == left.id { identical(ant, left) }
+    }
+  }
+
   // The paint stays on her until she dies, and then her story is the first of those that are kept.
   claim keeps_the_paint(old @painted, self)
 
@@ -215,6 +233,15 @@ fn Farm.let_ants_act(edit self) {
       and is_fair_step(earlier.body.place, @ants[i].body.place)
       and is_fair_lift(earlier.body, @ants[i].body, @world)
       and learns_for_herself(earlier, @ants[i], @world)
+  }
+
+  claim Ant.take_turn.calls.size == @ants.size
+  claim every earlier in old @ants {
+    any Ant.take_turn(ant) returned _ { ant.id == earlier.id }
+  }
+
+  claim every Ant.take_turn(left) returned _ {
+    any ant in @ants { identical(ant, left) }
   }
 
   needs = senses.all_needs(@world, @ants.map(ant => ant.body.place))

@@ -12,6 +12,8 @@ import ./watch { watch_days }
 // The first release saved this while its ants were carrying sand, food and brood.
 const first_release: Str = embed "samples/first_release.json"
 
+const number_bytes = ascii_set("-0123456789")
+
 test "a farm that's saved and read back goes on just as it would have" {
   var farm = kept_for(5)
   var restored = json.decode<Farm>(json.encode(farm))
@@ -129,4 +131,33 @@ test "a save is refused if a need in an ant's line could be kept from its turn" 
     ([Duty { encounter: Encounter { ..famine, is_unmet: false } }], false),
   )
   expect opens(damaged([("ants.1.mind.duties", json.encode(line))])) == is_sound
+}
+
+// Where the value of each numeric field begins.
+fn numeric_fields(save: Str) -> List<Int> {
+  List
+    .filled_by(save.size - 1, i => i + 1)
+    .filter(i => save[i - 1] == ':' and number_bytes.has(save[i]))
+}
+
+test "with any one number changed, a save is refused or else runs without a panic" {
+  set_time_limit(120s)
+  var farm = kept_for(3)
+  while not farm.world.brood.any(young => young.is_held) { farm.tick() }
+  save = json.encode(farm)
+  number = each(-1_000_000, 0, 2, 1_000_000_000)
+  var refused = 0, opened = 0
+  for start in numeric_fields(save) {
+    end = save.bytes.skip(start, number_bytes)
+    var changed = json.try_decode<Farm>("{save[..start]}{number}{save[end..]}") else {
+      refused += 1
+      continue
+    }
+
+    // This is long enough for a round to begin.
+    run_for(edit changed, 6 * calendar.hour)
+    opened += 1
+  }
+
+  expect refused > 0 and opened > 100
 }

@@ -150,6 +150,15 @@ pub fn Ant.take_turn(edit self, edit world: World, needs: [Encounter]) {
     }
   }
 
+  // Nor does she stay idle beside a need that's as urgent as it can be, as `choose_errand` claims
+  // of a worker's temperaments.
+  claim if is_free {
+    hesitates returned true
+      or any Mind.choose_errand(_, temperament) returned _ {
+        temperament is :young | :grown | :elderly | :patrolling
+      }
+  }
+
   // If she can't help it yet, it goes back in her line, where every hour brings it nearer to due.
   claim every work_on(errand) returned outcome {
     if errand.is_unmet and outcome == :not_yet {

@@ -25,28 +25,35 @@ workers from her own body. Digging ends at about 650 grains, when the mound is n
 
 ## Its rules
 
+The page changes a farm only by a tick, or by the keeper's tools. It's proved that those tools touch
+no ant, brood or sand, so what's proved of a tick holds for a farm's whole life.
+
 **Every grain dug out is being carried or has been put down somewhere.** It's proved, for each color
 and every state that a farm can reach, that the grains lying in the box and those in the jaws of
-living ants add up to what was poured. A saved farm that doesn't add up is refused. That diggers do
-get their grains to the mound, and never shut the door, is only tested.
+living ants add up to what was poured. That diggers do get their grains to the mound, and never shut
+the door, is only tested.
 
-**A nurse moves a larva only to a reachable place that suits it better.** These are proved, for eggs
-and cocoons too:
-- In an ant's turn, brood gets a new bed only where she's standing, and only if it's strictly more
-  comfortable there than in its old bed, as the two are at that moment. Contented brood never does.
-- An ant steps only to an open cell beside her, unless she's climbing out from under a grain.
-- A nurse who goes to fretful brood lifts it only when she has a walkable route to a better place.
-  The search for routes isn't proved, so each route is checked on every call.
+**A nurse moves a larva only to a reachable place that suits it better.** These are proved of every
+tick, for eggs and cocoons too:
+- Brood gets a new bed only where a nurse stood holding it, and only if it's strictly more
+  comfortable there than in its old bed, in the farm's own climate at that moment. Contented brood
+  never does.
+- A nurse lifts it only at its bed, and only when she has a walkable route to a better place. The
+  search for routes isn't proved, so each route is checked on every call.
+- Held brood is in the jaws of exactly one ant, whose errand is to tend it, and no ant holds any other.
+- An ant steps only to an open cell beside her. If a grain is tipped on her, which can happen only
+  above the surface, she climbs straight up. No ant or brood is ever inside the sand below it.
+- No brood is lost, except as a cocoon becomes a worker, and none appears but the queen's next egg.
 
-That nurses do find the better places, and turn back if the lamp moves while they walk, is only
-tested. So are the figures for warmth and moisture that comfort is judged by.
+That nurses do find the better places, put brood down in good time, and turn back if the lamp moves
+while they walk, is only tested. So are the figures for warmth and moisture that comfort is judged by.
 
-**Ants choose jobs from needs that they have personally encountered.** It's proved that a new mind
-knows of no needs, and that after her turn, any need that an ant remembers or is working on is one
-that she knew before, or has just sensed within three cells. It's also proved that a worker who is
-choosing takes some job, whatever her age, once a need has become as urgent as it can be. That the
-needs she senses are real, that walls hide them, and that the young nurse and the old forage, are
-only tested. Once she has a job, she knows her way round the nest, its beds and its granary.
+**Ants choose jobs from needs that they have personally encountered.** It's proved that a worker
+hatches knowing of no needs, and that after a tick, any need that an ant remembers or is working on
+is one that she knew before, or has just sensed within three cells. It's also proved that a worker
+who is choosing takes some job, whatever her age, once a need has become as urgent as it can be. That
+the needs she senses are real, which cells a wall hides, and that the young nurse and the old forage,
+are only tested. Once she has a job, she knows her way round the nest, its beds and its granary.
 
 **Workers of every age change jobs when a need that they have met goes unmet.** Left to choose, those
 under 5 days old nurse, those of 11 days or more forage, and the rest dig.
@@ -55,15 +62,22 @@ under 5 days old nurse, those of 11 days or more forage, and the rest dig.
   also calls for foragers, but only while the granary is bare, and then the seeds outside count as
   having waited just as long.
 - A worker who senses an unmet need takes it up once her errand is over, ahead of the job that she
-  likes. She keeps the latest of each kind in mind, and the kinds take turns. If she can't help yet,
-  as when there's no food to serve, she tries again in about three hours.
+  likes. She keeps one of each kind in mind, the last that she met or put off, and the kinds take
+  turns. If she can't help yet, as when there's no food to serve, she tries again in about three hours.
 - Every six hours, one worker is due to make a round of the brood, the queen and the diggings, so that
   somebody meets the needs in the back chambers. Rounds don't go outside.
 
-It's proved that an unmet need that she has met joins her line, that its kind keeps its place there
-until she takes it up, and that a worker of any age who is choosing takes the first one that she
-hasn't put off. When a need counts as unmet, that she notices it or comes back to it, and how soon
-the work gets done, are only tested. rescue.tests neglects a dozen farms of each kind, and expects:
+These are proved:
+- Each ant has one turn in every tick, and nothing else changes her mind or her body.
+- Each kind of unmet need that she senses joins her line, and stays until she works on that kind.
+- A worker of any age who has no errand sets to work on the first in her line that's due, unless she
+  hesitates in that turn.
+- One that she can't help yet goes back in her line, for three hours at most. Each hour brings it an
+  hour nearer to due, unless she's working on that kind again already.
+
+Listing the farm's needs for her to sense, when one counts as unmet, that she hesitates in only one
+turn of eight, that errands end, and how soon the work gets done, are only tested. rescue.tests
+neglects a dozen farms of each kind, and expects:
 - in a small colony, a meal for the larvae and the queen within a day of the first crumb;
 - in a large one, a meal for most larvae within two days and for all within four, or half of them
   carried from a hot lamp within two;
@@ -77,12 +91,30 @@ That's proved of the advice that's chosen for any farm, and so is that it says t
 fed exactly when there's also food stored. Which larvae count as starving, the wording, and that the
 page doesn't hold on to older advice at such a time, are only tested.
 
-The rest is only tested, including the shape of the nest, the trails, saving, and what the page
-shows.
+**The paint follows one ant for life.** It's proved that no two living ants share an id, and that a
+tick leaves the paint where it is unless its wearer has gone, whose story is then the first of those
+kept. That workers die only of old age is only tested. That the queen never does is proved.
+
+**A damaged save is refused,** and the page says so and starts a new farm. Each save is checked as
+it's read, and it's proved that every farm that the rules can reach meets these checks:
+- Every color of sand has a total, and adds up to it.
+- Nurses and held brood match, and whatever an ant carries goes with her errand.
+- No ant or brood is inside the sand below the surface, or has an id that's shared or not yet given out.
+- The queen comes first, any paint is on a living worker, and the clock isn't below zero.
+- An ant's line has at most one unmet need of each kind, put off for three hours at most.
+
+That a farm reads back as it was saved, and that the first release's saves still open, is only
+tested. Other figures, such as a larva's growth, are taken as they're saved. A test changes each to
+as much as a billion, but one that's near the largest integer could overflow and stop the farm.
+
+The rest is only tested, including the shape of the nest, the trails, and what the page shows.
+watch.tests also looks for a broken rule in every tick of one colony's first 117 days, through a full
+mound, a famine and its relief, and of four colonies that are never fed.
 
 ## The code
 
-- site/src/rules/ is the simulation, with no vars or views. Start at farm.stet and ant.stet.
+- site/src/rules/ is the simulation, with no vars or views. Start at farm.stet and ant.stet, which
+  have the main claims. conduct.stet defines the terms that a tick's claims use.
 - site/src/picture/ draws it on the canvas.
 - site/src/ has the page. keeper.stet holds and saves the farm, and hand.stet takes your input.
 

@@ -1,5 +1,5 @@
 // These watch a whole colony, tick by tick, for anything that breaks the rules of the brief. They
-// compare the farm before and after each tick, and share no helpers with the claims.
+// compare the farm before and after each tick, and use none of the claims' spec functions.
 import json
 import random { Rng }
 import ./ant { Ant }

@@ -132,6 +132,13 @@ pub fn Ant.take_turn(edit self, edit world: World, needs: [Encounter]) {
     if world.ground.is_undug(cell) { (old world.ground).is_undug(cell) }
   }
 
+  // Busy or not, she overlooks no kind of unmet need that she can sense.
+  claim every met in needs {
+    if met.is_unmet and (old world.ground).can_sense(old @body.place, met.place) {
+      has_worked_on_unmet(met.need) or @mind.duties.any(duty => duty.encounter.need == met.need)
+    }
+  }
+
   // Unless she hesitates, a worker who has no errand sets to work on the first unmet need that's
   // due. That may be one that she has only just sensed.
   spec hours = Int(old world.now % calendar.hour == 0)

@@ -65,3 +65,11 @@ test "no grain is tipped into a hole in the surface" {
   _ = ground.dig(at(50, 14))
   expect ground.landing(50) == at(50, 14) and not is_tipping_place(ground, at(50, 14))
 }
+
+test "if the digging that she met is finished, she knows nothing of more further down" {
+  var world = two_room_world(), digger = Body(at(38, 20))
+  world.nest.mark([at(43, 33)])
+  errand = Encounter { need: :open_face, place: at(35, 20) }
+  expect finish_errand(edit digger, edit world, errand) == :nothing_to_do
+  expect world.nest.marked == [at(43, 33)]
+}

@@ -1,4 +1,4 @@
-import ./fixtures { at, finish_errand, larva_at, two_room_world }
+import ./fixtures { at, block, finish_errand, larva_at, two_room_world }
 import ./queen { Queen }
 
 fn hungry_at(x: Int, y: Int) -> Encounter { Encounter { need: :hungry_mouth, place: at(x, y) } }
@@ -46,4 +46,13 @@ test "a crumb for a neglected queen doesn't go to a larva that has only just beg
   errand = Encounter { ..hungry_at(38, 45), is_unmet: true }
   expect finish_errand(edit nurse, edit world, errand) == :done(:served_a_meal)
   expect world.queen.meals == 1 and world.queen.hungry_for == 0 and world.brood[0].is_hungry()
+}
+
+test "a nurse knows nothing of a hungry larva that's close by, but behind a wall" {
+  var world = two_room_world(), nurse = Body(at(38, 20))
+  for cell in block(36, 25, 41, 25) { _ = world.ground.dig(cell) }
+  world.brood = [larva_at(1, at(36, 25))]
+  nurse.load = :crumb
+  expect finish_errand(edit nurse, edit world, hungry_at(38, 20)) == :nothing_to_do
+  expect world.brood[0].is_hungry() and world.larder.stored() == 1
 }

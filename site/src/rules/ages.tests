@@ -36,6 +36,10 @@ fn colony(take world: World, age: Age, workers: Int, seed: Int) -> Farm {
 
 fn times_done(farm: Farm, deed: Deed) -> Int { farm.ants.sum(worker => worker.diary.count(deed)) }
 
+// A larva can't grow at all before its first meal. Its ripeness starts again when it spins a
+// cocoon.
+fn has_eaten(larva: Young) -> Bool { larva.stage == :cocoon or larva.ripeness() > 0.0 }
+
 test "workers of any one age see to every need" (seed: u16, workers: Workers, is_stocked: Bool) {
   set_time_limit(120s)
   var world = two_room_world()
@@ -53,9 +57,7 @@ test "workers of any one age see to every need" (seed: u16, workers: Workers, is
   var farm = colony(world, each(Age.all), workers, seed)
   run_for(edit farm, 3 * day)
   (overheated, far_down) = (farm.world.brood[0], farm.world.brood[1])
-
-  // A larva can't grow at all before its first meal.
-  expect overheated.ripeness() > 0.0 and far_down.ripeness() > 0.0 and farm.world.queen.meals > 0
+  expect has_eaten(overheated) and has_eaten(far_down) and farm.world.queen.meals > 0
   expect grid.row(overheated.bed) == lower_floor
   expect times_done(farm, :gathered_a_crumb) > 0 and times_done(farm, :dug_a_grain) > 0
 }

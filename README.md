@@ -53,7 +53,10 @@ hatches knowing of no needs, and that after a tick, any need that an ant remembe
 is one that she knew before, or has just sensed within three cells. It's also proved that a worker
 who is choosing takes some job, whatever her age, once a need has become as urgent as it can be. That
 the needs she senses are real, which cells a wall hides, and that the young nurse and the old forage,
-are only tested. Once she has a job, she knows her way round the nest, its beds and its granary.
+are only tested. So is that a job never leads her to a mouth, brood, seed or unfinished digging that
+she hasn't sensed. Once she has a job, she knows her way round the nest, its beds and its granary, and
+can find the queen by her scent. To relieve a crowd, she joins any digging within 15 cells of it. She
+can tell from afar that the brood she met has stopped fretting, or that a famine is over.
 
 **Workers of every age change jobs when a need that they have met goes unmet.** Left to choose, those
 under 5 days old nurse, those of 11 days or more forage, and the rest dig.
@@ -108,7 +111,7 @@ tested. Other figures, such as a larva's growth, are taken as they're saved. A t
 as much as a billion, but one that's near the largest integer could overflow and stop the farm.
 
 The rest is only tested, including the shape of the nest, the trails, and what the page shows.
-watch.tests also looks for a broken rule in every tick of one colony's first 117 days, through a full
+watch.tests also looks for a broken rule in every tick of one colony's first 143 days, through a full
 mound, a famine and its relief, and of four colonies that are never fed.
 
 ## The code

@@ -35,8 +35,9 @@ pub fn take_turn(edit digger: Body, edit world: World, errand: Encounter) -> Out
 }
 
 fn excavate(edit digger: Body, edit world: World, errand: Encounter) -> Outcome {
-  face = nearest_face(world, digger.place, errand.place) else {
-    if errand.need != :crowding or not mark_out(edit world, errand.place) { return :nothing_to_do }
+  face = nearest_face(world, digger.place, errand) else {
+    if errand.need != :crowding { return return_to(edit digger, world, errand.place) }
+    if not mark_out(edit world, errand.place) { return :nothing_to_do }
     digger.wait(2)
     return :underway
   }
@@ -50,11 +51,22 @@ fn excavate(edit digger: Body, edit world: World, errand: Encounter) -> Outcome 
   :underway
 }
 
-// Of the faces in the neighborhood of the need, the one that's nearest to the digger.
-fn nearest_face(world: World, digger: Cell, need: Cell) -> Cell? {
-  world.nest.faces(world.ground)
-    .filter(face => distance(face, need) <= survey.neighborhood + 3)
-    .min_by(face => distance(face, digger))
+// Any digging in a crowd's neighborhood will relieve it. Other digging she has to sense for
+// herself.
+fn nearest_face(world: World, digger: Cell, errand: Encounter) -> Cell? {
+  faces = world.nest.faces(world.ground).filter(face => match errand.need {
+    :crowding => distance(face, errand.place) <= survey.neighborhood + 3
+    else => world.ground.can_sense(digger, face)
+  })
+
+  faces.min_by(face => distance(face, digger))
+}
+
+// She goes back to a face that she met. If it has been dug, there may be more behind it.
+fn return_to(edit digger: Body, world: World, face: Cell) -> Outcome {
+  stance = nest.stance(world.ground, face) else return :nothing_to_do
+  goal = if world.ground.is_open(face) { face } else { stance }
+  underway_if(goal != digger.place and digger.head_for(goal, world))
 }
 
 pub fn has_room_to_grow(world: World) -> Bool {

@@ -8,22 +8,23 @@ import ./neglect
 import ./work { Outcome, underway_if }
 import ./world { Mouth, Promise, World }
 
-const nursery_radius = 6
-
 pub fn take_turn(edit nurse: Body, edit world: World, errand: Encounter) -> Outcome {
   claim identical(world.ground, old world.ground) and nurse.grain() == old nurse.grain()
   claim world.brood.size == old world.brood.size
   claim every i, young in world.brood { young.bed == (old world.brood)[i].bed }
 
+  // The queen may have walked on since they met, but she can be found by her scent.
+  traced = if errand.is_royal { Encounter { ..errand, place: world.queen.scent } } else { errand }
   match nurse.load {
-    :nothing => fetch(edit nurse, edit world, errand)
-    :crumb => serve(edit nurse, edit world, errand)
+    :nothing => fetch(edit nurse, edit world, traced)
+    :crumb => serve(edit nurse, edit world, traced)
     else => :nothing_to_do
   }
 }
 
 fn fetch(edit nurse: Body, edit world: World, errand: Encounter) -> Outcome {
-  if mouths_to_feed(errand, world).is_empty() { return :nothing_to_do }
+  is_there = world.ground.can_sense(nurse.place, errand.place)
+  if is_there and mouths_to_feed(nurse.place, errand, world).is_empty() { return :nothing_to_do }
   shelf = world.larder.piles.map(pile => pile.place).min_by(place => distance(place, nurse.place))
     else return :not_yet
   if shelf != nurse.place {
@@ -34,14 +35,15 @@ fn fetch(edit nurse: Body, edit world: World, errand: Encounter) -> Outcome {
 
   world.larder.take_crumb(shelf)
   nurse.load = :crumb
-  nurse.wait(2)
+  nurse.head_for(errand.place, world)
   :underway
 }
 
 // If another nurse has got there first, she offers the crumb to a hungry neighbor, or else takes
 // it back.
 fn serve(edit nurse: Body, edit world: World, errand: Encounter) -> Outcome {
-  mouth = mouths_to_feed(errand, world).min_by(hungry => distance(hungry.place, errand.place))
+  mouths = mouths_to_feed(nurse.place, errand, world)
+  mouth = mouths.min_by(hungry => distance(hungry.place, errand.place))
     else return underway_if(not foraging.put_away(edit nurse, edit world))
 
   if distance(mouth.place, nurse.place) > 1 {
@@ -56,11 +58,11 @@ fn serve(edit nurse: Body, edit world: World, errand: Encounter) -> Outcome {
   :done(:served_a_meal)
 }
 
-// The hungry who are near the place of her errand. If she came for an unmet need, that's just those
-// who have been kept waiting.
-fn mouths_to_feed(errand: Encounter, world: World) -> List<Mouth> {
+// The hungry whom she can sense from here. If she came for an unmet need, that's just those who
+// have been kept waiting.
+fn mouths_to_feed(here: Cell, errand: Encounter, world: World) -> List<Mouth> {
   world.hungry_mouths().filter(mouth => {
-    is_near = distance(mouth.place, errand.place) <= nursery_radius
+    is_near = world.ground.can_sense(here, mouth.place)
     is_near and (neglect.is_unmet(:hungry_mouth, mouth.hungry_for) or not errand.is_unmet)
   })
 }

@@ -1,5 +1,6 @@
 import ./fixtures { at, block, finish_errand, larva_at, two_room_world }
 import ./queen { Queen }
+import ./senses
 
 fn hungry_at(x: Int, y: Int) -> Encounter { Encounter { need: :hungry_mouth, place: at(x, y) } }
 
@@ -55,4 +56,15 @@ test "a nurse knows nothing of a hungry larva that's close by, but behind a wall
   nurse.load = :crumb
   expect finish_errand(edit nurse, edit world, hungry_at(38, 20)) == :nothing_to_do
   expect world.brood[0].is_hungry() and world.larder.stored() == 1
+}
+
+test "a nurse follows the queen to another chamber, but only if it was the queen that she met" {
+  var world = two_room_world(), nurse = Body(at(38, 45))
+  world.larder.store_crumb(at(36, 45))
+  world.queen = Queen { scent: at(38, 45), meals: 0 }
+  has_met_her = each(true, false)
+  errand = if has_met_her { senses.all_needs(world, [])[0] } else { hungry_at(38, 45) }
+  world.queen.scent = at(38, 20)
+  expect finish_errand(edit nurse, edit world, errand) != :underway
+  expect world.queen.meals == Int(has_met_her)
 }

@@ -45,7 +45,13 @@ table threshold(temperament: Temperament, job: Job) -> Int {
 }
 
 // A need is unmet if it has been waiting a long time for anybody to see to it.
-pub data Encounter is Json { need: Need, place: Cell, is_unmet: Bool = false }
+pub data Encounter is Json {
+  need: Need,
+  place: Cell,
+  is_unmet: Bool = false,
+  // Whether the hungry mouth was the queen's.
+  is_royal: Bool = false,
+}
 
 // The last place where she met a need, and how much it weighs on her.
 pub data Memory is Json { encounter: Encounter, urgency: Urgency }

@@ -4,7 +4,7 @@ import ./grid { Cell }
 import ./mind { Encounter, Mind, Need }
 import ./neglect
 import ./tending
-import ./world { World }
+import ./world { Mouth, World }
 
 // How much of a chamber an ant likes to have to herself.
 const cells_per_ant = 3
@@ -25,8 +25,12 @@ fn digging_needs(world: World, ants: [Cell]) -> List<Encounter> {
 
 fn nursing_needs(world: World) -> List<Encounter> {
   fretful = world.brood.filter(young => tending.is_fretful(young, world))
-  world.hungry_mouths().map(mouth => found(:hungry_mouth, mouth.place, mouth.hungry_for))
+  world.hungry_mouths().map(hunger_of)
     + fretful.map(young => found(:fretful_brood, young.bed, young.fretful_for))
+}
+
+fn hunger_of(mouth: Mouth) -> Encounter {
+  Encounter { ..found(:hungry_mouth, mouth.place, mouth.hungry_for), is_royal: mouth.larva is none }
 }
 
 fn foraging_needs(world: World) -> List<Encounter> {

@@ -197,7 +197,9 @@ test "they hold in a farm that's never fed, until its first workers have been re
 test "they hold from the founding to a full mound, through a famine, and after it" {
   set_time_limit(5m)
   var farm = Farm(5), whim = random.new(5)
-  plenty = watch_days(edit farm, 64, 2, edit whim)
+
+  // Under this keeper, a mound fills in two or three months.
+  plenty = watch_days(edit farm, 90, 2, edit whim)
   expect farm.world.ground.mound_size() >= 640 and farm.world.nest.marked.is_empty()
   expect plenty.deaths > 50 and plenty.moves > 500 and plenty.climbs > 0
 

@@ -38,6 +38,19 @@ test "the farm carries on while the tab is hidden, for three days at most" {
   expect tab.has_text(css(".toasts"), "While you were away, 3 days passed.")
 }
 
+test "a reload while the farm is catching up loses none of the days that it missed" {
+  set_time_limit(120s)
+  tab = open_farm(Farm(1), speed: :normal)
+  tab.hide()
+  wait(5h)
+  tab.show()
+  wait(600ms)
+  tab.reload()
+  wait(5s)
+  expect clock(tab).starts_with("Day 4,")
+  expect tab.has_text(css(".toasts"), "While you were away, 3 days passed.")
+}
+
 test "a damaged save gives way to a new farm, and the page says so" {
   set_time_limit(120s)
   tab = open_blank_tab()

@@ -1,4 +1,4 @@
-import test_tabs { BrowserTab, css, open_blank_tab, wait }
+import test_tabs { BrowserTab, css, open_blank_tab, open_tab, wait }
 import time
 import ./rules/fixtures { kept_for }
 import ./visitor { open_farm }
@@ -49,6 +49,38 @@ test "a reload while the farm is catching up loses none of the days that it miss
   wait(5s)
   expect clock(tab).starts_with("Day 4,")
   expect tab.has_text(css(".toasts"), "While you were away, 3 days passed.")
+}
+
+type Interruption = reload | glance_away | other_tab_saves
+
+// Each takes six seconds.
+fn interrupt(tab: BrowserTab, how: Interruption) {
+  tab.hide()
+  wait(6s)
+  if how == :other_tab_saves {
+    other = open_tab("/")
+    other.click("1×")
+    other.close()
+  }
+
+  tab.show()
+  if how == :reload { tab.reload() }
+}
+
+test "however the catching up is interrupted, the farm keeps pace with the clock" {
+  set_time_limit(120s)
+  tab = open_farm(Farm(1), speed: :normal)
+  tab.hide()
+  wait(60s)
+  tab.show()
+  for how in [each(Interruption.all), each(Interruption.all)] {
+    wait(300ms)
+    interrupt(tab, how)
+  }
+
+  // That makes 77 seconds, which is a day and nearly seven hours.
+  wait(3800ms)
+  expect clock(tab) == "Day 2, 14:00"
 }
 
 test "a damaged save gives way to a new farm, and the page says so" {

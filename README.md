@@ -20,7 +20,8 @@ been tried only in Chromium.
 
 A day takes a minute at 1×, and the first workers hatch after about one. A worker lives for 16 to 20
 days. The farm is saved in the browser, and unless it's paused it lives through up to three days
-while you're away. Neglect slows the brood but never kills it, and the queen can always raise five
+while you're away. Those are played quickly when you come back, and pausing skips what's left of them.
+Neglect slows the brood but never kills it, and the queen can always raise five
 workers from her own body. Digging ends at about 650 grains, when the mound is nearly full.
 
 ## Its rules

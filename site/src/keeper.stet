@@ -32,11 +32,12 @@ pub table Speed | label: Str | factor: Int {
 
 pub Speed is Json
 
-data Visit is Json { farm: Farm, speed: Speed, ended: Moment }
+data Visit is Json { farm: Farm, speed: Speed, ended: Moment, backlog: Backlog? = none }
 data Shelf is Json { last_visit: Visit? = none }
 
 // The ticks of an absence that are still to be played, and how things stood when it began.
-data Backlog { ticks: Int, before: Progress }
+data Backlog is Json { ticks: Missed, before: Progress }
+type Missed = Int where 1 <= it <= most_ticks_missed
 
 live shelf = storage.slot("farm", Shelf {}, on.outside_change: adopt_saved_farm())
 
@@ -44,7 +45,7 @@ pub var farm = @shelf.value.last_visit?.farm else new_farm()
 pub var speed = @shelf.value.last_visit?.speed else Speed.normal
 var last_watched = @shelf.value.last_visit?.ended else Clock.now()
 var last_saved = @last_watched
-var backlog: Backlog? = none
+var backlog = @shelf.value.last_visit?.backlog
 
 // The part of a tick that has passed since the last whole one.
 var spare_time = 0.0
@@ -127,13 +128,15 @@ fn note_any_absence() {
   // The device's clock may have been set back.
   @last_saved = min(@last_saved, now)
   if absence >= shortest_absence and @speed != :paused {
-    ticks = min(absence.ms() / 1000 * ticks_per_second, most_ticks_missed)
-    @backlog = Backlog { ticks, before: census.progress(@farm) }
+    missed = (@backlog?.ticks else 0) + absence.ms() * ticks_per_second / 1000
+    before = @backlog?.before else census.progress(@farm)
+    @backlog = Backlog { ticks: min(missed, most_ticks_missed), before }
   }
 }
 
 pub fn save() {
-  @shelf.set(Shelf { last_visit: Visit { farm: @farm, speed: @speed, ended: @last_watched } })
+  visit = Visit { farm: @farm, speed: @speed, ended: @last_watched, backlog: @backlog }
+  @shelf.set(Shelf { last_visit: visit })
   @last_saved = @last_watched
 }
 
@@ -144,7 +147,7 @@ fn adopt_saved_farm() {
   @speed = visit.speed
   @last_watched = visit.ended
   @last_saved = visit.ended
-  @backlog = none
+  @backlog = visit.backlog
 }
 
 // A tab that has been hidden since its last save has nothing new, and mustn't undo another's.

@@ -1,4 +1,5 @@
 // The figures that the page shows about a farm.
+import json { Json }
 import ./brood { Complaint, Stage }
 import ./farm { Farm }
 import ./mind { Job }
@@ -36,7 +37,7 @@ pub fn sand_report(farm: Farm) -> SandReport {
 pub fn chamber_count(farm: Farm) -> Int { farm.world.nest.dug_chambers(farm.world.ground).size }
 
 // Totals since the queen arrived. Two of these tell what happened in between.
-pub data Progress { now: Int, workers_raised: Int, grains_dug: Int, chambers: Int }
+pub data Progress is Json { now: Int, workers_raised: Int, grains_dug: Int, chambers: Int }
 
 pub fn progress(farm: Farm) -> Progress {
   Progress {

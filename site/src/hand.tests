@@ -96,3 +96,16 @@ test "two tabs keep one farm, and neither undoes what was done in the other" {
   second.reload()
   expect seeds_outside(second) == "8" and lamp(second) == ("32", "7")
 }
+
+test "the lamp stays where it's held while another window saves the farm" {
+  set_time_limit(120s)
+  first = open_farm(Farm(1))
+  second = open_tab("/")
+  second.set_frame_rate(4)
+  point_at(second, 33.5, -4.4)
+  second.pointer_down()
+  point_at(second, 61.5, -2.0)
+  wait(11s)
+  second.pointer_up()
+  expect lamp(second) == ("60", "5") and lamp(first) == ("60", "5")
+}

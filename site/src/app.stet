@@ -15,7 +15,15 @@ import ./keeper { Speed }
 import ./paint { Panel }
 import ./rules/calendar
 import ./rules/census
+import ./rules/farm { Farm }
 import ./words
+
+// Another tab may replace the farm at any moment, so the tools are used only where it's saved at
+// once.
+claim never uses Farm.move_lamp except [keeper.move_lamp]
+claim never uses Farm.drip except [keeper.drip]
+claim never uses Farm.scatter_seeds except [keeper.scatter_seeds]
+claim never uses Farm.paint except [keeper.paint]
 
 action offer_new_farm() {
   skip if running

@@ -65,21 +65,31 @@ pub fn set_speed(chosen: Speed) {
 }
 
 pub fn scatter_seeds(around: Column) {
+  claim after Farm.scatter_seeds(_) returned _ { save called }
+
   if @farm.scatter_seeds(around) == 0 { toasts.show("They have all the food that they can use.") }
   save()
 }
 
 pub fn drip(cell: Cell) {
+  claim after Farm.drip(_) returned _ { save called }
+
   @farm.drip(cell)
   save()
 }
 
 pub fn paint(id: Int) {
+  claim after Farm.paint(_) returned true { save called }
+
   if @farm.paint(id) { save() } else { toasts.show("{story.name(id)} has died.") }
 }
 
 // This is called all through a drag, so it's left to the caller to save at the end.
-pub fn move_lamp(lamp: Lamp) { @farm.move_lamp(lamp) }
+pub fn move_lamp(lamp: Lamp) {
+  claim after Farm.move_lamp(_) returned _ { save called }
+
+  @farm.move_lamp(lamp)
+}
 
 // Lets a frame's worth of time pass, and returns how many ticks that was.
 pub fn advance(seconds: F64) -> F64 {

@@ -57,7 +57,7 @@ pub view Probe() {
 pub view LampSliders() {
   live lamp = keeper.farm.world.climate.lamp
 
-  <section class="lamp" on.change={keeper.save()}>
+  <section class="lamp">
     <label>
       "Slide the lamp"
       <input

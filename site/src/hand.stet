@@ -78,9 +78,7 @@ pub fn cancel(event: PointerEvent) {
 }
 
 fn let_go_of_lamp(event: PointerEvent) {
-  if @grip?.pointer != event.id { return }
-  @grip = none
-  keeper.save()
+  if @grip?.pointer == event.id { @grip = none }
 }
 
 pub fn withdraw() { @aim = none }

@@ -84,11 +84,13 @@ pub fn paint(id: Int) {
   if @farm.paint(id) { save() } else { toasts.show("{story.name(id)} has died.") }
 }
 
-// This is called all through a drag, so it's left to the caller to save at the end.
 pub fn move_lamp(lamp: Lamp) {
   claim after Farm.move_lamp(_) returned _ { save called }
 
+  // Most of a drag's moves are too small to shift it.
+  if lamp == @farm.world.climate.lamp { return }
   @farm.move_lamp(lamp)
+  save()
 }
 
 // Lets a frame's worth of time pass, and returns how many ticks that was.
@@ -144,7 +146,7 @@ fn note_any_absence() {
   }
 }
 
-pub fn save() {
+fn save() {
   visit = Visit { farm: @farm, speed: @speed, ended: @last_watched, backlog: @backlog }
   @shelf.set(Shelf { last_visit: visit })
   @last_saved = @last_watched

@@ -91,15 +91,22 @@ test "a miss leaves the paint where it is, and painting another ant can be undon
   expect tab.texts(css(".portrait h2")) == ["Clover, 3 days old"]
 }
 
-test "a dab can't be undone once its farm has gone" {
+test "a dab can't be undone once its farm has been replaced, here or by another tab" {
   set_time_limit(120s)
   tab = open_farm(two_sisters())
   tab.click("Paint")
   tap(tab, 42.5, 30.5)
   tap(tab, 38.5, 45.5)
   expect tab.is_visible("Undo")
-  tab.click("New farm")
-  tab.click("Start over")
+  var repainted = two_sisters()
+  expect repainted.paint(1)
+  if each<Farm?>(repainted, Farm(2), none) is some(saved) {
+    tab.store(:local, "farm", keeper.as_saved(saved, :paused))
+  } else {
+    tab.click("New farm")
+    tab.click("Start over")
+  }
+
   wait(1s)
   expect not tab.is_visible("Undo")
 }

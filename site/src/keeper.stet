@@ -3,6 +3,7 @@
 import json { Json }
 import storage
 import widgets/toasts
+import ./paint { withdraw_undo }
 import ./rules/calendar
 import ./rules/census { Progress }
 import ./rules/climate { Lamp }
@@ -52,8 +53,13 @@ var spare_time = 0.0
 
 fn new_farm() -> Farm { Farm(Random.below(1_000_000_000)) }
 
+fn replace_farm(take other: Farm) {
+  @farm = other
+  withdraw_undo()
+}
+
 pub fn start_over() {
-  @farm = new_farm()
+  replace_farm(new_farm())
   @backlog = none
   set_speed(:normal)
 }
@@ -155,7 +161,7 @@ fn save() {
 // Every tab keeps the same farm, so each takes up whatever another has saved.
 fn adopt_saved_farm() {
   visit = @shelf.value.last_visit else return
-  @farm = visit.farm
+  replace_farm(visit.farm)
   @speed = visit.speed
   @last_watched = visit.ended
   @last_saved = visit.ended

@@ -44,3 +44,6 @@ action offer_undo(previous: Int, id: Int) {
   news = "The paint has moved from {story.name(previous)} to {story.name(id)}."
   if await toasts.show_with_button(news, "Undo") { keeper.paint(previous) }
 }
+
+// In any other farm, the same id may be another ant's.
+pub fn withdraw_undo() { offer_undo.stop() }

@@ -1,6 +1,8 @@
-import test_tabs { BrowserTab }
+import test_tabs { BrowserTab, wait }
+import ./rules/ant { Ant }
 import ./rules/farm { Farm }
-import ./rules/fixtures { at, block, carry, larva_at, two_room_world, worker_on }
+import ./rules/fixtures { at, block, carry, larva_at, staffed, two_room_world, worker_on }
+import ./rules/grid { Cell }
 import ./visitor { brightness_at, color_at, open_farm }
 
 with test_tabs
@@ -33,4 +35,21 @@ test "the mound is drawn in the colors of its grains" {
   (coral, teal) = (color_at(tab, 63.5, 11.5), color_at(tab, 72.5, 11.5))
   expect coral.r > coral.b + 60 and teal.b > teal.r + 40
   expect brightness_at(tab, 80.5, 11.5) < 80
+}
+
+fn with_a_worker_at(place: Cell) -> Farm { staffed(two_room_world(), [Ant(1, place, 0)]) }
+
+// A young worker is far redder than the back of a tunnel.
+fn shows_a_worker_at(tab: BrowserTab, place: Cell) -> Bool {
+  center = pen.center_of(place)
+  [-0.3, 0.0, 0.3].any(down => color_at(tab, center.x, center.y + down).r > 150)
+}
+
+test "in a farm that another tab has paused, a worker is drawn where she is now" {
+  set_time_limit(120s)
+  tab = open_farm(with_a_worker_at(at(38, 45)))
+  expect shows_a_worker_at(tab, at(38, 45))
+  tab.store(:local, "farm", keeper.as_saved(with_a_worker_at(at(38, 20)), :paused))
+  wait(2s)
+  expect shows_a_worker_at(tab, at(38, 20)) and not shows_a_worker_at(tab, at(38, 45))
 }

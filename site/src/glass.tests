@@ -1,7 +1,7 @@
 import test_tabs { BrowserTab, wait }
 import ./rules/ant { Ant }
 import ./rules/farm { Farm }
-import ./rules/fixtures { at, block, carry, larva_at, staffed, two_room_world, worker_on }
+import ./rules/fixtures { at, block, carry, kept_for, larva_at, staffed, two_room_world, worker_on }
 import ./rules/grid { Cell }
 import ./visitor { brightness_at, color_at, open_farm }
 
@@ -39,8 +39,8 @@ test "the mound is drawn in the colors of its grains" {
 
 fn with_a_worker_at(place: Cell) -> Farm { staffed(two_room_world(), [Ant(1, place, 0)]) }
 
-// A young worker is far redder than the back of a tunnel.
-fn shows_a_worker_at(tab: BrowserTab, place: Cell) -> Bool {
+// An ant is far redder than the back of a tunnel.
+fn shows_an_ant_at(tab: BrowserTab, place: Cell) -> Bool {
   center = pen.center_of(place)
   [-0.3, 0.0, 0.3].any(down => color_at(tab, center.x, center.y + down).r > 150)
 }
@@ -48,8 +48,17 @@ fn shows_a_worker_at(tab: BrowserTab, place: Cell) -> Bool {
 test "in a farm that another tab has paused, a worker is drawn where she is now" {
   set_time_limit(120s)
   tab = open_farm(with_a_worker_at(at(38, 45)))
-  expect shows_a_worker_at(tab, at(38, 45))
+  expect shows_an_ant_at(tab, at(38, 45))
   tab.store(:local, "farm", keeper.as_saved(with_a_worker_at(at(38, 20)), :paused))
   wait(2s)
-  expect shows_a_worker_at(tab, at(38, 20)) and not shows_a_worker_at(tab, at(38, 45))
+  expect shows_an_ant_at(tab, at(38, 20)) and not shows_an_ant_at(tab, at(38, 45))
+}
+
+test "every ant of a paused farm is drawn where she is, whatever the tab showed before" {
+  set_time_limit(120s)
+  tab = open_farm(each(Farm(1), kept_for(3), kept_for(3, seed: 2)))
+  farm = kept_for(4)
+  tab.store(:local, "farm", keeper.as_saved(farm, :paused))
+  wait(2s)
+  for ant in farm.ants { expect shows_an_ant_at(tab, ant.body.place) }
 }

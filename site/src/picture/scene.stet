@@ -13,6 +13,9 @@ import ./trails
 import ./wash { Wash }
 import ./young
 
+// A pose glides as if at least this many ticks passed in a second, so it arrives even in a pause.
+const slowest_glide = 8.0
+
 // What the picture keeps from one frame to the next. `ticks` is the time that it has shown.
 pub type Scene {
   sand: SandLayer,
@@ -32,7 +35,7 @@ pub fn Scene.animate(edit self, farm: Farm, seconds: F64, ticks: F64) {
     goal = spot_of(ant.id, ant.body.place, farm.world.ground)
     is_on_sand = farm.world.ground.has_floor(ant.body.place)
     var pose = @poses.get(ant.id) else Pose(goal, is_on_sand)
-    pose.glide(goal, is_on_sand, ticks)
+    pose.glide(goal, is_on_sand, max(ticks, slowest_glide * seconds))
     (ant.id, pose)
   })
 }

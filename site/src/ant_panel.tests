@@ -64,6 +64,23 @@ test "an unmet need shows in full among those that she has met, and doesn't fade
   expect widths.map(width => (width / widths[0]).to_fixed(2)) == ["1.00", "1.00", "1.00", "0.25"]
 }
 
+fn needs_listed_for(worker: Ant) -> List<Text> {
+  var farm = staffed(two_room_world(), [worker])
+  expect farm.paint(worker.id)
+  tab = open_farm(farm)
+  tab.click("Painted ant")
+  tab.texts(css(".memories li"))
+}
+
+test "a worker who has put off a need isn't said to have met none" {
+  set_time_limit(120s)
+  var clover = Ant(1, at(42, 30), 0)
+  clover.mind.meet(Encounter { need: :hungry_mouth, place: at(38, 45), is_unmet: true })
+  clover.mind.choose_errand(:young)
+  clover.mind.put_off_errand()
+  expect needs_listed_for(clover) == ["a hungry mouth"]
+}
+
 test "the paint shows on her back, and is still there on the next visit" {
   set_time_limit(120s)
   tab = open_farm(two_sisters())

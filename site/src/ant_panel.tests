@@ -81,6 +81,17 @@ test "a worker who has put off a need isn't said to have met none" {
   expect needs_listed_for(clover) == ["a hungry mouth"]
 }
 
+test "her panel lists a need just while she has it in mind, and otherwise says that there's none" {
+  set_time_limit(120s)
+  var clover = Ant(1, at(42, 30), 0)
+  met = Encounter { need: :hungry_mouth, place: at(38, 45), is_unmet: each(false, true) }
+  clover.mind.meet(met)
+  if each(false, true) { clover.mind.choose_errand(:young) }
+  for _ in 0..each(0, 24) { clover.mind.fade() }
+  expected = if clover.mind.knows(met) { "a hungry mouth" } else { "None lately" }
+  expect needs_listed_for(clover) == [expected]
+}
+
 test "the paint shows on her back, and is still there on the next visit" {
   set_time_limit(120s)
   tab = open_farm(two_sisters())

@@ -118,6 +118,10 @@ pub fn Mind.knows(self, encounter: Encounter) -> Bool {
 
 // How much a need weighs on her, if she has it in mind at all.
 pub fn Mind.urgency(self, need: Need) -> Urgency? {
+  claim every met: Encounter {
+    if @knows(met) and met.need == need { result is not none }
+  }
+
   if @duties.any(duty => duty.encounter.need == need) { return most_urgency }
   @memories.first_where(memory => memory.encounter.need == need)?.urgency
 }

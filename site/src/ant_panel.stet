@@ -64,7 +64,9 @@ view Portrait(worker: Ant) {
           </span>
         </li>
       }
-      if worker.mind.memories.is_empty() { <li class="muted">"None lately"</li> }
+      if Need.all.all(need => worker.mind.urgency(need) is none) {
+        <li class="muted">"None lately"</li>
+      }
     </ul>
   </section>
   <section>

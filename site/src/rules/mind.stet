@@ -123,7 +123,12 @@ pub fn Mind.urgency(self, need: Need) -> Urgency? {
   }
 
   if @duties.any(duty => duty.encounter.need == need) { return most_urgency }
-  @memories.first_where(memory => memory.encounter.need == need)?.urgency
+  remembered = @memories.first_where(memory => memory.encounter.need == need)?.urgency
+  if @errand is some(errand) and errand.need == need {
+    return if errand.is_unmet { most_urgency } else { remembered else 0 }
+  }
+
+  remembered
 }
 
 // A need that she keeps on meeting is one that nobody has dealt with, so it weighs more each time.

@@ -60,3 +60,11 @@ test "zoomed in, the arrow keys can't take the cursor out of sight" {
   // Row 33 is the lowest that shows.
   expect tab.has_text(css(".probe"), "42%")
 }
+
+test "zoomed in, Shift and the arrow keys move the picture as far as a drag can" {
+  set_time_limit(120s)
+  tab = open_farm(Farm(1))
+  tab.click("Zoom in")
+  for _ in 0..6 { tab.press_in(css("canvas"), "shift+down") }
+  expect is_centered_on(tab, "48%")
+}

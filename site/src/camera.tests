@@ -68,3 +68,28 @@ test "zoomed in, Shift and the arrow keys move the picture as far as a drag can"
   for _ in 0..6 { tab.press_in(css("canvas"), "shift+down") }
   expect is_centered_on(tab, "48%")
 }
+
+fn probe_reading(tab: BrowserTab) -> List<Text> {
+  point_at(tab, 42.0, 40.0)
+  tab.texts(css(".probe"))
+}
+
+test "whichever way a drag can take the picture, the keys can too" {
+  set_time_limit(120s)
+  (key, x, y) =
+    each(("left", 95.0, 24.5), ("right", -6.0, 24.5), ("up", 42.0, 62.0), ("down", 42.0, -12.0))
+  tab = open_farm(Farm(1))
+  tab.click("Zoom in")
+  at_first = probe_reading(tab)
+  point_at(tab, 42.0, 24.5)
+  tab.pointer_down()
+  point_at(tab, x, y)
+  tab.pointer_up()
+  dragged = probe_reading(tab)
+  expect dragged != at_first
+
+  tab.click("Zoom out")
+  tab.click("Zoom in")
+  for _ in 0..6 { tab.press_in(css("canvas"), "shift+{key}") }
+  expect probe_reading(tab) == dragged
+}

@@ -12,7 +12,7 @@ been tried only in Chromium.
 ## Keeping it
 
 - **Water, Seeds and Paint** are your tools. Pick one and tap the glass, or aim with the arrow keys
-  and press Enter.
+  and press Enter. When you're zoomed in, drag the picture, or move it with Shift and the arrow keys.
 - **Drag the lamp.** Lower it and the nurses take the brood down, and raise it and they bring it up.
 - **Paint a worker** to see what she's doing, which needs she has met and every job that she has
   had. Follow zooms in and stays with her. The stories of the last twelve who died are kept.

@@ -28,6 +28,13 @@ pub fn zoom_by(factor: F64) {
   frame((@framing.scale * factor).clamp(1.0, closest), @framing.x, @framing.y)
 }
 
+// Moves the view by eighths of itself. Like a drag, this takes over from an ant.
+pub fn pan(right: F64, down: F64) {
+  @is_following = false
+  step = 0.125 / @framing.scale
+  frame(@framing.scale, @framing.x + right * step, @framing.y + down * step)
+}
+
 pub fn set_following(is_on: Bool) {
   @is_following = is_on
   frame(if is_on { scale_for_following } else { 1.0 }, @framing.x, @framing.y)

@@ -66,7 +66,7 @@ pub view Glass() {
   <div class="glass">
     <canvas
       role="application"
-      aria-label="The ant farm. The arrow keys aim your tool, and Enter uses it."
+      aria-label="The ant farm. The arrow keys aim your tool, and Enter uses it. With Shift, they move a zoomed picture."
       tabindex="0"
       class.at-lamp={hand.is_at_lamp}
       on.mount={await animate(element)}

@@ -51,6 +51,11 @@ pub view Guide(on.close) {
       "Your farm is kept in this browser. Unless it's paused, it lives through up to three of its "
       "days while you're away. Without seeds it dwindles, but it never dies out."
     </p>
+    <p>
+      <b>"Without a mouse. "</b>
+      "Tab to the glass, aim with the arrow keys and press Enter. When you're zoomed in, Shift and "
+      "the arrow keys move the picture."
+    </p>
     <shortcuts.Sheet commands={commands}/>
   </dialog.Dialog>
 }

@@ -86,15 +86,19 @@ pub fn withdraw() { @aim = none }
 pub fn press_key(event: KeyEvent) {
   if event.ctrl or event.alt or event.meta { return }
   match event.key {
-    "ArrowLeft" => nudge(-2.0, 0.0)
-    "ArrowRight" => nudge(2.0, 0.0)
-    "ArrowUp" => nudge(0.0, -2.0)
-    "ArrowDown" => nudge(0.0, 2.0)
+    "ArrowLeft" => steer(event, -1.0, 0.0)
+    "ArrowRight" => steer(event, 1.0, 0.0)
+    "ArrowUp" => steer(event, 0.0, -1.0)
+    "ArrowDown" => steer(event, 0.0, 1.0)
     "Enter" | " " => use_tool(nudge(0.0, 0.0))
     else => return
   }
 
   event.prevent_default()
+}
+
+fn steer(event: KeyEvent, right: F64, down: F64) {
+  if event.shift { camera.pan(right, down) } else { nudge(2.0 * right, 2.0 * down) }
 }
 
 // Moves the cursor by this many cells of the whole scene. It starts by the queen's first chamber.

@@ -91,6 +91,8 @@ test "a damaged save gives way to a new farm, and the page says so" {
     (`"poured":`, `"poured":[],"was_poured":`),
     (`"load":"nothing"`, `"load":{"young":99}`),
     (`"is_held":false`, `"is_held":true`),
+    (`"growth":`, `"growth":-1000000,"was":`),
+    (`"now":`, `"now":9223372036854775807,"was":`),
   )
   tab.store(:local, "farm", as_saved(kept_for(1), :normal).replace(sound, broken))
   tab.visit("/")

@@ -1,6 +1,7 @@
 import test_tabs { BrowserTab, css, open_blank_tab, open_tab, wait }
 import time
 import ./rules/fixtures { kept_for }
+import ./rules/saves { numeric_fields }
 import ./visitor { open_farm }
 
 with test_tabs
@@ -97,6 +98,33 @@ test "a damaged save gives way to a new farm, and the page says so" {
   tab.store(:local, "farm", as_saved(kept_for(1), :normal).replace(sound, broken))
   tab.visit("/")
   expect tab.is_visible("Your saved farm couldn't be read, so a new queen has moved in.")
+}
+
+// Each numeric field of a save, as its name is written there.
+fn figures_in(save: Str) -> Set<Text> {
+  Set.of(numeric_fields(save).map(start => {
+    quote = save[..start - 2].find_last('"') else panic("a name is quoted")
+    "{save[quote..start]}"
+  }))
+}
+
+test "whatever a save gives for any figure, the page refuses it or else goes on running" {
+  set_time_limit(5m)
+  var kept = kept_for(3)
+  expect kept.paint(1)
+  sound = as_saved(kept, :normal)
+  tab = open_farm(kept)
+  tab.click("Painted ant")
+  number = each(-Int.max_value(), -1_000_000, 1_000_000_000_000, Int.max_value())
+  expect figures_in(sound).size > 20
+  for name in figures_in(sound) {
+    tab.store(:local, "farm", sound.replace(name, "{name}{number},\"was\":"))
+    wait(500ms)
+  }
+
+  tab.store(:local, "farm", sound)
+  wait(2s)
+  expect clock(tab) > calendar.date(kept.world.now)
 }
 
 test "a paused farm waits, even between visits, and at 10× a day takes six seconds" {

@@ -134,7 +134,7 @@ test "a save is refused if a need in an ant's line could be kept from its turn" 
 }
 
 // Where the value of each numeric field begins.
-fn numeric_fields(save: Str) -> List<Int> {
+pub fn numeric_fields(save: Str) -> List<Int> {
   List
     .filled_by(save.size - 1, i => i + 1)
     .filter(i => save[i - 1] == ':' and number_bytes.has(save[i]))

@@ -106,10 +106,11 @@ it's read, and it's proved that every farm that the rules can reach meets these 
 - No ant or brood is inside the sand below the surface, or has an id that's shared or not yet given out.
 - The queen comes first, any paint is on a living worker, and the clock isn't below zero.
 - An ant's line has at most one unmet need of each kind, put off for three hours at most.
+- No brood's growth is below zero or runs backward, a seed has one to six crumbs, and no pile is empty.
 
 That a farm reads back as it was saved, and that the first release's saves still open, is only
-tested. Other figures, such as a larva's growth, are taken as they're saved. A test changes each to
-as much as a billion, but one that's near the largest integer could overflow and stop the farm.
+tested. Other figures are taken as they're saved, unless one is beyond a million million, which would
+take centuries of play. That no figure within those limits can stop the page is only tested.
 
 The rest is only tested, including the shape of the nest, the trails, and what the page shows.
 watch.tests also looks for a broken rule in every tick of one colony's first 143 days, through a full

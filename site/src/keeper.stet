@@ -8,6 +8,7 @@ import ./rules/calendar
 import ./rules/census { Progress }
 import ./rules/climate { Lamp }
 import ./rules/farm { Farm }
+import ./rules/figures
 import ./rules/grid { Cell, Column }
 import ./story
 import ./words
@@ -40,7 +41,12 @@ data Shelf is Json { last_visit: Visit? = none }
 data Backlog is Json { ticks: Missed, before: Progress }
 type Missed = Int where 1 <= it <= most_ticks_missed
 
-live shelf = storage.slot("farm", Shelf {}, on.outside_change: adopt_saved_farm())
+live shelf = storage.slot(
+  "farm",
+  Shelf {},
+  from_text: figures.read_if_sound<Shelf>,
+  on.outside_change: adopt_saved_farm(),
+)
 
 pub var farm = @shelf.value.last_visit?.farm else new_farm()
 pub var speed = @shelf.value.last_visit?.speed else Speed.normal

@@ -77,12 +77,16 @@ pub type Young {
   pub readonly hungry_for: Int = 0,
   pub readonly fretful_for: Int = 0,
 }
+  // It only ever grows.
+  claim @growth >= 0 and @haste >= 1
   // Nothing but `lay_down` ever gives it another bed, or takes it from a nurse's jaws.
   claim every method except [lay_down] { @bed == old @bed and @is_held == old @is_held }
 
 pub Young is Json
 
 pub fn Young.new(id: Int, bed: Cell, haste: Int = 1, is_provisioned: Bool = false) -> Young {
+  require haste >= 1
+
   Young { id, bed, haste, is_provisioned, meals: if is_provisioned { meals_per_larva } else { 0 } }
 }
 

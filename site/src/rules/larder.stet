@@ -18,6 +18,9 @@ pub type Larder {
   // How many ticks seeds have been lying outside since anybody took a bite of one.
   pub ungathered_for: Int = 0,
 }
+  // A seed or a pile goes with its last crumb.
+  claim every seed in @seeds { 1 <= seed.crumbs <= crumbs_per_seed }
+  claim every pile in @piles { pile.crumbs >= 1 }
 
 pub Larder is Json
 

@@ -112,9 +112,22 @@ pub spec fn Ground.allows_move(self, from: Cell, to: Cell) -> Bool {
 pub fn Ground.can_sense(self, from: Cell, to: Cell) -> Bool {
   claim if result { distance(from, to) <= 3 }
 
+  // Only sand that's between the two can hide it.
+  spec is_in_the_open = every cell: Cell {
+    if cell != to and is_between(cell, from, to) { @is_open(cell) }
+  }
+
+  claim if distance(from, to) <= 3 and is_in_the_open { result }
+
   distance(from, to) <= sense_range
     and @is_clear(third_of_the_way(from, to), to)
     and @is_clear(third_of_the_way(to, from), to)
+}
+
+// Whether a cell is in the rectangle that has these two at its corners.
+spec fn is_between(cell: Cell, a: Cell, b: Cell) -> Bool {
+  min(column(a), column(b)) <= column(cell) <= max(column(a), column(b))
+    and min(row(a), row(b)) <= row(cell) <= max(row(a), row(b))
 }
 
 // This is as `can_sense`, but it ignores the mound, which may have grown since she looked.

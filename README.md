@@ -97,7 +97,8 @@ page doesn't hold on to older advice at such a time, are only tested.
 
 **The paint follows one ant for life.** It's proved that no two living ants share an id, and that a
 tick leaves the paint where it is unless its wearer has gone, whose story is then the first of those
-kept. That workers die only of old age is only tested. That the queen never does is proved.
+kept. It's also proved that a story is dropped only to make room for a thirteenth, that no other tool
+moves the paint, that no worker dies before she's 16 days old, and that the queen never does.
 
 **A damaged save is refused,** and the page says so and starts a new farm. Each save is checked as
 it's read, and it's proved that every farm that the rules can reach meets these checks:

@@ -42,7 +42,7 @@ pub fn Ant.is_queen(self) -> Bool { @id == queen_id }
 pub fn Ant.age(self, now: Int) -> Int { now - @born }
 
 // Workers' lives differ a little, so that sisters who hatch together don't die together.
-pub fn Ant.lifespan(self) -> Int { shortest_life + @id * 37 % 97 * calendar.hour }
+pub fn Ant.lifespan(self) -> Int { shortest_life + (@id * 37).floor_mod(97) * calendar.hour }
 
 pub fn Ant.temperament(self, world: World) -> Temperament {
   if @is_queen() {

@@ -58,3 +58,12 @@ pub spec fn keeps_the_paint(wearer: Int?, farm: Farm) -> Bool {
       and not farm.ants.any(ant => ant.id == wearer)
       and farm.past_lives.first()?.ant.id == wearer)
 }
+
+// A story is dropped only to make room for a new one, and only once there are twelve.
+pub spec fn keeps_the_stories(before: Farm, after: Farm) -> Bool {
+  if after.painted == before.painted { return identical(after.past_lives, before.past_lives) }
+  after.past_lives.size == min(before.past_lives.size + 1, 12)
+    and every i in 1..after.past_lives.size {
+      identical(after.past_lives[i], before.past_lives[i - 1])
+    }
+}

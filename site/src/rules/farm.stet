@@ -5,7 +5,8 @@ import ./brood { has_distinct_ids, holds_only }
 import ./calendar
 import ./climate { Lamp }
 import ./conduct {
-  is_fair_bed, is_fair_lift, is_fair_step, keeps_the_paint, knows_nothing, learns_for_herself,
+  is_fair_bed, is_fair_lift, is_fair_step, keeps_the_paint, keeps_the_stories, knows_nothing,
+  learns_for_herself,
 }
 import ./grid { Cell, Column }
 import ./mind { Mind }
@@ -79,6 +80,9 @@ pub type Farm {
       and identical(@world.ground, old @world.ground)
       and @world.now == old @world.now
   }
+  // Nor can the keeper lose a story, or move the paint except by painting.
+  claim every pub method except [tick] { identical(@past_lives, old @past_lives) }
+  claim every pub method except [tick, paint] { @painted == old @painted }
 
 pub Farm is Json
 
@@ -124,6 +128,9 @@ pub fn Farm.youngest_worker(self) -> read Ant? { @ants[1..].last() }
 
 // Moves the paint to this worker. Returns false if no living worker has that id.
 pub fn Farm.paint(edit self, id: Int) -> Bool {
+  claim result == @ants.any(ant => ant.id == id and not ant.is_queen())
+  claim if result { @painted == id } else { @painted == old @painted }
+
   if id == queen_id or not @ants.any(ant => ant.id == id) { return false }
   @painted = id
   true
@@ -199,6 +206,12 @@ pub fn Farm.tick(edit self) {
 
   // The paint stays on her until she dies, and then her story is the first of those that are kept.
   claim keeps_the_paint(old @painted, self)
+  claim keeps_the_stories(old self, self)
+
+  // No worker dies before she's sixteen days old.
+  claim every earlier in old @ants {
+    @world.now - earlier.born >= 16 * calendar.day or @ants.any(ant => ant.id == earlier.id)
+  }
 
   @world.pass_time()
   if @world.now % time_between_rounds == 0 { @start_round() }
@@ -230,6 +243,7 @@ fn Farm.let_ants_act(edit self) {
 
   claim every i, earlier in old @ants {
     @ants[i].id == earlier.id
+      and @ants[i].born == earlier.born
       and is_fair_step(earlier.body.place, @ants[i].body.place)
       and is_fair_lift(earlier.body, @ants[i].body, @world)
       and learns_for_herself(earlier, @ants[i], @world)
@@ -264,6 +278,10 @@ fn Farm.welcome_workers(edit self) {
       or (knows_nothing(ant) and any young in old @world.brood { young.id == ant.id })
   }
 
+  claim every earlier in old @ants {
+    any ant in @ants { identical(earlier, ant) }
+  }
+
   while @world.brood.find_where(young => young.is_ready_to_emerge()) is some(ready) {
     cocoon = @world.brood.remove(ready)
     @ants.push(Ant(cocoon.id, cocoon.bed, @world.now))
@@ -281,6 +299,7 @@ fn Farm.bury_workers(edit self) {
   }
 
   claim keeps_the_paint(old @painted, self)
+  claim keeps_the_stories(old self, self)
 
   while @ants.find_where(ant => ant.is_worn_out(@world.now)) is some(oldest) {
     dead = @ants.remove(oldest)

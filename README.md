@@ -52,8 +52,9 @@ while they walk, is only tested. So are the figures for warmth and moisture that
 **Ants choose jobs from needs that they have personally encountered.** It's proved that a worker
 hatches knowing of no needs, and that after a tick, any need that an ant remembers or is working on
 is one that she knew before, or has just sensed within three cells. It's also proved that a worker
-who is choosing takes some job, whatever her age, once a need has become as urgent as it can be. That
-the needs she senses are real, which cells a wall hides, and that the young nurse and the old forage,
+who is choosing takes some job, whatever her age, once a need has become as urgent as it can be.
+Each need that she can sense is proved to be where there's a hungry mouth, brood, an ant, marked sand
+or a seed's column, as its kind requires. That the brood is fretful or the ants crowded, which cells a wall hides, and that the young nurse and the old forage,
 are only tested. So is that a job never leads her to a mouth, brood, seed or unfinished digging that
 she hasn't sensed. Once she has a job, she knows her way round the nest, its beds and its granary, and
 can find the queen by her scent. To relieve a crowd, she joins any digging within 15 cells of it. She
@@ -73,13 +74,16 @@ under 5 days old nurse, those of 11 days or more forage, and the rest dig.
 
 These are proved:
 - Each ant has one turn in every tick, and nothing else changes her mind or her body.
-- Each kind of unmet need that she senses joins her line, and stays until she works on that kind.
+- A larva or a queen who has waited 8 hours for a meal is there to be sensed as an unmet need, unless
+  it's being carried.
+- Each kind of unmet need within three cells of her, with no sand between, joins her line, and stays
+  until she works on that kind.
 - A worker of any age who has no errand sets to work on the first in her line that's due, unless she
   hesitates in that turn.
 - One that she can't help yet goes back in her line, for three hours at most. Each hour brings it an
   hour nearer to due, unless she's working on that kind again already.
 
-Listing the farm's needs for her to sense, when one counts as unmet, that she hesitates in only one
+Counting how long a need has waited, listing the other needs and when they count as unmet, that she hesitates in only one
 turn of eight, that errands end, and how soon the work gets done, are only tested. rescue.tests
 neglects a dozen farms of each kind, and expects:
 - in a small colony, a meal for the larvae and the queen within a day of the first crumb;

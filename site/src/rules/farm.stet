@@ -186,6 +186,11 @@ pub fn Farm.tick(edit self) {
 
   claim never uses Mind.meet except [Ant.take_turn]
 
+  // What there is for her to sense is the whole list of needs, and nothing else.
+  claim before Ant.take_turn(_, _, offered) {
+    last senses.all_needs returned listed and offered == listed
+  }
+
   // Time passes, and each ant has one turn. Nothing else changes her mind or her body, so what a
   // turn claims about unmet needs carries over from one tick to the next.
   claim @world.now == old @world.now + 1 and Ant.take_turn.calls.size == old @ants.size

@@ -1,4 +1,5 @@
 // The needs that an ant can make out from where she stands.
+import ./calendar { hour }
 import ./digging
 import ./grid { Cell }
 import ./mind { Encounter, Mind, Need }
@@ -11,7 +12,36 @@ const cells_per_ant = 3
 
 // Everywhere that there's a need just now. No ant is ever shown this list.
 pub fn all_needs(world: World, ants: [Cell]) -> List<Encounter> {
+  claim every met in result { is_real(met, world, ants) }
+
+  // Nobody who has waited eight hours for a meal is left out.
+  claim every young in world.brood {
+    if young.is_hungry() and not young.is_held and young.hungry_for >= 8 * hour {
+      lists_unmet_hunger(result, young.bed)
+    }
+  }
+
+  claim if world.queen.is_hungry() and world.queen.hungry_for >= 8 * hour {
+    lists_unmet_hunger(result, world.queen.scent)
+  }
+
   digging_needs(world, ants) + nursing_needs(world) + foraging_needs(world)
+}
+
+// Whether what's at the place of a need could have it.
+spec fn is_real(met: Encounter, world: World, ants: [Cell]) -> Bool {
+  match met.need {
+    :hungry_mouth => world.has_hunger_at(met.place)
+    :famine => world.has_hunger_at(met.place) and world.larder.piles.is_empty()
+    :fretful_brood => world.brood.any(young => young.bed == met.place and not young.is_held)
+    :crowding => ants.has(met.place)
+    :open_face => world.nest.marked.has(met.place)
+    :loose_seed => world.larder.seeds.any(seed => seed.column == grid.column(met.place))
+  }
+}
+
+spec fn lists_unmet_hunger(needs: [Encounter], place: Cell) -> Bool {
+  needs.any(met => met.need == :hungry_mouth and met.is_unmet and met.place == place)
 }
 
 fn digging_needs(world: World, ants: [Cell]) -> List<Encounter> {

@@ -57,10 +57,31 @@ pub fn World.free_beds(self) -> List<Cell> {
 
 pub fn World.brood_in(self, bed: Cell) -> Int { @brood.count(young => young.bed == bed) }
 
+pub spec fn World.has_hunger_at(self, place: Cell) -> Bool {
+  (@queen.is_hungry() and @queen.scent == place)
+    or any young in @brood { young.bed == place and young.is_hungry() }
+}
+
+spec fn has_mouth(mouths: [Mouth], place: Cell, hungry_for: Int) -> Bool {
+  any mouth in mouths { mouth.place == place and mouth.hungry_for == hungry_for }
+}
+
 // This leaves out any larva that's being carried.
 pub fn World.hungry_mouths(self) -> List<Mouth> {
+  claim every mouth in result { @has_hunger_at(mouth.place) }
+  claim every young in @brood {
+    if young.is_hungry() and not young.is_held { has_mouth(result, young.bed, young.hungry_for) }
+  }
+
+  claim if @queen.is_hungry() { has_mouth(result, @queen.scent, @queen.hungry_for) }
+
   var mouths = List<Mouth>()
   for larva, young in @brood {
+    invariant every mouth in mouths { @has_hunger_at(mouth.place) }
+    invariant every seen in @brood[..larva] {
+      if seen.is_hungry() and not seen.is_held { has_mouth(mouths, seen.bed, seen.hungry_for) }
+    }
+
     if young.is_held or not young.is_hungry() { continue }
     (is_starving, hungry_for) = (young.is_starving(), young.hungry_for)
     mouths.push(Mouth { larva, place: young.bed, is_starving, hungry_for })

@@ -70,7 +70,7 @@ table setting_out(need: Need) -> Str {
 }
 
 fn charge(id: Int, world: World) -> Text {
-  held = world.brood.first_where(young => young.id == id) else return "brood"
+  held = world.brood.first_where(young => young.id == id) else panic("held brood can't emerge")
   if held.stage == :egg { "an egg" } else { "a {held.stage.name}" }
 }
 

@@ -30,7 +30,7 @@ pub fn take_turn(edit digger: Body, edit world: World, errand: Encounter) -> Out
   match digger.load {
     :grain(hue) => haul(edit digger, edit world, hue)
     :nothing => excavate(edit digger, edit world, errand)
-    else => :nothing_to_do
+    else => panic("her load always goes with her errand")
   }
 }
 
@@ -42,7 +42,7 @@ fn excavate(edit digger: Body, edit world: World, errand: Encounter) -> Outcome 
     return :underway
   }
 
-  stance = nest.stance(world.ground, face) else return :nothing_to_do
+  stance = nest.stance(world.ground, face) else panic("a face has an open side")
   if digger.place != stance { return underway_if(digger.head_for(stance, world)) }
   world.nest.unmark(face)
   world.nest.undug_for = 0

@@ -18,7 +18,7 @@ pub fn take_turn(edit nurse: Body, edit world: World, errand: Encounter) -> Outc
   match nurse.load {
     :nothing => fetch(edit nurse, edit world, traced)
     :crumb => serve(edit nurse, edit world, traced)
-    else => :nothing_to_do
+    else => panic("her load always goes with her errand")
   }
 }
 

@@ -13,7 +13,7 @@ pub fn take_turn(edit forager: Body, edit world: World, errand: Encounter) -> Ou
   match forager.load {
     :nothing => search(edit forager, edit world, errand)
     :crumb => if put_away(edit forager, edit world) { :done(:gathered_a_crumb) } else { :underway }
-    else => :nothing_to_do
+    else => panic("her load always goes with her errand")
   }
 }
 

@@ -49,7 +49,7 @@ pub fn find(ground: Ground, trails: Trails, from: Cell, goal: Cell) -> List<Cell
   claim if result is some(found) { leads_to(ground, from, found, goal) }
 
   steps = try search(ground, trails, from, goal)
-  if leads_to(ground, from, steps, goal) { steps } else { none }
+  if leads_to(ground, from, steps, goal) { steps } else { panic("the search went astray") }
 }
 
 // A cell that the search has reached, and the least that a route through it could cost.
@@ -65,7 +65,7 @@ fn search(ground: Ground, trails: Trails, from: Cell, goal: Cell) -> List<Cell>?
   visits[from] = Visit { came_from: from, cost: 0 }
   var here = from
   while here != goal {
-    cost_so_far = (try visits.get(here)).cost
+    cost_so_far = (visits.get(here) else panic("every lead has been visited")).cost
     for (right, down) in grid.directions {
       next = grid.shifted(here, right, down) else continue
       if not ground.can_step(here, next) { continue }
@@ -88,11 +88,11 @@ fn step_cost(ground: Ground, trails: Trails, to: Cell, is_diagonal: Bool) -> Int
   least_step_cost + roughness + climbing + (if is_diagonal { 5 } else { 0 })
 }
 
-fn retrace(visits: Map<Cell, Visit>, from: Cell, goal: Cell) -> List<Cell>? {
+fn retrace(visits: Map<Cell, Visit>, from: Cell, goal: Cell) -> List<Cell> {
   var steps = List<Cell>(), here = goal
   while here != from {
     steps.push(here)
-    here = (try visits.get(here)).came_from
+    here = (visits.get(here) else panic("every step has been visited")).came_from
   }
 
   steps.reverse()

@@ -49,7 +49,7 @@ pub fn take_turn(edit nurse: Body, edit world: World, errand: Encounter) -> Outc
   match nurse.load {
     :nothing => attend(edit nurse, edit world, errand.place)
     :young(id) => deliver(edit nurse, edit world, id)
-    else => :nothing_to_do
+    else => panic("her load always goes with her errand")
   }
 }
 

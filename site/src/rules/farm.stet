@@ -191,6 +191,12 @@ pub fn Farm.tick(edit self) {
     last senses.all_needs returned listed and offered == listed
   }
 
+  claim before senses.all_needs(world, places) {
+    last World.pass_time(passed) returned _
+      and identical(world, passed)
+      and places == (old @ants).map(ant => ant.body.place)
+  }
+
   // Time passes, and each ant has one turn. Nothing else changes her mind or her body, so what a
   // turn claims about unmet needs carries over from one tick to the next.
   claim @world.now == old @world.now + 1 and Ant.take_turn.calls.size == old @ants.size

@@ -9,6 +9,19 @@ been tried only in Chromium.
     stet prove          # proves the claims
     stet test           # runs the tests, of which the page's need Chromium
 
+## Open questions
+
+The spec doesn't settle these. Each says what the farm does today.
+- **How much may an ant know without going to look?** To relieve a crowd, she joins any digging within
+  15 cells of it. She can also tell from afar that the brood she met has stopped fretting, or that a
+  famine is over. She could be made to walk there and see.
+- **Should a starving queen change the advice?** It can say that the colony is doing well when she
+  has gone a day without a meal beside stored food, since only the larvae are counted then.
+- **What should it advise for cocoons in deep sand?** It says to let the sand dry, but the lower half
+  of the box is always too damp for them.
+- **Should every worker have her own name?** There are 50, and a colony can pass 100.
+- **Should Pause keep the days that are still being caught up?** It skips them.
+
 ## Keeping it
 
 - **Water, Seeds and Paint** are your tools. Pick one and tap the glass, or aim with the arrow keys
@@ -20,14 +33,15 @@ been tried only in Chromium.
 
 A day takes a minute at 1×, and the first workers hatch after about one. A worker lives for 16 to 20
 days. The farm is saved in the browser, and unless it's paused it lives through up to three days
-while you're away. Those are played quickly when you come back, and pausing skips what's left of them.
-Neglect slows the brood but never kills it, and the queen can always raise five
-workers from her own body. Digging ends at about 650 grains, when the mound is nearly full.
+while you're away. Those are played quickly when you come back, and pausing skips what's left of
+them. Neglect slows the brood but never kills it, and the queen can always raise five workers from
+her own body. Digging ends at about 650 grains, when the mound is nearly full.
 
 ## Its rules
 
 The page changes a farm only by a tick, or by the keeper's tools. It's proved that those tools touch
-no ant, brood or sand, so what's proved of a tick holds for a farm's whole life.
+no ant, brood or sand, so what's proved of a tick holds for a farm's whole life. All tabs keep one
+farm, and it's proved that the page tries to save it after each use of a tool.
 
 **Every grain dug out is being carried or has been put down somewhere.** It's proved, for each color
 and every state that a farm can reach, that the grains lying in the box and those in the jaws of
@@ -52,13 +66,13 @@ while they walk, is only tested. So are the figures for warmth and moisture that
 **Ants choose jobs from needs that they have personally encountered.** It's proved that a worker
 hatches knowing of no needs, and that after a tick, any need that an ant remembers or is working on
 is one that she knew before, or has just sensed within three cells. It's also proved that a worker
-who is choosing takes some job, whatever her age, once a need has become as urgent as it can be.
-Each need that she can sense is proved to be where there's a hungry mouth, brood, an ant, marked sand
-or a seed's column, as its kind requires. That the brood is fretful or the ants crowded, which cells a wall hides, and that the young nurse and the old forage,
-are only tested. So is that a job never leads her to a mouth, brood, seed or unfinished digging that
-she hasn't sensed. Once she has a job, she knows her way round the nest, its beds and its granary, and
-can find the queen by her scent. To relieve a crowd, she joins any digging within 15 cells of it. She
-can tell from afar that the brood she met has stopped fretting, or that a famine is over.
+who is choosing takes some job, whatever her age, once a need has become as urgent as it can be. Each
+need that she can sense is proved to be where there's a hungry mouth, brood, an ant, marked sand or a
+seed's column, as its kind requires. That the brood is fretful or the ants crowded, which cells a
+wall hides, and that the young nurse and the old forage, are only tested. So is that a job never
+leads her to a mouth, brood, seed or unfinished digging that she hasn't sensed. Once she has a job,
+she knows her way round the nest, its beds and its granary, and can find the queen by her scent. The
+first open question gives the other exceptions.
 
 **Workers of every age change jobs when a need that they have met goes unmet.** Left to choose, those
 under 5 days old nurse, those of 11 days or more forage, and the rest dig.
@@ -83,9 +97,9 @@ These are proved:
 - One that she can't help yet goes back in her line, for three hours at most. Each hour brings it an
   hour nearer to due, unless she's working on that kind again already.
 
-Counting how long a need has waited, listing the other needs and when they count as unmet, that she hesitates in only one
-turn of eight, that errands end, and how soon the work gets done, are only tested. rescue.tests
-neglects a dozen farms of each kind, and expects:
+Counting how long a need has waited, listing the other needs and when they count as unmet, that she
+hesitates in only one turn of eight, that errands end, and how soon the work gets done, are only
+tested. rescue.tests neglects a dozen farms of each kind, and expects:
 - in a small colony, a meal for the larvae and the queen within a day of the first crumb;
 - in a large one, a meal for most larvae within two days and for all within four, or half of them
   carried from a hot lamp within two;

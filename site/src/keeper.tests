@@ -52,6 +52,29 @@ test "a reload while the farm is catching up loses none of the days that it miss
   expect tab.has_text(css(".toasts"), "While you were away, 3 days passed.")
 }
 
+test "Pause stops the catching up, and keeps the days that are left" {
+  set_time_limit(120s)
+  tab = open_farm(Farm(1), speed: :normal)
+  tab.hide()
+  wait(5h)
+  tab.show()
+  wait(600ms)
+  tab.click("Pause")
+  stopped = clock(tab)
+  expect "Day 1, 08:00" < stopped < "Day 4"
+  wait(2s)
+  tab.hide()
+  wait(1h)
+  tab.show()
+  tab.reload()
+  wait(1s)
+  expect clock(tab) == stopped
+  tab.click(each("1×", "3×"))
+  wait(5s)
+  expect clock(tab).starts_with("Day 4,")
+  expect tab.has_text(css(".toasts"), "While you were away, 3 days passed.")
+}
+
 type Interruption = reload | glance_away | other_tab_saves
 
 // Each takes six seconds.

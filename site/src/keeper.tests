@@ -1,3 +1,4 @@
+import random
 import test_tabs { BrowserTab, css, open_blank_tab, open_tab, wait }
 import time
 import ./rules/fixtures { kept_for }
@@ -69,10 +70,14 @@ test "Pause stops the catching up, and keeps the days that are left" {
   tab.reload()
   wait(1s)
   expect clock(tab) == stopped
-  tab.click(each("1×", "3×"))
+  (pace, is_in_another_tab) = each(("1×", false), ("3×", true))
+  later = if is_in_another_tab { open_tab("/") } else { tab }
+  if is_in_another_tab { tab.hide() }
+  later.set_frame_rate(4)
+  later.click(pace)
   wait(5s)
-  expect clock(tab).starts_with("Day 4,")
-  expect tab.has_text(css(".toasts"), "While you were away, 3 days passed.")
+  expect clock(later).starts_with("Day 4,")
+  expect later.has_text(css(".toasts"), "While you were away, 3 days passed.")
 }
 
 type Interruption = reload | glance_away | other_tab_saves
@@ -105,6 +110,116 @@ test "however the catching up is interrupted, the farm keeps pace with the clock
   // That makes 77 seconds, which is a day and nearly seven hours.
   wait(3800ms)
   expect clock(tab) == "Day 2, 14:00"
+}
+
+// Only watching lets a frame be drawn, so the next move may come before the page has had one.
+type Move = watch | pause | play | reload | switch_tabs | glance_away | stay_away
+
+// How many seconds the keeper has spent away from a running farm, and how many watching one.
+data Tally { is_paused: Bool = false, away: F64 = 0.0, watched: F64 = 0.0 }
+
+// The first of the tabs is the one that's showing.
+fn make_move(move: Move, edit tabs: [BrowserTab], edit tally: Tally) {
+  tab = tabs[0]
+  match move {
+    :watch => {
+      shown = clock(tab)
+      wait(250ms)
+      if tally.is_paused { expect clock(tab) == shown } else { tally.watched += 0.25 }
+    }
+    :pause | :play => {
+      tally.is_paused = move == :pause
+      tab.click(if tally.is_paused { "Pause" } else { "1×" })
+    }
+    :reload => tab.reload()
+    :switch_tabs => {
+      tab.hide()
+      tabs.swap(0, 1)
+      tabs[0].show()
+    }
+    :glance_away | :stay_away => {
+      seconds = if move == :glance_away { 3 } else { 20 }
+      tab.hide()
+      wait(seconds * 1s)
+      tab.show()
+      if not tally.is_paused { tally.away += F64(seconds) }
+    }
+  }
+}
+
+fn last_visit(tab: BrowserTab) -> Visit {
+  saved = tab.stored(:local, "farm") else panic("nothing has been saved")
+  json.decode<Shelf>(saved).last_visit else panic("that has no farm")
+}
+
+test "however I pause, reload or switch tabs, the farm gets the time that it missed, just once" {
+  set_time_limit(5m)
+  var rng = random.new(each(1..=4))
+  var tabs = [open_farm(Farm(1)), open_tab("/")]
+  for tab in tabs {
+    // A small picture is quicker to draw.
+    tab.resize(360, 740)
+    tab.set_frame_rate(4)
+  }
+
+  tabs[1].hide()
+
+  // No round has absences enough to reach the limit of three days.
+  for _ in 0..4 {
+    var tally = Tally {}
+    start = last_visit(tabs[0]).farm.world.now
+    moves = [Move.play] + List.filled_by(7, _ => Move.all[rng.below(Move.all.size)]) + [Move.play]
+    for move in moves { make_move(move, edit tabs, edit tally) }
+    while last_visit(tabs[0]).backlog is not none or not tally.is_paused {
+      for move in [Move.play, :watch, :pause] { make_move(move, edit tabs, edit tally) }
+    }
+
+    // Time that's spent watching it catch up doesn't count, and nor does part of a tick.
+    lived = F64(last_visit(tabs[0]).farm.world.now - start) / 8.0
+    expect tally.away - 0.25 <= lived <= tally.away + tally.watched + 0.25
+  }
+}
+
+test "an absence counts by the speed that it had, however soon another is chosen" {
+  set_time_limit(120s)
+  (pace, day) = each((Speed.normal, "Day 4,"), (Speed.paused, "Day 1,"))
+  tab = open_farm(Farm(1), speed: pace)
+  tab.hide()
+  wait(10m)
+  tab.show()
+  if pace == :normal { tab.click("Pause") }
+  tab.click("1×")
+  wait(3750ms)
+  expect clock(tab).starts_with(day)
+}
+
+test "even a glance at another tab costs the farm no time" {
+  set_time_limit(120s)
+  tab = open_farm(Farm(1), speed: :normal)
+  tab.hide()
+  wait(4s)
+  tab.show()
+  wait(1500ms)
+
+  // That makes six seconds, which is nearly two and a half hours.
+  expect clock(tab) == "Day 1, 10:00"
+}
+
+test "a new farm gets none of the days that the old one missed" {
+  set_time_limit(120s)
+  tab = open_farm(Farm(1), speed: :normal)
+  tab.hide()
+  wait(10m)
+  tab.show()
+  if each(true, false) {
+    wait(600ms)
+    tab.click("Pause")
+  }
+
+  tab.click("New farm")
+  tab.click("Start over")
+  wait(1s)
+  expect clock(tab) == "Day 1, 08:00"
 }
 
 test "a damaged save gives way to a new farm, and the page says so" {
@@ -173,7 +288,7 @@ test "a tab that slept through another's save takes it up, and doesn't write ove
   tab.store(:local, "farm", as_saved(kept_for(2), :paused), is_heard: false)
   wait(20s)
   tab.show()
-  wait(1s)
+  if each(true, false) { wait(1s) } else { tab.click("Pause") }
   tab.reload()
   expect clock(tab) == "Day 3, 08:00"
 }

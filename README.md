@@ -20,7 +20,6 @@ The spec doesn't settle these. Each says what the farm does today.
 - **What should it advise for cocoons in deep sand?** It says to let the sand dry, but the lower half
   of the box is always too damp for them.
 - **Should every worker have her own name?** There are 50, and a colony can pass 100.
-- **Should Pause keep the days that are still being caught up?** It skips them.
 
 ## Keeping it
 
@@ -33,9 +32,9 @@ The spec doesn't settle these. Each says what the farm does today.
 
 A day takes a minute at 1×, and the first workers hatch after about one. A worker lives for 16 to 20
 days. The farm is saved in the browser, and unless it's paused it lives through up to three days
-while you're away. Those are played quickly when you come back, and pausing skips what's left of
-them. Neglect slows the brood but never kills it, and the queen can always raise five workers from
-her own body. Digging ends at about 650 grains, when the mound is nearly full.
+while you're away. Those are played quickly when you come back. Neglect slows the brood but never
+kills it, and the queen can always raise five workers from her own body. Digging ends at about 650
+grains, when the mound is nearly full.
 
 ## Its rules
 
@@ -117,6 +116,12 @@ page doesn't hold on to older advice at such a time, are only tested.
 tick leaves the paint where it is unless its wearer has gone, whose story is then the first of those
 kept. It's also proved that a story is dropped only to make room for a thirteenth, that no other tool
 moves the paint, that no worker dies before she's 16 days old, and that the queen never does.
+
+**However you pause, reload or switch tabs, a farm gets the time that it missed, and only once.** An
+absence counts at 1×, however short it is, and no more than three days are ever waiting to be played.
+Pause stops the catching up and keeps what's left, through reloads and in other tabs. Any other speed
+plays it, and then "While you were away" covers the whole absence, if that came to a day or more.
+Time spent paused adds nothing, and a new farm drops what's left. All this is only tested.
 
 **A damaged save is refused,** and the page says so and starts a new farm. Each save is checked as
 it's read, and it's proved that every farm that the rules can reach meets these checks:

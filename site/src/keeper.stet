@@ -16,8 +16,10 @@ import ./words
 // At this rate, a day in the farm takes a minute.
 const ticks_per_second = 8
 
+// A longer gap between frames is an absence, even if the page was never hidden.
+const longest_stall = 5s
+
 // The farm carries on while nobody is watching, but only for so long.
-const shortest_absence = 5s
 const most_ticks_missed = 3 * calendar.day
 
 // The time that was missed is played back this fast.
@@ -54,6 +56,9 @@ var last_watched = @shelf.value.last_visit?.ended else Clock.now()
 var last_saved = @last_watched
 var backlog = @shelf.value.last_visit?.backlog
 
+// Whether the page has been closed or hidden since it was last watched.
+var has_been_left = true
+
 // The part of a tick that has passed since the last whole one.
 var spare_time = 0.0
 
@@ -65,14 +70,16 @@ fn replace_farm(take other: Farm) {
 }
 
 pub fn start_over() {
+  note_any_absence()
   replace_farm(new_farm())
   @backlog = none
   set_speed(:normal)
 }
 
 pub fn set_speed(chosen: Speed) {
+  // There may have been no frame since an absence, and it's the old speed that held during that.
+  note_any_absence()
   @speed = chosen
-  if chosen == :paused { @backlog = none }
   save()
 }
 
@@ -108,7 +115,7 @@ pub fn move_lamp(lamp: Lamp) {
 // Lets a frame's worth of time pass, and returns how many ticks that was.
 pub fn advance(seconds: F64) -> F64 {
   note_any_absence()
-  ticks = if @backlog is some(missed) {
+  ticks = if @speed != :paused and @backlog is some(missed) {
     min(seconds * catch_up_ticks_per_second, F64(missed.ticks))
   } else {
     seconds * F64(ticks_per_second * @speed.factor)
@@ -145,16 +152,18 @@ fn note_any_absence() {
   now = Clock.now()
 
   // A tab that the browser put to sleep hasn't heard what other tabs saved.
-  if now - @last_watched >= shortest_absence { @shelf.read_again() }
-  absence = now - @last_watched
+  if now - @last_watched >= longest_stall { @shelf.read_again() }
+  gap = now - @last_watched
+  was_absent = @has_been_left or gap >= longest_stall
   @last_watched = now
+  @has_been_left = false
 
   // The device's clock may have been set back.
   @last_saved = min(@last_saved, now)
-  if absence >= shortest_absence and @speed != :paused {
-    missed = (@backlog?.ticks else 0) + absence.ms() * ticks_per_second / 1000
-    before = @backlog?.before else census.progress(@farm)
-    @backlog = Backlog { ticks: min(missed, most_ticks_missed), before }
+  missed = gap.ms() * ticks_per_second / 1000
+  if was_absent and missed > 0 and @speed != :paused {
+    ticks = min((@backlog?.ticks else 0) + missed, most_ticks_missed)
+    @backlog = Backlog { ticks, before: @backlog?.before else census.progress(@farm) }
   }
 }
 
@@ -178,6 +187,7 @@ fn adopt_saved_farm() {
 task save_on_leaving {
   loop {
     await Window.wait_for(["visibilitychange", "pagehide"])
+    @has_been_left = true
     if @last_saved != @last_watched { save() }
   }
 }

@@ -1,8 +1,11 @@
 import test_tabs { css, wait }
 import ./rules/ant { Ant }
 import ./rules/brood { Young }
+import ./rules/calendar { day, hour }
 import ./rules/farm { Farm }
 import ./rules/fixtures { at, larva_at, staffed, two_room_world, worker_on }
+import ./rules/queen { Queen }
+import ./rules/world { World }
 import ./visitor { open_farm }
 
 with test_tabs
@@ -81,6 +84,55 @@ test "the advice doesn't go on saying that all is well once the larvae are starv
   expect tab.has_text(css(".advice"), "The colony is doing well.")
   wait(1500ms)
   expect tab.texts(css(".advice")) == [waiting_to_be_fed]
+}
+
+// Its two larvae are fed and content, and its granary is bare. The queen lays nothing today.
+fn world_whose_queen_has_waited(ticks: Int, meals: Int) -> World {
+  var world = two_room_world()
+  world.queen = Queen { ..world.queen, meals, eggs_laid: 9, next_egg_due: day, hungry_for: ticks }
+  world.climate.lamp.lowering = 3
+  _ = world.ground.dig(at(32, 29))
+  world.brood = [larva_at(2, at(32, 29)), larva_at(3, at(32, 29))]
+  for edit larva in world.brood { larva.feed() }
+  world
+}
+
+test "the colony stops doing well at the moment that the queen has waited a day for a meal" {
+  set_time_limit(120s)
+  var world = world_whose_queen_has_waited(23 * hour, 1)
+  has_food_stored = each(true, false)
+  if has_food_stored { world.larder.store_crumb(at(35, 45)) } else { _ = world.larder.add_seed(3) }
+  tab = open_farm(staffed(world, [Ant(1, at(38, 45), 0)]))
+
+  // This puts the end of the hour between two of the times when the advice is reconsidered.
+  wait(1s)
+  tab.click("1×")
+  while tab.texts(css(".clock")) == ["Day 1, 08:00"] {
+    expect tab.has_text(css(".advice"), "The colony is doing well.")
+    wait(250ms)
+  }
+
+  expected = if has_food_stored {
+    "The queen is waiting to be fed, and lays few eggs until she is."
+  } else {
+    "The nest is hungry, but there are seeds outside. Someone has to come across them."
+  }
+
+  expect tab.texts(css(".advice")) == [expected]
+}
+
+test "starving larvae and a bare granary come before a queen who has waited a day" {
+  set_time_limit(120s)
+  var world = world_whose_queen_has_waited(24 * hour, each(0, 1))
+  expected = each("The larvae are waiting to be fed", "There's no food left", "The nest is hungry")
+  if expected == "The nest is hungry" { expect world.larder.add_seed(3) }
+  if expected == "The larvae are waiting to be fed" {
+    world.larder.store_crumb(at(35, 45))
+    world.brood[0] = larva_at(2, at(32, 29))
+  }
+
+  tab = open_farm(staffed(world, [Ant(1, at(38, 45), 0)]))
+  expect tab.has_text(css(".advice"), expected)
 }
 
 test "the grains that have been dug are on the mound or being carried" {

@@ -1,6 +1,7 @@
 // The figures that the page shows about a farm.
 import json { Json }
 import ./brood { Complaint, Stage }
+import ./calendar { hour }
 import ./farm { Farm }
 import ./mind { Job }
 
@@ -67,6 +68,9 @@ fn are_larvae_starving(farm: Farm) -> Bool {
 
 // Whether advice that was given a moment ago would now hide that the larvae are starving.
 pub fn hides_starvation(earlier: Situation, farm: Farm) -> Bool {
+  // The page never holds on to word that all is well, once the queen has waited a day.
+  claim if earlier == :thriving and farm.world.queen.hungry_for >= 24 * hour { result }
+
   if not are_larvae_starving(farm) { return false }
   if farm.world.larder.piles.is_empty() {
     earlier == :thriving
@@ -80,10 +84,11 @@ pub fn situation(farm: Farm) -> Situation {
   spec starving = farm.world.brood.count(young => young.is_starving())
   spec is_dire = starving > 0 and starving >= larvae - starving
 
-  // All is never well while half or more of the larvae are starving.
+  // All is never well while half or more of the larvae are starving, or the queen has waited a day.
   claim if is_dire { result != :thriving }
+  claim if farm.world.queen.hungry_for >= 24 * hour { result != :thriving }
 
-  // If there's food for them, nothing else is said first.
+  // If there's food for the larvae, nothing else is said first.
   claim (result == :waiting_to_be_fed) == (is_dire and not farm.world.larder.piles.is_empty())
 
   world = farm.world

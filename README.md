@@ -15,8 +15,6 @@ The spec doesn't settle these. Each says what the farm does today.
 - **How much may an ant know without going to look?** To relieve a crowd, she joins any digging within
   15 cells of it. She can also tell from afar that the brood she met has stopped fretting, or that a
   famine is over. She could be made to walk there and see.
-- **Should a starving queen change the advice?** It can say that the colony is doing well when she
-  has gone a day without a meal beside stored food, since only the larvae are counted then.
 - **What should it advise for cocoons in deep sand?** It says to let the sand dry, but the lower half
   of the box is always too damp for them.
 - **Should every worker have her own name?** There are 50, and a colony can pass 100.
@@ -107,10 +105,13 @@ tested. rescue.tests neglects a dozen farms of each kind, and expects:
 
 ages.tests draws colonies of a single age, and expects every need to be seen to within three days.
 
-**The advice never says that the colony is doing well while half or more of the larvae are starving.**
-That's proved of the advice that's chosen for any farm, and so is that it says they're waiting to be
-fed exactly when there's also food stored. Which larvae count as starving, the wording, and that the
-page doesn't hold on to older advice at such a time, are only tested.
+**The advice never says that the colony is doing well while half or more of the larvae are starving,
+or the queen has waited a day for a meal.** That's proved of the advice that's chosen for any farm.
+So is that it says the larvae are waiting to be fed exactly when they're starving beside stored food,
+and says so of the queen only when she has waited a day and there's food stored. Word of the queen
+takes the place of "doing well" and of no other advice, and if the granary is bare it's about seeds
+instead. That, which larvae count as starving, counting her wait, the wording, and that the page
+doesn't hold on to older advice at such a time, are only tested.
 
 **The paint follows one ant for life.** It's proved that no two living ants share an id, and that a
 tick leaves the paint where it is unless its wearer has gone, whose story is then the first of those

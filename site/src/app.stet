@@ -130,9 +130,9 @@ view Advice() {
     }
   }
 
-  // But word of starving larvae doesn't wait.
+  // But word of starving larvae or an unfed queen doesn't wait.
   task own_up {
-    run while census.hides_starvation(@situation, keeper.farm)
+    run while census.hides_hunger(@situation, keeper.farm)
 
     @situation = census.situation(keeper.farm)
   }

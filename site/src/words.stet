@@ -54,6 +54,7 @@ pub fn advice(situation: Situation) -> Text {
       "The larvae are waiting to be fed. There's food stored, and a worker has to bring it to them."
     :moving_brood => "The nurses are carrying brood to beds that suit it better."
     :uneasy(stage, complaint) => "The {plural(stage)} are too {complaint.name}. {remedy(complaint)}"
+    :queen_waiting => "The queen is waiting to be fed, and lays few eggs until she is."
     :thriving => "The colony is doing well. Move the lamp up or down, and watch the nurses answer."
   }
 }

@@ -1,3 +1,4 @@
+import ./rules/calendar { day }
 import ./rules/farm { Farm }
 import ./rules/fixtures { at, larva_at, two_room_world }
 
@@ -34,6 +35,24 @@ test "the advice follows a colony from founding, through hunger, to plenty" {
   world.brood[0].feed()
   world.climate.lamp.lowering = 3
   expect census.situation(Farm.of(world, [])) == :thriving
+}
+
+test "a queen who has waited a day displaces no advice but that all is well" {
+  var world = two_room_world()
+  _ = world.ground.dig(at(32, 29))
+  world.queen.meals = each(0, 1)
+  world.queen.eggs_laid = each(2, 9)
+  world.climate.lamp.lowering = each(0, 3)
+  world.brood = [larva_at(1, at(32, 29)), larva_at(2, at(32, 29))]
+  for larva in 0..each(0..=2) { world.brood[larva].feed() }
+  if each(false, true) { expect world.larder.add_seed(3) }
+  if each(false, true) { world.larder.store_crumb(at(38, 20)) }
+  world.queen.hungry_for = day - 1
+  earlier = census.situation(Farm.of(world, []))
+  world.queen.hungry_for = day
+  instead: Situation = if world.larder.stored() > 0 { :queen_waiting } else { :seeds_waiting }
+  expect census.situation(Farm.of(world, []))
+    == if earlier == :thriving { instead } else { earlier }
 }
 
 test "the brood's mood names the complaint that most of them have" {

@@ -1,7 +1,7 @@
 // The figures that the page shows about a farm.
 import json { Json }
 import ./brood { Complaint, Stage }
-import ./calendar { hour }
+import ./calendar { day, hour }
 import ./farm { Farm }
 import ./mind { Job }
 
@@ -58,6 +58,7 @@ pub type Situation =
   | waiting_to_be_fed
   | moving_brood
   | uneasy(Stage, Complaint)
+  | queen_waiting
   | thriving
 
 // Whether half or more of them are, including any that are being carried.
@@ -66,11 +67,14 @@ fn are_larvae_starving(farm: Farm) -> Bool {
   starving > 0 and 2 * starving >= farm.world.brood.count(young => young.stage == :larva)
 }
 
-// Whether advice that was given a moment ago would now hide that the larvae are starving.
-pub fn hides_starvation(earlier: Situation, farm: Farm) -> Bool {
+fn is_queen_neglected(farm: Farm) -> Bool { farm.world.queen.hungry_for >= day }
+
+// Whether advice that was given a moment ago would now hide that the larvae or the queen go unfed.
+pub fn hides_hunger(earlier: Situation, farm: Farm) -> Bool {
   // The page never holds on to word that all is well, once the queen has waited a day.
   claim if earlier == :thriving and farm.world.queen.hungry_for >= 24 * hour { result }
 
+  if earlier == :thriving and is_queen_neglected(farm) { return true }
   if not are_larvae_starving(farm) { return false }
   if farm.world.larder.piles.is_empty() {
     earlier == :thriving
@@ -91,6 +95,11 @@ pub fn situation(farm: Farm) -> Situation {
   // If there's food for the larvae, nothing else is said first.
   claim (result == :waiting_to_be_fed) == (is_dire and not farm.world.larder.piles.is_empty())
 
+  // The queen is only said to be waiting if she has waited a day, and there's food for her.
+  claim if result == :queen_waiting {
+    farm.world.queen.hungry_for >= 24 * hour and not farm.world.larder.piles.is_empty()
+  }
+
   world = farm.world
   is_starving = are_larvae_starving(farm)
   if is_starving and not world.larder.piles.is_empty() { return :waiting_to_be_fed }
@@ -109,5 +118,6 @@ pub fn situation(farm: Farm) -> Situation {
     }
   }
 
-  :thriving
+  if not is_queen_neglected(farm) { return :thriving }
+  if world.larder.piles.is_empty() { :seeds_waiting } else { :queen_waiting }
 }

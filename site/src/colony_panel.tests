@@ -2,8 +2,9 @@ import test_tabs { css, wait }
 import ./rules/ant { Ant }
 import ./rules/brood { Young }
 import ./rules/calendar { day, hour }
+import ./rules/climate { Climate, lowest_lamp }
 import ./rules/farm { Farm }
-import ./rules/fixtures { at, larva_at, staffed, two_room_world, worker_on }
+import ./rules/fixtures { at, farm_with, larva_at, staffed, two_room_world, worker_on, young_at }
 import ./rules/queen { Queen }
 import ./rules/world { World }
 import ./visitor { open_farm }
@@ -133,6 +134,51 @@ test "starving larvae and a bare granary come before a queen who has waited a da
 
   tab = open_farm(staffed(world, [Ant(1, at(38, 45), 0)]))
   expect tab.has_text(css(".advice"), expected)
+}
+
+test "cocoons are too deep if half of the wet ones lie where the sand never dries" {
+  set_time_limit(120s)
+  (depth, expected) = each(
+    (
+      20,
+      "The cocoons are too deep, where the sand never dries. Keep a higher chamber dry and at 29–33°C, and the nurses will carry them up.",
+    ),
+    (19, "The cocoons are too wet. Let the sand dry, which is quickest under the lamp."),
+  )
+  var weather = Climate()
+  weather.lamp.lowering = 7
+  weather.drip(at(32, 27))
+  cocoons = [young_at(1, at(32, 14 + 19), :cocoon), young_at(2, at(31, 14 + depth), :cocoon)]
+  tab = open_farm(farm_with(cocoons, weather))
+  expect tab.texts(css(".stage-cocoon .mood")) == ["too wet"]
+  expect tab.texts(css(".advice")) == [expected]
+}
+
+test "a lamp that can go no further is only to be slid" {
+  set_time_limit(120s)
+  (young, end, one_notch_back, at_the_end, otherwise) = each(
+    (
+      young_at(1, at(80, 45), :larva),
+      lowest_lamp,
+      lowest_lamp - 1,
+      "The larvae are too cold. Slide the lamp toward them.",
+      "The larvae are too cold. Lower the lamp, or slide it toward them.",
+    ),
+    (
+      young_at(1, at(32, 14), :egg),
+      0,
+      1,
+      "The eggs are too hot. Slide the lamp away from them.",
+      "The eggs are too hot. Raise the lamp, or slide it away from them.",
+    ),
+  )
+  var weather = Climate()
+  weather.lamp.lowering = one_notch_back
+  if young.stage == :egg { weather.drip(young.bed) }
+  tab = open_farm(farm_with([young], weather))
+  expect tab.texts(css(".advice")) == [otherwise]
+  tab.type("Lower the lamp", "{end}")
+  expect tab.texts(css(".advice")) == [at_the_end]
 }
 
 test "the grains that have been dug are on the mound or being carried" {

@@ -2,7 +2,7 @@
 import random
 import ./ant { Ant }
 import ./body { Body }
-import ./brood { Young }
+import ./brood { Stage, Young }
 import ./calendar
 import ./climate { Climate }
 import ./farm { Farm }
@@ -63,6 +63,24 @@ pub fn larva_at(id: Int, bed: Cell) -> Young {
   weather = Climate()
   while young.stage == :egg { young.grow(weather, 0) }
   young
+}
+
+// Brood that has just reached a stage, and needs no meals.
+pub fn young_at(id: Int, bed: Cell, stage: Stage) -> Young {
+  var young = Young(id, bed, haste: 100, is_provisioned: true)
+  weather = Climate()
+  while young.stage != stage { young.grow(weather, 0) }
+  young
+}
+
+// A farm with a fed queen and food stored, in which this brood is all that could want anything.
+pub fn farm_with(nursery: [Young], weather: Climate) -> Farm {
+  var world = two_room_world()
+  for young in nursery { _ = world.ground.dig(young.bed) }
+  world.brood = nursery
+  world.climate = weather
+  world.larder.store_crumb(at(35, 45))
+  staffed(world, [Ant(99, at(42, 30), 0)])
 }
 
 // A farm whose keeper has brought seeds every day, and water every third.

@@ -1,6 +1,8 @@
+import random { Rng }
 import ./rules/calendar { day }
+import ./rules/climate { Climate, Lamp, Lowering }
 import ./rules/farm { Farm }
-import ./rules/fixtures { at, larva_at, two_room_world }
+import ./rules/fixtures { at, farm_with, larva_at, two_room_world, young_at }
 
 expect mood(BroodReport { count: 3, content: 1, commonest: :dry }) == "some too dry"
 
@@ -53,6 +55,51 @@ test "a queen who has waited a day displaces no advice but that all is well" {
   instead: Situation = if world.larder.stored() > 0 { :queen_waiting } else { :seeds_waiting }
   expect census.situation(Farm.of(world, []))
     == if earlier == :thriving { instead } else { earlier }
+}
+
+// A few of one stage lie at any depth, under any lamp, and some of them may have been watered.
+fn any_nursery(stage: Stage, edit rng: Rng) -> Farm {
+  var weather = Climate()
+  weather.lamp = Lamp { column: rng.between(20, 60), lowering: rng.below(11) }
+  nursery = List.filled_by(rng.between(1, 5), i => {
+    young_at(i + 1, at(rng.between(25, 55), rng.between(15, 50)), stage)
+  })
+
+  for young in nursery {
+    for _ in 0..rng.below(3) { weather.drip(young.bed) }
+  }
+
+  farm_with(nursery, weather)
+}
+
+// Whether most of the brood that's too wet would be dry enough, had the sand never been watered.
+fn would_drying_help(farm: Farm) -> Bool {
+  (world, unwatered) = (farm.world, Climate())
+  wet = world.brood.filter(young => {
+    brood.complaint(young.stage, world.climate.at(young.bed, world.now)) == :wet
+  })
+
+  2 * wet.count(young => unwatered.moisture(young.bed) <= young.stage.dampest) > wet.size
+}
+
+test "a remedy is advised just when the keeper can carry it out" {
+  set_time_limit(120s)
+  var rng = random.new(1), advised = Set<Text>()
+  for scene in 0..900 {
+    farm = any_nursery(Stage.all[scene % 3], edit rng)
+    lamp = farm.world.climate.lamp
+    said = advice(census.situation(farm))
+    (is_cold, is_hot) = (said.contains("too cold"), said.contains("too hot"))
+    expect said.contains("Lower") == (is_cold and Lowering.of(lamp.lowering + 1) is not none)
+    expect said.contains("Raise") == (is_hot and Lowering.of(lamp.lowering - 1) is not none)
+    if said.contains("Let the sand dry") { expect would_drying_help(farm) }
+    if said.contains("too deep") { expect not would_drying_help(farm) }
+    advised.add(said)
+  }
+
+  for remedy in ["Lower", "Raise", "lamp toward", "lamp away", "Let the sand dry", "too deep"] {
+    expect advised.any(said => said.contains(remedy))
+  }
 }
 
 test "the brood's mood names the complaint that most of them have" {

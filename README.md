@@ -15,8 +15,6 @@ The spec doesn't settle these. Each says what the farm does today.
 - **How much may an ant know without going to look?** To relieve a crowd, she joins any digging within
   15 cells of it. She can also tell from afar that the brood she met has stopped fretting, or that a
   famine is over. She could be made to walk there and see.
-- **What should it advise for cocoons in deep sand?** It says to let the sand dry, but the lower half
-  of the box is always too damp for them.
 - **Should every worker have her own name?** There are 50, and a colony can pass 100.
 
 ## Keeping it
@@ -112,6 +110,11 @@ and says so of the queen only when she has waited a day and there's food stored.
 takes the place of "doing well" and of no other advice, and if the granary is bare it's about seeds
 instead. That, which larvae count as starving, counting her wait, the wording, and that the page
 doesn't hold on to older advice at such a time, are only tested.
+
+**The advice for uneasy brood is something that you can do.** When the lamp can go no further up or
+down, it's only to slide it. Wet cocoons are said to be too deep if half or more of the too-wet ones
+lie where even unwatered sand is too damp for them, which is from 20 cells down. As in the Brood
+panel, one counts as too wet if that's the worst thing about its bed. This is only tested.
 
 **The paint follows one ant for life.** It's proved that no two living ants share an id, and that a
 tick leaves the paint where it is unless its wearer has gone, whose story is then the first of those

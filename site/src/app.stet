@@ -137,5 +137,5 @@ view Advice() {
     @situation = census.situation(keeper.farm)
   }
 
-  <p class="advice">{words.advice(@situation)}</p>
+  <p class="advice">{words.advice(@situation, keeper.farm.world.climate.lamp)}</p>
 }

@@ -1,7 +1,7 @@
 // How the page puts the farm into words.
 import ./rules/brood { Complaint, Stage }
 import ./rules/census { BroodReport, Progress, Situation }
-import ./rules/climate { Conditions }
+import ./rules/climate { Conditions, Lamp, Lowering }
 import ./rules/mind { Job }
 import ./story
 
@@ -43,7 +43,7 @@ pub fn news(before: Progress, after: Progress) -> Text {
     + (if opened > 0 { " It has {opened.with_noun("new chamber", "new chambers")}." } else { "" })
 }
 
-pub fn advice(situation: Situation) -> Text {
+pub fn advice(situation: Situation, lamp: Lamp) -> Text {
   match situation {
     :queen_digging => "Your queen is digging her first chamber. Drip a little water beside it for her eggs, or press 10× to hurry her."
     :first_brood => "She has laid her first eggs. Scatter some seeds, ready for the workers who'll hatch from them."
@@ -53,15 +53,19 @@ pub fn advice(situation: Situation) -> Text {
     :waiting_to_be_fed =>
       "The larvae are waiting to be fed. There's food stored, and a worker has to bring it to them."
     :moving_brood => "The nurses are carrying brood to beds that suit it better."
-    :uneasy(stage, complaint) => "The {plural(stage)} are too {complaint.name}. {remedy(complaint)}"
+    :uneasy(stage, complaint) =>
+      "The {plural(stage)} are too {complaint.name}. {remedy(complaint, lamp.lowering)}"
+    :cocoons_too_deep => "The cocoons are too deep, where the sand never dries. Keep a higher chamber dry and at {Stage.cocoon.coolest}–{Stage.cocoon.warmest}°C, and the nurses will carry them up."
     :queen_waiting => "The queen is waiting to be fed, and lays few eggs until she is."
     :thriving => "The colony is doing well. Move the lamp up or down, and watch the nurses answer."
   }
 }
 
-table remedy(complaint: Complaint) -> Str {
-  :cold => "Lower the lamp, or slide it toward them."
-  :hot  => "Raise the lamp, or slide it away from them."
-  :dry  => "Drip some water on the sand around them."
-  :wet  => "Let the sand dry, which is quickest under the lamp."
+table remedy(complaint: Complaint, lowering: Lowering) -> Str {
+  :cold | climate.lowest_lamp => "Slide the lamp toward them."
+  :cold | _                   => "Lower the lamp, or slide it toward them."
+  :hot  | 0                   => "Slide the lamp away from them."
+  :hot  | _                   => "Raise the lamp, or slide it away from them."
+  :dry  | _                   => "Drip some water on the sand around them."
+  :wet  | _                   => "Let the sand dry, which is quickest under the lamp."
 }

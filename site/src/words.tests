@@ -1,6 +1,6 @@
 import random { Rng }
 import ./rules/calendar { day }
-import ./rules/climate { Climate, Lamp, Lowering }
+import ./rules/climate { Climate }
 import ./rules/farm { Farm }
 import ./rules/fixtures { at, farm_with, larva_at, two_room_world, young_at }
 
@@ -57,12 +57,14 @@ test "a queen who has waited a day displaces no advice but that all is well" {
     == if earlier == :thriving { instead } else { earlier }
 }
 
-// A few of one stage lie at any depth, under any lamp, and some of them may have been watered.
+// A few of one stage lie at any depth, and some may have been watered. The lamp is often as far up
+// or down as it goes.
 fn any_nursery(stage: Stage, edit rng: Rng) -> Farm {
   var weather = Climate()
-  weather.lamp = Lamp { column: rng.between(20, 60), lowering: rng.below(11) }
+  weather.lamp = Lamp { column: rng.between(20, 60), lowering: rng.between(-3, 13).clamp(0, 10) }
+  deepest = rng.between(14, 50)
   nursery = List.filled_by(rng.between(1, 5), i => {
-    young_at(i + 1, at(rng.between(25, 55), rng.between(15, 50)), stage)
+    young_at(i + 1, at(rng.between(25, 55), rng.between(max(deepest - 12, 14), deepest)), stage)
   })
 
   for young in nursery {
@@ -88,7 +90,7 @@ test "a remedy is advised just when the keeper can carry it out" {
   for scene in 0..900 {
     farm = any_nursery(Stage.all[scene % 3], edit rng)
     lamp = farm.world.climate.lamp
-    said = advice(census.situation(farm))
+    said = advice(census.situation(farm), lamp)
     (is_cold, is_hot) = (said.contains("too cold"), said.contains("too hot"))
     expect said.contains("Lower") == (is_cold and Lowering.of(lamp.lowering + 1) is not none)
     expect said.contains("Raise") == (is_hot and Lowering.of(lamp.lowering - 1) is not none)
@@ -97,9 +99,8 @@ test "a remedy is advised just when the keeper can carry it out" {
     advised.add(said)
   }
 
-  for remedy in ["Lower", "Raise", "lamp toward", "lamp away", "Let the sand dry", "too deep"] {
-    expect advised.any(said => said.contains(remedy))
-  }
+  remedies = ["Lower", "Raise", "lamp toward", "lamp away", "Let the sand dry", "too deep"]
+  expect remedies.filter(words => not advised.any(said => said.contains(words))).is_empty()
 }
 
 test "the brood's mood names the complaint that most of them have" {

@@ -2,6 +2,7 @@
 import json { Json }
 import ./brood { Complaint, Stage }
 import ./calendar { day, hour }
+import ./climate
 import ./farm { Farm }
 import ./mind { Job }
 
@@ -58,6 +59,7 @@ pub type Situation =
   | waiting_to_be_fed
   | moving_brood
   | uneasy(Stage, Complaint)
+  | cocoons_too_deep
   | queen_waiting
   | thriving
 
@@ -68,6 +70,14 @@ fn are_larvae_starving(farm: Farm) -> Bool {
 }
 
 fn is_queen_neglected(farm: Farm) -> Bool { farm.world.queen.hungry_for >= day }
+
+// Whether half or more of those that are too wet would still be if their sand dried out.
+fn are_cocoons_too_deep(farm: Farm) -> Bool {
+  world = farm.world
+  beds = world.brood.filter(young => young.stage == :cocoon).map(young => young.bed)
+  wet = beds.filter(bed => brood.complaint(:cocoon, world.climate.at(bed, world.now)) == :wet)
+  2 * wet.count(bed => climate.unwatered_moisture(bed) > Stage.cocoon.dampest) >= wet.size
+}
 
 // Whether advice that was given a moment ago would now hide that the larvae or the queen go unfed.
 pub fn hides_hunger(earlier: Situation, farm: Farm) -> Bool {
@@ -114,7 +124,8 @@ pub fn situation(farm: Farm) -> Situation {
   for stage in Stage.all {
     report = brood_report(farm, stage)
     if 2 * report.content < report.count and report.commonest is some(complaint) {
-      return :uneasy(stage, complaint)
+      is_too_deep = stage == :cocoon and complaint == :wet and are_cocoons_too_deep(farm)
+      return if is_too_deep { :cocoons_too_deep } else { :uneasy(stage, complaint) }
     }
   }
 

@@ -30,10 +30,12 @@ pub fn Climate.at(self, cell: Cell, now: Int) -> Conditions {
   Conditions { warmth: room_warmth(cell, now) + @lamp.heat_at(cell), moisture: @moisture(cell) }
 }
 
-// Even sand that's never watered is a little damper toward the bottom.
 pub fn Climate.moisture(self, cell: Cell) -> Moisture {
-  min(30 + depth(cell) * 2 / 3 + @water[cell] / 100, 100)
+  min(unwatered_moisture(cell) + @water[cell] / 100, 100)
 }
+
+// Even sand that's never watered is a little damper toward the bottom.
+pub fn unwatered_moisture(cell: Cell) -> Moisture { 30 + depth(cell) * 2 / 3 }
 
 fn depth(cell: Cell) -> Int { max(row(cell) - grid.surface_row, 0) }
 

@@ -119,6 +119,25 @@ test "a miss leaves the paint where it is, and painting another ant can be undon
   expect tab.texts(css(".portrait h2")) == ["Clover, 3 days old"]
 }
 
+test "a worker whose name has come round again has her number wherever she's named" {
+  set_time_limit(120s)
+  var world = two_room_world()
+  world.now = 20 * calendar.day
+  sisters = [Ant(1, at(42, 30), world.now), Ant(51, at(38, 45), 0)]
+  tab = open_farm(staffed(world, sisters))
+  tab.click("Paint")
+  tap(tab, 42.5, 30.5)
+  tap(tab, 38.5, 45.5)
+  expect tab.is_visible("The paint has moved from Clover to Clover the 2nd.")
+  expect tab.texts(css(".portrait h2")) == ["Clover the 2nd, 20 days old"]
+  tab.click("1×")
+  wait(500ms)
+  expect tab.is_visible("Clover the 2nd has died of old age, after 20 days.")
+  tab.reload()
+  tab.click("Painted ant")
+  expect tab.texts(css(".past-lives summary")) == ["Clover the 2nd, who lived 20 days"]
+}
+
 test "a dab can't be undone once its farm has been replaced, here or by another tab" {
   set_time_limit(120s)
   tab = open_farm(two_sisters())

@@ -2,6 +2,22 @@ import ./rules/fixtures { at, larva_at, two_room_world, worker_on }
 
 expect (span(calendar.hour), span(47 * calendar.hour)) == ("1 hour", "1 day")
 
+test name {
+  1    => "Clover"
+  50   => "Juniper"
+  51   => "Clover the 2nd"
+  100  => "Juniper the 2nd"
+  101  => "Clover the 3rd"
+  151  => "Clover the 4th"
+  501  => "Clover the 11th"
+  551  => "Clover the 12th"
+  601  => "Clover the 13th"
+  1001 => "Clover the 21st"
+  1051 => "Clover the 22nd"
+  5001 => "Clover the 101st"
+  5501 => "Clover the 111th"
+}
+
 test "a nurse's activity says what she has, and which way she's taking it" {
   set_time_limit(120s)
   var world = two_room_world(), nurse = worker_on(1, :fretful_brood)

@@ -18,6 +18,11 @@ const names: List<Text> = [
 
 pub fn name(id: Int) -> Text { names[id.floor_mod(names.size)] }
 
+// A name tells a worker from every other that her farm has had.
+pub proof fn names_are_distinct(one: Int, other: Int) {
+  claim if one != other { name(one) != name(other) }
+}
+
 pub fn span(ticks: Int) -> Text {
   if ticks < calendar.day { return (ticks / calendar.hour).with_noun("hour", "hours") }
   (ticks / calendar.day).with_noun("day", "days")

@@ -15,7 +15,6 @@ The spec doesn't settle these. Each says what the farm does today.
 - **How much may an ant know without going to look?** To relieve a crowd, she joins any digging within
   15 cells of it. She can also tell from afar that the brood she met has stopped fretting, or that a
   famine is over. She could be made to walk there and see.
-- **Should every worker have her own name?** There are 50, and a colony can pass 100.
 
 ## Keeping it
 
@@ -120,6 +119,11 @@ panel, one counts as too wet if that's the worst thing about its bed. This is on
 tick leaves the paint where it is unless its wearer has gone, whose story is then the first of those
 kept. It's also proved that a story is dropped only to make room for a thirteenth, that no other tool
 moves the paint, that no worker dies before she's 16 days old, and that the queen never does.
+
+**No two workers of one farm ever have the same name.** There are 50 names, and one that comes round
+again takes a number, in the order that the eggs were laid: Clover, Clover the 2nd, Clover the 3rd.
+It's proved that different ids have different names. The numbering, and that the page shows it, are
+only tested.
 
 **However you pause, reload or switch tabs, a farm gets the time that it missed, and only once.** An
 absence counts at 1×, however short it is, and no more than three days are ever waiting to be played.

@@ -16,7 +16,24 @@ const names: List<Text> = [
   "Daisy",
 ]
 
-pub fn name(id: Int) -> Text { names[id.floor_mod(names.size)] }
+// A worker's id counts the eggs up to hers, and a name that comes round again takes a number.
+pub fn name(id: Int) -> Text {
+  given = names[id.floor_mod(names.size)]
+  number = id.ceil_div(names.size)
+  if number == 1 {
+    given
+  } else {
+    "{given} the {number}{ordinal_ending(number % 100, number % 10)}"
+  }
+}
+
+table ordinal_ending(last_two_digits: Int, last_digit: Int) -> Str {
+  11..=13 | _ => "th"
+  _       | 1 => "st"
+  _       | 2 => "nd"
+  _       | 3 => "rd"
+  _       | _ => "th"
+}
 
 // A name tells a worker from every other that her farm has had.
 pub proof fn names_are_distinct(one: Int, other: Int) {

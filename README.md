@@ -9,13 +9,6 @@ been tried only in Chromium.
     stet prove          # proves the claims
     stet test           # runs the tests, of which the page's need Chromium
 
-## Open questions
-
-The spec doesn't settle these. Each says what the farm does today.
-- **How much may an ant know without going to look?** To relieve a crowd, she joins any digging within
-  15 cells of it. She can also tell from afar that the brood she met has stopped fretting, or that a
-  famine is over. She could be made to walk there and see.
-
 ## Keeping it
 
 - **Water, Seeds and Paint** are your tools. Pick one and tap the glass, or aim with the arrow keys
@@ -63,10 +56,20 @@ is one that she knew before, or has just sensed within three cells. It's also pr
 who is choosing takes some job, whatever her age, once a need has become as urgent as it can be. Each
 need that she can sense is proved to be where there's a hungry mouth, brood, an ant, marked sand or a
 seed's column, as its kind requires. That the brood is fretful or the ants crowded, which cells a
-wall hides, and that the young nurse and the old forage, are only tested. So is that a job never
-leads her to a mouth, brood, seed or unfinished digging that she hasn't sensed. Once she has a job,
-she knows her way round the nest, its beds and its granary, and can find the queen by her scent. The
-first open question gives the other exceptions.
+wall hides, and that the young nurse and the old forage, are only tested.
+
+**No job leads a worker to a need that she hasn't met,** but she knows these things from afar:
+- Once she has a job, she knows her way round the nest, its beds and its granary, and can find a queen
+  whom she has met by her scent.
+- To relieve a crowd, she joins any digging within 15 cells of it.
+- She can tell that the brood she met has stopped fretting, or that a famine is over.
+
+It's proved that a job sends a worker with empty jaws only to the need that she met, to something that
+she can sense, to the granary, to digging within 15 cells of her crowd, or in a famine to a column
+that's drawn by chance. It's also proved that she takes a grain only above the surface, and a crumb
+only to the granary, the mouth that she met or something that she can sense. That a need she hasn't
+met has no say in her choice among those places, or in her strolls, is only tested: errands.tests puts
+her in two worlds that differ only in such needs, and expects the same steps in both.
 
 **Workers of every age change jobs when a need that they have met goes unmet.** Left to choose, those
 under 5 days old nurse, those of 11 days or more forage, and the rest dig.

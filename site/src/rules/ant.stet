@@ -89,6 +89,11 @@ pub fn Ant.take_turn(edit self, edit world: World, needs: [Encounter]) {
     }
   }
 
+  claim before work_on(errand, _, _) {
+    (old @mind).knows(errand)
+      or (needs.has(errand) and (old world.ground).can_sense(old @body.place, errand.place))
+  }
+
   // Brood stays in its bed, or is laid where she stands because that suits it better.
   claim world.brood.size == old world.brood.size
   claim every i, before in old world.brood {

@@ -41,6 +41,11 @@ pub fn Body.head_for(edit self, goal: Cell, world: World) -> ignorable Bool {
   true
 }
 
+// Where she's going, if she has set off since she was as `earlier`.
+pub spec fn Body.new_goal(self, earlier: Body) -> Cell? {
+  if @route == earlier.route { none } else { @route.last() }
+}
+
 pub fn Body.wait(edit self, ticks: Int) {
   @route = []
   @pause = ticks

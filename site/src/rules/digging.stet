@@ -27,11 +27,29 @@ pub fn take_turn(edit digger: Body, edit world: World, errand: Encounter) -> Out
     if world.ground.is_undug(cell) { (old world.ground).is_undug(cell) }
   }
 
+  // She sets off only for the mound, for the digging that she met, or for more that she may know
+  // of.
+  claim if digger.new_goal(old digger) is some(goal) {
+    if old digger.load != :nothing {
+      not grid.is_underground(goal)
+    } else {
+      grid.distance(goal, errand.place) <= 1 or any face in old world.nest.marked {
+        nest.stance(old world.ground, face) == goal
+          and may_know_of(face, old digger.place, errand, old world)
+      }
+    }
+  }
+
   match digger.load {
     :grain(hue) => haul(edit digger, edit world, hue)
     :nothing => excavate(edit digger, edit world, errand)
     else => panic("her load always goes with her errand")
   }
+}
+
+spec fn may_know_of(face: Cell, here: Cell, errand: Encounter, world: World) -> Bool {
+  world.ground.can_sense(here, face)
+    or (errand.need == :crowding and distance(face, errand.place) <= 15)
 }
 
 fn excavate(edit digger: Body, edit world: World, errand: Encounter) -> Outcome {

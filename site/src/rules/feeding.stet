@@ -13,6 +13,14 @@ pub fn take_turn(edit nurse: Body, edit world: World, errand: Encounter) -> Outc
   claim world.brood.size == old world.brood.size
   claim every i, young in world.brood { young.bed == (old world.brood)[i].bed }
 
+  // She sets off only for the granary, for what she can sense, or for the mouth that she met.
+  claim if nurse.new_goal(old nurse) is some(goal) {
+    (old world.larder.piles).any(pile => pile.place == goal)
+      or foraging.is_best_shelf(goal, old world)
+      or world.ground.can_sense(old nurse.place, goal)
+      or goal == (if errand.is_royal { old world.queen.scent } else { errand.place })
+  }
+
   // The queen may have walked on since they met, but she can be found by her scent.
   traced = if errand.is_royal { Encounter { ..errand, place: world.queen.scent } } else { errand }
   match nurse.load {

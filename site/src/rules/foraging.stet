@@ -1,4 +1,5 @@
 // A forager bites a crumb off a seed outside, and carries it to the granary.
+import random { Rng }
 import ./body { Body }
 import ./grid { Cell, column, distance }
 import ./larder
@@ -9,6 +10,21 @@ import ./world { World }
 pub fn take_turn(edit forager: Body, edit world: World, errand: Encounter) -> Outcome {
   claim identical(world, World { ..old world, larder: world.larder, rng: world.rng })
   claim forager.grain() == old forager.grain()
+
+  // She sets off only for the granary, for what she can sense, or for the seed that she met. In a
+  // famine she has met none, so it's left to chance.
+  claim if forager.new_goal(old forager) is some(goal) {
+    if old forager.load == :crumb {
+      is_best_shelf(goal, old world)
+    } else {
+      world.ground.can_sense(old forager.place, goal)
+        or (if errand.need == :famine {
+          any Rng.below(_, columns) returned x { columns == grid.width and x == column(goal) }
+        } else {
+          column(goal) == column(errand.place)
+        })
+    }
+  }
 
   match forager.load {
     :nothing => search(edit forager, edit world, errand)
@@ -56,6 +72,8 @@ pub fn put_away(edit bearer: Body, edit world: World) -> Bool {
   bearer.wait(2)
   true
 }
+
+pub spec fn is_best_shelf(cell: Cell, world: World) -> Bool { best_shelf(world) == cell }
 
 // Food goes where there's room, away from the brood, and beside other food.
 fn best_shelf(world: World) -> Cell? {

@@ -31,7 +31,8 @@ pub fn all_needs(world: World, ants: [Cell]) -> List<Encounter> {
 // Whether what's at the place of a need could have it.
 spec fn is_real(met: Encounter, world: World, ants: [Cell]) -> Bool {
   match met.need {
-    :hungry_mouth => world.has_hunger_at(met.place)
+    :hungry_mouth =>
+      world.has_hunger_at(met.place) and (not met.is_royal or met.place == world.queen.scent)
     :famine => world.has_hunger_at(met.place) and world.larder.piles.is_empty()
     :fretful_brood => world.brood.any(young => young.bed == met.place and not young.is_held)
     :crowding => ants.has(met.place)

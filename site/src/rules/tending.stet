@@ -46,6 +46,11 @@ pub fn take_turn(edit nurse: Body, edit world: World, errand: Encounter) -> Outc
 
   claim holds_only(nurse, world.brood)
 
+  // With empty jaws, she sets off only for the brood that she met.
+  claim if nurse.load == :nothing and nurse.new_goal(old nurse) is some(goal) {
+    goal == errand.place
+  }
+
   match nurse.load {
     :nothing => attend(edit nurse, edit world, errand.place)
     :young(id) => deliver(edit nurse, edit world, id)

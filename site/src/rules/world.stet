@@ -69,6 +69,7 @@ spec fn has_mouth(mouths: [Mouth], place: Cell, hungry_for: Int) -> Bool {
 // This leaves out any larva that's being carried.
 pub fn World.hungry_mouths(self) -> List<Mouth> {
   claim every mouth in result { @has_hunger_at(mouth.place) }
+  claim every mouth in result { mouth.larva is not none or mouth.place == @queen.scent }
   claim every young in @brood {
     if young.is_hungry() and not young.is_held { has_mouth(result, young.bed, young.hungry_for) }
   }

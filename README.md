@@ -125,8 +125,8 @@ moves the paint, that no worker dies before she's 16 days old, and that the quee
 
 **No two workers of one farm ever have the same name.** There are 50 names, and one that comes round
 again takes a number, in the order that the eggs were laid: Clover, Clover the 2nd, Clover the 3rd.
-It's proved that different ids have different names. The numbering, and that the page shows it, are
-only tested.
+It's proved that no id is given out twice, and that different ids have different names. The numbering,
+and that the page shows it, are only tested.
 
 **However you pause, reload or switch tabs, a farm gets the time that it missed, and only once.** An
 absence counts at 1×, however short it is, and no more than three days are ever waiting to be played.

@@ -79,6 +79,7 @@ pub type Farm {
       and identical(@world.brood, old @world.brood)
       and identical(@world.ground, old @world.ground)
       and @world.now == old @world.now
+      and @world.queen.eggs_laid == old @world.queen.eggs_laid
   }
   // Nor can the keeper lose a story, or move the paint except by painting.
   claim every pub method except [tick] { identical(@past_lives, old @past_lives) }
@@ -165,6 +166,13 @@ pub fn Farm.tick(edit self) {
   claim every young in @world.brood {
     (old @world.brood).any(earlier => earlier.id == young.id)
       or (young.id == old @world.queen.eggs_laid + 1 and young.stage == :egg and not young.is_held)
+  }
+
+  // No id is given out twice, so no name is.
+  claim @world.queen.eggs_laid >= old @world.queen.eggs_laid
+  claim every ant in @ants {
+    (old @ants).any(earlier => earlier.id == ant.id)
+      or (old @world.brood).any(young => young.id == ant.id)
   }
 
   // Whoever carries brood walks with it, and set out for somewhere better.

@@ -116,7 +116,8 @@ aside .lamp { grid-template-columns: 1fr 1fr; gap: 1.75rem; }
 .figures dd { margin: 0; font-size: 1.1rem; font-weight: 600; }
 
 /* The painted ant. */
-.portrait header { display: flex; align-items: center; justify-content: space-between; }
+.portrait header { display: flex; align-items: center; justify-content: space-between; gap: 0.5rem; }
+.portrait header label { flex: none; }
 aside .activity { padding-left: 0.6rem; border-left: 3px solid var(--swatch); }
 
 /* A stint of one deed takes no time, but should still show. */

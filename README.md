@@ -113,8 +113,8 @@ takes the place of "doing well" and of no other advice, and if the granary is ba
 instead. That, which larvae count as starving, counting her wait, the wording, and that the page
 doesn't hold on to older advice at such a time, are only tested.
 
-**The advice for uneasy brood is something that you can do.** When the lamp can go no further up or
-down, it's only to slide it. Wet cocoons are said to be too deep if half or more of the too-wet ones
+**The advice allows for the lamp's limits and for deep sand.** When the lamp can go no further up or
+down, it says only to slide it. Wet cocoons are said to be too deep if half or more of the too-wet ones
 lie where even unwatered sand is too damp for them, which is from 20 cells down. As in the Brood
 panel, one counts as too wet if that's the worst thing about its bed. This is only tested.
 

@@ -27,13 +27,12 @@ pub fn take_turn(edit digger: Body, edit world: World, errand: Encounter) -> Out
     if world.ground.is_undug(cell) { (old world.ground).is_undug(cell) }
   }
 
-  // She sets off only for the mound, for the digging that she met, or for more that she may know
-  // of.
+  // She sets off only for the mound, for the place that she met, or for digging that she knows of.
   claim if digger.new_goal(old digger) is some(goal) {
     if old digger.load != :nothing {
       not grid.is_underground(goal)
     } else {
-      grid.distance(goal, errand.place) <= 1 or any face in old world.nest.marked {
+      distance(goal, errand.place) <= 1 or any face in old world.nest.marked {
         nest.stance(old world.ground, face) == goal
           and may_know_of(face, old digger.place, errand, old world)
       }

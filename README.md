@@ -24,6 +24,28 @@ while you're away. Those are played quickly when you come back. Neglect slows th
 kills it, and the queen can always raise five workers from her own body. Digging ends at about 650
 grains, when the mound is nearly full.
 
+## Winged queens
+
+- **Royal eggs.** An egg is royal if, as it's laid, the colony has at least 40 workers and 200 crumbs
+  stored, the last royal egg was at least two days ago, and royal brood and winged queens number fewer
+  than eight. Royal brood is golden, and is fed and carried, and grows, like any other.
+- **Care decides.** A royal emerges winged only if she was content for three quarters of the time since
+  she was laid, and otherwise as a worker. Content means that her bed suits her and she isn't starving.
+  While she's carried, the bed that she came from counts.
+- **A winged queen** takes no job, makes no rounds, never dies and isn't counted as a worker, but she
+  crowds a chamber. Two days after emerging, or after her last meal, she's hungry, and waits in the
+  nearest chamber for one crumb. Workers answer that as they do a larva's hunger, and their rounds take
+  her in while she's underground. She never starves, so she sends nobody out to forage.
+- **The flight.** Each day, unless she's hungry, she sets off in time to be at the door by noon. The door
+  is the top cell of the shaft. It's flying weather from 12:00 until 18:00, while the door is at least
+  28°C and 50% damp, and she learns that only there. She then climbs to the top of the mound and takes
+  off. If the weather fails or she gets hungry first, or 18:00 comes, she goes back down to a chamber.
+  If the afternoon isn't over and she's fed, she comes up to wait again.
+- **The page** lists the royal brood and the winged queens, each of whom keeps the share of contented
+  time that she emerged with. It announces each emergence and each flight, except for the flights that
+  "While you were away" will count. After an absence of under a day there's no such message, so those
+  are announced. A winged queen can be painted, and her story is kept when she flies.
+
 ## Its rules
 
 The page changes a farm only by a tick, or by the keeper's tools. It's proved that those tools touch

@@ -1,7 +1,10 @@
 import test_tabs { BrowserTab, wait }
 import ./rules/ant { Ant }
+import ./rules/brood { Stage, royal_at }
 import ./rules/farm { Farm }
-import ./rules/fixtures { at, block, carry, kept_for, larva_at, staffed, two_room_world, worker_on }
+import ./rules/fixtures {
+  at, block, carry, kept_for, larva_at, staffed, two_room_world, worker_on, young_at,
+}
 import ./rules/grid { Cell }
 import ./visitor { brightness_at, color_at, open_farm }
 
@@ -20,6 +23,18 @@ test "brood and food are drawn where they lie, and held brood only in its nurse'
   expect is_white(tab, 36.5, 21.05) and not is_white(tab, 39.5, 21.05)
   expect [37.7, 37.9, 38.1, 38.3].any(x => is_white(tab, x, 45.65))
   expect color_at(tab, 40.5, 46.1).r > 180 and color_at(tab, 39.5, 46.1).r < 100
+}
+
+test "royal brood is golden at every stage, and other brood isn't" {
+  set_time_limit(120s)
+  stage = each(Stage.all)
+  var world = two_room_world()
+  world.queen.eggs_laid = 8
+  world.brood = [royal_at(7, at(36, 20), stage), young_at(8, at(39, 20), stage)]
+  tab = open_farm(Farm.of(world, []))
+  (royal, ordinary) = (color_at(tab, 36.55, 21.15), color_at(tab, 39.55, 21.15))
+  expect royal.r > 200 and royal.g > 130 and royal.r - royal.b > 140
+  expect ordinary.r > 150 and ordinary.r - ordinary.b < 90
 }
 
 test "the mound is drawn in the colors of its grains" {

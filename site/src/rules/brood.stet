@@ -5,6 +5,7 @@ import ./calendar
 import ./climate { Climate, Conditions }
 import ./grid { Cell }
 import ./routes
+import ./upbringing { Upbringing }
 import ./world { World }
 
 // Each stage is content between these temperatures, in degrees, and these moistures, in percent.
@@ -76,19 +77,33 @@ pub type Young {
   // How many ticks it has been waiting for its next meal, and to be licked or carried.
   pub readonly hungry_for: Int = 0,
   pub readonly fretful_for: Int = 0,
+  // Only royal brood has one.
+  pub readonly upbringing: Upbringing? = none,
 }
   // It only ever grows.
   claim @growth >= 0 and @haste >= 1
   // Nothing but `lay_down` ever gives it another bed, or takes it from a nurse's jaws.
   claim every method except [lay_down] { @bed == old @bed and @is_held == old @is_held }
+  // Only the passing of time counts for or against a royal.
+  claim every method except [grow] { @upbringing == old @upbringing }
 
 pub Young is Json
 
-pub fn Young.new(id: Int, bed: Cell, haste: Int = 1, is_provisioned: Bool = false) -> Young {
+pub fn Young.new(
+  id: Int,
+  bed: Cell,
+  haste: Int = 1,
+  is_provisioned: Bool = false,
+  is_royal: Bool = false,
+) -> Young {
   require haste >= 1
 
-  Young { id, bed, haste, is_provisioned, meals: if is_provisioned { meals_per_larva } else { 0 } }
+  meals = if is_provisioned { meals_per_larva } else { 0 }
+  upbringing = if is_royal { Upbringing {} } else { none }
+  Young { id, bed, haste, is_provisioned, meals, upbringing }
 }
+
+pub fn Young.is_royal(self) -> Bool { @upbringing is not none }
 
 pub fn Young.discomfort_at(self, cell: Cell, climate: Climate, now: Int) -> Int {
   discomfort(@stage, climate.at(cell, now))
@@ -147,6 +162,7 @@ pub spec fn is_fairly_handled(
   after.id == before.id
     and after.stage == before.stage
     and after.growth == before.growth
+    and after.upbringing == before.upbringing
     and (if holds == held {
       is_left_alone
     } else {
@@ -224,6 +240,11 @@ pub fn Young.is_ready_to_emerge(self) -> Bool { @stage == :cocoon and @is_ripe()
 
 // Grows for one tick, more slowly the worse its bed suits it.
 pub fn Young.grow(edit self, climate: Climate, now: Int) {
+  if @upbringing is some(so_far) {
+    is_content = not @is_starving() and @discomfort_at(@bed, climate, now) == 0
+    @upbringing = so_far.after_a_tick(is_content)
+  }
+
   if @is_held or @is_starving() { return }
   @growth += @haste * pace(@discomfort_at(@bed, climate, now))
   if @is_ripe() and @stage != :cocoon {

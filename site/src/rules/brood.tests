@@ -1,5 +1,5 @@
 import ./climate { Lamp }
-import ./fixtures { at }
+import ./fixtures { at, two_room_world }
 
 const dawn = 6 * calendar.hour
 
@@ -51,4 +51,39 @@ test "an egg in a cold dry corner hatches later" {
   grow_for(edit snug, 40)
   grow_for(edit chilled, 40)
   expect snug.stage == :larva and chilled.stage == :egg
+}
+
+test "a royal is fed and grows like any other" {
+  var royal = Young(1, at(32, 29), is_royal: true), ordinary = Young(1, at(32, 29))
+  while not ordinary.is_ready_to_emerge() {
+    if ordinary.is_starving() { ordinary.feed() }
+    if royal.is_starving() { royal.feed() }
+    grow_for(edit royal, 1)
+    grow_for(edit ordinary, 1)
+    expect royal.is_royal() and Young { ..royal, upbringing: none } == ordinary
+  }
+}
+
+// A royal that has just reached a stage, and has had this much care so far.
+pub fn royal_at(id: Int, bed: Cell, stage: Stage, so_far: Upbringing = Upbringing {}) -> Young {
+  Young { ..Young(id, bed), stage, upbringing: so_far }
+}
+
+test "a royal isn't content while she's starving, though she is while she's only hungry" {
+  // This bed suits a larva, and each meal lasts her for ten hours.
+  var larva = royal_at(1, at(32, 29), :larva)
+  grow_for(edit larva, 6)
+  expect larva.upbringing == Upbringing { ticks: 6 * calendar.hour, content: 0 }
+  larva.feed()
+  grow_for(edit larva, 13)
+  expect larva.upbringing == Upbringing { ticks: 19 * calendar.hour, content: 10 * calendar.hour }
+}
+
+test "while a royal is carried, the bed that she came from counts" {
+  // Only the upper room suits a cocoon.
+  (bed, content) = each((at(38, 20), 10), (at(38, 45), 0))
+  var world = two_room_world()
+  world.brood = [Young { ..royal_at(1, bed, :cocoon), is_held: true }]
+  for _ in 0..10 { world.pass_time() }
+  expect world.brood[0].upbringing == Upbringing { ticks: 10, content }
 }

@@ -1,13 +1,19 @@
 // When and where the queen lays.
 import json { Json }
 import ./brood { Young }
-import ./calendar { hour }
+import ./calendar { day, hour }
 import ./grid { Cell, distance }
 import ./world { World }
 
 // She raises this many workers from her own body, and replaces them, so a colony never dies out.
 const fewest_workers = 5
 const founders_haste = 14
+
+// What a colony needs for a royal egg.
+const workers_for_a_royal = 40
+const crumbs_for_a_royal = 200
+const time_between_royals = 2 * day
+const most_royals = 8
 
 // What sets the queen apart from other ants. Every egg but a founder's costs her one meal.
 // Nurses find her by her `scent`, which is where she was at the end of the last tick.
@@ -18,6 +24,7 @@ pub data Queen is Json {
   next_egg_due: Int = 0,
   // How many ticks she has been waiting for her next meal.
   hungry_for: Int = 0,
+  last_royal_egg: Int? = none,
 }
 
 pub fn Queen.is_hungry(self) -> Bool { @meals < 2 }
@@ -54,12 +61,24 @@ pub fn lay(edit world: World, here: Cell, workers: Int) {
   } else {
     if world.queen.meals == 0 { return }
     bed = emptiest_beside(here, world.free_beds(), world) else return
-    world.brood.push(Young(id, bed, haste: haste(workers)))
+    is_royal = can_raise_a_royal(world, workers)
+    world.brood.push(Young(id, bed, haste: haste(workers), is_royal: is_royal))
+    if is_royal { world.queen.last_royal_egg = world.now }
     world.queen.meals -= 1
     world.queen.next_egg_due = world.now + rest_after(id)
   }
 
   world.queen.eggs_laid = id
+}
+
+fn can_raise_a_royal(world: World, workers: Int) -> Bool {
+  if world.queen.last_royal_egg is some(laid) and world.now - laid < time_between_royals {
+    return false
+  }
+
+  workers >= workers_for_a_royal
+    and world.larder.stored() >= crumbs_for_a_royal
+    and world.brood.count(young => young.is_royal()) < most_royals
 }
 
 table haste(workers: Int) -> Int {

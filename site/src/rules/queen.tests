@@ -1,0 +1,63 @@
+import ./farm { Farm }
+import ./fixtures { at, two_room_world }
+
+// A colony that has laid a hundred eggs, and is due to lay another.
+fn world_with(crumbs: Int) -> World {
+  var world = two_room_world()
+  world.now = 30 * day
+  world.queen.eggs_laid = 100
+  for _ in 0..crumbs { world.larder.store_crumb(at(36, 20)) }
+  world
+}
+
+fn lays_a_royal(edit world: World, workers: Int = 40) -> Bool {
+  (world.queen.meals, world.queen.next_egg_due) = (2, world.now)
+  count = world.brood.size
+  lay(edit world, at(38, 45), workers)
+  world.brood[count].is_royal()
+}
+
+test "a royal egg takes 40 workers and 200 crumbs" {
+  (workers, crumbs, is_royal) = each((40, 200, true), (39, 200, false), (40, 199, false))
+  var world = world_with(crumbs)
+  expect lays_a_royal(edit world, workers: workers) == is_royal
+  expect world.larder.stored() == crumbs and world.queen.meals == 1
+}
+
+test "royal eggs are 48 hours apart, however many others come between" {
+  var world = world_with(200)
+  first = world.now
+  expect lays_a_royal(edit world)
+  for (ticks, is_royal) in [(47 * hour, false), (48 * hour - 1, false), (48 * hour, true)] {
+    world.now = first + ticks
+    expect lays_a_royal(edit world) == is_royal
+  }
+
+  world.now += hour
+  expect not lays_a_royal(edit world)
+}
+
+test "no egg is royal while there are eight royals" {
+  var world = world_with(200)
+  royals = each(7, 8)
+  world.brood = List.filled_by(royals, i => Young(i + 1, at(38, 20), is_royal: true))
+  expect lays_a_royal(edit world) == (royals == 7)
+}
+
+// These figures are from the release before royal eggs.
+test "until it can lay a royal egg, a colony digs, feeds and grows as it always has" {
+  set_time_limit(120s)
+  (seed, figures) =
+    each<(Int, List<Int>)>((1, [10_379, 73, 321, 212, 94_174]), (3, [8775, 66, 301, 333, 91_030]))
+  var farm = Farm(seed)
+  while farm.worker_count() < 40 or farm.world.larder.stored() < 200 {
+    expect farm.world.queen.last_royal_egg is none
+    if farm.world.now % day == calendar.arrival { _ = farm.scatter_seeds(58) }
+    farm.tick()
+  }
+
+  world = farm.world
+  places = farm.ants.sum(ant => Int(ant.body.place))
+  expect figures
+    == [world.now, world.queen.eggs_laid, world.ground.hollow_size(), world.larder.stored(), places]
+}

@@ -133,7 +133,8 @@ pub fn advance(seconds: F64) -> F64 {
 
 fn tick() {
   had_painted_ant = @farm.painted is not none
-  @farm.tick()
+  tidings = @farm.tick()
+  for royal in tidings.royals { toasts.show(story.emergence(royal), duration: 12s) }
   work_off_backlog()
   if had_painted_ant and @farm.painted is none {
     toasts.show(story.obituary(@farm.past_lives[0]), duration: 12s)

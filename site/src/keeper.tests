@@ -3,6 +3,7 @@ import test_tabs { BrowserTab, css, open_blank_tab, open_tab, wait }
 import time
 import ./rules/fixtures { kept_for }
 import ./rules/saves { numeric_fields }
+import ./rules/winged { farm_with_a_ripe_royal }
 import ./visitor { open_farm }
 
 with test_tabs
@@ -305,4 +306,18 @@ test "with no room to save, the farm still goes on from where it was" {
   tab.show()
   wait(1s)
   expect clock(tab) == "Day 2, 08:00"
+}
+
+test "the page says how a royal has emerged, by name" {
+  set_time_limit(120s)
+  (hours, workers, message) = each(
+    (105, "1 worker", "Clover the 3rd has emerged with wings."),
+    (
+      104,
+      "2 workers",
+      "Clover the 3rd was content for only 74% of her time, and has emerged as a worker.",
+    ),
+  )
+  tab = open_farm(farm_with_a_ripe_royal(hours * calendar.hour), speed: :normal)
+  expect tab.is_visible(message) and tab.texts(css(".workers h2")) == [workers]
 }

@@ -1,5 +1,6 @@
 // How the page tells one ant's story.
 import ./rules/ant { Ant }
+import ./rules/brood { Young }
 import ./rules/calendar
 import ./rules/farm { Life }
 import ./rules/grid
@@ -47,6 +48,13 @@ pub fn span(ticks: Int) -> Text {
 
 pub fn obituary(life: Life) -> Text {
   "{name(life.ant.id)} has died of old age, after {span(life.ant.age(life.died))}."
+}
+
+pub fn emergence(royal: Young) -> Text {
+  upbringing = royal.upbringing else panic("a royal has an upbringing")
+  if upbringing.earns_wings() { return "{name(royal.id)} has emerged with wings." }
+  "{name(royal.id)} was content for only {upbringing.share()}% of her time, "
+    + "and has emerged as a worker."
 }
 
 pub table need_label(need: Need) -> Str {

@@ -42,7 +42,9 @@ pub fn draw_young(pen: Pen, young: Young, ticks: F64) {
 
 // Crumbs are yellow too, so royal brood also shines.
 fn draw_glow(pen: Pen) {
-  for radius in [0.75, 0.95, 1.15] { oval(pen, "rgb(255 190 20 / 0.16)", 0.0, 0.0, radius, radius) }
+  for radius in [0.75, 0.95, 1.15] {
+    oval(pen, "rgb(255 190 20 / 0.16)", 0.0, 0.0, radius, radius)
+  }
 }
 
 // A larva is a curl of plump segments. It fattens as it grows, and wriggles when it's hungry.

@@ -2,11 +2,12 @@
 import json { Json }
 import random { Rng }
 import ./body { Body, Load }
-import ./brood { has_distinct_ids, holds_only, is_fairly_handled, leads_somewhere_better }
+import ./brood { Young, has_distinct_ids, holds_only, is_fairly_handled, leads_somewhere_better }
 import ./calendar
 import ./diary { Diary }
 import ./digging
 import ./feeding
+import ./flight { Wings }
 import ./foraging
 import ./grid { Cell }
 import ./mind { Encounter, Mind, Need, Temperament }
@@ -14,6 +15,7 @@ import ./sand { Hue }
 import ./senses
 import ./strolling
 import ./tending
+import ./winged { WingedQueen }
 import ./work { Outcome }
 import ./world { World }
 
@@ -31,13 +33,28 @@ pub data Ant is Json {
   diary: Diary,
   // If she's making a round of the nest, the places that she has still to look at.
   round: List<Cell> = [],
+  // Only a winged queen has these.
+  wings: Wings? = none,
 }
 
 pub fn Ant.new(id: Int, place: Cell, now: Int) -> Ant {
   Ant { id, born: now, body: Body(place), mind: Mind(), diary: Diary() }
 }
 
+pub fn Ant.from_cocoon(cocoon: Young, now: Int) -> Ant {
+  var ant = Ant(cocoon.id, cocoon.bed, now)
+  if cocoon.upbringing is some(upbringing) and upbringing.earns_wings() {
+    ant.wings = Wings { upbringing }
+  }
+
+  ant
+}
+
 pub fn Ant.is_queen(self) -> Bool { @id == queen_id }
+
+pub fn Ant.is_winged(self) -> Bool { @wings is not none }
+
+pub fn Ant.is_worker(self) -> Bool { not @is_queen() and not @is_winged() }
 
 pub fn Ant.age(self, now: Int) -> Int { now - @born }
 
@@ -56,7 +73,7 @@ pub fn Ant.temperament(self, world: World) -> Temperament {
 
 // A worker always puts down her last load before she dies.
 pub fn Ant.is_worn_out(self, now: Int) -> Bool {
-  not @is_queen() and @age(now) >= @lifespan() and @body.load == :nothing
+  @is_worker() and @age(now) >= @lifespan() and @body.load == :nothing
 }
 
 // A load that had nothing to do with her errand would never be put down.
@@ -74,6 +91,10 @@ pub fn Ant.take_turn(edit self, edit world: World, needs: [Encounter]) {
   proved require has_distinct_ids(world.brood) and holds_only(@body, world.brood)
 
   claim @id == old @id and @born == old @born
+  claim @wings?.upbringing == old @wings?.upbringing
+
+  // A winged queen takes no job, and heeds no need.
+  claim if old @is_winged() { work_on never called and identical(@mind, old @mind) }
 
   // A grain that leaves the sand is in her jaws, and one that leaves her jaws is in the sand.
   claim every hue: Hue {
@@ -137,9 +158,11 @@ pub fn Ant.take_turn(edit self, edit world: World, needs: [Encounter]) {
     if world.ground.is_undug(cell) { (old world.ground).is_undug(cell) }
   }
 
-  // Busy or not, she overlooks no kind of unmet need that she can sense.
+  // Any other ant, busy or not, overlooks no kind of unmet need that she can sense.
   claim every met in needs {
-    if met.is_unmet and (old world.ground).can_sense(old @body.place, met.place) {
+    if not old @is_winged()
+        and met.is_unmet
+        and (old world.ground).can_sense(old @body.place, met.place) {
       has_worked_on_unmet(met.need) or @mind.duties.any(duty => duty.encounter.need == met.need)
     }
   }
@@ -148,7 +171,7 @@ pub fn Ant.take_turn(edit self, edit world: World, needs: [Encounter]) {
   // due. That may be one that she has only just sensed.
   spec hours = Int(old world.now % calendar.hour == 0)
   spec line = old @mind.duties
-  spec is_free = old @id != queen_id and old @mind.errand is none
+  spec is_free = old @id != queen_id and old @wings is none and old @mind.errand is none
   claim if is_free and line.first_where(duty => duty.hours_off <= hours) is some(first) {
     hesitates returned true or has_worked_on_unmet(first.encounter.need)
   }
@@ -179,9 +202,15 @@ pub fn Ant.take_turn(edit self, edit world: World, needs: [Encounter]) {
   }
 
   claim every earlier in line {
-    has_worked_on_unmet(earlier.encounter.need) or any duty in @mind.duties {
+    old @is_winged() or has_worked_on_unmet(earlier.encounter.need) or any duty in @mind.duties {
       duty.encounter.need == earlier.encounter.need and duty.hours_off == earlier.hours_off - hours
     }
+  }
+
+  if @is_winged() {
+    flight.take_turn(edit @body, edit world)
+    world.winged[@id] = WingedQueen { scent: @body.place }
+    return
   }
 
   senses.notice(edit @mind, @body.place, world, needs)

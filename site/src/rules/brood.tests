@@ -87,3 +87,9 @@ test "while a royal is carried, the bed that she came from counts" {
   for _ in 0..10 { world.pass_time() }
   expect world.brood[0].upbringing == Upbringing { ticks: 10, content }
 }
+
+// A royal cocoon that will emerge in the next tick, wherever it lies.
+pub fn ripe_royal_at(id: Int, bed: Cell, so_far: Upbringing) -> Young {
+  cocoon = royal_at(id, bed, :cocoon, so_far: so_far)
+  Young { ..cocoon, growth: cocoon.growth_needed() - 1 }
+}

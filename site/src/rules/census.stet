@@ -7,7 +7,7 @@ import ./farm { Farm }
 import ./mind { Job }
 
 pub fn workers_doing(farm: Farm, job: Job?) -> Int {
-  farm.ants.count(ant => not ant.is_queen() and ant.mind.job() == job)
+  farm.ants.count(ant => ant.is_worker() and ant.mind.job() == job)
 }
 
 // `commonest` is the complaint that most of the uneasy ones have.
@@ -44,7 +44,7 @@ pub data Progress is Json { now: Int, workers_raised: Int, grains_dug: Int, cham
 pub fn progress(farm: Farm) -> Progress {
   Progress {
     now: farm.world.now,
-    workers_raised: farm.world.queen.eggs_laid - farm.world.brood.size,
+    workers_raised: farm.world.queen.eggs_laid - farm.world.brood.size - farm.world.winged.size,
     grains_dug: sand_report(farm).dug,
     chambers: chamber_count(farm),
   }

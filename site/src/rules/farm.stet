@@ -1,7 +1,7 @@
 // The whole farm, and the passing of time in it.
 import json { Json }
 import ./ant { Ant, queen_id }
-import ./brood { has_distinct_ids, holds_only }
+import ./brood { Young, has_distinct_ids, holds_only }
 import ./calendar
 import ./climate { Lamp }
 import ./conduct {
@@ -15,6 +15,7 @@ import ./queen
 import ./sand { Hue }
 import ./senses
 import ./strolling
+import ./winged { WingedQueen }
 import ./world { World }
 
 const seeds_per_pinch = 8
@@ -23,9 +24,13 @@ const time_between_rounds = 6 * calendar.hour
 
 pub data Life is Json { ant: Ant, died: Int }
 
+// What has happened in a tick that the keeper should hear of. `royals` are those who have emerged,
+// with wings or without, as they were in their cocoons.
+pub data Tidings { royals: List<Young> }
+
 pub type Farm {
   pub readonly world: World,
-  // The queen comes first, and then the workers from the oldest to the youngest.
+  // The queen comes first, and then the others from the oldest to the youngest.
   pub readonly ants: List<Ant>,
   // How many grains of each color the box was filled with.
   poured: List<(Hue, Int)>,
@@ -44,6 +49,19 @@ pub type Farm {
   claim every hue in Hue.all { @poured.any(stock => stock.0 == hue) }
   // The queen never dies.
   claim @ants.size > 0 and @ants[0].is_queen()
+  // A winged queen was content for three quarters of her time as brood, and has no job or round.
+  claim every ant in @ants {
+    if ant.wings is some(wings) {
+      4 * wings.upbringing.content >= 3 * wings.upbringing.ticks
+        and ant.id != queen_id
+        and ant.mind.errand is none
+        and ant.round.is_empty()
+    }
+  }
+  // The colony knows of just the winged queens who are in the box.
+  claim every ant in @ants { @world.winged.has(ant.id) == ant.is_winged() }
+  // allow(slow-guard): there are eight winged queens at most.
+  claim every id, _ in @world.winged { @ants.any(ant => ant.id == id) }
   // No ant or brood is inside the sand below the surface.
   claim every young in @world.brood { not @world.ground.is_undug(young.bed) }
   claim every ant in @ants { not @world.ground.is_undug(ant.body.place) }
@@ -90,7 +108,8 @@ pub Farm is Json
 // A box of fresh sand, with a queen standing where she will dig.
 pub fn Farm.new(seed: Int) -> Farm { Farm.of(World(seed), []) }
 
-// Puts a queen and these workers in a world, and takes stock of its sand.
+// Puts a queen and these workers in a world, and takes stock of its sand. Any winged queens go in
+// with the workers.
 pub fn Farm.of(take world: World, workers: [Ant]) -> Farm {
   require not world.ground.is_undug(world.queen.scent)
   require every young in world.brood { not world.ground.is_undug(young.bed) }
@@ -113,6 +132,15 @@ pub fn Farm.of(take world: World, workers: [Ant]) -> Farm {
     if worker.body.load is :young(id) { world.brood.any(young => young.id == id) }
   }
 
+  require not world.winged.has(queen_id)
+  require every id, _ in world.winged { workers.any(worker => worker.id == id) }
+  require every worker in workers {
+    world.winged.has(worker.id) == worker.is_winged()
+      and if worker.wings is some(wings) {
+        wings.upbringing.earns_wings() and worker.mind.errand is none and worker.round.is_empty()
+      }
+  }
+
   ants = [Ant(queen_id, world.queen.scent, world.now)] + workers
   poured =
     Hue.all.map(hue => (hue, world.ground.count(hue) + ants.count(ant => ant.body.holds(hue))))
@@ -121,11 +149,11 @@ pub fn Farm.of(take world: World, workers: [Ant]) -> Farm {
 
 pub fn Farm.queen(self) -> read Ant { @ants[0] }
 
-pub fn Farm.worker_count(self) -> Int { @ants.size - 1 }
+pub fn Farm.worker_count(self) -> Int { @ants.count(ant => ant.is_worker()) }
 
 pub fn Farm.painted_ant(self) -> read Ant? { @ants.first_where(ant => ant.id == @painted) }
 
-pub fn Farm.youngest_worker(self) -> read Ant? { @ants[1..].last() }
+pub fn Farm.youngest_worker(self) -> read Ant? { @ants.last_where(ant => ant.is_worker()) }
 
 // Moves the paint to this worker. Returns false if no living worker has that id.
 pub fn Farm.paint(edit self, id: Int) -> Bool {
@@ -151,8 +179,8 @@ pub fn Farm.scatter_seeds(edit self, around: Column) -> Int {
   seeds_per_pinch
 }
 
-pub fn Farm.tick(edit self) {
-  // Brood is never lost, except as a cocoon becomes a worker, and it's moved only for its own good.
+pub fn Farm.tick(edit self) -> ignorable Tidings {
+  // Brood is never lost, except as a cocoon becomes an ant, and it's moved only for its own good.
   claim every young in old @world.brood {
     (any later in @world.brood {
       later.id == young.id and is_fair_bed(young, later.bed, old @ants, @world)
@@ -236,8 +264,9 @@ pub fn Farm.tick(edit self) {
   if @world.now % time_between_rounds == 0 { @start_round() }
   @let_ants_act()
   queen.lay(edit @world, @queen().body.place, @worker_count())
-  @welcome_workers()
+  royals = @welcome_ants()
   @bury_workers()
+  Tidings { royals }
 }
 
 // Without rounds, busy workers might never come across a need in a back chamber.
@@ -245,8 +274,9 @@ fn Farm.start_round(edit self) {
   claim identical(@world, old @world) and @painted == old @painted and @ants.size == old @ants.size
   claim every i, ant in @ants { identical(ant, Ant { ..(old @ants)[i], round: ant.round }) }
 
-  if @worker_count() == 0 { return }
-  walker = 1 + @world.now / time_between_rounds % @worker_count()
+  workers = List.filled_by(@ants.size, i => i).filter(i => @ants[i].is_worker())
+  if workers.is_empty() { return }
+  walker = workers[@world.now / time_between_rounds % workers.size]
   @ants[walker].round = strolling.stops_of_a_round(@world)
 }
 
@@ -282,8 +312,10 @@ fn Farm.let_ants_act(edit self) {
   for i in 0..@ants.size { @ants[i].take_turn(edit @world, needs) }
 }
 
-fn Farm.welcome_workers(edit self) {
-  claim identical(@world, World { ..old @world, brood: @world.brood }) and @painted == old @painted
+// Returns the cocoons of the royals who have emerged.
+fn Farm.welcome_ants(edit self) -> List<Young> {
+  claim identical(@world, World { ..old @world, brood: @world.brood, winged: @world.winged })
+  claim @painted == old @painted
   claim every young in @world.brood { (old @world.brood).has(young) }
   claim every young in old @world.brood {
     @world.brood.has(young)
@@ -301,10 +333,19 @@ fn Farm.welcome_workers(edit self) {
     any ant in @ants { identical(earlier, ant) }
   }
 
+  var royals = List<Young>()
   while @world.brood.find_where(young => young.is_ready_to_emerge()) is some(ready) {
     cocoon = @world.brood.remove(ready)
-    @ants.push(Ant(cocoon.id, cocoon.bed, @world.now))
+    ant = Ant.from_cocoon(cocoon, @world.now)
+    if ant.is_winged() {
+      @world.winged[ant.id] = WingedQueen { scent: ant.body.place }
+    }
+
+    @ants.push(ant)
+    if cocoon.is_royal() { royals.push(cocoon) }
   }
+
+  royals
 }
 
 fn Farm.bury_workers(edit self) {

@@ -6,10 +6,13 @@ import ./brood { Stage, Young }
 import ./calendar
 import ./climate { Climate }
 import ./farm { Farm }
+import ./flight { Wings }
 import ./grid { Cell }
 import ./mind { Encounter, Need }
 import ./nest { Chamber, Nest }
 import ./sand { Ground }
+import ./upbringing { Upbringing }
+import ./winged { WingedQueen }
 import ./work { Outcome }
 import ./world { World }
 
@@ -122,4 +125,11 @@ pub fn staffed(take world: World, workers: [Ant]) -> Farm {
   }
 
   Farm.of(world, workers)
+}
+
+// A winged queen who has just emerged in this world, after being content for 80% of her time.
+pub fn winged_queen(edit world: World, id: Int, place: Cell) -> Ant {
+  world.winged[id] = WingedQueen { scent: place }
+  wings = Wings { upbringing: Upbringing { ticks: 2800, content: 2240 } }
+  Ant { ..Ant(id, place, world.now), wings }
 }

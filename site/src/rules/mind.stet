@@ -18,7 +18,7 @@ pub Need is Json
 
 // A queen is founding until she has workers, and then regal. A worker's comes with her age, except
 // while she's making a round of the nest.
-pub type Temperament = founding | regal | young | grown | elderly | patrolling
+pub type Temperament = founding | regal | winged | young | grown | elderly | patrolling
 
 pub const most_urgency = 240
 pub type Urgency = Int where 0 <= it <= most_urgency
@@ -30,18 +30,18 @@ const hours_between_tries = 3
 
 // How urgent a need has to feel before she'll take up its job.
 table threshold(temperament: Temperament, job: Job) -> Int {
-  :founding   | :digging  => 0
-  :founding   | _         => most_urgency
-  :regal      | _         => 3 * most_urgency
-  :young      | :nursing  => 2
-  :young      | :digging  => 120
-  :young      | :foraging => 200
-  :grown      | :digging  => 10
-  :grown      | _         => 110
-  :elderly    | :nursing  => 200
-  :elderly    | :digging  => 120
-  :elderly    | :foraging => 2
-  :patrolling | _         => most_urgency - 1
+  :founding         | :digging  => 0
+  :founding         | _         => most_urgency
+  :regal or :winged | _         => 3 * most_urgency
+  :young            | :nursing  => 2
+  :young            | :digging  => 120
+  :young            | :foraging => 200
+  :grown            | :digging  => 10
+  :grown            | _         => 110
+  :elderly          | :nursing  => 200
+  :elderly          | :digging  => 120
+  :elderly          | :foraging => 2
+  :patrolling       | _         => most_urgency - 1
 }
 
 // A need is unmet if it has been waiting a long time for anybody to see to it.

@@ -78,7 +78,7 @@ fn can_raise_a_royal(world: World, workers: Int) -> Bool {
 
   workers >= workers_for_a_royal
     and world.larder.stored() >= crumbs_for_a_royal
-    and world.brood.count(young => young.is_royal()) < most_royals
+    and world.brood.count(young => young.is_royal()) + world.winged.size < most_royals
 }
 
 table haste(workers: Int) -> Int {

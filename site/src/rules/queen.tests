@@ -1,5 +1,5 @@
 import ./farm { Farm }
-import ./fixtures { at, two_room_world }
+import ./fixtures { at, two_room_world, winged_queen }
 
 // A colony that has laid a hundred eggs, and is due to lay another.
 fn world_with(crumbs: Int) -> World {
@@ -37,11 +37,12 @@ test "royal eggs are 48 hours apart, however many others come between" {
   expect not lays_a_royal(edit world)
 }
 
-test "no egg is royal while there are eight royals" {
+test "no egg is royal while royal brood and winged queens number eight" {
   var world = world_with(200)
-  royals = each(7, 8)
-  world.brood = List.filled_by(royals, i => Young(i + 1, at(38, 20), is_royal: true))
-  expect lays_a_royal(edit world) == (royals == 7)
+  (in_the_brood, winged) = each((3, 5), (2, 5), (3, 4), (8, 0), (7, 0), (0, 8), (0, 7))
+  world.brood = List.filled_by(in_the_brood, i => Young(i + 1, at(38, 20), is_royal: true))
+  for id in 50..50 + winged { _ = winged_queen(edit world, id, at(38, 20)) }
+  expect lays_a_royal(edit world) == (in_the_brood + winged == 7)
 }
 
 // These figures are from the release before royal eggs.

@@ -10,6 +10,7 @@ import ./nest { Nest }
 import ./queen { Queen }
 import ./routes { Trails }
 import ./sand { Ground }
+import ./winged { WingedQueen }
 
 const brood_per_bed = 2
 
@@ -30,6 +31,8 @@ pub data World is Json {
   larder: Larder = Larder(),
   queen: Queen,
   promises: List<Promise> = [],
+  // The winged queens, by their ids.
+  winged: Map<Int, WingedQueen> = Map(),
 }
 
 pub fn World.new(seed: Int) -> World {

@@ -1,0 +1,71 @@
+import ./ant { Ant }
+import ./brood { ripe_royal_at }
+import ./calendar { day, hour }
+import ./census
+import ./farm { Farm }
+import ./fixtures { at, larva_at, run_for, staffed, two_room_world, winged_queen }
+import ./upbringing { Upbringing }
+import ./world { World }
+
+// It's 10:00 on day 30, and the queen is laying no more eggs.
+pub fn grown_world() -> World {
+  var world = two_room_world()
+  world.now = 29 * day + 10 * hour
+  world.queen.eggs_laid = 101
+  world.queen.next_egg_due = 999 * day
+  world
+}
+
+// The 101st egg is a tick away from emerging, 140 hours after it was laid. Its bed suits it, so by
+// then it will have been content for this many ticks.
+pub fn farm_with_a_ripe_royal(content: Int) -> Farm {
+  var world = grown_world()
+  so_far = Upbringing { ticks: 140 * hour - 1, content: content - 1 }
+  world.brood = [ripe_royal_at(101, at(38, 20), so_far)]
+  staffed(world, [Ant(99, at(38, 45), world.now)])
+}
+
+test "a royal has wings if she was content for 105 hours of 140, and is a worker if any less" {
+  (content, winged) = each((105 * hour, 1), (105 * hour - 1, 0), (104 * hour, 0))
+  var farm = farm_with_a_ripe_royal(content)
+  raised = census.progress(farm).workers_raised
+  expect farm.tick().royals.map(royal => royal.id) == [101] and farm.world.brood.is_empty()
+  expect farm.ants.count(ant => ant.is_winged()) == winged and farm.worker_count() == 2 - winged
+  expect census.workers_doing(farm, none) == 2 - winged
+  expect census.progress(farm).workers_raised == raised + 1 - winged
+  expect farm.youngest_worker()?.id == if winged == 1 { 99 } else { 101 }
+}
+
+test "a winged queen takes no job, makes no round and outlives any worker" {
+  set_time_limit(120s)
+  var world = grown_world()
+  world.brood = [larva_at(7, at(38, 45))]
+  world.nest.mark([at(43, 30)])
+  world.larder.store_crumb(at(36, 20))
+  expect world.larder.add_seed(44)
+  clover = winged_queen(edit world, 101, at(38, 45))
+  var farm = staffed(world, [clover])
+  for _ in 0..25 * day {
+    farm.tick()
+    expect farm.ants[1].mind == clover.mind and farm.ants[1].round.is_empty()
+  }
+
+  expect farm.world.larder.stored() == 1 and farm.world.nest.marked.size == 1
+}
+
+test "rounds go to the workers in turn, and none is wasted on a winged queen" {
+  var world = grown_world()
+  world.now = 30 * day + each(0, 6, 12) * hour - 1
+  clover = winged_queen(edit world, 101, at(38, 45))
+  var farm = staffed(world, [clover, Ant(99, at(38, 45), world.now)])
+  farm.tick()
+  expect not farm.ants[2].round.is_empty()
+}
+
+test "winged queens crowd a chamber like any ants" {
+  var world = grown_world()
+  queens = List.filled_by(each(1, 7), i => winged_queen(edit world, 90 + i, at(38, 45)))
+  var farm = staffed(world, queens + [Ant(99, at(38, 45), world.now)])
+  farm.tick()
+  expect (farm.ants.last()?.mind.urgency(:crowding) is not none) == (queens.size == 7)
+}

@@ -15,7 +15,6 @@ import ./sand { Hue }
 import ./senses
 import ./strolling
 import ./tending
-import ./winged { WingedQueen }
 import ./work { Outcome }
 import ./world { World }
 
@@ -207,9 +206,10 @@ pub fn Ant.take_turn(edit self, edit world: World, needs: [Encounter]) {
     }
   }
 
-  if @is_winged() {
-    flight.take_turn(edit @body, edit world)
-    world.winged[@id] = WingedQueen { scent: @body.place }
+  if edit @wings is some(wings) {
+    is_hungry = world.winged_queen(@id).is_hungry(world.now)
+    flight.take_turn(edit wings.outing, edit @body, edit world, is_hungry)
+    world.winged_queen(@id).scent = @body.place
     return
   }
 

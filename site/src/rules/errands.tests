@@ -3,7 +3,7 @@
 import random { Rng }
 import ./ant { Ant }
 import ./calendar { day, hour }
-import ./fixtures { at, block, larva_at, two_room_world }
+import ./fixtures { at, block, larva_at, two_room_world, winged_queen }
 import ./grid { Cell, distance }
 import ./mind { Encounter, Need }
 import ./queen { Queen }
@@ -15,7 +15,14 @@ const galleries = block(30, 24, 41, 24) + block(30, 28, 41, 28) + block(30, 32, 
 const beds = galleries + block(38, 20, 40, 20) + block(38, 45, 40, 45)
 const unfed_larvae = List.filled_by(beds.size, i => larva_at(i, beds[i]))
 
-type Trouble = hungry_larva | hungry_queen | fretful_larva | crowd | digging | seed
+type Trouble =
+  | hungry_larva
+  | hungry_queen
+  | hungry_winged_queen
+  | fretful_larva
+  | crowd
+  | digging
+  | seed
 
 // Something that has been wanting for this many ticks.
 data Want { trouble: Trouble, place: Cell, waited: Int = 0 }
@@ -45,6 +52,11 @@ fn scene_with(wants: [Want], has_food: Bool = true) -> Scene {
     match want.trouble {
       :hungry_larva | :fretful_larva => {}
       :hungry_queen => world.queen = Queen { scent: want.place, meals: 0, hungry_for: want.waited }
+      :hungry_winged_queen => {
+        id = 100 + want.place
+        _ = winged_queen(edit world, id, want.place)
+        world.winged_queen(id).last_meal -= 2 * day + want.waited
+      }
       :crowd => others += List.filled(12, want.place)
       :digging => {
         world.nest.mark([want.place])
@@ -104,7 +116,7 @@ fn steps_in_both(take worker: Ant, take one: Scene, take other: Scene) -> List<C
 
 fn any_want(trouble: Trouble, edit rng: Rng) -> Want {
   places: List<Cell> = match trouble {
-    :hungry_larva | :hungry_queen | :fretful_larva => beds
+    :hungry_larva | :hungry_queen | :hungry_winged_queen | :fretful_larva => beds
     :crowd => [at(38, 20), at(38, 45)]
     :digging => galleries.map(cell => cell - grid.width) + block(43, 15, 43, 45)
     :seed => block(0, 13, grid.width - 1, 13)
@@ -129,6 +141,7 @@ test "until she can sense another need, it makes no difference to her errand" (s
   (need, trouble) = each<(Need, Trouble)>(
     (:hungry_mouth, :hungry_larva),
     (:hungry_mouth, :hungry_queen),
+    (:hungry_mouth, :hungry_winged_queen),
     (:famine, :hungry_larva),
     (:famine, :hungry_queen),
     (:fretful_brood, :fretful_larva),
@@ -148,7 +161,7 @@ test "until she can sense another need, it makes no difference to her errand" (s
     shared = [met, besides].filter_map(want => if rng.chance(0.6) { want } else { none })
     secrets = List
       .filled_by(if rng.chance(0.7) { 1 } else { 8 }, _ => any_want(hidden, edit rng))
-      .filter(secret => not may_know_of(secret, met))
+      .filter(secret => not ([met] + shared).any(want => may_know_of(secret, want)))
     var quieter = scene_with(shared, has_food: has_food)
     var busier = scene_with(shared + secrets, has_food: has_food)
     if rng.chance(0.5) {
@@ -190,4 +203,13 @@ test "a crowded worker joins digging that's 15 cells from the crowd, but not 16"
   }
 
   expect (worker.body.route.last() == at(42, 20 + cells)) == (cells == 15)
+}
+
+test "a worker who has never sensed a hungry winged queen doesn't set off to feed her" {
+  var fed = scene_with([])
+  var unfed = scene_with([Want { trouble: :hungry_winged_queen, place: at(38, 45), waited: day }])
+  luck = each(1..=4)
+  (fed.world.rng, unfed.world.rng) = (random.new(luck), random.new(luck))
+  worker = Ant(99, at(38, 20), fed.world.now - each(0, 15) * day)
+  expect steps_in_both(worker, fed, unfed).size > hour
 }

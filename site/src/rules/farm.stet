@@ -338,7 +338,7 @@ fn Farm.welcome_ants(edit self) -> List<Young> {
     cocoon = @world.brood.remove(ready)
     ant = Ant.from_cocoon(cocoon, @world.now)
     if ant.is_winged() {
-      @world.winged[ant.id] = WingedQueen { scent: ant.body.place }
+      @world.winged[ant.id] = WingedQueen { scent: ant.body.place, last_meal: ant.born }
     }
 
     @ants.push(ant)

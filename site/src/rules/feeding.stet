@@ -1,4 +1,4 @@
-// A nurse fetches a crumb from the granary for a hungry larva, or for the queen.
+// A nurse fetches a crumb from the granary for a hungry larva, the queen or a winged queen.
 import ./body { Body }
 import ./calendar { hour }
 import ./foraging
@@ -61,7 +61,11 @@ fn serve(edit nurse: Body, edit world: World, errand: Encounter) -> Outcome {
 
   nurse.load = :nothing
   nurse.wait(8)
-  if mouth.larva is some(larva) { world.brood[larva].feed() } else { world.queen.feed() }
+  match mouth.eater {
+    :queen => world.queen.feed()
+    :larva(position) => world.brood[position].feed()
+    :winged_queen(id) => world.winged_queen(id).last_meal = world.now
+  }
 
   :done(:served_a_meal)
 }

@@ -129,7 +129,7 @@ pub fn staffed(take world: World, workers: [Ant]) -> Farm {
 
 // A winged queen who has just emerged in this world, after being content for 80% of her time.
 pub fn winged_queen(edit world: World, id: Int, place: Cell) -> Ant {
-  world.winged[id] = WingedQueen { scent: place }
+  world.winged[id] = WingedQueen { scent: place, last_meal: world.now }
   wings = Wings { upbringing: Upbringing { ticks: 2800, content: 2240 } }
   Ant { ..Ant(id, place, world.now), wings }
 }

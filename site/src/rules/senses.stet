@@ -25,6 +25,12 @@ pub fn all_needs(world: World, ants: [Cell]) -> List<Encounter> {
     lists_unmet_hunger(result, world.queen.scent)
   }
 
+  claim every _, winged in world.winged {
+    if world.now - winged.last_meal >= 48 * hour + 8 * hour {
+      lists_unmet_hunger(result, winged.scent)
+    }
+  }
+
   digging_needs(world, ants) + nursing_needs(world) + foraging_needs(world)
 }
 
@@ -61,7 +67,7 @@ fn nursing_needs(world: World) -> List<Encounter> {
 }
 
 fn hunger_of(mouth: Mouth) -> Encounter {
-  Encounter { ..found(:hungry_mouth, mouth.place, mouth.hungry_for), is_royal: mouth.larva is none }
+  Encounter { ..found(:hungry_mouth, mouth.place, mouth.hungry_for), is_royal: mouth.eater == :queen }
 }
 
 fn foraging_needs(world: World) -> List<Encounter> {

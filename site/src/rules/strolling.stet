@@ -39,10 +39,12 @@ fn best_beds_for_eggs(world: World) -> List<Cell> {
   beds
 }
 
-// A round takes in all the brood, the queen and the diggings, whether they need anything or not.
+// A round takes in all the brood, the queen, the diggings and any winged queens who are in the
+// nest, whether they need anything or not.
 pub fn stops_of_a_round(world: World) -> List<Cell> {
   diggings = world.nest.marked.filter_map(face => nest.stance(world.ground, face))
-  world.brood.map(young => young.bed) + [world.queen.scent] + diggings
+  winged = world.winged.values().map(queen => queen.scent).filter(grid.is_underground)
+  world.brood.map(young => young.bed) + [world.queen.scent] + diggings + winged
 }
 
 // She crosses off the stops that she can make out from here, and sets off for the nearest other.

@@ -1,4 +1,4 @@
-import ./fixtures { at, larva_at, two_room_world }
+import ./fixtures { at, larva_at, two_room_world, winged_queen }
 
 // Returns every cell that she passes through.
 fn walk_round(take stops: List<Cell>, world: World) -> List<Cell> {
@@ -29,4 +29,13 @@ test "a round ends even if some of it can't be reached" {
   world.queen.scent = at(38, 45)
   if world.ground.is_open(at(42, 30)) { world.ground.put(at(42, 30), :plum) }
   expect walk_round(stops_of_a_round(world), world).last() == at(35, 20)
+}
+
+test "a round passes a winged queen in a back chamber, but doesn't go outside for one" {
+  var world = two_room_world()
+  world.queen.scent = at(38, 20)
+  _ = winged_queen(edit world, 1, at(35, 45))
+  _ = winged_queen(edit world, 2, at(60, 13))
+  passed = walk_round(stops_of_a_round(world), world)
+  expect passed.has(at(35, 45)) and passed.all(grid.is_underground)
 }

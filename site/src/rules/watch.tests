@@ -99,8 +99,9 @@ fn is_real(met: Encounter, farm: Farm) -> Bool {
   world = farm.world
   has_brood = world.brood.any(young => young.bed == met.place and not young.is_held)
   has_mouth = has_brood or farm.queen().body.place == met.place
+  has_winged_queen = farm.ants.any(other => other.is_winged() and other.body.place == met.place)
   match met.need {
-    :hungry_mouth => has_mouth
+    :hungry_mouth => has_mouth or has_winged_queen
     :famine => has_mouth and world.larder.stored() == 0
     :fretful_brood => has_brood
     :crowding => farm.ants.any(other => other.body.place == met.place)

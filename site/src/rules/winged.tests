@@ -4,6 +4,8 @@ import ./calendar { day, hour }
 import ./census
 import ./farm { Farm }
 import ./fixtures { at, larva_at, run_for, staffed, two_room_world, winged_queen }
+import ./mind { Encounter }
+import ./senses
 import ./upbringing { Upbringing }
 import ./world { World }
 
@@ -68,4 +70,50 @@ test "winged queens crowd a chamber like any ants" {
   var farm = staffed(world, queens + [Ant(99, at(38, 45), world.now)])
   farm.tick()
   expect (farm.ants.last()?.mind.urgency(:crowding) is not none) == (queens.size == 7)
+}
+
+// Returns how the colony would find her hunger, if she has any.
+fn hunger_in(farm: Farm) -> List<Encounter> {
+  senses.all_needs(farm.world, []).filter(met => met.need == :hungry_mouth or met.need == :famine)
+}
+
+test "she's hungry two days after emerging, and waits in a chamber, unmet after eight hours" {
+  var world = grown_world()
+  clover = winged_queen(edit world, 101, at(38, 45))
+  var farm = staffed(world, [clover])
+  run_for(edit farm, 48 * hour - 1)
+  expect hunger_in(farm).is_empty()
+  farm.tick()
+  expect calendar.date(farm.world.now) == "Day 32, 10:00"
+  expect hunger_in(farm) == [Encounter { need: :hungry_mouth, place: farm.ants[1].body.place }]
+  run_for(edit farm, 8 * hour - 1)
+  place = farm.ants[1].body.place
+  expect farm.world.nest.floors(farm.world.ground).has(place)
+  expect hunger_in(farm) == [Encounter { need: :hungry_mouth, place }]
+
+  // The granary is bare, but she never starves, so there's no famine.
+  for _ in 0..5 * day {
+    farm.tick()
+    expect hunger_in(farm) == [Encounter { need: :hungry_mouth, place, is_unmet: true }]
+  }
+}
+
+test "an idle worker of 15 days takes up her unmet hunger, and one crumb lasts her two days" {
+  var world = grown_world()
+  clover = winged_queen(edit world, 101, at(38, 45))
+  world.now += 56 * hour - 1
+  for _ in 0..3 { world.larder.store_crumb(at(36, 20)) }
+  var farm = staffed(world, [clover, Ant(99, at(40, 45), world.now - 15 * day)])
+  run_for(edit farm, 4)
+  expect farm.ants[2].mind.errand?.is_unmet == true and farm.ants[2].mind.job() == :nursing
+  for _ in 0..6 * hour {
+    if not hunger_in(farm).is_empty() { farm.tick() }
+  }
+
+  expect hunger_in(farm).is_empty() and farm.world.larder.stored() == 2
+  expect farm.ants[2].diary.count(:served_a_meal) == 1 and farm.world.queen.meals == 2
+  run_for(edit farm, 48 * hour - 1)
+  expect hunger_in(farm).is_empty() and farm.world.larder.stored() == 2
+  farm.tick()
+  expect hunger_in(farm).size == 1
 }

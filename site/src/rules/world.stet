@@ -17,8 +17,11 @@ const brood_per_bed = 2
 // A nurse who goes to fetch food leaves her scent on the hungry, so that others needn't go too.
 pub data Promise is Json { mouth: Cell, until: Int }
 
-// Somebody who's hungry. `larva` is its position in the brood, or none for the queen.
-pub data Mouth { larva: Int?, place: Cell, is_starving: Bool, hungry_for: Int }
+// A larva is known by its position in the brood.
+pub type Eater = queen | larva(position: Int) | winged_queen(id: Int)
+
+// Somebody who's hungry.
+pub data Mouth { eater: Eater, place: Cell, is_starving: Bool, hungry_for: Int }
 
 pub data World is Json {
   now: Int,
@@ -62,7 +65,8 @@ pub fn World.brood_in(self, bed: Cell) -> Int { @brood.count(young => young.bed 
 
 pub spec fn World.has_hunger_at(self, place: Cell) -> Bool {
   (@queen.is_hungry() and @queen.scent == place)
-    or any young in @brood { young.bed == place and young.is_hungry() }
+    or (any young in @brood { young.bed == place and young.is_hungry() })
+    or (any _, winged in @winged { winged.scent == place and winged.is_hungry(@now) })
 }
 
 spec fn has_mouth(mouths: [Mouth], place: Cell, hungry_for: Int) -> Bool {
@@ -72,12 +76,18 @@ spec fn has_mouth(mouths: [Mouth], place: Cell, hungry_for: Int) -> Bool {
 // This leaves out any larva that's being carried.
 pub fn World.hungry_mouths(self) -> List<Mouth> {
   claim every mouth in result { @has_hunger_at(mouth.place) }
-  claim every mouth in result { mouth.larva is not none or mouth.place == @queen.scent }
+  claim every mouth in result { mouth.eater != :queen or mouth.place == @queen.scent }
   claim every young in @brood {
     if young.is_hungry() and not young.is_held { has_mouth(result, young.bed, young.hungry_for) }
   }
 
   claim if @queen.is_hungry() { has_mouth(result, @queen.scent, @queen.hungry_for) }
+  claim every _, winged in @winged {
+    if winged.is_hungry(@now) { has_mouth(result, winged.scent, winged.hungry_for(@now)) }
+  }
+
+  // A winged queen never starves.
+  claim every mouth in result { not (mouth.eater is :winged_queen(_) and mouth.is_starving) }
 
   var mouths = List<Mouth>()
   for larva, young in @brood {
@@ -88,15 +98,25 @@ pub fn World.hungry_mouths(self) -> List<Mouth> {
 
     if young.is_held or not young.is_hungry() { continue }
     (is_starving, hungry_for) = (young.is_starving(), young.hungry_for)
-    mouths.push(Mouth { larva, place: young.bed, is_starving, hungry_for })
+    mouths.push(Mouth { eater: :larva(larva), place: young.bed, is_starving, hungry_for })
   }
 
   if @queen.is_hungry() {
     (is_starving, hungry_for) = (@queen.meals == 0, @queen.hungry_for)
-    mouths.push(Mouth { larva: none, place: @queen.scent, is_starving, hungry_for })
+    mouths.push(Mouth { eater: :queen, place: @queen.scent, is_starving, hungry_for })
+  }
+
+  for id, winged in @winged {
+    if not winged.is_hungry(@now) { continue }
+    (place, hungry_for) = (winged.scent, winged.hungry_for(@now))
+    mouths.push(Mouth { eater: :winged_queen(id), place, is_starving: false, hungry_for })
   }
 
   mouths
+}
+
+pub fn World.winged_queen(self, id: Int) -> edit WingedQueen {
+  @winged.get(id) else panic("the colony knows of every winged queen")
 }
 
 // Those who are starving for want of food. While any is stored, it's a nurse that they lack.

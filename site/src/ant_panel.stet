@@ -114,10 +114,10 @@ view PastLives() {
     for life in keeper.farm.past_lives key life.ant.id {
       <details name="lives">
         <summary>
-          "{story.name(life.ant.id)}, who lived {story.span(life.ant.age(life.died))}"
+          "{story.name(life.ant.id)}, who lived {story.span(life.ant.age(life.ended))}"
         </summary>
         <section>
-          <Career worker={life.ant} until={life.died}/>
+          <Career worker={life.ant} until={life.ended}/>
           <Journal worker={life.ant}/>
         </section>
       </details>

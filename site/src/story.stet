@@ -47,7 +47,7 @@ pub fn span(ticks: Int) -> Text {
 }
 
 pub fn obituary(life: Life) -> Text {
-  "{name(life.ant.id)} has died of old age, after {span(life.ant.age(life.died))}."
+  "{name(life.ant.id)} has died of old age, after {span(life.ant.age(life.ended))}."
 }
 
 pub fn emergence(royal: Young) -> Text {

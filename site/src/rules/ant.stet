@@ -75,6 +75,10 @@ pub fn Ant.is_worn_out(self, now: Int) -> Bool {
   @is_worker() and @age(now) >= @lifespan() and @body.load == :nothing
 }
 
+pub fn Ant.takes_off(self, world: World) -> Bool {
+  @wings is some(wings) and not world.winged_queen(@id).is_hungry(world.now) and flight.takes_off(wings.outing, @body.place, world)
+}
+
 // A load that had nothing to do with her errand would never be put down.
 table goes_with(load: Load, need: Need?) -> Bool {
   :nothing  | _                                   => true

@@ -8,6 +8,8 @@ pub const arrival = 8 * hour
 
 pub fn day_number(tick: Int) -> Int { tick / day + 1 }
 
+pub fn time_of_day(tick: Int) -> Int { tick % day }
+
 pub fn hour_of_day(tick: Int) -> Int { tick % day / hour }
 
 pub fn date(tick: Int) -> Text { "Day {day_number(tick)}, {hour_of_day(tick).zero_pad(2)}:00" }

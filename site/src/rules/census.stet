@@ -39,14 +39,16 @@ pub fn sand_report(farm: Farm) -> SandReport {
 pub fn chamber_count(farm: Farm) -> Int { farm.world.nest.dug_chambers(farm.world.ground).size }
 
 // Totals since the queen arrived. Two of these tell what happened in between.
-pub data Progress is Json { now: Int, workers_raised: Int, grains_dug: Int, chambers: Int }
+pub data Progress is Json { now: Int, workers_raised: Int, grains_dug: Int, chambers: Int, flights: Int = 0 }
 
 pub fn progress(farm: Farm) -> Progress {
+  emerged = farm.world.queen.eggs_laid - farm.world.brood.size
   Progress {
     now: farm.world.now,
-    workers_raised: farm.world.queen.eggs_laid - farm.world.brood.size - farm.world.winged.size,
+    workers_raised: emerged - farm.world.winged.size - farm.flown,
     grains_dug: sand_report(farm).dug,
     chambers: chamber_count(farm),
+    flights: farm.flown,
   }
 }
 

@@ -51,3 +51,17 @@ test "no amount of water makes sand wetter than 100%" {
   for _ in 0..20 { climate.drip(corner) }
   expect climate.moisture(corner) == 100
 }
+
+// A climate in which a cell is exactly like this.
+pub fn climate_with(wanted: Conditions, cell: Cell, now: Int) -> Climate {
+  var climate = Climate()
+  climate.water[cell] = 100 * (wanted.moisture - unwatered_moisture(cell))
+  for lowering in 0..=lowest_lamp {
+    for x in 0..grid.width {
+      climate.lamp = Lamp { column: x, lowering }
+      if climate.at(cell, now) == wanted { return climate }
+    }
+  }
+
+  panic("no lamp gives that warmth")
+}

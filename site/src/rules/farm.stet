@@ -22,11 +22,14 @@ const seeds_per_pinch = 8
 const most_past_lives = 12
 const time_between_rounds = 6 * calendar.hour
 
-pub data Life is Json { ant: Ant, died: Int }
+// A worker's story ends when she dies, and a winged queen's when she flies.
+pub data Life { ant: Ant, ended: Int }
+Life is Json { ended as "died" }
 
 // What has happened in a tick that the keeper should hear of. `royals` are those who have emerged,
-// with wings or without, as they were in their cocoons.
-pub data Tidings { royals: List<Young> }
+// with wings or without, as they were in their cocoons. `fliers` are the winged queens who took
+// off.
+pub data Tidings { royals: List<Young>, fliers: List<Ant> }
 
 pub type Farm {
   pub readonly world: World,
@@ -34,10 +37,12 @@ pub type Farm {
   pub readonly ants: List<Ant>,
   // How many grains of each color the box was filled with.
   poured: List<(Hue, Int)>,
-  // The id of the worker who wears the paint.
+  // The id of the ant who wears the paint.
   pub readonly painted: Int? = none,
-  // The painted ants who have died, with the latest first.
+  // The painted ants who have died or flown, with the latest first.
   pub readonly past_lives: List<Life> = [],
+  // How many winged queens have flown.
+  pub readonly flown: Int = 0,
 }
   // Every grain that was poured is lying somewhere, or is in the jaws of a living ant.
   // allow(slow-guard): there are only seven colors.
@@ -76,8 +81,10 @@ pub type Farm {
       and (every j, other in @ants { i == j or other.id != ant.id })
       and (every young in @world.brood { young.id != ant.id })
   }
-  // The paint is on a living worker.
+  // The paint is on a living worker, or on a winged queen in the box.
   claim if @painted is some(id) { id != queen_id and @ants.any(ant => ant.id == id) }
+  // The count of flights starts from none.
+  claim @flown >= 0
   // Whose turn it is to make a round is worked out from the time.
   claim @world.now >= 0
   // Held brood is in the jaws of just one ant, and no ant holds any other.
@@ -98,6 +105,8 @@ pub type Farm {
       and identical(@world.ground, old @world.ground)
       and @world.now == old @world.now
       and @world.queen.eggs_laid == old @world.queen.eggs_laid
+      and identical(@world.winged, old @world.winged)
+      and @flown == old @flown
   }
   // Nor can the keeper lose a story, or move the paint except by painting.
   claim every pub method except [tick] { identical(@past_lives, old @past_lives) }
@@ -155,7 +164,7 @@ pub fn Farm.painted_ant(self) -> read Ant? { @ants.first_where(ant => ant.id == 
 
 pub fn Farm.youngest_worker(self) -> read Ant? { @ants.last_where(ant => ant.is_worker()) }
 
-// Moves the paint to this worker. Returns false if no living worker has that id.
+// Moves the paint to this worker or winged queen. Returns false if none in the box has that id.
 pub fn Farm.paint(edit self, id: Int) -> Bool {
   claim result == @ants.any(ant => ant.id == id and not ant.is_queen())
   claim if result { @painted == id } else { @painted == old @painted }
@@ -257,7 +266,9 @@ pub fn Farm.tick(edit self) -> ignorable Tidings {
 
   // No worker dies before she's sixteen days old.
   claim every earlier in old @ants {
-    @world.now - earlier.born >= 16 * calendar.day or @ants.any(ant => ant.id == earlier.id)
+    earlier.is_winged()
+      or @world.now - earlier.born >= 16 * calendar.day
+      or @ants.any(ant => ant.id == earlier.id)
   }
 
   @world.pass_time()
@@ -266,7 +277,8 @@ pub fn Farm.tick(edit self) -> ignorable Tidings {
   queen.lay(edit @world, @queen().body.place, @worker_count())
   royals = @welcome_ants()
   @bury_workers()
-  Tidings { royals }
+  fliers = @see_off_queens()
+  Tidings { royals, fliers }
 }
 
 // Without rounds, busy workers might never come across a need in a back chamber.
@@ -362,10 +374,28 @@ fn Farm.bury_workers(edit self) {
   claim keeps_the_stories(old self, self)
 
   while @ants.find_where(ant => ant.is_worn_out(@world.now)) is some(oldest) {
-    dead = @ants.remove(oldest)
-    if dead.id != @painted { continue }
-    @painted = none
-    @past_lives.insert(0, Life { ant: dead, died: @world.now })
-    @past_lives.truncate(most_past_lives)
+    remember(@ants.remove(oldest), @world.now, edit @painted, edit @past_lives)
   }
+}
+
+// Returns those who have taken off.
+fn Farm.see_off_queens(edit self) -> List<Ant> {
+  var fliers = List<Ant>()
+  while @ants.find_where(ant => ant.takes_off(@world)) is some(ready) {
+    flier = @ants.remove(ready)
+    _ = @world.winged.swap_remove(flier.id)
+    @flown += 1
+    remember(flier, @world.now, edit @painted, edit @past_lives)
+    fliers.push(flier)
+  }
+
+  fliers
+}
+
+// Keeps the story of an ant who has gone, if she wore the paint.
+fn remember(gone: Ant, now: Int, edit painted: Int?, edit past_lives: List<Life>) {
+  if gone.id != painted { return }
+  painted = none
+  past_lives.insert(0, Life { ant: gone, ended: now })
+  past_lives.truncate(most_past_lives)
 }

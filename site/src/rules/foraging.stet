@@ -77,8 +77,7 @@ pub spec fn is_best_shelf(cell: Cell, world: World) -> Bool { best_shelf(world) 
 
 // Food goes where there's room, away from the brood, and beside other food.
 fn best_shelf(world: World) -> Cell? {
-  door = grid.nearest_cell(grid.door_column, grid.surface_row)
-  newest_pile = world.larder.piles.last()?.place else door
+  newest_pile = world.larder.piles.last()?.place else grid.door
   nurseries = world.nest.chambers.filter(room => world.brood.any(young => room.holds(young.bed)))
   world.nest.floors(world.ground).min_by(cell => {
     is_full = world.larder.crumbs_at(cell) >= larder.crumbs_per_pile

@@ -15,6 +15,9 @@ pub type Cell = Int where 0 <= it < cell_count
 pub type Column = Int where 0 <= it < width
 pub type Row = Int where 0 <= it < height
 
+// The door is the top cell of the shaft.
+pub const door: Cell = surface_row * width + door_column
+
 pub const sides: List<(Int, Int)> = [(0, 1), (-1, 0), (1, 0), (0, -1)]
 pub const directions: List<(Int, Int)> = sides + [(-1, 1), (1, 1), (-1, -1), (1, -1)]
 

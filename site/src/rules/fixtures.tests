@@ -4,7 +4,7 @@ import ./ant { Ant }
 import ./body { Body }
 import ./brood { Stage, Young }
 import ./calendar
-import ./climate { Climate }
+import ./climate { Climate, Lamp }
 import ./farm { Farm }
 import ./flight { Wings }
 import ./grid { Cell }
@@ -92,6 +92,24 @@ pub fn kept_for(days: Int, seed: Int = 1) -> Farm {
   for day in 0..days {
     _ = farm.scatter_seeds(if day % 2 == 0 { 30 } else { 58 })
     if day % 3 == 0 { farm.drip(at(46, 30)) }
+    run_for(edit farm, calendar.day)
+  }
+
+  farm
+}
+
+// A pinch of seeds a day, the lamp over the door and four notches down, and every third day a drop
+// 16 cells below the door and two to its left.
+pub fn look_after(edit farm: Farm, day: Int) {
+  _ = farm.scatter_seeds(58)
+  farm.move_lamp(Lamp { column: grid.door_column, lowering: 4 })
+  if day % 3 == 0 { farm.drip(at(40, 30)) }
+}
+
+pub fn well_kept_for(days: Int, seed: Int) -> Farm {
+  var farm = Farm(seed)
+  for day in 0..days {
+    look_after(edit farm, day)
     run_for(edit farm, calendar.day)
   }
 

@@ -4,11 +4,11 @@ import json
 import random { Rng }
 import ./ant { Ant }
 import ./brood { Young }
-import ./calendar { day }
+import ./calendar { day, hour }
 import ./census
 import ./climate { Lamp }
 import ./farm { Farm }
-import ./fixtures { kept_for }
+import ./fixtures { at, kept_for, look_after, well_kept_for }
 import ./grid { Cell, distance }
 import ./mind { Encounter }
 import ./sand { Hue }
@@ -22,6 +22,10 @@ pub data Sightings {
   climbs: Int = 0,
   famine_errands: Int = 0,
   duties_taken: Int = 0,
+  royal_eggs: Int = 0,
+  winged: Int = 0,
+  wingless: Int = 0,
+  flights: Int = 0,
   // For each ant, how many ticks she has had something in her jaws.
   laden_for: Map<Int, Int> = Map(),
 }
@@ -136,6 +140,55 @@ fn expect_load_delivered(worker: Ant, edit seen: Sightings) {
   expect ticks < 2 * day
 }
 
+fn expect_fair_flight(flier: Ant, before: Farm, after: Farm) {
+  now = after.world.now
+  door = after.world.climate.at(at(42, 14), now)
+  expect 12 * hour <= now % day < 18 * hour and door.warmth >= 280 and door.moisture >= 50
+  expect grid.row(flier.body.place) < 14
+
+  // She may have been fed in this very tick.
+  was_served = after.ants.any(nurse => nurse.diary.stints.last()?.until == now)
+  expect now - before.world.winged_queen(flier.id).last_meal < 48 * hour or was_served
+}
+
+fn expect_fair_egg(before: Farm, after: Farm, edit seen: Sightings) {
+  world = after.world
+  egg = world.brood.first_where(young => young.id > before.world.queen.eggs_laid) else return
+  winged = before.ants.count(ant => ant.wings is not none)
+  royals = before.world.brood.count(young => young.upbringing is not none)
+  last = before.world.queen.last_royal_egg
+  is_due = before.ants.size - 1 - winged >= 40
+    and world.larder.stored() >= 200
+    and (last.map(laid => world.now - laid >= 48 * hour) else true)
+    and royals + winged < 8
+  expect egg.upbringing.map(fresh => (fresh.ticks, fresh.content))
+    == if is_due { (0, 0) } else { none }
+  expect world.queen.last_royal_egg == if is_due { world.now } else { last }
+  seen.royal_eggs += Int(is_due)
+}
+
+fn expect_royals_fairly_judged(before: Farm, after: Farm, edit seen: Sightings) {
+  for young in before.world.brood {
+    emerged = after.ants.first_where(ant => ant.id == young.id)
+    later = after.world.brood.first_where(other => other.id == young.id)
+    so_far = young.upbringing else {
+      expect later?.upbringing is none and emerged?.wings is none
+      continue
+    }
+
+    mood = brood.complaint(young.stage, before.world.climate.at(young.bed, after.world.now))
+    content = so_far.content + Int(mood is none and not young.is_starving())
+    ticks = so_far.ticks + 1
+    ant = emerged else {
+      expect later?.upbringing.map(counted => (counted.ticks, counted.content)) == (ticks, content)
+      continue
+    }
+
+    expect ant.is_winged() == (4 * content >= 3 * ticks)
+    if ant.is_winged() { seen.winged += 1 } else { seen.wingless += 1 }
+  }
+}
+
 fn expect_ants_well_behaved(before: Farm, after: Farm, edit seen: Sightings) {
   for worker in after.ants {
     earlier = before.ants.first_where(other => other.id == worker.id) else {
@@ -151,9 +204,26 @@ fn expect_ants_well_behaved(before: Farm, after: Farm, edit seen: Sightings) {
 
   for earlier in before.ants {
     if after.ants.any(other => other.id == earlier.id) { continue }
+    if earlier.is_winged() {
+      expect_fair_flight(earlier, before, after)
+      seen.flights += 1
+      continue
+    }
+
     expect 16 * day <= after.world.now - earlier.born <= 21 * day
     seen.deaths += 1
   }
+}
+
+fn watch_tick(edit farm: Farm, grains: [Int], edit seen: Sightings) {
+  (before, flights) = (copy farm, seen.flights)
+  farm.tick()
+  expect_sand_accounted_for(farm, grains)
+  expect_brood_well_handled(before, farm, edit seen)
+  expect_ants_well_behaved(before, farm, edit seen)
+  expect_fair_egg(before, farm, edit seen)
+  expect_royals_fairly_judged(before, farm, edit seen)
+  expect farm.flown - before.flown == seen.flights - flights
 }
 
 // Lets these days pass under a keeper who can't leave the lamp or the water alone. She brings this
@@ -169,11 +239,7 @@ pub fn watch_days(edit farm: Farm, days: Int, pinches: Int, edit whim: Rng) -> S
       else => {}
     }
 
-    before = copy farm
-    farm.tick()
-    expect_sand_accounted_for(farm, grains)
-    expect_brood_well_handled(before, farm, edit seen)
-    expect_ants_well_behaved(before, farm, edit seen)
+    watch_tick(edit farm, grains, edit seen)
     if tick % day == 0 { expect json.decode<Farm>(json.encode(farm)) succeeds }
   }
 
@@ -212,4 +278,25 @@ test "they hold from the founding to a full mound, through a famine, and after i
   relief = watch_days(edit farm, 8, 4, edit whim)
   expect relief.duties_taken > 100 and relief.hatchings > 0
   expect census.sand_report(farm).carried == 0
+}
+
+test "they hold while a well-kept colony raises winged queens and sends them off" {
+  set_time_limit(5m)
+  var farm = well_kept_for(30, 2), whim = random.new(2), seen = Sightings {}
+  grains = grains_of_each_color(farm)
+  waiting = farm.world.winged.size
+  for today in 30..60 {
+    look_after(edit farm, today)
+    if today > 45 and today % 4 == 0 { farm.drip(at(43, 13)) }
+    for _ in 0..day {
+      // The lamp is sometimes taken away for a moment, which may catch a queen on the mound.
+      farm.move_lamp(Lamp { column: if whim.chance(0.02) { 0 } else { 42 }, lowering: 4 })
+      watch_tick(edit farm, grains, edit seen)
+    }
+
+    farm = json.decode<Farm>(json.encode(farm))
+  }
+
+  expect seen.royal_eggs > 8 and seen.wingless > 0 and seen.flights > 3
+  expect waiting + seen.winged == farm.ants.count(ant => ant.is_winged()) + farm.flown
 }

@@ -115,6 +115,12 @@ aside .lamp { grid-template-columns: 1fr 1fr; gap: 1.75rem; }
 .figures dt { color: var(--muted-foreground); font-size: 0.75rem; font-weight: 400; }
 .figures dd { margin: 0; font-size: 1.1rem; font-weight: 600; }
 
+.royals .figures { display: flex; justify-content: space-between; }
+.royals ul { display: grid; gap: 0.2rem; }
+.royals li { display: grid; grid-template-columns: 1fr auto 5.75rem; align-items: baseline; gap: 0.75rem; }
+.royals b { color: #ffc94a; font-weight: 500; }
+.royals .mood { justify-self: end; }
+
 /* The painted ant. */
 .portrait header { display: flex; align-items: center; justify-content: space-between; gap: 0.5rem; }
 .portrait header label { flex: none; }

@@ -3,7 +3,9 @@ import ./controls { LampSliders }
 import ./keeper
 import ./rules/brood { Stage }
 import ./rules/census
+import ./rules/flight
 import ./rules/mind { Job }
+import ./story
 import ./words
 
 const duties: List<Job?> = [Job.nursing, Job.digging, Job.foraging, none]
@@ -12,6 +14,7 @@ pub view ColonyPanel() {
   <Workers/>
   <Brood/>
   <LampSliders/>
+  if keeper.farm.world.queen.last_royal_egg is not none { <Royals/> }
   <Nest/>
 }
 
@@ -52,6 +55,30 @@ view Brood() {
               {words.mood(report)}
             </span>
           }
+        </li>
+      }
+    </ul>
+  </section>
+}
+
+view Royals() {
+  <section class="royals">
+    <h2>"Royals"</h2>
+    <dl class="figures">
+      <div><dt>"Winged queens waiting"</dt><dd>"{keeper.farm.world.winged.size}"</dd></div>
+      <div><dt>"Flown"</dt><dd>"{keeper.farm.flown}"</dd></div>
+      <div>
+        <dt>"At the door"</dt><dd>{words.weather(flight.door_conditions(keeper.farm.world))}</dd>
+      </div>
+    </dl>
+    <ul>
+      for royal in census.royals(keeper.farm) {
+        <li>
+          <b>{story.name(royal.id)}</b>
+          <small>{royal.stage?.name else "winged"}</small>
+          <span class="mood" class.mood-content={royal.upbringing.earns_wings()}>
+            "{royal.upbringing.share()}% content"
+          </span>
         </li>
       }
     </ul>

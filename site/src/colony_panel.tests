@@ -1,13 +1,15 @@
 import test_tabs { css, wait }
 import ./rules/ant { Ant }
-import ./rules/brood { Young }
+import ./rules/brood { Young, royal_at }
 import ./rules/calendar { day, hour }
 import ./rules/climate { Climate, lowest_lamp }
 import ./rules/farm { Farm }
 import ./rules/fixtures { at, farm_with, larva_at, staffed, two_room_world, worker_on, young_at }
+import ./rules/flight { farm_with_a_winged_queen }
 import ./rules/queen { Queen }
+import ./rules/upbringing { Upbringing }
 import ./rules/world { World }
-import ./visitor { open_farm }
+import ./visitor { open_farm, tap }
 
 with test_tabs
 
@@ -19,7 +21,7 @@ test "a new farm has nothing to count" {
   tab = open_farm(Farm(1))
   expect tab.texts(css(".workers h2")) == ["0 workers"] and tab.count(css(".mood")) == 0
   expect tab.texts(css(".nest dd")) == ["0", "0", "0", "0", "0", "0"]
-  expect tab.has_text(css(".advice"), "Your queen is digging")
+  expect tab.has_text(css(".advice"), "Your queen is digging") and tab.count(css(".royals")) == 0
 }
 
 test "workers are counted by their jobs, and the queen isn't one" {
@@ -187,4 +189,43 @@ test "the grains that have been dug are on the mound or being carried" {
   while farm.world.ground.grains[at(42, 16)] is not none { farm.tick() }
   tab = open_farm(farm)
   expect tab.texts(css(".nest dd"))[3..] == ["3", "2", "1"]
+}
+
+test "each royal is listed with her stage and her share of contented time, rounded down" {
+  set_time_limit(120s)
+  farm = farm_with_a_winged_queen(12)
+  var world = farm.world
+  world.queen.eggs_laid = 105
+  world.brood = [
+    royal_at(102, at(38, 20), :cocoon, so_far: Upbringing { ticks: 2000, content: 1499 }),
+    royal_at(103, at(39, 20), :larva, so_far: Upbringing { ticks: 900, content: 899 }),
+    Young(104, at(38, 45)),
+    Young(105, at(39, 45), is_royal: true),
+  ]
+  tab = open_farm(staffed(world, [farm.ants[1]]))
+  expect tab.texts(css(".royals li > *")).chunks(3).map(cells => cells.join(", ")) == [
+    "Clover the 3rd, winged, 80% content",
+    "Hazel the 3rd, cocoon, 74% content",
+    "Poppy the 3rd, larva, 99% content",
+    "Tansy the 3rd, egg, 100% content",
+  ]
+  expect tab.texts(css(".royals dd")) == ["1", "0", "31.6°C, 30% damp"]
+  expect tab.texts(css(".workers h2")) == ["0 workers"]
+}
+
+test "a winged queen is ready to fly, and after a drop beside the door she's counted as flown" {
+  set_time_limit(120s)
+  tab = open_farm(farm_with_a_winged_queen(11))
+  expect tab.texts(css(".advice")) == [
+    "A winged queen is ready to fly. Drip water beside the door, and keep it at 28°C or more for the afternoon.",
+  ]
+  tap(tab, 43.5, 14.5)
+  wait(3s)
+  expect tab.has_text(css(".advice"), "The colony is doing well.")
+  expect tab.texts(css(".royals dd")) == ["1", "0", "31.4°C, 61% damp"]
+  tab.click("1×")
+  wait(6s)
+  expect tab.texts(css(".royals dd"))[..2] == ["0", "1"] and tab.count(css(".royals li")) == 0
+  tab.reload()
+  expect tab.texts(css(".royals dd"))[..2] == ["0", "1"]
 }

@@ -2,6 +2,7 @@
 import ./rules/brood { Complaint, Stage }
 import ./rules/census { BroodReport, Progress, Situation }
 import ./rules/climate { Conditions, Lamp, Lowering }
+import ./rules/flight
 import ./rules/mind { Job }
 import ./story
 
@@ -22,8 +23,12 @@ pub fn liking(stage: Stage) -> Text {
   "{stage.coolest}–{stage.warmest}°C, {stage.driest}–{stage.dampest}% damp"
 }
 
+pub fn weather(conditions: Conditions) -> Text {
+  "{conditions.warmth / 10}.{conditions.warmth % 10}°C, {conditions.moisture}% damp"
+}
+
 pub fn reading(conditions: Conditions) -> Text {
-  figures = "{conditions.warmth / 10}.{conditions.warmth % 10}°C, {conditions.moisture}% damp"
+  figures = weather(conditions)
   suited = Stage.all.filter(stage => brood.complaint(stage, conditions) is none)
   if suited.is_empty() { return figures }
   "{figures}: good for {suited.map(stage => plural(stage)).join(" and ")}"
@@ -57,6 +62,7 @@ pub fn advice(situation: Situation, lamp: Lamp) -> Text {
       "The {plural(stage)} are too {complaint.name}. {remedy(complaint, lamp.lowering)}"
     :cocoons_too_deep => "The cocoons are too deep, where the sand never dries. Keep a higher chamber dry and at {Stage.cocoon.coolest}–{Stage.cocoon.warmest}°C, and the nurses will carry them up."
     :queen_waiting => "The queen is waiting to be fed, and lays few eggs until she is."
+    :ready_to_fly => "A winged queen is ready to fly. Drip water beside the door, and keep it at {flight.coolest}°C or more for the afternoon."
     :thriving => "The colony is doing well. Move the lamp up or down, and watch the nurses answer."
   }
 }

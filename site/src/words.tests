@@ -2,7 +2,7 @@ import random { Rng }
 import ./rules/calendar { day }
 import ./rules/climate { Climate }
 import ./rules/farm { Farm }
-import ./rules/fixtures { at, farm_with, larva_at, two_room_world, young_at }
+import ./rules/fixtures { at, farm_with, larva_at, staffed, two_room_world, winged_queen, young_at }
 
 expect mood(BroodReport { count: 3, content: 1, commonest: :dry }) == "some too dry"
 
@@ -55,6 +55,26 @@ test "a queen who has waited a day displaces no advice but that all is well" {
   instead: Situation = if world.larder.stored() > 0 { :queen_waiting } else { :seeds_waiting }
   expect census.situation(Farm.of(world, []))
     == if earlier == :thriving { instead } else { earlier }
+}
+
+test "a fed winged queen at a dry or cool door displaces no advice but that all is well" {
+  var world = two_room_world()
+  _ = world.ground.dig(at(32, 29))
+  world.queen.eggs_laid = 9
+  world.queen.hungry_for = each(0, day)
+  world.brood = [larva_at(1, at(32, 29))]
+  if each(false, true) { world.brood[0].feed() }
+  if each(false, true) { world.larder.store_crumb(at(38, 20)) }
+  (is_cool, is_dry, is_hungry) = (each(false, true), each(false, true), each(false, true))
+  world.climate.lamp = Lamp { column: if is_cool { 0 } else { 32 }, lowering: 3 }
+  if is_cool and each(false, true) { world.brood.clear() }
+  if not is_dry { world.climate.drip(at(43, 13)) }
+  earlier = census.situation(Farm.of(world, []))
+  clover = winged_queen(edit world, 9, at(38, 45))
+  if is_hungry { world.winged_queen(9).last_meal -= 2 * day }
+  is_ready = earlier == :thriving and not is_hungry and (is_cool or is_dry)
+  expect census.situation(staffed(world, [clover]))
+    == if is_ready { :ready_to_fly } else { earlier }
 }
 
 // A few of one stage lie at any depth, and some may have been watered. The lamp is often as far up

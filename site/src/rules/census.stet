@@ -4,7 +4,11 @@ import ./brood { Complaint, Stage }
 import ./calendar { day, hour }
 import ./climate
 import ./farm { Farm }
+import ./flight
+import ./grid
 import ./mind { Job }
+import ./upbringing { Upbringing }
+import ./world { World }
 
 pub fn workers_doing(farm: Farm, job: Job?) -> Int {
   farm.ants.count(ant => ant.is_worker() and ant.mind.job() == job)
@@ -22,6 +26,20 @@ pub fn brood_report(farm: Farm, stage: Stage) -> BroodReport {
     content: beds.size - complaints.size,
     commonest: complaints.max_by(complaint => complaints.count(other => other == complaint)),
   }
+}
+
+// `stage` is none once she has her wings.
+pub data Royal { key id: Int, stage: Stage?, upbringing: Upbringing }
+
+// The winged queens in the box, and then the royal brood.
+pub fn royals(farm: Farm) -> List<Royal> {
+  winged = farm.ants.filter_map(ant => {
+    Royal { id: ant.id, stage: none, upbringing: (try ant.wings).upbringing }
+  })
+
+  winged + farm.world.brood.filter_map(young => {
+    Royal { id: young.id, stage: young.stage, upbringing: try young.upbringing }
+  })
 }
 
 // These three are counted separately, so anyone can see that they add up.
@@ -63,6 +81,7 @@ pub type Situation =
   | uneasy(Stage, Complaint)
   | cocoons_too_deep
   | queen_waiting
+  | ready_to_fly
   | thriving
 
 // Whether half or more of them are, including any that are being carried.
@@ -81,15 +100,21 @@ fn are_cocoons_too_deep(farm: Farm) -> Bool {
   2 * wet.count(bed => climate.unwatered_moisture(bed) > Stage.cocoon.dampest) >= wet.size
 }
 
+fn wants_flying_weather(world: World) -> Bool {
+  world.winged.any((_, winged) => not winged.is_hungry(world.now))
+    and not flight.is_door_warm_and_damp(world)
+}
+
 // Whether advice that was given a moment ago would now hide that the larvae or the queen go unfed.
 pub fn hides_hunger(earlier: Situation, farm: Farm) -> Bool {
   // The page never holds on to word that all is well, once the queen has waited a day.
   claim if earlier == :thriving and farm.world.queen.hungry_for >= 24 * hour { result }
 
-  if earlier == :thriving and is_queen_neglected(farm) { return true }
+  was_well = earlier is :thriving | :ready_to_fly
+  if was_well and is_queen_neglected(farm) { return true }
   if not are_larvae_starving(farm) { return false }
   if farm.world.larder.piles.is_empty() {
-    earlier == :thriving
+    was_well
   } else {
     earlier != :waiting_to_be_fed
   }
@@ -112,6 +137,13 @@ pub fn situation(farm: Farm) -> Situation {
     farm.world.queen.hungry_for >= 24 * hour and not farm.world.larder.piles.is_empty()
   }
 
+  // Word of a flight takes the place of "doing well", when a fed winged queen lacks the weather.
+  spec door = farm.world.climate.at(grid.door, farm.world.now)
+  spec is_held_back = (door.warmth < 280 or door.moisture < 50)
+    and any _, winged in farm.world.winged { farm.world.now - winged.last_meal < 48 * hour }
+  claim if result is :thriving | :ready_to_fly { (result == :ready_to_fly) == is_held_back }
+  claim if is_dire or farm.world.queen.hungry_for >= 24 * hour { result != :ready_to_fly }
+
   world = farm.world
   is_starving = are_larvae_starving(farm)
   if is_starving and not world.larder.piles.is_empty() { return :waiting_to_be_fed }
@@ -131,6 +163,9 @@ pub fn situation(farm: Farm) -> Situation {
     }
   }
 
-  if not is_queen_neglected(farm) { return :thriving }
-  if world.larder.piles.is_empty() { :seeds_waiting } else { :queen_waiting }
+  if is_queen_neglected(farm) {
+    return if world.larder.piles.is_empty() { :seeds_waiting } else { :queen_waiting }
+  }
+
+  if wants_flying_weather(world) { :ready_to_fly } else { :thriving }
 }

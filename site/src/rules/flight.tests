@@ -13,6 +13,7 @@ import ./winged { grown_world }
 pub fn farm_with_a_winged_queen(hour_of_day: Int) -> Farm {
   var world = grown_world()
   world.now = 32 * day + hour_of_day * hour
+  world.queen.last_royal_egg = 20 * day
   world.larder.store_crumb(at(36, 20))
   for height in 0..5 {
     for cell in block(44 + height, 13 - height, 52 - height, 13 - height) {

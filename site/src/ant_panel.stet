@@ -4,13 +4,15 @@ import ./keeper
 import ./paint
 import ./rules/ant { Ant }
 import ./rules/calendar
+import ./rules/flight { Wings }
 import ./rules/mind { Need, most_urgency }
 import ./rules/work { Deed }
 import ./story
 
 pub view AntPanel() {
-  if keeper.farm.painted_ant() is some(worker) {
-    <Portrait worker={worker}/>
+  if keeper.farm.painted_ant() is some(ant) {
+    <Portrait ant={ant}/>
+    if ant.is_worker() { <WorkingLife worker={ant}/> }
   } else {
     <Invitation/>
   }
@@ -24,19 +26,19 @@ view Invitation() {
       "Take the paint and tap a worker, or start with the one who has the most life ahead of her."
     </p>
     if keeper.farm.youngest_worker() is some(youngest) {
-      <button class="primary" on.click={paint.dab(youngest.id)}>"Paint the youngest worker"</button>
+      <button class="primary" on.click={paint.dab(youngest)}>"Paint the youngest worker"</button>
     } else {
       <p class="muted">"No workers have hatched yet."</p>
     }
   </section>
 }
 
-view Portrait(worker: Ant) {
+view Portrait(ant: Ant) {
   live now = keeper.farm.world.now
 
   <section class="portrait">
     <header>
-      <h2>"{story.name(worker.id)}, {story.span(worker.age(@now))} old"</h2>
+      <h2>"{story.name(ant.id)}, {story.span(ant.age(@now))} old"</h2>
       <label>
         <input
           type="checkbox"
@@ -47,11 +49,18 @@ view Portrait(worker: Ant) {
         "Follow"
       </label>
     </header>
-    <p class="activity job-{worker.mind.job()?.name else "idle"}">
-      {story.activity(worker, keeper.farm.world)}
+    <p class="activity job-{ant.mind.job()?.name else "idle"}">
+      {story.activity(ant, keeper.farm.world)}
     </p>
-    <Career worker={worker} until={@now}/>
+    if ant.wings is some(wings) {
+      <WingedLife born={ant.born} wings={wings}/>
+    } else {
+      <Career worker={ant} until={@now}/>
+    }
   </section>
+}
+
+view WorkingLife(worker: Ant) {
   <section>
     <h3>"Needs that she has met"</h3>
     <ul class="memories">
@@ -108,17 +117,34 @@ view Journal(worker: Ant) {
   </ol>
 }
 
+// A winged queen has no jobs to tell of.
+view WingedLife(born: Int, wings: Wings, flew: Int? = none) {
+  <ol class="journal">
+    if flew is some(tick) {
+      <li class="job-idle">
+        <small>"Day {calendar.day_number(tick)} "</small>"Climbed the mound, and flew."
+      </li>
+    }
+    <li class="job-idle">
+      <small>"Day {calendar.day_number(born)} "</small>
+      "Left her cocoon with wings, having been content for {wings.upbringing.share()}% of her time."
+    </li>
+  </ol>
+}
+
 view PastLives() {
   <section class="past-lives">
     <h3>"Remembered"</h3>
     for life in keeper.farm.past_lives key life.ant.id {
       <details name="lives">
-        <summary>
-          "{story.name(life.ant.id)}, who lived {story.span(life.ant.age(life.ended))}"
-        </summary>
+        <summary>{story.epitaph(life)}</summary>
         <section>
-          <Career worker={life.ant} until={life.ended}/>
-          <Journal worker={life.ant}/>
+          if life.ant.wings is some(wings) {
+            <WingedLife born={life.ant.born} wings={wings} flew={life.ended}/>
+          } else {
+            <Career worker={life.ant} until={life.ended}/>
+            <Journal worker={life.ant}/>
+          }
         </section>
       </details>
     }

@@ -1,6 +1,7 @@
 import test_tabs { css, wait }
 import ./rules/farm { Farm }
 import ./rules/fixtures { at, staffed, two_room_world, worker_on }
+import ./rules/flight { farm_with_a_winged_queen }
 import ./rules/mind { Encounter }
 import ./visitor { color_at, open_farm, tap }
 
@@ -179,4 +180,48 @@ test "when she dies the page says so, and her story can still be read" {
   tab.click("Painted ant")
   tab.click("Clover, who lived 18 days")
   expect tab.texts(css(".journal li")) == ["Day 1 Left her cocoon."]
+}
+
+test "a winged queen can be painted, and her panel follows her until she has flown" {
+  set_time_limit(120s)
+  var farm = farm_with_a_winged_queen(10)
+  farm.drip(at(43, 13))
+  tab = open_farm(farm)
+  tab.click("Paint")
+  tap(tab, 38.5, 45.5)
+  emerged = "Day 33 Left her cocoon with wings, having been content for 80% of her time."
+  expect tab.texts(css(".portrait h2")) == ["Clover the 3rd, 0 hours old"]
+  expect tab.texts(css(".journal li")) == [emerged] and tab.count(css(".memories")) == 0
+  tab.click("1×")
+  wait(250ms)
+  var doings = List<Text>()
+  while tab.texts(css(".activity")) is [doing] {
+    if doings.last() != doing { doings.push(doing) }
+    wait(250ms)
+  }
+
+  expect doings == [
+    "Walking up to the door",
+    "Waiting at the door for flying weather",
+    "Climbing the mound to take off",
+  ]
+  tab.click("Clover the 3rd, who flew on day 33")
+  expect tab.texts(css(".journal li")) == ["Day 33 Climbed the mound, and flew.", emerged]
+}
+
+test "the paint can't go back to a winged queen who has flown, and she isn't said to have died" {
+  set_time_limit(120s)
+  start = farm_with_a_winged_queen(12)
+  var farm = staffed(start.world, [start.ants[1], Ant(99, at(38, 20), start.world.now)])
+  farm.drip(at(43, 13))
+  expect farm.paint(101)
+  tab = open_farm(farm)
+  tab.click("Paint")
+  tap(tab, 38.5, 20.5)
+  tab.click("1×")
+  wait(6s)
+  tab.click("Undo")
+  said = tab.texts(css(".toasts")).join("")
+  expect said.contains("Clover the 3rd has flown.") and not said.contains("died")
+  expect tab.has_text(css(".portrait h2"), "Daisy the 2nd")
 }

@@ -12,7 +12,7 @@ import ./rules/grid
 pub table Tool | label: Str | hint: Str {
   water        | "Water"    | "Tap the sand where you want a drop to soak in."
   seeds        | "Seeds"    | "Tap the glass to scatter a pinch of seeds."
-  paint        | "Paint"    | "Tap a worker to dab her with paint."
+  paint        | "Paint"    | "Tap a worker or a winged queen to dab her with paint."
 }
 
 // A pointer that has hold of the lamp, and how far from the bulb it took hold.

@@ -4,6 +4,7 @@ import json { Json }
 import storage
 import widgets/toasts
 import ./paint { withdraw_undo }
+import ./rules/ant { Ant }
 import ./rules/calendar
 import ./rules/census { Progress }
 import ./rules/climate { Lamp }
@@ -42,6 +43,9 @@ data Shelf is Json { last_visit: Visit? = none }
 // The ticks of an absence that are still to be played, and how things stood when it began.
 data Backlog is Json { ticks: Missed, before: Progress }
 type Missed = Int where 1 <= it <= most_ticks_missed
+
+// Whether the whole absence comes to a day or more, and so will end with "While you were away".
+fn Backlog.is_worth_news(self, now: Int) -> Bool { now + @ticks - @before.now >= calendar.day }
 
 live shelf = storage.slot(
   "farm",
@@ -97,10 +101,10 @@ pub fn drip(cell: Cell) {
   save()
 }
 
-pub fn paint(id: Int) {
+pub fn paint(ant: Ant) {
   claim after Farm.paint(_) returned true { save called }
 
-  if @farm.paint(id) { save() } else { toasts.show("{story.name(id)} has died.") }
+  if @farm.paint(ant.id) { save() } else { toasts.show(story.departure(ant)) }
 }
 
 pub fn move_lamp(lamp: Lamp) {
@@ -133,18 +137,23 @@ pub fn advance(seconds: F64) -> F64 {
 
 fn tick() {
   had_painted_ant = @farm.painted is not none
+  is_summed_up = @backlog is some(missed) and missed.is_worth_news(@farm.world.now)
   tidings = @farm.tick()
   for royal in tidings.royals { toasts.show(story.emergence(royal), duration: 12s) }
-  work_off_backlog()
-  if had_painted_ant and @farm.painted is none {
+  if not is_summed_up {
+    for flier in tidings.fliers { toasts.show(story.departure(flier), duration: 12s) }
+  }
+
+  work_off_backlog(is_summed_up)
+  if had_painted_ant and @farm.painted is none and @farm.past_lives[0].ant.is_worker() {
     toasts.show(story.obituary(@farm.past_lives[0]), duration: 12s)
   }
 }
 
-fn work_off_backlog() {
+fn work_off_backlog(is_summed_up: Bool) {
   missed = @backlog else return
   @backlog = if missed.ticks > 1 { Backlog { ..missed, ticks: missed.ticks - 1 } } else { none }
-  if @backlog is none and @farm.world.now - missed.before.now >= calendar.day {
+  if @backlog is none and is_summed_up {
     toasts.show(words.news(missed.before, census.progress(@farm)), duration: 12s)
   }
 }

@@ -2,9 +2,11 @@ import random
 import test_tabs { BrowserTab, css, open_blank_tab, open_tab, wait }
 import time
 import ./rules/fixtures { kept_for }
+import ./rules/flight { farm_with_a_winged_queen }
+import ./rules/grid
 import ./rules/saves { numeric_fields }
 import ./rules/winged { farm_with_a_ripe_royal }
-import ./visitor { open_farm }
+import ./visitor { open_farm, tap }
 
 with test_tabs
 
@@ -320,4 +322,43 @@ test "the page says how a royal has emerged, by name" {
   )
   tab = open_farm(farm_with_a_ripe_royal(hours * calendar.hour), speed: :normal)
   expect tab.is_visible(message) and tab.texts(css(".workers h2")) == [workers]
+}
+
+fn messages(tab: BrowserTab) -> Text { tab.texts(css(".toasts")).join("") }
+
+test "the news counts a flight in place of announcing it, and her story is kept" {
+  set_time_limit(120s)
+  has_dripped = each(true, false)
+  tab = open_farm(farm_with_a_winged_queen(9))
+  if has_dripped { tap(tab, 43.5, 14.5) }
+  tab.click("Paint")
+  tap(tab, 38.5, 45.5)
+  tab.click("1×")
+  tab.hide()
+  wait(1h)
+  tab.show()
+  wait(5s)
+  news = "While you were away, 3 days passed. The colony raised 0 workers and dug 0 grains."
+  expect tab.is_visible(if has_dripped { "{news} 1 winged queen flew." } else { news })
+  expect not messages(tab).contains("Clover")
+  expect tab.is_visible("Follow one life") == has_dripped
+  expect tab.texts(css(".past-lives summary"))
+    == if has_dripped { ["Clover the 3rd, who flew on day 33"] } else { [] }
+}
+
+test "a flight is announced if it's watched, or missed in an absence too short for any news" {
+  set_time_limit(120s)
+  var kept = farm_with_a_winged_queen(10)
+  kept.drip(grid.door)
+  expect kept.paint(101)
+  tab = open_farm(kept, speed: :normal)
+  if each(false, true) {
+    tab.hide()
+    wait(30s)
+    tab.show()
+  }
+
+  wait(7s)
+  expect tab.is_visible("Clover the 3rd has flown.")
+  expect not messages(tab).contains("away") and not messages(tab).contains("died")
 }

@@ -3,6 +3,7 @@ import ./rules/ant { Ant }
 import ./rules/brood { Young }
 import ./rules/calendar
 import ./rules/farm { Life }
+import ./rules/flight { Outing }
 import ./rules/grid
 import ./rules/mind { Need }
 import ./rules/work { Deed }
@@ -50,6 +51,18 @@ pub fn obituary(life: Life) -> Text {
   "{name(life.ant.id)} has died of old age, after {span(life.ant.age(life.ended))}."
 }
 
+pub fn departure(ant: Ant) -> Text {
+  if ant.is_winged() { "{name(ant.id)} has flown." } else { "{name(ant.id)} has died." }
+}
+
+pub fn epitaph(life: Life) -> Text {
+  if life.ant.is_winged() {
+    "{name(life.ant.id)}, who flew on day {calendar.day_number(life.ended)}"
+  } else {
+    "{name(life.ant.id)}, who lived {span(life.ant.age(life.ended))}"
+  }
+}
+
 pub fn emergence(royal: Young) -> Text {
   upbringing = royal.upbringing else panic("a royal has an upbringing")
   if upbringing.earns_wings() { return "{name(royal.id)} has emerged with wings." }
@@ -77,6 +90,11 @@ pub table deed_label(deed: Deed) -> Str {
 // What she's doing at this moment.
 pub fn activity(worker: Ant, world: World) -> Text {
   is_walking = not worker.body.route.is_empty()
+  if worker.wings is some(wings) {
+    is_hungry = world.winged_queen(worker.id).is_hungry(world.now)
+    return winged_activity(wings.outing, is_walking, is_hungry)
+  }
+
   errand = worker.mind.errand else {
     if not worker.round.is_empty() { return "Making a round of the nest" }
     return if is_walking { "Strolling about" } else { "Pausing" }
@@ -89,6 +107,17 @@ pub fn activity(worker: Ant, world: World) -> Text {
     :crumb => "Carrying a crumb to the granary"
     :young(id) => "Carrying {charge(id, world)} {direction(worker)}"
   }
+}
+
+table winged_activity(outing: Outing, is_walking: Bool, is_hungry: Bool) -> Str {
+  _           | true  | true => "Going to a chamber to wait for a meal"
+  _           | false | true => "Waiting to be fed"
+  :indoors    | true  | _    => "Strolling about"
+  :indoors    | false | _    => "Pausing"
+  :going_up   | true  | _    => "Walking up to the door"
+  :going_up   | false | _    => "Waiting at the door for flying weather"
+  :climbing   | _     | _    => "Climbing the mound to take off"
+  :going_down | _     | _    => "Going back down"
 }
 
 table setting_out(need: Need) -> Str {

@@ -43,9 +43,15 @@ pub fn news(before: Progress, after: Progress) -> Text {
   raised = (after.workers_raised - before.workers_raised).with_noun("worker", "workers")
   dug = (after.grains_dug - before.grains_dug).with_noun("grain", "grains")
   opened = after.chambers - before.chambers
+  flights = after.flights - before.flights
   "While you were away, {story.span(after.now - before.now)} passed. "
     + "The colony raised {raised} and dug {dug}."
     + (if opened > 0 { " It has {opened.with_noun("new chamber", "new chambers")}." } else { "" })
+    + (if flights > 0 {
+      " {flights.with_noun("winged queen", "winged queens")} flew."
+    } else {
+      ""
+    })
 }
 
 pub fn advice(situation: Situation, lamp: Lamp) -> Text {

@@ -18,6 +18,13 @@ test "the news counts what has happened between two moments" {
     == "While you were away, 2 days passed. The colony raised 1 worker and dug 30 grains. It has 1 new chamber."
 }
 
+test "the news ends with the flights since then, if there were any" {
+  before = Progress { now: 0, workers_raised: 0, grains_dug: 0, chambers: 1, flights: 3 }
+  after = Progress { ..before, now: day, chambers: 2 }
+  expect news(before, after).ends_with("It has 1 new chamber.")
+  expect news(before, Progress { ..after, flights: 5 }).ends_with("chamber. 2 winged queens flew.")
+}
+
 test "the advice follows a colony from founding, through hunger, to plenty" {
   set_time_limit(120s)
   var world = two_room_world()

@@ -21,8 +21,9 @@ fn animate(canvas: HTMLCanvasElement) {
     now = await Window.next_frame()
     seconds = min(now - last_frame, longest_frame_ms) / 1000.0
     last_frame = now
-    ticks = keeper.advance(seconds)
-    scene.animate(keeper.farm, seconds, ticks)
+    elapsed = keeper.advance(seconds)
+    for flier in elapsed.fliers { scene.launch(flier, keeper.farm) }
+    scene.animate(keeper.farm, seconds, elapsed.ticks)
     hand.let_drops_fall(seconds)
     if camera.is_following { follow_painted_ant(scene, seconds) }
 

@@ -1,11 +1,13 @@
-import test_tabs { BrowserTab, wait }
+import test_tabs { BrowserTab, css, wait }
 import ./rules/ant { Ant }
 import ./rules/brood { Stage, royal_at }
 import ./rules/farm { Farm }
 import ./rules/fixtures {
-  at, block, carry, kept_for, larva_at, staffed, two_room_world, worker_on, young_at,
+  at, block, carry, kept_for, larva_at, staffed, two_room_world, worker_on, winged_queen, young_at,
 }
+import ./rules/flight { farm_with_a_winged_queen }
 import ./rules/grid { Cell }
+import ./rules/world { World }
 import ./visitor { brightness_at, color_at, open_farm }
 
 with test_tabs
@@ -76,4 +78,46 @@ test "every ant of a paused farm is drawn where she is, whatever the tab showed 
   tab.store(:local, "farm", keeper.as_saved(farm, :paused))
   wait(2s)
   for ant in farm.ants { expect shows_an_ant_at(tab, ant.body.place) }
+}
+
+// How many cells long she's drawn, as she stands on the floor of the lower room.
+fn length_of(take ant: Ant, take world: World) -> F64 {
+  tab = open_farm(staffed(world, [ant]))
+  body = List.filled_by(25, i => 36.0 + 0.2 * F64(i)).filter(x => color_at(tab, x, 45.55).r > 130)
+  (body.last() else 0.0) - (body.first() else 0.0)
+}
+
+test "a winged queen is drawn larger than a worker" {
+  set_time_limit(120s)
+  var world = two_room_world()
+  worker = length_of(Ant(1, at(38, 45), 0), world)
+  clover = winged_queen(edit world, 1, at(38, 45))
+  expect worker > 1.5 and length_of(clover, world) > 1.25 * worker
+}
+
+// The height of the highest ant that's in the air above the mound.
+fn height_of_flier(tab: BrowserTab) -> Int? {
+  for y in -9..=6 {
+    for x in 41..=62 {
+      color = color_at(tab, F64(x), F64(y))
+      if color.r > 170 and color.b < 90 { return 14 - y }
+    }
+  }
+
+  none
+}
+
+test "she's seen to fly up and out of the picture, though the farm is paused as she takes off" {
+  set_time_limit(5m)
+  var farm = farm_with_a_winged_queen(11)
+  farm.drip(at(43, 13))
+  tab = open_farm(farm, speed: :normal)
+  while tab.texts(css(".royals dd"))[1] == "0" { wait(250ms) }
+  tab.click("Pause")
+  wait(1s)
+  low = height_of_flier(tab) else panic("she should be in the air")
+  wait(1s)
+  expect height_of_flier(tab) is some(high) and high >= low + 3
+  wait(3s)
+  expect height_of_flier(tab) is none
 }

@@ -116,8 +116,11 @@ pub fn move_lamp(lamp: Lamp) {
   save()
 }
 
-// Lets a frame's worth of time pass, and returns how many ticks that was.
-pub fn advance(seconds: F64) -> F64 {
+// How many ticks a frame took, and the winged queens who took off in it.
+pub data Elapsed { ticks: F64, fliers: List<Ant> }
+
+// Lets a frame's worth of time pass.
+pub fn advance(seconds: F64) -> Elapsed {
   note_any_absence()
   ticks = if @speed != :paused and @backlog is some(missed) {
     min(seconds * catch_up_ticks_per_second, F64(missed.ticks))
@@ -126,16 +129,18 @@ pub fn advance(seconds: F64) -> F64 {
   }
 
   @spare_time += ticks
+  var fliers = List<Ant>()
   while @spare_time >= 1.0 {
-    tick()
+    fliers += tick()
     @spare_time -= 1.0
   }
 
   if @last_watched - @last_saved >= time_between_saves { save() }
-  ticks
+  Elapsed { ticks, fliers }
 }
 
-fn tick() {
+// Returns the winged queens who took off.
+fn tick() -> List<Ant> {
   had_painted_ant = @farm.painted is not none
   is_summed_up = @backlog is some(missed) and missed.is_worth_news(@farm.world.now)
   tidings = @farm.tick()
@@ -148,6 +153,8 @@ fn tick() {
   if had_painted_ant and @farm.painted is none and @farm.past_lives[0].ant.is_worker() {
     toasts.show(story.obituary(@farm.past_lives[0]), duration: 12s)
   }
+
+  tidings.fliers
 }
 
 fn work_off_backlog(is_summed_up: Bool) {

@@ -4,17 +4,27 @@ import math { pi }
 import ../rules/ant { Ant }
 import ../rules/world { World }
 import ./color { Color }
+import ./flier { Flier }
 import ./food
 import ./marker
-import ./pen { Pen, oval }
+import ./pen { Pen, line, oval }
 import ./pose { Pose }
 import ./sand_layer { sand_color }
 import ./young { draw_young }
 
 const outline = "#241008"
 
-pub fn draw_ant(pen: Pen, ant: Ant, pose: Pose, world: World, ticks: F64, is_painted: Bool) {
-  size = if ant.is_queen() { 1.7 } else { 1.15 }
+// `lift` is the angle by which any wings are raised from her back.
+pub fn draw_ant(
+  pen: Pen,
+  ant: Ant,
+  pose: Pose,
+  world: World,
+  ticks: F64,
+  is_painted: Bool,
+  lift: F64 = 0.0,
+) {
+  size = if ant.is_queen() { 1.7 } else if ant.is_winged() { 1.55 } else { 1.15 }
   shell = shell_color(ant, world.now)
   pen.save()
   pen.translate(pose.x, pose.y - 0.5 * (size - 1.0))
@@ -22,6 +32,7 @@ pub fn draw_ant(pen: Pen, ant: Ant, pose: Pose, world: World, ticks: F64, is_pai
   pen.scale(size, if pose.heading.cos() < 0.0 { -size } else { size })
   draw_limbs(pen, shell, pose, (ticks * 0.7 + F64(ant.id)).sin())
   draw_trunk(pen, shell, if ant.is_queen() { 1.3 } else { 1.0 })
+  if ant.is_winged() { draw_wings(pen, lift) }
   if is_painted {
     oval(pen, marker.paint_color, -0.64, -0.1, 0.33, 0.23, tilt: -0.2)
   }
@@ -30,9 +41,15 @@ pub fn draw_ant(pen: Pen, ant: Ant, pose: Pose, world: World, ticks: F64, is_pai
   pen.restore()
 }
 
+pub fn draw_flier(pen: Pen, flier: Flier, world: World) {
+  lift = 0.7 + 0.5 * (45.0 * flier.age).sin()
+  draw_ant(pen, flier.ant, flier.pose, world, flier.age, flier.is_painted, lift: lift)
+}
+
 // A worker comes out of her cocoon pale, and darkens all her life.
 fn shell_color(ant: Ant, now: Int) -> Color {
   if ant.is_queen() { return Color(0xd0602c) }
+  if ant.is_winged() { return Color(0xe8921c) }
   Color(0xf6bd62).toward(Color(0xc2452a), min(F64(ant.age(now)) / F64(ant.lifespan()) * 1.3, 1.0))
 }
 
@@ -77,6 +94,17 @@ fn draw_trunk(pen: Pen, shell: Color, girth: F64) {
     tilt: -0.2,
   )
   oval(pen, outline, 0.7, -0.15, 0.055, 0.055)
+}
+
+fn draw_wings(pen: Pen, lift: F64) {
+  for (angle, length) in [(0.42 + 1.3 * lift, 0.62), (0.14 + lift, 0.85)] {
+    pen.save()
+    pen.translate(0.2, -0.22)
+    pen.rotate(angle)
+    oval(pen, "rgb(225 242 255 / 0.6)", -length, 0.0, length, 0.17)
+    line(pen, "rgb(70 50 40 / 0.55)", 0.04, [(0.0, 0.0), (-1.7 * length, -0.03)])
+    pen.restore()
+  }
 }
 
 fn draw_load(pen: Pen, ant: Ant, world: World, ticks: F64) {

@@ -1,11 +1,13 @@
 // Puts the picture together, from the wall at the back to the lamp in front.
 import browser
+import ../rules/ant { Ant }
 import ../rules/farm { Farm }
 import ../rules/world { World }
 import ./ants
+import ./flier { Flier }
 import ./food { SeedFall }
 import ./lens { Lens, tint }
-import ./pen { Pen, Viewport }
+import ./pen { Pen, Viewport, center_of }
 import ./pose { Pose, spot_of }
 import ./room
 import ./sand_layer { SandLayer }
@@ -22,14 +24,23 @@ pub type Scene {
   wash: Wash,
   seeds: SeedFall,
   poses: Map<Int, Pose> = Map(),
+  fliers: List<Flier> = [],
   ticks: F64 = 0.0,
 }
 
 pub fn Scene.new() -> Scene { Scene { sand: SandLayer(), wash: Wash(), seeds: SeedFall() } }
 
+// Sends off a winged queen who has just left this farm.
+pub fn Scene.launch(edit self, ant: Ant, farm: Farm) {
+  pose = @pose_of(ant.id) else Pose(center_of(ant.body.place), true)
+  @fliers.push(Flier { ant, pose, is_painted: farm.past_lives.first()?.ant.id == ant.id })
+}
+
 // Moves everything on by a frame, which took this many seconds, and this many of the farm's ticks.
 pub fn Scene.animate(edit self, farm: Farm, seconds: F64, ticks: F64) {
   @seeds.advance(farm.world.larder.seeds, seconds)
+  for edit flier in @fliers { flier.fly(seconds) }
+  @fliers.retain(flier => not flier.is_out_of_sight())
   @ticks += ticks
   @poses = Map.of(farm.ants, ant => {
     goal = spot_of(ant.id, ant.body.place, farm.world.ground)
@@ -65,6 +76,7 @@ pub fn Scene.draw(edit self, pen: Pen, farm: Farm, lens: Lens, viewport: Viewpor
   young.draw_brood(pen, world.brood, @ticks)
   room.draw_box(pen)
   room.draw_lamp(pen, world.climate.lamp)
+  for flier in @fliers { ants.draw_flier(pen, flier, world) }
 }
 
 // The sand is drawn before anything else, so that its wash colors nothing but sand.

@@ -7,8 +7,9 @@ const gold = "#ffb400"
 const dark_gold = "#7a4300"
 const pale_gold = "#ffe27a"
 
-// Brood that shares a bed is drawn in a stack.
-pub fn draw_brood(pen: Pen, brood: [Young], ticks: F64) {
+// Brood that shares a bed is drawn in a stack. Royals go last, so that nothing hides them.
+pub fn draw_brood(pen: Pen, nursery: [Young], ticks: F64) {
+  brood = nursery.sorted_by(young => young.is_royal())
   for i, young in brood {
     if young.is_held { continue }
     beneath = F64(brood[..i].count(other => other.bed == young.bed and not other.is_held))

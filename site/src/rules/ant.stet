@@ -76,7 +76,9 @@ pub fn Ant.is_worn_out(self, now: Int) -> Bool {
 }
 
 pub fn Ant.takes_off(self, world: World) -> Bool {
-  @wings is some(wings) and not world.winged_queen(@id).is_hungry(world.now) and flight.takes_off(wings.outing, @body.place, world)
+  @wings is some(wings)
+    and not world.winged_queen(@id).is_hungry(world.now)
+    and flight.takes_off(wings.outing, @body.place, world)
 }
 
 // A load that had nothing to do with her errand would never be put down.

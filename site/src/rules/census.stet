@@ -57,7 +57,13 @@ pub fn sand_report(farm: Farm) -> SandReport {
 pub fn chamber_count(farm: Farm) -> Int { farm.world.nest.dug_chambers(farm.world.ground).size }
 
 // Totals since the queen arrived. Two of these tell what happened in between.
-pub data Progress is Json { now: Int, workers_raised: Int, grains_dug: Int, chambers: Int, flights: Int = 0 }
+pub data Progress is Json {
+  now: Int,
+  workers_raised: Int,
+  grains_dug: Int,
+  chambers: Int,
+  flights: Int = 0,
+}
 
 pub fn progress(farm: Farm) -> Progress {
   emerged = farm.world.queen.eggs_laid - farm.world.brood.size
@@ -113,11 +119,7 @@ pub fn hides_hunger(earlier: Situation, farm: Farm) -> Bool {
   was_well = earlier is :thriving | :ready_to_fly
   if was_well and is_queen_neglected(farm) { return true }
   if not are_larvae_starving(farm) { return false }
-  if farm.world.larder.piles.is_empty() {
-    was_well
-  } else {
-    earlier != :waiting_to_be_fed
-  }
+  if farm.world.larder.piles.is_empty() { was_well } else { earlier != :waiting_to_be_fed }
 }
 
 pub fn situation(farm: Farm) -> Situation {

@@ -67,7 +67,10 @@ fn nursing_needs(world: World) -> List<Encounter> {
 }
 
 fn hunger_of(mouth: Mouth) -> Encounter {
-  Encounter { ..found(:hungry_mouth, mouth.place, mouth.hungry_for), is_royal: mouth.eater == :queen }
+  Encounter {
+    ..found(:hungry_mouth, mouth.place, mouth.hungry_for),
+    is_royal: mouth.eater == :queen,
+  }
 }
 
 fn foraging_needs(world: World) -> List<Encounter> {

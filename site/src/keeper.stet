@@ -77,6 +77,7 @@ pub fn start_over() {
   note_any_absence()
   replace_farm(new_farm())
   @backlog = none
+  announce.stop()
   set_speed(:normal)
 }
 
@@ -144,9 +145,9 @@ fn tick() -> List<Ant> {
   had_painted_ant = @farm.painted is not none
   is_summed_up = @backlog is some(missed) and missed.is_worth_news(@farm.world.now)
   tidings = @farm.tick()
-  for royal in tidings.royals { toasts.show(story.emergence(royal), duration: 12s) }
+  for royal in tidings.royals { announce(story.emergence(royal)) }
   if not is_summed_up {
-    for flier in tidings.fliers { toasts.show(story.departure(flier), duration: 12s) }
+    for flier in tidings.fliers { announce(story.departure(flier)) }
   }
 
   work_off_backlog(is_summed_up)
@@ -155,6 +156,14 @@ fn tick() -> List<Ant> {
   }
 
   tidings.fliers
+}
+
+// A fourth toast replaces the oldest, and eight queens may take off at once, so these take turns.
+action announce(message: Text) {
+  queue if running
+
+  toasts.show(message, duration: 12s)
+  await sleep(2s)
 }
 
 fn work_off_backlog(is_summed_up: Bool) {

@@ -1,7 +1,7 @@
 import random
 import test_tabs { BrowserTab, css, open_blank_tab, open_tab, wait }
 import time
-import ./rules/fixtures { kept_for }
+import ./rules/fixtures { at, kept_for, staffed, winged_queen }
 import ./rules/flight { farm_with_a_winged_queen }
 import ./rules/grid
 import ./rules/saves { numeric_fields }
@@ -361,4 +361,41 @@ test "a flight is announced if it's watched, or missed in an absence too short f
   wait(7s)
   expect tab.is_visible("Clover the 3rd has flown.")
   expect not messages(tab).contains("away") and not messages(tab).contains("died")
+}
+
+// Eight winged queens are at the door just before noon, in flying weather.
+fn swarm() -> Farm {
+  var world = farm_with_a_winged_queen(12).world
+  world.now -= 1
+  world.climate.drip(at(43, 13))
+  queens = List.filled_by(8, i => winged_queen(edit world, 94 + i, grid.door))
+  staffed(world, queens)
+}
+
+test "when eight queens fly at once, each is announced for long enough to be read" {
+  set_time_limit(120s)
+  tab = open_farm(swarm(), speed: :normal)
+  wait(1s)
+  tab.click("Pause")
+  var seconds_shown = List.filled(8, 0)
+  for _ in 0..20 {
+    for i in 0..8 {
+      seconds_shown[i] += Int(tab.is_visible("{story.name(94 + i)} has flown."))
+    }
+
+    wait(1s)
+  }
+
+  expect seconds_shown.all(seconds => seconds >= 5)
+}
+
+test "a new farm hears no more of the old one's flights" {
+  set_time_limit(120s)
+  tab = open_farm(swarm(), speed: :normal)
+  wait(1s)
+  tab.click("New farm")
+  tab.click("Start over")
+  wait(6s)
+  expect tab.is_visible("{story.name(94)} has flown.")
+  expect messages(tab).split_text("flown").list().size == 2
 }

@@ -25,6 +25,7 @@ h1 { margin: 0 auto 0 0; font-size: 1.75rem; font-weight: 500; color: #f5e3bd; }
 h2 { margin: 0; font-size: 1.2rem; font-weight: 500; color: #f5e3bd; }
 h3 { margin: 0; font-size: 1.05rem; font-weight: 500; color: #f5e3bd; }
 .clock { display: flex; align-items: center; gap: 0.4rem; margin: 0; white-space: nowrap; }
+.backlog { margin: 0; }
 
 /* The picture. */
 .stage { display: grid; gap: 0.6rem; align-content: start; min-width: 0; }
@@ -148,10 +149,18 @@ aside .activity { padding-left: 0.6rem; border-left: 3px solid var(--swatch); }
   main { grid-template-columns: minmax(0, 44rem); padding: 0.6rem; }
 }
 
+/* A small picture has no corner to spare, so the zoom buttons go under it. */
+@media (max-width: 56rem), (max-height: 32rem) {
+  .glass { display: grid; gap: 0.4rem; }
+  .glass .zoomable-buttons { position: static; justify-self: end; }
+  .probe { grid-area: 1 / 1 / 2 / 2; }
+}
+
 @media (max-width: 40rem) {
   main > header { display: grid; grid-template-columns: 1fr auto auto; gap: 0.3rem 0; }
   h1 { grid-area: 1 / 1 / 2 / 3; font-size: 1.5rem; }
   .extras { grid-area: 1 / 3; }
   main > header .segmented { grid-area: 2 / 2 / 3 / 4; }
+  .backlog { grid-area: 3 / 1 / 4 / 4; justify-self: end; }
   .toolbar .segmented, .toolbar button { flex: auto; }
 }

@@ -102,6 +102,9 @@ view Page() {
 view Timepiece() {
   live now = keeper.farm.world.now
 
+  if keeper.ticks_on_hold is some(ticks) {
+    <p class="backlog badge">{words.time_to_catch_up(ticks)}</p>
+  }
   <p class="clock">
     <Icon name={if calendar.daylight(@now) >= 50 { icons.sun } else { icons.moon }}/>
     {calendar.date(@now)}

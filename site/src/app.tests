@@ -53,6 +53,20 @@ test "the page fits a phone" {
   expect not tab.overflows_horizontally(css("html"))
 }
 
+test "on a phone, no button covers any of the picture" {
+  set_time_limit(120s)
+  tab = open_farm(kept_for(0))
+  (width, height) = each((390, 800), (930, 430))
+  tab.resize(width, height)
+  picture = tab.bounding_box(css("canvas"))
+  expect tab.is_visible("Zoom in")
+  for button in tab.bounding_boxes(css("button")) {
+    expect button.y >= picture.y + picture.height
+      or button.y + button.height <= picture.y
+      or button.x >= picture.x + picture.width
+  }
+}
+
 test "random clicks, keys and reloads break nothing" {
   set_time_limit(120s)
   tab = open_farm(kept_for(4))

@@ -1,8 +1,10 @@
 import test_tabs { BrowserTab, css, wait }
 import ./picture/lens { Band, Lens }
+import ./rules/brood { Stage }
+import ./rules/climate { Conditions, climate_with }
 import ./rules/farm { Farm }
-import ./rules/fixtures { at, block, two_room_world }
-import ./visitor { color_at, open_farm, point_at }
+import ./rules/fixtures { at, block, two_room_world, young_at }
+import ./visitor { brightness_at, color_at, open_farm, point_at }
 
 with test_tabs
 
@@ -44,6 +46,32 @@ test "the moisture lens shows rings around two drops of water" {
   expect [32.5, 37.5, 38.5, 42.5].map(x => reading(tab, :moisture, x, 26.5))
     == ["Too wet", "Eggs", "Larvae and eggs", "Cocoons"]
   expect reading(tab, :moisture, 32.5, 36.5) == "Larvae"
+}
+
+test "a lens colors a chamber as its legend does, and the walls and the brood still show" {
+  set_time_limit(120s)
+  (lens, warmth, moisture, band, stage) = each<(Lens, Int, Int, Band, Stage)>(
+    (:warmth, 270, 34, :warm, :larva),
+    (:warmth, 310, 34, :warmer, :cocoon),
+    (:moisture, 270, 34, :dry, :egg),
+  )
+  var world = two_room_world()
+  world.climate = climate_with(Conditions { warmth, moisture }, at(38, 20), world.now)
+  world.queen.eggs_laid = 1
+  world.brood = [young_at(1, at(36, 20), stage)]
+  tab = open_farm(Farm.of(world, []))
+  tab.click(lens.label)
+  wait(1s)
+  (floor, wanted) = (color_at(tab, 38.5, 20.4), Int(band.color))
+  expect reading(tab, lens, 38.5, 20.4) == band.label
+  expect (floor.r - wanted / 65_536).abs() < 25 and (floor.g - wanted / 256 % 256).abs() < 25
+
+  // Something far darker than the chamber runs along its floor and the shaft, and round the brood.
+  lit = brightness_at(tab, 38.5, 20.4)
+  expect [21.0, 21.2, 21.4].any(y => brightness_at(tab, 39.5, y) < lit - 40)
+  expect [42.9, 43.1, 43.3].any(x => brightness_at(tab, x, 24.5) < lit - 40)
+  expect [20.5, 20.6, 20.7].any(y => brightness_at(tab, 36.5, y) < lit - 80)
+  expect brightness_at(tab, 36.5, 21.1) > 150
 }
 
 test "the traffic lens lights up the part of the shaft that's worn" {

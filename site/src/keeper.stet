@@ -66,6 +66,9 @@ var has_been_left = true
 // The part of a tick that has passed since the last whole one.
 var spare_time = 0.0
 
+// The missed time that a paused farm will play once it's given a speed.
+pub live ticks_on_hold = if @speed == :paused { @backlog?.ticks } else { none }
+
 fn new_farm() -> Farm { Farm(Random.below(1_000_000_000)) }
 
 fn replace_farm(take other: Farm) {

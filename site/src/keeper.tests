@@ -66,6 +66,7 @@ test "Pause stops the catching up, and keeps the days that are left" {
   tab.click("Pause")
   stopped = clock(tab)
   expect "Day 1, 08:00" < stopped < "Day 4"
+  expect tab.texts(css(".backlog")) == ["2 days to catch up"]
   wait(2s)
   tab.hide()
   wait(1h)
@@ -398,4 +399,27 @@ test "a new farm hears no more of the old one's flights" {
   wait(6s)
   expect tab.is_visible("{story.name(94)} has flown.")
   expect messages(tab).split_text("flown").list().size == 2
+}
+
+test "a paused farm shows how much it has to catch up, until it's given a speed" {
+  set_time_limit(120s)
+  (ticks, shown) = each(
+    (55 * calendar.hour, "2 days to catch up"),
+    (5 * calendar.hour, "5 hours to catch up"),
+    (calendar.hour - 1, "Less than an hour to catch up"),
+  )
+  tab = open_farm(Farm(1))
+  expect tab.count(css(".backlog")) == 0
+  missed = Backlog { ticks, before: census.progress(Farm(1)) }
+  visit = Visit { farm: Farm(1), speed: :paused, ended: Clock.now(), backlog: missed }
+  tab.store(:local, "farm", json.encode(Shelf { last_visit: visit }))
+  wait(1s)
+  expect tab.texts(css(".backlog")) == [shown]
+  tab.reload()
+  expect tab.texts(css(".backlog")) == [shown]
+  tab.click("3×")
+  expect tab.count(css(".backlog")) == 0
+  wait(3s)
+  tab.click("Pause")
+  expect tab.count(css(".backlog")) == 0
 }

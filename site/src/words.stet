@@ -1,5 +1,6 @@
 // How the page puts the farm into words.
 import ./rules/brood { Complaint, Stage }
+import ./rules/calendar
 import ./rules/census { BroodReport, Progress, Situation }
 import ./rules/climate { Conditions, Lamp, Lowering }
 import ./rules/flight
@@ -52,6 +53,10 @@ pub fn news(before: Progress, after: Progress) -> Text {
     } else {
       ""
     })
+}
+
+pub fn time_to_catch_up(ticks: Int) -> Text {
+  "{if ticks < calendar.hour { "Less than an hour" } else { story.span(ticks) }} to catch up"
 }
 
 pub fn advice(situation: Situation, lamp: Lamp) -> Text {

@@ -53,18 +53,35 @@ fn moisture_band(moisture: Int) -> Band {
   if moisture <= Stage.egg.dampest { :damper } else { :too_wet }
 }
 
+fn climate_color(lens: Lens, cell: Cell, world: World, opacity: F64) -> Color {
+  if lens == :warmth {
+    return warmth_color(world.climate.at(cell, world.now).warmth, opacity)
+  }
+
+  Color(moisture_band(world.climate.moisture(cell)).color, opacity: opacity)
+}
+
 // The color that a lens lays over the sand.
 pub fn tint(lens: Lens, cell: Cell, world: World) -> Color {
   match lens {
     :plain => water.stain(world.climate.moisture(cell))
-    :warmth => warmth_color(world.climate.at(cell, world.now).warmth, cover(cell, world))
-    :moisture =>
-      Color(moisture_band(world.climate.moisture(cell)).color, opacity: cover(cell, world))
+    :warmth | :moisture => climate_color(lens, cell, world, cover(cell, world))
     :traffic => Color(0x6c6880, opacity: cover(cell, world))
   }
 }
 
-// Tunnels are only faintly colored, so that they still stand out.
+// The shadow along a tunnel's walls is only faintly colored, so that it still stands out.
 fn cover(cell: Cell, world: World) -> F64 {
-  if world.ground.is_open(cell) and grid.is_underground(cell) { 0.3 } else { 0.9 }
+  if is_hollow(cell, world) { 0.3 } else { 0.9 }
+}
+
+fn is_hollow(cell: Cell, world: World) -> Bool {
+  world.ground.is_open(cell) and grid.is_underground(cell)
+}
+
+pub fn Lens.colors_the_nest(self) -> Bool { self is :warmth | :moisture }
+
+// The color that such a lens puts behind the tunnels and chambers.
+pub fn backing(lens: Lens, cell: Cell, world: World) -> Color {
+  if is_hollow(cell, world) { climate_color(lens, cell, world, 1.0) } else { color.clear }
 }

@@ -6,7 +6,7 @@ import ../rules/world { World }
 import ./ants
 import ./flier { Flier }
 import ./food { SeedFall }
-import ./lens { Lens, tint }
+import ./lens { Lens, backing, tint }
 import ./pen { Pen, Viewport, center_of }
 import ./pose { Pose, spot_of }
 import ./room
@@ -73,7 +73,7 @@ pub fn Scene.draw(edit self, pen: Pen, farm: Farm, lens: Lens, viewport: Viewpor
   }
 
   // Brood goes in front, or its nurses would hide it.
-  young.draw_brood(pen, world.brood, @ticks)
+  young.draw_brood(pen, world.brood, @ticks, lens.colors_the_nest())
   room.draw_box(pen)
   room.draw_lamp(pen, world.climate.lamp)
   for flier in @fliers { ants.draw_flier(pen, flier, world) }
@@ -84,5 +84,10 @@ fn Scene.draw_sand(edit self, pen: Pen, world: World, lens: Lens) {
   @sand.draw(pen, world.ground)
   pen.global_composite_operation = :source_atop
   @wash.draw(pen, cell => tint(lens, cell, world))
+  if lens.colors_the_nest() {
+    pen.global_composite_operation = :destination_over
+    @wash.draw(pen, cell => backing(lens, cell, world))
+  }
+
   pen.global_composite_operation = :source_over
 }

@@ -8,7 +8,7 @@ const dark_gold = "#7a4300"
 const pale_gold = "#ffe27a"
 
 // Brood that shares a bed is drawn in a stack. Royals go last, so that nothing hides them.
-pub fn draw_brood(pen: Pen, nursery: [Young], ticks: F64) {
+pub fn draw_brood(pen: Pen, nursery: [Young], ticks: F64, is_outlined: Bool) {
   brood = nursery.sorted_by(young => young.is_royal())
   for i, young in brood {
     if young.is_held { continue }
@@ -17,9 +17,21 @@ pub fn draw_brood(pen: Pen, nursery: [Young], ticks: F64) {
     pen.save()
     pen.translate(bed.x + 0.3 * beneath, bed.y + 0.55 - 0.55 * beneath)
     pen.rotate(noise(young.id, 3) - 0.5)
+    if is_outlined { draw_outline(pen, young) }
     draw_young(pen, young, ticks)
     pen.restore()
   }
+}
+
+// Pale brood would be lost in a chamber that a lens has colored.
+fn draw_outline(pen: Pen, young: Young) {
+  (across, down) = match young.stage {
+    :egg => (0.54, 0.43)
+    :larva => (0.66 + 0.3 * young.ripeness(), 0.44 + 0.16 * young.ripeness())
+    :cocoon => (0.92, 0.54)
+  }
+
+  oval(pen, "#241008", 0.0, 0.0, across, down)
 }
 
 pub fn draw_young(pen: Pen, young: Young, ticks: F64) {

@@ -42,6 +42,20 @@ test "the keys that the guide lists pick a tool and a speed" {
   expect tab.texts(css("[aria-pressed=true]")) == ["3×", "Seeds", "Sand"]
 }
 
+test "the guide explains royal eggs and the flight" {
+  set_time_limit(120s)
+  tab = open_farm(kept_for(0))
+  tab.click("Guide")
+  for words in [
+    "40 workers and 200 crumbs",
+    "three quarters",
+    "12:00 until 18:00",
+    "28°C and 50%",
+  ] {
+    expect tab.has_text(css("dialog"), words)
+  }
+}
+
 test "the page fits a phone" {
   set_time_limit(120s)
   tab = open_farm(kept_for(3))

@@ -47,9 +47,24 @@ pub view Guide(on.close) {
       "no room for more. Its colors tell you how deep they've gone."
     </p>
     <p>
+      <b>"Care earns wings. "</b>
+      "With 40 workers and 200 crumbs stored, the queen lays a golden royal egg every two days, "
+      "until royal brood and winged queens number eight. A royal emerges with wings only if she "
+      "was content for three quarters of her time, in a bed that suited her and not starving. "
+      "Otherwise she's a worker. The Colony panel shows how each is doing."
+    </p>
+    <p>
+      <b>"Queens fly after warm rain. "</b>
+      "A winged queen does no work and never dies, but wants a crumb every two days. Unless she's "
+      "hungry, she waits at the door each day from 12:00 until 18:00. Drip water beside it and "
+      "bring the lamp near. While it's at least 28°C and 50% damp, she climbs the mound and flies, "
+      "but she turns back if the weather fails first. Paint her, and her story is kept."
+    </p>
+    <p>
       <b>"Come back soon. "</b>
       "Your farm is kept in this browser. Unless it's paused, it lives through up to three of its "
-      "days while you're away. Without seeds it dwindles, but it never dies out."
+      "days while you're away, and tells you how many queens flew. Without seeds it dwindles, but "
+      "it never dies out."
     </p>
     <p>
       <b>"Without a mouse. "</b>

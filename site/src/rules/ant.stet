@@ -42,8 +42,8 @@ pub fn Ant.new(id: Int, place: Cell, now: Int) -> Ant {
 
 pub fn Ant.from_cocoon(cocoon: Young, now: Int) -> Ant {
   var ant = Ant(cocoon.id, cocoon.bed, now)
-  if cocoon.upbringing is some(upbringing) and upbringing.earns_wings() {
-    ant.wings = Wings { upbringing }
+  if cocoon.has_earned_wings() {
+    ant.wings = cocoon.upbringing.map(upbringing => Wings { upbringing })
   }
 
   ant
@@ -65,6 +65,7 @@ pub fn Ant.temperament(self, world: World) -> Temperament {
     return if world.has_had_workers() { :regal } else { :founding }
   }
 
+  if @is_winged() { return :winged }
   if not @round.is_empty() { return :patrolling }
   age = @age(world.now)
   if age < grown_at { :young } else if age < elderly_at { :grown } else { :elderly }

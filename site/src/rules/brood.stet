@@ -105,6 +105,8 @@ pub fn Young.new(
 
 pub fn Young.is_royal(self) -> Bool { @upbringing is not none }
 
+pub fn Young.has_earned_wings(self) -> Bool { @upbringing is some(so_far) and so_far.earns_wings() }
+
 pub fn Young.discomfort_at(self, cell: Cell, climate: Climate, now: Int) -> Int {
   discomfort(@stage, climate.at(cell, now))
 }

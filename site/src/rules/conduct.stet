@@ -2,9 +2,12 @@
 import ./ant { Ant }
 import ./body { Body }
 import ./brood { Young }
+import ./calendar { day, hour }
+import ./climate { Climate }
 import ./farm { Farm }
 import ./grid { Cell, column, distance, row }
 import ./mind { Encounter }
+import ./upbringing { Upbringing }
 import ./world { World }
 
 // Whether brood may lie in `bed` after a tick. If that's a new bed, one of the ants held it there
@@ -51,7 +54,7 @@ pub spec fn knows_nothing(ant: Ant) -> Bool {
   every met: Encounter { not ant.mind.knows(met) }
 }
 
-// The paint is still on the ant who wore it, or else she has died and her story is the first.
+// The paint is still on the ant who wore it, or else she has gone and her story is the first.
 pub spec fn keeps_the_paint(wearer: Int?, farm: Farm) -> Bool {
   farm.painted == wearer
     or (farm.painted is none
@@ -66,4 +69,38 @@ pub spec fn keeps_the_stories(before: Farm, after: Farm) -> Bool {
     and every i in 1..after.past_lives.size {
       identical(after.past_lives[i], before.past_lives[i - 1])
     }
+}
+
+// Her bed suits her, whether or not she's being carried, and she isn't starving.
+spec fn is_content(young: Young, climate: Climate, now: Int) -> Bool {
+  (stage, bed) = (young.stage, climate.at(young.bed, now))
+  10 * stage.coolest <= bed.warmth <= 10 * stage.warmest
+    and stage.driest <= bed.moisture <= stage.dampest
+    and not young.is_starving()
+}
+
+// Whether `later` is her upbringing with one more tick counted. Ordinary brood never gets one.
+pub spec fn is_fair_count(young: Young, later: Upbringing?, climate: Climate, now: Int) -> Bool {
+  so_far = young.upbringing else return later is none
+  later is some(counted)
+    and counted.ticks == so_far.ticks + 1
+    and counted.content == so_far.content + Int(is_content(young, climate, now))
+}
+
+// She's royal, and with this tick she has been content for three quarters of her time.
+pub spec fn deserves_wings(young: Young, climate: Climate, now: Int) -> Bool {
+  young.upbringing is some(so_far)
+    and 4 * (so_far.content + Int(is_content(young, climate, now))) >= 3 * (so_far.ticks + 1)
+}
+
+// She's above the surface and has eaten in the last two days, and it's flying weather.
+pub spec fn is_fair_flight(flier: Ant, world: World) -> Bool {
+  door = world.climate.at(grid.nearest_cell(grid.door_column, grid.surface_row), world.now)
+  flier.is_winged()
+    and row(flier.body.place) < grid.surface_row
+    and world.winged.get(flier.id) is some(winged)
+    and world.now - winged.last_meal < 48 * hour
+    and 12 * hour <= world.now % day < 18 * hour
+    and door.warmth >= 280
+    and door.moisture >= 50
 }

@@ -1,15 +1,16 @@
 // The whole farm, and the passing of time in it.
 import json { Json }
 import ./ant { Ant, queen_id }
+import ./body { Body }
 import ./brood { Young, has_distinct_ids, holds_only }
 import ./calendar
 import ./climate { Lamp }
 import ./conduct {
-  is_fair_bed, is_fair_lift, is_fair_step, keeps_the_paint, keeps_the_stories, knows_nothing,
-  learns_for_herself,
+  deserves_wings, is_fair_bed, is_fair_count, is_fair_flight, is_fair_lift, is_fair_step,
+  keeps_the_paint, keeps_the_stories, knows_nothing, learns_for_herself,
 }
 import ./grid { Cell, Column }
-import ./mind { Mind }
+import ./mind { Encounter, Mind }
 import ./neglect
 import ./queen
 import ./sand { Hue }
@@ -205,6 +206,51 @@ pub fn Farm.tick(edit self) -> ignorable Tidings {
       or (young.id == old @world.queen.eggs_laid + 1 and young.stage == :egg and not young.is_held)
   }
 
+  // A royal's time counts from when she's laid, and it's contented time just when she's content.
+  claim every young in @world.brood {
+    if young.id > old @world.queen.eggs_laid and young.upbringing is some(fresh) {
+      fresh.ticks == 0
+    }
+  }
+
+  claim every young in old @world.brood, later in @world.brood {
+    if later.id == young.id {
+      is_fair_count(young, later.upbringing, old @world.climate, @world.now)
+    }
+  }
+
+  // That alone decides who emerges with wings, and nobody gains or loses them afterward.
+  claim every young in old @world.brood, ant in @ants {
+    if ant.id == young.id {
+      ant.is_winged() == deserves_wings(young, old @world.climate, @world.now)
+    }
+  }
+
+  claim every ant in @ants, earlier in old @ants {
+    if ant.id == earlier.id { ant.is_winged() == earlier.is_winged() }
+  }
+
+  // Every winged queen is still in the box, or else is counted once as flown, and nobody else is.
+  claim @flown == old @flown + result.fliers.size
+  claim every earlier in old @ants {
+    if earlier.is_winged() {
+      @ants.any(ant => ant.id == earlier.id) != result.fliers.any(flier => flier.id == earlier.id)
+    }
+  }
+
+  claim every i, flier in result.fliers {
+    (old @ants).any(earlier => earlier.id == flier.id and earlier.is_winged())
+      and every j, other in result.fliers { i == j or other.id != flier.id }
+  }
+
+  // She leaves only by taking off from above the surface, fed, in flying weather. That's judged
+  // once all have had their turns, since she may have been fed in this very tick.
+  claim every flier in result.fliers {
+    any Farm.let_ants_act(acted) returned _ {
+      is_fair_flight(flier, acted.world) and any ant in acted.ants { identical(ant, flier) }
+    }
+  }
+
   // No id is given out twice, so no name is.
   claim @world.queen.eggs_laid >= old @world.queen.eggs_laid
   claim every ant in @ants {
@@ -260,7 +306,8 @@ pub fn Farm.tick(edit self) -> ignorable Tidings {
     }
   }
 
-  // The paint stays on her until she dies, and then her story is the first of those that are kept.
+  // The paint stays on her until she dies or flies, and then her story is the first of those that
+  // are kept.
   claim keeps_the_paint(old @painted, self)
   claim keeps_the_stories(old self, self)
 
@@ -274,10 +321,10 @@ pub fn Farm.tick(edit self) -> ignorable Tidings {
   @world.pass_time()
   if @world.now % time_between_rounds == 0 { @start_round() }
   @let_ants_act()
+  fliers = @see_off_queens()
   queen.lay(edit @world, @queen().body.place, @worker_count())
   royals = @welcome_ants()
   @bury_workers()
-  fliers = @see_off_queens()
   Tidings { royals, fliers }
 }
 
@@ -298,6 +345,7 @@ fn Farm.let_ants_act(edit self) {
   claim every i, young in old @world.brood {
     @world.brood[i].id == young.id
       and @world.brood[i].stage == young.stage
+      and @world.brood[i].upbringing == young.upbringing
       and @world.brood[i].is_ripe() == young.is_ripe()
       and is_fair_bed(young, @world.brood[i].bed, old @ants, @world)
   }
@@ -305,10 +353,12 @@ fn Farm.let_ants_act(edit self) {
   claim every i, earlier in old @ants {
     @ants[i].id == earlier.id
       and @ants[i].born == earlier.born
-      and is_fair_step(earlier.body.place, @ants[i].body.place)
-      and is_fair_lift(earlier.body, @ants[i].body, @world)
-      and learns_for_herself(earlier, @ants[i], @world)
+      and @ants[i].is_winged() == earlier.is_winged()
   }
+
+  claim every i, earlier in old @ants { is_fair_step(earlier.body.place, @ants[i].body.place) }
+  claim every i, earlier in old @ants { is_fair_lift(earlier.body, @ants[i].body, @world) }
+  claim every i, earlier in old @ants { learns_for_herself(earlier, @ants[i], @world) }
 
   claim Ant.take_turn.calls.size == @ants.size
   claim every earlier in old @ants {
@@ -321,7 +371,47 @@ fn Farm.let_ants_act(edit self) {
 
   needs = senses.all_needs(@world, @ants.map(ant => ant.body.place))
   neglect.count_waits(edit @world, needs)
-  for i in 0..@ants.size { @ants[i].take_turn(edit @world, needs) }
+  for turn in 0..@ants.size {
+    invariant @ants.size == old @ants.size and @world.brood.size == old @world.brood.size
+    invariant every i in turn..@ants.size { identical(@ants[i], (old @ants)[i]) }
+    invariant every i in 0..turn { is_fair_lift((old @ants)[i].body, @ants[i].body, @world) }
+    invariant every i in 0..turn {
+      any Ant.take_turn(ant) returned _ { ant.id == (old @ants)[i].id }
+    }
+
+    invariant every Ant.take_turn(left) returned _ {
+      any i in 0..turn { identical(@ants[i], left) }
+    }
+
+    @give_turn(turn, needs)
+  }
+}
+
+fn Farm.give_turn(edit self, turn: Int, needs: [Encounter]) {
+  proved require 0 <= turn < @ants.size
+  spec was = (old @ants)[turn]
+
+  claim @ants.size == old @ants.size and @world.brood.size == old @world.brood.size
+  claim every i, ant in @ants { i == turn or identical(ant, (old @ants)[i]) }
+  claim is_fair_lift(was.body, @ants[turn].body, @world)
+
+  // What she does takes nothing away from the lifts that came before.
+  claim every i, ant in @ants, earlier: Body {
+    if i != turn and is_fair_lift(earlier, ant.body, old @world) {
+      is_fair_lift(earlier, ant.body, @world)
+    }
+  }
+
+  @ants[turn].take_turn(edit @world, needs)
+  prove every i, ant in @ants {
+    every j, young in @world.brood {
+      if i != turn and ant.body.load == :young(young.id) {
+        (old @world.brood)[j].id == young.id
+          and (old @world.brood)[j].bed == young.bed
+          and (old @world.brood)[j].stage == young.stage
+      }
+    }
+  }
 }
 
 // Returns the cocoons of the royals who have emerged.
@@ -339,6 +429,10 @@ fn Farm.welcome_ants(edit self) -> List<Young> {
   claim every ant in @ants {
     (any earlier in old @ants { identical(earlier, ant) })
       or (knows_nothing(ant) and any young in old @world.brood { young.id == ant.id })
+  }
+
+  claim every young in old @world.brood, ant in @ants {
+    if ant.id == young.id { ant.is_winged() == young.has_earned_wings() }
   }
 
   claim every earlier in old @ants {
@@ -380,8 +474,41 @@ fn Farm.bury_workers(edit self) {
 
 // Returns those who have taken off.
 fn Farm.see_off_queens(edit self) -> List<Ant> {
+  claim identical(@world, World { ..old @world, winged: @world.winged })
+  claim @flown == old @flown + result.size
+  claim every ant in @ants {
+    any earlier in old @ants { identical(earlier, ant) }
+  }
+
+  claim every earlier in old @ants {
+    (any ant in @ants { identical(earlier, ant) })
+      or any flier in result { identical(earlier, flier) }
+  }
+
+  claim every i, flier in result {
+    is_fair_flight(flier, old @world)
+      and (any earlier in old @ants { identical(earlier, flier) })
+      and (every ant in @ants { ant.id != flier.id })
+      and (every j, other in result { i == j or other.id != flier.id })
+  }
+
+  claim keeps_the_paint(old @painted, self)
+  claim keeps_the_stories(old self, self)
+
   var fliers = List<Ant>()
   while @ants.find_where(ant => ant.takes_off(@world)) is some(ready) {
+    invariant identical(@world, World { ..old @world, winged: @world.winged })
+    invariant every id, winged in @world.winged { (old @world.winged).get(id) == winged }
+    invariant every flier in fliers { is_fair_flight(flier, old @world) }
+    invariant every flier in fliers {
+      any earlier in old @ants { identical(earlier, flier) }
+    }
+
+    invariant every flier in fliers, ant in @ants { ant.id != flier.id }
+    invariant every i, flier in fliers {
+      every j, other in fliers { i == j or other.id != flier.id }
+    }
+
     flier = @ants.remove(ready)
     _ = @world.winged.swap_remove(flier.id)
     @flown += 1

@@ -2,7 +2,7 @@
 import json { Json }
 import ./body { Body }
 import ./calendar { hour, time_of_day }
-import ./climate { Conditions }
+import ./climate { Climate, Conditions }
 import ./grid { Cell, distance, door }
 import ./routes
 import ./sand { Ground }
@@ -42,6 +42,15 @@ fn is_flying_weather(world: World) -> Bool {
 pub fn take_turn(edit outing: Outing, edit body: Body, edit world: World, is_hungry: Bool) {
   claim identical(world, World { ..old world, trails: world.trails, rng: world.rng })
   claim body.load == old body.load
+
+  // She learns of the weather only at the door, and that's where any climb begins.
+  claim before Climate.at(_, cell) {
+    cell == door and (old body.place == door or old outing == :climbing)
+  }
+
+  claim if outing == :climbing {
+    not is_hungry and (old outing == :climbing or old body.place == door)
+  }
 
   next = if is_hungry { Outing.going_down } else { next_outing(outing, body.place, world) }
 

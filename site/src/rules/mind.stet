@@ -222,7 +222,7 @@ pub fn Mind.choose_errand(edit self, temperament: Temperament) {
     @errand is not none
   }
 
-  is_queen = temperament is :founding | :regal
+  is_queen = temperament is :founding | :regal | :winged
   if not is_queen and @duties.find_where(duty => duty.is_due()) is some(next) {
     duty = @duties.remove(next)
     @habit = duty.encounter.need.job

@@ -3,6 +3,7 @@ import json { Json }
 import ./brood { Young }
 import ./calendar { day, hour }
 import ./grid { Cell, distance }
+import ./upbringing { Upbringing }
 import ./world { World }
 
 // She raises this many workers from her own body, and replaces them, so a colony never dies out.
@@ -49,6 +50,18 @@ pub fn lay(edit world: World, here: Cell, workers: Int) {
       and egg.stage == :egg
       and not egg.is_held
       and world.ground.is_open(egg.bed)
+  }
+
+  // An egg is royal just when the colony is ready for one, and that starts the wait for the next.
+  spec is_ready = workers >= 40
+    and old world.larder.stored() >= 200
+    and (if old world.queen.last_royal_egg is some(laid) { old world.now - laid >= 48 * hour })
+    and (old world.brood).count(young => young.is_royal()) + old world.winged.size < 8
+  claim if world.brood.size > old world.brood.size and is_ready {
+    world.brood.last()?.upbringing == Upbringing {} and world.queen.last_royal_egg == world.now
+  } else {
+    world.queen.last_royal_egg == old world.queen.last_royal_egg
+      and world.brood[old world.brood.size..].all(egg => egg.upbringing is none)
   }
 
   world.queen.scent = here

@@ -160,7 +160,7 @@ fn expect_fair_egg(before: Farm, after: Farm, edit seen: Sightings) {
   is_due = before.ants.size - 1 - winged >= 40
     and world.larder.stored() >= 200
     and (last.map(laid => world.now - laid >= 48 * hour) else true)
-    and royals + winged < 8
+    and royals + winged - (after.flown - before.flown) < 8
   expect egg.upbringing.map(fresh => (fresh.ticks, fresh.content))
     == if is_due { (0, 0) } else { none }
   expect world.queen.last_royal_egg == if is_due { world.now } else { last }

@@ -4,6 +4,7 @@ import random { Rng }
 import ./brood { Young, is_undisturbed }
 import ./calendar
 import ./climate { Climate }
+import ./conduct { is_fair_count }
 import ./grid { Cell }
 import ./larder { Larder }
 import ./nest { Nest }
@@ -133,6 +134,10 @@ pub fn World.pass_time(edit self) {
   // Brood that has just reached a new stage is lying down, and is far from ready to emerge.
   claim every i, young in @brood {
     young.stage == (old @brood)[i].stage or not (young.is_held or young.is_ripe())
+  }
+
+  claim every i, young in old @brood {
+    is_fair_count(young, @brood[i].upbringing, old @climate, @now)
   }
 
   @now += 1

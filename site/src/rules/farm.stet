@@ -347,7 +347,10 @@ fn Farm.let_ants_act(edit self) {
       and @world.brood[i].stage == young.stage
       and @world.brood[i].upbringing == young.upbringing
       and @world.brood[i].is_ripe() == young.is_ripe()
-      and is_fair_bed(young, @world.brood[i].bed, old @ants, @world)
+  }
+
+  claim every i, young in old @world.brood {
+    is_fair_bed(young, @world.brood[i].bed, old @ants, @world)
   }
 
   claim every i, earlier in old @ants {
@@ -373,7 +376,18 @@ fn Farm.let_ants_act(edit self) {
   neglect.count_waits(edit @world, needs)
   for turn in 0..@ants.size {
     invariant @ants.size == old @ants.size and @world.brood.size == old @world.brood.size
+    invariant @world.now == old @world.now and identical(@world.climate, old @world.climate)
+    invariant every i, young in old @world.brood {
+      @world.brood[i].id == young.id and @world.brood[i].stage == young.stage
+    }
+
+    invariant every i, young in old @world.brood {
+      is_fair_bed(young, @world.brood[i].bed, old @ants, @world)
+    }
+
     invariant every i in turn..@ants.size { identical(@ants[i], (old @ants)[i]) }
+    invariant every i in 0..turn { is_fair_step((old @ants)[i].body.place, @ants[i].body.place) }
+    invariant every i in 0..turn { learns_for_herself((old @ants)[i], @ants[i], @world) }
     invariant every i in 0..turn { is_fair_lift((old @ants)[i].body, @ants[i].body, @world) }
     invariant every i in 0..turn {
       any Ant.take_turn(ant) returned _ { ant.id == (old @ants)[i].id }
@@ -393,7 +407,22 @@ fn Farm.give_turn(edit self, turn: Int, needs: [Encounter]) {
 
   claim @ants.size == old @ants.size and @world.brood.size == old @world.brood.size
   claim every i, ant in @ants { i == turn or identical(ant, (old @ants)[i]) }
+  claim is_fair_step(was.body.place, @ants[turn].body.place)
   claim is_fair_lift(was.body, @ants[turn].body, @world)
+  claim learns_for_herself(was, @ants[turn], @world)
+  claim every cell: Cell {
+    if @world.ground.is_undug(cell) { (old @world.ground).is_undug(cell) }
+  }
+
+  claim @world.now == old @world.now and identical(@world.climate, old @world.climate)
+  claim every i, young in old @world.brood {
+    later = @world.brood[i]
+    later.id == young.id
+      and later.stage == young.stage
+      and later.upbringing == young.upbringing
+      and later.is_ripe() == young.is_ripe()
+      and is_fair_bed(young, later.bed, [was], @world)
+  }
 
   // What she does takes nothing away from the lifts that came before.
   claim every i, ant in @ants, earlier: Body {

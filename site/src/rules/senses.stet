@@ -61,6 +61,8 @@ fn digging_needs(world: World, ants: [Cell]) -> List<Encounter> {
 }
 
 fn nursing_needs(world: World) -> List<Encounter> {
+  claim every met in result { is_real(met, world, []) and met.need.job == :nursing }
+
   fretful = world.brood.filter(young => tending.is_fretful(young, world))
   world.hungry_mouths().map(hunger_of)
     + fretful.map(young => found(:fretful_brood, young.bed, young.fretful_for))
@@ -74,6 +76,8 @@ fn hunger_of(mouth: Mouth) -> Encounter {
 }
 
 fn foraging_needs(world: World) -> List<Encounter> {
+  claim every met in result { is_real(met, world, []) and met.need.job == :foraging }
+
   famished = world.famished_mouths()
 
   // In a famine, every seed has been wanted for as long as anybody has been hungry.

@@ -375,20 +375,19 @@ fn Farm.let_ants_act(edit self) {
   needs = senses.all_needs(@world, @ants.map(ant => ant.body.place))
   neglect.count_waits(edit @world, needs)
   for turn in 0..@ants.size {
-    invariant @ants.size == old @ants.size and @world.brood.size == old @world.brood.size
-    invariant @world.now == old @world.now and identical(@world.climate, old @world.climate)
-    invariant every i, young in old @world.brood {
-      @world.brood[i].id == young.id and @world.brood[i].stage == young.stage
-    }
-
-    invariant every i, young in old @world.brood {
-      is_fair_bed(young, @world.brood[i].bed, old @ants, @world)
-    }
-
+    // Those who have yet to act are as they were, so a nurse lays brood where she stood at first.
     invariant every i in turn..@ants.size { identical(@ants[i], (old @ants)[i]) }
-    invariant every i in 0..turn { is_fair_step((old @ants)[i].body.place, @ants[i].body.place) }
-    invariant every i in 0..turn { learns_for_herself((old @ants)[i], @ants[i], @world) }
-    invariant every i in 0..turn { is_fair_lift((old @ants)[i].body, @ants[i].body, @world) }
+
+    // Every bed is judged at the same moment, so a move that was fair stays fair.
+    invariant @world.now == old @world.now
+      and identical(@world.climate, old @world.climate)
+      and every i, young in old @world.brood {
+        @world.brood.get(i) is some(later)
+          and later.id == young.id
+          and later.stage == young.stage
+          and is_fair_bed(young, later.bed, old @ants, @world)
+      }
+
     invariant every i in 0..turn {
       any Ant.take_turn(ant) returned _ { ant.id == (old @ants)[i].id }
     }

@@ -15,14 +15,15 @@ been tried only in Chromium.
   and press Enter. When you're zoomed in, drag the picture, or move it with Shift and the arrow keys.
 - **Drag the lamp.** Lower it and the nurses take the brood down, and raise it and they bring it up.
 - **Paint a worker** to see what she's doing, which needs she has met and every job that she has
-  had. Follow zooms in and stays with her. The stories of the last twelve who died are kept.
-- **Warmth, Moisture and Traffic** color the sand by who would like it, or show the worn routes.
+  had. Follow zooms in and stays with her. The stories of the last twelve who died or flew are kept.
+- **Warmth, Moisture and Traffic** color the sand and the chambers by who would like them, or show the
+  worn routes.
 
 A day takes a minute at 1×, and the first workers hatch after about one. A worker lives for 16 to 20
 days. The farm is saved in the browser, and unless it's paused it lives through up to three days
 while you're away. Those are played quickly when you come back. Neglect slows the brood but never
 kills it, and the queen can always raise five workers from her own body. Digging ends at about 650
-grains, when the mound is nearly full.
+grains, when the mound is nearly full. The first royal egg comes after about three weeks.
 
 ## Winged queens
 
@@ -44,13 +45,14 @@ grains, when the mound is nearly full.
 - **The page** lists the royal brood and the winged queens, each of whom keeps the share of contented
   time that she emerged with. It announces each emergence and each flight, except for the flights that
   "While you were away" will count. After an absence of under a day there's no such message, so those
-  are announced. A winged queen can be painted, and her story is kept when she flies.
+  are announced. Announcements come two seconds apart, so that each can be read. A winged queen can
+  be painted, and her story is kept when she flies.
 
 ## Its rules
 
 The page changes a farm only by a tick, or by the keeper's tools. It's proved that those tools touch
-no ant, brood or sand, so what's proved of a tick holds for a farm's whole life. All tabs keep one
-farm, and it's proved that the page tries to save it after each use of a tool.
+no ant, brood or sand, nor the count of flights, so what's proved of a tick holds for a farm's whole
+life. All tabs keep one farm, and it's proved that the page tries to save it after each use of a tool.
 
 **Every grain dug out is being carried or has been put down somewhere.** It's proved, for each color
 and every state that a farm can reach, that the grains lying in the box and those in the jaws of
@@ -67,7 +69,7 @@ tick, for eggs and cocoons too:
 - Held brood is in the jaws of exactly one ant, whose errand is to tend it, and no ant holds any other.
 - An ant steps only to an open cell beside her. If a grain is tipped on her, which can happen only
   above the surface, she climbs straight up. No ant or brood is ever inside the sand below it.
-- No brood is lost, except as a cocoon becomes a worker, and none appears but the queen's next egg.
+- No brood is lost, except as a cocoon becomes an ant, and none appears but the queen's next egg.
 
 That nurses do find the better places, put brood down in good time, and turn back if the lamp moves
 while they walk, is only tested. So are the figures for warmth and moisture that comfort is judged by.
@@ -81,8 +83,8 @@ seed's column, as its kind requires. That the brood is fretful or the ants crowd
 wall hides, and that the young nurse and the old forage, are only tested.
 
 **No job leads a worker to a need that she hasn't met,** but she knows these things from afar:
-- Once she has a job, she knows her way round the nest, its beds and its granary, and can find a queen
-  whom she has met by her scent.
+- Once she has a job, she knows her way round the nest, its beds and its granary, and can find the
+  queen by her scent if she has met her. A winged queen is looked for where she was met.
 - To relieve a crowd, she joins any digging within 15 cells of it.
 - She can tell that the brood she met has stopped fretting, or that a famine is over.
 
@@ -95,21 +97,21 @@ her in two worlds that differ only in such needs, and expects the same steps in 
 
 **Workers of every age change jobs when a need that they have met goes unmet.** Left to choose, those
 under 5 days old nurse, those of 11 days or more forage, and the rest dig.
-- A need is unmet once a larva or the queen has waited 8 hours for a meal, brood has fretted for 8, or
+- A need is unmet once a larva or any queen has waited 8 hours for a meal, brood has fretted for 8, or
   nobody has touched the seeds outside or the digging for 12. Hunger calls for a nurse. Starvation
   also calls for foragers, but only while the granary is bare, and then the seeds outside count as
   having waited just as long.
 - A worker who senses an unmet need takes it up once her errand is over, ahead of the job that she
   likes. She keeps one of each kind in mind, the last that she met or put off, and the kinds take
   turns. If she can't help yet, as when there's no food to serve, she tries again in about three hours.
-- Every six hours, one worker is due to make a round of the brood, the queen and the diggings, so that
+- Every six hours, one worker is due to make a round of the brood, the queens and the diggings, so that
   somebody meets the needs in the back chambers. Rounds don't go outside.
 
 These are proved:
 - Each ant has one turn in every tick, and nothing else changes her mind or her body.
-- A larva or a queen who has waited 8 hours for a meal is there to be sensed as an unmet need, unless
-  it's being carried.
-- Each kind of unmet need within three cells of her, with no sand between, joins her line, and stays
+- A larva, the queen or a winged queen who has waited 8 hours for a meal is there to be sensed as an
+  unmet need, unless it's being carried.
+- Each kind of unmet need within three cells of a worker, with no sand between, joins her line, and stays
   until she works on that kind.
 - A worker of any age who has no errand sets to work on the first in her line that's due, unless she
   hesitates in that turn.
@@ -127,6 +129,27 @@ tested. rescue.tests neglects a dozen farms of each kind, and expects:
 
 ages.tests draws colonies of a single age, and expects every need to be seen to within three days.
 
+**Only royal brood that was content for three quarters of its time becomes a winged queen.** These are
+proved:
+- An egg is royal just when the rule above says so, given the numbers of workers and crumbs. Counting
+  those is only tested.
+- A royal's time starts when she's laid. Each tick adds one to it, and adds one to her contented time
+  just when her bed suits her and she isn't starving. Ordinary brood never becomes royal.
+- She emerges winged just when that comes to three quarters, and no ant gains or loses wings later.
+- A winged queen never has a job or a round.
+
+When a larva counts as starving is only tested, and so is that care makes the difference.
+upbringing.tests keeps eight farms well and eight on seeds alone, for 60 days each.
+
+**Every winged queen is in the box, or is counted once as flown.** It's proved that after each tick,
+each one is either still there or among those who took off, and that the count goes up by just those.
+
+**A winged queen leaves only by taking off from above the surface, fed, in flying weather.** That's
+proved of every tick, where fed means that her last meal, or her emerging, was under two days ago. It's
+also proved that her turn consults the weather only while she's at the door or on a climb that began
+there. Recording her meals, that each takes one crumb, that she does get to the door by noon and fly,
+that she goes back down, and all that the page says and draws of her, are only tested.
+
 **The advice never says that the colony is doing well while half or more of the larvae are starving,
 or the queen has waited a day for a meal.** That's proved of the advice that's chosen for any farm.
 So is that it says the larvae are waiting to be fed exactly when they're starving beside stored food,
@@ -134,6 +157,11 @@ and says so of the queen only when she has waited a day and there's food stored.
 takes the place of "doing well" and of no other advice, and if the granary is bare it's about seeds
 instead. That, which larvae count as starving, counting her wait, the wording, and that the page
 doesn't hold on to older advice at such a time, are only tested.
+
+**Word that a winged queen is ready to fly takes the place of "doing well".** It's proved that the
+advice that's chosen is never "doing well" while one is fed and the door is too dry or cool, and that
+she's said to be ready only then. That goes by the door as it is now, at any hour. That all other
+advice keeps its place is only tested.
 
 **The advice allows for the lamp's limits and for deep sand.** When the lamp can go no further up or
 down, it says only to slide it. Wet cocoons are said to be too deep if half or more of the too-wet ones
@@ -143,7 +171,7 @@ panel, one counts as too wet if that's the worst thing about its bed. This is on
 **The paint follows one ant for life.** It's proved that no two living ants share an id, and that a
 tick leaves the paint where it is unless its wearer has gone, whose story is then the first of those
 kept. It's also proved that a story is dropped only to make room for a thirteenth, that no other tool
-moves the paint, that no worker dies before she's 16 days old, and that the queen never does.
+moves the paint, that no worker dies before she's 16 days old, and that no queen ever does.
 
 **No two workers of one farm ever have the same name.** There are 50 names, and one that comes round
 again takes a number, in the order that the eggs were laid: Clover, Clover the 2nd, Clover the 3rd.
@@ -152,16 +180,18 @@ and that the page shows it, are only tested.
 
 **However you pause, reload or switch tabs, a farm gets the time that it missed, and only once.** An
 absence counts at 1×, however short it is, and no more than three days are ever waiting to be played.
-Pause stops the catching up and keeps what's left, through reloads and in other tabs. Any other speed
-plays it, and then "While you were away" covers the whole absence, if that came to a day or more.
-Time spent paused adds nothing, and a new farm drops what's left. All this is only tested.
+Pause stops the catching up, and shows and keeps what's left, through reloads and in other tabs. Any
+other speed plays it, and then "While you were away" covers the whole absence, if that came to a day
+or more. Time spent paused adds nothing, and a new farm drops what's left. All this is only tested.
 
 **A damaged save is refused,** and the page says so and starts a new farm. Each save is checked as
 it's read, and it's proved that every farm that the rules can reach meets these checks:
 - Every color of sand has a total, and adds up to it.
 - Nurses and held brood match, and whatever an ant carries goes with her errand.
 - No ant or brood is inside the sand below the surface, or has an id that's shared or not yet given out.
-- The queen comes first, any paint is on a living worker, and the clock isn't below zero.
+- The queen comes first, any paint is on another ant in the box, and neither the clock nor the count of
+  flights is below zero.
+- Each winged queen was content for three quarters of her time, has no job or round, and has a last meal.
 - An ant's line has at most one unmet need of each kind, put off for three hours at most.
 - No brood's growth is below zero or runs backward, a seed has one to six crumbs, and no pile is empty.
 
@@ -171,16 +201,19 @@ take centuries of play. That no figure within those limits can stop the page is 
 
 The rest is only tested, including the shape of the nest, the trails, and what the page shows.
 watch.tests also looks for a broken rule in every tick of one colony's first 143 days, through a full
-mound, a famine and its relief, and of four colonies that are never fed.
+mound, a famine and its relief, of four colonies that are never fed, and of a month in which a
+well-kept one raises winged queens and sends them off.
 
 ## The code
 
 - site/src/rules/ is the simulation, with no vars or views. Start at farm.stet and ant.stet, which
-  have the main claims. conduct.stet defines the terms that a tick's claims use.
+  have the main claims. conduct.stet defines the terms that a tick's claims use, and flight.stet has
+  a winged queen's day.
 - site/src/picture/ draws it on the canvas.
 - site/src/ has the page. keeper.stet holds and saves the farm, and hand.stet takes your input.
 
 The page uses Stet's look, icons, dialog, toasts, tabs, tooltips and shortcuts, with extra/gestures
 and the rules and buttons of extra/zoomable. It leaves the `Zoomable` view itself, because the canvas
 has to be drawn again at each scale to stay sharp, and a drag may be meant for the lamp. It leaves
-extra/data_table, because it shows only a few fixed figures and no table.
+extra/data_table, because it shows only a few fixed figures, and a list of at most eight royals that
+has nothing to sort, search or page through.

@@ -1,6 +1,7 @@
 import random
 import test_tabs { BrowserTab, css, open_blank_tab, open_tab, wait }
 import time
+import ./rules/brood { royal_at }
 import ./rules/fixtures { at, kept_for, staffed, winged_queen }
 import ./rules/flight { farm_with_a_winged_queen }
 import ./rules/grid
@@ -266,6 +267,32 @@ test "whatever a save gives for any figure, the page refuses it or else goes on 
 
   tab.store(:local, "farm", sound)
   wait(2s)
+  expect clock(tab) > calendar.date(kept.world.now)
+}
+
+test "nor can any figure about the royals stop the page" {
+  set_time_limit(5m)
+  start = farm_with_a_winged_queen(12)
+  var world = start.world
+  world.brood = [royal_at(100, at(38, 20), :larva)]
+  var kept = staffed(world, [start.ants[1]])
+  expect kept.paint(101)
+  sound = as_saved(kept, :normal)
+  tab = open_farm(kept)
+  number = each(-1_000_000_000_000, 1_000_000_000_000)
+  for names in [["ticks"], ["ticks", "content"], ["last_meal"], ["last_royal_egg"], ["flown"]] {
+    var save = copy sound
+    for name in names {
+      expect save.contains("\"{name}\":")
+      save = save.replace("\"{name}\":", "\"{name}\":{number},\"was_{name}\":")
+    }
+
+    tab.store(:local, "farm", save)
+    wait(500ms)
+  }
+
+  tab.store(:local, "farm", sound)
+  wait(3s)
   expect clock(tab) > calendar.date(kept.world.now)
 }
 

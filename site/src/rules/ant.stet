@@ -102,6 +102,9 @@ pub fn Ant.take_turn(edit self, edit world: World, needs: [Encounter]) {
   // A winged queen takes no job, and heeds no need.
   claim if old @is_winged() { work_on never called and identical(@mind, old @mind) }
 
+  // Her hunger is met where she really is.
+  claim if @is_winged() { world.winged.get(@id)?.scent == @body.place }
+
   // A grain that leaves the sand is in her jaws, and one that leaves her jaws is in the sand.
   claim every hue: Hue {
     world.ground.count(hue) + Int(@body.holds(hue))

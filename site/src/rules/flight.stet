@@ -48,6 +48,7 @@ pub fn take_turn(edit outing: Outing, edit body: Body, edit world: World, is_hun
     cell == door and (old body.place == door or old outing == :climbing)
   }
 
+  claim never uses Climate.moisture except [Climate.at]
   claim if outing == :climbing {
     not is_hungry and (old outing == :climbing or old body.place == door)
   }

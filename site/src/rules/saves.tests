@@ -5,6 +5,7 @@ import ./body { Load }
 import ./calendar
 import ./farm { Farm }
 import ./fixtures { at, kept_for, larva_at, run_for, two_room_world, worker_on }
+import ./flight { farm_with_a_winged_queen }
 import ./mind { Duty, Encounter }
 import ./sand { Hue }
 import ./watch { watch_days }
@@ -42,6 +43,8 @@ test "a farm that was saved before needs could be unmet still opens" {
 test "a farm that the first release saved opens, and goes on by the rules" {
   var farm = json.decode<Farm>(first_release), whim = random.new(1)
   expect farm.world.brood.any(young => young.is_held) and farm.painted_ant() is not none
+  expect farm.world.brood.all(young => not young.is_royal()) and farm.flown == 0
+  expect farm.worker_count() == farm.ants.size - 1 and farm.world.queen.last_royal_egg is none
   expect watch_days(edit farm, 2, 2, edit whim).moves > 0
 }
 
@@ -131,6 +134,22 @@ test "a save is refused if a need in an ant's line could be kept from its turn" 
     ([Duty { encounter: Encounter { ..famine, is_unmet: false } }], false),
   )
   expect opens(damaged([("ants.1.mind.duties", json.encode(line))])) == is_sound
+}
+
+test "a save is refused if a winged queen didn't earn her wings, has work, or is unaccounted for" {
+  save = json.encode(farm_with_a_winged_queen(7))
+  (sound, changed, is_sound) = each(
+    (`"content":2240`, `"content":2100`, true),
+    (`"content":2240`, `"content":2099`, false),
+    (`"content":2240`, `"content":2801`, false),
+    (`"round":[],"wings"`, `"round":[0],"wings"`, false),
+    (`"duties":[]`, `"duties":[],"errand":{"need":"famine","place":0}`, false),
+    (`"wings":`, `"was":`, false),
+    (`"winged":`, `"was":`, false),
+    (`"winged":[`, `"winged":[[7,{"scent":0,"last_meal":0}],`, false),
+    (`"flown":0`, `"flown":-1`, false),
+  )
+  expect save.contains(sound) and opens(save.replace(sound, changed)) == is_sound
 }
 
 // Where the value of each numeric field begins.

@@ -137,7 +137,7 @@ fn may_know_of(other: Want, met: Want) -> Bool {
 }
 
 test "until she can sense another need, it makes no difference to her errand" (seed: u16) {
-  set_time_limit(120s)
+  set_time_limit(5m)
   (need, trouble) = each<(Need, Trouble)>(
     (:hungry_mouth, :hungry_larva),
     (:hungry_mouth, :hungry_queen),

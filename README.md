@@ -11,8 +11,8 @@ been tried only in Chromium.
 
 ## Keeping it
 
-- **Water, Seeds and Paint** are your tools. Pick one and tap the glass, or aim with the arrow keys
-  and press Enter. When you're zoomed in, drag the picture, or move it with Shift and the arrow keys.
+- **Water, Seeds, Paint and Shade** are your tools. Pick one and tap the glass, or aim with the arrow
+  keys and press Enter. When you're zoomed in, drag the picture, or move it with Shift and the arrow keys.
 - **Drag the lamp.** Lower it and the nurses take the brood down, and raise it and they bring it up.
 - **Paint a worker** to see what she's doing, which needs she has met and every job that she has
   had. Follow zooms in and stays with her. The stories of the last twelve who died or flew are kept.
@@ -47,6 +47,21 @@ grains, when the mound is nearly full. The first royal egg comes after about thr
   "While you were away" will count. After an absence of under a day there's no such message, so those
   are announced. Announcements come two seconds apart, so that each can be read. A winged queen can
   be painted, and her story is kept when she flies.
+
+## Shade
+
+- **There's one piece of red film.** A tap in a chamber, or within two cells of one, covers the nearest,
+  or takes the film off if that one has it. Any other tap changes nothing, and the page says so. Only the
+  chambers that the Nest panel counts can be covered. A chamber is as much of it as has been dug, so the
+  film grows with it. A diagonal step counts as one cell, and the nearest is judged in a straight line.
+- **Nurses put shaded beds first,** ahead of beds that are nearer or would suit the brood better still.
+  If none there will do, they choose as they would without the film. One who's on her way finishes her
+  trip when the film moves.
+- **The film is no reason to move brood.** A shaded bed has to be free, and to suit the brood better than
+  the one that it has, like any other. So contented brood stays where it is, and brood that's uneasy in
+  the shade is carried out if only another chamber is better. The queen and the foragers ignore the film.
+- **It changes no warmth or moisture,** nor whether brood counts as content. It's saved with the farm,
+  and new farms and older saves have none.
 
 ## Its rules
 

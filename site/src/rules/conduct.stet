@@ -1,4 +1,4 @@
-// The terms in which `Farm.tick` states its rules. They're only for proofs, and never run.
+// The terms in which a farm states its rules. They're only for proofs, and never run.
 import ./ant { Ant }
 import ./body { Body }
 import ./brood { Young }
@@ -7,6 +7,7 @@ import ./climate { Climate }
 import ./farm { Farm }
 import ./grid { Cell, column, distance, row }
 import ./mind { Encounter }
+import ./nest { Chamber }
 import ./upbringing { Upbringing }
 import ./world { World }
 
@@ -103,4 +104,11 @@ pub spec fn is_fair_flight(flier: Ant, world: World) -> Bool {
     and 12 * hour <= world.now % day < 18 * hour
     and door.warmth >= 280
     and door.moisture >= 50
+}
+
+// The Nest panel counts this chamber, and the tap is within two cells of a part that has been dug.
+pub spec fn is_in_reach(chamber: Chamber, tap: Cell, world: World) -> Bool {
+  world.ground.is_open(chamber.middle) and any cell: Cell {
+    chamber.holds(cell) and world.ground.is_open(cell) and distance(cell, tap) <= 2
+  }
 }

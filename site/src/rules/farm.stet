@@ -7,11 +7,12 @@ import ./calendar
 import ./climate { Lamp }
 import ./conduct {
   deserves_wings, is_fair_bed, is_fair_count, is_fair_flight, is_fair_lift, is_fair_step,
-  keeps_the_paint, keeps_the_stories, knows_nothing, learns_for_herself,
+  is_in_reach, keeps_the_paint, keeps_the_stories, knows_nothing, learns_for_herself,
 }
 import ./grid { Cell, Column }
 import ./mind { Encounter, Mind }
 import ./neglect
+import ./nest { Nest }
 import ./queen
 import ./sand { Hue }
 import ./senses
@@ -112,6 +113,8 @@ pub type Farm {
   // Nor can the keeper lose a story, or move the paint except by painting.
   claim every pub method except [tick] { identical(@past_lives, old @past_lives) }
   claim every pub method except [tick, paint] { @painted == old @painted }
+  // Only the keeper moves the film, and only by shading.
+  claim every method except [shade] { @world.nest.shaded == old @world.nest.shaded }
 
 pub Farm is Json
 
@@ -178,6 +181,33 @@ pub fn Farm.paint(edit self, id: Int) -> Bool {
 pub fn Farm.move_lamp(edit self, lamp: Lamp) { @world.climate.lamp = lamp }
 
 pub fn Farm.drip(edit self, cell: Cell) { @world.climate.drip(cell) }
+
+// Moves the film to the chamber that a tap finds, or takes it off if it's there already. Returns
+// false if the tap finds none.
+pub fn Farm.shade(edit self, tap: Cell) -> Bool {
+  // Nothing changes but the film, so no warmth or moisture does, nor who's content.
+  claim identical(@world, World {
+    ..old @world,
+    nest: Nest { ..old @world.nest, shaded: @world.nest.shaded },
+  })
+
+  claim result == any chamber in @world.nest.chambers { is_in_reach(chamber, tap, @world) }
+  claim if not result { identical(self, old self) }
+  claim if result {
+    any chamber in @world.nest.chambers {
+      is_in_reach(chamber, tap, @world) and if old @world.nest.shaded == chamber.middle {
+        @world.nest.shaded is none
+      } else {
+        @world.nest.shaded == chamber.middle
+      }
+    }
+  }
+
+  edit home = @world.nest
+  chamber = home.chamber_near(@world.ground, tap) else return false
+  home.shaded = if home.shaded == chamber.middle { none } else { chamber.middle }
+  true
+}
 
 // Scatters a pinch of seeds around a column, and returns how many the box had room for.
 pub fn Farm.scatter_seeds(edit self, around: Column) -> Int {

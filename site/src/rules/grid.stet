@@ -43,6 +43,12 @@ pub fn distance(a: Cell, b: Cell) -> Int {
   max((column(a) - column(b)).abs(), (row(a) - row(b)).abs())
 }
 
+// The square of how far apart two cells are in a straight line.
+pub fn squared_distance(a: Cell, b: Cell) -> Int {
+  (across, down) = (column(a) - column(b), row(a) - row(b))
+  across * across + down * down
+}
+
 pub fn is_underground(cell: Cell) -> Bool { row(cell) >= surface_row }
 
 // The cells within `radius` steps of `center`, including itself.

@@ -1,4 +1,5 @@
-// The colony's chambers, and the sand that diggers have marked with scent for digging out.
+// The colony's chambers, the sand that diggers have marked with scent for digging out, and the
+// keeper's red film.
 import json { Json }
 import ./grid { Cell, distance, shifted }
 import ./sand { Ground }
@@ -8,6 +9,9 @@ pub const widest_reach = 6
 pub type Reach = Int where 2 <= it <= widest_reach
 
 const tallest = 4
+
+// A tap finds a chamber that's this many cells away.
+const tap_reach = 2
 
 // A chamber has a flat floor and a lumpy dome for a roof. `middle` is the middle of the floor.
 pub data Chamber is Json { middle: Cell, reach: Reach }
@@ -45,7 +49,9 @@ pub data Nest is Json {
   next_survey: Int = 0,
   // How many ticks there has been work to dig or mark out since anybody did some.
   undug_for: Int = 0,
-}
+  // The middle of the chamber that's under the film. Widening a chamber leaves that where it is.
+  shaded: Cell? = none,
+} where shaded is none or chambers.any(chamber => chamber.middle == shaded)
 
 // The short shaft and small chamber that a queen sets out to dig.
 pub fn Nest.new() -> Nest {
@@ -72,6 +78,21 @@ pub fn Nest.add(edit self, chamber: Chamber) {
 // A chamber counts once the diggers have got to the middle of its floor.
 pub fn Nest.dug_chambers(self, ground: Ground) -> List<Chamber> {
   @chambers.filter(chamber => ground.is_open(chamber.middle))
+}
+
+// The nearest of those within reach of a tap. A part that's still to be dug doesn't count.
+pub fn Nest.chamber_near(self, ground: Ground, tap: Cell) -> Chamber? {
+  chambers = @dug_chambers(ground)
+  for cell in grid.around(tap, tap_reach).sorted_by(near => grid.squared_distance(tap, near)) {
+    if not ground.is_open(cell) { continue }
+    if chambers.first_where(chamber => chamber.holds(cell)) is some(found) { return found }
+  }
+
+  none
+}
+
+pub fn Nest.shaded_chamber(self) -> Chamber? {
+  @chambers.first_where(chamber => chamber.middle == @shaded)
 }
 
 // The cells of floor on which brood or food can be laid.

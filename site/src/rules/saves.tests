@@ -17,6 +17,7 @@ const number_bytes = ascii_set("-0123456789")
 
 test "a farm that's saved and read back goes on just as it would have" {
   var farm = kept_for(5)
+  if each(false, true) { expect farm.shade(at(40, 21)) }
   var restored = json.decode<Farm>(json.encode(farm))
   run_for(edit farm, calendar.day)
   run_for(edit restored, calendar.day)
@@ -45,6 +46,7 @@ test "a farm that the first release saved opens, and goes on by the rules" {
   expect farm.world.brood.any(young => young.is_held) and farm.painted_ant() is not none
   expect farm.world.brood.all(young => not young.is_royal()) and farm.flown == 0
   expect farm.worker_count() == farm.ants.size - 1 and farm.world.queen.last_royal_egg is none
+  expect farm.world.nest.shaded is none
   expect watch_days(edit farm, 2, 2, edit whim).moves > 0
 }
 
@@ -120,6 +122,12 @@ test "a save is refused if an ant can't be told by her id, or the paint is on no
     ("painted", farm.past_lives[0].ant.id),
   )
   expect not opens(damaged([(path, "{id}")]))
+}
+
+test "a save is refused if the film is on no chamber" {
+  (middle, is_sound) = each((at(40, 21), true), (at(41, 21), false), (-1, false))
+  save = first_release.replace(`"next_survey":`, `"shaded":` + "{middle}," + `"next_survey":`)
+  expect save != first_release and opens(save) == is_sound
 }
 
 // Such a farm would give its next round to an ant who isn't there.

@@ -1,0 +1,109 @@
+// Where a tap puts the film, and what the film leaves alone.
+import ./body { Body }
+import ./census
+import ./farm { Farm }
+import ./fixtures { at, block, finish_errand, ground_without, two_room_world, well_kept_for }
+import ./mind { Encounter }
+import ./world { World }
+
+const upper = at(38, 20)
+const lower = at(38, 45)
+
+test "a tap covers a chamber, a tap on another moves the film, and a second takes it off" {
+  var farm = Farm.of(two_room_world(), [])
+  expect farm.world.nest.shaded is none
+  expect farm.shade(at(36, 19)) and farm.world.nest.shaded == upper
+  expect farm.shade(at(41, 45)) and farm.world.nest.shaded == lower
+  expect farm.shade(at(35, 45)) and farm.world.nest.shaded is none
+}
+
+test "a tap moves the film from two cells away, but not from three, or from the air" {
+  var farm = Farm.of(two_room_world(), [])
+  expect farm.shade(upper)
+  (tap, is_near) = each(
+    (at(38, 47), true),
+    (at(33, 47), true),
+    (at(42, 45), true),
+    (at(38, 48), false),
+    (at(32, 45), false),
+    (at(42, 33), false),
+    (at(38, 5), false),
+  )
+  expect farm.shade(tap) == is_near
+  expect farm.world.nest.shaded == if is_near { lower } else { upper }
+}
+
+test "no tap finds a chamber before the queen has dug one" {
+  var farm = Farm(1)
+  for tap in 0..grid.cell_count { expect not farm.shade(tap) }
+}
+
+test "a chamber can be covered once the Nest panel counts it, by a tap near the part that's dug" {
+  var world = two_room_world()
+  world.ground = ground_without(block(39, 20, 41, 20))
+  var farm = Farm.of(world, [])
+  expect census.chamber_count(farm) == 0 and not farm.shade(at(40, 20))
+
+  _ = world.ground.dig(upper)
+  farm = Farm.of(world, [])
+  expect census.chamber_count(farm) == 1 and not farm.shade(at(35, 20)) and farm.shade(at(36, 20))
+}
+
+test "of two chambers within reach, a tap finds the nearer in a straight line" {
+  // Their floors end at 22 and begin at 26, and the second is two rows lower.
+  rooms = [Chamber { middle: at(20, 30), reach: 2 }, Chamber { middle: at(28, 32), reach: 2 }]
+  home = Nest { chambers: each(rooms, [rooms[1], rooms[0]]), marked: [] }
+  ground = ground_without(rooms.flat_map(room => room.cells()))
+  expect home.chamber_near(ground, at(24, 30)) == rooms[0]
+  expect home.chamber_near(ground, at(24, 32)) == rooms[1]
+}
+
+test "every tap on a grown nest finds what a look at all of its chambers would" {
+  set_time_limit(120s)
+  world = well_kept_for(20, 1).world
+  rooms = world.nest.dug_chambers(world.ground)
+  hollows = rooms.flat_map(room => room.cells()).filter(cell => world.ground.is_open(cell))
+  expect rooms.size >= 5
+  for tap in 0..grid.cell_count {
+    near = hollows.filter(cell => distance(cell, tap) <= 2)
+    found = world.nest.chamber_near(world.ground, tap) else {
+      expect near.is_empty()
+      continue
+    }
+
+    least = near.map(cell => grid.squared_distance(cell, tap)).min()
+    expect near.any(cell => found.holds(cell) and grid.squared_distance(cell, tap) == least)
+  }
+}
+
+// Has a digger relieve a crowd at this place, until she has widened its chamber and dug all that's
+// marked.
+pub fn widen(edit world: World, middle: Cell) {
+  narrow = copy world.nest.chambers.first_where(chamber => chamber.middle == middle)
+  var digger = Body(middle)
+  while world.nest.chambers.any(chamber => chamber == narrow) {
+    world.nest.next_survey = 0
+    _ = finish_errand(edit digger, edit world, Encounter { need: :crowding, place: middle })
+  }
+
+  while world.nest.faces(world.ground).first() is some(face) {
+    _ = finish_errand(edit digger, edit world, Encounter { need: :open_face, place: face })
+  }
+}
+
+test "the film stays on a chamber that the diggers widen" {
+  var world = two_room_world()
+  world.nest.shaded = lower
+  widen(edit world, lower)
+  expect world.nest.shaded_chamber() == Chamber { middle: lower, reach: 4 }
+  expect world.nest.chamber_near(world.ground, at(32, 45)) == world.nest.shaded_chamber()
+}
+
+// The figures are from the last release that had no film.
+test "a farm that's never shaded lives for 40 days just as it did" {
+  set_time_limit(5m)
+  (seed, figures) = each((1, [59, 557, 637, 8]), (2, [66, 503, 656, 5]))
+  farm = well_kept_for(40, seed)
+  dug = census.sand_report(farm).dug
+  expect [farm.worker_count(), dug, farm.world.larder.stored(), farm.world.winged.size] == figures
+}

@@ -95,6 +95,12 @@ pub fn Nest.shaded_chamber(self) -> Chamber? {
   @chambers.first_where(chamber => chamber.middle == @shaded)
 }
 
+pub fn Nest.is_shaded(self, cell: Cell) -> Bool {
+  claim if @shaded is none { not result }
+
+  @shaded_chamber() is some(chamber) and chamber.holds(cell)
+}
+
 // The cells of floor on which brood or food can be laid.
 pub fn Nest.floors(self, ground: Ground) -> List<Cell> {
   @chambers.flat_map(chamber => chamber.floor()).filter(cell => ground.is_open(cell))

@@ -1,8 +1,11 @@
 // Where a tap puts the film, and what the film leaves alone.
 import ./body { Body }
+import ./calendar { day }
 import ./census
 import ./farm { Farm }
-import ./fixtures { at, block, finish_errand, ground_without, two_room_world, well_kept_for }
+import ./fixtures {
+  at, block, finish_errand, ground_without, look_after, run_for, two_room_world, well_kept_for,
+}
 import ./mind { Encounter }
 import ./world { World }
 
@@ -97,6 +100,25 @@ test "the film stays on a chamber that the diggers widen" {
   widen(edit world, lower)
   expect world.nest.shaded_chamber() == Chamber { middle: lower, reach: 4 }
   expect world.nest.chamber_near(world.ground, at(32, 45)) == world.nest.shaded_chamber()
+  expect world.nest.is_shaded(at(34, 45)) and not world.nest.is_shaded(at(33, 45))
+}
+
+test "in a grown nest more brood gathers under the film, which changes no warmth or moisture" {
+  set_time_limit(5m)
+  var farms = List.filled(2, well_kept_for(25, 1)), gathered = [0, 0]
+  room = farms[0].world.nest.chamber_near(farms[0].world.ground, at(56, 31)) else panic("it's dug")
+  expect farms[1].shade(room.middle)
+  for today in 25..35 {
+    for i in 0..2 {
+      look_after(edit farms[i], today)
+      run_for(edit farms[i], day)
+      gathered[i] += farms[i].world.brood.count(young => room.holds(young.bed))
+    }
+
+    expect farms[1].world.climate == farms[0].world.climate
+  }
+
+  expect gathered[1] > 2 * gathered[0]
 }
 
 // The figures are from the last release that had no film.

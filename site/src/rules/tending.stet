@@ -97,11 +97,24 @@ fn deliver(edit nurse: Body, edit world: World, id: Int) -> Outcome {
   :underway
 }
 
-// The way to the best free bed that she can reach, where a long walk counts a little against it.
+// The way to the best free bed that she can reach. Those under the film come first, and a long walk
+// counts a little against a bed.
 fn way_to_better_bed(young: Young, from: Cell, world: World) -> List<Cell>? {
   claim if result is some(way) { leads_somewhere_better(young, from, way, world) }
+  claim if result is some(way) { will_do(way.last() else from, young, from, world) }
 
-  beds = world.free_beds().sorted_by(bed => 2 * unease(young, bed, world) + distance(from, bed))
+  // She passes over a bed that would do only for one in the shade, or for one that's as good where
+  // the film doesn't decide between them.
+  claim every bed in world.free_beds() {
+    if will_do(bed, young, from, world) {
+      result is some(way) and comes_first(way.last() else from, bed, young, from, world)
+    }
+  }
+
+  beds = world.free_beds().sorted_by(bed => {
+    (not world.nest.is_shaded(bed), 2 * unease(young, bed, world) + distance(from, bed))
+  })
+
   at_present = unease(young, young.bed, world)
   for bed in beds {
     relief = at_present - unease(young, bed, world)
@@ -110,6 +123,21 @@ fn way_to_better_bed(young: Young, from: Cell, world: World) -> List<Cell>? {
   }
 
   none
+}
+
+// It's free, it's worth the move, and she finds a way there. The film has no say in that.
+spec fn will_do(bed: Cell, young: Young, from: Cell, world: World) -> Bool {
+  (before, after) = (unease(young, young.bed, world), unease(young, bed, world))
+  world.free_beds().has(bed)
+    and after < before
+    and (after == 0 or before - after >= 12)
+    and routes.find(world.ground, world.trails, from, bed) is not none
+}
+
+spec fn comes_first(bed: Cell, other: Cell, young: Young, from: Cell, world: World) -> Bool {
+  if world.nest.is_shaded(bed) != world.nest.is_shaded(other) { return world.nest.is_shaded(bed) }
+  2 * unease(young, bed, world) + distance(from, bed)
+    <= 2 * unease(young, other, world) + distance(from, other)
 }
 
 fn unease(young: Young, bed: Cell, world: World) -> Int {

@@ -224,6 +224,7 @@ fn watch_tick(edit farm: Farm, grains: [Int], edit seen: Sightings) {
   expect_fair_egg(before, farm, edit seen)
   expect_royals_fairly_judged(before, farm, edit seen)
   expect farm.flown - before.flown == seen.flights - flights
+  expect farm.world.nest.shaded == before.world.nest.shaded
 }
 
 // Lets these days pass under a keeper who can't leave the lamp or the water alone. She brings this
@@ -299,4 +300,27 @@ test "they hold while a well-kept colony raises winged queens and sends them off
 
   expect seen.royal_eggs > 8 and seen.wingless > 0 and seen.flights > 3
   expect waiting + seen.winged == farm.ants.count(ant => ant.is_winged()) + farm.flown
+}
+
+test "they hold while the film is moved about, and no bed is overfilled" {
+  set_time_limit(120s)
+  var farm = well_kept_for(20, 3), whim = random.new(3), seen = Sightings {}, most_shaded = 0
+  grains = grains_of_each_color(farm)
+  for today in 20..30 {
+    look_after(edit farm, today)
+    for _ in 0..day {
+      if whim.chance(0.01) and whim.choice(farm.world.nest.chambers) is some(room) {
+        _ = farm.shade(room.middle)
+      }
+
+      watch_tick(edit farm, grains, edit seen)
+      world = farm.world
+      expect world.brood.all(young => world.brood_in(young.bed) <= 2)
+      most_shaded = max(most_shaded, world.brood.count(young => world.nest.is_shaded(young.bed)))
+    }
+
+    farm = json.decode<Farm>(json.encode(farm))
+  }
+
+  expect seen.moves > 100 and most_shaded > 5
 }

@@ -1,4 +1,5 @@
-import test_tabs { BrowserTab, css, wait }
+import test_tabs { BrowserTab, TestColor, css, wait }
+import ./picture/lens { Lens }
 import ./rules/ant { Ant }
 import ./rules/brood { Stage, royal_at }
 import ./rules/farm { Farm }
@@ -7,8 +8,9 @@ import ./rules/fixtures {
 }
 import ./rules/flight { farm_with_a_winged_queen }
 import ./rules/grid { Cell }
+import ./rules/nest { widen }
 import ./rules/world { World }
-import ./visitor { brightness_at, color_at, open_farm }
+import ./visitor { brightness_at, color_at, is_under_film, open_farm }
 
 with test_tabs
 
@@ -37,6 +39,47 @@ test "royal brood is golden at every stage, and other brood isn't" {
   (royal, ordinary) = (color_at(tab, 36.55, 21.15), color_at(tab, 39.55, 21.15))
   expect royal.r > 200 and royal.g > 130 and royal.r - royal.b > 140
   expect ordinary.r > 150 and ordinary.r - ordinary.b < 90
+}
+
+fn contrast(a: TestColor, b: TestColor) -> Int {
+  (a.r - b.r).abs() + (a.g - b.g).abs() + (a.b - b.b).abs()
+}
+
+test "under every lens the film shows on its chamber alone, and brood and ants can be made out" {
+  set_time_limit(120s)
+  var world = two_room_world()
+  world.queen.eggs_laid = 8
+  world.brood = [royal_at(7, at(35, 20), :larva), larva_at(8, at(37, 20))]
+  var farm = Farm.of(world, [Ant(1, at(40, 20), 0)])
+  tab = open_farm(farm)
+  tab.click(each(Lens.all).label)
+  wait(1s)
+  (bare, elsewhere) = (color_at(tab, 38.5, 19.2), color_at(tab, 38.5, 44.5))
+  contents = [(35.55, 21.15), (37.5, 21.05), (40.5, 20.65)]
+  before = contents.map(((x, y)) => color_at(tab, x, y))
+
+  expect farm.shade(at(38, 20))
+  tab.store(:local, "farm", keeper.as_saved(farm, :paused))
+  wait(1s)
+  film = color_at(tab, 38.5, 19.2)
+  expect film.r - film.g > bare.r - bare.g + 30 and color_at(tab, 38.5, 44.5) == elsewhere
+  expect color_at(tab, 38.5, 21.7).r > 220 and color_at(tab, 38.5, 21.7).g < 80
+  for i, (x, y) in contents {
+    seen = color_at(tab, x, y)
+    expect contrast(seen, film) > 70 and contrast(seen, before[i]) < 30
+  }
+}
+
+test "the film covers the whole of a chamber, before and after the diggers widen it" {
+  set_time_limit(120s)
+  var world = two_room_world()
+  world.nest.shaded = at(38, 45)
+  is_widened = each(false, true)
+  if is_widened { widen(edit world, at(38, 45)) }
+  tab = open_farm(Farm.of(world, []))
+  expect world.nest.chambers[1].reach == 3 + Int(is_widened)
+  for cell in world.nest.chambers[1].cells() { expect is_under_film(tab, cell) }
+  expect not is_under_film(tab, at(42, 40)) and not is_under_film(tab, at(38, 19))
 }
 
 test "the mound is drawn in the colors of its grains" {

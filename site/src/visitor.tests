@@ -1,7 +1,9 @@
 // What the page tests share. Positions in the picture are in cells, as they are in the rules.
 import test_tabs { BrowserTab, TestColor, css, open_blank_tab, wait }
 import ./keeper { Speed }
+import ./picture/pen { center_of }
 import ./rules/farm { Farm }
+import ./rules/grid { Cell }
 
 // Opens the page on a farm that has been saved, and lets it draw.
 pub fn open_farm(saved: Farm, speed: Speed = :paused) -> BrowserTab {
@@ -27,6 +29,13 @@ pub fn color_at(tab: BrowserTab, x: F64, y: F64) -> TestColor {
 pub fn brightness_at(tab: BrowserTab, x: F64, y: F64) -> Int {
   color = color_at(tab, x, y)
   (color.r + color.g + color.b) / 3
+}
+
+// This is for an empty part of the nest, seen through no lens.
+pub fn is_under_film(tab: BrowserTab, cell: Cell) -> Bool {
+  center = center_of(cell)
+  color = color_at(tab, center.x, center.y)
+  color.r > 2 * color.g + 20
 }
 
 pub fn point_at(tab: BrowserTab, x: F64, y: F64) {

@@ -4,6 +4,7 @@ import ../rules/ant { Ant }
 import ../rules/farm { Farm }
 import ../rules/world { World }
 import ./ants
+import ./film
 import ./flier { Flier }
 import ./food { SeedFall }
 import ./lens { Lens, backing, tint }
@@ -65,6 +66,9 @@ pub fn Scene.draw(edit self, pen: Pen, farm: Farm, lens: Lens, viewport: Viewpor
   room.draw_wall_behind(pen, world.now)
   if lens == :traffic { trails.draw(pen, world) }
   room.draw_light(pen, world.climate.lamp, world.now)
+
+  // What's in the chamber is drawn over the film, so that golden brood and red ants keep their colors.
+  film.draw(pen, world, lens.colors_the_nest())
   for pile in world.larder.piles { food.draw_pile(pen, pile) }
   @seeds.draw(pen, world)
   for ant in farm.ants {

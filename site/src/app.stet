@@ -24,6 +24,7 @@ claim never uses Farm.move_lamp except [keeper.move_lamp]
 claim never uses Farm.drip except [keeper.drip]
 claim never uses Farm.scatter_seeds except [keeper.scatter_seeds]
 claim never uses Farm.paint except [keeper.paint]
+claim never uses Farm.shade except [keeper.shade]
 
 action offer_new_farm() {
   skip if running

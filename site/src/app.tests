@@ -67,6 +67,19 @@ test "the page fits a phone" {
   expect not tab.overflows_horizontally(css("html"))
 }
 
+test "on a phone, all four tools are in one row, and none is cut short" {
+  set_time_limit(120s)
+  tab = open_farm(kept_for(0))
+  width = each(390, 360)
+  tab.resize(width, 800)
+  tab.click("Shade")
+  expect tab.texts(css(".tools button")) == ["Water", "Seeds", "Paint", "Shade"]
+  buttons = tab.bounding_boxes(css(".tools button"))
+  expect buttons.all(button => button.y == buttons[0].y and button.x + button.width < F64(width))
+  for label in ["Water", "Seeds", "Paint", "Shade"] { expect not tab.overflows_horizontally(label) }
+  expect not tab.overflows_horizontally(css("html"))
+}
+
 test "on a phone, no button covers any of the picture" {
   set_time_limit(120s)
   tab = open_farm(kept_for(0))

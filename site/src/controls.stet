@@ -18,6 +18,7 @@ pub view Toolbar() {
             :water => <Icon name={icons.droplet}/>
             :seeds => <Icon name={icons.wheat}/>
             :paint => <Icon name={icons.brush}/>
+            :shade => <Icon name={icons.blinds}/>
           }
           {tool.label}
         </button>

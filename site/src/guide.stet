@@ -10,6 +10,7 @@ pub const commands: List<Command<Choice>> = [
   Command { id: :tool(:water), label: "Take the water", keys: "w" },
   Command { id: :tool(:seeds), label: "Take the seeds", keys: "s" },
   Command { id: :tool(:paint), label: "Take the paint", keys: "p" },
+  Command { id: :tool(:shade), label: "Take the shade", keys: "d" },
   Command { id: :speed(:paused), label: "Stop time", keys: "0" },
   Command { id: :speed(:normal), label: "A day a minute", keys: "1" },
   Command { id: :speed(:brisk), label: "Three times as fast", keys: "2" },

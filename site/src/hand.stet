@@ -13,6 +13,7 @@ pub table Tool | label: Str | hint: Str {
   water        | "Water"    | "Tap the sand where you want a drop to soak in."
   seeds        | "Seeds"    | "Tap the glass to scatter a pinch of seeds."
   paint        | "Paint"    | "Tap a worker or a winged queen to dab her with paint."
+  shade        | "Shade"    | "Tap a chamber to cover it with red film, or again to take it off."
 }
 
 // A pointer that has hold of the lamp, and how far from the bulb it took hold.
@@ -117,6 +118,7 @@ fn use_tool(point: Point) {
   cell = cell_under(point)
   match @tool {
     :paint => paint.dab_at(point)
+    :shade => keeper.shade(if pen.is_on_glass(point) { cell } else { none })
     :seeds => keeper.scatter_seeds(grid.column(cell))
     :water => {
       // A drop that's let go in the air falls to the sand.

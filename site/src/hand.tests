@@ -1,6 +1,8 @@
 import test_tabs { BrowserTab, css, open_tab, wait }
 import ./rules/farm { Farm }
-import ./visitor { brightness_at, color_at, open_farm, pixel_of, point_at, tap }
+import ./rules/fixtures { at, ground_without, larva_at, two_room_world }
+import ./rules/nest { Chamber, Nest }
+import ./visitor { brightness_at, color_at, is_under_film, open_farm, pixel_of, point_at, tap }
 
 with test_tabs
 
@@ -108,4 +110,96 @@ test "the lamp stays where it's held while another window saves the farm" {
   wait(11s)
   second.pointer_up()
   expect lamp(second) == ("60", "5") and lamp(first) == ("60", "5")
+}
+
+const no_chamber = "Tap a chamber to shade it."
+
+// Whether the upper and the lower room of `two_room_world` are drawn with the film on.
+fn film(tab: BrowserTab) -> (Bool, Bool) {
+  wait(600ms)
+  (is_under_film(tab, at(38, 19)), is_under_film(tab, at(38, 44)))
+}
+
+test "D takes the shade, and taps put the film on, move it and take it off" {
+  set_time_limit(120s)
+  tab = open_farm(Farm.of(two_room_world(), []))
+  tab.press("d")
+  expect tab.texts(css(".tools [aria-pressed=true]")) == ["Shade"] and film(tab) == (false, false)
+  tap(tab, 36.5, 20.5)
+  expect film(tab) == (true, false)
+  tap(tab, 38.5, 47.9)
+  expect film(tab) == (false, true)
+  tap(tab, 40.5, 45.5)
+  expect film(tab) == (false, false) and not tab.is_visible(no_chamber)
+}
+
+test "a tap on the air, or on sand or a tunnel far from any chamber, leaves the film and says so" {
+  set_time_limit(120s)
+  var farm = Farm.of(two_room_world(), [])
+  expect farm.shade(at(38, 20))
+  tab = open_farm(farm)
+  tab.click("Shade")
+  (x, y) = each((60.5, 5.5), (38.5, 48.1), (42.5, 33.5))
+  tap(tab, x, y)
+  expect tab.is_visible(no_chamber) and film(tab) == (true, false)
+}
+
+test "so does a tap where a new queen has yet to dig her chamber" {
+  set_time_limit(120s)
+  tab = open_farm(Farm(1))
+  tab.click("Shade")
+  tap(tab, 40.5, 21.5)
+  expect tab.is_visible(no_chamber)
+}
+
+test "a tap on the frame or the table doesn't reach a chamber in the corner of the box" {
+  set_time_limit(120s)
+  var world = two_room_world()
+  corner = Chamber { middle: at(5, 51), reach: 3 }
+  world.nest = Nest { chambers: [corner], marked: [] }
+  world.ground = ground_without(corner.cells())
+  tab = open_farm(Farm.of(world, []))
+  tab.click("Shade")
+  (x, y, is_near) = each((5.5, 54.5, false), (-0.5, 51.5, false), (0.5, 53.5, true))
+  tap(tab, x, y)
+  wait(600ms)
+  expect is_under_film(tab, at(5, 50)) == is_near and tab.is_visible(no_chamber) != is_near
+}
+
+test "the arrow keys aim the shade, and Enter uses it" {
+  set_time_limit(120s)
+  tab = open_farm(Farm.of(two_room_world(), []))
+  tab.press("d")
+  tab.press_in(css("canvas"), "enter")
+  expect film(tab) == (true, false)
+  for _ in 0..12 { tab.press("down") }
+  tab.press("enter")
+  expect film(tab) == (false, true)
+}
+
+test "the film changes no reading, every tab keeps it, and a new farm has none" {
+  set_time_limit(120s)
+  var world = two_room_world()
+  world.queen.eggs_laid = 1
+  world.brood = [larva_at(1, at(36, 20))]
+  first = open_farm(Farm.of(world, []))
+  first.click("Shade")
+  point_at(first, 36.5, 20.5)
+  (probe, nursery) = (first.texts(css(".probe")), first.texts(css(".brood li")))
+  tap(first, 36.5, 20.5)
+  expect film(first) == (true, false) and probe.size == 1 and nursery.size == 3
+  expect first.texts(css(".probe")) == probe and first.texts(css(".brood li")) == nursery
+
+  first.reload()
+  second = open_tab("/")
+  second.set_frame_rate(4)
+  expect film(first) == (true, false) and film(second) == (true, false)
+  second.click("Shade")
+  tap(second, 38.5, 45.5)
+  expect film(first) == (false, true)
+
+  expect (first.stored(:local, "farm") else "").contains("shaded")
+  first.click("New farm")
+  first.click("Start over")
+  expect not (first.stored(:local, "farm") else "shaded").contains("shaded")
 }

@@ -111,6 +111,14 @@ pub fn paint(ant: Ant) {
   if @farm.paint(ant.id) { save() } else { toasts.show(story.departure(ant)) }
 }
 
+// `tap` is none if it missed the glass.
+pub fn shade(tap: Cell?) {
+  claim after Farm.shade(_) returned true { save called }
+
+  if tap is some(cell) and @farm.shade(cell) { return save() }
+  toasts.show("Tap a chamber to shade it.")
+}
+
 pub fn move_lamp(lamp: Lamp) {
   claim after Farm.move_lamp(_) returned _ { save called }
 

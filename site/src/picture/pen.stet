@@ -21,6 +21,10 @@ pub fn center_of(cell: Cell) -> Point {
   Point { x: F64(grid.column(cell)) + 0.5, y: F64(grid.row(cell)) + 0.5 }
 }
 
+pub fn is_on_glass(point: Point) -> Bool {
+  0.0 <= point.x < glass_width and 0.0 <= point.y < glass_height
+}
+
 pub fn cell_under(point: Point) -> Cell {
   grid.nearest_cell(point.x.to_int_clamped(0, grid.width), point.y.to_int_clamped(0, grid.height))
 }

@@ -1,7 +1,6 @@
 import ./ant { Ant }
 import ./brood { Complaint, Stage, royal_at }
 import ./climate { Lamp, Lowering }
-import ./farm { Farm }
 import ./fixtures {
   at, block, finish_errand, ground_without, larva_at, staffed, two_room_world, young_at,
 }

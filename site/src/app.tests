@@ -56,6 +56,15 @@ test "the guide explains royal eggs and the flight" {
   }
 }
 
+test "the guide explains the shade, and lists its key" {
+  set_time_limit(120s)
+  tab = open_farm(kept_for(0))
+  tab.click("Guide")
+  for words in ["red film", "shaded beds first", "Take the shade"] {
+    expect tab.has_text(css("dialog"), words)
+  }
+}
+
 test "the page fits a phone" {
   set_time_limit(120s)
   tab = open_farm(kept_for(3))

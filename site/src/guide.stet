@@ -37,6 +37,13 @@ pub view Guide(on.close) {
       "grows fastest."
     </p>
     <p>
+      <b>"Shade picks the nursery. "</b>
+      "Tap a chamber to cover it with red film, another to move the film, or the same one to take it "
+      "off. A nurse who's moving brood tries the shaded beds first, if they're free and suit it "
+      "better than its own. The film changes no warmth or moisture, and contented brood stays where "
+      "it is, so keep the nursery comfortable and the brood will gather over time."
+    </p>
+    <p>
       <b>"Nobody gives orders. "</b>
       "An ant knows only the needs that she has met herself. Pale young ants lean toward nursing, "
       "grown ones toward digging, and dark old ones toward foraging. A need that has gone unmet "

@@ -145,6 +145,11 @@ aside .activity { padding-left: 0.6rem; border-left: 3px solid var(--swatch); }
 .guide header { display: flex; align-items: center; justify-content: space-between; }
 .guide b { color: #f0b067; }
 
+/* Four tools and four lenses need the room in a small window. */
+@media (max-width: 66rem), (max-height: 40rem) {
+  .toolbar .segmented button { padding-inline: 0.35rem; }
+}
+
 @media (max-width: 56rem) {
   main { grid-template-columns: minmax(0, 44rem); padding: 0.6rem; }
 }

@@ -79,7 +79,7 @@ test "the page fits a phone" {
 test "on a phone, all four tools are in one row, and none is cut short" {
   set_time_limit(120s)
   tab = open_farm(kept_for(0))
-  width = each(390, 360)
+  width = each(390, 320)
   tab.resize(width, 800)
   tab.click("Shade")
   expect tab.texts(css(".tools button")) == ["Water", "Seeds", "Paint", "Shade"]
@@ -87,6 +87,14 @@ test "on a phone, all four tools are in one row, and none is cut short" {
   expect buttons.all(button => button.y == buttons[0].y and button.x + button.width < F64(width))
   for label in ["Water", "Seeds", "Paint", "Shade"] { expect not tab.overflows_horizontally(label) }
   expect not tab.overflows_horizontally(css("html"))
+}
+
+test "in a small window, the tools and the lenses still share a row" {
+  set_time_limit(120s)
+  tab = open_farm(kept_for(0))
+  (width, height) = each((960, 700), (1280, 560))
+  tab.resize(width, height)
+  expect tab.bounding_box("Shade").y == tab.bounding_box("Traffic").y
 }
 
 test "on a phone, no button covers any of the picture" {

@@ -57,11 +57,13 @@ grains, when the mound is nearly full. The first royal egg comes after about thr
 - **Nurses put shaded beds first,** ahead of beds that are nearer or would suit the brood better still.
   If none there will do, they choose as they would without the film. One who's on her way finishes her
   trip when the film moves.
-- **The film is no reason to move brood.** A shaded bed has to be free, and to suit the brood better than
-  the one that it has, like any other. So contented brood stays where it is, and brood that's uneasy in
-  the shade is carried out if only another chamber is better. The queen and the foragers ignore the film.
+- **The film is no reason to move brood.** A shaded bed has to be free, and enough better than the
+  brood's own to be worth the move, like any other. So contented brood stays where it is, and brood that's
+  uneasy in the shade is carried out when the only better beds are elsewhere. The film gathers some of the
+  brood, and seldom all. The queen and the foragers ignore it.
 - **It changes no warmth or moisture,** nor whether brood counts as content. It's saved with the farm,
-  and new farms and older saves have none.
+  and new farms and older saves have none. It's drawn thinner under Warmth and Moisture, so that their
+  bands still show through.
 
 ## Its rules
 
@@ -88,6 +90,20 @@ tick, for eggs and cocoons too:
 
 That nurses do find the better places, put brood down in good time, and turn back if the lamp moves
 while they walk, is only tested. So are the figures for warmth and moisture that comfort is judged by.
+
+**At most one chamber is shaded, and only you move the film.** A farm has room to name just one. These
+are proved:
+- No tick and no other tool moves the film.
+- A tap moves it or takes it off just when it's within two cells of the dug part of a counted chamber,
+  and it changes nothing else in the box. So it changes no warmth or moisture, nor who's content.
+- A nurse chooses among the free beds that are worth the move and that she finds a way to, and the film
+  has no say in which those are. If any of them is shaded, she takes a shaded one. Beyond that she goes
+  by comfort and distance alone, as she did before there was a film.
+
+That the film's chamber is one of the nest's is checked as the nest changes, and as a save is read. That
+a tap finds the nearest chamber, which beds are under the film, that she finishes her trip and overfills
+no bed, that the climate goes on as it would without the film, and all that's drawn, are only tested. So
+is that a farm that's never shaded lives as it did: nest.tests expects the earlier figures after 40 days.
 
 **Ants choose jobs from needs that they have personally encountered.** It's proved that a worker
 hatches knowing of no needs, and that after a tick, any need that an ant remembers or is working on
@@ -216,13 +232,13 @@ take centuries of play. That no figure within those limits can stop the page is 
 
 The rest is only tested, including the shape of the nest, the trails, and what the page shows.
 watch.tests also looks for a broken rule in every tick of one colony's first 143 days, through a full
-mound, a famine and its relief, of four colonies that are never fed, and of a month in which a
-well-kept one raises winged queens and sends them off.
+mound, a famine and its relief, of four colonies that are never fed, of a month in which a well-kept
+one raises winged queens and sends them off, and of ten days in which the film is moved about.
 
 ## The code
 
 - site/src/rules/ is the simulation, with no vars or views. Start at farm.stet and ant.stet, which
-  have the main claims. conduct.stet defines the terms that a tick's claims use, and flight.stet has
+  have the main claims. conduct.stet defines the terms that a farm's claims use, and flight.stet has
   a winged queen's day.
 - site/src/picture/ draws it on the canvas.
 - site/src/ has the page. keeper.stet holds and saves the farm, and hand.stet takes your input.

@@ -67,7 +67,8 @@ pub fn Scene.draw(edit self, pen: Pen, farm: Farm, lens: Lens, viewport: Viewpor
   if lens == :traffic { trails.draw(pen, world) }
   room.draw_light(pen, world.climate.lamp, world.now)
 
-  // What's in the chamber is drawn over the film, so that golden brood and red ants keep their colors.
+  // What's in the chamber is drawn over the film, so that golden brood and red ants keep their
+  // colors.
   film.draw(pen, world, lens.colors_the_nest())
   for pile in world.larder.piles { food.draw_pile(pen, pile) }
   @seeds.draw(pen, world)

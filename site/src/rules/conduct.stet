@@ -8,6 +8,7 @@ import ./farm { Farm }
 import ./grid { Cell, column, distance, row }
 import ./mind { Encounter }
 import ./nest { Chamber }
+import ./sand { Ground }
 import ./upbringing { Upbringing }
 import ./world { World }
 
@@ -107,8 +108,8 @@ pub spec fn is_fair_flight(flier: Ant, world: World) -> Bool {
 }
 
 // The Nest panel counts this chamber, and the tap is within two cells of a part that has been dug.
-pub spec fn is_in_reach(chamber: Chamber, tap: Cell, world: World) -> Bool {
-  world.ground.is_open(chamber.middle) and any cell: Cell {
-    chamber.holds(cell) and world.ground.is_open(cell) and distance(cell, tap) <= 2
+pub spec fn is_in_reach(chamber: Chamber, tap: Cell, ground: Ground) -> Bool {
+  ground.is_open(chamber.middle) and any cell: Cell {
+    chamber.holds(cell) and ground.is_open(cell) and distance(cell, tap) <= 2
   }
 }

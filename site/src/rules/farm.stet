@@ -191,15 +191,16 @@ pub fn Farm.shade(edit self, tap: Cell) -> Bool {
     nest: Nest { ..old @world.nest, shaded: @world.nest.shaded },
   })
 
-  claim result == any chamber in @world.nest.chambers { is_in_reach(chamber, tap, @world) }
+  claim result == any chamber in @world.nest.chambers { is_in_reach(chamber, tap, @world.ground) }
   claim if not result { identical(self, old self) }
   claim if result {
     any chamber in @world.nest.chambers {
-      is_in_reach(chamber, tap, @world) and if old @world.nest.shaded == chamber.middle {
-        @world.nest.shaded is none
-      } else {
-        @world.nest.shaded == chamber.middle
-      }
+      is_in_reach(chamber, tap, @world.ground)
+        and if old @world.nest.shaded == chamber.middle {
+          @world.nest.shaded is none
+        } else {
+          @world.nest.shaded == chamber.middle
+        }
     }
   }
 

@@ -53,9 +53,21 @@ pub fn is_underground(cell: Cell) -> Bool { row(cell) >= surface_row }
 
 // The cells within `radius` steps of `center`, including itself.
 pub fn around(center: Cell, radius: Int) -> List<Cell> {
+  claim every cell: Cell { result.has(cell) == (distance(cell, center) <= radius) }
+
   var cells = List<Cell>()
   for down in -radius..=radius {
+    invariant every cell: Cell {
+      cells.has(cell) == (distance(cell, center) <= radius and row(cell) < row(center) + down)
+    }
+
     for right in -radius..=radius {
+      invariant every cell: Cell {
+        cells.has(cell)
+          == (distance(cell, center) <= radius
+            and (row(cell), column(cell)) < (row(center) + down, column(center) + right))
+      }
+
       if shifted(center, right, down) is some(cell) { cells.push(cell) }
     }
   }

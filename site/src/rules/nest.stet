@@ -1,6 +1,7 @@
 // The colony's chambers, the sand that diggers have marked with scent for digging out, and the
 // keeper's red film.
 import json { Json }
+import ./conduct { is_in_reach }
 import ./grid { Cell, distance, shifted }
 import ./sand { Ground }
 
@@ -82,10 +83,26 @@ pub fn Nest.dug_chambers(self, ground: Ground) -> List<Chamber> {
 
 // The nearest of those within reach of a tap. A part that's still to be dug doesn't count.
 pub fn Nest.chamber_near(self, ground: Ground, tap: Cell) -> Chamber? {
+  claim if result is some(found) {
+    @chambers.has(found) and is_in_reach(found, tap, ground)
+  } else {
+    every chamber in @chambers { not is_in_reach(chamber, tap, ground) }
+  }
+
   chambers = @dug_chambers(ground)
-  for cell in grid.around(tap, tap_reach).sorted_by(near => grid.squared_distance(tap, near)) {
+  cells = grid.around(tap, tap_reach).sorted_by(near => grid.squared_distance(tap, near))
+  prove every cell: Cell { cells.has(cell) == (distance(cell, tap) <= 2) }
+  for tried, cell in cells {
+    invariant every i in 0..tried, chamber in chambers {
+      not (ground.is_open(cells[i]) and chamber.holds(cells[i]))
+    }
+
     if not ground.is_open(cell) { continue }
     if chambers.first_where(chamber => chamber.holds(cell)) is some(found) { return found }
+  }
+
+  prove every chamber in chambers, cell: Cell {
+    not (cells.has(cell) and ground.is_open(cell) and chamber.holds(cell))
   }
 
   none

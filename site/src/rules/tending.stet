@@ -97,8 +97,7 @@ fn deliver(edit nurse: Body, edit world: World, id: Int) -> Outcome {
   :underway
 }
 
-// The way to the best free bed that she can reach. Those under the film come first, and a long walk
-// counts a little against a bed.
+// The way to the best free bed that she can reach.
 fn way_to_better_bed(young: Young, from: Cell, world: World) -> List<Cell>? {
   claim if result is some(way) { leads_somewhere_better(young, from, way, world) }
   claim if result is some(way) { will_do(way.last() else from, young, from, world) }
@@ -111,18 +110,30 @@ fn way_to_better_bed(young: Young, from: Cell, world: World) -> List<Cell>? {
     }
   }
 
-  beds = world.free_beds().sorted_by(bed => {
-    (not world.nest.is_shaded(bed), 2 * unease(young, bed, world) + distance(from, bed))
-  })
+  beds = world.free_beds().sorted_by(bed => rank(bed, young, from, world))
+  prove every j in 0..beds.size, i in 0..=j {
+    rank(beds[i], young, from, world) <= rank(beds[j], young, from, world)
+  }
 
   at_present = unease(young, young.bed, world)
-  for bed in beds {
+  for tried, bed in beds {
+    invariant every i in 0..tried { not will_do(beds[i], young, from, world) }
+
     relief = at_present - unease(young, bed, world)
     if relief <= 0 or relief < min(least_relief, at_present) { continue }
-    if routes.find(world.ground, world.trails, from, bed) is some(route) { return route }
+    if routes.find(world.ground, world.trails, from, bed) is some(route) {
+      prove (route.last() else from) == bed
+      prove every i in tried..beds.size { comes_first(bed, beds[i], young, from, world) }
+      return route
+    }
   }
 
   none
+}
+
+// Beds under the film come first, and a long walk counts a little against a bed.
+fn rank(bed: Cell, young: Young, from: Cell, world: World) -> (Bool, Int) {
+  (not world.nest.is_shaded(bed), 2 * unease(young, bed, world) + distance(from, bed))
 }
 
 // It's free, it's worth the move, and she finds a way there. The film has no say in that.

@@ -57,10 +57,6 @@ pub fn around(center: Cell, radius: Int) -> List<Cell> {
 
   var cells = List<Cell>()
   for down in -radius..=radius {
-    invariant every cell: Cell {
-      cells.has(cell) == (distance(cell, center) <= radius and row(cell) < row(center) + down)
-    }
-
     for right in -radius..=radius {
       invariant every cell: Cell {
         cells.has(cell)

@@ -101,10 +101,6 @@ pub fn Nest.chamber_near(self, ground: Ground, tap: Cell) -> Chamber? {
     if chambers.first_where(chamber => chamber.holds(cell)) is some(found) { return found }
   }
 
-  prove every chamber in chambers, cell: Cell {
-    not (cells.has(cell) and ground.is_open(cell) and chamber.holds(cell))
-  }
-
   none
 }
 

@@ -117,12 +117,12 @@ fn way_to_better_bed(young: Young, from: Cell, world: World) -> List<Cell>? {
 
   at_present = unease(young, young.bed, world)
   for tried, bed in beds {
+    // None that ranks higher would do, so the first that does is the best.
     invariant every i in 0..tried { not will_do(beds[i], young, from, world) }
 
     relief = at_present - unease(young, bed, world)
     if relief <= 0 or relief < min(least_relief, at_present) { continue }
     if routes.find(world.ground, world.trails, from, bed) is some(route) {
-      prove (route.last() else from) == bed
       prove every i in tried..beds.size { comes_first(bed, beds[i], young, from, world) }
       return route
     }

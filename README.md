@@ -67,9 +67,13 @@ grains, when the mound is nearly full. The first royal egg comes after about thr
 
 ## Its rules
 
-The page changes a farm only by a tick, or by the keeper's tools. It's proved that those tools touch
-no ant, brood or sand, nor the count of flights, so what's proved of a tick holds for a farm's whole
-life. All tabs keep one farm, and it's proved that the page tries to save it after each use of a tool.
+A farm lives in ticks, twenty to its hour, and changes only by a tick or by your tools. It's proved that
+the tools touch no ant, brood or sand, nor the count of flights, so what's proved of a tick holds for a
+farm's whole life. It's also proved that the page tries to save the farm after each use of a tool.
+
+All tabs keep one farm, each by taking up what another has saved. That's only tested, and the proofs
+below don't cover it. REVIEWS.md shows how a second window can turn the farm back, and undo a flight.
+What the page shows and draws, and which cell or ant your tap lands on, are only tested too.
 
 **Every grain dug out is being carried or has been put down somewhere.** It's proved, for each color
 and every state that a farm can reach, that the grains lying in the box and those in the jaws of
@@ -89,21 +93,24 @@ tick, for eggs and cocoons too:
 - No brood is lost, except as a cocoon becomes an ant, and none appears but the queen's next egg.
 
 That nurses do find the better places, put brood down in good time, and turn back if the lamp moves
-while they walk, is only tested. So are the figures for warmth and moisture that comfort is judged by.
+while they walk, is only tested. So are the figures for warmth and moisture, and how they're weighed
+to say which of two uncomfortable beds is the better.
 
 **At most one chamber is shaded, and only you move the film.** A farm has room to name just one. These
 are proved:
 - No tick and no other tool moves the film.
 - A tap moves it or takes it off just when it's within two cells of the dug part of a counted chamber,
   and it changes nothing else in the box. So it changes no warmth or moisture, nor who's content.
-- A nurse chooses among the free beds that are worth the move and that she finds a way to, and the film
-  has no say in which those are. If any of them is shaded, she takes a shaded one. Beyond that she goes
-  by comfort and distance alone, as she did before there was a film.
+- A nurse chooses among the free beds that are worth the move and that she finds a way to. If any of
+  them is shaded, she chooses a shaded one. Beyond that she goes by comfort and distance alone.
 
-That the film's chamber is one of the nest's is checked as the nest changes, and as a save is read. That
-a tap finds the nearest chamber, which beds are under the film, that she finishes her trip and overfills
-no bed, that the climate goes on as it would without the film, and all that's drawn, are only tested. So
-is that a farm that's never shaded lives as it did: nest.tests expects the earlier figures after 40 days.
+That the film's chamber is one of the nest's is checked as the nest changes, and as a save is read.
+These are only tested:
+- that a tap finds the nearest chamber, and which beds count as free or as shaded;
+- that a nurse sets off for the bed that she chose, finishes her trip and overfills no bed;
+- that the climate goes on as it would without the film;
+- that a farm that's never shaded lives as it did before there was a film. nest.tests expects the
+  earlier figures after 40 days.
 
 **Ants choose jobs from needs that they have personally encountered.** It's proved that a worker
 hatches knowing of no needs, and that after a tick, any need that an ant remembers or is working on
@@ -118,13 +125,14 @@ wall hides, and that the young nurse and the old forage, are only tested.
   queen by her scent if she has met her. A winged queen is looked for where she was met.
 - To relieve a crowd, she joins any digging within 15 cells of it.
 - She can tell that the brood she met has stopped fretting, or that a famine is over.
+- When it's her turn to make a round (see below), she knows where all the brood, queens and diggings are.
 
 It's proved that a job sends a worker with empty jaws only to the need that she met, to something that
 she can sense, to the granary, to digging within 15 cells of her crowd, or in a famine to a column
-that's drawn by chance. It's also proved that she takes a grain only above the surface, and a crumb
-only to the granary, the mouth that she met or something that she can sense. That a need she hasn't
-met has no say in her choice among those places, or in her strolls, is only tested: errands.tests puts
-her in two worlds that differ only in such needs, and expects the same steps in both.
+that's drawn by chance. It's also proved that she carries a grain only to a place above the surface,
+and a crumb only to the granary, the mouth that she met or something that she can sense. That a need she
+hasn't met has no say in her choice among those places, or in her strolls, is only tested: errands.tests
+puts her in two worlds that differ only in such needs, and expects the same steps in both.
 
 **Workers of every age change jobs when a need that they have met goes unmet.** Left to choose, those
 under 5 days old nurse, those of 11 days or more forage, and the rest dig.
@@ -133,8 +141,9 @@ under 5 days old nurse, those of 11 days or more forage, and the rest dig.
   also calls for foragers, but only while the granary is bare, and then the seeds outside count as
   having waited just as long.
 - A worker who senses an unmet need takes it up once her errand is over, ahead of the job that she
-  likes. She keeps one of each kind in mind, the last that she met or put off, and the kinds take
-  turns. If she can't help yet, as when there's no food to serve, she tries again in about three hours.
+  likes. She keeps a line of them in mind, with the last of each kind that she met or put off, and they
+  take turns. If she can't help yet, as when there's no food to serve, that one is due again in about
+  three hours.
 - Every six hours, one worker is due to make a round of the brood, the queens and the diggings, so that
   somebody meets the needs in the back chambers. Rounds don't go outside.
 
@@ -149,9 +158,10 @@ These are proved:
 - One that she can't help yet goes back in her line, for three hours at most. Each hour brings it an
   hour nearer to due, unless she's working on that kind again already.
 
-Counting how long a need has waited, listing the other needs and when they count as unmet, that she
-hesitates in only one turn of eight, that errands end, and how soon the work gets done, are only
-tested. rescue.tests neglects a dozen farms of each kind, and expects:
+So it's proved that she takes a need up, but only tested that she then sees to it and doesn't drop it,
+and how soon. Counting how long a need has waited, when needs other than hunger count as unmet, and that
+she hesitates in only one turn of eight, are only tested too. rescue.tests neglects a dozen farms of each
+kind, and expects:
 - in a small colony, a meal for the larvae and the queen within a day of the first crumb;
 - in a large one, a meal for most larvae within two days and for all within four, or half of them
   carried from a hot lamp within two;
@@ -179,15 +189,18 @@ each one is either still there or among those who took off, and that the count g
 proved of every tick, where fed means that her last meal, or her emerging, was under two days ago. It's
 also proved that her turn consults the weather only while she's at the door or on a climb that began
 there. Recording her meals, that each takes one crumb, that she does get to the door by noon and fly,
-that she goes back down, and all that the page says and draws of her, are only tested.
+and that she goes back down, are only tested.
 
 **The advice never says that the colony is doing well while half or more of the larvae are starving,
-or the queen has waited a day for a meal.** That's proved of the advice that's chosen for any farm.
-So is that it says the larvae are waiting to be fed exactly when they're starving beside stored food,
-and says so of the queen only when she has waited a day and there's food stored. Word of the queen
-takes the place of "doing well" and of no other advice, and if the granary is bare it's about seeds
-instead. That, which larvae count as starving, counting her wait, the wording, and that the page
-doesn't hold on to older advice at such a time, are only tested.
+or the queen has waited a day for a meal.** That's proved of the advice at the moment that it's chosen,
+and so are these:
+- It says that the larvae are waiting to be fed just when half or more are starving and there's food stored.
+- It says so of the queen only when she has waited a day and there's food stored.
+
+The rest is only tested, including which larvae count as starving, and counting the queen's wait. Word of
+the queen takes the place only of "doing well" or of word of a flight, and if the granary is bare it's
+about seeds instead. The page chooses its advice every three seconds, and at once if the old advice would
+hide such hunger.
 
 **Word that a winged queen is ready to fly takes the place of "doing well".** It's proved that the
 advice that's chosen is never "doing well" while one is fed and the door is too dry or cool, and that
@@ -202,7 +215,8 @@ panel, one counts as too wet if that's the worst thing about its bed. This is on
 **The paint follows one ant for life.** It's proved that no two living ants share an id, and that a
 tick leaves the paint where it is unless its wearer has gone, whose story is then the first of those
 kept. It's also proved that a story is dropped only to make room for a thirteenth, that no other tool
-moves the paint, that no worker dies before she's 16 days old, and that no queen ever does.
+moves the paint, that no worker dies before she's 16 days old, and that no queen ever does. That a story
+has all of her jobs and deeds in it is only tested.
 
 **No two workers of one farm ever have the same name.** There are 50 names, and one that comes round
 again takes a number, in the order that the eggs were laid: Clover, Clover the 2nd, Clover the 3rd.
@@ -230,7 +244,7 @@ That a farm reads back as it was saved, and that the first release's saves still
 tested. Other figures are taken as they're saved, unless one is beyond a million million, which would
 take centuries of play. That no figure within those limits can stop the page is only tested.
 
-The rest is only tested, including the shape of the nest, the trails, and what the page shows.
+The rest is only tested, including the shape of the nest and the trails.
 watch.tests also looks for a broken rule in every tick of one colony's first 143 days, through a full
 mound, a famine and its relief, of four colonies that are never fed, of a month in which a well-kept
 one raises winged queens and sends them off, and of ten days in which the film is moved about.

@@ -1,6 +1,6 @@
 import test_tabs { BrowserTab, css, open_tab, wait }
 import ./rules/farm { Farm }
-import ./rules/fixtures { at, ground_without, larva_at, two_room_world }
+import ./rules/fixtures { at, block, ground_without, larva_at, two_room_world }
 import ./rules/nest { Chamber, Nest }
 import ./visitor { brightness_at, color_at, is_under_film, open_farm, pixel_of, point_at, tap }
 
@@ -19,6 +19,31 @@ test "water darkens the sand where it's dripped, even from above, and nowhere el
   tap(tab, 20.5, 4.0)
   wait(2s)
   expect brightness_at(tab, 20.5, 16.0) < near - 15 and brightness_at(tab, 60.5, 16.0) == far
+}
+
+type WayToDrip = on_the_door | from_the_air | with_the_keys | three_cells_down
+
+test "a drop on the door or above it wets the door, and one in the shaft soaks in just there" {
+  set_time_limit(120s)
+  var world = two_room_world()
+  world.ground = ground_without(block(42, 14, 42, 21))
+
+  // The Colony panel reads the door once there has been a royal egg.
+  world.queen.last_royal_egg = 0
+  tab = open_farm(Farm.of(world, []))
+  expect tab.has_text(css(".royals"), "30% damp")
+  way = each(WayToDrip.all)
+  match way {
+    :on_the_door => tap(tab, 42.5, 14.5)
+    :from_the_air => tap(tab, 42.5, 6.5)
+    :with_the_keys => for key in ["right", "up", "up", "up", "enter"] {
+      tab.press_in(css("canvas"), key)
+    }
+    :three_cells_down => tap(tab, 42.5, 17.5)
+  }
+
+  damp = if way == :three_cells_down { "56% damp" } else { "61% damp" }
+  expect tab.has_text(css(".royals"), damp)
 }
 
 test "seeds are scattered a pinch at a time, until the page says that the box is full" {

@@ -121,8 +121,7 @@ fn use_tool(point: Point) {
     :shade => keeper.shade(if pen.is_on_glass(point) { cell } else { none })
     :seeds => keeper.scatter_seeds(grid.column(cell))
     :water => {
-      // A drop that's let go in the air falls to the sand.
-      target = max(cell, keeper.farm.world.ground.landing(grid.column(cell)))
+      target = keeper.farm.world.ground.soaking_place(cell)
       keeper.drip(target)
       @drops.push(Drop { target: pen.center_of(target) })
     }

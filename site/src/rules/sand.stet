@@ -82,6 +82,23 @@ pub fn Ground.landing(self, x: Column) -> Cell {
   nearest_cell(x, y)
 }
 
+// Where a drop that's let go at `tap` soaks in.
+pub fn Ground.soaking_place(self, tap: Cell) -> Cell {
+  // It goes straight down, if it moves at all, and never falls below the surface.
+  claim column(result) == column(tap) and row(tap) <= row(result) <= max(row(tap), grid.surface_row)
+
+  // It falls through nothing but air, until it meets sand or is in the mouth of a hole.
+  claim every cell: Cell {
+    if result != tap and column(cell) == column(tap) and row(cell) <= row(result) { @is_open(cell) }
+  }
+
+  claim grid.is_underground(result) or any cell: Cell {
+    column(cell) == column(tap) and row(cell) <= row(result) + 1 and not @is_open(cell)
+  }
+
+  max(tap, @landing(column(tap)))
+}
+
 pub fn Ground.has_floor(self, cell: Cell) -> Bool {
   not @is_open(shifted(cell, 0, 1) else return true)
 }

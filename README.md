@@ -13,6 +13,8 @@ been tried only in Chromium.
 
 - **Water, Seeds, Paint and Shade** are your tools. Pick one and tap the glass, or aim with the arrow
   keys and press Enter. When you're zoomed in, drag the picture, or move it with Shift and the arrow keys.
+- **A drop soaks in where you tap,** or falls to the sand if that's in the air. It never falls below the
+  surface, so one that's let go above the door soaks in at the door.
 - **Drag the lamp.** Lower it and the nurses take the brood down, and raise it and they bring it up.
 - **Paint a worker** to see what she's doing, which needs she has met and every job that she has
   had. Follow zooms in and stays with her. The stories of the last twelve who died or flew are kept.
@@ -111,6 +113,10 @@ These are only tested:
 - that the climate goes on as it would without the film;
 - that a farm that's never shaded lives as it did before there was a film. nest.tests expects the
   earlier figures after 40 days.
+
+**A drop never falls below the surface.** It's proved, for any sand and any tap, that a drop goes straight
+down through air until it meets sand or is in the mouth of a hole, and that one below the surface stays
+where it's tapped. That the page wets that cell, and by how much, is only tested.
 
 **Ants choose jobs from needs that they have personally encountered.** It's proved that a worker
 hatches knowing of no needs, and that after a tick, any need that an ant remembers or is working on

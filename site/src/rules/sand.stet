@@ -96,7 +96,8 @@ pub fn Ground.soaking_place(self, tap: Cell) -> Cell {
     column(cell) == column(tap) and row(cell) <= row(result) + 1 and not @is_open(cell)
   }
 
-  max(tap, @landing(column(tap)))
+  x = column(tap)
+  max(tap, min(@landing(x), nearest_cell(x, grid.surface_row)))
 }
 
 pub fn Ground.has_floor(self, cell: Cell) -> Bool {

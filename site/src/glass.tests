@@ -2,6 +2,7 @@ import test_tabs { BrowserTab, TestColor, css, wait }
 import ./picture/lens { Lens }
 import ./rules/ant { Ant }
 import ./rules/brood { Stage, royal_at }
+import ./rules/climate { Conditions, climate_with }
 import ./rules/farm { Farm }
 import ./rules/fixtures {
   at, block, carry, kept_for, larva_at, staffed, two_room_world, worker_on, winged_queen, young_at,
@@ -10,7 +11,7 @@ import ./rules/flight { farm_with_a_winged_queen }
 import ./rules/grid { Cell }
 import ./rules/nest { widen }
 import ./rules/world { World }
-import ./visitor { brightness_at, color_at, is_under_film, open_farm }
+import ./visitor { brightness_at, color_at, is_under_film, open_farm, tap }
 
 with test_tabs
 
@@ -68,6 +69,21 @@ test "under every lens the film shows on its chamber alone, and brood and ants c
     seen = color_at(tab, x, y)
     expect contrast(seen, film) > 70 and contrast(seen, before[i]) < 30
   }
+}
+
+test "a chamber that suits larvae has the same color under Warmth or Moisture once it's shaded" {
+  set_time_limit(120s)
+  var world = two_room_world()
+  world.climate = climate_with(Conditions { warmth: 284, moisture: 46 }, at(38, 20), world.now)
+  tab = open_farm(Farm.of(world, []))
+  tab.click(each("Warmth", "Moisture"))
+  tab.click("Shade")
+  wait(1s)
+  bare = color_at(tab, 38.5, 20.2)
+  tap(tab, 35.5, 20.5)
+  wait(1s)
+  expect color_at(tab, 38.5, 21.7).r > 220 and color_at(tab, 38.5, 21.7).g < 80
+  expect color_at(tab, 38.5, 20.2) == bare
 }
 
 test "the film covers the whole of a chamber, before and after the diggers widen it" {

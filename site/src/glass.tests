@@ -86,6 +86,34 @@ test "a chamber that suits larvae has the same color under Warmth or Moisture on
   expect color_at(tab, 38.5, 20.2) == bare
 }
 
+fn colors_of(tab: BrowserTab, cells: [Cell]) -> List<TestColor> {
+  cells.map(pen.center_of).map(center => color_at(tab, center.x, center.y))
+}
+
+test "under Warmth and Moisture, the film changes no color inside any chamber of a grown nest" {
+  set_time_limit(5m)
+  farm = kept_for(14)
+  rooms = farm.world.nest.dug_chambers(farm.world.ground)
+  expect rooms.size >= 4
+  tab = open_farm(farm)
+  tab.click(each("Warmth", "Moisture"))
+  tab.click("Shade")
+  wait(3s)
+  insides = rooms.map(room => room.cells().filter(cell => farm.world.ground.is_open(cell)))
+  bare = insides.map(cells => colors_of(tab, cells))
+  for i, room in rooms {
+    middle = pen.center_of(room.middle)
+    tap(tab, middle.x, middle.y)
+
+    // This takes the cursor out of the way.
+    tab.hover("Shade")
+    wait(500ms)
+    edge = color_at(tab, middle.x, middle.y + 1.3)
+    expect edge.r > 220 and edge.g < 80
+    expect colors_of(tab, insides[i]) == bare[i]
+  }
+}
+
 test "the film covers the whole of a chamber, before and after the diggers widen it" {
   set_time_limit(120s)
   var world = two_room_world()

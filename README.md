@@ -64,8 +64,8 @@ grains, when the mound is nearly full. The first royal egg comes after about thr
   uneasy in the shade is carried out when the only better beds are elsewhere. The film gathers some of the
   brood, and seldom all. The queen and the foragers ignore it.
 - **It changes no warmth or moisture,** nor whether brood counts as content. It's saved with the farm,
-  and new farms and older saves have none. It's drawn thinner under Warmth and Moisture, so that their
-  bands still show through.
+  and new farms and older saves have none. Under Warmth and Moisture only its edge and tape are drawn,
+  so the chamber keeps the colors of their bands.
 
 ## Its rules
 

@@ -46,14 +46,15 @@ fn contrast(a: TestColor, b: TestColor) -> Int {
   (a.r - b.r).abs() + (a.g - b.g).abs() + (a.b - b.b).abs()
 }
 
-test "under every lens the film shows on its chamber alone, and brood and ants can be made out" {
+test "under every lens the film shows on its chamber alone, and hides no brood or ant" {
   set_time_limit(120s)
   var world = two_room_world()
   world.queen.eggs_laid = 8
   world.brood = [royal_at(7, at(35, 20), :larva), larva_at(8, at(37, 20))]
   var farm = Farm.of(world, [Ant(1, at(40, 20), 0)])
   tab = open_farm(farm)
-  tab.click(each(Lens.all).label)
+  chosen = each(Lens.all)
+  tab.click(chosen.label)
   wait(1s)
   (bare, elsewhere) = (color_at(tab, 38.5, 19.2), color_at(tab, 38.5, 44.5))
   contents = [(35.55, 21.15), (37.5, 21.05), (40.5, 20.65)]
@@ -63,11 +64,17 @@ test "under every lens the film shows on its chamber alone, and brood and ants c
   tab.store(:local, "farm", keeper.as_saved(farm, :paused))
   wait(1s)
   film = color_at(tab, 38.5, 19.2)
-  expect film.r - film.g > bare.r - bare.g + 30 and color_at(tab, 38.5, 44.5) == elsewhere
+  is_clear = chosen is :warmth | :moisture
+  expect if is_clear { film == bare } else { film.r - film.g > bare.r - bare.g + 30 }
+  expect color_at(tab, 38.5, 44.5) == elsewhere
   expect color_at(tab, 38.5, 21.7).r > 220 and color_at(tab, 38.5, 21.7).g < 80
   for i, (x, y) in contents {
     seen = color_at(tab, x, y)
-    expect contrast(seen, film) > 70 and contrast(seen, before[i]) < 30
+    if is_clear {
+      expect seen == before[i]
+    } else {
+      expect contrast(seen, film) > 70 and contrast(seen, before[i]) < 30
+    }
   }
 }
 

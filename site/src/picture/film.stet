@@ -10,9 +10,8 @@ const margin = 0.8
 // A chamber's roof is a dome, so the film's top corners are cut off by this much.
 const cut = 1.2
 
-// It's thinner over a chamber that a lens has colored, where a full red would read as "Too hot" and
-// would hide the older ants.
-pub fn draw(pen: Pen, world: World, is_thin: Bool) {
+// It's clear over a chamber that a lens has colored, where any red would read as another band.
+pub fn draw(pen: Pen, world: World, is_clear: Bool) {
   chamber = world.nest.shaded_chamber() else return
   cells = chamber.cells().filter(cell => world.ground.is_open(cell))
   left = F64(cells.map(grid.column).min() else return) - margin
@@ -33,8 +32,10 @@ pub fn draw(pen: Pen, world: World, is_thin: Bool) {
   }
 
   pen.close_path()
-  pen.fill_style = if is_thin { "rgb(225 0 70 / 0.25)" } else { "rgb(160 0 40 / 0.45)" }
-  pen.fill()
+  if not is_clear {
+    pen.fill_style = "rgb(160 0 40 / 0.45)"
+    pen.fill()
+  }
 
   // The dark edge and the pale tape set it off from coral sand, and from the red of "Too hot".
   stroke(pen, "#40000c", 0.62)

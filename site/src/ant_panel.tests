@@ -1,6 +1,6 @@
 import test_tabs { css, wait }
 import ./rules/farm { Farm }
-import ./rules/fixtures { at, staffed, two_room_world, worker_on }
+import ./rules/fixtures { at, run_for, staffed, two_room_world, worker_on }
 import ./rules/flight { farm_with_a_winged_queen }
 import ./rules/mind { Encounter }
 import ./visitor { color_at, open_farm, tap }
@@ -46,6 +46,27 @@ test "tapping a worker paints her, and shows her life so far" {
   idling = tab.bounding_box(css(".career .job-idle:first-child")).width
   expect idling > 10.0
     and (tab.bounding_box(css(".career .job-nursing")).width - 2.0 * idling).abs() < 1.0
+}
+
+test "foraging that found no food is in her story and her ribbon, and is kept when she dies" {
+  set_time_limit(120s)
+
+  // At 10×, she's painted after ten seconds and watched for a minute.
+  var farm = Farm(1)
+  run_for(edit farm, 800)
+  expect farm.paint(farm.youngest_worker()?.id else panic("the first workers have hatched"))
+  run_for(edit farm, 10 * calendar.day)
+  has_died = each(false, true)
+  while has_died and farm.painted is not none { farm.tick() }
+
+  tab = open_farm(farm)
+  tab.click("Painted ant")
+  if has_died { tab.click(css(".past-lives summary")) }
+  expect tab.has_text(css(".journal"), "Met a starving mouth, and went foraging.")
+  expect tab.texts(css(".figures div")).has("Crumbs brought in 0")
+  ribbon = tab.bounding_box(css(".career"))
+  expect tab.bounding_boxes(css(".career .job-foraging")).sum(box => box.width)
+    > ribbon.width / 10.0
 }
 
 test "an unmet need shows in full among those that she has met, and doesn't fade" {

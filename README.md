@@ -16,8 +16,11 @@ been tried only in Chromium.
 - **A drop soaks in where you tap,** or falls to the sand if that's in the air. It never falls below the
   surface, so one that's let go above the door soaks in at the door.
 - **Drag the lamp.** Lower it and the nurses take the brood down, and raise it and they bring it up.
-- **Paint a worker** to see what she's doing, which needs she has met and every job that she has
+- **Paint a worker** to see what she's doing, which needs she has met and the jobs that she has
   had. Follow zooms in and stays with her. The stories of the last twelve who died or flew are kept.
+- **Her story and her ribbon** have every job that she kept at for an hour on end, even in vain, and
+  any at which she got something done. Trips at one job make one line, unless another line or more than
+  two days come between. Her counts have only what she got done. An older save's stories aren't filled in.
 - **Warmth, Moisture and Traffic** color the sand and the chambers by who would like them, or show the
   worn routes.
 
@@ -221,8 +224,11 @@ panel, one counts as too wet if that's the worst thing about its bed. This is on
 **The paint follows one ant for life.** It's proved that no two living ants share an id, and that a
 tick leaves the paint where it is unless its wearer has gone, whose story is then the first of those
 kept. It's also proved that a story is dropped only to make room for a thirteenth, that no other tool
-moves the paint, that no worker dies before she's 16 days old, and that no queen ever does. That a story
-has all of her jobs and deeds in it is only tested.
+moves the paint, that no worker dies before she's 16 days old, and that no queen ever does.
+
+**A worker's story has every job that she kept at for an hour.** That's only tested, and so is that it has
+all of her deeds. diary.tests follows every worker of nine farms, fed and unfed, through each tick of three
+weeks, and holds her story and her ribbon to what the Colony panel counts her as.
 
 **No two workers of one farm ever have the same name.** There are 50 names, and one that comes round
 again takes a number, in the order that the eggs were laid: Clover, Clover the 2nd, Clover the 3rd.

@@ -223,6 +223,7 @@ pub fn Ant.take_turn(edit self, edit world: World, needs: [Encounter]) {
     return
   }
 
+  @diary.pass_tick(@mind.errand?.need, world.now)
   senses.notice(edit @mind, @body.place, world, needs)
   if world.now % calendar.hour == 0 { @mind.fade() }
   if not @is_queen() and hesitates(edit world.rng) { return }

@@ -6,27 +6,53 @@ import ./work { Deed }
 
 const longest_break = 2 * calendar.day
 
-// A run of work at one job, from its first deed to its last, and the need that drew her to it.
+// A run of work at one job, and the need that drew her to it.
 pub data Stint is Json { since: Int, until: Int, need: Need }
 
 // A part of her life, which she spent at a job or at none.
 pub data Period { job: Job?, ticks: Int }
 
-pub type Diary { pub readonly stints: List<Stint> = [], tally: Map<Deed, Int> = Map() }
+pub type Diary {
+  pub readonly stints: List<Stint> = [],
+  tally: Map<Deed, Int> = Map(),
+  // The time that she has now spent on end at one job, which may be too short to tell of.
+  spell: Stint? = none,
+}
+
 pub Diary is Json
 
 pub fn Diary.new() -> Diary { Diary {} }
 
 pub fn Diary.count(self, deed: Deed) -> Int { @tally.get(deed) else 0 }
 
+// A deed is in her story, however little time it took.
 pub fn Diary.record(edit self, deed: Deed, need: Need, now: Int) {
   @tally.get_or_insert(deed, 0) += 1
+  @enter(Stint { since: now, until: now, need })
+}
+
+// Notes what she has worked on in the tick up to `now`. An hour on end at one job is in her story,
+// even if nothing comes of it.
+pub fn Diary.pass_tick(edit self, need: Need?, now: Int) {
+  claim identical(@tally, old @tally)
+
+  earlier = @spell.take()
+  var spell = Stint { since: now - 1, until: now, need: need else return }
+  if earlier is some(begun) and begun.need.job == spell.need.job {
+    spell = Stint { ..begun, until: now }
+  }
+
+  @spell = spell
+  if now - spell.since >= calendar.hour { @enter(spell) }
+}
+
+fn Diary.enter(edit self, stint: Stint) {
   if @stints.last() is some(last)
-      and last.need.job == need.job
-      and now - last.until <= longest_break {
-    @stints[@stints.size - 1].until = now
+      and last.need.job == stint.need.job
+      and stint.since - last.until <= longest_break {
+    @stints[@stints.size - 1].until = stint.until
   } else {
-    @stints.push(Stint { since: now, until: now, need })
+    @stints.push(stint)
   }
 }
 

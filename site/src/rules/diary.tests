@@ -55,3 +55,22 @@ test "every hour on end at one job is in her story, however the farm is fed" {
 
   expect told.size == 3
 }
+
+fn spend(edit diary: Diary, edit now: Int, need: Need?, ticks: Int) {
+  for _ in 0..ticks {
+    now += 1
+    diary.pass_tick(need, now)
+  }
+}
+
+test "ten fruitless trips make one line and add to no count, and a shorter try makes none" {
+  var diary = Diary(), now = 0
+  for _ in 0..10 {
+    spend(edit diary, edit now, :famine, hour)
+    spend(edit diary, edit now, none, 9)
+    spend(edit diary, edit now, :hungry_mouth, hour - 1)
+  }
+
+  expect diary.stints == [Stint { since: 0, until: 9 * 48 + hour, need: :famine }]
+  expect Deed.all.all(deed => diary.count(deed) == 0)
+}

@@ -50,6 +50,13 @@ test "a farm that the first release saved opens, and goes on by the rules" {
   expect watch_days(edit farm, 2, 2, edit whim).moves > 0
 }
 
+test "its stories open as they were" {
+  farm = json.decode<Farm>(first_release)
+  ants = farm.ants + farm.past_lives.map(life => life.ant)
+  expect ants.count(ant => ant.diary.stints.size > 1) > 10
+  for ant in ants { expect first_release.contains(`"diary":` + json.encode(ant.diary)) }
+}
+
 // The sample, with the value at each of these paths replaced.
 fn damaged(changes: [(Str, Str)]) -> Text {
   var save = json.Tree.read_json(first_release) else panic("the sample is JSON")

@@ -147,7 +147,11 @@ fn expect_fair_flight(flier: Ant, before: Farm, after: Farm) {
   expect grid.row(flier.body.place) < 14
 
   // She may have been fed in this very tick.
-  was_served = after.ants.any(nurse => nurse.diary.stints.last()?.until == now)
+  was_served = after.ants.any(nurse => {
+    earlier = before.ants.first_where(other => other.id == nurse.id) else return false
+    nurse.diary.count(:served_a_meal) > earlier.diary.count(:served_a_meal)
+  })
+
   expect now - before.world.winged_queen(flier.id).last_meal < 48 * hour or was_served
 }
 

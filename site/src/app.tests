@@ -1,4 +1,4 @@
-import test_tabs { becomes_true, css, open_tab, wait }
+import test_tabs { BrowserTab, becomes_true, css, open_blank_tab, open_tab, wait }
 import ./rules/fixtures { kept_for }
 import ./visitor { brightness_at, open_farm }
 
@@ -109,6 +109,38 @@ test "on a phone, no button covers any of the picture" {
       or button.y + button.height <= picture.y
       or button.x >= picture.x + picture.width
   }
+}
+
+data Phone { tab: BrowserTab, width: F64, height: F64 }
+
+fn open_phone(saved: Farm, width: Int, height: Int) -> Phone {
+  tab = open_blank_tab()
+  tab.add_touch_screen()
+  tab.resize(width, height)
+  tab.store(:local, "farm", keeper.as_saved(saved, :paused))
+  tab.visit("/")
+  tab.set_frame_rate(4)
+  wait(600ms)
+  Phone { tab, width: F64(width), height: F64(height) }
+}
+
+// Whether the whole of every match is on the screen.
+fn Phone.shows(self, target: Str) -> Bool {
+  @tab.bounding_boxes(target).all(box => {
+    0.0 <= box.x <= @width - box.width and 0.0 <= box.y <= @height - box.height
+  })
+}
+
+test "a phone that's held sideways shows the whole picture with the tools, and seeds can be sown" {
+  set_time_limit(120s)
+  (width, height) = each((667, 375), (568, 320), (740, 360), (844, 390))
+  phone = open_phone(Farm(1), width, height)
+  tab = phone.tab
+  expect phone.shows(css("canvas")) and phone.shows(css(".tools button"))
+  expect tab.bounding_box(css("canvas")).height >= 0.75 * phone.height
+  tab.tap("Seeds")
+  tab.tap(css("canvas"))
+  expect tab.texts(css(".nest dd"))[1] == "8"
 }
 
 test "random clicks, keys and reloads break nothing" {

@@ -1,4 +1,5 @@
-import test_tabs { BrowserTab, becomes_true, css, open_blank_tab, open_tab, wait }
+import test_tabs { BoundingBox, BrowserTab, becomes_true, css, open_blank_tab, open_tab, wait }
+import ./rules/climate { Lamp }
 import ./rules/fixtures { kept_for }
 import ./visitor { brightness_at, open_farm }
 
@@ -124,11 +125,20 @@ fn open_phone(saved: Farm, width: Int, height: Int) -> Phone {
   Phone { tab, width: F64(width), height: F64(height) }
 }
 
-// Whether the whole of every match is on the screen.
+fn Phone.has_in_view(self, box: BoundingBox) -> Bool {
+  0.0 <= box.x <= @width - box.width and 0.0 <= box.y <= @height - box.height
+}
+
 fn Phone.shows(self, target: Str) -> Bool {
-  @tab.bounding_boxes(target).all(box => {
-    0.0 <= box.x <= @width - box.width and 0.0 <= box.y <= @height - box.height
-  })
+  @tab.bounding_boxes(target).all(box => @has_in_view(box))
+}
+
+// These are shares of the screen's width and height.
+fn Phone.swipe(self, across: F64, from: F64, to: F64) {
+  page = @tab.bounding_box(css("body"))
+  @tab.finger_down(css("body"), across * @width, from * @height - page.y)
+  @tab.finger_move(css("body"), across * @width, to * @height - page.y)
+  @tab.finger_up()
 }
 
 test "a phone that's held sideways shows the whole picture with the tools, and seeds can be sown" {
@@ -141,6 +151,41 @@ test "a phone that's held sideways shows the whole picture with the tools, and s
   tab.tap("Seeds")
   tab.tap(css("canvas"))
   expect tab.texts(css(".nest dd"))[1] == "8"
+}
+
+test "on any sideways phone, zoomed in or not, swipes anywhere reach every control and use no tool" {
+  set_time_limit(5m)
+
+  // A swipe that began on the lamp would drag it.
+  var farm = Farm(1)
+  farm.move_lamp(Lamp { column: 0, lowering: 0 })
+  (width, height) = each((667, 375), (568, 320), (740, 360), (844, 390), (932, 430), (720, 540))
+  phone = open_phone(farm, width, height)
+  (tab, controls) = (phone.tab, css("button, input"))
+  saved = tab.stored(:local, "farm")
+  for is_zoomed in [false, true] {
+    if is_zoomed {
+      tab.tap("Zoom in")
+      tab.tap("Seeds")
+    }
+
+    for across in [0.3, 0.85] {
+      var unseen = Set.of(List.filled_by(tab.bounding_boxes(controls).size, i => i))
+      for _ in 0..6 {
+        for i, box in tab.bounding_boxes(controls) {
+          if phone.has_in_view(box) { _ = unseen.swap_remove(i) }
+        }
+
+        phone.swipe(across, 0.8, 0.2)
+      }
+
+      expect unseen.is_empty() and not phone.shows("Pause")
+      for _ in 0..6 { phone.swipe(across, 0.2, 0.8) }
+      expect phone.shows("Pause") and not tab.overflows_horizontally(css("html"))
+    }
+  }
+
+  expect tab.stored(:local, "farm") == saved
 }
 
 test "random clicks, keys and reloads break nothing" {

@@ -13,6 +13,9 @@ been tried only in Chromium.
 
 - **Water, Seeds, Paint and Shade** are your tools. Pick one and tap the glass, or aim with the arrow
   keys and press Enter. When you're zoomed in, drag the picture, or move it with Shift and the arrow keys.
+- **On a phone that's held sideways,** down to 568 by 320, the tools are beside the whole picture. A swipe
+  scrolls the page, unless it begins on the lamp, or on a zoomed picture that can still move that way. It
+  never uses a tool, and a swipe up or down across one of the lamp's sliders doesn't move that.
 - **A drop soaks in where you tap,** or falls to the sand if that's in the air. It never falls below the
   surface, so one that's let go above the door soaks in at the door.
 - **Drag the lamp.** Lower it and the nurses take the brood down, and raise it and they bring it up.

@@ -169,3 +169,31 @@ aside .activity { padding-left: 0.6rem; border-left: 3px solid var(--swatch); }
   .backlog { grid-area: 3 / 1 / 4 / 4; justify-self: end; }
   .toolbar .segmented, .toolbar button { flex: auto; }
 }
+
+/* On a phone that's held sideways, the picture fits under the header with its buttons beside it. */
+@media (pointer: coarse) and (orientation: landscape) and (max-height: 36rem) {
+  main { grid-template-columns: minmax(0, 1fr); gap: 0.4rem; padding: 0.4rem 0.6rem; }
+  main > header { display: grid; grid-template-columns: 1fr auto auto auto; gap: 0.3rem 0.5rem; }
+  main > header :is(h1, .segmented, .extras) { grid-area: auto; }
+  main > header h1 { font-size: 1.1rem; line-height: 1.1; }
+  .extras { white-space: nowrap; }
+  .backlog { grid-area: 2 / 1 / 3 / 5; justify-self: end; }
+
+  .stage {
+    position: relative;
+    grid-template: auto auto 1fr / minmax(0, calc((100dvh - 4rem) * 4 / 3)) minmax(12.5rem, 1fr);
+    gap: 0.4rem 0.6rem;
+  }
+
+  .glass { display: contents; }
+  .glass canvas, .probe { grid-area: 1 / 1 / 4 / 2; }
+  .toolbar { grid-area: 1 / 2; }
+  .toolbar .segmented { display: grid; grid-template-columns: 1fr 1fr; width: 100%; }
+  .glass .zoomable-buttons { position: static; grid-area: 2 / 2; justify-self: start; }
+  .caption { grid-area: 3 / 2; align-content: start; }
+
+  /* A swipe that can take the picture no further scrolls the page. */
+  .glass canvas.shows-top { touch-action: pan-up; }
+  .glass canvas.shows-bottom { touch-action: pan-down; }
+  .glass canvas.shows-top.shows-bottom { touch-action: pan-y; }
+}

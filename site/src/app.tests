@@ -1,7 +1,7 @@
 import test_tabs { BoundingBox, BrowserTab, becomes_true, css, open_blank_tab, open_tab, wait }
 import ./rules/climate { Lamp }
 import ./rules/fixtures { kept_for }
-import ./visitor { brightness_at, open_farm }
+import ./visitor { brightness_at, open_farm, pixel_of }
 
 with test_tabs
 
@@ -186,6 +186,57 @@ test "on any sideways phone, zoomed in or not, swipes anywhere reach every contr
   }
 
   expect tab.stored(:local, "farm") == saved
+}
+
+test "on a sideways phone, the lamp and a zoomed picture can be dragged, and pinching zooms" {
+  set_time_limit(120s)
+  (width, height) = each((568, 320), (844, 390))
+  tab = open_phone(Farm(1), width, height).tab
+  (canvas, picture) = (css("canvas"), tab.bounding_box(css("canvas")))
+
+  // This begins straight upward, as a swipe would.
+  (x, y) = pixel_of(tab, 32.5, -4.4)
+  tab.finger_down(canvas, x, y)
+  tab.finger_move(canvas, x, y - 30.0)
+  (new_x, new_y) = pixel_of(tab, 60.5, -2.0)
+  tab.finger_move(canvas, new_x, new_y)
+  tab.finger_up()
+  expect (tab.value("Slide the lamp"), tab.value("Lower the lamp")) == ("60", "5")
+
+  (across, down) = (picture.width / 2.0, picture.height / 2.0)
+  tab.finger_down(canvas, across, down - 30.0, finger: 1)
+  tab.finger_down(canvas, across, down + 30.0, finger: 2)
+  tab.finger_move(canvas, across, down - 60.0, finger: 1)
+  tab.finger_move(canvas, across, down + 60.0, finger: 2)
+  for finger in [1, 2] { tab.finger_up(finger: finger) }
+  expect tab.is_enabled("Zoom out")
+
+  // That has doubled its size, so the bottom of the scene stops a drag with row 41 in the middle.
+  tab.finger_down(canvas, across, 1.8 * down)
+  tab.finger_move(canvas, across, 0.2 * down)
+  tab.finger_up()
+  tab.hover(canvas)
+  expect tab.has_text(css(".probe"), "48%") and tab.bounding_box(canvas) == picture
+}
+
+test "a finger moves the lamp by tapping or dragging a slider, but not by swiping across it" {
+  set_time_limit(120s)
+  phone = open_phone(Farm(1), 667, 375)
+  tab = phone.tab
+  while not phone.shows("Slide the lamp") { phone.swipe(0.85, 0.8, 0.4) }
+  (slider, saved) = (tab.bounding_box("Slide the lamp"), tab.stored(:local, "farm"))
+  (near_end, middle) = (slider.width - 2.0, slider.height / 2.0)
+  tab.finger_down("Slide the lamp", near_end, middle)
+  tab.finger_move("Slide the lamp", near_end, middle - 60.0)
+  tab.finger_up()
+  expect tab.value("Slide the lamp") == "32" and tab.stored(:local, "farm") == saved
+
+  tab.tap("Lower the lamp")
+  tab.finger_down("Slide the lamp", 2.0, middle)
+  tab.finger_move("Slide the lamp", near_end, middle)
+  expect tab.stored(:local, "farm") is some(save) and save.contains(`"column":83,"lowering":5`)
+  tab.finger_up()
+  expect (tab.value("Slide the lamp"), tab.value("Lower the lamp")) == ("83", "5")
 }
 
 test "random clicks, keys and reloads break nothing" {

@@ -12,6 +12,10 @@ pub var is_following = false
 pub live can_zoom_in = @framing.scale < closest
 pub live can_zoom_out = @framing.scale > 1.0
 
+// Whether the canvas reaches the top or the bottom of the scene, to within a pixel or so.
+pub live shows_top = @framing.y - 0.5 / @framing.scale < 0.001
+pub live shows_bottom = @framing.y + 0.5 / @framing.scale > 0.999
+
 pub live viewport = Viewport {
   left: scene_left + (@framing.x - 0.5 / @framing.scale) * scene_width,
   top: scene_top + (@framing.y - 0.5 / @framing.scale) * scene_height,

@@ -59,25 +59,53 @@ pub view LampSliders() {
   live lamp = keeper.farm.world.climate.lamp
 
   <section class="lamp">
-    <label>
-      "Slide the lamp"
-      <input
-        type="range"
-        min="0"
-        max={grid.width - 1}
-        value={@lamp.column}
-        on.input={keeper.move_lamp(Lamp { ..@lamp, column: value })}
-      />
-    </label>
-    <label>
-      "Lower the lamp"
-      <input
-        type="range"
-        min="0"
-        max={lowest_lamp}
-        value={@lamp.lowering}
-        on.input={keeper.move_lamp(Lamp { ..@lamp, lowering: value })}
-      />
-    </label>
+    <Slider
+      label="Slide the lamp"
+      setting={@lamp.column}
+      most={grid.width - 1}
+      on.slide={keeper.move_lamp(Lamp { ..@lamp, column: value })}
+    />
+    <Slider
+      label="Lower the lamp"
+      setting={@lamp.lowering}
+      most={lowest_lamp}
+      on.slide={keeper.move_lamp(Lamp { ..@lamp, lowering: value })}
+    />
   </section>
+}
+
+// A browser moves a slider as soon as a finger lands on it, though that may be the start of a swipe.
+// So that first move waits until the finger lifts or slides on, and is dropped if the page scrolls.
+view Slider(label: Str, setting: Int, most: Int, on.slide: Int) {
+  var is_touched = false
+  var first_move: Int? = none
+  live shown = @first_move else setting
+
+  fn slide(to: Int) {
+    if @is_touched and @first_move is none {
+      @first_move = to
+    } else {
+      let_go()
+      on.slide(to)
+    }
+  }
+
+  fn let_go() {
+    @is_touched = false
+    @first_move = none
+  }
+
+  <label>
+    {label}
+    <input
+      type="range"
+      min="0"
+      max={most}
+      value={@shown}
+      on.pointerdown={@is_touched = event.touch}
+      on.input={slide(value)}
+      on.pointerup={if @first_move is some(to) { slide(to) } else { let_go() }}
+      on.pointercancel={let_go()}
+    />
+  </label>
 }

@@ -70,12 +70,15 @@ pub view Glass() {
       aria-label="The ant farm. The arrow keys aim your tool, and Enter uses it. With Shift, they move a zoomed picture."
       tabindex="0"
       class.at-lamp={hand.is_at_lamp}
+      class.shows-top={camera.shows_top}
+      class.shows-bottom={camera.shows_bottom}
       on.mount={await animate(element)}
       on.pointerdown={hand.press(event)}
       on.pointermove={hand.move(event)}
       on.pointerup={hand.lift(event)}
       on.pointercancel={hand.cancel(event)}
       on.pointerleave={hand.withdraw()}
+      on.touchmove={if hand.is_dragging_lamp_or_pinching { event.prevent_default() }}
       on.wheel={hand.turn_wheel(event)}
       on.blur={hand.withdraw()}
       on.keydown={hand.press_key(event)}

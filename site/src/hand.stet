@@ -30,6 +30,9 @@ var pointers = gestures.Pointers()
 pub live cursor = @aim.map(spot => camera.viewport.point_at(spot))
 pub live is_at_lamp = @grip is not none or (@cursor is some(point) and is_on_lamp(point))
 
+// On a sideways phone, the browser would take these for swipes that scroll the page.
+pub live is_dragging_lamp_or_pinching = @grip is not none or @pointers.count() > 1
+
 pub fn pick_up(chosen: Tool) { @tool = chosen }
 
 pub fn look_through(chosen: Lens) { @lens = chosen }

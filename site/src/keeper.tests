@@ -7,7 +7,7 @@ import ./rules/flight { farm_with_a_winged_queen }
 import ./rules/grid
 import ./rules/saves { numeric_fields }
 import ./rules/winged { farm_with_a_ripe_royal }
-import ./visitor { open_farm, tap }
+import ./visitor { open_farm, point_at, tap }
 
 with test_tabs
 
@@ -322,6 +322,87 @@ test "a tab that slept through another's save takes it up, and doesn't write ove
   if each(true, false) { wait(1s) } else { tab.click("Pause") }
   tab.reload()
   expect clock(tab) == "Day 3, 08:00"
+}
+
+// A small picture is quicker to draw.
+fn open_window() -> BrowserTab {
+  tab = open_blank_tab()
+  tab.resize(360, 740)
+  tab.visit("/")
+  tab.set_frame_rate(4)
+  tab
+}
+
+fn hours_shown(tab: BrowserTab) -> Int {
+  [_, day, hour] =
+    clock(tab).replace(",", "").replace(":00", "").split(' ').list() else panic("that's no date")
+  24 * ((day.to_int() else panic("that's no day")) - 1) + (hour.to_int() else panic("or hour"))
+}
+
+fn workers_shown(tab: BrowserTab) -> Int {
+  tab.texts(css(".workers h2"))[0].cut(' ').0.to_int() else panic("that's no count")
+}
+
+fn is_wet(tab: BrowserTab, x: F64, y: F64) -> Bool {
+  point_at(tab, x, y)
+  not tab.has_text(css(".probe"), "30% damp")
+}
+
+type InSecondWindow = pause | drip | hide | close
+
+test "a second window takes up the farm that the first is showing, and doesn't turn it back" {
+  set_time_limit(120s)
+  first = open_window()
+  first.click(each("10×", "3×"))
+  wait(8s)
+  (hours, workers) = (hours_shown(first), workers_shown(first))
+  second = open_window()
+  expect hours_shown(second) >= hours
+  wait(500ms)
+  latest = hours_shown(first)
+  deed = each(InSecondWindow.all)
+  match deed {
+    :pause => second.click("Pause")
+    :drip => tap(second, 70.5, 14.5)
+    :hide => second.hide()
+    :close => second.close()
+  }
+
+  expect hours_shown(first) >= latest
+  wait(500ms)
+  expect hours_shown(first) >= latest and workers_shown(first) >= workers
+  if deed == :drip {
+    expect is_wet(first, 70.5, 14.5) and is_wet(second, 70.5, 14.5)
+  }
+
+  expect not is_wet(first, 10.5, 14.5)
+  if deed == :pause {
+    stopped = clock(first)
+    expect clock(second) == stopped
+    first.reload()
+    expect clock(first) == stopped
+  }
+}
+
+test "a look at a second tab doesn't bring back a queen who has flown, or announce her again" {
+  set_time_limit(120s)
+  var kept = farm_with_a_winged_queen(7)
+  kept.drip(at(43, 13))
+  (first, second) = (open_farm(kept), open_window())
+  second.hide()
+  first.click("10×")
+  while first.texts(css(".royals dd"))[1] == "0" { wait(250ms) }
+  second.show()
+  expect second.texts(css(".royals dd"))[1] == "1"
+  wait(250ms)
+  second.hide()
+  for _ in 0..20 {
+    expect first.texts(css(".royals dd"))[1] == "1"
+    expect messages(first).split_text("has flown").list().size == 2
+    wait(250ms)
+  }
+
+  expect not messages(second).contains("has flown")
 }
 
 test "with no room to save, the farm still goes on from where it was" {

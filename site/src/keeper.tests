@@ -2,7 +2,7 @@ import random
 import test_tabs { BrowserTab, css, open_blank_tab, open_tab, wait }
 import time
 import ./rules/brood { royal_at }
-import ./rules/fixtures { at, kept_for, staffed, winged_queen }
+import ./rules/fixtures { at, kept_for, run_for, staffed, winged_queen }
 import ./rules/flight { farm_with_a_winged_queen }
 import ./rules/grid
 import ./rules/saves { numeric_fields }
@@ -403,6 +403,111 @@ test "a look at a second tab doesn't bring back a queen who has flown, or announ
   }
 
   expect not messages(second).contains("has flown")
+}
+
+type Turn = look | reload | reopen | pause | choose_speed | sow | drip | slide_lamp
+
+// `model` is the one farm that the windows should be keeping, as of the last use of a tool. `hours`
+// has what each window's clock last showed, and `most_ticks` is all the time that there has been.
+data Desk {
+  windows: List<BrowserTab>,
+  hours: List<Int>,
+  model: Farm,
+  speed: Speed = :paused,
+  most_ticks: Int = 0,
+}
+
+fn Desk.watch(edit self, quarters: Int) {
+  for _ in 0..quarters {
+    wait(250ms)
+    @most_ticks += 2 * @speed.factor
+    @read_clocks()
+  }
+}
+
+fn Desk.read_clocks(edit self) {
+  for i, tab in @windows {
+    expect hours_shown(tab) >= @hours[i]
+    @hours[i] = hours_shown(tab)
+  }
+}
+
+// A tool is saved at once, which tells when it was used.
+fn Desk.bring_model_up_to(edit self, tab: BrowserTab) {
+  run_for(edit @model, last_visit(tab).farm.world.now - @model.world.now)
+}
+
+fn Desk.choose(edit self, tab: BrowserTab, pace: Speed) {
+  tab.click(pace.label)
+  @speed = pace
+}
+
+fn Desk.take_turn(edit self, turn: Turn, i: Int, column: Column) {
+  latest = @hours.max() else 0
+  tab = copy @windows[i]
+  tab.show()
+  match turn {
+    :look => {
+      tab.hide()
+      tab.show()
+    }
+    :reload => tab.reload()
+    :reopen => {
+      tab.close()
+      @windows[i] = open_window()
+    }
+    :pause => {
+      @choose(tab, :paused)
+      @watch(1)
+      @choose(tab, :racing)
+    }
+    :choose_speed => @choose(tab, if column % 2 == 0 { :brisk } else { :racing })
+    :sow | :drip => {
+      tab.click(if turn == :sow { "Seeds" } else { "Water" })
+      tap(tab, F64(column) + 0.5, 30.5)
+      @bring_model_up_to(tab)
+      if turn == :sow { _ = @model.scatter_seeds(column) } else { @model.drip(at(column, 30)) }
+    }
+    :slide_lamp => {
+      tab.type("Slide the lamp", "{column}")
+      @bring_model_up_to(tab)
+      @model.move_lamp(Lamp { ..@model.world.climate.lamp, column })
+    }
+  }
+
+  expect hours_shown(@windows[i]) >= latest
+  @read_clocks()
+}
+
+test "whatever I do in three windows is done to one farm, whose clock never goes back" {
+  set_time_limit(5m)
+  var rng = random.new(each(1..=4))
+  first = open_farm(Farm(1))
+  first.resize(360, 740)
+  var desk = Desk {
+    windows: [first, open_window(), open_window()],
+    hours: [8, 8, 8],
+    model: Farm(1),
+  }
+
+  desk.choose(first, :racing)
+  var turns: List<Turn> = Turn.all
+  rng.shuffle(edit turns)
+  for turn in turns {
+    i = rng.below(3)
+    desk.windows[i].hide()
+    desk.windows[(i + 1) % 3].show()
+    desk.watch(1 + rng.below(4))
+    desk.take_turn(turn, (i + rng.below(2)) % 3, rng.below(grid.width))
+  }
+
+  for tab in desk.windows { tab.show() }
+  desk.choose(copy desk.windows[0], :paused)
+  desk.watch(1)
+  desk.bring_model_up_to(desk.windows[0])
+  expect json.encode(last_visit(desk.windows[0]).farm) == json.encode(desk.model)
+  expect desk.windows.all(tab => clock(tab) == calendar.date(desk.model.world.now))
+  expect 0 < desk.model.world.now - calendar.arrival <= desk.most_ticks
 }
 
 test "with no room to save, the farm still goes on from where it was" {

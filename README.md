@@ -79,9 +79,8 @@ A farm lives in ticks, twenty to its hour, and changes only by a tick or by your
 the tools touch no ant, brood or sand, nor the count of flights, so what's proved of a tick holds for a
 farm's whole life. It's also proved that the page tries to save the farm after each use of a tool.
 
-All tabs keep one farm, each by taking up what another has saved. That's only tested, and the proofs
-below don't cover it. REVIEWS.md shows how a second window can turn the farm back, and undo a flight.
-What the page shows and draws, and which cell or ant your tap lands on, are only tested too.
+The proofs below are about one farm, and don't cover how windows share it. What the page shows and draws,
+and which cell or ant your tap lands on, are only tested.
 
 **Every grain dug out is being carried or has been put down somewhere.** It's proved, for each color
 and every state that a farm can reach, that the grains lying in the box and those in the jaws of
@@ -237,6 +236,18 @@ weeks, and holds her story and her ribbon to what the Colony panel counts her as
 again takes a number, in the order that the eggs were laid: Clover, Clover the 2nd, Clover the 3rd.
 It's proved that no id is given out twice, and that different ids have different names. The numbering,
 and that the page shows it, are only tested.
+
+**No window turns the farm back, or loses what you did in another.** The farm is saved every ten seconds
+and at each change. In between, a small bookmark says how far it has been played.
+- A window plays up to the bookmark when it opens or comes into view, at each frame, and before it does
+  anything for you. One that was away doesn't announce again what happened in those ticks.
+- A save that arrives a moment late is played forward to where the window had got. One that lacks your
+  latest change, or is of a farm that you've replaced, is written over.
+- Windows share the farm through the browser's storage, so they can't while that's full or blocked. A
+  window that's still running an older release doesn't follow these rules, and its saves are taken as they are.
+
+It's proved that a window tries to take up the latest farm before each use of a tool. The rest is only
+tested. keeper.tests draws turns in three windows, and expects the farm that one window would have made.
 
 **However you pause, reload or switch tabs, a farm gets the time that it missed, and only once.** An
 absence counts at 1×, however short it is, and no more than three days are ever waiting to be played.

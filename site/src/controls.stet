@@ -74,8 +74,9 @@ pub view LampSliders() {
   </section>
 }
 
-// A browser moves a slider as soon as a finger lands on it, though that may be the start of a swipe.
-// So that first move waits until the finger lifts or slides on, and is dropped if the page scrolls.
+// A browser moves a slider as soon as a finger lands on it, though that may be the start of a
+// swipe. So that first move waits until the finger lifts or slides on, and is dropped if the page
+// scrolls.
 view Slider(label: Str, setting: Int, most: Int, on.slide: Int) {
   var is_touched = false
   var first_move: Int? = none

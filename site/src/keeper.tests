@@ -510,6 +510,85 @@ test "whatever I do in three windows is done to one farm, whose clock never goes
   expect 0 < desk.model.world.now - calendar.arrival <= desk.most_ticks
 }
 
+test "two windows that both show a farm keep the pace of one" {
+  set_time_limit(120s)
+  first = open_farm(Farm(1))
+  wait(100ms)
+  second = open_window()
+  second.set_frame_rate(7)
+  (pace, reached) = each(("1×", "Day 1, 10:00"), ("10×", "Day 2, 08:00"))
+  first.click(pace)
+  wait(6200ms)
+  second.click("Pause")
+  expect clock(first) == reached and clock(second) == reached
+}
+
+test "a second window doesn't start a farm of its own, though nothing has been done in the first" {
+  set_time_limit(120s)
+  first = open_window()
+  wait(5500ms)
+  expect clock(first) == "Day 1, 10:00" and clock(open_window()) == "Day 1, 10:00"
+}
+
+test "a save that crosses with a change or a new farm in another window doesn't undo it" {
+  set_time_limit(120s)
+  tab = open_farm(kept_for(2))
+  tab.click("Pause")
+  late_save = tab.stored(:local, "farm")
+  is_new_farm = each(false, true)
+  if is_new_farm {
+    tab.click("New farm")
+    tab.click("Start over")
+  } else {
+    tab.type("Lower the lamp", "7")
+  }
+
+  kept = json.encode(last_visit(tab).farm)
+  tab.store(:local, "farm", late_save)
+  expect json.encode(last_visit(tab).farm) == kept
+  expect if is_new_farm { clock(tab) == "Day 1, 08:00" } else { tab.value("Lower the lamp") == "7" }
+}
+
+test "a Pause that's heard late stops every window at the latest hour that any has shown" {
+  set_time_limit(120s)
+  tab = open_farm(Farm(1))
+  tab.click("10×")
+  var late = last_visit(tab)
+  late.speed = :paused
+  late.edition = Edition { changes: 2 }
+  wait(1s)
+  shown = clock(tab)
+  expect shown > "Day 1, 08:00"
+  tab.store(:local, "farm", json.encode(Shelf { last_visit: late }))
+  expect tab.texts(css("header [aria-pressed=true]")) != ["10×"]
+  other = open_window()
+  wait(1s)
+  expect clock(tab) == shown and clock(other) == shown
+}
+
+test "a bookmark that's damaged, far ahead or for another farm is ignored" {
+  set_time_limit(120s)
+  tab = open_farm(Farm(1))
+  place = Bookmark { farm_number: 0, now: 9 * calendar.hour, watched: Clock.now(), backlog: none }
+  sound = json.encode(place)
+  for (part, damage) in [
+    (`"now":180`, `"now":1000000000`),
+    (`"now":180`, `"now":-9223372036854775807`),
+    (`"farm_number":0`, `"farm_number":1`),
+    (`"spare_time":0`, `"spare_time":1000000`),
+    ("}", ""),
+  ] {
+    expect sound.contains(part)
+    tab.store(:local, "bookmark", sound.replace(part, damage))
+    wait(500ms)
+    expect clock(tab) == "Day 1, 08:00"
+  }
+
+  tab.store(:local, "bookmark", sound)
+  wait(500ms)
+  expect clock(tab) == "Day 1, 09:00"
+}
+
 test "with no room to save, the farm still goes on from where it was" {
   set_time_limit(120s)
   tab = open_farm(Farm(1))

@@ -54,7 +54,9 @@ test "its stories open as they were" {
   farm = json.decode<Farm>(first_release)
   ants = farm.ants + farm.past_lives.map(life => life.ant)
   expect ants.count(ant => ant.diary.stints.size > 1) > 10
-  for ant in ants { expect first_release.contains(`"diary":` + json.encode(ant.diary)) }
+  for ant in ants {
+    expect first_release.contains(`"diary":` + json.encode(ant.diary))
+  }
 }
 
 // The sample, with the value at each of these paths replaced.

@@ -241,8 +241,9 @@ and that the page shows it, are only tested.
 and at each change. In between, a small bookmark says how far it has been played.
 - A window plays up to the bookmark when it opens or comes into view, at each frame, and before it does
   anything for you. One that was away doesn't announce again what happened in those ticks.
-- A save that arrives a moment late is played forward to where the window had got. One that lacks your
-  latest change, or is of a farm that you've replaced, is written over.
+- A save that arrives a moment late is played forward to where the window had got. If it brings a use of a
+  tool, those ticks are played again with that in them. A save that lacks your latest change, or is of a farm
+  that you've replaced, is written over.
 - Windows share the farm through the browser's storage, so they can't while that's full or blocked. A
   window that's still running an older release doesn't follow these rules, and its saves are taken as they are.
 

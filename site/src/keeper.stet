@@ -271,6 +271,8 @@ fn note_any_absence() {
 }
 
 fn save_change() {
+  claim save called
+
   @edition.changes += 1
   save()
 }

@@ -181,6 +181,13 @@ kind, and expects:
 
 ages.tests draws colonies of a single age, and expects every need to be seen to within three days.
 
+There are two limits to this:
+- **A colony that has collapsed is slow to rescue.** The one day above is for a colony that never grew. If a
+  large one has starved down to five workers, the queen usually waits three to seven days after the first
+  crumb is stored, and some larvae wait over four.
+- **Rounds break off in a famine,** as workers keep leaving them to look for food. Needs in the back chambers
+  can then go unmet for weeks. In one starved farm, brood fretted for 17 days on end.
+
 **Only royal brood that was content for three quarters of its time becomes a winged queen.** These are
 proved:
 - An egg is royal just when the rule above says so, given the numbers of workers and crumbs. Counting

@@ -1,5 +1,8 @@
 # Reviews
 
+The three bugs below have since been fixed, and a drop on the door now wets it. On the other questions the
+owner has decided that the program stands. README.md says how it behaves today.
+
 ## 2027-01-08, after Shade was added
 
 ### Bug: a second window can turn the farm back by more than a day

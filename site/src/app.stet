@@ -18,13 +18,19 @@ import ./rules/census
 import ./rules/farm { Farm }
 import ./words
 
-// Another tab may replace the farm at any moment, so the tools are used only where it's saved at
-// once.
+// Another window may have moved the farm on, and may replace it at any moment. So a tool is used
+// only on the latest farm, which is then saved at once.
 claim never uses Farm.move_lamp except [keeper.move_lamp]
 claim never uses Farm.drip except [keeper.drip]
 claim never uses Farm.scatter_seeds except [keeper.scatter_seeds]
 claim never uses Farm.paint except [keeper.paint]
 claim never uses Farm.shade except [keeper.shade]
+
+claim before Farm.move_lamp(_) { keeper.take_up_latest called }
+claim before Farm.drip(_) { keeper.take_up_latest called }
+claim before Farm.scatter_seeds(_) { keeper.take_up_latest called }
+claim before Farm.paint(_) { keeper.take_up_latest called }
+claim before Farm.shade(_) { keeper.take_up_latest called }
 
 action offer_new_farm() {
   skip if running

@@ -63,13 +63,19 @@ pub view LampSliders() {
       label="Slide the lamp"
       setting={@lamp.column}
       most={grid.width - 1}
-      on.slide={keeper.move_lamp(Lamp { ..@lamp, column: value })}
+      on.slide={
+        keeper.take_up_latest()
+        keeper.move_lamp(Lamp { ..@lamp, column: value })
+      }
     />
     <Slider
       label="Lower the lamp"
       setting={@lamp.lowering}
       most={lowest_lamp}
-      on.slide={keeper.move_lamp(Lamp { ..@lamp, lowering: value })}
+      on.slide={
+        keeper.take_up_latest()
+        keeper.move_lamp(Lamp { ..@lamp, lowering: value })
+      }
     />
   </section>
 }

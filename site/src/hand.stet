@@ -58,6 +58,7 @@ pub fn move(event: PointerEvent) {
   point = point_of(event)
   @aim = aim_of(event)
   if @grip is some(held) and held.pointer == event.id {
+    keeper.take_up_latest()
     keeper.move_lamp(room.lamp_at(Point { x: point.x - held.offset.x, y: point.y - held.offset.y }))
   } else if @pointers.move(event) is some(motion) {
     camera.apply(motion, event.width, event.height)
@@ -118,6 +119,7 @@ fn nudge(right: F64, down: F64) -> ignorable Point {
 }
 
 fn use_tool(point: Point) {
+  keeper.take_up_latest()
   cell = cell_under(point)
   match @tool {
     :paint => paint.dab_at(point)

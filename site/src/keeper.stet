@@ -136,46 +136,35 @@ pub fn set_speed(chosen: Speed) {
 }
 
 pub fn scatter_seeds(around: Column) {
-  claim before Farm.scatter_seeds(_) { take_up_latest called }
   claim after Farm.scatter_seeds(_) returned _ { save_change called }
 
-  take_up_latest()
   if @farm.scatter_seeds(around) == 0 { toasts.show("They have all the food that they can use.") }
   save_change()
 }
 
 pub fn drip(cell: Cell) {
-  claim before Farm.drip(_) { take_up_latest called }
   claim after Farm.drip(_) returned _ { save_change called }
 
-  take_up_latest()
   @farm.drip(cell)
   save_change()
 }
 
 pub fn paint(ant: Ant) {
-  claim before Farm.paint(_) { take_up_latest called }
   claim after Farm.paint(_) returned true { save_change called }
 
-  take_up_latest()
   if @farm.paint(ant.id) { save_change() } else { toasts.show(story.departure(ant)) }
 }
 
 // `tap` is none if it missed the glass.
 pub fn shade(tap: Cell?) {
-  claim before Farm.shade(_) { take_up_latest called }
   claim after Farm.shade(_) returned true { save_change called }
 
-  take_up_latest()
   if tap is some(cell) and @farm.shade(cell) { return save_change() }
   toasts.show("Tap a chamber to shade it.")
 }
 
 pub fn move_lamp(lamp: Lamp) {
-  claim before Farm.move_lamp(_) { take_up_latest called }
   claim after Farm.move_lamp(_) returned _ { save_change called }
-
-  take_up_latest()
 
   // Most of a drag's moves are too small to shift it.
   if lamp == @farm.world.climate.lamp { return }
@@ -302,7 +291,7 @@ fn own_place() -> Bookmark {
 }
 
 // Brings this window's farm up to where the keeper last saw it, in any window.
-fn take_up_latest() {
+pub fn take_up_latest() {
   // A tab that the browser put to sleep hasn't heard what other tabs saved.
   @shelf.read_again()
   @bookmark.read_again()

@@ -1,6 +1,6 @@
 import test_tabs { css, wait }
 import ./rules/farm { Farm }
-import ./rules/fixtures { at, run_for, staffed, two_room_world, worker_on }
+import ./rules/fixtures { at, lower_room, run_for, staffed, two_room_world, upper_room, worker_on }
 import ./rules/flight { farm_with_a_winged_queen }
 import ./rules/mind { Encounter }
 import ./visitor { color_at, open_farm, tap }
@@ -16,7 +16,7 @@ fn two_sisters() -> Farm {
   }
 
   clover.diary.record(:dug_a_grain, :crowding, 3 * calendar.day + 50)
-  staffed(world, [clover, Ant(2, at(38, 45), 3 * calendar.day)])
+  staffed(world, [clover, Ant(2, lower_room, 3 * calendar.day)])
 }
 
 test "tapping a worker paints her, and shows her life so far" {
@@ -72,7 +72,7 @@ test "foraging that found no food is in her story and her ribbon, and is kept wh
 test "an unmet need shows in full among those that she has met, and doesn't fade" {
   set_time_limit(120s)
   var clover = Ant(1, at(42, 30), 0)
-  clover.mind.meet(Encounter { need: :hungry_mouth, place: at(38, 45), is_unmet: true })
+  clover.mind.meet(Encounter { need: :hungry_mouth, place: lower_room, is_unmet: true })
   for _ in 0..24 { clover.mind.fade() }
   for _ in 0..20 {
     clover.mind.meet(Encounter { need: :loose_seed, place: at(50, 13) })
@@ -97,7 +97,7 @@ fn needs_listed_for(worker: Ant) -> List<Text> {
 test "a worker who has put off a need isn't said to have met none" {
   set_time_limit(120s)
   var clover = Ant(1, at(42, 30), 0)
-  clover.mind.meet(Encounter { need: :hungry_mouth, place: at(38, 45), is_unmet: true })
+  clover.mind.meet(Encounter { need: :hungry_mouth, place: lower_room, is_unmet: true })
   clover.mind.choose_errand(:young)
   clover.mind.put_off_errand()
   expect needs_listed_for(clover) == ["a hungry mouth"]
@@ -106,7 +106,7 @@ test "a worker who has put off a need isn't said to have met none" {
 test "her panel lists a need just while she has it in mind, and otherwise says that there's none" {
   set_time_limit(120s)
   var clover = Ant(1, at(42, 30), 0)
-  met = Encounter { need: :hungry_mouth, place: at(38, 45), is_unmet: each(false, true) }
+  met = Encounter { need: :hungry_mouth, place: lower_room, is_unmet: each(false, true) }
   clover.mind.meet(met)
   if each(false, true) { clover.mind.choose_errand(:young) }
   for _ in 0..each(0, 24) { clover.mind.fade() }
@@ -145,7 +145,7 @@ test "a worker whose name has come round again has her number wherever she's nam
   set_time_limit(120s)
   var world = two_room_world()
   world.now = 20 * calendar.day
-  sisters = [Ant(1, at(42, 30), world.now), Ant(51, at(38, 45), 0)]
+  sisters = [Ant(1, at(42, 30), world.now), Ant(51, lower_room, 0)]
   tab = open_farm(staffed(world, sisters))
   tab.click("Paint")
   tap(tab, 42.5, 30.5)
@@ -194,7 +194,7 @@ test "when she dies the page says so, and her story can still be read" {
   set_time_limit(120s)
   var world = two_room_world()
   world.now = 18 * calendar.day
-  var farm = staffed(world, [Ant(1, at(38, 45), 0)])
+  var farm = staffed(world, [Ant(1, lower_room, 0)])
   expect farm.paint(1)
   tab = open_farm(farm, speed: :normal)
   expect tab.is_visible("Clover has died of old age, after 18 days.")
@@ -233,7 +233,7 @@ test "a winged queen can be painted, and her panel follows her until she has flo
 test "the paint can't go back to a winged queen who has flown, and she isn't said to have died" {
   set_time_limit(120s)
   start = farm_with_a_winged_queen(12)
-  var farm = staffed(start.world, [start.ants[1], Ant(99, at(38, 20), start.world.now)])
+  var farm = staffed(start.world, [start.ants[1], Ant(99, upper_room, start.world.now)])
   farm.drip(at(43, 13))
   expect farm.paint(101)
   tab = open_farm(farm)

@@ -1,7 +1,7 @@
 import test_tabs { BrowserTab, css, wait }
 import ./rules/ant { Ant }
 import ./rules/farm { Farm }
-import ./rules/fixtures { at, staffed, two_room_world }
+import ./rules/fixtures { lower_room, staffed, two_room_world }
 import ./visitor { brightness_at, open_farm, point_at, tap }
 
 with test_tabs
@@ -39,7 +39,7 @@ test "zoomed in, a drag moves the picture and uses no tool" {
 
 test "following brings the painted ant to the middle, until it's switched off" {
   set_time_limit(120s)
-  var farm = staffed(two_room_world(), [Ant(1, at(38, 45), 0)])
+  var farm = staffed(two_room_world(), [Ant(1, lower_room, 0)])
   expect farm.paint(1)
   tab = open_farm(farm)
   tab.click("Painted ant")

@@ -4,7 +4,9 @@ import ./rules/brood { Young, royal_at }
 import ./rules/calendar { day, hour }
 import ./rules/climate { Climate, lowest_lamp }
 import ./rules/farm { Farm }
-import ./rules/fixtures { at, farm_with, larva_at, staffed, two_room_world, worker_on, young_at }
+import ./rules/fixtures {
+  at, farm_with, larva_at, lower_room, staffed, two_room_world, upper_room, worker_on, young_at,
+}
 import ./rules/flight { farm_with_a_winged_queen }
 import ./rules/queen { Queen }
 import ./rules/upbringing { Upbringing }
@@ -43,7 +45,7 @@ test "the brood's moods and the advice follow from where it lies" {
   var world = two_room_world()
   world.queen.eggs_laid = 9
   world.climate.lamp.lowering = 9
-  world.brood = [Young(1, at(38, 20)), larva_at(2, at(38, 20)), larva_at(3, at(38, 45))]
+  world.brood = [Young(1, upper_room), larva_at(2, upper_room), larva_at(3, lower_room)]
   for larva in 1..=2 { world.brood[larva].feed() }
   for _ in 0..5 { world.larder.store_crumb(at(35, 45)) }
   expect world.larder.add_seed(9)
@@ -105,7 +107,7 @@ test "the colony stops doing well at the moment that the queen has waited a day 
   var world = world_whose_queen_has_waited(23 * hour, 1)
   has_food_stored = each(true, false)
   if has_food_stored { world.larder.store_crumb(at(35, 45)) } else { _ = world.larder.add_seed(3) }
-  tab = open_farm(staffed(world, [Ant(1, at(38, 45), 0)]))
+  tab = open_farm(staffed(world, [Ant(1, lower_room, 0)]))
 
   // This puts the end of the hour between two of the times when the advice is reconsidered.
   wait(1s)
@@ -134,7 +136,7 @@ test "starving larvae and a bare granary come before a queen who has waited a da
     world.brood[0] = larva_at(2, at(32, 29))
   }
 
-  tab = open_farm(staffed(world, [Ant(1, at(38, 45), 0)]))
+  tab = open_farm(staffed(world, [Ant(1, lower_room, 0)]))
   expect tab.has_text(css(".advice"), expected)
 }
 
@@ -197,9 +199,9 @@ test "each royal is listed with her stage and her share of contented time, round
   var world = farm.world
   world.queen.eggs_laid = 105
   world.brood = [
-    royal_at(102, at(38, 20), :cocoon, so_far: Upbringing { ticks: 2000, content: 1499 }),
+    royal_at(102, upper_room, :cocoon, so_far: Upbringing { ticks: 2000, content: 1499 }),
     royal_at(103, at(39, 20), :larva, so_far: Upbringing { ticks: 900, content: 899 }),
-    Young(104, at(38, 45)),
+    Young(104, lower_room),
     Young(105, at(39, 45), is_royal: true),
   ]
   tab = open_farm(staffed(world, [farm.ants[1]]))

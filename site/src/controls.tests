@@ -3,7 +3,7 @@ import ./picture/lens { Band, Lens }
 import ./rules/brood { Stage }
 import ./rules/climate { Conditions, climate_with }
 import ./rules/farm { Farm }
-import ./rules/fixtures { at, block, two_room_world, young_at }
+import ./rules/fixtures { at, block, two_room_world, upper_room, young_at }
 import ./visitor { brightness_at, color_at, open_farm, point_at }
 
 with test_tabs
@@ -56,7 +56,7 @@ test "a lens colors a chamber as its legend does, and the walls and the brood st
     (:moisture, 270, 34, :dry, :egg),
   )
   var world = two_room_world()
-  world.climate = climate_with(Conditions { warmth, moisture }, at(38, 20), world.now)
+  world.climate = climate_with(Conditions { warmth, moisture }, upper_room, world.now)
   world.queen.eggs_laid = 1
   world.brood = [young_at(1, at(36, 20), stage)]
   tab = open_farm(Farm.of(world, []))

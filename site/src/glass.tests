@@ -5,7 +5,8 @@ import ./rules/brood { Stage, royal_at }
 import ./rules/climate { Conditions, climate_with }
 import ./rules/farm { Farm }
 import ./rules/fixtures {
-  at, block, carry, kept_for, larva_at, staffed, two_room_world, worker_on, winged_queen, young_at,
+  at, block, carry, kept_for, larva_at, lower_room, staffed, two_room_world, upper_room,
+  winged_queen, worker_on, young_at,
 }
 import ./rules/flight { farm_with_a_winged_queen }
 import ./rules/grid { Cell }
@@ -60,7 +61,7 @@ test "under every lens the film shows on its chamber alone, and hides no brood o
   contents = [(35.55, 21.15), (37.5, 21.05), (40.5, 20.65)]
   before = contents.map(((x, y)) => color_at(tab, x, y))
 
-  expect farm.shade(at(38, 20))
+  expect farm.shade(upper_room)
   tab.store(:local, "farm", keeper.as_saved(farm, :paused))
   wait(1s)
   film = color_at(tab, 38.5, 19.2)
@@ -81,7 +82,7 @@ test "under every lens the film shows on its chamber alone, and hides no brood o
 test "a chamber that suits larvae has the same color under Warmth or Moisture once it's shaded" {
   set_time_limit(120s)
   var world = two_room_world()
-  world.climate = climate_with(Conditions { warmth: 284, moisture: 46 }, at(38, 20), world.now)
+  world.climate = climate_with(Conditions { warmth: 284, moisture: 46 }, upper_room, world.now)
   tab = open_farm(Farm.of(world, []))
   tab.click(each("Warmth", "Moisture"))
   tab.click("Shade")
@@ -124,9 +125,9 @@ test "under Warmth and Moisture, the film changes no color inside any chamber of
 test "the film covers the whole of a chamber, before and after the diggers widen it" {
   set_time_limit(120s)
   var world = two_room_world()
-  world.nest.shaded = at(38, 45)
+  world.nest.shaded = lower_room
   is_widened = each(false, true)
-  if is_widened { widen(edit world, at(38, 45)) }
+  if is_widened { widen(edit world, lower_room) }
   tab = open_farm(Farm.of(world, []))
   expect world.nest.chambers[1].reach == 3 + Int(is_widened)
   for cell in world.nest.chambers[1].cells() { expect is_under_film(tab, cell) }
@@ -158,11 +159,11 @@ fn shows_an_ant_at(tab: BrowserTab, place: Cell) -> Bool {
 
 test "in a farm that another tab has paused, a worker is drawn where she is now" {
   set_time_limit(120s)
-  tab = open_farm(with_a_worker_at(at(38, 45)))
-  expect shows_an_ant_at(tab, at(38, 45))
-  tab.store(:local, "farm", keeper.as_saved(with_a_worker_at(at(38, 20)), :paused))
+  tab = open_farm(with_a_worker_at(lower_room))
+  expect shows_an_ant_at(tab, lower_room)
+  tab.store(:local, "farm", keeper.as_saved(with_a_worker_at(upper_room), :paused))
   wait(2s)
-  expect shows_an_ant_at(tab, at(38, 20)) and not shows_an_ant_at(tab, at(38, 45))
+  expect shows_an_ant_at(tab, upper_room) and not shows_an_ant_at(tab, lower_room)
 }
 
 test "every ant of a paused farm is drawn where she is, whatever the tab showed before" {
@@ -184,8 +185,8 @@ fn length_of(take ant: Ant, take world: World) -> F64 {
 test "a winged queen is drawn larger than a worker" {
   set_time_limit(120s)
   var world = two_room_world()
-  worker = length_of(Ant(1, at(38, 45), 0), world)
-  clover = winged_queen(edit world, 1, at(38, 45))
+  worker = length_of(Ant(1, lower_room, 0), world)
+  clover = winged_queen(edit world, 1, lower_room)
   expect worker > 1.5 and length_of(clover, world) > 1.25 * worker
 }
 

@@ -1,6 +1,6 @@
 import test_tabs { BrowserTab, css, open_tab, wait }
 import ./rules/farm { Farm }
-import ./rules/fixtures { at, block, ground_without, larva_at, two_room_world }
+import ./rules/fixtures { at, block, ground_without, larva_at, two_room_world, upper_room }
 import ./rules/nest { Chamber, Nest }
 import ./visitor { brightness_at, color_at, is_under_film, open_farm, pixel_of, point_at, tap }
 
@@ -161,7 +161,7 @@ test "D takes the shade, and taps put the film on, move it and take it off" {
 test "a tap on the air, or on sand or a tunnel far from any chamber, leaves the film and says so" {
   set_time_limit(120s)
   var farm = Farm.of(two_room_world(), [])
-  expect farm.shade(at(38, 20))
+  expect farm.shade(upper_room)
   tab = open_farm(farm)
   tab.click("Shade")
   (x, y) = each((60.5, 5.5), (38.5, 48.1), (42.5, 33.5))

@@ -2,7 +2,7 @@ import random
 import test_tabs { BrowserTab, css, open_blank_tab, open_tab, wait }
 import time
 import ./rules/brood { royal_at }
-import ./rules/fixtures { at, kept_for, run_for, staffed, winged_queen }
+import ./rules/fixtures { at, kept_for, run_for, staffed, upper_room, winged_queen }
 import ./rules/flight { farm_with_a_winged_queen }
 import ./rules/grid
 import ./rules/saves { numeric_fields }
@@ -274,7 +274,7 @@ test "nor can any figure about the royals stop the page" {
   set_time_limit(5m)
   start = farm_with_a_winged_queen(12)
   var world = start.world
-  world.brood = [royal_at(100, at(38, 20), :larva)]
+  world.brood = [royal_at(100, upper_room, :larva)]
   var kept = staffed(world, [start.ants[1]])
   expect kept.paint(101)
   sound = as_saved(kept, :normal)

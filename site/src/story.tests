@@ -1,4 +1,4 @@
-import ./rules/fixtures { at, larva_at, two_room_world, worker_on }
+import ./rules/fixtures { at, larva_at, lower_room, two_room_world, upper_room, worker_on }
 
 expect (span(calendar.hour), span(47 * calendar.hour)) == ("1 hour", "1 day")
 
@@ -21,12 +21,12 @@ test name {
 test "a nurse's activity says what she has, and which way she's taking it" {
   set_time_limit(120s)
   var world = two_room_world(), nurse = worker_on(1, :fretful_brood)
-  world.brood = [larva_at(7, at(38, 20))]
+  world.brood = [larva_at(7, upper_room)]
   expect activity(nurse, world) == "Going to see to the brood"
   nurse.body.load = :young(7)
-  nurse.body.head_for(at(38, 45), world)
+  nurse.body.head_for(lower_room, world)
   expect activity(nurse, world) == "Carrying a larva down"
-  nurse.body.head_for(at(38, 20), world)
+  nurse.body.head_for(upper_room, world)
   expect activity(nurse, world) == "Carrying a larva up"
 }
 
@@ -34,6 +34,6 @@ test "a worker who has no job says when she's making a round" {
   set_time_limit(120s)
   var worker = Ant(1, at(42, 30), 0)
   expect activity(worker, two_room_world()) == "Pausing"
-  worker.round = [at(38, 20)]
+  worker.round = [upper_room]
   expect activity(worker, two_room_world()) == "Making a round of the nest"
 }

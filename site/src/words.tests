@@ -2,7 +2,9 @@ import random { Rng }
 import ./rules/calendar { day }
 import ./rules/climate { Climate }
 import ./rules/farm { Farm }
-import ./rules/fixtures { at, farm_with, larva_at, staffed, two_room_world, winged_queen, young_at }
+import ./rules/fixtures {
+  at, farm_with, larva_at, lower_room, staffed, two_room_world, upper_room, winged_queen, young_at,
+}
 
 expect mood(BroodReport { count: 3, content: 1, commonest: :dry }) == "some too dry"
 
@@ -11,7 +13,7 @@ test "the news counts what has happened between two moments" {
   var world = two_room_world()
   world.now += 1000
   world.queen.eggs_laid = 4
-  world.brood = [larva_at(4, at(38, 20))]
+  world.brood = [larva_at(4, upper_room)]
   after = census.progress(Farm.of(world, []))
   before = Progress { now: 160, workers_raised: 2, grains_dug: after.grains_dug - 30, chambers: 1 }
   expect news(before, after)
@@ -30,12 +32,12 @@ test "the advice follows a colony from founding, through hunger, to plenty" {
   var world = two_room_world()
   expect census.situation(Farm.of(world, [])) == :queen_digging
   world.queen.eggs_laid = 1
-  world.brood = [larva_at(1, at(38, 45))]
+  world.brood = [larva_at(1, lower_room)]
   expect census.situation(Farm.of(world, [])) == :first_brood
   world.queen.eggs_laid = 2
   expect census.situation(Farm.of(world, [])) == :out_of_food
   expect world.larder.add_seed(3) and census.situation(Farm.of(world, [])) == :seeds_waiting
-  world.larder.store_crumb(at(38, 20))
+  world.larder.store_crumb(upper_room)
   expect census.situation(Farm.of(world, [])) == :waiting_to_be_fed
   world.brood[0].feed()
   expect census.situation(Farm.of(world, [])) == :uneasy(:larva, :cold)
@@ -55,7 +57,7 @@ test "a queen who has waited a day displaces no advice but that all is well" {
   world.brood = [larva_at(1, at(32, 29)), larva_at(2, at(32, 29))]
   for larva in 0..each(0..=2) { world.brood[larva].feed() }
   if each(false, true) { expect world.larder.add_seed(3) }
-  if each(false, true) { world.larder.store_crumb(at(38, 20)) }
+  if each(false, true) { world.larder.store_crumb(upper_room) }
   world.queen.hungry_for = day - 1
   earlier = census.situation(Farm.of(world, []))
   world.queen.hungry_for = day
@@ -71,13 +73,13 @@ test "a fed winged queen at a dry or cool door displaces no advice but that all 
   world.queen.hungry_for = each(0, day)
   world.brood = [larva_at(1, at(32, 29))]
   if each(false, true) { world.brood[0].feed() }
-  if each(false, true) { world.larder.store_crumb(at(38, 20)) }
+  if each(false, true) { world.larder.store_crumb(upper_room) }
   (is_cool, is_dry, is_hungry) = (each(false, true), each(false, true), each(false, true))
   world.climate.lamp = Lamp { column: if is_cool { 0 } else { 32 }, lowering: 3 }
   if is_cool and each(false, true) { world.brood.clear() }
   if not is_dry { world.climate.drip(at(43, 13)) }
   earlier = census.situation(Farm.of(world, []))
-  clover = winged_queen(edit world, 9, at(38, 45))
+  clover = winged_queen(edit world, 9, lower_room)
   if is_hungry { world.winged_queen(9).last_meal -= 2 * day }
   is_ready = earlier == :thriving and not is_hungry and (is_cool or is_dry)
   expect census.situation(staffed(world, [clover]))
@@ -135,6 +137,6 @@ test "the brood's mood names the complaint that most of them have" {
   var world = two_room_world()
   world.queen.eggs_laid = 3
   _ = world.ground.dig(at(32, 15))
-  world.brood = [larva_at(1, at(32, 15)), larva_at(2, at(38, 45)), larva_at(3, at(39, 45))]
+  world.brood = [larva_at(1, at(32, 15)), larva_at(2, lower_room), larva_at(3, at(39, 45))]
   expect mood(census.brood_report(Farm.of(world, []), :larva)) == "too cold"
 }

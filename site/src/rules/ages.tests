@@ -6,7 +6,7 @@ import ./brood { Young }
 import ./calendar { day }
 import ./climate { Lamp, lowest_lamp }
 import ./farm { Farm }
-import ./fixtures { at, block, larva_at, run_for, two_room_world }
+import ./fixtures { at, block, larva_at, lower_floor, run_for, two_room_world, upper_floor }
 import ./work { Deed }
 import ./world { World }
 import ./grid
@@ -19,9 +19,6 @@ table Age | days: Int {
 }
 
 type Workers = Int where 6 <= it <= 12
-
-const upper_floor = 20
-const lower_floor = 45
 
 fn colony(take world: World, age: Age, workers: Int, seed: Int) -> Farm {
   world.now = 20 * day

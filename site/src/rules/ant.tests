@@ -1,6 +1,6 @@
 import ./climate { Lamp }
 import ./farm { Farm }
-import ./fixtures { at, kept_for, larva_at, run_for, two_room_world }
+import ./fixtures { at, kept_for, larva_at, lower_room, run_for, two_room_world }
 
 fn mean_brood_row(farm: Farm) -> Int {
   farm.world.brood.sum(young => Int(grid.row(young.bed))) / farm.world.brood.size
@@ -28,9 +28,9 @@ test "an old worker who finds the granary bare tries again, though she meets the
   var world = two_room_world(), worker = Ant(1, at(42, 30), 0)
   world.now = 12 * calendar.day
   world.queen.eggs_laid = 2
-  world.brood = [larva_at(2, at(38, 45))]
+  world.brood = [larva_at(2, lower_room)]
   for _ in 0..8 * calendar.hour { world.brood[0].wait_for_care(false) }
-  worker.mind.meet(Encounter { need: :hungry_mouth, place: at(38, 45), is_unmet: true })
+  worker.mind.meet(Encounter { need: :hungry_mouth, place: lower_room, is_unmet: true })
   while worker.mind.duties[0].hours_off <= 0 { worker.take_turn(edit world, []) }
 
   world.larder.store_crumb(at(36, 20))

@@ -1,5 +1,5 @@
 import ./climate { Lamp }
-import ./fixtures { at, two_room_world }
+import ./fixtures { at, lower_room, two_room_world, upper_room }
 
 const dawn = 6 * calendar.hour
 
@@ -81,7 +81,7 @@ test "a royal isn't content while she's starving, though she is while she's only
 
 test "while a royal is carried, the bed that she came from counts" {
   // Only the upper room suits a cocoon.
-  (bed, content) = each((at(38, 20), 10), (at(38, 45), 0))
+  (bed, content) = each((upper_room, 10), (lower_room, 0))
   var world = two_room_world()
   world.brood = [Young { ..royal_at(1, bed, :cocoon), is_held: true }]
   for _ in 0..10 { world.pass_time() }

@@ -1,9 +1,9 @@
 import ./farm { Farm }
-import ./fixtures { at, finish_errand, run_for, two_room_world, worker_on }
+import ./fixtures { at, finish_errand, lower_room, run_for, two_room_world, upper_room, worker_on }
 import ./routes
 
 test "a digger carries the marked grain out, and it keeps its color on the mound" {
-  var world = two_room_world(), digger = Body(at(38, 20))
+  var world = two_room_world(), digger = Body(upper_room)
   face = at(43, 45)
   color = world.ground.grains[face]
   world.nest.mark([face])
@@ -15,7 +15,7 @@ test "a digger carries the marked grain out, and it keeps its color on the mound
 
 test "she begins new work near the place where she felt crowded" {
   var world = two_room_world(), digger = Body(at(42, 30))
-  crowded = at(38, each(20, 45))
+  crowded = each(upper_room, lower_room)
   expect take_turn(edit digger, edit world, Encounter { need: :crowding, place: crowded })
     == :underway
   expect world.nest.faces(world.ground).any(face => distance(face, crowded) <= 15)
@@ -28,7 +28,7 @@ test "the mound has room for the largest nest and one more plan, and never shuts
     expect routes.find(
       world.ground,
       world.trails,
-      at(38, 20),
+      upper_room,
       world.ground.landing(grid.column(cell)),
     ) is not none
   }
@@ -67,7 +67,7 @@ test "no grain is tipped into a hole in the surface" {
 }
 
 test "if the digging that she met is finished, she knows nothing of more further down" {
-  var world = two_room_world(), digger = Body(at(38, 20))
+  var world = two_room_world(), digger = Body(upper_room)
   world.nest.mark([at(43, 33)])
   errand = Encounter { need: :open_face, place: at(35, 20) }
   expect finish_errand(edit digger, edit world, errand) == :nothing_to_do

@@ -3,7 +3,7 @@
 import random { Rng }
 import ./ant { Ant }
 import ./calendar { day, hour }
-import ./fixtures { at, block, larva_at, two_room_world, winged_queen }
+import ./fixtures { at, block, larva_at, lower_room, two_room_world, upper_room, winged_queen }
 import ./grid { Cell, distance }
 import ./mind { Encounter, Need }
 import ./queen { Queen }
@@ -117,7 +117,7 @@ fn steps_in_both(take worker: Ant, take one: Scene, take other: Scene) -> List<C
 fn any_want(trouble: Trouble, edit rng: Rng) -> Want {
   places: List<Cell> = match trouble {
     :hungry_larva | :hungry_queen | :hungry_winged_queen | :fretful_larva => beds
-    :crowd => [at(38, 20), at(38, 45)]
+    :crowd => [upper_room, lower_room]
     :digging => galleries.map(cell => cell - grid.width) + block(43, 15, 43, 45)
     :seed => block(0, 13, grid.width - 1, 13)
   }
@@ -174,7 +174,7 @@ test "until she can sense another need, it makes no difference to her errand" (s
 }
 
 test "a worker who has met starvation but no seed searches alike, wherever the only seed lies" {
-  larva = Want { trouble: :hungry_larva, place: at(38, 45), waited: each(0, 2 * day) }
+  larva = Want { trouble: :hungry_larva, place: lower_room, waited: each(0, 2 * day) }
   var left = scene_with([larva, Want { trouble: :seed, place: at(0, 13) }], has_food: false)
   var right = scene_with([larva, Want { trouble: :seed, place: at(83, 13) }], has_food: false)
   luck = each(1..=4)
@@ -184,7 +184,7 @@ test "a worker who has met starvation but no seed searches alike, wherever the o
 }
 
 test "a nurse who has met only a larva goes the same way, however long the queen has waited" {
-  larva = Want { trouble: :hungry_larva, place: at(38, 20), waited: each(0, 8 * hour) }
+  larva = Want { trouble: :hungry_larva, place: upper_room, waited: each(0, 8 * hour) }
   unfed = scene_with([larva, Want { trouble: :hungry_queen, place: at(37, 45), waited: 2 * day }])
   var fed = scene_with([larva])
   fed.world.queen.scent = at(37, 45)
@@ -193,7 +193,7 @@ test "a nurse who has met only a larva goes the same way, however long the queen
 }
 
 test "a crowded worker joins digging that's 15 cells from the crowd, but not 16" {
-  crowd = Want { trouble: :crowd, place: at(38, 20) }
+  crowd = Want { trouble: :crowd, place: upper_room }
   (cells, may_survey) = (each(15, 16), each(false, true))
   var scene = scene_with([crowd, Want { trouble: :digging, place: at(43, 20 + cells) }])
   if not may_survey { scene.world.nest.next_survey = day }
@@ -207,9 +207,9 @@ test "a crowded worker joins digging that's 15 cells from the crowd, but not 16"
 
 test "a worker who has never sensed a hungry winged queen doesn't set off to feed her" {
   var fed = scene_with([])
-  var unfed = scene_with([Want { trouble: :hungry_winged_queen, place: at(38, 45), waited: day }])
+  var unfed = scene_with([Want { trouble: :hungry_winged_queen, place: lower_room, waited: day }])
   luck = each(1..=4)
   (fed.world.rng, unfed.world.rng) = (random.new(luck), random.new(luck))
-  worker = Ant(99, at(38, 20), fed.world.now - each(0, 15) * day)
+  worker = Ant(99, upper_room, fed.world.now - each(0, 15) * day)
   expect steps_in_both(worker, fed, unfed).size > hour
 }

@@ -40,10 +40,16 @@ pub fn run_for(edit farm: Farm, ticks: Int) {
   for _ in 0..ticks { farm.tick() }
 }
 
-// A straight shaft down from the door, with chambers to its left whose floors are rows 20 and 45.
+// The rooms of `two_room_world`: the row of each one's floor, and the middle of that floor.
+pub const upper_floor = 20
+pub const lower_floor = 45
+pub const upper_room: Cell = at(38, upper_floor)
+pub const lower_room: Cell = at(38, lower_floor)
+
+// A straight shaft down from the door, with two chambers to its left.
 pub fn two_room_world() -> World {
   var world = World(1)
-  rooms = [Chamber { middle: at(38, 20), reach: 3 }, Chamber { middle: at(38, 45), reach: 3 }]
+  rooms = [Chamber { middle: upper_room, reach: 3 }, Chamber { middle: lower_room, reach: 3 }]
   world.nest = Nest { chambers: rooms, marked: [] }
   world.ground = ground_without(block(42, 14, 42, 45) + rooms.flat_map(room => room.cells()))
   world

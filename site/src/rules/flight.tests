@@ -4,7 +4,7 @@ import ./calendar { day }
 import ./census
 import ./climate { Climate, Lamp, climate_with }
 import ./farm { Farm }
-import ./fixtures { at, block, run_for, staffed, winged_queen }
+import ./fixtures { at, block, lower_room, run_for, staffed, winged_queen }
 import ./nest { Chamber }
 import ./winged { grown_world }
 
@@ -21,7 +21,7 @@ pub fn farm_with_a_winged_queen(hour_of_day: Int) -> Farm {
     }
   }
 
-  clover = winged_queen(edit world, 101, at(38, 45))
+  clover = winged_queen(edit world, 101, lower_room)
   staffed(world, [clover])
 }
 
@@ -179,7 +179,7 @@ test "she's at the door by noon, even from the far end of a long nest" {
 
 test "eight queens who take off together are each counted once, and the painted one is remembered" {
   var world = farm_with_a_winged_queen(7).world
-  queens = List.filled_by(8, i => winged_queen(edit world, 94 + i, at(38, 45)))
+  queens = List.filled_by(8, i => winged_queen(edit world, 94 + i, lower_room))
   var farm = staffed(world, queens)
   expect farm.paint(97)
   farm.drip(door)

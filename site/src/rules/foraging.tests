@@ -1,8 +1,8 @@
-import ./fixtures { at, finish_errand, two_room_world }
+import ./fixtures { at, finish_errand, lower_room, two_room_world, upper_room }
 import ./larder { Pile, Seed }
 
 test "a forager brings one crumb from the seed that she saw to the nearest chamber" {
-  var world = two_room_world(), forager = Body(at(38, 45))
+  var world = two_room_world(), forager = Body(lower_room)
   expect world.larder.add_seed(10)
   errand = Encounter { need: :loose_seed, place: at(10, 13) }
   expect finish_errand(edit forager, edit world, errand) == :done(:gathered_a_crumb)
@@ -11,7 +11,7 @@ test "a forager brings one crumb from the seed that she saw to the nearest chamb
 }
 
 test "if her seed has gone, she knows nothing of one at the other end of the box" {
-  var world = two_room_world(), forager = Body(at(38, 20))
+  var world = two_room_world(), forager = Body(upper_room)
   expect world.larder.add_seed(70)
   errand = Encounter { need: :loose_seed, place: at(10, 13) }
   expect finish_errand(edit forager, edit world, errand) == :nothing_to_do

@@ -1,10 +1,10 @@
 import ./ant
 import ./body { Body }
-import ./fixtures { at, larva_at, two_room_world }
+import ./fixtures { at, larva_at, lower_room, two_room_world, upper_room }
 import ./senses
 
 fn needs_in(world: World) -> List<Encounter> {
-  senses.all_needs(world, List.filled(12, at(38, 20)))
+  senses.all_needs(world, List.filled(12, upper_room))
 }
 
 fn unmet_after(edit world: World, ticks: Int) -> List<Need> {
@@ -15,7 +15,7 @@ fn unmet_after(edit world: World, ticks: Int) -> List<Need> {
 // It has every need but a famine, for which its one crumb has to go.
 fn needy_world() -> World {
   var world = two_room_world()
-  world.brood = [larva_at(1, at(38, 45))]
+  world.brood = [larva_at(1, lower_room)]
   world.nest.mark([at(43, 30)])
   world.larder.store_crumb(at(36, 20))
   expect world.larder.add_seed(10)

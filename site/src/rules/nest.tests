@@ -4,25 +4,23 @@ import ./calendar { day }
 import ./census
 import ./farm { Farm }
 import ./fixtures {
-  at, block, finish_errand, ground_without, look_after, run_for, two_room_world, well_kept_for,
+  at, block, finish_errand, ground_without, look_after, lower_room, run_for, two_room_world,
+  upper_room, well_kept_for,
 }
 import ./mind { Encounter }
 import ./world { World }
 
-const upper = at(38, 20)
-const lower = at(38, 45)
-
 test "a tap covers a chamber, a tap on another moves the film, and a second takes it off" {
   var farm = Farm.of(two_room_world(), [])
   expect farm.world.nest.shaded is none
-  expect farm.shade(at(36, 19)) and farm.world.nest.shaded == upper
-  expect farm.shade(at(41, 45)) and farm.world.nest.shaded == lower
+  expect farm.shade(at(36, 19)) and farm.world.nest.shaded == upper_room
+  expect farm.shade(at(41, 45)) and farm.world.nest.shaded == lower_room
   expect farm.shade(at(35, 45)) and farm.world.nest.shaded is none
 }
 
 test "a tap moves the film from two cells away, but not from three, or from the air" {
   var farm = Farm.of(two_room_world(), [])
-  expect farm.shade(upper)
+  expect farm.shade(upper_room)
   (tap, is_near) = each(
     (at(38, 47), true),
     (at(33, 47), true),
@@ -33,7 +31,7 @@ test "a tap moves the film from two cells away, but not from three, or from the 
     (at(38, 5), false),
   )
   expect farm.shade(tap) == is_near
-  expect farm.world.nest.shaded == if is_near { lower } else { upper }
+  expect farm.world.nest.shaded == if is_near { lower_room } else { upper_room }
 }
 
 test "no tap finds a chamber before the queen has dug one" {
@@ -47,7 +45,7 @@ test "a chamber can be covered once the Nest panel counts it, by a tap near the 
   var farm = Farm.of(world, [])
   expect census.chamber_count(farm) == 0 and not farm.shade(at(40, 20))
 
-  _ = world.ground.dig(upper)
+  _ = world.ground.dig(upper_room)
   farm = Farm.of(world, [])
   expect census.chamber_count(farm) == 1 and not farm.shade(at(35, 20)) and farm.shade(at(36, 20))
 }
@@ -96,9 +94,9 @@ pub fn widen(edit world: World, middle: Cell) {
 
 test "the film stays on a chamber that the diggers widen" {
   var world = two_room_world()
-  world.nest.shaded = lower
-  widen(edit world, lower)
-  expect world.nest.shaded_chamber() == Chamber { middle: lower, reach: 4 }
+  world.nest.shaded = lower_room
+  widen(edit world, lower_room)
+  expect world.nest.shaded_chamber() == Chamber { middle: lower_room, reach: 4 }
   expect world.nest.chamber_near(world.ground, at(32, 45)) == world.nest.shaded_chamber()
   expect world.nest.is_shaded(at(34, 45)) and not world.nest.is_shaded(at(33, 45))
 }

@@ -1,5 +1,5 @@
 import ./farm { Farm }
-import ./fixtures { at, two_room_world, winged_queen }
+import ./fixtures { at, lower_room, two_room_world, upper_room, winged_queen }
 
 // A colony that has laid a hundred eggs, and is due to lay another.
 fn world_with(crumbs: Int) -> World {
@@ -13,7 +13,7 @@ fn world_with(crumbs: Int) -> World {
 fn lays_a_royal(edit world: World, workers: Int = 40) -> Bool {
   (world.queen.meals, world.queen.next_egg_due) = (2, world.now)
   count = world.brood.size
-  lay(edit world, at(38, 45), workers)
+  lay(edit world, lower_room, workers)
   world.brood[count].is_royal()
 }
 
@@ -40,8 +40,8 @@ test "royal eggs are 48 hours apart, however many others come between" {
 test "no egg is royal while royal brood and winged queens number eight" {
   var world = world_with(200)
   (in_the_brood, winged) = each((3, 5), (2, 5), (3, 4), (8, 0), (7, 0), (0, 8), (0, 7))
-  world.brood = List.filled_by(in_the_brood, i => Young(i + 1, at(38, 20), is_royal: true))
-  for id in 50..50 + winged { _ = winged_queen(edit world, id, at(38, 20)) }
+  world.brood = List.filled_by(in_the_brood, i => Young(i + 1, upper_room, is_royal: true))
+  for id in 50..50 + winged { _ = winged_queen(edit world, id, upper_room) }
   expect lays_a_royal(edit world) == (in_the_brood + winged == 7)
 }
 

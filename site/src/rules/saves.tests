@@ -4,7 +4,7 @@ import random
 import ./body { Load }
 import ./calendar
 import ./farm { Farm }
-import ./fixtures { at, kept_for, larva_at, run_for, two_room_world, worker_on }
+import ./fixtures { at, kept_for, larva_at, lower_room, run_for, two_room_world, worker_on }
 import ./flight { farm_with_a_winged_queen }
 import ./mind { Duty, Encounter }
 import ./sand { Hue }
@@ -27,7 +27,7 @@ test "a farm that's saved and read back goes on just as it would have" {
 test "a farm that was saved before needs could be unmet still opens" {
   var world = two_room_world()
   world.queen.eggs_laid = 2
-  world.brood = [larva_at(2, at(38, 45))]
+  world.brood = [larva_at(2, lower_room)]
   today = json.encode(Farm.of(world, [worker_on(1, :famine)]))
   var earlier = copy today
   for field in [

@@ -2,69 +2,67 @@ import ./ant { Ant }
 import ./brood { Complaint, Stage, royal_at }
 import ./climate { Lamp, Lowering }
 import ./fixtures {
-  at, block, finish_errand, ground_without, larva_at, staffed, two_room_world, young_at,
+  at, block, finish_errand, ground_without, larva_at, lower_floor, staffed, two_room_world,
+  upper_floor, upper_room, young_at,
 }
 import ./grid { row }
 import ./nest { Chamber, Nest }
 
-const upper_floor = 20
-const lower_floor = 45
-
 // The lower room suits a larva when the lamp is right down, and the upper when it's right up.
-fn world_with_larva(floor: Int, lowering: Lowering) -> World {
+fn world_with_larva(bed: Cell, lowering: Lowering) -> World {
   var world = two_room_world()
-  world.brood = [larva_at(1, at(38, floor))]
+  world.brood = [larva_at(1, bed)]
   world.climate.lamp = Lamp { column: 38, lowering }
   world
 }
 
-fn fretting_on(floor: Int) -> Encounter { Encounter { need: :fretful_brood, place: at(38, floor) } }
+fn fretting_at(place: Cell) -> Encounter { Encounter { need: :fretful_brood, place } }
 
 test "a larva is carried down from a low lamp, and up again when the lamp is raised" {
-  var world = world_with_larva(upper_floor, 10), nurse = Body(at(42, 30))
-  expect finish_errand(edit nurse, edit world, fretting_on(upper_floor)) == :done(:moved_brood)
+  var world = world_with_larva(upper_room, 10), nurse = Body(at(42, 30))
+  expect finish_errand(edit nurse, edit world, fretting_at(upper_room)) == :done(:moved_brood)
   expect world.brood[0].bed == at(35, lower_floor) and nurse.place == world.brood[0].bed
 
   world.climate.lamp.lowering = 0
-  errand = Encounter { need: :fretful_brood, place: nurse.place }
+  errand = fretting_at(nurse.place)
   expect finish_errand(edit nurse, edit world, errand) == :done(:moved_brood)
   expect row(world.brood[0].bed) == upper_floor
 }
 
 test "a larva is carried out of a chamber that has been soaked" {
-  var world = world_with_larva(upper_floor, 0), nurse = Body(at(42, 30))
-  for _ in 0..3 { world.climate.drip(at(38, upper_floor)) }
-  expect finish_errand(edit nurse, edit world, fretting_on(upper_floor)) == :done(:moved_brood)
+  var world = world_with_larva(upper_room, 0), nurse = Body(at(42, 30))
+  for _ in 0..3 { world.climate.drip(upper_room) }
+  expect finish_errand(edit nurse, edit world, fretting_at(upper_room)) == :done(:moved_brood)
   expect row(world.brood[0].bed) == lower_floor
 }
 
 test "a better chamber is no use if the way to it is blocked" {
-  var world = world_with_larva(upper_floor, 10), nurse = Body(at(42, 20))
+  var world = world_with_larva(upper_room, 10), nurse = Body(at(42, 20))
   if world.ground.is_open(at(42, 30)) { world.ground.put(at(42, 30), :plum) }
-  expect finish_errand(edit nurse, edit world, fretting_on(upper_floor)) == :done(:licked_brood)
-  expect world.brood[0].bed == at(38, upper_floor) and not is_fretful(world.brood[0], world)
+  expect finish_errand(edit nurse, edit world, fretting_at(upper_room)) == :done(:licked_brood)
+  expect world.brood[0].bed == upper_room and not is_fretful(world.brood[0], world)
 }
 
 test "nor is it if its floor is covered in food" {
-  var world = world_with_larva(upper_floor, 10), nurse = Body(at(42, 20))
+  var world = world_with_larva(upper_room, 10), nurse = Body(at(42, 20))
   for x in 35..=41 { world.larder.store_crumb(at(x, lower_floor)) }
-  expect finish_errand(edit nurse, edit world, fretting_on(upper_floor)) == :done(:licked_brood)
+  expect finish_errand(edit nurse, edit world, fretting_at(upper_room)) == :done(:licked_brood)
 }
 
 test "if the lamp is raised while she's on her way down, she takes the larva back" {
-  var world = world_with_larva(upper_floor, 10), nurse = Body(at(38, upper_floor))
-  expect take_turn(edit nurse, edit world, fretting_on(upper_floor)) == :underway
+  var world = world_with_larva(upper_room, 10), nurse = Body(upper_room)
+  expect take_turn(edit nurse, edit world, fretting_at(upper_room)) == :underway
   expect nurse.load == :young(1) and world.brood[0].is_held
   world.climate.lamp.lowering = 0
-  expect finish_errand(edit nurse, edit world, fretting_on(upper_floor)) == :nothing_to_do
-  expect world.brood[0].bed == at(38, upper_floor) and not world.brood[0].is_held
+  expect finish_errand(edit nurse, edit world, fretting_at(upper_room)) == :nothing_to_do
+  expect world.brood[0].bed == upper_room and not world.brood[0].is_held
 }
 
 test "of two nurses who come for one larva at once, only one gets it" {
-  var world = world_with_larva(upper_floor, 10)
-  var first = Body(at(38, upper_floor)), second = Body(at(38, upper_floor))
-  expect take_turn(edit first, edit world, fretting_on(upper_floor)) == :underway
-  expect take_turn(edit second, edit world, fretting_on(upper_floor)) == :nothing_to_do
+  var world = world_with_larva(upper_room, 10)
+  var first = Body(upper_room), second = Body(upper_room)
+  expect take_turn(edit first, edit world, fretting_at(upper_room)) == :underway
+  expect take_turn(edit second, edit world, fretting_at(upper_room)) == :nothing_to_do
 }
 
 // Positions among the nest's chambers.
@@ -103,7 +101,7 @@ fn room_of_the_first(world: World) -> Int? {
 fn tend(edit world: World) -> Int? {
   place = world.brood[0].bed
   var nurse = Body(place)
-  _ = finish_errand(edit nurse, edit world, Encounter { need: :fretful_brood, place })
+  _ = finish_errand(edit nurse, edit world, fretting_at(place))
   room_of_the_first(world)
 }
 
@@ -154,7 +152,7 @@ test "contented brood isn't carried to the shade" {
 test "of two nurses who set off for the last place in the shade, the second turns to the nearer" {
   var world = world_with_two_nurseries(:larva)
   world.nest.shaded = middle_of(farther, world)
-  errand = Encounter { need: :fretful_brood, place: world.brood[0].bed }
+  errand = fretting_at(world.brood[0].bed)
   world.brood.push(larva_at(2, errand.place))
   for i in 0..9 { world.brood.push(larva_at(3 + i, at(48 + i / 2, 32))) }
   var nurses = List.filled(2, Body(errand.place))

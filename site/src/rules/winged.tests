@@ -3,7 +3,9 @@ import ./brood { ripe_royal_at }
 import ./calendar { day, hour }
 import ./census
 import ./farm { Farm }
-import ./fixtures { at, larva_at, run_for, staffed, two_room_world, winged_queen }
+import ./fixtures {
+  at, larva_at, lower_room, run_for, staffed, two_room_world, upper_room, winged_queen,
+}
 import ./mind { Encounter }
 import ./senses
 import ./upbringing { Upbringing }
@@ -23,8 +25,8 @@ pub fn grown_world() -> World {
 pub fn farm_with_a_ripe_royal(content: Int) -> Farm {
   var world = grown_world()
   so_far = Upbringing { ticks: 140 * hour - 1, content: content - 1 }
-  world.brood = [ripe_royal_at(101, at(38, 20), so_far)]
-  staffed(world, [Ant(99, at(38, 45), world.now)])
+  world.brood = [ripe_royal_at(101, upper_room, so_far)]
+  staffed(world, [Ant(99, lower_room, world.now)])
 }
 
 test "a royal has wings if she was content for 105 hours of 140, and is a worker if any less" {
@@ -41,11 +43,11 @@ test "a royal has wings if she was content for 105 hours of 140, and is a worker
 test "a winged queen takes no job, makes no round and outlives any worker" {
   set_time_limit(120s)
   var world = grown_world()
-  world.brood = [larva_at(7, at(38, 45))]
+  world.brood = [larva_at(7, lower_room)]
   world.nest.mark([at(43, 30)])
   world.larder.store_crumb(at(36, 20))
   expect world.larder.add_seed(44)
-  clover = winged_queen(edit world, 101, at(38, 45))
+  clover = winged_queen(edit world, 101, lower_room)
   var farm = staffed(world, [clover])
   for _ in 0..25 * day {
     farm.tick()
@@ -58,16 +60,16 @@ test "a winged queen takes no job, makes no round and outlives any worker" {
 test "rounds go to the workers in turn, and none is wasted on a winged queen" {
   var world = grown_world()
   world.now = 30 * day + each(0, 6, 12) * hour - 1
-  clover = winged_queen(edit world, 101, at(38, 45))
-  var farm = staffed(world, [clover, Ant(99, at(38, 45), world.now)])
+  clover = winged_queen(edit world, 101, lower_room)
+  var farm = staffed(world, [clover, Ant(99, lower_room, world.now)])
   farm.tick()
   expect not farm.ants[2].round.is_empty()
 }
 
 test "winged queens crowd a chamber like any ants" {
   var world = grown_world()
-  queens = List.filled_by(each(1, 7), i => winged_queen(edit world, 90 + i, at(38, 45)))
-  var farm = staffed(world, queens + [Ant(99, at(38, 45), world.now)])
+  queens = List.filled_by(each(1, 7), i => winged_queen(edit world, 90 + i, lower_room))
+  var farm = staffed(world, queens + [Ant(99, lower_room, world.now)])
   farm.tick()
   expect (farm.ants.last()?.mind.urgency(:crowding) is not none) == (queens.size == 7)
 }
@@ -79,7 +81,7 @@ fn hunger_in(farm: Farm) -> List<Encounter> {
 
 test "she's hungry two days after emerging, and waits in a chamber, unmet after eight hours" {
   var world = grown_world()
-  clover = winged_queen(edit world, 101, at(38, 45))
+  clover = winged_queen(edit world, 101, lower_room)
   var farm = staffed(world, [clover])
   run_for(edit farm, 48 * hour - 1)
   expect hunger_in(farm).is_empty()
@@ -100,7 +102,7 @@ test "she's hungry two days after emerging, and waits in a chamber, unmet after 
 
 test "an idle worker of 15 days takes up her unmet hunger, and one crumb lasts her two days" {
   var world = grown_world()
-  clover = winged_queen(edit world, 101, at(38, 45))
+  clover = winged_queen(edit world, 101, lower_room)
   world.now += 56 * hour - 1
   for _ in 0..3 { world.larder.store_crumb(at(36, 20)) }
   var farm = staffed(world, [clover, Ant(99, at(40, 45), world.now - 15 * day)])

@@ -1,6 +1,6 @@
 import test_tabs { BoundingBox, BrowserTab, becomes_true, css, open_blank_tab, open_tab, wait }
 import ./rules/climate { Lamp }
-import ./rules/fixtures { kept_for }
+import ./rules/keeping { kept_for }
 import ./visitor { brightness_at, open_farm, pixel_of }
 
 with test_tabs

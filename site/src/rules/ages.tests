@@ -6,7 +6,8 @@ import ./brood { Young }
 import ./calendar { day }
 import ./climate { Lamp, lowest_lamp }
 import ./farm { Farm }
-import ./fixtures { at, block, larva_at, lower_floor, run_for, two_room_world, upper_floor }
+import ./fixtures { at, block, larva_at, lower_floor, two_room_world, upper_floor }
+import ./keeping { run_for }
 import ./work { Deed }
 import ./world { World }
 import ./grid

@@ -1,6 +1,7 @@
 import ./climate { Lamp }
 import ./farm { Farm }
-import ./fixtures { at, kept_for, larva_at, lower_room, run_for, two_room_world }
+import ./fixtures { at, larva_at, lower_room, two_room_world }
+import ./keeping { kept_for, run_for }
 
 fn mean_brood_row(farm: Farm) -> Int {
   farm.world.brood.sum(young => Int(grid.row(young.bed))) / farm.world.brood.size

@@ -2,7 +2,7 @@
 import ./ant { Ant }
 import ./calendar { day, hour }
 import ./farm { Farm }
-import ./fixtures { look_after }
+import ./keeping { look_after, tick_with }
 
 // A time on end for which she has been counted under one job, or under none.
 data Spell { job: Job?, since: Int }
@@ -37,8 +37,7 @@ test "every hour on end at one job is in her story, however the farm is fed" {
   var farm = Farm(each(1..=3)), spells = Map<Int, Spell>(), told = Set<Job?>()
   days_fed = each(0, 6, 21)
   for tick in 0..21 * day {
-    if tick % day == 0 and tick / day < days_fed { look_after(edit farm, tick / day) }
-    farm.tick()
+    if tick < days_fed * day { tick_with(edit farm, look_after) } else { farm.tick() }
     now = farm.world.now
     for worker in farm.ants {
       if not worker.is_worker() { continue }

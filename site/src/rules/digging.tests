@@ -1,5 +1,6 @@
 import ./farm { Farm }
-import ./fixtures { at, finish_errand, lower_room, run_for, two_room_world, upper_room, worker_on }
+import ./fixtures { at, finish_errand, lower_room, two_room_world, upper_room, worker_on }
+import ./keeping { run_for }
 import ./routes
 
 test "a digger carries the marked grain out, and it keeps its color on the mound" {

@@ -1,4 +1,4 @@
-import ./fixtures { kept_for, run_for }
+import ./keeping { keep, kept_for, run_for }
 import ./mind { Job }
 
 test "in a day the queen digs her first chamber, and heaps its sand by the door" {
@@ -45,11 +45,7 @@ test "a painted worker begins as a nurse, ends as a forager, and is remembered" 
   var farm = kept_for(8)
   id = farm.youngest_worker()?.id else panic("a fed colony has workers")
   expect not farm.paint(queen_id) and farm.paint(id)
-  for _ in 0..21 {
-    _ = farm.scatter_seeds(30)
-    run_for(edit farm, calendar.day)
-  }
-
+  keep(edit farm, 21, kept => _ = kept.scatter_seeds(30))
   expect farm.painted is none and not farm.paint(id)
   expect farm.past_lives.map(life => life.ant.id) == [id]
   jobs = farm.past_lives[0].ant.diary.stints.map(stint => stint.need.job)

@@ -3,8 +3,7 @@ import random
 import ./ant { Ant }
 import ./body { Body }
 import ./brood { Stage, Young }
-import ./calendar
-import ./climate { Climate, Lamp }
+import ./climate { Climate }
 import ./farm { Farm }
 import ./flight { Wings }
 import ./grid { Cell }
@@ -34,10 +33,6 @@ pub fn block(left: Int, top: Int, right: Int, bottom: Int) -> List<Cell> {
   }
 
   cells
-}
-
-pub fn run_for(edit farm: Farm, ticks: Int) {
-  for _ in 0..ticks { farm.tick() }
 }
 
 // The rooms of `two_room_world`: the row of each one's floor, and the middle of that floor.
@@ -90,36 +85,6 @@ pub fn farm_with(nursery: [Young], weather: Climate) -> Farm {
   world.climate = weather
   world.larder.store_crumb(at(35, 45))
   staffed(world, [Ant(99, at(42, 30), 0)])
-}
-
-// A farm whose keeper has brought seeds every day, and water every third.
-pub fn kept_for(days: Int, seed: Int = 1) -> Farm {
-  var farm = Farm(seed)
-  for day in 0..days {
-    _ = farm.scatter_seeds(if day % 2 == 0 { 30 } else { 58 })
-    if day % 3 == 0 { farm.drip(at(46, 30)) }
-    run_for(edit farm, calendar.day)
-  }
-
-  farm
-}
-
-// A pinch of seeds a day, the lamp over the door and four notches down, and every third day a drop
-// 16 cells below the door and two to its left.
-pub fn look_after(edit farm: Farm, day: Int) {
-  _ = farm.scatter_seeds(58)
-  farm.move_lamp(Lamp { column: grid.door_column, lowering: 4 })
-  if day % 3 == 0 { farm.drip(at(40, 30)) }
-}
-
-pub fn well_kept_for(days: Int, seed: Int) -> Farm {
-  var farm = Farm(seed)
-  for day in 0..days {
-    look_after(edit farm, day)
-    run_for(edit farm, calendar.day)
-  }
-
-  farm
 }
 
 // A worker in the shaft of `two_room_world` who has taken up a need.

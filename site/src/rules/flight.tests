@@ -4,7 +4,8 @@ import ./calendar { day }
 import ./census
 import ./climate { Climate, Lamp, climate_with }
 import ./farm { Farm }
-import ./fixtures { at, block, lower_room, run_for, staffed, winged_queen }
+import ./fixtures { at, block, lower_room, staffed, winged_queen }
+import ./keeping { run_for }
 import ./nest { Chamber }
 import ./winged { grown_world }
 

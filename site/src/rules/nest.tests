@@ -1,12 +1,11 @@
 // Where a tap puts the film, and what the film leaves alone.
 import ./body { Body }
-import ./calendar { day }
 import ./census
 import ./farm { Farm }
 import ./fixtures {
-  at, block, finish_errand, ground_without, look_after, lower_room, run_for, two_room_world,
-  upper_room, well_kept_for,
+  at, block, finish_errand, ground_without, lower_room, two_room_world, upper_room,
 }
+import ./keeping { keep, kept_for, look_after }
 import ./mind { Encounter }
 import ./world { World }
 
@@ -61,7 +60,7 @@ test "of two chambers within reach, a tap finds the nearer in a straight line" {
 
 test "every tap on a grown nest finds what a look at all of its chambers would" {
   set_time_limit(120s)
-  world = well_kept_for(20, 1).world
+  world = kept_for(20, care: look_after).world
   rooms = world.nest.dug_chambers(world.ground)
   hollows = rooms.flat_map(room => room.cells()).filter(cell => world.ground.is_open(cell))
   expect rooms.size >= 5
@@ -103,13 +102,12 @@ test "the film stays on a chamber that the diggers widen" {
 
 test "in a grown nest more brood gathers under the film, which changes no warmth or moisture" {
   set_time_limit(5m)
-  var farms = List.filled(2, well_kept_for(25, 1)), gathered = [0, 0]
+  var farms = List.filled(2, kept_for(25, care: look_after)), gathered = [0, 0]
   room = farms[0].world.nest.chamber_near(farms[0].world.ground, at(56, 31)) else panic("it's dug")
   expect farms[1].shade(room.middle)
-  for today in 25..35 {
+  for _ in 0..10 {
     for i in 0..2 {
-      look_after(edit farms[i], today)
-      run_for(edit farms[i], day)
+      keep(edit farms[i], 1, look_after)
       gathered[i] += farms[i].world.brood.count(young => room.holds(young.bed))
     }
 
@@ -123,7 +121,7 @@ test "in a grown nest more brood gathers under the film, which changes no warmth
 test "a farm that's never shaded lives for 40 days just as it did" {
   set_time_limit(5m)
   (seed, figures) = each((1, [59, 557, 637, 8]), (2, [66, 503, 656, 5]))
-  farm = well_kept_for(40, seed)
+  farm = kept_for(40, seed: seed, care: look_after)
   dug = census.sand_report(farm).dug
   expect [farm.worker_count(), dug, farm.world.larder.stored(), farm.world.winged.size] == figures
 }

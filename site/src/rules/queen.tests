@@ -1,5 +1,6 @@
 import ./farm { Farm }
 import ./fixtures { at, lower_room, two_room_world, upper_room, winged_queen }
+import ./keeping { give_a_pinch, tick_with }
 
 // A colony that has laid a hundred eggs, and is due to lay another.
 fn world_with(crumbs: Int) -> World {
@@ -53,8 +54,7 @@ test "until it can lay a royal egg, a colony digs, feeds and grows as it always 
   var farm = Farm(seed)
   while farm.worker_count() < 40 or farm.world.larder.stored() < 200 {
     expect farm.world.queen.last_royal_egg is none
-    if farm.world.now % day == calendar.arrival { _ = farm.scatter_seeds(58) }
-    farm.tick()
+    tick_with(edit farm, give_a_pinch)
   }
 
   world = farm.world

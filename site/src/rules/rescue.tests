@@ -2,18 +2,9 @@
 import ./calendar { day }
 import ./climate { Lamp, lowest_lamp }
 import ./farm { Farm }
-import ./fixtures { run_for }
 import ./grid { door_column }
+import ./keeping { give_a_pinch, kept_for, run_for, tick_with }
 import ./mind { Job }
-
-fn give_a_pinch(edit farm: Farm) { _ = farm.scatter_seeds(door_column + 16) }
-
-fn feed_for(edit farm: Farm, days: Int) {
-  for _ in 0..days {
-    give_a_pinch(edit farm)
-    run_for(edit farm, day)
-  }
-}
 
 // Gives a pinch of seeds, and lets this many days pass after the first crumb is stored. Returns how
 // long after it the queen had a meal, if she did, and the same for each larva that was starving.
@@ -62,8 +53,7 @@ test "in a farm that was never fed, everyone has a meal within a day of the firs
 
 // A large colony that has had no seeds for so long that all its workers are old.
 fn after_a_famine(seed: Int) -> Farm {
-  var farm = Farm(seed)
-  feed_for(edit farm, 10)
+  var farm = kept_for(10, seed: seed, care: give_a_pinch)
   while farm.ants.any(worker => worker.age(farm.world.now) < 11 * day) { farm.tick() }
   farm
 }
@@ -93,11 +83,10 @@ test "after a famine, half of the larvae are carried from a low lamp within two 
 
 test "in a farm that's fed every day, the young still nurse and the old still forage" {
   set_time_limit(120s)
-  var farm = Farm(each(1..=12)), young = List<Job>(), elderly = List<Job>()
-  feed_for(edit farm, 20)
-  for tick in 0..10 * day {
-    if tick % day == 0 { give_a_pinch(edit farm) }
-    farm.tick()
+  var farm = kept_for(20, seed: each(1..=12), care: give_a_pinch)
+  var young = List<Job>(), elderly = List<Job>()
+  for _ in 0..10 * day {
+    tick_with(edit farm, give_a_pinch)
     for worker in farm.ants[1..] {
       job = worker.mind.job() else continue
       age = worker.age(farm.world.now)

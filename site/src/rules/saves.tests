@@ -4,8 +4,9 @@ import random
 import ./body { Load }
 import ./calendar
 import ./farm { Farm }
-import ./fixtures { at, kept_for, larva_at, lower_room, run_for, two_room_world, worker_on }
+import ./fixtures { at, larva_at, lower_room, two_room_world, worker_on }
 import ./flight { farm_with_a_winged_queen }
+import ./keeping { kept_for, run_for }
 import ./mind { Duty, Encounter }
 import ./sand { Hue }
 import ./watch { watch_days }

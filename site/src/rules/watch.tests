@@ -8,8 +8,9 @@ import ./calendar { day, hour }
 import ./census
 import ./climate { Lamp }
 import ./farm { Farm }
-import ./fixtures { at, kept_for, look_after, well_kept_for }
+import ./fixtures { at }
 import ./grid { Cell, distance }
+import ./keeping { kept_for, look_after }
 import ./mind { Encounter }
 import ./sand { Hue }
 import ./world { World }
@@ -287,11 +288,11 @@ test "they hold from the founding to a full mound, through a famine, and after i
 
 test "they hold while a well-kept colony raises winged queens and sends them off" {
   set_time_limit(5m)
-  var farm = well_kept_for(30, 2), whim = random.new(2), seen = Sightings {}
+  var farm = kept_for(30, seed: 2, care: look_after), whim = random.new(2), seen = Sightings {}
   grains = grains_of_each_color(farm)
   waiting = farm.world.winged.size
   for today in 30..60 {
-    look_after(edit farm, today)
+    look_after(edit farm)
     if today > 45 and today % 4 == 0 { farm.drip(at(43, 13)) }
     for _ in 0..day {
       // The lamp is sometimes taken away for a moment, which may catch a queen on the mound.
@@ -308,10 +309,13 @@ test "they hold while a well-kept colony raises winged queens and sends them off
 
 test "they hold while the film is moved about, and no bed is overfilled" {
   set_time_limit(120s)
-  var farm = well_kept_for(20, 3), whim = random.new(3), seen = Sightings {}, most_shaded = 0
+  var farm = kept_for(20, seed: 3, care: look_after)
+  var whim = random.new(3)
+  var seen = Sightings {}
+  var most_shaded = 0
   grains = grains_of_each_color(farm)
-  for today in 20..30 {
-    look_after(edit farm, today)
+  for _ in 0..10 {
+    look_after(edit farm)
     for _ in 0..day {
       if whim.chance(0.01) and whim.choice(farm.world.nest.chambers) is some(room) {
         _ = farm.shade(room.middle)

@@ -3,9 +3,8 @@ import ./brood { ripe_royal_at }
 import ./calendar { day, hour }
 import ./census
 import ./farm { Farm }
-import ./fixtures {
-  at, larva_at, lower_room, run_for, staffed, two_room_world, upper_room, winged_queen,
-}
+import ./fixtures { at, larva_at, lower_room, staffed, two_room_world, upper_room, winged_queen }
+import ./keeping { run_for }
 import ./mind { Encounter }
 import ./senses
 import ./upbringing { Upbringing }

@@ -1,7 +1,8 @@
 import test_tabs { css, wait }
 import ./rules/farm { Farm }
-import ./rules/fixtures { at, lower_room, staffed, two_room_world, upper_room, worker_on }
-import ./rules/flight { farm_with_a_winged_queen }
+import ./rules/fixtures {
+  at, farm_with_a_winged_queen, lower_room, staffed, two_room_world, upper_room, worker_on,
+}
 import ./rules/keeping { run_for }
 import ./rules/mind { Encounter }
 import ./visitor { color_at, open_farm, tap }

@@ -5,9 +5,9 @@ import ./rules/calendar { day, hour }
 import ./rules/climate { Climate, lowest_lamp }
 import ./rules/farm { Farm }
 import ./rules/fixtures {
-  at, farm_with, larva_at, lower_room, staffed, two_room_world, upper_room, worker_on, young_at,
+  at, farm_with, farm_with_a_winged_queen, larva_at, lower_room, staffed, two_room_world,
+  upper_room, worker_on, young_at,
 }
-import ./rules/flight { farm_with_a_winged_queen }
 import ./rules/queen { Queen }
 import ./rules/upbringing { Upbringing }
 import ./rules/world { World }

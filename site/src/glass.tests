@@ -5,13 +5,11 @@ import ./rules/brood { Stage, royal_at }
 import ./rules/climate { Conditions, climate_with }
 import ./rules/farm { Farm }
 import ./rules/fixtures {
-  at, block, carry, larva_at, lower_room, staffed, two_room_world, upper_room, winged_queen,
-  worker_on, young_at,
+  at, block, carry, farm_with_a_winged_queen, larva_at, lower_room, staffed, two_room_world,
+  upper_room, widen, winged_queen, worker_on, young_at,
 }
-import ./rules/flight { farm_with_a_winged_queen }
 import ./rules/grid { Cell }
 import ./rules/keeping { kept_for }
-import ./rules/nest { widen }
 import ./rules/world { World }
 import ./visitor { brightness_at, color_at, is_under_film, open_farm, tap }
 

@@ -2,12 +2,12 @@ import random
 import test_tabs { BrowserTab, css, open_blank_tab, open_tab, wait }
 import time
 import ./rules/brood { royal_at }
-import ./rules/fixtures { at, staffed, upper_room, winged_queen }
-import ./rules/flight { farm_with_a_winged_queen }
+import ./rules/fixtures {
+  at, farm_with_a_ripe_royal, farm_with_a_winged_queen, staffed, upper_room, winged_queen,
+}
 import ./rules/grid
 import ./rules/keeping { kept_for, run_for }
 import ./rules/saves { numeric_fields }
-import ./rules/winged { farm_with_a_ripe_royal }
 import ./visitor { open_farm, point_at, tap }
 
 with test_tabs

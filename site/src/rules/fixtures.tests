@@ -1,8 +1,11 @@
-// Small hand-made scenes that the tests of the rules share.
+// Small hand-made scenes that the tests share. The few helpers that set a type's private fields
+// have to be beside it: `royal_at` and `ripe_royal_at` in brood.tests, and `climate_with` in
+// climate.tests.
 import random
 import ./ant { Ant }
 import ./body { Body }
-import ./brood { Stage, Young }
+import ./brood { Stage, Young, ripe_royal_at }
+import ./calendar { day, hour }
 import ./climate { Climate }
 import ./farm { Farm }
 import ./flight { Wings }
@@ -61,6 +64,21 @@ pub fn finish_errand(edit worker: Body, edit world: World, errand: Encounter) ->
   :underway
 }
 
+// Has a digger relieve a crowd at this place, until she has widened its chamber and dug all that's
+// marked.
+pub fn widen(edit world: World, middle: Cell) {
+  narrow = copy world.nest.chambers.first_where(chamber => chamber.middle == middle)
+  var digger = Body(middle)
+  while world.nest.chambers.any(chamber => chamber == narrow) {
+    world.nest.next_survey = 0
+    _ = finish_errand(edit digger, edit world, Encounter { need: :crowding, place: middle })
+  }
+
+  while world.nest.faces(world.ground).first() is some(face) {
+    _ = finish_errand(edit digger, edit world, Encounter { need: :open_face, place: face })
+  }
+}
+
 // A larva that has just hatched, and is hungry.
 pub fn larva_at(id: Int, bed: Cell) -> Young {
   var young = Young(id, bed)
@@ -107,13 +125,10 @@ pub fn carry(edit world: World, position: Int, goal: Cell) -> Body {
   nurse
 }
 
-// A farm with these workers, in which the queen is counted as having laid them.
-pub fn staffed(take world: World, workers: [Ant]) -> Farm {
-  for worker in workers {
-    world.queen.eggs_laid = max(world.queen.eggs_laid, worker.id)
-  }
-
-  Farm.of(world, workers)
+// A farm with these workers and winged queens, in which the queen is counted as having laid them.
+pub fn staffed(take world: World, ants: [Ant]) -> Farm {
+  for ant in ants { world.queen.eggs_laid = max(world.queen.eggs_laid, ant.id) }
+  Farm.of(world, ants)
 }
 
 // A winged queen who has just emerged in this world, after being content for 80% of her time.
@@ -121,4 +136,39 @@ pub fn winged_queen(edit world: World, id: Int, place: Cell) -> Ant {
   world.winged[id] = WingedQueen { scent: place, last_meal: world.now }
   wings = Wings { upbringing: Upbringing { ticks: 2800, content: 2240 } }
   Ant { ..Ant(id, place, world.now), wings }
+}
+
+// It's 10:00 on day 30, and the queen is laying no more eggs.
+pub fn grown_world() -> World {
+  var world = two_room_world()
+  world.now = 29 * day + 10 * hour
+  world.queen.eggs_laid = 101
+  world.queen.next_egg_due = 999 * day
+  world
+}
+
+// The 101st egg is a tick away from emerging, 140 hours after it was laid. Its bed suits it, so by
+// then it will have been content for this many ticks.
+pub fn farm_with_a_ripe_royal(content: Int) -> Farm {
+  var world = grown_world()
+  so_far = Upbringing { ticks: 140 * hour - 1, content: content - 1 }
+  world.brood = [ripe_royal_at(101, upper_room, so_far)]
+  staffed(world, [Ant(99, lower_room, world.now)])
+}
+
+// It's this hour on day 33, and Clover the 3rd has just been fed in the lower room. The mound is
+// five grains high, with its top six cells to the right of the door.
+pub fn farm_with_a_winged_queen(hour_of_day: Int) -> Farm {
+  var world = grown_world()
+  world.now = 32 * day + hour_of_day * hour
+  world.queen.last_royal_egg = 20 * day
+  world.larder.store_crumb(at(36, 20))
+  for height in 0..5 {
+    for cell in block(44 + height, 13 - height, 52 - height, 13 - height) {
+      if world.ground.is_open(cell) { world.ground.put(cell, :coral) }
+    }
+  }
+
+  clover = winged_queen(edit world, 101, lower_room)
+  staffed(world, [clover])
 }

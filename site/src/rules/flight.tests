@@ -4,27 +4,11 @@ import ./calendar { day }
 import ./census
 import ./climate { Climate, Lamp, climate_with }
 import ./farm { Farm }
-import ./fixtures { at, block, lower_room, staffed, winged_queen }
+import ./fixtures {
+  at, block, farm_with_a_winged_queen, grown_world, lower_room, staffed, winged_queen,
+}
 import ./keeping { run_for }
 import ./nest { Chamber }
-import ./winged { grown_world }
-
-// It's this hour on day 33, and Clover the 3rd has just been fed in the lower room. The mound is
-// five grains high, with its top six cells to the right of the door.
-pub fn farm_with_a_winged_queen(hour_of_day: Int) -> Farm {
-  var world = grown_world()
-  world.now = 32 * day + hour_of_day * hour
-  world.queen.last_royal_egg = 20 * day
-  world.larder.store_crumb(at(36, 20))
-  for height in 0..5 {
-    for cell in block(44 + height, 13 - height, 52 - height, 13 - height) {
-      if world.ground.is_open(cell) { world.ground.put(cell, :coral) }
-    }
-  }
-
-  clover = winged_queen(edit world, 101, lower_room)
-  staffed(world, [clover])
-}
 
 fn clover_in(farm: Farm) -> Cell { farm.ants[1].body.place }
 

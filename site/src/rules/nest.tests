@@ -1,13 +1,8 @@
 // Where a tap puts the film, and what the film leaves alone.
-import ./body { Body }
 import ./census
 import ./farm { Farm }
-import ./fixtures {
-  at, block, finish_errand, ground_without, lower_room, two_room_world, upper_room,
-}
+import ./fixtures { at, block, ground_without, lower_room, two_room_world, upper_room, widen }
 import ./keeping { keep, kept_for, look_after }
-import ./mind { Encounter }
-import ./world { World }
 
 test "a tap covers a chamber, a tap on another moves the film, and a second takes it off" {
   var farm = Farm.of(two_room_world(), [])
@@ -73,21 +68,6 @@ test "every tap on a grown nest finds what a look at all of its chambers would" 
 
     least = near.map(cell => grid.squared_distance(cell, tap)).min()
     expect near.any(cell => found.holds(cell) and grid.squared_distance(cell, tap) == least)
-  }
-}
-
-// Has a digger relieve a crowd at this place, until she has widened its chamber and dug all that's
-// marked.
-pub fn widen(edit world: World, middle: Cell) {
-  narrow = copy world.nest.chambers.first_where(chamber => chamber.middle == middle)
-  var digger = Body(middle)
-  while world.nest.chambers.any(chamber => chamber == narrow) {
-    world.nest.next_survey = 0
-    _ = finish_errand(edit digger, edit world, Encounter { need: :crowding, place: middle })
-  }
-
-  while world.nest.faces(world.ground).first() is some(face) {
-    _ = finish_errand(edit digger, edit world, Encounter { need: :open_face, place: face })
   }
 }
 

@@ -4,8 +4,7 @@ import random
 import ./body { Load }
 import ./calendar
 import ./farm { Farm }
-import ./fixtures { at, larva_at, lower_room, two_room_world, worker_on }
-import ./flight { farm_with_a_winged_queen }
+import ./fixtures { at, farm_with_a_winged_queen, larva_at, lower_room, two_room_world, worker_on }
 import ./keeping { kept_for, run_for }
 import ./mind { Duty, Encounter }
 import ./sand { Hue }

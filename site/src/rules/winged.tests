@@ -1,32 +1,13 @@
 import ./ant { Ant }
-import ./brood { ripe_royal_at }
 import ./calendar { day, hour }
 import ./census
 import ./farm { Farm }
-import ./fixtures { at, larva_at, lower_room, staffed, two_room_world, upper_room, winged_queen }
+import ./fixtures {
+  at, farm_with_a_ripe_royal, grown_world, larva_at, lower_room, staffed, winged_queen,
+}
 import ./keeping { run_for }
 import ./mind { Encounter }
 import ./senses
-import ./upbringing { Upbringing }
-import ./world { World }
-
-// It's 10:00 on day 30, and the queen is laying no more eggs.
-pub fn grown_world() -> World {
-  var world = two_room_world()
-  world.now = 29 * day + 10 * hour
-  world.queen.eggs_laid = 101
-  world.queen.next_egg_due = 999 * day
-  world
-}
-
-// The 101st egg is a tick away from emerging, 140 hours after it was laid. Its bed suits it, so by
-// then it will have been content for this many ticks.
-pub fn farm_with_a_ripe_royal(content: Int) -> Farm {
-  var world = grown_world()
-  so_far = Upbringing { ticks: 140 * hour - 1, content: content - 1 }
-  world.brood = [ripe_royal_at(101, upper_room, so_far)]
-  staffed(world, [Ant(99, lower_room, world.now)])
-}
 
 test "a royal has wings if she was content for 105 hours of 140, and is a worker if any less" {
   (content, winged) = each((105 * hour, 1), (105 * hour - 1, 0), (104 * hour, 0))

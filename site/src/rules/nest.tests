@@ -97,11 +97,21 @@ test "in a grown nest more brood gathers under the film, which changes no warmth
   expect gathered[1] > 2 * gathered[0]
 }
 
-// The figures are from the last release that had no film.
-test "a farm that's never shaded lives for 40 days just as it did" {
+data Colony { workers: Int, grains_dug: Int, crumbs_stored: Int, winged_queens: Int }
+
+// The figures were recorded from a release that had no film, and not worked out from the rules.
+// Almost any change to what an ant does will change them.
+test "a well-kept farm that's never shaded has the recorded colony after 40 days" {
   set_time_limit(5m)
-  (seed, figures) = each((1, [59, 557, 637, 8]), (2, [66, 503, 656, 5]))
+  (seed, recorded) = each(
+    (1, Colony { workers: 59, grains_dug: 557, crumbs_stored: 637, winged_queens: 8 }),
+    (2, Colony { workers: 66, grains_dug: 503, crumbs_stored: 656, winged_queens: 5 }),
+  )
   farm = kept_for(40, seed: seed, care: look_after)
-  dug = census.sand_report(farm).dug
-  expect [farm.worker_count(), dug, farm.world.larder.stored(), farm.world.winged.size] == figures
+  expect recorded == Colony {
+    workers: farm.worker_count(),
+    grains_dug: census.sand_report(farm).dug,
+    crumbs_stored: farm.world.larder.stored(),
+    winged_queens: farm.world.winged.size,
+  }
 }

@@ -46,19 +46,28 @@ test "no egg is royal while royal brood and winged queens number eight" {
   expect lays_a_royal(edit world) == (in_the_brood + winged == 7)
 }
 
-// These figures are from the release before royal eggs.
-test "until it can lay a royal egg, a colony digs, feeds and grows as it always has" {
+// `places` adds up the numbers of the cells that the ants are in, so it shows if one has strayed.
+data Colony { now: Int, eggs_laid: Int, grains_dug: Int, crumbs_stored: Int, places: Int }
+
+// The figures were recorded from a release that had no royal eggs, and not worked out from the
+// rules. Almost any change to what an ant does will change them.
+test "a fed farm has no royal egg until it has 40 workers and 200 crumbs, and is then as recorded" {
   set_time_limit(120s)
-  (seed, figures) =
-    each<(Int, List<Int>)>((1, [10_379, 73, 321, 212, 94_174]), (3, [8775, 66, 301, 333, 91_030]))
+  (seed, recorded) = each(
+    (1, Colony { now: 10_379, eggs_laid: 73, grains_dug: 321, crumbs_stored: 212, places: 94_174 }),
+    (3, Colony { now: 8775, eggs_laid: 66, grains_dug: 301, crumbs_stored: 333, places: 91_030 }),
+  )
   var farm = Farm(seed)
   while farm.worker_count() < 40 or farm.world.larder.stored() < 200 {
     expect farm.world.queen.last_royal_egg is none
     tick_with(edit farm, give_a_pinch)
   }
 
-  world = farm.world
-  places = farm.ants.sum(ant => Int(ant.body.place))
-  expect figures
-    == [world.now, world.queen.eggs_laid, world.ground.hollow_size(), world.larder.stored(), places]
+  expect recorded == Colony {
+    now: farm.world.now,
+    eggs_laid: farm.world.queen.eggs_laid,
+    grains_dug: farm.world.ground.hollow_size(),
+    crumbs_stored: farm.world.larder.stored(),
+    places: farm.ants.sum(ant => Int(ant.body.place)),
+  }
 }

@@ -5,7 +5,7 @@ import ./rules/fixtures {
 }
 import ./rules/keeping { run_for }
 import ./rules/mind { Encounter }
-import ./visitor { color_at, open_farm, tap }
+import ./visitor { color_at, figure, messages, open_farm, store_save, tap }
 
 with test_tabs
 
@@ -65,7 +65,7 @@ test "foraging that found no food is in her story and her ribbon, and is kept wh
   tab.click("Painted ant")
   if has_died { tab.click(css(".past-lives summary")) }
   expect tab.has_text(css(".journal"), "Met a starving mouth, and went foraging.")
-  expect tab.texts(css(".figures div")).has("Crumbs brought in 0")
+  expect figure(tab, "Crumbs brought in") == "0"
   ribbon = tab.bounding_box(css(".career"))
   expect tab.bounding_boxes(css(".career .job-foraging")).sum(box => box.width)
     > ribbon.width / 10.0
@@ -136,7 +136,7 @@ test "a miss leaves the paint where it is, and painting another ant can be undon
   tab.click("Paint")
   for _ in 0..2 { tap(tab, 42.5, 30.5) }
   tap(tab, 10.0, 30.0)
-  expect tab.has_text(css(".toasts"), "found no worker") and not tab.is_visible("Undo")
+  expect messages(tab).contains("found no worker") and not tab.is_visible("Undo")
   tap(tab, 38.5, 45.5)
   expect tab.is_visible("The paint has moved from Clover to Hazel.")
   tab.click("Undo")
@@ -172,7 +172,7 @@ test "a dab can't be undone once its farm has been replaced, here or by another 
   var repainted = two_sisters()
   expect repainted.paint(1)
   if each<Farm?>(repainted, Farm(2), none) is some(saved) {
-    tab.store(:local, "farm", keeper.as_saved(saved, :paused))
+    store_save(tab, keeper.as_saved(saved, :paused))
   } else {
     tab.click("New farm")
     tab.click("Start over")
@@ -244,7 +244,7 @@ test "the paint can't go back to a winged queen who has flown, and she isn't sai
   tab.click("1×")
   wait(6s)
   tab.click("Undo")
-  said = tab.texts(css(".toasts")).join("")
+  said = messages(tab)
   expect said.contains("Clover the 3rd has flown.") and not said.contains("died")
   expect tab.has_text(css(".portrait h2"), "Daisy the 2nd")
 }

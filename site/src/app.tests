@@ -1,14 +1,15 @@
-import test_tabs { BoundingBox, BrowserTab, becomes_true, css, open_blank_tab, open_tab, wait }
+import test_tabs { BoundingBox, BrowserTab, becomes_true, css, wait }
 import ./rules/climate { Lamp }
 import ./rules/keeping { kept_for }
-import ./visitor { brightness_at, open_farm, pixel_of }
+import ./visitor {
+  brightness_at, clock, lamp_sliders, open_farm, open_window, pixel_of, seeds_outside, stored_save,
+}
 
 with test_tabs
 
 test "the queen's shaft shows in the picture once she has dug it" {
   set_time_limit(120s)
-  tab = open_tab("/")
-  tab.set_frame_rate(4)
+  tab = open_window()
   wait(1s)
   expect brightness_at(tab, 42.5, 17.5) > 150
   wait(60s)
@@ -23,13 +24,13 @@ test "starting over asks first, and then clears the nest from the figures and th
   tab = open_farm(kept_for(2))
   tab.click("New farm")
   tab.click("Cancel")
-  expect tab.texts(css(".clock")) == ["Day 3, 08:00"]
+  expect clock(tab) == "Day 3, 08:00"
   tab.click("New farm")
   tab.click("Start over")
   wait(1s)
   expect brightness_at(tab, 39.5, 20.5) > 150
   tab.reload()
-  expect tab.texts(css(".clock")) == ["Day 1, 08:00"] and tab.is_visible("0 workers")
+  expect clock(tab) == "Day 1, 08:00" and tab.is_visible("0 workers")
 }
 
 test "the keys that the guide lists pick a tool and a speed" {
@@ -114,15 +115,12 @@ test "on a phone, no button covers any of the picture" {
 
 data Phone { tab: BrowserTab, width: F64, height: F64 }
 
-fn open_phone(saved: Farm, width: Int, height: Int) -> Phone {
-  tab = open_blank_tab()
-  tab.add_touch_screen()
-  tab.resize(width, height)
-  tab.store(:local, "farm", keeper.as_saved(saved, :paused))
-  tab.visit("/")
-  tab.set_frame_rate(4)
-  wait(600ms)
-  Phone { tab, width: F64(width), height: F64(height) }
+fn Phone.new(saved: Farm, width: Int, height: Int) -> Phone {
+  Phone {
+    tab: open_farm(saved, screen: :phone(width, height)),
+    width: F64(width),
+    height: F64(height),
+  }
 }
 
 fn Phone.has_in_view(self, box: BoundingBox) -> Bool {
@@ -144,13 +142,13 @@ fn Phone.swipe(self, across: F64, from: F64, to: F64) {
 test "a phone that's held sideways shows the whole picture with the tools, and seeds can be sown" {
   set_time_limit(120s)
   (width, height) = each((667, 375), (568, 320), (740, 360), (844, 390))
-  phone = open_phone(Farm(1), width, height)
+  phone = Phone(Farm(1), width, height)
   tab = phone.tab
   expect phone.shows(css("canvas")) and phone.shows(css(".tools button"))
   expect tab.bounding_box(css("canvas")).height >= 0.75 * phone.height
   tab.tap("Seeds")
   tab.tap(css("canvas"))
-  expect tab.texts(css(".nest dd"))[1] == "8"
+  expect seeds_outside(tab) == "8"
 }
 
 test "on any sideways phone, zoomed in or not, swipes anywhere reach every control and use no tool" {
@@ -160,9 +158,9 @@ test "on any sideways phone, zoomed in or not, swipes anywhere reach every contr
   var farm = Farm(1)
   farm.move_lamp(Lamp { column: 0, lowering: 0 })
   (width, height) = each((667, 375), (568, 320), (740, 360), (844, 390), (932, 430), (720, 540))
-  phone = open_phone(farm, width, height)
+  phone = Phone(farm, width, height)
   (tab, controls) = (phone.tab, css("button, input"))
-  saved = tab.stored(:local, "farm")
+  saved = stored_save(tab)
   for is_zoomed in [false, true] {
     if is_zoomed {
       tab.tap("Zoom in")
@@ -185,13 +183,13 @@ test "on any sideways phone, zoomed in or not, swipes anywhere reach every contr
     }
   }
 
-  expect tab.stored(:local, "farm") == saved
+  expect stored_save(tab) == saved
 }
 
 test "on a sideways phone, the lamp and a zoomed picture can be dragged, and pinching zooms" {
   set_time_limit(120s)
   (width, height) = each((568, 320), (844, 390))
-  tab = open_phone(Farm(1), width, height).tab
+  tab = open_farm(Farm(1), screen: :phone(width, height))
   (canvas, picture) = (css("canvas"), tab.bounding_box(css("canvas")))
 
   // This begins straight upward, as a swipe would.
@@ -201,7 +199,7 @@ test "on a sideways phone, the lamp and a zoomed picture can be dragged, and pin
   (new_x, new_y) = pixel_of(tab, 60.5, -2.0)
   tab.finger_move(canvas, new_x, new_y)
   tab.finger_up()
-  expect (tab.value("Slide the lamp"), tab.value("Lower the lamp")) == ("60", "5")
+  expect lamp_sliders(tab) == ("60", "5")
 
   (across, down) = (picture.width / 2.0, picture.height / 2.0)
   tab.finger_down(canvas, across, down - 30.0, finger: 1)
@@ -221,22 +219,22 @@ test "on a sideways phone, the lamp and a zoomed picture can be dragged, and pin
 
 test "a finger moves the lamp by tapping or dragging a slider, but not by swiping across it" {
   set_time_limit(120s)
-  phone = open_phone(Farm(1), 667, 375)
+  phone = Phone(Farm(1), 667, 375)
   tab = phone.tab
   while not phone.shows("Slide the lamp") { phone.swipe(0.85, 0.8, 0.4) }
-  (slider, saved) = (tab.bounding_box("Slide the lamp"), tab.stored(:local, "farm"))
+  (slider, saved) = (tab.bounding_box("Slide the lamp"), stored_save(tab))
   (near_end, middle) = (slider.width - 2.0, slider.height / 2.0)
   tab.finger_down("Slide the lamp", near_end, middle)
   tab.finger_move("Slide the lamp", near_end, middle - 60.0)
   tab.finger_up()
-  expect tab.value("Slide the lamp") == "32" and tab.stored(:local, "farm") == saved
+  expect tab.value("Slide the lamp") == "32" and stored_save(tab) == saved
 
   tab.tap("Lower the lamp")
   tab.finger_down("Slide the lamp", 2.0, middle)
   tab.finger_move("Slide the lamp", near_end, middle)
-  expect tab.stored(:local, "farm") is some(save) and save.contains(`"column":83,"lowering":5`)
+  expect stored_save(tab).contains(`"column":83,"lowering":5`)
   tab.finger_up()
-  expect (tab.value("Slide the lamp"), tab.value("Lower the lamp")) == ("83", "5")
+  expect lamp_sliders(tab) == ("83", "5")
 }
 
 test "random clicks, keys and reloads break nothing" {

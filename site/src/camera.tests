@@ -2,7 +2,7 @@ import test_tabs { BrowserTab, css, wait }
 import ./rules/ant { Ant }
 import ./rules/farm { Farm }
 import ./rules/fixtures { lower_room, staffed, two_room_world }
-import ./visitor { brightness_at, open_farm, point_at, tap }
+import ./visitor { brightness_at, open_farm, point_at, seeds_outside, tap }
 
 with test_tabs
 
@@ -34,7 +34,7 @@ test "zoomed in, a drag moves the picture and uses no tool" {
   tab.pointer_up()
 
   // The bottom of the scene stops the drag, with row 41 in the middle.
-  expect is_centered_on(tab, "48%") and tab.texts(css(".nest dd"))[1] == "0"
+  expect is_centered_on(tab, "48%") and seeds_outside(tab) == "0"
 }
 
 test "following brings the painted ant to the middle, until it's switched off" {

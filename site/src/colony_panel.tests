@@ -1,4 +1,4 @@
-import test_tabs { css, wait }
+import test_tabs { BrowserTab, css, wait }
 import ./rules/ant { Ant }
 import ./rules/brood { Young, royal_at }
 import ./rules/calendar { day, hour }
@@ -11,18 +11,30 @@ import ./rules/fixtures {
 import ./rules/queen { Queen }
 import ./rules/upbringing { Upbringing }
 import ./rules/world { World }
-import ./visitor { open_farm, tap }
+import ./visitor { clock, figure, open_farm, seeds_outside, tap }
 
 with test_tabs
 
 const waiting_to_be_fed =
   "The larvae are waiting to be fed. There's food stored, and a worker has to bring it to them."
 
+// All of a section's figures, each after its label.
+fn figures_of(tab: BrowserTab, section: Str) -> List<Text> {
+  tab.texts(css("{section} .figures div"))
+}
+
+fn waiting_and_flown(tab: BrowserTab) -> (Text, Text) {
+  (figure(tab, "Winged queens waiting"), figure(tab, "Flown"))
+}
+
 test "a new farm has nothing to count" {
   set_time_limit(120s)
   tab = open_farm(Farm(1))
   expect tab.texts(css(".workers h2")) == ["0 workers"] and tab.count(css(".mood")) == 0
-  expect tab.texts(css(".nest dd")) == ["0", "0", "0", "0", "0", "0"]
+  expect figures_of(tab, ".nest") == [
+    "Chambers 0", "Seeds outside 0", "Crumbs stored 0", "Grains dug 0", "On the mound 0",
+    "Being carried 0",
+  ]
   expect tab.has_text(css(".advice"), "Your queen is digging") and tab.count(css(".royals")) == 0
 }
 
@@ -55,7 +67,8 @@ test "the brood's moods and the advice follow from where it lies" {
   expect tab.texts(css(".brood b")) == ["1 egg", "2 larvae", "0 cocoons"]
   expect tab.texts(css(".stage-egg .mood")) == ["too hot"]
   expect tab.texts(css(".stage-larva small")) == ["best at 26–29°C, 40–65% damp"]
-  expect tab.texts(css(".nest dd"))[..3] == ["2", "1", "5"]
+  expect figure(tab, "Chambers") == "2" and figure(tab, "Crumbs stored") == "5"
+  expect seeds_outside(tab) == "1"
   expect tab.is_visible("The eggs are too hot. Raise the lamp, or slide it away from them.")
 }
 
@@ -112,7 +125,7 @@ test "the colony stops doing well at the moment that the queen has waited a day 
   // This puts the end of the hour between two of the times when the advice is reconsidered.
   wait(1s)
   tab.click("1×")
-  while tab.texts(css(".clock")) == ["Day 1, 08:00"] {
+  while clock(tab) == "Day 1, 08:00" {
     expect tab.has_text(css(".advice"), "The colony is doing well.")
     wait(250ms)
   }
@@ -190,7 +203,8 @@ test "the grains that have been dug are on the mound or being carried" {
   var farm = Farm(1)
   while farm.world.ground.grains[at(42, 16)] is not none { farm.tick() }
   tab = open_farm(farm)
-  expect tab.texts(css(".nest dd"))[3..] == ["3", "2", "1"]
+  expect figure(tab, "Grains dug") == "3"
+  expect figure(tab, "On the mound") == "2" and figure(tab, "Being carried") == "1"
 }
 
 test "each royal is listed with her stage and her share of contented time, rounded down" {
@@ -211,7 +225,8 @@ test "each royal is listed with her stage and her share of contented time, round
     "Poppy the 3rd, larva, 99% content",
     "Tansy the 3rd, egg, 100% content",
   ]
-  expect tab.texts(css(".royals dd")) == ["1", "0", "31.6°C, 30% damp"]
+  expect figures_of(tab, ".royals")
+    == ["Winged queens waiting 1", "Flown 0", "At the door 31.6°C, 30% damp"]
   expect tab.texts(css(".workers h2")) == ["0 workers"]
 }
 
@@ -224,10 +239,11 @@ test "a winged queen is ready to fly, and after a drop beside the door she's cou
   tap(tab, 43.5, 14.5)
   wait(3s)
   expect tab.has_text(css(".advice"), "The colony is doing well.")
-  expect tab.texts(css(".royals dd")) == ["1", "0", "31.4°C, 61% damp"]
+  expect figures_of(tab, ".royals")
+    == ["Winged queens waiting 1", "Flown 0", "At the door 31.4°C, 61% damp"]
   tab.click("1×")
   wait(6s)
-  expect tab.texts(css(".royals dd"))[..2] == ["0", "1"] and tab.count(css(".royals li")) == 0
+  expect waiting_and_flown(tab) == ("0", "1") and tab.count(css(".royals li")) == 0
   tab.reload()
-  expect tab.texts(css(".royals dd"))[..2] == ["0", "1"]
+  expect waiting_and_flown(tab) == ("0", "1")
 }

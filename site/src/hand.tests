@@ -1,16 +1,13 @@
-import test_tabs { BrowserTab, css, open_tab, wait }
+import test_tabs { BrowserTab, css, wait }
 import ./rules/farm { Farm }
 import ./rules/fixtures { at, block, ground_without, larva_at, two_room_world, upper_room }
 import ./rules/nest { Chamber, Nest }
-import ./visitor { brightness_at, color_at, is_under_film, open_farm, pixel_of, point_at, tap }
+import ./visitor {
+  brightness_at, color_at, figure, is_under_film, lamp_sliders, open_farm, open_window, pixel_of,
+  point_at, seeds_outside, stored_save, tap,
+}
 
 with test_tabs
-
-fn seeds_outside(tab: BrowserTab) -> Text { tab.texts(css(".nest dd"))[1] }
-
-fn lamp(tab: BrowserTab) -> (Text, Text) {
-  (tab.value("Slide the lamp"), tab.value("Lower the lamp"))
-}
 
 test "water darkens the sand where it's dripped, even from above, and nowhere else" {
   set_time_limit(120s)
@@ -31,7 +28,7 @@ test "a drop on the door or above it wets the door, and one in the shaft soaks i
   // The Colony panel reads the door once there has been a royal egg.
   world.queen.last_royal_egg = 0
   tab = open_farm(Farm.of(world, []))
-  expect tab.has_text(css(".royals"), "30% damp")
+  expect figure(tab, "At the door").ends_with(" 30% damp")
   way = each(WayToDrip.all)
   match way {
     :on_the_door => tap(tab, 42.5, 14.5)
@@ -43,7 +40,7 @@ test "a drop on the door or above it wets the door, and one in the shaft soaks i
   }
 
   damp = if way == :three_cells_down { "56% damp" } else { "61% damp" }
-  expect tab.has_text(css(".royals"), damp)
+  expect figure(tab, "At the door").ends_with(" {damp}")
 }
 
 test "seeds are scattered a pinch at a time, until the page says that the box is full" {
@@ -65,11 +62,11 @@ test "dragging the lamp moves it, as far as it can go, and doesn't use the tool"
   point_at(tab, 33.5, -4.4)
   tab.pointer_down()
   point_at(tab, 61.5, -2.0)
-  expect lamp(tab) == ("60", "5")
+  expect lamp_sliders(tab) == ("60", "5")
   point_at(tab, 95.0, 40.0)
   tab.pointer_up()
   point_at(tab, 10.0, 0.0)
-  expect lamp(tab) == ("83", "10") and seeds_outside(tab) == "0"
+  expect lamp_sliders(tab) == ("83", "10") and seeds_outside(tab) == "0"
   wait(1s)
   expect brightness_at(tab, 83.5, 3.7) > 230 and brightness_at(tab, 32.5, -2.7) < 120
 }
@@ -84,7 +81,7 @@ test "a touch that's interrupted uses no tool, and lets go of the lamp" {
   }
 
   point_at(tab, 10.0, 0.0)
-  expect lamp(tab) == ("32", "2") and seeds_outside(tab) == "0"
+  expect lamp_sliders(tab) == ("32", "2") and seeds_outside(tab) == "0"
   expect tab.count(css("canvas.at-lamp")) == 0
 
   // The next tap isn't taken for a second finger.
@@ -113,28 +110,26 @@ test "the arrow keys aim the tool, and Enter uses it" {
 test "two tabs keep one farm, and neither undoes what was done in the other" {
   set_time_limit(120s)
   first = open_farm(Farm(1), speed: :normal)
-  second = open_tab("/")
-  second.set_frame_rate(4)
+  second = open_window()
   first.click("Seeds")
   tap(first, 10.0, 10.0)
   second.type("Lower the lamp", "7")
   wait(12s)
   first.close()
   second.reload()
-  expect seeds_outside(second) == "8" and lamp(second) == ("32", "7")
+  expect seeds_outside(second) == "8" and lamp_sliders(second) == ("32", "7")
 }
 
 test "the lamp stays where it's held while another window saves the farm" {
   set_time_limit(120s)
   first = open_farm(Farm(1))
-  second = open_tab("/")
-  second.set_frame_rate(4)
+  second = open_window()
   point_at(second, 33.5, -4.4)
   second.pointer_down()
   point_at(second, 61.5, -2.0)
   wait(11s)
   second.pointer_up()
-  expect lamp(second) == ("60", "5") and lamp(first) == ("60", "5")
+  expect lamp_sliders(second) == ("60", "5") and lamp_sliders(first) == ("60", "5")
 }
 
 const no_chamber = "Tap a chamber to shade it."
@@ -216,15 +211,14 @@ test "the film changes no reading, every tab keeps it, and a new farm has none" 
   expect first.texts(css(".probe")) == probe and first.texts(css(".brood li")) == nursery
 
   first.reload()
-  second = open_tab("/")
-  second.set_frame_rate(4)
+  second = open_window()
   expect film(first) == (true, false) and film(second) == (true, false)
   second.click("Shade")
   tap(second, 38.5, 45.5)
   expect film(first) == (false, true)
 
-  expect (first.stored(:local, "farm") else "").contains("shaded")
+  expect stored_save(first).contains("shaded")
   first.click("New farm")
   first.click("Start over")
-  expect not (first.stored(:local, "farm") else "shaded").contains("shaded")
+  expect not stored_save(first).contains("shaded")
 }

@@ -1,5 +1,5 @@
 import random
-import test_tabs { BrowserTab, css, open_blank_tab, open_tab, wait }
+import test_tabs { BrowserTab, css, wait }
 import time
 import ./rules/brood { royal_at }
 import ./rules/fixtures {
@@ -8,7 +8,10 @@ import ./rules/fixtures {
 import ./rules/grid
 import ./rules/keeping { kept_for, run_for }
 import ./rules/saves { numeric_fields }
-import ./visitor { open_farm, point_at, tap }
+import ./visitor {
+  clock, figure, messages, open_farm, open_window, point_at, small_window, store_save, stored_save,
+  tap,
+}
 
 with test_tabs
 
@@ -17,8 +20,6 @@ pub fn as_saved(kept: Farm, pace: Speed) -> Text {
   ended = time.parse("2027-03-01T09:00:00Z") else panic("that's a moment")
   json.encode(Shelf { last_visit: Visit { farm: kept, speed: pace, ended } })
 }
-
-fn clock(tab: BrowserTab) -> Text { tab.texts(css(".clock")).join("") }
 
 test "a day takes a minute, and a reload loses none of it" {
   set_time_limit(120s)
@@ -42,7 +43,7 @@ test "the farm carries on while the tab is hidden, for three days at most" {
   tab.show()
   wait(5s)
   expect clock(tab).starts_with("Day 5,")
-  expect tab.has_text(css(".toasts"), "While you were away, 3 days passed.")
+  expect messages(tab).contains("While you were away, 3 days passed.")
 }
 
 test "a reload while the farm is catching up loses none of the days that it missed" {
@@ -55,7 +56,7 @@ test "a reload while the farm is catching up loses none of the days that it miss
   tab.reload()
   wait(5s)
   expect clock(tab).starts_with("Day 4,")
-  expect tab.has_text(css(".toasts"), "While you were away, 3 days passed.")
+  expect messages(tab).contains("While you were away, 3 days passed.")
 }
 
 test "Pause stops the catching up, and keeps the days that are left" {
@@ -77,13 +78,12 @@ test "Pause stops the catching up, and keeps the days that are left" {
   wait(1s)
   expect clock(tab) == stopped
   (pace, is_in_another_tab) = each(("1×", false), ("3×", true))
-  later = if is_in_another_tab { open_tab("/") } else { tab }
+  later = if is_in_another_tab { open_window() } else { tab }
   if is_in_another_tab { tab.hide() }
-  later.set_frame_rate(4)
   later.click(pace)
   wait(5s)
   expect clock(later).starts_with("Day 4,")
-  expect later.has_text(css(".toasts"), "While you were away, 3 days passed.")
+  expect messages(later).contains("While you were away, 3 days passed.")
 }
 
 type Interruption = reload | glance_away | other_tab_saves
@@ -93,7 +93,7 @@ fn interrupt(tab: BrowserTab, how: Interruption) {
   tab.hide()
   wait(6s)
   if how == :other_tab_saves {
-    other = open_tab("/")
+    other = open_window()
     other.click("1×")
     other.close()
   }
@@ -154,20 +154,13 @@ fn make_move(move: Move, edit tabs: [BrowserTab], edit tally: Tally) {
 }
 
 fn last_visit(tab: BrowserTab) -> Visit {
-  saved = tab.stored(:local, "farm") else panic("nothing has been saved")
-  json.decode<Shelf>(saved).last_visit else panic("that has no farm")
+  json.decode<Shelf>(stored_save(tab)).last_visit else panic("that has no farm")
 }
 
 test "however I pause, reload or switch tabs, the farm gets the time that it missed, just once" {
   set_time_limit(5m)
   var rng = random.new(each(1..=4))
-  var tabs = [open_farm(Farm(1)), open_tab("/")]
-  for tab in tabs {
-    // A small picture is quicker to draw.
-    tab.resize(360, 740)
-    tab.set_frame_rate(4)
-  }
-
+  var tabs = [open_farm(Farm(1), screen: small_window), open_window(screen: small_window)]
   tabs[1].hide()
 
   // No round has absences enough to reach the limit of three days.
@@ -230,7 +223,6 @@ test "a new farm gets none of the days that the old one missed" {
 
 test "a damaged save gives way to a new farm, and the page says so" {
   set_time_limit(120s)
-  tab = open_blank_tab()
   (sound, broken) = each(
     (`null,"cream"`, "null,null"),
     (`"poured":`, `"poured":[],"was_poured":`),
@@ -239,8 +231,7 @@ test "a damaged save gives way to a new farm, and the page says so" {
     (`"growth":`, `"growth":-1000000,"was":`),
     (`"now":`, `"now":9223372036854775807,"was":`),
   )
-  tab.store(:local, "farm", as_saved(kept_for(1), :normal).replace(sound, broken))
-  tab.visit("/")
+  tab = open_window(save: as_saved(kept_for(1), :normal).replace(sound, broken))
   expect tab.is_visible("Your saved farm couldn't be read, so a new queen has moved in.")
 }
 
@@ -262,11 +253,11 @@ test "whatever a save gives for any figure, the page refuses it or else goes on 
   number = each(-Int.max_value(), -1_000_000, 1_000_000_000_000, Int.max_value())
   expect figures_in(sound).size > 20
   for name in figures_in(sound) {
-    tab.store(:local, "farm", sound.replace(name, "{name}{number},\"was\":"))
+    store_save(tab, sound.replace(name, "{name}{number},\"was\":"))
     wait(500ms)
   }
 
-  tab.store(:local, "farm", sound)
+  store_save(tab, sound)
   wait(2s)
   expect clock(tab) > calendar.date(kept.world.now)
 }
@@ -288,11 +279,11 @@ test "nor can any figure about the royals stop the page" {
       save = save.replace("\"{name}\":", "\"{name}\":{number},\"was_{name}\":")
     }
 
-    tab.store(:local, "farm", save)
+    store_save(tab, save)
     wait(500ms)
   }
 
-  tab.store(:local, "farm", sound)
+  store_save(tab, sound)
   wait(3s)
   expect clock(tab) > calendar.date(kept.world.now)
 }
@@ -317,21 +308,12 @@ test "a tab that slept through another's save takes it up, and doesn't write ove
   set_time_limit(120s)
   tab = open_farm(Farm(1), speed: :normal)
   tab.hide()
-  tab.store(:local, "farm", as_saved(kept_for(2), :paused), is_heard: false)
+  store_save(tab, as_saved(kept_for(2), :paused), is_heard: false)
   wait(20s)
   tab.show()
   if each(true, false) { wait(1s) } else { tab.click("Pause") }
   tab.reload()
   expect clock(tab) == "Day 3, 08:00"
-}
-
-// A small picture is quicker to draw.
-fn open_window() -> BrowserTab {
-  tab = open_blank_tab()
-  tab.resize(360, 740)
-  tab.visit("/")
-  tab.set_frame_rate(4)
-  tab
 }
 
 fn hours_shown(tab: BrowserTab) -> Int {
@@ -353,11 +335,11 @@ type InSecondWindow = pause | drip | hide | close
 
 test "a second window takes up the farm that the first is showing, and doesn't turn it back" {
   set_time_limit(120s)
-  first = open_window()
+  first = open_window(screen: small_window)
   first.click(each("10×", "3×"))
   wait(8s)
   (hours, workers) = (hours_shown(first), workers_shown(first))
-  second = open_window()
+  second = open_window(screen: small_window)
   expect hours_shown(second) >= hours
   wait(500ms)
   latest = hours_shown(first)
@@ -389,16 +371,16 @@ test "a look at a second tab doesn't bring back a queen who has flown, or announ
   set_time_limit(120s)
   var kept = farm_with_a_winged_queen(7)
   kept.drip(at(43, 13))
-  (first, second) = (open_farm(kept), open_window())
+  (first, second) = (open_farm(kept), open_window(screen: small_window))
   second.hide()
   first.click("10×")
-  while first.texts(css(".royals dd"))[1] == "0" { wait(250ms) }
+  while figure(first, "Flown") == "0" { wait(250ms) }
   second.show()
-  expect second.texts(css(".royals dd"))[1] == "1"
+  expect figure(second, "Flown") == "1"
   wait(250ms)
   second.hide()
   for _ in 0..20 {
-    expect first.texts(css(".royals dd"))[1] == "1"
+    expect figure(first, "Flown") == "1"
     expect messages(first).split_text("has flown").list().size == 2
     wait(250ms)
   }
@@ -455,7 +437,7 @@ fn Desk.take_turn(edit self, turn: Turn, i: Int, column: Column) {
     :reload => tab.reload()
     :reopen => {
       tab.close()
-      @windows[i] = open_window()
+      @windows[i] = open_window(screen: small_window)
     }
     :pause => {
       @choose(tab, :paused)
@@ -483,10 +465,9 @@ fn Desk.take_turn(edit self, turn: Turn, i: Int, column: Column) {
 test "whatever I do in three windows is done to one farm, whose clock never goes back" {
   set_time_limit(5m)
   var rng = random.new(each(1..=4))
-  first = open_farm(Farm(1))
-  first.resize(360, 740)
+  first = open_farm(Farm(1), screen: small_window)
   var desk = Desk {
-    windows: [first, open_window(), open_window()],
+    windows: [first, open_window(screen: small_window), open_window(screen: small_window)],
     hours: [8, 8, 8],
     model: Farm(1),
   }
@@ -515,7 +496,7 @@ test "two windows that both show a farm keep the pace of one" {
   set_time_limit(120s)
   first = open_farm(Farm(1))
   wait(100ms)
-  second = open_window()
+  second = open_window(screen: small_window)
   second.set_frame_rate(7)
   (pace, reached) = each(("1×", "Day 1, 10:00"), ("10×", "Day 2, 08:00"))
   first.click(pace)
@@ -526,16 +507,17 @@ test "two windows that both show a farm keep the pace of one" {
 
 test "a second window doesn't start a farm of its own, though nothing has been done in the first" {
   set_time_limit(120s)
-  first = open_window()
+  first = open_window(screen: small_window)
   wait(5500ms)
-  expect clock(first) == "Day 1, 10:00" and clock(open_window()) == "Day 1, 10:00"
+  expect clock(first) == "Day 1, 10:00"
+    and clock(open_window(screen: small_window)) == "Day 1, 10:00"
 }
 
 test "a save that crosses with a change or a new farm in another window doesn't undo it" {
   set_time_limit(120s)
   tab = open_farm(kept_for(2))
   tab.click("Pause")
-  late_save = tab.stored(:local, "farm")
+  late_save = stored_save(tab)
   is_new_farm = each(false, true)
   if is_new_farm {
     tab.click("New farm")
@@ -545,7 +527,7 @@ test "a save that crosses with a change or a new farm in another window doesn't 
   }
 
   kept = json.encode(last_visit(tab).farm)
-  tab.store(:local, "farm", late_save)
+  store_save(tab, late_save)
   expect json.encode(last_visit(tab).farm) == kept
   expect if is_new_farm { clock(tab) == "Day 1, 08:00" } else { tab.value("Lower the lamp") == "7" }
 }
@@ -560,9 +542,9 @@ test "a Pause that's heard late stops every window at the latest hour that any h
   wait(1s)
   shown = clock(tab)
   expect shown > "Day 1, 08:00"
-  tab.store(:local, "farm", json.encode(Shelf { last_visit: late }))
+  store_save(tab, json.encode(Shelf { last_visit: late }))
   expect tab.texts(css("header [aria-pressed=true]")) != ["10×"]
-  other = open_window()
+  other = open_window(screen: small_window)
   wait(1s)
   expect clock(tab) == shown and clock(other) == shown
 }
@@ -617,8 +599,6 @@ test "the page says how a royal has emerged, by name" {
   tab = open_farm(farm_with_a_ripe_royal(hours * calendar.hour), speed: :normal)
   expect tab.is_visible(message) and tab.texts(css(".workers h2")) == [workers]
 }
-
-fn messages(tab: BrowserTab) -> Text { tab.texts(css(".toasts")).join("") }
 
 test "the news counts a flight in place of announcing it, and her story is kept" {
   set_time_limit(120s)
@@ -705,7 +685,7 @@ test "a paused farm shows how much it has to catch up, until it's given a speed"
   expect tab.count(css(".backlog")) == 0
   missed = Backlog { ticks, before: census.progress(Farm(1)) }
   visit = Visit { farm: Farm(1), speed: :paused, ended: Clock.now(), backlog: missed }
-  tab.store(:local, "farm", json.encode(Shelf { last_visit: visit }))
+  store_save(tab, json.encode(Shelf { last_visit: visit }))
   wait(1s)
   expect tab.texts(css(".backlog")) == [shown]
   tab.reload()

@@ -5,14 +5,53 @@ import ./picture/pen { center_of }
 import ./rules/farm { Farm }
 import ./rules/grid { Cell }
 
-// Opens the page on a farm that has been saved, and lets it draw.
-pub fn open_farm(saved: Farm, speed: Speed = :paused) -> BrowserTab {
+pub type Screen = desktop | window(width: Int, height: Int) | phone(width: Int, height: Int)
+
+// A small picture is quicker to draw.
+pub const small_window: Screen = :window(360, 740)
+
+// Opens the page in a new window of the same browser, having first stored any save that's given.
+pub fn open_window(screen: Screen = :desktop, save: Text? = none) -> BrowserTab {
   tab = open_blank_tab()
-  tab.store(:local, "farm", keeper.as_saved(saved, speed))
+  if screen is :phone(_, _) { tab.add_touch_screen() }
+  if screen is :window(width, height) | :phone(width, height) { tab.resize(width, height) }
+  if save is some(text) { store_save(tab, text) }
   tab.visit("/")
   tab.set_frame_rate(4)
+  tab
+}
+
+// Opens the page on a farm that has been saved, and lets it draw.
+pub fn open_farm(saved: Farm, speed: Speed = :paused, screen: Screen = :desktop) -> BrowserTab {
+  tab = open_window(screen: screen, save: keeper.as_saved(saved, speed))
   wait(600ms)
   tab
+}
+
+pub fn stored_save(tab: BrowserTab) -> Text {
+  tab.stored(:local, "farm") else panic("nothing has been saved")
+}
+
+// A page that's open takes this for another window's save.
+pub fn store_save(tab: BrowserTab, save: Str, is_heard: Bool = true) {
+  tab.store(:local, "farm", save, is_heard: is_heard)
+}
+
+pub fn clock(tab: BrowserTab) -> Text { tab.texts(css(".clock")).join("") }
+
+pub fn messages(tab: BrowserTab) -> Text { tab.texts(css(".toasts")).join("") }
+
+// What a panel shows beside this label.
+pub fn figure(tab: BrowserTab, label: Str) -> Text {
+  [line] = tab.texts(css(".figures div", showing: label)) else panic("no one figure is {label}")
+  line.strip_prefix("{label} ") else panic("that's only part of a label")
+}
+
+pub fn seeds_outside(tab: BrowserTab) -> Text { figure(tab, "Seeds outside") }
+
+// The lamp's column, and how far it's lowered.
+pub fn lamp_sliders(tab: BrowserTab) -> (Text, Text) {
+  (tab.value("Slide the lamp"), tab.value("Lower the lamp"))
 }
 
 // The scene is 92 cells wide, and the glass begins 4 cells in and 10 cells down.

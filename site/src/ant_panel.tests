@@ -3,7 +3,7 @@ import ./rules/farm { Farm }
 import ./rules/fixtures {
   at, farm_with_a_winged_queen, lower_room, staffed, two_room_world, upper_room, worker_on,
 }
-import ./rules/keeping { run_for }
+import ./rules/keeping { kept_for, look_after, run_for }
 import ./rules/mind { Encounter }
 import ./visitor { color_at, figure, messages, open_farm, store_save, tap }
 
@@ -203,6 +203,24 @@ test "when she dies the page says so, and her story can still be read" {
   tab.click("Painted ant")
   tab.click("Clover, who lived 18 days")
   expect tab.texts(css(".journal li")) == ["Day 1 Left her cocoon."]
+}
+
+test "of thirteen painted workers who have died, the last twelve are remembered, latest first" {
+  set_time_limit(5m)
+  var farm = kept_for(25, care: look_after), names = List<Text>()
+  for _ in 0..13 {
+    oldest = farm.ants.first_where(ant => ant.is_worker())?.id else panic("there are always some")
+    expect farm.paint(oldest)
+    names.push(story.name(oldest))
+    while farm.painted is not none { farm.tick() }
+  }
+
+  tab = open_farm(farm)
+  tab.click("Painted ant")
+  listed = tab.texts(css(".past-lives summary"))
+  expect listed.map(line => "{line.cut(',').0}") == names[1..].reversed()
+  expect listed.first() == "Vetch, who lived 19 days"
+  expect listed.last() == "Saffron, who lived 19 days"
 }
 
 test "a winged queen can be painted, and her panel follows her until she has flown" {

@@ -44,6 +44,23 @@ test "the keys that the guide lists pick a tool and a speed" {
   expect tab.texts(css("[aria-pressed=true]")) == ["3×", "Seeds", "Sand"]
 }
 
+test "keys choose tools and speeds, and Space uses a tool, but Enter with Ctrl or Alt doesn't" {
+  set_time_limit(120s)
+  tab = open_farm(Farm(1))
+  for (key, choice) in [
+    ("p", "Paint"), ("3", "10×"), ("w", "Water"), ("1", "1×"), ("s", "Seeds"), ("0", "Pause"),
+  ] {
+    expect tab.attribute(choice, "aria-pressed") == "false"
+    tab.press(key)
+    expect tab.attribute(choice, "aria-pressed") == "true"
+  }
+
+  for keys in ["ctrl+enter", "alt+enter"] { tab.press_in(css("canvas"), keys) }
+  expect seeds_outside(tab) == "0"
+  tab.press_in(css("canvas"), "space")
+  expect seeds_outside(tab) == "8"
+}
+
 test "the guide explains royal eggs and the flight" {
   set_time_limit(120s)
   tab = open_farm(kept_for(0))

@@ -93,3 +93,12 @@ test "whichever way a drag can take the picture, the keys can too" {
   for _ in 0..6 { tab.press_in(css("canvas"), "shift+{key}") }
   expect probe_reading(tab) == dragged
 }
+
+test "the wheel over the picture scrolls the page, and doesn't zoom" {
+  set_time_limit(120s)
+  tab = open_farm(Farm(1), screen: :window(390, 600))
+  top = tab.bounding_box(css("canvas")).y
+  tab.scroll_by(css("canvas"), 0.0, 100.0)
+  wait(500ms)
+  expect tab.bounding_box(css("canvas")).y == top - 100.0 and tab.is_disabled("Zoom out")
+}

@@ -8,6 +8,8 @@ import ./rules/fixtures {
   at, farm_with, farm_with_a_winged_queen, larva_at, lower_room, staffed, two_room_world,
   upper_room, worker_on, young_at,
 }
+import ./rules/grid
+import ./rules/keeping { days_kept, kept_for, look_after }
 import ./rules/queen { Queen }
 import ./rules/upbringing { Upbringing }
 import ./rules/world { World }
@@ -246,4 +248,23 @@ test "a winged queen is ready to fly, and after a drop beside the door she's cou
   expect waiting_and_flown(tab) == ("0", "1") and tab.count(css(".royals li")) == 0
   tab.reload()
   expect waiting_and_flown(tab) == ("0", "1")
+}
+
+// From the 26th morning the first chamber is shaded, and the door has a drop every fifth day.
+fn look_after_and_send_off(edit farm: Farm) {
+  look_after(edit farm)
+  if days_kept(farm) == 25 { expect farm.shade(at(40, 21)) }
+  if days_kept(farm) >= 25 and days_kept(farm) % 5 == 0 { farm.drip(grid.door) }
+}
+
+// The figures were recorded, and not worked out from the rules.
+test "a farm that's shaded, and whose door is watered, shows the recorded figures after 40 days" {
+  set_time_limit(5m)
+  (seed, workers, chambers, dug, stored, waiting, flown) =
+    each((1, 62, 15, 564, 655, 2, 6), (2, 63, 13, 538, 650, 2, 5))
+  tab = open_farm(kept_for(40, seed: seed, care: look_after_and_send_off))
+  expect clock(tab) == "Day 41, 08:00" and tab.texts(css(".workers h2")) == ["{workers} workers"]
+  expect figure(tab, "Chambers") == "{chambers}" and figure(tab, "Grains dug") == "{dug}"
+  expect figure(tab, "Crumbs stored") == "{stored}"
+  expect waiting_and_flown(tab) == ("{waiting}", "{flown}")
 }

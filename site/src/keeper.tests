@@ -326,6 +326,8 @@ fn workers_shown(tab: BrowserTab) -> Int {
   tab.texts(css(".workers h2"))[0].cut(' ').0.to_int() else panic("that's no count")
 }
 
+fn name_painted(tab: BrowserTab) -> Text { tab.texts(css(".portrait h2"))[0].cut(',').0 }
+
 fn is_wet(tab: BrowserTab, x: F64, y: F64) -> Bool {
   point_at(tab, x, y)
   not tab.has_text(css(".probe"), "30% damp")
@@ -386,6 +388,22 @@ test "a look at a second tab doesn't bring back a queen who has flown, or announ
   }
 
   expect not messages(second).contains("has flown")
+}
+
+test "painting in a window that has only just come into view paints one worker in both" {
+  set_time_limit(120s)
+  first = open_farm(kept_for(3), screen: small_window)
+  second = open_window(screen: small_window)
+  for tab in [first, second] { tab.click("Painted ant") }
+  second.hide()
+  first.click("10×")
+  wait(6s)
+  latest = hours_shown(first)
+  second.show()
+  second.click("Paint the youngest worker")
+  expect hours_shown(first) >= latest
+  wait(1s)
+  expect name_painted(second) == name_painted(first) and hours_shown(first) >= latest
 }
 
 type Turn = look | reload | reopen | pause | choose_speed | sow | drip | slide_lamp

@@ -1,4 +1,9 @@
-import ./rules/fixtures { at, larva_at, lower_room, two_room_world, upper_room, worker_on }
+import ./rules/body { Load }
+import ./rules/fixtures {
+  at, grown_world, larva_at, lower_room, staffed, two_room_world, upper_room, winged_queen,
+  worker_on,
+}
+import ./rules/keeping { run_for }
 
 expect (span(calendar.hour), span(47 * calendar.hour)) == ("1 hour", "1 day")
 
@@ -36,4 +41,26 @@ test "a worker who has no job says when she's making a round" {
   expect activity(worker, two_room_world()) == "Pausing"
   worker.round = [upper_room]
   expect activity(worker, two_room_world()) == "Making a round of the nest"
+}
+
+test "a worker's activity says what she's carrying, and what for" {
+  (need, load, expected) = each<(Need, Load, Str)>(
+    (:open_face, :grain(:apricot), "Hauling a grain of apricot sand to the mound"),
+    (:loose_seed, :crumb, "Carrying a crumb to the granary"),
+    (:hungry_mouth, :crumb, "Taking a crumb to whoever is hungry"),
+  )
+  var worker = worker_on(1, need)
+  worker.body.load = load
+  expect activity(worker, two_room_world()) == expected
+}
+
+test "a hungry winged queen is going to a chamber while she walks, and then waiting to be fed" {
+  var world = grown_world()
+  clover = winged_queen(edit world, 101, at(42, 30))
+  world.now += 2 * calendar.day
+  var farm = staffed(world, [clover])
+  farm.tick()
+  expect activity(farm.ants[1], farm.world) == "Going to a chamber to wait for a meal"
+  run_for(edit farm, calendar.hour)
+  expect activity(farm.ants[1], farm.world) == "Waiting to be fed"
 }

@@ -1,9 +1,11 @@
 import random { Rng }
+import ./rules/ant { Ant }
 import ./rules/calendar { day }
 import ./rules/climate { Climate }
 import ./rules/farm { Farm }
 import ./rules/fixtures {
-  at, farm_with, larva_at, lower_room, staffed, two_room_world, upper_room, winged_queen, young_at,
+  at, carry, farm_with, larva_at, lower_room, staffed, two_room_world, upper_floor, upper_room,
+  winged_queen, worker_on, young_at,
 }
 
 expect mood(BroodReport { count: 3, content: 1, commonest: :dry }) == "some too dry"
@@ -84,6 +86,23 @@ test "a fed winged queen at a dry or cool door displaces no advice but that all 
   is_ready = earlier == :thriving and not is_hungry and (is_cool or is_dry)
   expect census.situation(staffed(world, [clover]))
     == if is_ready { :ready_to_fly } else { earlier }
+}
+
+test "cocoons are said to be too hot, until two of them are being carried" {
+  (carried, expected) = each(
+    (0, "The cocoons are too hot. Raise the lamp, or slide it away from them."),
+    (1, "The cocoons are too hot. Raise the lamp, or slide it away from them."),
+    (2, "The nurses are carrying brood to beds that suit it better."),
+  )
+  var weather = Climate()
+  weather.lamp.lowering = 7
+  cocoons = List.filled_by(3, i => young_at(i + 1, at(36 + i, upper_floor), :cocoon))
+  var world = farm_with(cocoons, weather).world
+  nurses = List.filled_by(carried, i => {
+    Ant { ..worker_on(10 + i, :fretful_brood), body: carry(edit world, i, at(42, 30)) }
+  })
+
+  expect advice(census.situation(staffed(world, nurses)), weather.lamp) == expected
 }
 
 // A few of one stage lie at any depth, and some may have been watered. The lamp is often as far up

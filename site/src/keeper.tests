@@ -221,6 +221,29 @@ test "a new farm gets none of the days that the old one missed" {
   expect clock(tab) == "Day 1, 08:00"
 }
 
+// The names in the object at this path, in the order that they're written.
+fn names_at(text: Str, path: [Str]) -> List<Text> {
+  var part = json.Tree.read_json(text) else panic("that isn't JSON")
+  for name in path { part = part.get(name) else panic("there's no {name}") }
+  :object(fields) = part else panic("that's no object")
+  fields.names
+}
+
+test "saves and bookmarks are written in the form that every release reads" {
+  set_time_limit(120s)
+  tab = open_farm(Farm(1), speed: :normal)
+  tab.hide()
+  wait(10m)
+  tab.show()
+  tab.click("3×")
+  wait(250ms)
+  (save, mark) = (stored_save(tab), tab.stored(:local, "bookmark") else panic("time has passed"))
+  expect names_at(save, ["last_visit"]) == ["farm", "speed", "ended", "backlog", "edition"]
+  expect names_at(save, ["last_visit", "edition"]) == ["farm_number", "changes"]
+  expect names_at(mark, []) == ["farm_number", "now", "watched", "backlog", "spare_time"]
+  expect names_at(mark, ["backlog"]) == ["ticks", "before"]
+}
+
 test "a damaged save gives way to a new farm, and the page says so" {
   set_time_limit(120s)
   (sound, broken) = each(

@@ -3,6 +3,7 @@
 import json { Json }
 import storage
 import widgets/toasts
+import ./announcements
 import ./paint { withdraw_undo }
 import ./rules/ant { Ant }
 import ./rules/calendar
@@ -12,7 +13,6 @@ import ./rules/farm { Farm }
 import ./rules/figures
 import ./rules/grid { Cell, Column }
 import ./story
-import ./words
 
 // At this rate, a day in the farm takes a minute.
 const ticks_per_second = 8
@@ -122,7 +122,7 @@ pub fn start_over() {
   replace_farm(new_farm())
   @edition = Edition { farm_number: @edition.farm_number + 1 }
   @backlog = none
-  announce.stop()
+  announcements.drop_those_waiting()
   set_speed(:normal)
 }
 
@@ -210,33 +210,16 @@ fn tick() {
   had_painted_ant = @farm.painted is not none
   is_summed_up = @backlog is some(missed) and missed.is_worth_news(@farm.world.now)
   tidings = @farm.tick()
-  for royal in tidings.royals { announce(story.emergence(royal)) }
-  if not is_summed_up {
-    for flier in tidings.fliers { announce(story.departure(flier)) }
-  }
-
+  announcements.tell_of_royals(tidings, is_summed_up)
   work_off_backlog(is_summed_up)
-  if had_painted_ant and @farm.painted is none and @farm.past_lives[0].ant.is_worker() {
-    toasts.show(story.obituary(@farm.past_lives[0]), duration: 12s)
-  }
-
+  if had_painted_ant and @farm.painted is none { announcements.tell_of_death(@farm.past_lives[0]) }
   @unshown.fliers += tidings.fliers
-}
-
-// A fourth toast replaces the oldest, and eight queens may take off at once, so these take turns.
-action announce(message: Text) {
-  queue if running
-
-  toasts.show(message, duration: 12s)
-  await sleep(2s)
 }
 
 fn work_off_backlog(is_summed_up: Bool) {
   missed = @backlog else return
   @backlog = if missed.ticks > 1 { Backlog { ..missed, ticks: missed.ticks - 1 } } else { none }
-  if @backlog is none and is_summed_up {
-    toasts.show(words.news(missed.before, census.progress(@farm)), duration: 12s)
-  }
+  if @backlog is none and is_summed_up { announcements.sum_up_absence(missed.before, @farm) }
 }
 
 fn is_absent() -> Bool {

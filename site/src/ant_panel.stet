@@ -1,13 +1,13 @@
 // The life of the painted ant, and of those who wore the paint before her.
 import ./camera
 import ./keeper
-import ./paint
 import ./rules/ant { Ant }
 import ./rules/calendar
 import ./rules/flight { Wings }
 import ./rules/mind { Need, most_urgency }
 import ./rules/work { Deed }
 import ./story
+import ./tools
 
 pub view AntPanel() {
   if keeper.farm.painted_ant() is some(ant) {
@@ -26,7 +26,9 @@ view Invitation() {
       "Take the paint and tap a worker, or start with the one who has the most life ahead of her."
     </p>
     if keeper.farm.youngest_worker() is some(youngest) {
-      <button class="primary" on.click={paint.dab(youngest)}>"Paint the youngest worker"</button>
+      <button class="primary" on.click={tools.use(:dab(youngest))}>
+        "Paint the youngest worker"
+      </button>
     } else {
       <p class="muted">"No workers have hatched yet."</p>
     }

@@ -1,19 +1,20 @@
 // The buttons and sliders under the glass.
 import icons { Icon }
-import ./hand { Tool }
+import ./hand
 import ./keeper
 import ./picture/color { Color }
 import ./picture/lens { Band, Lens }
 import ./picture/pen { cell_under }
-import ./rules/climate { Lamp, lowest_lamp }
+import ./rules/climate { lowest_lamp }
 import ./rules/grid
+import ./tools { Tool }
 import ./words
 
 pub view Toolbar() {
   <div class="toolbar">
     <div class="segmented tools" role="group" aria-label="Tool">
       for tool in Tool.all {
-        <button aria-pressed={hand.tool == tool} on.click={hand.pick_up(tool)}>
+        <button aria-pressed={tools.in_hand == tool} on.click={tools.pick_up(tool)}>
           match tool {
             :water => <Icon name={icons.droplet}/>
             :seeds => <Icon name={icons.wheat}/>
@@ -34,7 +35,7 @@ pub view Toolbar() {
   </div>
   <div class="caption">
     <p class="hint">
-      {hand.tool.hint}
+      {tools.in_hand.hint}
       if hand.lens == :plain { " Drag the lamp to move it." }
     </p>
     <ul class="legend">
@@ -63,19 +64,13 @@ pub view LampSliders() {
       label="Slide the lamp"
       setting={@lamp.column}
       most={grid.width - 1}
-      on.slide={
-        keeper.take_up_latest()
-        keeper.move_lamp(Lamp { ..@lamp, column: value })
-      }
+      on.slide={tools.use(:slide_lamp(value))}
     />
     <Slider
       label="Lower the lamp"
       setting={@lamp.lowering}
       most={lowest_lamp}
-      on.slide={
-        keeper.take_up_latest()
-        keeper.move_lamp(Lamp { ..@lamp, lowering: value })
-      }
+      on.slide={tools.use(:lower_lamp(value))}
     />
   </section>
 }

@@ -10,6 +10,7 @@ import ./picture/pen { Pen, Point, ring, scene_height, scene_width }
 import ./picture/scene { Scene }
 import ./picture/water
 import ./story
+import ./tools
 
 // A slow frame slows the farm down, since catching up would make the next frame slower still.
 const longest_frame_ms = 250.0
@@ -24,7 +25,7 @@ fn animate(canvas: HTMLCanvasElement) {
     elapsed = keeper.advance(seconds)
     for flier in elapsed.fliers { scene.launch(flier, keeper.farm) }
     scene.animate(keeper.farm, seconds, elapsed.ticks)
-    hand.let_drops_fall(seconds)
+    tools.let_drops_fall(seconds)
     if camera.is_following { follow_painted_ant(scene, seconds) }
 
     fit_to_screen(canvas)
@@ -47,7 +48,7 @@ fn draw_marker(pen: Pen, scene: Scene, pixel: F64) {
 }
 
 fn draw_hand(pen: Pen) {
-  for drop in hand.drops { water.draw_drop(pen, drop) }
+  for drop in tools.drops { water.draw_drop(pen, drop) }
   if hand.cursor is some(point) and not hand.is_at_lamp {
     ring(pen, "rgb(0 0 0 / 0.3)", 0.28, point, 1.3)
     ring(pen, "rgb(255 255 255 / 0.8)", 0.12, point, 1.3)

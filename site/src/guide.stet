@@ -1,8 +1,8 @@
 // A short guide to keeping ants, and the keys that work the page.
 import widgets/dialog
 import widgets/shortcuts { Command }
-import ./hand { Tool }
 import ./keeper { Speed }
+import ./tools { Tool }
 
 pub type Choice = tool(Tool) | speed(Speed)
 
@@ -19,7 +19,7 @@ pub const commands: List<Command<Choice>> = [
 
 pub fn make(choice: Choice) {
   match choice {
-    :tool(tool) => hand.pick_up(tool)
+    :tool(tool) => tools.pick_up(tool)
     :speed(speed) => keeper.set_speed(speed)
   }
 }

@@ -2,26 +2,15 @@
 import extra/gestures
 import ./camera
 import ./keeper
-import ./paint
 import ./picture/lens { Lens }
-import ./picture/pen { Aim, Point, cell_under, scene_height, scene_width }
+import ./picture/pen { Aim, Point, scene_height, scene_width }
 import ./picture/room
-import ./picture/water { Drop }
-import ./rules/grid
-
-pub table Tool | label: Str | hint: Str {
-  water        | "Water"    | "Tap the sand where you want a drop to soak in."
-  seeds        | "Seeds"    | "Tap the glass to scatter a pinch of seeds."
-  paint        | "Paint"    | "Tap a worker or a winged queen to dab her with paint."
-  shade        | "Shade"    | "Tap a chamber to cover it with red film, or again to take it off."
-}
+import ./tools
 
 // A pointer that has hold of the lamp, and how far from the bulb it took hold.
 data Grip { pointer: Int, offset: Point }
 
-pub var tool = Tool.water
 pub var lens = Lens.plain
-pub var drops: List<Drop> = []
 var aim: Aim? = none
 var grip: Grip? = none
 var pointers = gestures.Pointers()
@@ -32,8 +21,6 @@ pub live is_at_lamp = @grip is not none or (@cursor is some(point) and is_on_lam
 
 // On a sideways phone, the browser would take these for swipes that scroll the page.
 pub live is_dragging_lamp_or_pinching = @grip is not none or @pointers.count() > 1
-
-pub fn pick_up(chosen: Tool) { @tool = chosen }
 
 pub fn look_through(chosen: Lens) { @lens = chosen }
 
@@ -58,8 +45,8 @@ pub fn move(event: PointerEvent) {
   point = point_of(event)
   @aim = aim_of(event)
   if @grip is some(held) and held.pointer == event.id {
-    keeper.take_up_latest()
-    keeper.move_lamp(room.lamp_at(Point { x: point.x - held.offset.x, y: point.y - held.offset.y }))
+    bulb = Point { x: point.x - held.offset.x, y: point.y - held.offset.y }
+    tools.use(:drag_lamp(room.lamp_at(bulb)))
   } else if @pointers.move(event) is some(motion) {
     camera.apply(motion, event.width, event.height)
   }
@@ -74,7 +61,7 @@ pub fn turn_wheel(event: PointerEvent) {
 
 pub fn lift(event: PointerEvent) {
   let_go_of_lamp(event)
-  if @pointers.lift(event) { use_tool(point_of(event)) }
+  if @pointers.lift(event) { tools.use(:tap(point_of(event))) }
 }
 
 pub fn cancel(event: PointerEvent) {
@@ -95,7 +82,7 @@ pub fn press_key(event: KeyEvent) {
     "ArrowRight" => steer(event, 1.0, 0.0)
     "ArrowUp" => steer(event, 0.0, -1.0)
     "ArrowDown" => steer(event, 0.0, 1.0)
-    "Enter" | " " => use_tool(nudge(0.0, 0.0))
+    "Enter" | " " => tools.use(:tap(nudge(0.0, 0.0)))
     else => return
   }
 
@@ -116,24 +103,4 @@ fn nudge(right: F64, down: F64) -> ignorable Point {
 
   @aim = to
   camera.viewport.point_at(to)
-}
-
-fn use_tool(point: Point) {
-  keeper.take_up_latest()
-  cell = cell_under(point)
-  match @tool {
-    :paint => paint.dab_at(point)
-    :shade => keeper.shade(if pen.is_on_glass(point) { cell } else { none })
-    :seeds => keeper.scatter_seeds(grid.column(cell))
-    :water => {
-      target = keeper.farm.world.ground.soaking_place(cell)
-      keeper.drip(target)
-      @drops.push(Drop { target: pen.center_of(target) })
-    }
-  }
-}
-
-pub fn let_drops_fall(seconds: F64) {
-  for edit drop in @drops { drop.age += seconds }
-  @drops.retain(drop => not drop.has_soaked_in())
 }

@@ -4,6 +4,7 @@ import ./keeper
 import ./picture/pen { Point, center_of }
 import ./rules/ant { Ant }
 import ./story
+import ./tools
 
 // Ants are small and quick, so the brush finds one this many cells away.
 const brush_reach = 4.5
@@ -32,7 +33,6 @@ fn gap(ant: Ant, point: Point) -> F64 {
 
 // An ant who loses her paint would be lost in the crowd, so that can be undone.
 pub fn dab(ant: Ant) {
-  keeper.take_up_latest()
   previous = keeper.farm.painted_ant()
   keeper.paint(ant)
   @panel = :painted_ant
@@ -43,10 +43,7 @@ action offer_undo(previous: Ant, id: Int) {
   overlap if running
 
   news = "The paint has moved from {story.name(previous.id)} to {story.name(id)}."
-  if await toasts.show_with_button(news, "Undo") {
-    keeper.take_up_latest()
-    keeper.paint(previous)
-  }
+  if await toasts.show_with_button(news, "Undo") { tools.use(:undo_dab(previous)) }
 }
 
 // In any other farm, the same id may be another ant's.

@@ -1,5 +1,6 @@
 // The farm that the page is keeping, the clock that drives it, and its place in the browser's
 // storage. Every window keeps the same farm, so each takes up the latest before it does anything.
+import format
 import json { Json }
 import storage
 import widgets/toasts
@@ -55,15 +56,29 @@ data Shelf is Json { last_visit: Visit? = none }
 data Edition is Json { farm_number: Int = 0, changes: Int = 0 }
 Edition is Ordered
 
-// How far a farm has been played. It's too large to save at every tick, but the same ticks always
-// make the same farm, so the last save and a bookmark are enough for any window to catch up.
-data Bookmark is Json {
-  farm_number: Int,
-  now: Int,
+// How far a farm has been played, by the keeper's own clock.
+data Playhead is Json {
+  // When it was last watched.
   watched: Moment,
-  backlog: Backlog?,
+  backlog: Backlog? = none,
+  // The part of a tick that has passed since the last whole one.
   spare_time: F64 = 0.0,
 } where 0.0 <= spare_time < 1.0
+
+// A farm is too large to save at every tick, but the same ticks always make the same farm. So the
+// last save and a bookmark are enough for any window to catch up.
+data Bookmark is Json { farm_number: Int, now: Int, playhead: format.Flat<Playhead> }
+
+fn Bookmark.new(bookmarked: Farm, its_edition: Edition, reached: Playhead) -> Bookmark {
+  Bookmark {
+    farm_number: its_edition.farm_number,
+    now: bookmarked.world.now,
+    playhead: format.Flat(reached),
+  }
+}
+
+// A save has no part of a tick.
+fn Visit.playhead(self) -> Playhead { Playhead { watched: @ended, backlog: @backlog } }
 
 // The ticks of an absence that are still to be played, and how things stood when it began.
 data Backlog is Json { ticks: Missed, before: Progress }
@@ -89,16 +104,12 @@ live bookmark = storage.slot<Bookmark?>(
 
 pub var farm = @shelf.value.last_visit?.farm else new_farm()
 pub var speed = @shelf.value.last_visit?.speed else Speed.normal
-var last_watched = @shelf.value.last_visit?.ended else Clock.now()
-var last_saved = @last_watched
-var backlog = @shelf.value.last_visit?.backlog
+var playhead = @shelf.value.last_visit?.playhead() else Playhead { watched: Clock.now() }
+var last_saved = @playhead.watched
 var edition = @shelf.value.last_visit?.edition else Edition {}
 
 // Whether the page has been closed or hidden since it was last watched.
 var has_been_left = true
-
-// The part of a tick that has passed since the last whole one.
-var spare_time = 0.0
 
 // Whether another window has played some of the time since this one's last frame.
 var is_frame_shared = false
@@ -107,7 +118,7 @@ var is_frame_shared = false
 var unshown = Elapsed {}
 
 // The missed time that a paused farm will play once it's given a speed.
-pub live ticks_on_hold = if @speed == :paused { @backlog?.ticks } else { none }
+pub live ticks_on_hold = if @speed == :paused { @playhead.backlog?.ticks } else { none }
 
 fn new_farm() -> Farm { Farm(Random.below(1_000_000_000)) }
 
@@ -121,7 +132,7 @@ pub fn start_over() {
   note_any_absence()
   replace_farm(new_farm())
   @edition = Edition { farm_number: @edition.farm_number + 1 }
-  @backlog = none
+  @playhead.backlog = none
   announcements.drop_those_waiting()
   set_speed(:normal)
 }
@@ -178,29 +189,31 @@ pub data Elapsed { ticks: F64 = 0.0, fliers: List<Ant> = [] }
 // Lets a frame's worth of time pass.
 pub fn advance(frame_seconds: F64) -> Elapsed {
   take_up_latest()
-  unplayed = F64((Clock.now() - @last_watched).ms()) / 1000.0
+  unplayed = F64((Clock.now() - @playhead.watched).ms()) / 1000.0
   seconds = if @is_frame_shared { unplayed.clamp(0.0, frame_seconds) } else { frame_seconds }
   @is_frame_shared = false
   note_any_absence()
-  ticks = if @speed != :paused and @backlog is some(missed) {
+  ticks = if @speed != :paused and @playhead.backlog is some(missed) {
     min(seconds * catch_up_ticks_per_second, F64(missed.ticks))
   } else {
     seconds * F64(ticks_per_second * @speed.factor)
   }
 
   @unshown.ticks += ticks
-  @spare_time += ticks
-  has_ticks = @spare_time >= 1.0
-  while @spare_time >= 1.0 {
+  var due = @playhead.spare_time + ticks
+  has_ticks = due >= 1.0
+  while due >= 1.0 {
     tick()
-    @spare_time -= 1.0
+    due -= 1.0
   }
 
+  @playhead.spare_time = due
+
   // A new farm is saved at once, or a second window would start another.
-  if @shelf.value.last_visit is none or @last_watched - @last_saved >= time_between_saves {
+  if @shelf.value.last_visit is none or @playhead.watched - @last_saved >= time_between_saves {
     save()
   } else if has_ticks {
-    @bookmark.set(own_place())
+    @bookmark.set(own_bookmark())
   }
 
   replace(edit @unshown, Elapsed {})
@@ -208,7 +221,7 @@ pub fn advance(frame_seconds: F64) -> Elapsed {
 
 fn tick() {
   had_painted_ant = @farm.painted is not none
-  is_summed_up = @backlog is some(missed) and missed.is_worth_news(@farm.world.now)
+  is_summed_up = @playhead.backlog is some(missed) and missed.is_worth_news(@farm.world.now)
   tidings = @farm.tick()
   announcements.tell_of_royals(tidings, is_summed_up)
   work_off_backlog(is_summed_up)
@@ -217,28 +230,38 @@ fn tick() {
 }
 
 fn work_off_backlog(is_summed_up: Bool) {
-  missed = @backlog else return
-  @backlog = if missed.ticks > 1 { Backlog { ..missed, ticks: missed.ticks - 1 } } else { none }
-  if @backlog is none and is_summed_up { announcements.sum_up_absence(missed.before, @farm) }
+  missed = @playhead.backlog else return
+  @playhead.backlog = if missed.ticks > 1 {
+    Backlog { ..missed, ticks: missed.ticks - 1 }
+  } else {
+    none
+  }
+
+  if @playhead.backlog is none and is_summed_up {
+    announcements.sum_up_absence(missed.before, @farm)
+  }
 }
 
 fn is_absent() -> Bool {
-  @has_been_left or Clock.now() - @last_watched >= longest_stall
+  @has_been_left or Clock.now() - @playhead.watched >= longest_stall
 }
 
 fn note_any_absence() {
   now = Clock.now()
-  gap = now - @last_watched
+  gap = now - @playhead.watched
   was_absent = is_absent()
-  @last_watched = now
+  @playhead.watched = now
   @has_been_left = false
 
   // The device's clock may have been set back.
   @last_saved = min(@last_saved, now)
   missed = gap.ms() * ticks_per_second / 1000
   if was_absent and missed > 0 and @speed != :paused {
-    ticks = min((@backlog?.ticks else 0) + missed, most_ticks_missed)
-    @backlog = Backlog { ticks, before: @backlog?.before else census.progress(@farm) }
+    ticks = min((@playhead.backlog?.ticks else 0) + missed, most_ticks_missed)
+    @playhead.backlog = Backlog {
+      ticks,
+      before: @playhead.backlog?.before else census.progress(@farm),
+    }
   }
 }
 
@@ -254,24 +277,16 @@ fn save() {
   visit = Visit {
     farm: @farm,
     speed: @speed,
-    ended: @last_watched,
-    backlog: @backlog,
+    ended: @playhead.watched,
+    backlog: @playhead.backlog,
     edition: @edition,
   }
 
   @shelf.set(Shelf { last_visit: visit })
-  @last_saved = @last_watched
+  @last_saved = @playhead.watched
 }
 
-fn own_place() -> Bookmark {
-  Bookmark {
-    farm_number: @edition.farm_number,
-    now: @farm.world.now,
-    watched: @last_watched,
-    backlog: @backlog,
-    spare_time: @spare_time,
-  }
-}
+fn own_bookmark() -> Bookmark { Bookmark(@farm, @edition, @playhead) }
 
 // Brings this window's farm up to where the keeper last saw it, in any window.
 pub fn take_up_latest() {
@@ -296,14 +311,12 @@ fn play_up_to(place: Bookmark, is_news: Bool = false) -> ignorable Bool {
   }
 
   @unshown.ticks += F64(ticks)
-  carry_on_from(place)
+  carry_on_from(place.playhead.value)
   true
 }
 
-fn carry_on_from(place: Bookmark) {
-  @last_watched = place.watched
-  @backlog = place.backlog
-  @spare_time = place.spare_time
+fn carry_on_from(reached: Playhead) {
+  @playhead = reached
   @is_frame_shared = true
 }
 
@@ -311,31 +324,34 @@ fn carry_on_from(place: Bookmark) {
 // with ticks or a change in this one.
 fn adopt_saved_farm() {
   visit = @shelf.value.last_visit else return
-  theirs = visit.edition else Edition {}
-  own = own_place()
-  saved = Bookmark {
-    farm_number: theirs.farm_number,
-    now: visit.farm.world.now,
-    watched: visit.ended,
-    backlog: visit.backlog,
-  }
 
-  // It mustn't undo a change, or more ticks than can be played again.
-  is_same_farm = visit.edition?.farm_number == own.farm_number
-  if (visit.edition is not none and theirs < @edition)
-      or (is_same_farm and own.now - saved.now > most_ticks_unsaved) {
-    @edition = max(@edition, theirs)
-    return save_change()
-  }
+  // An older release's save has no edition, so nothing tells how it stands to this farm.
+  theirs = visit.edition else return take_as_it_is(visit)
+  if theirs < @edition { return write_over(theirs) }
+  if theirs.farm_number != @edition.farm_number { return take_as_it_is(visit) }
+  (own, saved) = (own_bookmark(), Bookmark(visit.farm, theirs, visit.playhead()))
+  if own.now - saved.now > most_ticks_unsaved { return write_over(theirs) }
 
-  // Whatever happened just before the save is still announced here.
-  if is_same_farm and not is_absent() { play_up_to(saved, is_news: true) }
+  // If the save is ahead, whatever happened just before it is still announced here.
+  if not is_absent() { play_up_to(saved, is_news: true) }
+  take_as_it_is(visit)
+
+  // If it's behind, it's played forward to where this window had got.
+  if play_up_to(own) { @bookmark.set(own) }
+}
+
+fn take_as_it_is(visit: Visit) {
   replace_farm(visit.farm)
   @speed = visit.speed
-  @edition = theirs
+  @edition = visit.edition else Edition {}
   @last_saved = visit.ended
-  carry_on_from(saved)
-  if is_same_farm and play_up_to(own) { @bookmark.set(own) }
+  carry_on_from(visit.playhead())
+}
+
+// This is for a save that would undo a change, or more ticks than can be played again.
+fn write_over(theirs: Edition) {
+  @edition = max(@edition, theirs)
+  save_change()
 }
 
 task follow_comings_and_goings {
@@ -345,7 +361,7 @@ task follow_comings_and_goings {
     @has_been_left = true
 
     // A tab that has been hidden since its last save has nothing new.
-    has_news = @last_saved != @last_watched
+    has_news = @last_saved != @playhead.watched
     if has_news or Window.is_visible() { take_up_latest() }
     if has_news { save() }
   }

@@ -591,8 +591,8 @@ test "a Pause that's heard late stops every window at the latest hour that any h
 test "a bookmark that's damaged, far ahead or for another farm is ignored" {
   set_time_limit(120s)
   tab = open_farm(Farm(1))
-  place = Bookmark { farm_number: 0, now: 9 * calendar.hour, watched: Clock.now(), backlog: none }
-  sound = json.encode(place)
+  start = Bookmark(Farm(1), Edition {}, Playhead { watched: Clock.now() })
+  sound = json.encode(Bookmark { ..start, now: 9 * calendar.hour })
   for (part, damage) in [
     (`"now":180`, `"now":1000000000`),
     (`"now":180`, `"now":-9223372036854775807`),

@@ -5,7 +5,7 @@ import ./rules/fixtures {
 }
 import ./rules/keeping { kept_for, look_after, run_for }
 import ./rules/mind { Encounter }
-import ./visitor { color_at, figure, messages, open_farm, store_save, tap }
+import ./visitor { as_saved, color_at, figure, messages, open_farm, store_save, tap }
 
 with test_tabs
 
@@ -172,7 +172,7 @@ test "a dab can't be undone once its farm has been replaced, here or by another 
   var repainted = two_sisters()
   expect repainted.paint(1)
   if each<Farm?>(repainted, Farm(2), none) is some(saved) {
-    store_save(tab, keeper.as_saved(saved, :paused))
+    store_save(tab, as_saved(saved, :paused))
   } else {
     tab.click("New farm")
     tab.click("Start over")

@@ -11,8 +11,9 @@ import ./colony_panel { ColonyPanel }
 import ./controls { Toolbar }
 import ./glass { Glass }
 import ./guide { Guide }
-import ./keeper { Speed }
+import ./keeper
 import ./paint { Panel }
+import ./playhead { Speed }
 import ./rules/calendar
 import ./rules/census
 import ./rules/farm { Farm }

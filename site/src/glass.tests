@@ -11,7 +11,9 @@ import ./rules/fixtures {
 import ./rules/grid { Cell }
 import ./rules/keeping { kept_for }
 import ./rules/world { World }
-import ./visitor { brightness_at, color_at, figure, is_under_film, open_farm, store_save, tap }
+import ./visitor {
+  as_saved, brightness_at, color_at, figure, is_under_film, open_farm, store_save, tap,
+}
 
 with test_tabs
 
@@ -61,7 +63,7 @@ test "under every lens the film shows on its chamber alone, and hides no brood o
   before = contents.map(((x, y)) => color_at(tab, x, y))
 
   expect farm.shade(upper_room)
-  store_save(tab, keeper.as_saved(farm, :paused))
+  store_save(tab, as_saved(farm, :paused))
   wait(1s)
   film = color_at(tab, 38.5, 19.2)
   is_clear = chosen is :warmth | :moisture
@@ -160,7 +162,7 @@ test "in a farm that another tab has paused, a worker is drawn where she is now"
   set_time_limit(120s)
   tab = open_farm(with_a_worker_at(lower_room))
   expect shows_an_ant_at(tab, lower_room)
-  store_save(tab, keeper.as_saved(with_a_worker_at(upper_room), :paused))
+  store_save(tab, as_saved(with_a_worker_at(upper_room), :paused))
   wait(2s)
   expect shows_an_ant_at(tab, upper_room) and not shows_an_ant_at(tab, lower_room)
 }
@@ -169,7 +171,7 @@ test "every ant of a paused farm is drawn where she is, whatever the tab showed 
   set_time_limit(120s)
   tab = open_farm(each(Farm(1), kept_for(3), kept_for(3, seed: 2)))
   farm = kept_for(4)
-  store_save(tab, keeper.as_saved(farm, :paused))
+  store_save(tab, as_saved(farm, :paused))
   wait(2s)
   for ant in farm.ants { expect shows_an_ant_at(tab, ant.body.place) }
 }

@@ -1,7 +1,8 @@
 // A short guide to keeping ants, and the keys that work the page.
 import widgets/dialog
 import widgets/shortcuts { Command }
-import ./keeper { Speed }
+import ./keeper
+import ./playhead { Speed }
 import ./tools { Tool }
 
 pub type Choice = tool(Tool) | speed(Speed)

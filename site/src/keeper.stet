@@ -1,18 +1,15 @@
 // The farm that the page is keeping, the clock that drives it, and its place in the browser's
 // storage. Every window keeps the same farm, so each takes up the latest before it does anything.
-import format
-import json { Json }
-import storage
 import widgets/toasts
 import ./announcements
 import ./paint { withdraw_undo }
+import ./playhead { Backlog, Playhead, Speed, most_ticks_missed }
 import ./rules/ant { Ant }
-import ./rules/calendar
-import ./rules/census { Progress }
+import ./rules/census
 import ./rules/climate { Lamp }
 import ./rules/farm { Farm }
-import ./rules/figures
 import ./rules/grid { Cell, Column }
+import ./shelf { Bookmark, Edition, Shelf, Visit }
 import ./story
 
 // At this rate, a day in the farm takes a minute.
@@ -20,9 +17,6 @@ const ticks_per_second = 8
 
 // A longer gap between frames is an absence, even if the page was never hidden.
 const longest_stall = 5s
-
-// The farm carries on while nobody is watching, but only for so long.
-const most_ticks_missed = 3 * calendar.day
 
 // The time that was missed is played back this fast.
 const catch_up_ticks_per_second = 400.0
@@ -32,81 +26,11 @@ const time_between_saves = 10s
 // This is more than can be played between two saves, even with an absence to catch up.
 const most_ticks_unsaved = 2 * most_ticks_missed
 
-pub table Speed | label: Str | factor: Int {
-  paused        | "Pause"    | 0
-  normal        | "1×"       | 1
-  brisk         | "3×"       | 3
-  racing        | "10×"      | 10
-}
-
-pub Speed is Json
-
-data Visit is Json {
-  farm: Farm,
-  speed: Speed,
-  ended: Moment,
-  backlog: Backlog? = none,
-  // Older releases saved none.
-  edition: Edition? = none,
-}
-
-data Shelf is Json { last_visit: Visit? = none }
-
-// Counts the times that the keeper has started over, and her changes to the farm since then.
-data Edition is Json { farm_number: Int = 0, changes: Int = 0 }
-Edition is Ordered
-
-// How far a farm has been played, by the keeper's own clock.
-data Playhead is Json {
-  // When it was last watched.
-  watched: Moment,
-  backlog: Backlog? = none,
-  // The part of a tick that has passed since the last whole one.
-  spare_time: F64 = 0.0,
-} where 0.0 <= spare_time < 1.0
-
-// A farm is too large to save at every tick, but the same ticks always make the same farm. So the
-// last save and a bookmark are enough for any window to catch up.
-data Bookmark is Json { farm_number: Int, now: Int, playhead: format.Flat<Playhead> }
-
-fn Bookmark.new(bookmarked: Farm, its_edition: Edition, reached: Playhead) -> Bookmark {
-  Bookmark {
-    farm_number: its_edition.farm_number,
-    now: bookmarked.world.now,
-    playhead: format.Flat(reached),
-  }
-}
-
-// A save has no part of a tick.
-fn Visit.playhead(self) -> Playhead { Playhead { watched: @ended, backlog: @backlog } }
-
-// The ticks of an absence that are still to be played, and how things stood when it began.
-data Backlog is Json { ticks: Missed, before: Progress }
-type Missed = Int where 1 <= it <= most_ticks_missed
-
-// Whether the whole absence comes to a day or more, and so will end with "While you were away".
-fn Backlog.is_worth_news(self, now: Int) -> Bool { now + @ticks - @before.now >= calendar.day }
-
-live shelf = storage.slot(
-  "farm",
-  Shelf {},
-  from_text: figures.read_if_sound<Shelf>,
-  on.outside_change: adopt_saved_farm(),
-)
-
-// This is none until there has been a tick since the last save.
-live bookmark = storage.slot<Bookmark?>(
-  "bookmark",
-  none,
-  from_text: figures.read_if_sound<Bookmark?>,
-  shows_notice: false,
-)
-
-pub var farm = @shelf.value.last_visit?.farm else new_farm()
-pub var speed = @shelf.value.last_visit?.speed else Speed.normal
-var playhead = @shelf.value.last_visit?.playhead() else Playhead { watched: Clock.now() }
-var last_saved = @playhead.watched
-var edition = @shelf.value.last_visit?.edition else Edition {}
+pub var farm = shelf.saved.value.last_visit?.farm else new_farm()
+pub var speed = shelf.saved.value.last_visit?.speed else Speed.normal
+var playhead = shelf.first_playhead
+var last_saved = shelf.first_playhead.watched
+var edition = shelf.saved.value.last_visit?.edition else Edition {}
 
 // Whether the page has been closed or hidden since it was last watched.
 var has_been_left = true
@@ -210,10 +134,10 @@ pub fn advance(frame_seconds: F64) -> Elapsed {
   @playhead.spare_time = due
 
   // A new farm is saved at once, or a second window would start another.
-  if @shelf.value.last_visit is none or @playhead.watched - @last_saved >= time_between_saves {
+  if shelf.saved.value.last_visit is none or @playhead.watched - @last_saved >= time_between_saves {
     save()
   } else if has_ticks {
-    @bookmark.set(own_bookmark())
+    shelf.bookmark.set(own_bookmark())
   }
 
   replace(edit @unshown, Elapsed {})
@@ -273,7 +197,7 @@ fn save_change() {
 }
 
 fn save() {
-  @bookmark.set(none)
+  shelf.bookmark.set(none)
   visit = Visit {
     farm: @farm,
     speed: @speed,
@@ -282,7 +206,7 @@ fn save() {
     edition: @edition,
   }
 
-  @shelf.set(Shelf { last_visit: visit })
+  shelf.saved.set(Shelf { last_visit: visit })
   @last_saved = @playhead.watched
 }
 
@@ -291,9 +215,10 @@ fn own_bookmark() -> Bookmark { Bookmark(@farm, @edition, @playhead) }
 // Brings this window's farm up to where the keeper last saw it, in any window.
 pub fn take_up_latest() {
   // A tab that the browser put to sleep hasn't heard what other tabs saved.
-  @shelf.read_again()
-  @bookmark.read_again()
-  if @shelf.value.last_visit is not none and @bookmark.value is some(place) {
+  shelf.saved.read_again()
+  adopt_any_outside_save()
+  shelf.bookmark.read_again()
+  if shelf.saved.value.last_visit is not none and shelf.bookmark.value is some(place) {
     play_up_to(place, is_news: not is_absent())
   }
 }
@@ -322,8 +247,8 @@ fn carry_on_from(reached: Playhead) {
 
 // Takes up what another window has saved. A save takes a moment to arrive, so it may have crossed
 // with ticks or a change in this one.
-fn adopt_saved_farm() {
-  visit = @shelf.value.last_visit else return
+fn adopt_any_outside_save() {
+  visit = shelf.take_outside_save() else return
 
   // An older release's save has no edition, so nothing tells how it stands to this farm.
   theirs = visit.edition else return take_as_it_is(visit)
@@ -337,10 +262,10 @@ fn adopt_saved_farm() {
   take_as_it_is(visit)
 
   // If it's behind, it's played forward to where this window had got.
-  if play_up_to(own) { @bookmark.set(own) }
+  if play_up_to(own) { shelf.bookmark.set(own) }
 }
 
-fn take_as_it_is(visit: Visit) {
+fn take_as_it_is(take visit: Visit) {
   replace_farm(visit.farm)
   @speed = visit.speed
   @edition = visit.edition else Edition {}
@@ -354,6 +279,13 @@ fn write_over(theirs: Edition) {
   save_change()
 }
 
+task hear_other_windows {
+  loop {
+    await until shelf.has_outside_save
+    adopt_any_outside_save()
+  }
+}
+
 task follow_comings_and_goings {
   take_up_latest()
   loop {
@@ -364,11 +296,5 @@ task follow_comings_and_goings {
     has_news = @last_saved != @playhead.watched
     if has_news or Window.is_visible() { take_up_latest() }
     if has_news { save() }
-  }
-}
-
-task report_damage {
-  if @shelf.is_unreadable {
-    toasts.show("Your saved farm couldn't be read, so a new queen has moved in.", kind: :warning)
   }
 }

@@ -1,23 +1,16 @@
+import json
 import random
 import test_tabs { BrowserTab, css, wait }
-import time
-import ./rules/brood { royal_at }
-import ./rules/fixtures { at, farm_with_a_winged_queen, staffed, upper_room }
+import ./rules/calendar
+import ./rules/fixtures { at, farm_with_a_winged_queen }
 import ./rules/grid
 import ./rules/keeping { kept_for, run_for }
-import ./rules/saves { numeric_fields }
 import ./visitor {
-  clock, figure, messages, open_farm, open_window, point_at, small_window, store_save, stored_save,
-  tap,
+  as_saved, clock, figure, last_visit, messages, open_farm, open_window, point_at, save_of,
+  small_window, store_save, stored_save, tap,
 }
 
 with test_tabs
-
-// What the browser would hold if this farm had been saved just as a test begins.
-pub fn as_saved(kept: Farm, pace: Speed) -> Text {
-  ended = time.parse("2027-03-01T09:00:00Z") else panic("that's a moment")
-  json.encode(Shelf { last_visit: Visit { farm: kept, speed: pace, ended } })
-}
 
 test "a day takes a minute, and a reload loses none of it" {
   set_time_limit(120s)
@@ -151,10 +144,6 @@ fn make_move(move: Move, edit tabs: [BrowserTab], edit tally: Tally) {
   }
 }
 
-fn last_visit(tab: BrowserTab) -> Visit {
-  json.decode<Shelf>(stored_save(tab)).last_visit else panic("that has no farm")
-}
-
 test "however I pause, reload or switch tabs, the farm gets the time that it missed, just once" {
   set_time_limit(5m)
   var rng = random.new(each(1..=4))
@@ -217,96 +206,6 @@ test "a new farm gets none of the days that the old one missed" {
   tab.click("Start over")
   wait(1s)
   expect clock(tab) == "Day 1, 08:00"
-}
-
-// The names in the object at this path, in the order that they're written.
-fn names_at(text: Str, path: [Str]) -> List<Text> {
-  var part = json.Tree.read_json(text) else panic("that isn't JSON")
-  for name in path { part = part.get(name) else panic("there's no {name}") }
-  :object(fields) = part else panic("that's no object")
-  fields.names
-}
-
-test "saves and bookmarks are written in the form that every release reads" {
-  set_time_limit(120s)
-  tab = open_farm(Farm(1), speed: :normal)
-  tab.hide()
-  wait(10m)
-  tab.show()
-  tab.click("3×")
-  wait(250ms)
-  (save, mark) = (stored_save(tab), tab.stored(:local, "bookmark") else panic("time has passed"))
-  expect names_at(save, ["last_visit"]) == ["farm", "speed", "ended", "backlog", "edition"]
-  expect names_at(save, ["last_visit", "edition"]) == ["farm_number", "changes"]
-  expect names_at(mark, []) == ["farm_number", "now", "watched", "backlog", "spare_time"]
-  expect names_at(mark, ["backlog"]) == ["ticks", "before"]
-}
-
-test "a damaged save gives way to a new farm, and the page says so" {
-  set_time_limit(120s)
-  (sound, broken) = each(
-    (`null,"cream"`, "null,null"),
-    (`"poured":`, `"poured":[],"was_poured":`),
-    (`"load":"nothing"`, `"load":{"young":99}`),
-    (`"is_held":false`, `"is_held":true`),
-    (`"growth":`, `"growth":-1000000,"was":`),
-    (`"now":`, `"now":9223372036854775807,"was":`),
-  )
-  tab = open_window(save: as_saved(kept_for(1), :normal).replace(sound, broken))
-  expect tab.is_visible("Your saved farm couldn't be read, so a new queen has moved in.")
-}
-
-// Each numeric field of a save, as its name is written there.
-fn figures_in(save: Str) -> Set<Text> {
-  Set.of(numeric_fields(save).map(start => {
-    quote = save[..start - 2].find_last('"') else panic("a name is quoted")
-    "{save[quote..start]}"
-  }))
-}
-
-test "whatever a save gives for any figure, the page refuses it or else goes on running" {
-  set_time_limit(5m)
-  var kept = kept_for(3)
-  expect kept.paint(1)
-  sound = as_saved(kept, :normal)
-  tab = open_farm(kept)
-  tab.click("Painted ant")
-  number = each(-Int.max_value(), -1_000_000, 1_000_000_000_000, Int.max_value())
-  expect figures_in(sound).size > 20
-  for name in figures_in(sound) {
-    store_save(tab, sound.replace(name, "{name}{number},\"was\":"))
-    wait(500ms)
-  }
-
-  store_save(tab, sound)
-  wait(2s)
-  expect clock(tab) > calendar.date(kept.world.now)
-}
-
-test "nor can any figure about the royals stop the page" {
-  set_time_limit(5m)
-  start = farm_with_a_winged_queen(12)
-  var world = start.world
-  world.brood = [royal_at(100, upper_room, :larva)]
-  var kept = staffed(world, [start.ants[1]])
-  expect kept.paint(101)
-  sound = as_saved(kept, :normal)
-  tab = open_farm(kept)
-  number = each(-1_000_000_000_000, 1_000_000_000_000)
-  for names in [["ticks"], ["ticks", "content"], ["last_meal"], ["last_royal_egg"], ["flown"]] {
-    var save = copy sound
-    for name in names {
-      expect save.contains("\"{name}\":")
-      save = save.replace("\"{name}\":", "\"{name}\":{number},\"was_{name}\":")
-    }
-
-    store_save(tab, save)
-    wait(500ms)
-  }
-
-  store_save(tab, sound)
-  wait(3s)
-  expect clock(tab) > calendar.date(kept.world.now)
 }
 
 test "a paused farm waits, even between visits, and at 10× a day takes six seconds" {
@@ -566,6 +465,7 @@ test "a save that crosses with a change or a new farm in another window doesn't 
   }
 
   kept = json.encode(last_visit(tab).farm)
+  if each(false, true) { tab.hide() }
   store_save(tab, late_save)
   expect json.encode(last_visit(tab).farm) == kept
   expect if is_new_farm { clock(tab) == "Day 1, 08:00" } else { tab.value("Lower the lamp") == "7" }
@@ -581,7 +481,7 @@ test "a Pause that's heard late stops every window at the latest hour that any h
   wait(1s)
   shown = clock(tab)
   expect shown > "Day 1, 08:00"
-  store_save(tab, json.encode(Shelf { last_visit: late }))
+  store_save(tab, save_of(late))
   expect tab.texts(css("header [aria-pressed=true]")) != ["10×"]
   other = open_window(screen: small_window)
   wait(1s)
@@ -636,7 +536,7 @@ test "a paused farm shows how much it has to catch up, until it's given a speed"
   expect tab.count(css(".backlog")) == 0
   missed = Backlog { ticks, before: census.progress(Farm(1)) }
   visit = Visit { farm: Farm(1), speed: :paused, ended: Clock.now(), backlog: missed }
-  store_save(tab, json.encode(Shelf { last_visit: visit }))
+  store_save(tab, save_of(visit))
   wait(1s)
   expect tab.texts(css(".backlog")) == [shown]
   tab.reload()

@@ -1,9 +1,12 @@
 // What the page tests share. Positions in the picture are in cells, as they are in the rules.
+import json
 import test_tabs { BrowserTab, TestColor, css, open_blank_tab, wait }
-import ./keeper { Speed }
+import time
 import ./picture/pen { center_of }
+import ./playhead { Speed }
 import ./rules/farm { Farm }
 import ./rules/grid { Cell }
+import ./shelf { Shelf, Visit }
 
 pub type Screen = desktop | window(width: Int, height: Int) | phone(width: Int, height: Int)
 
@@ -23,13 +26,25 @@ pub fn open_window(screen: Screen = :desktop, save: Text? = none) -> BrowserTab 
 
 // Opens the page on a farm that has been saved, and lets it draw.
 pub fn open_farm(saved: Farm, speed: Speed = :paused, screen: Screen = :desktop) -> BrowserTab {
-  tab = open_window(screen: screen, save: keeper.as_saved(saved, speed))
+  tab = open_window(screen: screen, save: as_saved(saved, speed))
   wait(600ms)
   tab
 }
 
+pub fn save_of(visit: Visit) -> Text { json.encode(Shelf { last_visit: visit }) }
+
+// What the browser would hold if this farm had been saved just as a test begins.
+pub fn as_saved(farm: Farm, speed: Speed) -> Text {
+  ended = time.parse("2027-03-01T09:00:00Z") else panic("that's a moment")
+  save_of(Visit { farm, speed, ended })
+}
+
 pub fn stored_save(tab: BrowserTab) -> Text {
   tab.stored(:local, "farm") else panic("nothing has been saved")
+}
+
+pub fn last_visit(tab: BrowserTab) -> Visit {
+  json.decode<Shelf>(stored_save(tab)).last_visit else panic("that has no farm")
 }
 
 // A page that's open takes this for another window's save.

@@ -17,6 +17,7 @@ import ./playhead { Speed }
 import ./rules/calendar
 import ./rules/census
 import ./rules/farm { Farm }
+import ./timekeeper
 import ./words
 
 // Another window may have moved the farm on, and may replace it at any moment. So a tool is used
@@ -110,7 +111,7 @@ view Page() {
 view Timepiece() {
   live now = keeper.farm.world.now
 
-  if keeper.ticks_on_hold is some(ticks) {
+  if timekeeper.ticks_on_hold is some(ticks) {
     <p class="backlog badge">{words.time_to_catch_up(ticks)}</p>
   }
   <p class="clock">
@@ -121,8 +122,8 @@ view Timepiece() {
     for speed in Speed.all {
       <button
         aria-label={speed.label}
-        aria-pressed={keeper.speed == speed}
-        on.click={keeper.set_speed(speed)}
+        aria-pressed={timekeeper.speed == speed}
+        on.click={timekeeper.set_speed(speed)}
       >
         if speed == :paused { <Icon name={icons.pause}/> } else { {speed.label} }
       </button>

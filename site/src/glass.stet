@@ -10,6 +10,7 @@ import ./picture/pen { Pen, Point, ring, scene_height, scene_width }
 import ./picture/scene { Scene }
 import ./picture/water
 import ./story
+import ./timekeeper
 import ./tools
 
 // A slow frame slows the farm down, since catching up would make the next frame slower still.
@@ -22,7 +23,7 @@ fn animate(canvas: HTMLCanvasElement) {
     now = await Window.next_frame()
     seconds = min(now - last_frame, longest_frame_ms) / 1000.0
     last_frame = now
-    elapsed = keeper.advance(seconds)
+    elapsed = timekeeper.advance(seconds)
     for flier in elapsed.fliers { scene.launch(flier, keeper.farm) }
     scene.animate(keeper.farm, seconds, elapsed.ticks)
     tools.let_drops_fall(seconds)

@@ -3,6 +3,7 @@ import widgets/dialog
 import widgets/shortcuts { Command }
 import ./keeper
 import ./playhead { Speed }
+import ./timekeeper
 import ./tools { Tool }
 
 pub type Choice = tool(Tool) | speed(Speed)
@@ -21,7 +22,7 @@ pub const commands: List<Command<Choice>> = [
 pub fn make(choice: Choice) {
   match choice {
     :tool(tool) => tools.pick_up(tool)
-    :speed(speed) => keeper.set_speed(speed)
+    :speed(speed) => timekeeper.set_speed(speed)
   }
 }
 

@@ -3,23 +3,14 @@
 import widgets/toasts
 import ./announcements
 import ./paint { withdraw_undo }
-import ./playhead { Backlog, Playhead, Speed, most_ticks_missed }
+import ./playhead { most_ticks_missed }
 import ./rules/ant { Ant }
-import ./rules/census
 import ./rules/climate { Lamp }
-import ./rules/farm { Farm }
+import ./rules/farm { Farm, Tidings }
 import ./rules/grid { Cell, Column }
 import ./shelf { Bookmark, Edition, Shelf, Visit }
 import ./story
-
-// At this rate, a day in the farm takes a minute.
-const ticks_per_second = 8
-
-// A longer gap between frames is an absence, even if the page was never hidden.
-const longest_stall = 5s
-
-// The time that was missed is played back this fast.
-const catch_up_ticks_per_second = 400.0
+import ./timekeeper
 
 const time_between_saves = 10s
 
@@ -27,24 +18,12 @@ const time_between_saves = 10s
 const most_ticks_unsaved = 2 * most_ticks_missed
 
 pub var farm = shelf.saved.value.last_visit?.farm else new_farm()
-pub var speed = shelf.saved.value.last_visit?.speed else Speed.normal
-var playhead = shelf.first_playhead
 var last_saved = shelf.first_playhead.watched
 var edition = shelf.saved.value.last_visit?.edition else Edition {}
 
-// Whether the page has been closed or hidden since it was last watched.
-var has_been_left = true
-
-// Whether another window has played some of the time since this one's last frame.
-var is_frame_shared = false
-
-// What has passed since that frame, for the picture to show.
-var unshown = Elapsed {}
-
-// The missed time that a paused farm will play once it's given a speed.
-pub live ticks_on_hold = if @speed == :paused { @playhead.backlog?.ticks } else { none }
-
 fn new_farm() -> Farm { Farm(Random.below(1_000_000_000)) }
+
+pub fn tick() -> ignorable Tidings { @farm.tick() }
 
 fn replace_farm(take other: Farm) {
   @farm = other
@@ -53,21 +32,11 @@ fn replace_farm(take other: Farm) {
 
 pub fn start_over() {
   take_up_latest()
-  note_any_absence()
+  timekeeper.drop_missed_time()
   replace_farm(new_farm())
   @edition = Edition { farm_number: @edition.farm_number + 1 }
-  @playhead.backlog = none
   announcements.drop_those_waiting()
-  set_speed(:normal)
-}
-
-pub fn set_speed(chosen: Speed) {
-  take_up_latest()
-
-  // There may have been no frame since an absence, and it's the old speed that held during that.
-  note_any_absence()
-  @speed = chosen
-  save_change()
+  timekeeper.set_speed(:normal)
 }
 
 pub fn scatter_seeds(around: Column) {
@@ -107,89 +76,22 @@ pub fn move_lamp(lamp: Lamp) {
   save_change()
 }
 
-// How many ticks a frame took, and the winged queens who took off in it.
-pub data Elapsed { ticks: F64 = 0.0, fliers: List<Ant> = [] }
+// Records how far a frame has got, in a save if one is due, and otherwise in a bookmark.
+pub fn keep_place(has_ticks: Bool) {
+  watched = timekeeper.playhead.watched
 
-// Lets a frame's worth of time pass.
-pub fn advance(frame_seconds: F64) -> Elapsed {
-  take_up_latest()
-  unplayed = F64((Clock.now() - @playhead.watched).ms()) / 1000.0
-  seconds = if @is_frame_shared { unplayed.clamp(0.0, frame_seconds) } else { frame_seconds }
-  @is_frame_shared = false
-  note_any_absence()
-  ticks = if @speed != :paused and @playhead.backlog is some(missed) {
-    min(seconds * catch_up_ticks_per_second, F64(missed.ticks))
-  } else {
-    seconds * F64(ticks_per_second * @speed.factor)
-  }
-
-  @unshown.ticks += ticks
-  var due = @playhead.spare_time + ticks
-  has_ticks = due >= 1.0
-  while due >= 1.0 {
-    tick()
-    due -= 1.0
-  }
-
-  @playhead.spare_time = due
+  // The device's clock may have been set back.
+  @last_saved = min(@last_saved, watched)
 
   // A new farm is saved at once, or a second window would start another.
-  if shelf.saved.value.last_visit is none or @playhead.watched - @last_saved >= time_between_saves {
+  if shelf.saved.value.last_visit is none or watched - @last_saved >= time_between_saves {
     save()
   } else if has_ticks {
     shelf.bookmark.set(own_bookmark())
   }
-
-  replace(edit @unshown, Elapsed {})
 }
 
-fn tick() {
-  had_painted_ant = @farm.painted is not none
-  is_summed_up = @playhead.backlog is some(missed) and missed.is_worth_news(@farm.world.now)
-  tidings = @farm.tick()
-  announcements.tell_of_royals(tidings, is_summed_up)
-  work_off_backlog(is_summed_up)
-  if had_painted_ant and @farm.painted is none { announcements.tell_of_death(@farm.past_lives[0]) }
-  @unshown.fliers += tidings.fliers
-}
-
-fn work_off_backlog(is_summed_up: Bool) {
-  missed = @playhead.backlog else return
-  @playhead.backlog = if missed.ticks > 1 {
-    Backlog { ..missed, ticks: missed.ticks - 1 }
-  } else {
-    none
-  }
-
-  if @playhead.backlog is none and is_summed_up {
-    announcements.sum_up_absence(missed.before, @farm)
-  }
-}
-
-fn is_absent() -> Bool {
-  @has_been_left or Clock.now() - @playhead.watched >= longest_stall
-}
-
-fn note_any_absence() {
-  now = Clock.now()
-  gap = now - @playhead.watched
-  was_absent = is_absent()
-  @playhead.watched = now
-  @has_been_left = false
-
-  // The device's clock may have been set back.
-  @last_saved = min(@last_saved, now)
-  missed = gap.ms() * ticks_per_second / 1000
-  if was_absent and missed > 0 and @speed != :paused {
-    ticks = min((@playhead.backlog?.ticks else 0) + missed, most_ticks_missed)
-    @playhead.backlog = Backlog {
-      ticks,
-      before: @playhead.backlog?.before else census.progress(@farm),
-    }
-  }
-}
-
-fn save_change() {
+pub fn save_change() {
   claim save called
 
   @edition.changes += 1
@@ -200,17 +102,17 @@ fn save() {
   shelf.bookmark.set(none)
   visit = Visit {
     farm: @farm,
-    speed: @speed,
-    ended: @playhead.watched,
-    backlog: @playhead.backlog,
+    speed: timekeeper.speed,
+    ended: timekeeper.playhead.watched,
+    backlog: timekeeper.playhead.backlog,
     edition: @edition,
   }
 
   shelf.saved.set(Shelf { last_visit: visit })
-  @last_saved = @playhead.watched
+  @last_saved = timekeeper.playhead.watched
 }
 
-fn own_bookmark() -> Bookmark { Bookmark(@farm, @edition, @playhead) }
+fn own_bookmark() -> Bookmark { Bookmark(@farm, @edition, timekeeper.playhead) }
 
 // Brings this window's farm up to where the keeper last saw it, in any window.
 pub fn take_up_latest() {
@@ -219,7 +121,7 @@ pub fn take_up_latest() {
   adopt_any_outside_save()
   shelf.bookmark.read_again()
   if shelf.saved.value.last_visit is not none and shelf.bookmark.value is some(place) {
-    play_up_to(place, is_news: not is_absent())
+    play_up_to(place, is_news: not timekeeper.is_absent())
   }
 }
 
@@ -231,18 +133,9 @@ fn play_up_to(place: Bookmark, is_news: Bool = false) -> ignorable Bool {
     return false
   }
 
-  for _ in 0..ticks {
-    if is_news { tick() } else { @farm.tick() }
-  }
-
-  @unshown.ticks += F64(ticks)
-  carry_on_from(place.playhead.value)
+  timekeeper.replay(ticks, is_news)
+  timekeeper.carry_on_from(place.playhead.value, timekeeper.speed)
   true
-}
-
-fn carry_on_from(reached: Playhead) {
-  @playhead = reached
-  @is_frame_shared = true
 }
 
 // Takes up what another window has saved. A save takes a moment to arrive, so it may have crossed
@@ -258,7 +151,7 @@ fn adopt_any_outside_save() {
   if own.now - saved.now > most_ticks_unsaved { return write_over(theirs) }
 
   // If the save is ahead, whatever happened just before it is still announced here.
-  if not is_absent() { play_up_to(saved, is_news: true) }
+  if not timekeeper.is_absent() { play_up_to(saved, is_news: true) }
   take_as_it_is(visit)
 
   // If it's behind, it's played forward to where this window had got.
@@ -267,10 +160,9 @@ fn adopt_any_outside_save() {
 
 fn take_as_it_is(take visit: Visit) {
   replace_farm(visit.farm)
-  @speed = visit.speed
   @edition = visit.edition else Edition {}
   @last_saved = visit.ended
-  carry_on_from(visit.playhead())
+  timekeeper.carry_on_from(visit.playhead(), visit.speed)
 }
 
 // This is for a save that would undo a change, or more ticks than can be played again.
@@ -290,10 +182,10 @@ task follow_comings_and_goings {
   take_up_latest()
   loop {
     await Window.wait_for(["visibilitychange", "pagehide"])
-    @has_been_left = true
+    timekeeper.note_coming_or_going()
 
     // A tab that has been hidden since its last save has nothing new.
-    has_news = @last_saved != @playhead.watched
+    has_news = @last_saved != timekeeper.playhead.watched
     if has_news or Window.is_visible() { take_up_latest() }
     if has_news { save() }
   }

@@ -18,6 +18,7 @@ import ./rules/calendar
 import ./rules/census
 import ./rules/farm { Farm }
 import ./timekeeper
+import ./windows
 import ./words
 
 // Another window may have moved the farm on, and may replace it at any moment. So a tool is used
@@ -28,11 +29,11 @@ claim never uses Farm.scatter_seeds except [keeper.scatter_seeds]
 claim never uses Farm.paint except [keeper.paint]
 claim never uses Farm.shade except [keeper.shade]
 
-claim before Farm.move_lamp(_) { keeper.take_up_latest called }
-claim before Farm.drip(_) { keeper.take_up_latest called }
-claim before Farm.scatter_seeds(_) { keeper.take_up_latest called }
-claim before Farm.paint(_) { keeper.take_up_latest called }
-claim before Farm.shade(_) { keeper.take_up_latest called }
+claim before Farm.move_lamp(_) { windows.take_up_latest called }
+claim before Farm.drip(_) { windows.take_up_latest called }
+claim before Farm.scatter_seeds(_) { windows.take_up_latest called }
+claim before Farm.paint(_) { windows.take_up_latest called }
+claim before Farm.shade(_) { windows.take_up_latest called }
 
 action offer_new_farm() {
   skip if running

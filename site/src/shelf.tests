@@ -97,3 +97,17 @@ test "nor can any figure about the royals stop the page" {
   wait(3s)
   expect clock(tab) > calendar.date(kept.world.now)
 }
+
+test "with no room to save, the farm still goes on from where it was" {
+  set_time_limit(120s)
+  tab = open_farm(Farm(1))
+  tab.set_storage_full(true)
+  tab.click("10×")
+  wait(6s)
+  tab.click("Pause")
+  tab.hide()
+  wait(20s)
+  tab.show()
+  wait(1s)
+  expect clock(tab) == "Day 2, 08:00"
+}

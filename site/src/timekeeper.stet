@@ -4,7 +4,9 @@ import ./keeper
 import ./playhead { Backlog, Playhead, Speed, most_ticks_missed }
 import ./rules/ant { Ant }
 import ./rules/census
+import ./saving
 import ./shelf
+import ./windows
 
 // At this rate, a day in the farm takes a minute.
 const ticks_per_second = 8
@@ -34,17 +36,17 @@ var unshown = Elapsed {}
 pub live ticks_on_hold = if @speed == :paused { @playhead.backlog?.ticks } else { none }
 
 pub fn set_speed(chosen: Speed) {
-  keeper.take_up_latest()
+  windows.take_up_latest()
 
   // There may have been no frame since an absence, and it's the old speed that held during that.
   note_any_absence()
   @speed = chosen
-  keeper.save_change()
+  saving.save_change()
 }
 
 // Lets a frame's worth of time pass.
 pub fn advance(frame_seconds: F64) -> Elapsed {
-  keeper.take_up_latest()
+  windows.take_up_latest()
   unplayed = F64((Clock.now() - @playhead.watched).ms()) / 1000.0
   seconds = if @is_frame_shared { unplayed.clamp(0.0, frame_seconds) } else { frame_seconds }
   @is_frame_shared = false
@@ -59,7 +61,7 @@ pub fn advance(frame_seconds: F64) -> Elapsed {
   }
 
   @playhead.spare_time = due
-  keeper.keep_place(has_ticks)
+  saving.keep_place(has_ticks)
   replace(edit @unshown, Elapsed {})
 }
 

@@ -6,6 +6,7 @@ import ./picture/water { Drop }
 import ./rules/ant { Ant }
 import ./rules/climate { Lamp, Lowering }
 import ./rules/grid { Column }
+import ./windows
 
 pub table Tool | label: Str | hint: Str {
   water        | "Water"    | "Tap the sand where you want a drop to soak in."
@@ -31,7 +32,7 @@ pub fn pick_up(chosen: Tool) { @in_hand = chosen }
 pub fn use(wanted: Use) {
   // Another window may have moved the farm on. This comes before any aiming, since what a tap
   // finds depends on the farm.
-  keeper.take_up_latest()
+  windows.take_up_latest()
   match wanted {
     :tap(point) => tap(point)
     :dab(ant) => paint.dab(ant)

@@ -3,9 +3,12 @@ import random
 import test_tabs { BrowserTab, css, wait }
 import ./playhead { Playhead, Speed }
 import ./rules/calendar
+import ./rules/climate { Lamp }
+import ./rules/farm { Farm }
 import ./rules/fixtures { at, farm_with_a_winged_queen }
-import ./rules/grid
+import ./rules/grid { Column }
 import ./rules/keeping { kept_for, run_for }
+import ./shelf { Edition }
 import ./visitor {
   as_saved, clock, figure, last_visit, messages, open_farm, open_window, point_at, save_of,
   small_window, store_save, stored_save, tap,
@@ -298,18 +301,4 @@ test "a bookmark that's damaged, far ahead or for another farm is ignored" {
   tab.store(:local, "bookmark", sound)
   wait(500ms)
   expect clock(tab) == "Day 1, 09:00"
-}
-
-test "with no room to save, the farm still goes on from where it was" {
-  set_time_limit(120s)
-  tab = open_farm(Farm(1))
-  tab.set_storage_full(true)
-  tab.click("10×")
-  wait(6s)
-  tab.click("Pause")
-  tab.hide()
-  wait(20s)
-  tab.show()
-  wait(1s)
-  expect clock(tab) == "Day 2, 08:00"
 }

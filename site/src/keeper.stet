@@ -33,7 +33,7 @@ pub fn start_over() {
   timekeeper.set_speed(:normal)
 }
 
-// What each tool does, once `tools.use` has aimed it at the latest farm.
+// What each tool does, once tools.stet has aimed it at the latest farm.
 
 pub fn scatter_seeds(around: Column) {
   claim after Farm.scatter_seeds(_) returned _ { saving.save_change called }

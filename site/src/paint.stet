@@ -43,7 +43,7 @@ action offer_undo(previous: Ant, id: Int) {
   overlap if running
 
   news = "The paint has moved from {story.name(previous.id)} to {story.name(id)}."
-  if await toasts.show_with_button(news, "Undo") { tools.use(:undo_dab(previous)) }
+  if await toasts.show_with_button(news, "Undo") { tools.undo_dab(previous) }
 }
 
 // In any other farm, the same id may be another ant's.

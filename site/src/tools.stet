@@ -1,4 +1,5 @@
-// The keeper's tools. Every use of one, or of the lamp, goes through `use`.
+// The keeper's tools, and the lamp. The rest of the page uses them only through this file, which
+// first takes up the latest farm.
 import ./keeper
 import ./paint
 import ./picture/pen { Point, cell_under }
@@ -16,13 +17,7 @@ pub table Tool | label: Str | hint: Str {
 }
 
 // A tap is with the tool that's in hand.
-pub type Use =
-  | tap(Point)
-  | dab(Ant)
-  | undo_dab(Ant)
-  | drag_lamp(Lamp)
-  | slide_lamp(Column)
-  | lower_lamp(Lowering)
+pub type Use = tap(Point) | dab(Ant) | drag_lamp(Lamp) | slide_lamp(Column) | lower_lamp(Lowering)
 
 pub var in_hand = Tool.water
 pub var drops: List<Drop> = []
@@ -36,11 +31,16 @@ pub fn use(wanted: Use) {
   match wanted {
     :tap(point) => tap(point)
     :dab(ant) => paint.dab(ant)
-    :undo_dab(previous) => keeper.paint(previous)
     :drag_lamp(lamp) => keeper.move_lamp(lamp)
     :slide_lamp(column) => keeper.move_lamp(Lamp { ..keeper.farm.world.climate.lamp, column })
     :lower_lamp(lowering) => keeper.move_lamp(Lamp { ..keeper.farm.world.climate.lamp, lowering })
   }
+}
+
+// This can't be a case of `use`, which offers it, since the prover doesn't follow a cycle of calls.
+pub fn undo_dab(previous: Ant) {
+  windows.take_up_latest()
+  keeper.paint(previous)
 }
 
 fn tap(point: Point) {

@@ -2,7 +2,7 @@
 import json { Json }
 import random { Rng }
 import ./body { Body, Load }
-import ./brood { Young, has_distinct_ids, holds_only, is_fairly_handled, leads_somewhere_better }
+import ./brood { Young, has_distinct_ids, holds_only, is_fairly_handled }
 import ./calendar
 import ./diary { Diary }
 import ./digging
@@ -124,23 +124,9 @@ pub fn Ant.take_turn(edit self, edit world: World, needs: [Encounter]) {
       or (needs.has(errand) and (old world.ground).can_sense(old @body.place, errand.place))
   }
 
-  // Brood stays in its bed, or is laid where she stands because that suits it better.
+  // Brood changes only as it enters or leaves her jaws. She lifts it only where she stands, with an
+  // open way to somewhere better, and lays it only in its own bed or in one that suits it better.
   claim world.brood.size == old world.brood.size
-  claim every i, before in old world.brood {
-    world.brood[i].bed == before.bed
-      or (world.brood[i].bed == @body.place
-        and before.prefers(@body.place, old world.climate, old world.now))
-  }
-
-  // She lifts brood only where she stands, and only with an open way to somewhere better.
-  claim every i, before in old world.brood {
-    if world.brood[i].is_held and not before.is_held {
-      before.bed == @body.place
-        and leads_somewhere_better(before, @body.place, @body.route, old world)
-    }
-  }
-
-  // Brood changes only as it enters or leaves her jaws.
   claim every i, before in old world.brood {
     is_fairly_handled(before, world.brood[i], old @body, @body, old world)
   }
@@ -152,12 +138,8 @@ pub fn Ant.take_turn(edit self, edit world: World, needs: [Encounter]) {
   // She never gives up an errand with her jaws full.
   claim if (old self).has_errand_for_load() { @has_errand_for_load() }
 
-  // She never goes through sand, so wherever she takes brood can be reached.
-  claim if (old world.ground).is_open(old @body.place) {
-    @body.place == old @body.place or (old world.ground).can_step(old @body.place, @body.place)
-  }
-
-  // Nor can she get anywhere by being buried, since no tunnel is ever filled in.
+  // She never goes through sand, so wherever she takes brood can be reached. Nor can she get
+  // anywhere by being buried, since no tunnel is ever filled in.
   claim if not (old world.ground).is_undug(old @body.place) {
     (old world.ground).allows_move(old @body.place, @body.place)
       and not world.ground.is_undug(@body.place)

@@ -53,10 +53,6 @@ pub fn Body.wait(edit self, ticks: Int) {
 
 // Spends a tick on walking or waiting. Returns false if she has neither left to do.
 pub fn Body.carry_on(edit self, ground: Ground) -> Bool {
-  claim if ground.is_open(old @place) {
-    @place == old @place or ground.can_step(old @place, @place)
-  }
-
   claim if not ground.is_undug(old @place) { ground.allows_move(old @place, @place) }
   claim @load == old @load and (result or @place == old @place)
 

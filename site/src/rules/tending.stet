@@ -25,21 +25,10 @@ pub fn take_turn(edit nurse: Body, edit world: World, errand: Encounter) -> Outc
   proved require has_distinct_ids(world.brood) and holds_only(nurse, world.brood)
   claim identical(world, World { ..old world, brood: world.brood })
   claim nurse.grain() == old nurse.grain() and nurse.place == old nurse.place
+
+  // She lifts brood only where she stands, with an open way to somewhere better, and lays it only
+  // in its own bed or in one that suits it better.
   claim world.brood.size == old world.brood.size
-  claim every i, before in old world.brood {
-    world.brood[i].bed == before.bed
-      or (world.brood[i].bed == nurse.place
-        and before.prefers(nurse.place, world.climate, world.now))
-  }
-
-  // She lifts brood only where she stands, and only with an open way to somewhere better.
-  claim every i, before in old world.brood {
-    if world.brood[i].is_held and not before.is_held {
-      before.bed == nurse.place
-        and leads_somewhere_better(before, nurse.place, nurse.route, old world)
-    }
-  }
-
   claim every i, before in old world.brood {
     is_fairly_handled(before, world.brood[i], old nurse, nurse, old world)
   }

@@ -4,6 +4,9 @@ import random { Rng }
 import ./body { Body, Load }
 import ./brood { Young, has_distinct_ids, holds_only, is_fairly_handled }
 import ./calendar
+import ./conduct {
+  has_met, keeps_her_line, overlooks_no_unmet_need, puts_back_what_she_cannot_help, sets_to_work,
+}
 import ./diary { Diary }
 import ./digging
 import ./feeding
@@ -98,12 +101,8 @@ pub fn Ant.take_turn(edit self, edit world: World, needs: [Encounter]) {
 
   claim @id == old @id and @born == old @born
   claim @wings?.upbringing == old @wings?.upbringing
-
-  // A winged queen takes no job, and heeds no need.
-  claim if old @is_winged() { work_on never called and identical(@mind, old @mind) }
-
-  // Her hunger is met where she really is.
-  claim if @is_winged() { world.winged.get(@id)?.scent == @body.place }
+  claim world.queen.eggs_laid == old world.queen.eggs_laid
+  claim world.now == old world.now and identical(world.climate, old world.climate)
 
   // A grain that leaves the sand is in her jaws, and one that leaves her jaws is in the sand.
   claim every hue: Hue {
@@ -111,35 +110,7 @@ pub fn Ant.take_turn(edit self, edit world: World, needs: [Encounter]) {
       == old world.ground.count(hue) + Int(old @body.holds(hue))
   }
 
-  // Whatever she works on or remembers, she knew before or has just sensed for herself.
-  claim every met: Encounter {
-    if @mind.knows(met) {
-      (old @mind).knows(met)
-        or (needs.has(met) and (old world.ground).can_sense(old @body.place, met.place))
-    }
-  }
-
-  claim before work_on(errand, _, _) {
-    (old @mind).knows(errand)
-      or (needs.has(errand) and (old world.ground).can_sense(old @body.place, errand.place))
-  }
-
-  // Brood changes only as it enters or leaves her jaws. She lifts it only where she stands, with an
-  // open way to somewhere better, and lays it only in its own bed or in one that suits it better.
-  claim world.brood.size == old world.brood.size
-  claim every i, before in old world.brood {
-    is_fairly_handled(before, world.brood[i], old @body, @body, old world)
-  }
-
-  claim holds_only(@body, world.brood)
-  claim world.queen.eggs_laid == old world.queen.eggs_laid
-  claim world.now == old world.now and identical(world.climate, old world.climate)
-
-  // She never gives up an errand with her jaws full.
-  claim if (old self).has_errand_for_load() { @has_errand_for_load() }
-
-  // She never goes through sand, so wherever she takes brood can be reached. Nor can she get
-  // anywhere by being buried, since no tunnel is ever filled in.
+  // She never goes through sand, and no tunnel is ever filled in.
   claim if not (old world.ground).is_undug(old @body.place) {
     (old world.ground).allows_move(old @body.place, @body.place)
       and not world.ground.is_undug(@body.place)
@@ -149,61 +120,47 @@ pub fn Ant.take_turn(edit self, edit world: World, needs: [Encounter]) {
     if world.ground.is_undug(cell) { (old world.ground).is_undug(cell) }
   }
 
-  // Any other ant, busy or not, overlooks no kind of unmet need that she can sense.
-  claim every met in needs {
-    if not old @is_winged()
-        and met.is_unmet
-        and (old world.ground).can_sense(old @body.place, met.place) {
-      has_worked_on_unmet(met.need) or @mind.duties.any(duty => duty.encounter.need == met.need)
-    }
+  // She lifts brood only for somewhere better, and never gives up an errand with her jaws full.
+  claim world.brood.size == old world.brood.size and holds_only(@body, world.brood)
+  claim every i, before in old world.brood {
+    is_fairly_handled(before, world.brood[i], old @body, @body, old world)
   }
 
-  // Unless she hesitates, a worker who has no errand sets to work on the first unmet need that's
-  // due. That may be one that she has only just sensed.
-  spec hours = Int(old world.now % calendar.hour == 0)
-  spec line = old @mind.duties
-  spec is_free = old @id != queen_id and old @wings is none and old @mind.errand is none
-  claim if is_free and line.first_where(duty => duty.hours_off <= hours) is some(first) {
-    hesitates returned true or has_worked_on_unmet(first.encounter.need)
+  claim if (old self).has_errand_for_load() { @has_errand_for_load() }
+
+  // A winged queen takes no job and heeds no need, and her hunger is met where she really is.
+  claim if old @is_winged() { work_on never called and identical(@mind, old @mind) }
+  claim if @is_winged() { world.winged.get(@id)?.scent == @body.place }
+
+  // Any other ant goes by the needs that she has met, and neglects none that's unmet.
+  claim every met: Encounter {
+    if @mind.knows(met) { has_met(old self, met, old world, needs) }
   }
 
-  claim every met in needs {
-    if is_free
-        and met.is_unmet
-        and (old world.ground).can_sense(old @body.place, met.place)
-        and not line.any(duty => duty.encounter.need == met.need) {
-      hesitates returned true or any work_on(errand) returned _ { errand.is_unmet }
-    }
-  }
-
-  // Nor does she stay idle beside a need that's as urgent as it can be, as `choose_errand` claims
-  // of a worker's temperaments.
-  claim if is_free {
-    hesitates returned true
-      or any Mind.choose_errand(_, temperament) returned _ {
-        temperament is :young | :grown | :elderly | :patrolling
-      }
-  }
-
-  // If she can't help it yet, it goes back in her line, where every hour brings it nearer to due.
-  claim every work_on(errand) returned outcome {
-    if errand.is_unmet and outcome == :not_yet {
-      @mind.duties.any(duty => duty.encounter == errand)
-    }
-  }
-
-  claim every earlier in line {
-    old @is_winged() or has_worked_on_unmet(earlier.encounter.need) or any duty in @mind.duties {
-      duty.encounter.need == earlier.encounter.need and duty.hours_off == earlier.hours_off - hours
-    }
+  claim before work_on(errand, _, _) { has_met(old self, errand, old world, needs) }
+  claim old @is_winged() or overlooks_no_unmet_need(old self, self, old world, needs)
+  claim old @is_winged() or keeps_her_line(old self, self, old world)
+  claim puts_back_what_she_cannot_help(self)
+  claim if old @is_worker() and old @mind.errand is none {
+    hesitates returned true or sets_to_work(old self, old world, needs)
   }
 
   if edit @wings is some(wings) {
-    is_hungry = world.winged_queen(@id).is_hungry(world.now)
-    flight.take_turn(edit wings.outing, edit @body, edit world, is_hungry)
-    world.winged_queen(@id).scent = @body.place
-    return
+    take_winged_turn(@id, edit wings, edit @body, edit world)
+  } else {
+    @take_wingless_turn(edit world, needs)
   }
+}
+
+fn take_winged_turn(id: Int, edit wings: Wings, edit flier: Body, edit world: World) {
+  is_hungry = world.winged_queen(id).is_hungry(world.now)
+  flight.take_turn(edit wings.outing, edit flier, edit world, is_hungry)
+  world.winged_queen(id).scent = flier.place
+}
+
+// The turn of a worker, or of the queen.
+fn Ant.take_wingless_turn(edit self, edit world: World, needs: [Encounter]) {
+  proved require has_distinct_ids(world.brood) and holds_only(@body, world.brood)
 
   @diary.pass_tick(@mind.errand?.need, world.now)
   senses.notice(edit @mind, @body.place, world, needs)
@@ -237,10 +194,6 @@ pub fn Ant.take_turn(edit self, edit world: World, needs: [Encounter]) {
 
 // Now and then a worker stops to feel about, which keeps a file of ants from marching as one.
 fn hesitates(edit rng: Rng) -> Bool { rng.below(8) == 0 }
-
-spec fn has_worked_on_unmet(need: Need) -> Bool {
-  any work_on(errand) returned _ { errand.is_unmet and errand.need == need }
-}
 
 // A job is given her body but not her mind, so it has no way to tell her of other needs.
 pub fn work_on(errand: Encounter, edit worker: Body, edit world: World) -> Outcome {

@@ -1,12 +1,12 @@
-// The terms in which a farm states its rules. They're only for proofs, and never run.
-import ./ant { Ant }
+// The terms in which a farm and an ant state their rules. They're only for proofs, and never run.
+import ./ant { Ant, work_on }
 import ./body { Body }
 import ./brood { Young }
 import ./calendar { day, hour }
 import ./climate { Climate }
 import ./farm { Farm }
 import ./grid { Cell, column, distance, row }
-import ./mind { Encounter }
+import ./mind { Encounter, Mind, Need }
 import ./nest { Chamber }
 import ./sand { Ground }
 import ./upbringing { Upbringing }
@@ -112,4 +112,76 @@ pub spec fn is_in_reach(chamber: Chamber, tap: Cell, ground: Ground) -> Bool {
   ground.is_open(chamber.middle) and any cell: Cell {
     chamber.holds(cell) and ground.is_open(cell) and distance(cell, tap) <= 2
   }
+}
+
+// The rest are about one ant's turn. `earlier` and `world` are as it began, `later` is the ant as
+// it ended, and `needs` is all that there was to sense.
+
+spec fn can_sense(earlier: Ant, met: Encounter, world: World) -> Bool {
+  world.ground.can_sense(earlier.body.place, met.place)
+}
+
+// She knew of it before, or has just sensed it for herself.
+pub spec fn has_met(earlier: Ant, met: Encounter, world: World, needs: [Encounter]) -> Bool {
+  earlier.mind.knows(met) or (needs.has(met) and can_sense(earlier, met, world))
+}
+
+spec fn has_worked_on_unmet(need: Need) -> Bool {
+  any work_on(errand) returned _ { errand.is_unmet and errand.need == need }
+}
+
+spec fn has_in_line(ant: Ant, need: Need) -> Bool {
+  ant.mind.duties.any(duty => duty.encounter.need == need)
+}
+
+// An hour is taken off her line in the turn that begins it.
+spec fn hours_passed(world: World) -> Int { Int(world.now % hour == 0) }
+
+// Busy or not, she works on each kind of unmet need that she can sense, or has it in her line.
+pub spec fn overlooks_no_unmet_need(
+  earlier: Ant,
+  later: Ant,
+  world: World,
+  needs: [Encounter],
+) -> Bool {
+  every met in needs {
+    if met.is_unmet and can_sense(earlier, met, world) {
+      has_worked_on_unmet(met.need) or has_in_line(later, met.need)
+    }
+  }
+}
+
+// A need stays in her line until she works on its kind, and every hour brings it nearer to due.
+pub spec fn keeps_her_line(earlier: Ant, later: Ant, world: World) -> Bool {
+  every was in earlier.mind.duties {
+    has_worked_on_unmet(was.encounter.need) or any duty in later.mind.duties {
+      duty.encounter.need == was.encounter.need
+        and duty.hours_off == was.hours_off - hours_passed(world)
+    }
+  }
+}
+
+// An unmet need that she can't help yet goes back in her line.
+pub spec fn puts_back_what_she_cannot_help(later: Ant) -> Bool {
+  every work_on(errand) returned outcome {
+    if errand.is_unmet and outcome == :not_yet {
+      later.mind.duties.any(duty => duty.encounter == errand)
+    }
+  }
+}
+
+// She works on the first unmet need that's due, which may be one that she has only just sensed. Nor
+// does she stay idle beside a need that's as urgent as it can be, as `choose_errand` claims of a
+// worker's temperaments.
+pub spec fn sets_to_work(earlier: Ant, world: World, needs: [Encounter]) -> Bool {
+  first_due = earlier.mind.duties.first_where(duty => duty.hours_off <= hours_passed(world))
+  (if first_due is some(first) { has_worked_on_unmet(first.encounter.need) })
+    and (every met in needs {
+      if met.is_unmet and can_sense(earlier, met, world) and not has_in_line(earlier, met.need) {
+        any work_on(errand) returned _ { errand.is_unmet }
+      }
+    })
+    and any Mind.choose_errand(_, temperament) returned _ {
+      temperament is :young | :grown | :elderly | :patrolling
+    }
 }

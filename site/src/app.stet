@@ -14,8 +14,8 @@ import ./guide { Guide }
 import ./keeper
 import ./paint { Panel }
 import ./playhead { Speed }
+import ./rules/adviser
 import ./rules/calendar
-import ./rules/census
 import ./rules/farm { Farm }
 import ./timekeeper
 import ./windows
@@ -133,21 +133,21 @@ view Timepiece() {
 }
 
 view Advice() {
-  var situation = census.situation(keeper.farm)
+  var situation = adviser.situation(keeper.farm)
 
   // The farm can change many times a second, and the advice has to stay long enough to be read.
   task reconsider {
     loop {
       await sleep(3s)
-      @situation = census.situation(keeper.farm)
+      @situation = adviser.situation(keeper.farm)
     }
   }
 
   // But word of starving larvae or an unfed queen doesn't wait.
   task own_up {
-    run while census.hides_hunger(@situation, keeper.farm)
+    run while adviser.hides_hunger(@situation, keeper.farm)
 
-    @situation = census.situation(keeper.farm)
+    @situation = adviser.situation(keeper.farm)
   }
 
   <p class="advice">{words.advice(@situation, keeper.farm.world.climate.lamp)}</p>

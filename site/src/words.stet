@@ -1,7 +1,8 @@
 // How the page puts the farm into words.
+import ./rules/adviser { Situation }
 import ./rules/brood { Complaint, Stage }
 import ./rules/calendar
-import ./rules/census { BroodReport, Progress, Situation }
+import ./rules/census { BroodReport, Progress }
 import ./rules/climate { Conditions, Lamp, Lowering }
 import ./rules/flight
 import ./rules/mind { Job }
@@ -61,13 +62,13 @@ pub fn time_to_catch_up(ticks: Int) -> Text {
 
 pub fn advice(situation: Situation, lamp: Lamp) -> Text {
   match situation {
+    :waiting_to_be_fed =>
+      "The larvae are waiting to be fed. There's food stored, and a worker has to bring it to them."
     :queen_digging => "Your queen is digging her first chamber. Drip a little water beside it for her eggs, or press 10× to hurry her."
     :first_brood => "She has laid her first eggs. Scatter some seeds, ready for the workers who'll hatch from them."
     :out_of_food => "There's no food left. Scatter some seeds, or the larvae will stop growing."
-    :seeds_waiting =>
+    :seeds_waiting | :queen_waiting_for_seeds =>
       "The nest is hungry, but there are seeds outside. Someone has to come across them."
-    :waiting_to_be_fed =>
-      "The larvae are waiting to be fed. There's food stored, and a worker has to bring it to them."
     :moving_brood => "The nurses are carrying brood to beds that suit it better."
     :uneasy(stage, complaint) =>
       "The {plural(stage)} are too {complaint.name}. {remedy(complaint, lamp.lowering)}"

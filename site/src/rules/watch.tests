@@ -2,6 +2,7 @@
 // compare the farm before and after each tick, and use none of the claims' spec functions.
 import json
 import random { Rng }
+import ./adviser
 import ./ant { Ant }
 import ./brood { Young }
 import ./calendar { day, hour }
@@ -278,7 +279,7 @@ test "they hold from the founding to a full mound, through a famine, and after i
 
   // A full granary lasts for about a month.
   famine = watch_days(edit farm, 45, 0, edit whim)
-  expect census.situation(farm) == :out_of_food
+  expect adviser.situation(farm) == :out_of_food
   expect famine.deaths > 50 and famine.famine_errands > 100
 
   relief = watch_days(edit farm, 8, 4, edit whim)

@@ -8,7 +8,8 @@ import ./rules/mind { Job }
 import ./story
 import ./words
 
-const duties: List<Job?> = [Job.nursing, Job.digging, Job.foraging, none]
+// Those who are off duty have none.
+const jobs: List<Job?> = [Job.nursing, Job.digging, Job.foraging, none]
 
 pub view ColonyPanel() {
   <Workers/>
@@ -22,7 +23,7 @@ view Workers() {
   <section class="workers">
     <h2>{keeper.farm.worker_count().with_noun("worker", "workers")}</h2>
     <div class="ribbon" aria-hidden="true">
-      for i, job in duties key i {
+      for i, job in jobs key i {
         <span
           class="job-{job?.name else "idle"}"
           style.flex-grow={census.workers_doing(keeper.farm, job)}
@@ -30,7 +31,7 @@ view Workers() {
       }
     </div>
     <ul class="legend">
-      for i, job in duties key i {
+      for i, job in jobs key i {
         <li class="job-{job?.name else "idle"}">
           "{words.job_label(job)} " <b>"{census.workers_doing(keeper.farm, job)}"</b>
         </li>

@@ -1,4 +1,5 @@
-// The buttons and sliders under the glass.
+// The toolbar under the glass, the probe that's over it, and the lamp's sliders in the Colony
+// panel.
 import icons { Icon }
 import ./hand
 import ./keeper

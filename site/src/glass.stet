@@ -43,9 +43,9 @@ fn follow_painted_ant(scene: Scene, seconds: F64) {
 }
 
 fn draw_marker(pen: Pen, scene: Scene, pixel: F64) {
-  worker = keeper.farm.painted_ant() else return
-  pose = scene.pose_of(worker.id) else return
-  marker.draw(pen, story.name(worker.id), pose, worker.body.route, pixel)
+  ant = keeper.farm.painted_ant() else return
+  pose = scene.pose_of(ant.id) else return
+  marker.draw(pen, story.name(ant.id), pose, ant.body.route, pixel)
 }
 
 fn draw_hand(pen: Pen) {

@@ -18,7 +18,7 @@ const names: List<Text> = [
   "Daisy",
 ]
 
-// A worker's id counts the eggs up to hers, and a name that comes round again takes a number.
+// An ant's id counts the eggs up to hers, and a name that comes round again takes a number.
 pub fn name(id: Int) -> Text {
   given = names[id.floor_mod(names.size)]
   number = id.ceil_div(names.size)
@@ -37,7 +37,7 @@ table ordinal_ending(last_two_digits: Int, last_digit: Int) -> Str {
   _       | _ => "th"
 }
 
-// A name tells a worker from every other that her farm has had.
+// A name tells an ant from every other that her farm has had.
 pub proof fn names_are_distinct(one: Int, other: Int) {
   claim if one != other { name(one) != name(other) }
 }
@@ -88,24 +88,24 @@ pub table deed_label(deed: Deed) -> Str {
 }
 
 // What she's doing at this moment.
-pub fn activity(worker: Ant, world: World) -> Text {
-  is_walking = not worker.body.route.is_empty()
-  if worker.wings is some(wings) {
-    is_hungry = world.winged_queen(worker.id).is_hungry(world.now)
+pub fn activity(ant: Ant, world: World) -> Text {
+  is_walking = not ant.body.route.is_empty()
+  if ant.wings is some(wings) {
+    is_hungry = world.winged_queen(ant.id).is_hungry(world.now)
     return winged_activity(wings.outing, is_walking, is_hungry)
   }
 
-  errand = worker.mind.errand else {
-    if not worker.round.is_empty() { return "Making a round of the nest" }
+  errand = ant.mind.errand else {
+    if not ant.round.is_empty() { return "Making a round of the nest" }
     return if is_walking { "Strolling about" } else { "Pausing" }
   }
 
-  match worker.body.load {
+  match ant.body.load {
     :nothing => setting_out(errand.need)
     :grain(hue) => "Hauling a grain of {hue.name} sand to the mound"
     :crumb if errand.need == :hungry_mouth => "Taking a crumb to whoever is hungry"
     :crumb => "Carrying a crumb to the granary"
-    :young(id) => "Carrying {charge(id, world)} {direction(worker)}"
+    :young(id) => "Carrying {charge(id, world)} {direction(ant)}"
   }
 }
 

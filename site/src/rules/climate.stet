@@ -45,7 +45,7 @@ fn room_warmth(cell: Cell, now: Int) -> Int {
   200 - depth(cell) / 2 + swing
 }
 
-// The shade throws its heat wider than it sinks.
+// The lamp's heat spreads wider than it sinks.
 fn Lamp.heat_at(self, cell: Cell) -> Int {
   (across, down) = (column(cell) - @column, depth(cell))
   (70 + 22 * @lowering) * 340 / (340 + across * across / 2 + down * down)

@@ -121,40 +121,39 @@ pub Farm is Json
 // A box of fresh sand, with a queen standing where she will dig.
 pub fn Farm.new(seed: Int) -> Farm { Farm.of(World(seed), []) }
 
-// Puts a queen and these workers in a world, and takes stock of its sand. Any winged queens go in
-// with the workers.
-pub fn Farm.of(take world: World, workers: [Ant]) -> Farm {
+// Puts a queen in a world with these workers and winged queens, and takes stock of its sand.
+pub fn Farm.of(take world: World, daughters: [Ant]) -> Farm {
   require not world.ground.is_undug(world.queen.scent)
   require every young in world.brood { not world.ground.is_undug(young.bed) }
-  require every worker in workers { not world.ground.is_undug(worker.body.place) }
-  require every worker in workers { worker.has_errand_for_load() }
+  require every ant in daughters { not world.ground.is_undug(ant.body.place) }
+  require every ant in daughters { ant.has_errand_for_load() }
   require world.now >= 0 and world.queen.eggs_laid >= 0
-  require every i, worker in workers {
-    queen_id < worker.id <= world.queen.eggs_laid
-      and (every j, other in workers { i == j or other.id != worker.id })
-      and (every young in world.brood { young.id != worker.id })
+  require every i, ant in daughters {
+    queen_id < ant.id <= world.queen.eggs_laid
+      and (every j, other in daughters { i == j or other.id != ant.id })
+      and (every young in world.brood { young.id != ant.id })
   }
 
   require every i, young in world.brood {
     queen_id < young.id <= world.queen.eggs_laid
       and (every j, other in world.brood { i == j or other.id != young.id })
-      and workers.count(worker => worker.body.load == :young(young.id)) == Int(young.is_held)
+      and daughters.count(ant => ant.body.load == :young(young.id)) == Int(young.is_held)
   }
 
-  require every worker in workers {
-    if worker.body.load is :young(id) { world.brood.any(young => young.id == id) }
+  require every ant in daughters {
+    if ant.body.load is :young(id) { world.brood.any(young => young.id == id) }
   }
 
   require not world.winged.has(queen_id)
-  require every id, _ in world.winged { workers.any(worker => worker.id == id) }
-  require every worker in workers {
-    world.winged.has(worker.id) == worker.is_winged()
-      and if worker.wings is some(wings) {
-        wings.upbringing.earns_wings() and worker.mind.errand is none and worker.round.is_empty()
+  require every id, _ in world.winged { daughters.any(ant => ant.id == id) }
+  require every ant in daughters {
+    world.winged.has(ant.id) == ant.is_winged()
+      and if ant.wings is some(wings) {
+        wings.upbringing.earns_wings() and ant.mind.errand is none and ant.round.is_empty()
       }
   }
 
-  ants = [Ant(queen_id, world.queen.scent, world.now)] + workers
+  ants = [Ant(queen_id, world.queen.scent, world.now)] + daughters
   poured =
     Hue.all.map(hue => (hue, world.ground.count(hue) + ants.count(ant => ant.body.holds(hue))))
   Farm { world, ants, poured }
@@ -226,8 +225,8 @@ pub fn Farm.tick(edit self) -> ignorable Tidings {
     (any later in @world.brood {
       later.id == young.id and is_fair_bed(young, later.bed, old @ants, @world)
     })
-      or (young.stage == :cocoon and any worker in @ants {
-        worker.id == young.id and is_fair_bed(young, worker.body.place, old @ants, @world)
+      or (young.stage == :cocoon and any ant in @ants {
+        ant.id == young.id and is_fair_bed(young, ant.body.place, old @ants, @world)
       })
   }
 

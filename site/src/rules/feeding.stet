@@ -18,11 +18,12 @@ pub fn take_turn(edit nurse: Body, edit world: World, errand: Encounter) -> Outc
     (old world.larder.piles).any(pile => pile.place == goal)
       or foraging.is_best_shelf(goal, old world)
       or world.ground.can_sense(old nurse.place, goal)
-      or goal == (if errand.is_royal { old world.queen.scent } else { errand.place })
+      or goal == (if errand.is_queens_mouth { old world.queen.scent } else { errand.place })
   }
 
   // The queen may have walked on since they met, but she can be found by her scent.
-  traced = if errand.is_royal { Encounter { ..errand, place: world.queen.scent } } else { errand }
+  place = if errand.is_queens_mouth { world.queen.scent } else { errand.place }
+  traced = Encounter { ..errand, place }
   match nurse.load {
     :nothing => fetch(edit nurse, edit world, traced)
     :crumb => serve(edit nurse, edit world, traced)

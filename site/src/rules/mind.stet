@@ -45,13 +45,15 @@ table threshold(temperament: Temperament, job: Job) -> Int {
 }
 
 // A need is unmet if it has been waiting a long time for anybody to see to it.
-pub data Encounter is Json {
+pub data Encounter {
   need: Need,
   place: Cell,
   is_unmet: Bool = false,
-  // Whether the hungry mouth was the queen's.
-  is_royal: Bool = false,
+  is_queens_mouth: Bool = false,
 }
+
+// Saves keep that field under its first name.
+pub Encounter is Json { is_queens_mouth as "is_royal" }
 
 // The last place where she met a need, and how much it weighs on her.
 pub data Memory is Json { encounter: Encounter, urgency: Urgency }

@@ -38,7 +38,7 @@ pub fn all_needs(world: World, ants: [Cell]) -> List<Encounter> {
 spec fn is_real(met: Encounter, world: World, ants: [Cell]) -> Bool {
   match met.need {
     :hungry_mouth =>
-      world.has_hunger_at(met.place) and (not met.is_royal or met.place == world.queen.scent)
+      world.has_hunger_at(met.place) and (not met.is_queens_mouth or met.place == world.queen.scent)
     :famine => world.has_hunger_at(met.place) and world.larder.piles.is_empty()
     :fretful_brood => world.brood.any(young => young.bed == met.place and not young.is_held)
     :crowding => ants.has(met.place)
@@ -71,7 +71,7 @@ fn nursing_needs(world: World) -> List<Encounter> {
 fn hunger_of(mouth: Mouth) -> Encounter {
   Encounter {
     ..found(:hungry_mouth, mouth.place, mouth.hungry_for),
-    is_royal: mouth.eater == :queen,
+    is_queens_mouth: mouth.eater == :queen,
   }
 }
 

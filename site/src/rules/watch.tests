@@ -38,8 +38,8 @@ fn grains_of_each_color(farm: Farm) -> List<Int> {
     if grain is some(hue) { counts[Int(hue)] += 1 }
   }
 
-  for worker in farm.ants {
-    if worker.body.load is :grain(hue) { counts[Int(hue)] += 1 }
+  for ant in farm.ants {
+    if ant.body.load is :grain(hue) { counts[Int(hue)] += 1 }
   }
 
   counts
@@ -70,7 +70,7 @@ fn expect_brood_well_handled(before: Farm, after: Farm, edit seen: Sightings) {
 
   for young in before.world.brood {
     if world.brood.any(other => other.id == young.id) { continue }
-    expect young.stage == :cocoon and after.ants.any(worker => worker.id == young.id)
+    expect young.stage == :cocoon and after.ants.any(ant => ant.id == young.id)
     seen.hatchings += 1
   }
 }
@@ -121,12 +121,12 @@ fn expect_own_encounter(met: Encounter, earlier: Ant, before: Farm) {
   expect distance(earlier.body.place, met.place) <= 3 and is_real(met, before)
 }
 
-fn expect_fair_choice(earlier: Ant, worker: Ant, before: Farm, edit seen: Sightings) {
-  for memory in worker.mind.memories { expect_own_encounter(memory.encounter, earlier, before) }
-  for duty in worker.mind.duties { expect_own_encounter(duty.encounter, earlier, before) }
-  errand = worker.mind.errand else return
+fn expect_fair_choice(earlier: Ant, ant: Ant, before: Farm, edit seen: Sightings) {
+  for memory in ant.mind.memories { expect_own_encounter(memory.encounter, earlier, before) }
+  for duty in ant.mind.duties { expect_own_encounter(duty.encounter, earlier, before) }
+  errand = ant.mind.errand else return
   expect_own_encounter(errand, earlier, before)
-  if earlier.mind.errand is not none or worker.is_queen() { return }
+  if earlier.mind.errand is not none or ant.is_queen() { return }
   if errand.need == :famine { seen.famine_errands += 1 }
   if earlier.mind.duties.any(duty => duty.hours_off <= 0) {
     expect errand.is_unmet
@@ -134,11 +134,11 @@ fn expect_fair_choice(earlier: Ant, worker: Ant, before: Farm, edit seen: Sighti
   }
 }
 
-fn expect_load_delivered(worker: Ant, edit seen: Sightings) {
+fn expect_load_delivered(ant: Ant, edit seen: Sightings) {
   // An ant who had a load but no errand would carry it for ever.
-  expect worker.body.load == :nothing or worker.mind.errand is not none
-  edit ticks = seen.laden_for.get_or_insert(worker.id, 0)
-  ticks = if worker.body.load == :nothing { 0 } else { ticks + 1 }
+  expect ant.body.load == :nothing or ant.mind.errand is not none
+  edit ticks = seen.laden_for.get_or_insert(ant.id, 0)
+  ticks = if ant.body.load == :nothing { 0 } else { ticks + 1 }
   expect ticks < 2 * day
 }
 
@@ -196,16 +196,16 @@ fn expect_royals_fairly_judged(before: Farm, after: Farm, edit seen: Sightings) 
 }
 
 fn expect_ants_well_behaved(before: Farm, after: Farm, edit seen: Sightings) {
-  for worker in after.ants {
-    earlier = before.ants.first_where(other => other.id == worker.id) else {
-      expect worker.mind == mind.Mind() and worker.body.load == :nothing
+  for ant in after.ants {
+    earlier = before.ants.first_where(other => other.id == ant.id) else {
+      expect ant.mind == mind.Mind() and ant.body.load == :nothing
       continue
     }
 
-    expect_fair_step(earlier.body.place, worker.body.place, before.world, after.world, edit seen)
-    expect_fair_lift(earlier, worker, after.world)
-    expect_fair_choice(earlier, worker, before, edit seen)
-    expect_load_delivered(worker, edit seen)
+    expect_fair_step(earlier.body.place, ant.body.place, before.world, after.world, edit seen)
+    expect_fair_lift(earlier, ant, after.world)
+    expect_fair_choice(earlier, ant, before, edit seen)
+    expect_load_delivered(ant, edit seen)
   }
 
   for earlier in before.ants {

@@ -8,6 +8,7 @@ import ./rules/mind { Need, most_urgency }
 import ./rules/work { Deed }
 import ./story
 import ./tools
+import ./words { job_class }
 
 pub view AntPanel() {
   if keeper.farm.painted_ant() is some(ant) {
@@ -51,9 +52,7 @@ view Portrait(ant: Ant) {
         "Follow"
       </label>
     </header>
-    <p class="activity job-{ant.mind.job()?.name else "idle"}">
-      {story.activity(ant, keeper.farm.world)}
-    </p>
+    <p class="activity {job_class(ant.mind.job())}">{story.activity(ant, keeper.farm.world)}</p>
     if ant.wings is some(wings) {
       <WingedLife born={ant.born} wings={wings}/>
     } else {
@@ -68,7 +67,7 @@ view WorkingLife(worker: Ant) {
     <ul class="memories">
       for need in Need.all {
         urgency = worker.mind.urgency(need) else continue
-        <li class="job-{need.job.name}">
+        <li class={job_class(need.job)}>
           {story.need_label(need)}
           <span class="ribbon">
             <span style.width="{100 * urgency / most_urgency}%"></span>
@@ -90,7 +89,7 @@ view WorkingLife(worker: Ant) {
 view Career(worker: Ant, until: Int) {
   <div class="ribbon career" aria-hidden="true">
     for i, period in worker.diary.periods(worker.born, until) key i {
-      <span class="job-{period.job?.name else "idle"}" style.flex-grow={period.ticks}></span>
+      <span class={job_class(period.job)} style.flex-grow={period.ticks}></span>
     }
     <span style.flex-grow={max(worker.lifespan() - worker.age(until), 0)}></span>
   </div>
@@ -108,7 +107,7 @@ view Journal(worker: Ant) {
     aria-label="{story.name(worker.id)}'s jobs, with the latest first"
   >
     for stint in worker.diary.stints.reversed() key stint.since {
-      <li class="job-{stint.need.job.name}">
+      <li class={job_class(stint.need.job)}>
         <small>"Day {calendar.day_number(stint.since)} "</small>
         "Met {story.need_label(stint.need)}, and went {stint.need.job.name}."
       </li>

@@ -25,14 +25,14 @@ view Workers() {
     <div class="ribbon" aria-hidden="true">
       for i, job in jobs key i {
         <span
-          class="job-{job?.name else "idle"}"
+          class={words.job_class(job)}
           style.flex-grow={census.workers_doing(keeper.farm, job)}
         ></span>
       }
     </div>
     <ul class="legend">
       for i, job in jobs key i {
-        <li class="job-{job?.name else "idle"}">
+        <li class={words.job_class(job)}>
           "{words.job_label(job)} " <b>"{census.workers_doing(keeper.farm, job)}"</b>
         </li>
       }

@@ -15,6 +15,14 @@ pub table job_label(job: Job?) -> Str {
   none            => "Off duty"
 }
 
+// The class that gives a job its color in style.css.
+pub table job_class(job: Job?) -> Literal {
+  some(:nursing)  => "job-nursing"
+  some(:digging)  => "job-digging"
+  some(:foraging) => "job-foraging"
+  none            => "job-idle"
+}
+
 pub table plural(stage: Stage) -> Str {
   :egg    => "eggs"
   :larva  => "larvae"

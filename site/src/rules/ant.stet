@@ -1,7 +1,7 @@
 // One ant, and how she spends a tick.
 import json { Json }
 import random { Rng }
-import ./body { Body, Load }
+import ./body { Body, Load, walk_on }
 import ./brood { Young, has_distinct_ids, holds_only, is_fairly_handled }
 import ./calendar
 import ./conduct {
@@ -171,10 +171,7 @@ fn Ant.take_wingless_turn(edit self, edit world: World, needs: [Encounter]) {
 
   // She breaks off a stroll for a new errand.
   has_new_errand = was_idle and @mind.errand is not none
-  if not has_new_errand and @body.carry_on(world.ground) {
-    if not @body.route.is_empty() { world.trails.tread(@body.place) }
-    return
-  }
+  if not has_new_errand and walk_on(edit @body, edit world) { return }
 
   errand = @mind.errand else {
     if not @round.is_empty() { return strolling.patrol(edit @body, edit @round, world) }

@@ -69,3 +69,11 @@ pub fn Body.carry_on(edit self, ground: Ground) -> Bool {
 
   true
 }
+
+// Has her carry on, and wear the trail wherever she's passing through. Returns false if she has
+// neither a walk nor a wait left.
+pub fn walk_on(edit walker: Body, edit world: World) -> Bool {
+  if not walker.carry_on(world.ground) { return false }
+  if not walker.route.is_empty() { world.trails.tread(walker.place) }
+  true
+}

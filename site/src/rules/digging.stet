@@ -127,13 +127,10 @@ fn choose_tipping_place(edit world: World) -> Cell? {
   claim identical(world, World { ..old world, rng: world.rng })
 
   whims = List.filled_by(grid.width, _ => world.rng.below(7))
-  List
-    .filled_by(grid.width, x => world.ground.landing(x))
-    .filter(cell => is_tipping_place(world.ground, cell))
-    .min_by(cell => {
-      x = grid.column(cell)
-      (x - grid.door_column).abs() - 3 * grid.row(cell) + whims[x]
-    })
+  world.ground.landings().filter(cell => is_tipping_place(world.ground, cell)).min_by(cell => {
+    x = grid.column(cell)
+    (x - grid.door_column).abs() - 3 * grid.row(cell) + whims[x]
+  })
 }
 
 // A grain may go on top of the mound wherever it wouldn't make a cliff or hang over the door.

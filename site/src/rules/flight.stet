@@ -1,6 +1,6 @@
 // How a winged queen spends her days, until the afternoon when she flies.
 import json { Json }
-import ./body { Body }
+import ./body { Body, walk_on }
 import ./calendar { hour, time_of_day }
 import ./climate { Climate, Conditions }
 import ./grid { Cell, distance, door }
@@ -58,10 +58,7 @@ pub fn take_turn(edit outing: Outing, edit body: Body, edit world: World, is_hun
   // She breaks off her walk when she changes her mind.
   if next != outing { body.wait(0) }
   outing = next
-  if body.carry_on(world.ground) {
-    if not body.route.is_empty() { world.trails.tread(body.place) }
-    return
-  }
+  if walk_on(edit body, edit world) { return }
 
   match outing {
     :indoors => strolling.stroll(edit body, edit world, :winged)
@@ -94,8 +91,7 @@ fn is_time_to_go_up(here: Cell, world: World) -> Bool {
 
 // The top of the mound. Of places that are as high, it's the nearest to the door.
 fn summit(ground: Ground) -> Cell? {
-  List
-    .filled_by(grid.width, x => ground.landing(x))
+  ground.landings()
     .filter(cell => not grid.is_underground(cell))
     .min_by(cell => (grid.row(cell), (grid.column(cell) - grid.door_column).abs()))
 }

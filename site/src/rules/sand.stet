@@ -82,6 +82,9 @@ pub fn Ground.landing(self, x: Column) -> Cell {
   nearest_cell(x, y)
 }
 
+// The landing of each column, from the left.
+pub fn Ground.landings(self) -> List<Cell> { List.filled_by(grid.width, x => @landing(x)) }
+
 // Where a drop that's let go at `tap` soaks in.
 pub fn Ground.soaking_place(self, tap: Cell) -> Cell {
   // It goes straight down, if it moves at all, and never falls below the surface.

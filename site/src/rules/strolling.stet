@@ -22,7 +22,7 @@ fn haunts(edit world: World, temperament: Temperament) -> List<Cell> {
     :founding => world.nest.floors(world.ground)
     :regal => best_beds_for_eggs(world)
     :young if follows_her_bent => world.brood.map(young => young.bed)
-    :elderly if follows_her_bent => List.filled_by(grid.width, x => world.ground.landing(x))
+    :elderly if follows_her_bent => world.ground.landings()
     else => some_chamber(edit world)
   }
 }

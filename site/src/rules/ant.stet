@@ -35,7 +35,7 @@ pub data Ant is Json {
   diary: Diary,
   // If she's making a round of the nest, the places that she has still to look at.
   round: List<Cell> = [],
-  // Only a winged queen has these.
+  // Only a winged queen has these. Her hunger is in `World.winged`, and winged.stet says why.
   wings: Wings? = none,
 }
 

@@ -68,11 +68,10 @@ fn excavate(edit digger: Body, edit world: World, errand: Encounter) -> Outcome 
   :underway
 }
 
-// Any digging in a crowd's neighborhood will relieve it. Other digging she has to sense for
-// herself.
+// Any digging near a crowd will relieve it. Other digging she has to sense for herself.
 fn nearest_face(world: World, digger: Cell, errand: Encounter) -> Cell? {
   faces = world.nest.faces(world.ground).filter(face => match errand.need {
-    :crowding => distance(face, errand.place) <= survey.neighborhood + 3
+    :crowding => distance(face, errand.place) <= survey.digging_range
     else => world.ground.can_sense(digger, face)
   })
 

@@ -8,8 +8,12 @@ import ./nest { Chamber, Nest }
 import ./routes { Trails }
 import ./sand { Ground }
 
-// New work begins no further than this from the crowded place.
-pub const neighborhood = 12
+// New work branches off from an open cell that's no further than this from the crowded place.
+const neighborhood = 12
+
+// A crowded worker joins any digging that's this near to her crowd. The first grain of new work may
+// lie a little beyond the cell that it branches from, and she has to find what she has marked out.
+pub const digging_range = neighborhood + 3
 
 const attempts = 30
 

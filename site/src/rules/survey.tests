@@ -15,7 +15,7 @@ test "every plan can be dug to its end, and leaves one door and every floor in r
   for _ in 0..25 {
     crowded = rng.choice(home.floors(ground)) else panic("the first chamber has a floor")
     work = plan(ground, home, Climate(), crowded, edit rng) else continue
-    expect work.cells.any(cell => distance(cell, crowded) <= neighborhood + 3)
+    expect work.cells.any(cell => distance(cell, crowded) <= digging_range)
     home.mark(work.cells)
     if work.chamber is some(chamber) { home.add(chamber) }
     dig_all_faces(edit ground, edit home)

@@ -1,4 +1,6 @@
-// A winged queen, as the rest of the colony knows her.
+// A winged queen, as the rest of the colony knows her. A job is given the world but no other ant,
+// so what a nurse needs to find and feed her is kept in `World.winged`. What only she needs is in
+// `Ant.wings`, and a claim on Farm keeps the two in step.
 import json { Json }
 import ./calendar { day }
 import ./grid { Cell }

@@ -35,7 +35,7 @@ pub data World is Json {
   larder: Larder = Larder(),
   queen: Queen,
   promises: List<Promise> = [],
-  // The winged queens, by their ids.
+  // What nurses can know of each winged queen, by her id.
   winged: Map<Int, WingedQueen> = Map(),
 }
 

@@ -418,6 +418,7 @@ fn Farm.let_ants_act(edit self) {
           and is_fair_bed(young, later.bed, old @ants, @world)
       }
 
+    invariant Ant.take_turn.calls.size == turn and @ants.size == old @ants.size
     invariant every i in 0..turn {
       any Ant.take_turn(ant) returned _ { ant.id == (old @ants)[i].id }
     }

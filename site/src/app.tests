@@ -1,8 +1,9 @@
 import test_tabs { BoundingBox, BrowserTab, becomes_true, css, wait }
-import ./rules/climate { Lamp }
+import ./rules/climate { Lamp, lowest_lamp }
 import ./rules/keeping { kept_for }
 import ./visitor {
-  brightness_at, clock, lamp_sliders, open_farm, open_window, pixel_of, seeds_outside, stored_save,
+  brightness_at, clock, lamp_sliders, last_visit, open_farm, open_window, pixel_of, seeds_outside,
+  small_window, stored_save, tap,
 }
 
 with test_tabs
@@ -17,6 +18,27 @@ test "the queen's shaft shows in the picture once she has dug it" {
 
   // An ant may be passing that very spot.
   expect becomes_true(2s, () => brightness_at(tab, 42.5, 17.5) < 90)
+}
+
+test "the first farm of README.md goes as it says" {
+  set_time_limit(5m)
+  tab = open_window(screen: small_window)
+  wait(1s)
+  dry = brightness_at(tab, 48.5, 20.5)
+  tap(tab, 46.5, 20.5)
+  wait(2s)
+  expect brightness_at(tab, 48.5, 20.5) < dry - 15
+  tab.click("Seeds")
+  for _ in 0..3 { tap(tab, 58.5, 30.5) }
+  expect seeds_outside(tab) == "24"
+  tab.click("10×")
+  wait(1m)
+  tab.click("1×")
+  expect clock(tab).starts_with("Day 11,") and 15 <= last_visit(tab).farm.worker_count() <= 25
+  tab.type("Lower the lamp", "{lowest_lamp}")
+  expect becomes_true(30s, () => {
+    tab.is_visible("The nurses are carrying brood to beds that suit it better.")
+  })
 }
 
 test "starting over asks first, and then clears the nest from the figures and the picture" {
